@@ -1,0 +1,48 @@
+import ./plain { load }
+
+fn complaint(text: Str) -> Text {
+  _ = parse(text) catch e { return "{e.line_number else 0}: {e.message}" }
+  "none"
+}
+
+test "it reads every part of the format" {
+  text = "\u{feff}# A comment\r\n\r\ntask lidar cost 6 period 10  # another\r\ncores 2\n"
+    + "\ttask caméra period 20 migration 0 deadline 15 cost 3\nmigration 4"
+  expect parse(text) == Workload {
+    cores: 2,
+    tasks: [
+      Task { name: "lidar", load: load(6, 10, 10), migration: 4 },
+      Task { name: "caméra", load: load(3, 15, 20), migration: 0 },
+    ],
+  }
+}
+
+test "migration is free unless it's declared" {
+  expect parse("cores 1\ntask a cost 1 period 1").tasks[0].migration == 0
+}
+
+test complaint {
+  "cores 1"                           => "none"
+  "cores 1\ntask a cost 1000000000000000000 period 1000000000000000000" => "none"
+  ""                                  => "0: a line such as `cores 2` is needed"
+  "cores 1\ncores 1"                  => "2: cores is given twice"
+  "migration 0\n\nmigration 0"        => "3: migration is given twice"
+  "cores 1 2"                         => "1: expected `cores N`, `migration N` or `task NAME cost N period N`"
+  "task a\u{1b} cost 1 period 1"      => "1: a task's name can't have control characters"
+  "task a cost 1 period 1\ntask a cost 1 period 1" => "2: there's already a task named a"
+  "task a price 1"                    => "1: expected cost, period, deadline or migration, not price"
+  "task a cost 1 cost 1"              => "1: cost is given twice"
+  "task a cost 1 period"              => "1: period needs a number"
+  "task a period 1"                   => "1: the task needs a cost"
+  "task a cost 1"                     => "1: the task needs a period"
+  "task a cost 1 period 2 deadline 3" => "1: a deadline of 3 is later than the period of 2"
+  "task a cost 3 period 2"            => "1: a cost of 3 can't meet a deadline of 2 on any core"
+}
+
+test "a number has to be whole and in range" {
+  bad = each("0", "-1", "1.5", "1000000000000000001", "99999999999999999999")
+  expect complaint("task a cost {bad}")
+    == "1: cost has to be a whole number from 1 to 1000000000000000000, not {bad}"
+  expect complaint("cores 0").starts_with("1: cores has to be a whole number from 1 to")
+  expect complaint("migration -1").starts_with("1: migration has to be a whole number from 0 to")
+}
