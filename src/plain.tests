@@ -1,5 +1,7 @@
 // Slow and obvious versions, which the tests compare with the real code.
+import random
 import ./demand { Load }
+import ./workload { Task, Workload }
 
 // Every period that's generated divides this.
 pub const hyperperiod = 120
@@ -27,4 +29,26 @@ pub fn passes(loads: [Load]) -> Bool {
   }
 
   true
+}
+
+// Names the tasks a, b, c and so on.
+pub fn tasks(loads: [Load], migration: Int = 0) -> List<Task> {
+  List.filled_by(loads.size, i => Task { name: "{Char(u8('a' + i))}", load: loads[i], migration })
+}
+
+// Makes tasks that nearly fill the cores, since those are the ones that are hard to place.
+pub fn crowded_workload(seed: u64) -> Workload {
+  var rng = random.new(seed), loads = List<Load>()
+  cores = rng.between(1, 4)
+  var room = cores * hyperperiod * rng.between(80, 100) / 100
+  for _ in 0..12 {
+    next = small_load((u8(rng.below(256)), u8(rng.below(256)), u8(rng.below(256))))
+    work = next.cost * hyperperiod / next.period
+    if work <= room {
+      loads.push(next)
+      room -= work
+    }
+  }
+
+  Workload { cores, tasks: tasks(loads, rng.below(3)) }
 }
