@@ -1,33 +1,16 @@
 // Describes a plan, or why there isn't one.
 import unicode
 import ./demand { Load }
+import ./pieces { Piece, Split }
 import ./planner { NoPlan, Plan }
 import ./workload { Workload }
 
 pub fn describe(given: Workload, plan: Plan) -> Text {
-  var text = "{summary(given)}.\n"
+  var text = "{summary(given)}, {plan.splits.size} split.\n"
   cores = plan.pieces_by_core()
-  var rows: List<List<Text>> = [["core", "task", "cost", "deadline", "period", "load"]]
-  for core, pieces in cores {
-    for piece in pieces {
-      load = piece.load
-      rows.push([
-        "{core}",
-        piece.name,
-        "{load.cost}",
-        "{load.deadline}",
-        "{load.period}",
-        percent([load]),
-      ])
-    }
-
-    rows.push(["{core}", "(in all)", "", "", "", percent(pieces.map(piece => piece.load))])
-  }
-
-  if not cores.is_empty() {
-    text.add("\n")
-    text.add(unicode.format_table(rows, [:right, :left, :right, :right, :right, :right]))
-  }
+  if not cores.is_empty() { text.add("\n{piece_table(cores)}") }
+  if not plan.splits.is_empty() { text.add("\n") }
+  for split in plan.splits { text.add("{handoff(split)}\n") }
 
   idle = given.cores - cores.size
   if idle > 0 {
@@ -37,12 +20,43 @@ pub fn describe(given: Workload, plan: Plan) -> Text {
   text
 }
 
+fn piece_table(cores: [List<Piece>]) -> Text {
+  var rows: List<List<Text>> = [["core", "task", "offset", "cost", "deadline", "period", "load"]]
+  for core, on_core in cores {
+    for piece in on_core {
+      Load { cost, deadline, period } = piece.load
+      share = percent([piece.load])
+      rows.push([
+        "{core}",
+        piece.label(),
+        "{piece.offset}",
+        "{cost}",
+        "{deadline}",
+        "{period}",
+        share,
+      ])
+    }
+
+    rows.push(["{core}", "(in all)", "", "", "", "", percent(on_core.map(piece => piece.load))])
+  }
+
+  unicode.format_table(rows, [:right, :left, :right, :right, :right, :right, :right])
+}
+
+fn handoff(split: Split) -> Text {
+  first = split.first
+  remainder = split.remainder
+  work_left = remainder.load.cost - remainder.migration
+  "{split.task.name} runs for {first.load.cost} on core {first.core}, then moves to core "
+    + "{remainder.core} for {remainder.migration} of migration and {work_left} more of work."
+}
+
 pub fn explain(given: Workload, failure: NoPlan) -> Text {
   name = failure.task.name
   if failure.is_undecided {
     "gave up: a demand test for {name} was undecided, and a larger --effort may settle it"
   } else {
-    "no plan found: there's no room for {name} ({summary(given)})"
+    "no plan found: there's no room for {name}, whole or split ({summary(given)})"
   }
 }
 

@@ -3,8 +3,11 @@ import server/scenarios { CommandResult, run_command, start_command, write_file 
 
 const roomy = "cores 3\ntask imu cost 1 period 4 deadline 2\ntask lidar cost 7 period 10\ntask gps cost 2 period 5"
 
+const crowded =
+  "cores 2\nmigration 1\ntask a cost 7 period 10\ntask b cost 6 period 10\ntask c cost 6 period 10"
+
 fn with_tool(scene: fn()) {
-  scenarios.run(main, autostart: false, files: [("roomy", roomy)], scene)
+  scenarios.run(main, autostart: false, files: [("roomy", roomy), ("crowded", crowded)], scene)
 }
 
 fn refusal(exit_code: u8, message: Str) -> CommandResult {
@@ -13,14 +16,14 @@ fn refusal(exit_code: u8, message: Str) -> CommandResult {
 
 test "it prints the assignment, for a file or for standard input" with scenarios {
   stdout = """
-    3 tasks with a load of 135.0% on 3 cores.
+    3 tasks with a load of 135.0% on 3 cores, 0 split.
 
-    core  task      cost  deadline  period   load
-       0  lidar        7        10      10  70.0%
-       0  imu          1         2       4  25.0%
-       0  (in all)                          95.0%
-       1  gps          2         5       5  40.0%
-       1  (in all)                          40.0%
+    core  task      offset  cost  deadline  period   load
+       0  lidar          0     7        10      10  70.0%
+       0  imu            0     1         2       4  25.0%
+       0  (in all)                                  95.0%
+       1  gps            0     2         5       5  40.0%
+       1  (in all)                                  40.0%
 
     1 core is not needed.
 
@@ -32,8 +35,26 @@ test "it prints the assignment, for a file or for standard input" with scenarios
   })
 }
 
+test "it says where a split task is handed over" with scenarios {
+  stdout = """
+    3 tasks with a load of 190.0% on 2 cores, 1 split.
+
+    core  task           offset  cost  deadline  period    load
+       0  a                   0     7        10      10   70.0%
+       0  c (remainder)       4     3         6      10   30.0%
+       0  (in all)                                       100.0%
+       1  b                   0     6        10      10   60.0%
+       1  c (first)           0     4         4      10   40.0%
+       1  (in all)                                       100.0%
+
+    c runs for 4 on core 1, then moves to core 0 for 1 of migration and 2 more of work.
+
+    """
+  with_tool(() => { expect run_command("crowded") == CommandResult { stdout } })
+}
+
 test "a file may have no tasks" with scenarios {
-  stdout = "0 tasks with a load of 0.0% on 2 cores.\n\n2 cores are not needed.\n"
+  stdout = "0 tasks with a load of 0.0% on 2 cores, 0 split.\n\n2 cores are not needed.\n"
   with_tool(() => {
     expect run_command("", input: "cores 2") == CommandResult { stdout }
   })
@@ -55,7 +76,7 @@ test "no plan exits with 1, and an undecided test with 3" with scenarios {
     expect run_command("", input: "cores 1\ntask a cost 2 period 3\ntask b cost 1 period 2")
       == refusal(
         1,
-        "no plan found: there's no room for b (2 tasks with a load of 116.7% on 1 core)",
+        "no plan found: there's no room for b, whole or split (2 tasks with a load of 116.7% on 1 core)",
       )
 
     tight = "cores 1\ntask a cost 5 period 10 deadline 9\ntask b cost 6 period 12"

@@ -36,16 +36,18 @@ pub fn tasks(loads: [Load], migration: Int = 0) -> List<Task> {
   List.filled_by(loads.size, i => Task { name: "{Char(u8('a' + i))}", load: loads[i], migration })
 }
 
-// Makes tasks that nearly fill the cores, since those are the ones that are hard to place.
+// Makes large tasks that nearly fill the cores, since those are the ones that get split.
 pub fn crowded_workload(seed: u64) -> Workload {
   var rng = random.new(seed), loads = List<Load>()
-  cores = rng.between(1, 4)
+  cores = rng.between(1, 6)
   var room = cores * hyperperiod * rng.between(80, 100) / 100
-  for _ in 0..12 {
-    next = small_load((u8(rng.below(256)), u8(rng.below(256)), u8(rng.below(256))))
-    work = next.cost * hyperperiod / next.period
+  for _ in 0..16 {
+    period = periods[rng.below(periods.size)]
+    cost = period * rng.between(35, 75) / 100
+    deadline = if rng.chance(0.25) { rng.between(cost, period) } else { period }
+    work = cost * hyperperiod / period
     if work <= room {
-      loads.push(next)
+      loads.push(Load { cost, deadline, period })
       room -= work
     }
   }

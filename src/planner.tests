@@ -29,18 +29,107 @@ test "a core whose test is undecided is passed over" {
   expect plan(tasks, 1, 1) fails NoPlan { is_undecided: true, .. }
 }
 
-test "a plan keeps the rules" (seed: u64) {
-  given = plain.crowded_workload(seed)
-  found = plan(given.tasks, given.cores, effort) catch e {
-    expect not e.is_undecided
-    return
+test "a leftover gets the longest first piece that fits, and its remainder pays for the migration" {
+  tasks = plain.tasks([load(7, 10, 10), load(6, 10, 10), load(6, 10, 10)], migration: 1)
+  found = plan(tasks, 2, effort)
+  expect names_by_core(found) == ["a c", "b c"]
+  expect found.splits[0].first
+    == Piece { name: "c", role: :first, core: 1, offset: 0, migration: 0, load: load(4, 4, 10) }
+  expect found.splits[0].remainder
+    == Piece { name: "c", role: :remainder, core: 0, offset: 4, migration: 1, load: load(3, 6, 10) }
+}
+
+test "a migration can cost more than the cores or the deadline can spare" {
+  loads = [load(7, 10, 10), load(6, 10, 10), load(6, 10, 10)]
+  expect plan(plain.tasks(loads, each(2, 5, demand.max_ticks)), 2, effort) fails NoPlan {
+    is_undecided: false,
+    ..,
+  }
+}
+
+test "a task isn't split while a core might still take it whole" {
+  tasks = plain.tasks([load(7, 12, 12), load(5, 9, 10), load(6, 12, 12)])
+  expect names_by_core(plan(tasks, 2, effort)) == ["a", "b c"]
+  expect plan(tasks, 2, 2) fails NoPlan { task: Task { name: "c", .. }, is_undecided: true }
+}
+
+test "the largest times can be split" {
+  tenth = demand.max_ticks / 10
+  big = load(6 * tenth, 10 * tenth, 10 * tenth)
+  split = plan(plain.tasks([big, big, big], migration: 2 * tenth), 2, effort).splits[0]
+  expect split.first.load.cost == 4 * tenth and split.remainder.load.cost == 4 * tenth
+}
+
+// Checks the rules against the pieces that are printed and simulated.
+fn expect_rules_kept(tasks: [Task], cores: [List<Piece>]) {
+  expect cores.all(on_core => plain.passes(on_core.map(piece => piece.load)))
+  for core, on_core in cores { expect on_core.all(piece => piece.core == core) }
+  for task in tasks {
+    own = cores.flat_map(on_core => on_core.filter(piece => piece.name == task.name))
+    if own is [only] {
+      expect only.load == task.load and only.offset == 0 and only.migration == 0
+      continue
+    }
+
+    [first, remainder] = own.sorted_by(piece => piece.offset) else panic("one or two pieces")
+    expect first.load.cost + remainder.load.cost == task.load.cost + task.migration
+    expect first.core != remainder.core
+    expect first.offset == 0 and first.load.deadline <= remainder.offset
+    expect remainder.offset + remainder.load.deadline <= task.load.deadline
+    for on_core in cores {
+      others = on_core.filter(piece => piece.role is :whole).map(piece => piece.load)
+      expect not plain.passes(others + [task.load])
+    }
+  }
+}
+
+test "a plan keeps the rules" {
+  var splits = 0
+  for seed in 0..600 {
+    given = plain.crowded_workload(u64(seed))
+    found = plan(given.tasks, given.cores, effort) catch e {
+      expect not e.is_undecided
+      continue
+    }
+
+    expect found.pieces_by_core().size <= given.cores
+    expect_rules_kept(given.tasks, found.pieces_by_core())
+    splits += found.splits.size
   }
 
-  cores = found.pieces_by_core()
-  expect cores.size <= given.cores
-  expect cores.all(pieces => plain.passes(pieces.map(piece => piece.load)))
-  for task in given.tasks {
-    own = cores.flat_map(pieces => pieces.filter(piece => piece.name == task.name))
-    expect own.size == 1 and own[0].load == task.load
+  expect splits >= 30  // Otherwise the workloads have become too easy to show much.
+}
+
+// Tries every handoff on every pair of cores, and returns the latest that works.
+fn latest_handoff(cores: [Core], task: Task) -> Int? {
+  Load { cost, deadline, period } = task.load
+  if cost + task.migration > deadline { return none }
+  for handoff in reverse 1..cost {
+    first = load(handoff, handoff, period)
+    remainder = load(cost - handoff + task.migration, deadline - handoff, period)
+    for from, sender in cores {
+      if not plain.passes(sender.loads + [first]) { continue }
+      for to, receiver in cores {
+        if to != from and plain.passes(receiver.loads + [remainder]) { return handoff }
+      }
+    }
   }
+
+  none
+}
+
+test "the search finds a split whenever one exists, with the longest first piece" {
+  var found = 0
+  for seed in 0..600 {
+    given = plain.crowded_workload(u64(seed))
+    var cores = List.filled(given.cores, Core.new()), search = Search { effort }
+    (_, leftovers) = pack_whole(edit cores, given.tasks, effort)
+    for task in leftovers {
+      handoff = search.split(cores, task).map(split => split.remainder.offset)
+      expect handoff == latest_handoff(cores, task)
+      if handoff is not none { found += 1 }
+    }
+  }
+
+  expect found >= 30
 }

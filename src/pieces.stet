@@ -1,0 +1,69 @@
+// The pieces that a task runs as: one if it's whole, and two if it's split.
+import ./demand { Load, Ticks }
+import ./workload { Overhead, Task }
+
+pub type Role = whole | first | remainder
+
+// A piece is released `offset` after its task is, and its load's deadline counts from then. Its
+// load's cost includes `migration`, which is spent first.
+pub data Piece { name: Text, role: Role, core: Size, offset: Int, migration: Overhead, load: Load }
+
+pub fn Piece.label(self) -> Text {
+  if @role is :whole { @name } else { "{@name} ({@role.name})" }
+}
+
+pub data Whole { task: Task, core: Size }
+
+pub fn Whole.piece(self) -> Piece {
+  Piece { name: @task.name, role: :whole, core: @core, offset: 0, migration: 0, load: @task.load }
+}
+
+pub type Split { pub readonly task: Task, pub readonly first: Piece, pub readonly remainder: Piece }
+
+// Hands the task over from one core to another once it has run for `handoff` ticks.
+pub fn Split.new(task: Task, handoff: Ticks, from: Size, to: Size) -> Split {
+  require can_split(task), handoff < task.load.cost, from != to
+
+  first = Piece {
+    name: task.name,
+    role: :first,
+    core: from,
+    offset: 0,
+    migration: 0,
+    load: first_load(task, handoff),
+  }
+
+  remainder = Piece {
+    name: task.name,
+    role: :remainder,
+    core: to,
+    offset: handoff,
+    migration: task.migration,
+    load: remainder_load(task, handoff),
+  }
+
+  Split { task, first, remainder }
+}
+
+// Each piece needs some of the work, and the deadline has to leave time for the migration.
+pub fn can_split(task: Task) -> Bool {
+  task.load.cost >= 2 and task.load.cost + task.migration <= task.load.deadline
+}
+
+// The first piece is urgent: its deadline equals its cost, so it runs at once, and always ends at
+// the same point. That leaves all of the task's slack to the remainder.
+pub fn first_load(task: Task, handoff: Ticks) -> Load {
+  require handoff < task.load.cost
+
+  Load { cost: handoff, deadline: handoff, period: task.load.period }
+}
+
+pub fn remainder_load(task: Task, handoff: Ticks) -> Load {
+  require can_split(task), handoff < task.load.cost
+
+  Load {
+    cost: task.load.cost - handoff + task.migration,
+    deadline: task.load.deadline - handoff,
+    period: task.load.period,
+  }
+}
