@@ -12,7 +12,7 @@ import ./workload
 // `task lidar cost 6 period 10`.
 data Options {
   file: cli.FileOrDash?,
-  effort: Size = 10_000_000,  // the most checkpoints that one demand test may look at
+  effort: Size = 1_000_000,  // the most checkpoints that one demand test may look at
 }
 
 Options is cli.Cli { file as "FILE" }

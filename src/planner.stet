@@ -3,6 +3,8 @@ import ./demand { Core, Load }
 import ./pieces { Piece, Split, Whole }
 import ./workload { CoreCount, Task }
 
+const first_split_effort = 2000
+
 // Every core from `core_count` on is idle.
 pub data Plan { core_count: Size, whole: List<Whole>, splits: List<Split> }
 
@@ -57,14 +59,27 @@ fn pack_whole(edit cores: [Core], tasks: [Task], effort: Size) -> (List<Whole>, 
 fn pack_split(edit cores: [Core], leftovers: [Task], effort: Size) -> List<Split> {
   var splits = List<Split>()
   for task in leftovers {
-    var search = Search { effort }
-    split = search.split(cores, task) else fail NoPlan { task, is_undecided: search.is_undecided }
+    split = find_split(cores, task, effort)
     cores[split.first.core].add(split.first.load)
     cores[split.remainder.core].add(split.remainder.load)
     splits.push(split)
   }
 
   splits
+}
+
+// The last few ticks of a first piece bring its core so close to full that they take nearly all of
+// the time to test, and they seldom matter. So the effort is only raised while there's no split.
+fn find_split(cores: [Core], task: Task, effort: Size) -> Split {
+  var search = Search { effort: min(first_split_effort, effort) }
+  loop {
+    if search.split(cores, task) is some(split) { return split }
+    if not search.is_undecided or search.effort == effort {
+      fail NoPlan { task, is_undecided: search.is_undecided }
+    }
+
+    search = Search { effort: min(8 * search.effort, effort) }
+  }
 }
 
 // A core that can take a remainder can also take what a longer first piece leaves. So if any pair

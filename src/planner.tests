@@ -133,3 +133,13 @@ test "the search finds a split whenever one exists, with the longest first piece
 
   expect found >= 30
 }
+
+test "the effort is raised for a split that needs a core's last tick" {
+  var cores = [Core.new(), Core.new()]
+  cores[0].add(load(5000, 10_000, 10_000))
+  cores[1].add(load(9999, 10_002, 10_002))
+  cores[1].add(load(1, 1, 10_002))  // This leaves no room for another urgent piece.
+  task = plain.tasks([load(5002, 10_002, 10_002)])[0]
+  expect find_split(cores, task, first_split_effort) fails NoPlan { is_undecided: true, .. }
+  expect find_split(cores, task, 1_000_000).first.load.cost == 5000
+}
