@@ -1,17 +1,20 @@
 // coresplit [FILE]
 //
-// Reads the tasks from the named file, or from standard input, and prints a plan for them.
+// Reads the tasks from the named file, or from standard input, and prints a plan and its timeline.
 import cli
 import io
 import system
 import ./assignment
+import ./chart
 import ./planner
+import ./simulation
 import ./workload
 
 // Packs periodic tasks onto cores. FILE has lines such as `cores 2` and
 // `task lidar cost 6 period 10`.
 data Options {
   file: cli.FileOrDash?,
+  until: simulation.Time?,   // when the timeline ends, or 0 for none (default: the longest period)
   effort: Size = 1_000_000,  // the most checkpoints that one demand test may look at
 }
 
@@ -45,7 +48,12 @@ fn run(options: Options) {
     fail Failure { exit, message: assignment.explain(given, e) }
   }
 
-  io.with_stdout(print => print(assignment.describe(given, plan))) catch e {
+  cores = plan.pieces_by_core()
+  until = options.until else chart.default_length(given.tasks)
+  io.with_stdout(print => {
+    print(assignment.describe(given, plan))
+    if until > 0 and not cores.is_empty() { print("\n{chart.draw(cores, until)}") }
+  }) catch e {
     fail Failure { exit: :output_lost, message: "the output is incomplete: {e.text()}" }
   }
 }

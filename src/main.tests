@@ -29,13 +29,13 @@ test "it prints the assignment, for a file or for standard input" with scenarios
 
     """
   with_tool(() => {
-    expect run_command("roomy") == CommandResult { stdout }
-    expect run_command("", input: roomy) == CommandResult { stdout }
-    expect run_command("-", input: roomy) == CommandResult { stdout }
+    expect run_command("roomy --until 0") == CommandResult { stdout }
+    expect run_command("--until 0", input: roomy) == CommandResult { stdout }
+    expect run_command("- --until 0", input: roomy) == CommandResult { stdout }
   })
 }
 
-test "it says where a split task is handed over" with scenarios {
+test "it says where a split task is handed over, and draws the timeline" with scenarios {
   stdout = """
     3 tasks with a load of 190.0% on 2 cores, 1 split.
 
@@ -48,6 +48,18 @@ test "it says where a split task is handed over" with scenarios {
        1  (in all)                                       100.0%
 
     c runs for 4 on core 1, then moves to core 0 for 1 of migration and 2 more of work.
+
+    Timeline from 0 to 10, in steps of 1 (# work, m migration)
+
+    core  task           0                             5
+       0  a              ##########################################..................
+       0  c (remainder)  ..........................................mmmmmm############
+       1  b              ........................####################################
+       1  c (first)      ########################....................................
+
+    core  work  migration  idle
+       0     9          1     0
+       1    10          0     0
 
     """
   with_tool(() => { expect run_command("crowded") == CommandResult { stdout } })
@@ -68,6 +80,7 @@ test "bad input exits with 2" with scenarios {
     expect run_command("", input: "\ntask a") == refusal(2, "line 2: the task needs a cost")
     expect run_command("", input: "") == refusal(2, "a line such as `cores 2` is needed")
     expect run_command("roomy --effort -1").exit_code == 2
+    expect run_command("roomy --until 1000000000000000001").exit_code == 2
   })
 }
 
