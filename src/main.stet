@@ -7,6 +7,7 @@ import system
 import ./assignment
 import ./chart
 import ./planner
+import ./run_list
 import ./simulation
 import ./workload
 
@@ -15,6 +16,7 @@ import ./workload
 data Options {
   file: cli.FileOrDash?,
   until: simulation.Time?,   // when the timeline ends, or 0 for none (default: the longest period)
+  runs: Bool,                // also list every run in the timeline, with its exact times
   effort: Size = 1_000_000,  // the most checkpoints that one demand test may look at
 }
 
@@ -52,7 +54,12 @@ fn run(options: Options) {
   until = options.until else chart.default_length(given.tasks)
   io.with_stdout(print => {
     print(assignment.describe(given, plan))
-    if until > 0 and not cores.is_empty() { print("\n{chart.draw(cores, until)}") }
+    if until == 0 or cores.is_empty() { return }
+    print("\n{chart.draw(cores, until)}")
+    if options.runs {
+      print("\n")
+      run_list.write(cores, until, print)
+    }
   }) catch e {
     fail Failure { exit: :output_lost, message: "the output is incomplete: {e.text()}" }
   }

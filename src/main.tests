@@ -65,6 +65,25 @@ test "it says where a split task is handed over, and draws the timeline" with sc
   with_tool(() => { expect run_command("crowded") == CommandResult { stdout } })
 }
 
+test "--runs adds every run, in order of time" with scenarios {
+  runs = """
+
+    start    end  core  activity
+        0      7     0  a, job 0: work
+        0      4     1  c (first), job 0: work
+        4     10     1  b, job 0: work
+        7      8     0  c (remainder), job 0: migration
+        8     10     0  c (remainder), job 0: work
+       10     12     0  a, job 1: work
+       10     12     1  c (first), job 1: work
+
+    """
+  with_tool(() => {
+    stdout = run_command("crowded --until 12").stdout + runs
+    expect run_command("crowded --until 12 --runs") == CommandResult { stdout }
+  })
+}
+
 test "a file may have no tasks" with scenarios {
   stdout = "0 tasks with a load of 0.0% on 2 cores, 0 split.\n\n2 cores are not needed.\n"
   with_tool(() => {
