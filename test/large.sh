@@ -1,0 +1,39 @@
+#!/bin/sh
+# Plans far more tasks than a real device has, and checks the printed runs against the input.
+set -eu
+
+# 5,000 tasks on 2,000 cores, in nanoseconds. The periods are unrelated, so hyperperiods are huge.
+awk 'function next_random() { seed = seed * 16807 % 2147483647; return seed / 2147483647 }
+BEGIN {
+  seed = 1
+  print "cores 2000\nmigration 20000"
+  for (i = 0; i < 5000; i++) {
+    period = int(5000000 + 45000000 * next_random())
+    printf "task t%d cost %d period %d\n", i, period * (0.248 + 0.248 * next_random()), period
+  }
+}' > tasks
+
+until=500000000
+"$PROGRAM" tasks --until $until --runs > out
+grep -q '^5,000 tasks .*, [1-9][0-9][0-9] split\.$' out
+
+awk -v until=$until '
+function reject(why) { print why ": " $0; failed = 1; exit 1 }
+NR == FNR { if ($1 == "task") { cost[$2] = $4; period[$2] = $6 }; next }
+/ runs for / { is_split[$1] = 1 }
+/, job [0-9]+: / {
+  name = $4; sub(/,$/, "", name)
+  job = $(NF - 1) + 0
+  if ($1 < core_free[$3]) reject("a core does two things at once")
+  if ($1 < task_free[name]) reject("a task runs on two cores at once")
+  if ($1 < job * period[name] || $2 > (job + 1) * period[name]) reject("a job runs out of turn")
+  core_free[$3] = task_free[name] = $2
+  spent[name, job, $NF] += $2 - $1
+}
+END {
+  if (failed) exit 1
+  for (name in cost) for (job = 0; (job + 1) * period[name] <= until; job++) {
+    if (spent[name, job, "work"] != cost[name]) reject(name " got the wrong amount of work")
+    if (spent[name, job, "migration"] != 20000 * is_split[name]) reject(name " paid the wrong overhead")
+  }
+}' tasks out
