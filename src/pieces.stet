@@ -19,6 +19,28 @@ pub fn Whole.piece(self) -> Piece {
 }
 
 pub type Split { pub readonly task: Task, pub readonly first: Piece, pub readonly remainder: Piece }
+  // The pieces add up to the task's cost plus its overhead, which the remainder pays.
+  claim @first.load.cost + @remainder.load.cost == @task.load.cost + @task.migration
+  claim @first.migration == 0, @remainder.migration == @task.migration
+  claim @remainder.migration < @remainder.load.cost
+
+  // They're on different cores, and take turns between each job's release and its deadline.
+  claim @first.core != @remainder.core
+  claim @first.load.period == @task.load.period, @remainder.load.period == @task.load.period
+  claim @first.offset == 0, @first.load.deadline == @first.load.cost
+  claim @remainder.offset == @first.load.deadline
+  claim @remainder.offset + @remainder.load.deadline == @task.load.deadline
+
+// Whether this job of the piece has been released, and its deadline hasn't come.
+spec fn may_run(piece: Piece, job: Int, now: Int) -> Bool {
+  release = piece.offset + job * piece.load.period
+  release <= now < release + piece.load.deadline
+}
+
+// There's no moment at which both pieces may run, even for different jobs.
+pub proof fn never_at_the_same_time(split: Split, job: Int, other_job: Int, now: Int) {
+  claim not (may_run(split.first, job, now) and may_run(split.remainder, other_job, now))
+}
 
 // Hands the task over from one core to another once it has run for `handoff` ticks.
 pub fn Split.new(task: Task, handoff: Ticks, from: Size, to: Size) -> Split {
