@@ -3,6 +3,8 @@
 // one at whose start every load releases a job.
 import big { Nat }
 
+part proofs/demand
+
 // These two keep every sum in the test within 64 bits.
 pub const max_ticks = 1_000_000_000_000_000_000
 const max_horizon = 4 * max_ticks
@@ -15,6 +17,23 @@ pub type Ticks = Int where 1 <= it <= max_ticks
 // A job that needs `cost` ticks is released once in every `period`, and is due `deadline` later.
 pub data Load { cost: Ticks, deadline: Ticks, period: Ticks } where cost <= deadline <= period
 
+// The work of the jobs that are both released and due within a span.
+pub spec fn demand_of(load: Load, span: Int) -> Int {
+  if span < load.deadline { 0 } else { ((span - load.deadline) / load.period + 1) * load.cost }
+}
+
+pub spec fn demand(loads: [Load], span: Int) -> Int { loads.sum(load => demand_of(load, span)) }
+
+// A length of time that isn't limited to 64 bits.
+pub spec data Span { ticks: Int }
+
+// The demand test, with nothing skipped and no horizon.
+pub spec fn passes(loads: [Load]) -> Bool {
+  every span: Span {
+    if span.ticks >= 0 { demand(loads, span.ticks) <= span.ticks }
+  }
+}
+
 // A test is undecided if it runs out of checkpoints, or would have to look beyond max_horizon.
 pub type Verdict = fits | overloaded | undecided
 
@@ -25,11 +44,20 @@ pub type Core {
   backlog: i128,
   hyperperiod: Int?,  // This is none once it has passed max_horizon.
 }
+  claim passes(@loads)
+  claim @share == total_share(@loads), @backlog == total_backlog(@loads)
+  claim if @hyperperiod is some(length) { is_cycle(@loads, length) }
 
 pub fn Core.new() -> Core { Core { loads: [], share: 0, backlog: 0, hyperperiod: 1 } }
 
-// The load has to be one that fits.
 pub fn Core.add(edit self, load: Load) {
+  proved require passes(@loads + [load])
+  claim @loads == old @loads + [load]
+
+  proof if common_multiple(@hyperperiod, load.period) is some(length) {
+    longer_cycle(@loads, load, @hyperperiod else 1, length)
+  }
+
   @loads.push(load)
   @share += load.share()
   @backlog += load.backlog()
@@ -38,20 +66,40 @@ pub fn Core.add(edit self, load: Load) {
 
 // Tests whether the core could take one more load, and looks at no more than `effort` checkpoints.
 pub fn Core.verdict_on(self, extra: Load, effort: Size) -> Verdict {
+  claim if result is :fits { passes(@loads + [extra]) }
+  claim if result is :overloaded { not passes(@loads + [extra]) }
+
+  spec all = @loads + [extra]
   least_share = @share + extra.share()
-  if least_share > whole_core { return :overloaded }
+  prove least_share == total_share(all)
+  if least_share > whole_core {
+    proof excess_share_fails(all)
+    return :overloaded
+  }
 
   // Rounding took less than 1 from each share. Only if that could matter are they added exactly.
   spare = whole_core - (least_share + @loads.size + 1)
   if spare <= 0 and exceeds_one_core(@loads + [extra]) { return :overloaded }
 
   backlog = @backlog + extra.backlog()
-  if backlog == 0 { return :fits }
+  prove backlog == total_backlog(all)
+  if backlog == 0 {
+    proof passes_without_backlog(all)
+    return :fits
+  }
 
   // Demand can't overtake time once the spare share has absorbed the backlog. And it repeats after
   // a hyperperiod, so a first miss can't come later than that either.
   var horizon = common_multiple(@hyperperiod, extra.period)
-  if spare > 0 and backlog / spare <= (horizon else max_horizon) { horizon = Int(backlog / spare) }
+  proof if horizon is some(length) {
+    longer_cycle(@loads, extra, @hyperperiod else 1, length)
+    cycle_is_horizon(all, length)
+  }
+
+  if spare > 0 and backlog / spare <= (horizon else max_horizon) {
+    horizon = Int(backlog / spare)
+    proof backlog_sets_horizon(all, spare, backlog / spare)
+  }
 
   verdict = scan(@loads, extra, horizon else max_horizon, effort)
   if verdict is :fits and horizon is none { :undecided } else { verdict }
@@ -63,16 +111,36 @@ pub fn Core.verdict_on(self, extra: Load, effort: Size) -> Verdict {
 // the search jumps over them all. That's Zhang and Burns's QPA. Here it runs in windows that double
 // in size, since most overloads come early and the horizon can be far away.
 fn scan(loads: [Load], extra: Load, horizon: Int, effort: Size) -> Verdict {
+  proved require passes(loads)
+  claim if result is :fits { passes_up_to(loads + [extra], horizon) }
+  claim if result is :overloaded { not passes(loads + [extra]) }
+
+  spec all = loads + [extra]
+  proof passes_before_deadline(loads, extra)
+
   // Before the extra load's first deadline, the core is as it was.
   var cleared = extra.deadline - 1, checkpoints = 0
   while cleared < horizon {
+    invariant cleared >= 0, passes_up_to(all, cleared)
+
     window_end = min(2 * cleared + 1, horizon)
     var span = window_end
     while span > cleared {
+      invariant passes_between(all, span + 1, window_end)
+
       if checkpoints == effort { return :undecided }
       checkpoints += 1
       due = loads.sum(load => load.due_within(span)) + extra.due_within(span)
-      if due > span { return :overloaded }
+      prove due == demand(all, span) by {
+        sum_same(loads, load => load.due_within(span), load => demand_of(load, span))
+      }
+
+      if due > span {
+        proof overload_fails(all, span)
+        return :overloaded
+      }
+
+      proof skip_is_safe(all, span)
       span = due - 1
     }
 
@@ -82,8 +150,11 @@ fn scan(loads: [Load], extra: Load, horizon: Int, effort: Size) -> Verdict {
   :fits
 }
 
-// The work of the jobs that are both released and due within the span.
-fn Load.due_within(self, span: Int) -> Int { (span + @period - @deadline) / @period * @cost }
+fn Load.due_within(self, span: Int) -> Int {
+  claim if span >= 0 { result == demand_of(self, span) }
+
+  (span + @period - @deadline) / @period * @cost
+}
 
 // The part of a core that the load uses in the long run, rounded down.
 fn Load.share(self) -> i128 { whole_core * @cost / @period }
@@ -92,18 +163,30 @@ fn Load.share(self) -> i128 { whole_core * @cost / @period }
 fn Load.backlog(self) -> i128 { (@share() + 1) * (@period - @deadline) }
 
 fn exceeds_one_core(loads: [Load]) -> Bool {
+  claim if result { not passes(loads) } else { fits_in_product(loads) }
+
   var work = Nat.zero(), time = Nat.from_u64(1)
-  for load in loads {
+  for done, load in loads {
+    invariant time.value() == product(loads[..done])
+    invariant work.value() == demand(loads[..done], time.value())
+
+    proof next_fraction(loads[..done + 1])
     period = Nat.from_u64(u64(load.period))
     work = work.mul(period).add(time.mul(Nat.from_u64(u64(load.cost))))
     time = time.mul(period)
   }
 
+  proof if work.value() > time.value() { overload_fails(loads, time.value()) }
   work.compare(time) > 0
 }
 
 // Returns the least common multiple, or none if it's beyond max_horizon.
 fn common_multiple(hyperperiod: Int?, period: Ticks) -> Int? {
+  proved require (hyperperiod else 1) >= 1
+  claim if result is some(length) {
+    length >= 1 and length % period == 0 and hyperperiod is some(given) and length % given == 0
+  }
+
   known = try hyperperiod
   factor = period / known.gcd(period)
   if i128(known) * factor > max_horizon { none } else { known * factor }

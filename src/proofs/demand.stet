@@ -1,0 +1,276 @@
+// Why the demand test's shortcuts give the same answer as a test of every span.
+part of demand
+
+spec fn share_of(load: Load) -> Int { whole_core * load.cost / load.period }
+spec fn backlog_of(load: Load) -> Int { (share_of(load) + 1) * (load.period - load.deadline) }
+spec fn total_share(loads: [Load]) -> Int { loads.sum(load => share_of(load)) }
+spec fn total_backlog(loads: [Load]) -> Int { loads.sum(load => backlog_of(load)) }
+
+spec fn passes_between(loads: [Load], low: Int, high: Int) -> Bool {
+  every span in low..=high { demand(loads, span) <= span }
+}
+
+spec fn passes_up_to(loads: [Load], high: Int) -> Bool { passes_between(loads, 0, high) }
+
+proof fn passes_at(loads: [Load], span: Span) {
+  require span.ticks >= 0
+  claim if passes(loads) { demand(loads, span.ticks) <= span.ticks }
+}
+
+proof fn overload_fails(loads: [Load], span: Int) {
+  require span >= 0, demand(loads, span) > span
+  claim not passes(loads)
+
+  passes_at(loads, Span { ticks: span })
+}
+
+// Skipping checkpoints
+
+proof fn passes_before_deadline(loads: [Load], extra: Load) {
+  require passes(loads)
+  claim passes_up_to(loads + [extra], extra.deadline - 1)
+
+  prove every span in 0..extra.deadline { demand(loads + [extra], span) <= span } by {
+    passes_at(loads, Span { ticks: span })
+  }
+}
+
+proof fn one_demand_rises(load: Load, shorter: Int, longer: Int) {
+  require shorter <= longer
+  claim 0 <= demand_of(load, shorter) <= demand_of(load, longer)
+}
+
+proof fn demand_rises(loads: [Load], shorter: Int, longer: Int) {
+  require shorter <= longer
+  claim 0 <= demand(loads, shorter) <= demand(loads, longer)
+
+  if loads.last() is some(last) {
+    demand_rises(loads[..loads.size - 1], shorter, longer)
+    one_demand_rises(last, shorter, longer)
+  }
+}
+
+proof fn skip_is_safe(loads: [Load], span: Int) {
+  claim passes_between(loads, demand(loads, span), span)
+
+  prove every shorter in demand(loads, span)..=span { demand(loads, shorter) <= shorter } by {
+    demand_rises(loads, shorter, span)
+  }
+}
+
+// Shares: demand stays between two straight lines
+
+proof fn one_demand_below_line(load: Load, span: Int) {
+  require span >= 0
+  claim demand_of(load, span) * whole_core <= (share_of(load) + 1) * span + backlog_of(load)
+
+  spec jobs = (span + load.period - load.deadline) / load.period
+  prove jobs >= 0, demand_of(load, span) == jobs * load.cost
+  prove load.cost * whole_core <= (share_of(load) + 1) * load.period
+  prove jobs * load.cost * whole_core <= (share_of(load) + 1) * (jobs * load.period)
+  prove jobs * load.period <= span + load.period - load.deadline
+}
+
+proof fn demand_below_line(loads: [Load], span: Int) {
+  require span >= 0
+  claim demand(loads, span) * whole_core
+    <= (total_share(loads) + loads.size) * span + total_backlog(loads)
+
+  if loads.last() is some(last) {
+    demand_below_line(loads[..loads.size - 1], span)
+    one_demand_below_line(last, span)
+  }
+}
+
+proof fn backlog_sets_horizon(loads: [Load], spare: Int, horizon: Int) {
+  require spare > 0, spare == whole_core - (total_share(loads) + loads.size)
+  require horizon == total_backlog(loads) / spare
+  claim if passes_up_to(loads, horizon) { passes(loads) }
+
+  prove every span: Span {
+    if span.ticks >= 0 and span.ticks > horizon { demand(loads, span.ticks) <= span.ticks }
+  } by {
+    demand_below_line(loads, span.ticks)
+    prove total_backlog(loads) <= spare * span.ticks
+  }
+}
+
+proof fn one_demand_above_line(load: Load, scale: Int) {
+  require scale >= 0
+  claim demand_of(load, scale * whole_core) >= scale * share_of(load) - load.cost
+
+  spec jobs = scale * whole_core / load.period
+  prove demand_of(load, scale * whole_core) >= jobs * load.cost
+  prove scale * share_of(load) * load.period <= scale * whole_core * load.cost
+  prove scale * whole_core * load.cost <= (jobs + 1) * load.cost * load.period
+}
+
+proof fn demand_above_line(loads: [Load], scale: Int) {
+  require scale >= 0
+  claim demand(loads, scale * whole_core)
+    >= scale * total_share(loads) - loads.sum(load => load.cost)
+
+  if loads.last() is some(last) {
+    demand_above_line(loads[..loads.size - 1], scale)
+    one_demand_above_line(last, scale)
+  }
+}
+
+proof fn excess_share_fails(loads: [Load]) {
+  require total_share(loads) > whole_core
+  claim not passes(loads)
+
+  spec scale = loads.sum(load => load.cost) + 1
+  demand_above_line(loads, scale)
+  overload_fails(loads, scale * whole_core)
+}
+
+// Cycles: demand repeats after any common multiple of the periods
+
+spec fn is_cycle(loads: [Load], length: Int) -> Bool {
+  length >= 1 and every load in loads { length % load.period == 0 }
+}
+
+proof fn multiple_of_multiple(small: Int, middle: Int, large: Int) {
+  require small >= 1, middle >= 1, large >= 1, middle % small == 0, large % middle == 0
+  claim large % small == 0
+
+  prove large == (large / middle) * (middle / small) * small
+}
+
+proof fn longer_cycle(loads: [Load], extra: Load, length: Int, longer: Int) {
+  require is_cycle(loads, length), longer >= 1, longer % length == 0, longer % extra.period == 0
+  claim is_cycle(loads + [extra], longer)
+
+  prove every load in loads { longer % load.period == 0 } by {
+    multiple_of_multiple(load.period, length, longer)
+  }
+}
+
+proof fn one_demand_repeats(load: Load, length: Int, span: Int) {
+  require length >= 1, length % load.period == 0, span >= 0
+  claim demand_of(load, length) == length / load.period * load.cost
+  claim demand_of(load, span + length) == demand_of(load, span) + demand_of(load, length)
+}
+
+proof fn demand_repeats(loads: [Load], length: Int, span: Int) {
+  require is_cycle(loads, length), span >= 0
+  claim demand(loads, span + length) == demand(loads, span) + demand(loads, length)
+
+  if loads.last() is some(last) {
+    demand_repeats(loads[..loads.size - 1], length, span)
+    one_demand_repeats(last, length, span)
+  }
+}
+
+proof fn passes_in_later_cycle(loads: [Load], length: Int, span: Int) {
+  require is_cycle(loads, length), passes_up_to(loads, length), span >= 0
+  claim demand(loads, span) <= span
+  decreases span
+
+  if span > length {
+    passes_in_later_cycle(loads, length, span - length)
+    demand_repeats(loads, length, span - length)
+  }
+}
+
+proof fn cycle_is_horizon(loads: [Load], length: Int) {
+  require is_cycle(loads, length)
+  claim if passes_up_to(loads, length) { passes(loads) }
+
+  if passes_up_to(loads, length) {
+    prove every span: Span {
+      if span.ticks >= 0 { demand(loads, span.ticks) <= span.ticks }
+    } by {
+      passes_in_later_cycle(loads, length, span.ticks)
+    }
+  }
+}
+
+// The exact sum of the shares, whose denominator is the product of the periods
+
+spec fn product(loads: [Load]) -> Int {
+  claim result >= 1
+
+  last = loads.last() else return 1
+  product(loads[..loads.size - 1]) * last.period
+}
+
+spec fn fits_in_product(loads: [Load]) -> Bool { demand(loads, product(loads)) <= product(loads) }
+
+proof fn product_is_cycle(loads: [Load]) {
+  claim is_cycle(loads, product(loads))
+
+  if loads.last() is some(last) {
+    spec earlier = loads[..loads.size - 1]
+    product_is_cycle(earlier)
+    longer_cycle(earlier, last, product(earlier), product(loads))
+    prove loads == earlier + [last]
+  }
+}
+
+proof fn demand_of_cycles(loads: [Load], length: Int, count: Int) {
+  require is_cycle(loads, length), count >= 1
+  claim demand(loads, count * length) == count * demand(loads, length)
+  decreases count
+
+  if count > 1 {
+    demand_of_cycles(loads, length, count - 1)
+    demand_repeats(loads, length, (count - 1) * length)
+  }
+}
+
+proof fn next_fraction(loads: [Load]) {
+  require loads.size > 0
+
+  spec earlier = loads[..loads.size - 1]
+  spec last = loads[loads.size - 1]
+  claim demand(loads, product(loads))
+    == demand(earlier, product(earlier)) * last.period + product(earlier) * last.cost
+
+  product_is_cycle(earlier)
+  demand_of_cycles(earlier, product(earlier), last.period)
+  one_demand_repeats(last, product(loads), 0)
+}
+
+// With no early deadlines, the shares alone decide
+
+proof fn one_demand_in_proportion(load: Load, length: Int, span: Int) {
+  require load.deadline == load.period, length >= 1, length % load.period == 0, span >= 0
+  claim demand_of(load, span) * length <= demand_of(load, length) * span
+
+  one_demand_repeats(load, length, 0)
+  prove demand_of(load, span) == span / load.period * load.cost
+  prove demand_of(load, span) * length
+    == demand_of(load, length) * (span / load.period * load.period)
+}
+
+proof fn backlog_is_never_negative(loads: [Load]) { claim total_backlog(loads) >= 0 }
+
+proof fn demand_in_proportion(loads: [Load], length: Int, span: Int) {
+  require total_backlog(loads) == 0, is_cycle(loads, length), span >= 0
+  claim demand(loads, span) * length <= demand(loads, length) * span
+
+  if loads.last() is some(last) {
+    backlog_is_never_negative(loads[..loads.size - 1])
+    demand_in_proportion(loads[..loads.size - 1], length, span)
+    one_demand_in_proportion(last, length, span)
+  }
+}
+
+proof fn passes_without_backlog(loads: [Load]) {
+  require total_backlog(loads) == 0
+  require total_share(loads) + loads.size < whole_core or fits_in_product(loads)
+  claim passes(loads)
+
+  product_is_cycle(loads)
+  prove every span: Span {
+    if span.ticks >= 0 { demand(loads, span.ticks) <= span.ticks }
+  } by {
+    if fits_in_product(loads) {
+      demand_in_proportion(loads, product(loads), span.ticks)
+    } else {
+      demand_below_line(loads, span.ticks)
+    }
+  }
+}
