@@ -24,6 +24,22 @@ proof fn overload_fails(loads: [Load], span: Int) {
   passes_at(loads, Span { ticks: span })
 }
 
+pub proof fn more_work_never_helps(loads: [Load], more: Load, extra: Load) {
+  claim if passes(loads + [more] + [extra]) { passes(loads + [extra]) }
+
+  prove every span: Span {
+    demand(loads + [extra], span.ticks) <= demand(loads + [more] + [extra], span.ticks)
+  }
+}
+
+pub proof fn passes_alone(load: Load) {
+  claim passes([load])
+
+  prove every span: Span {
+    if span.ticks >= 0 { demand_of(load, span.ticks) <= span.ticks }
+  }
+}
+
 // Skipping checkpoints
 
 proof fn passes_before_deadline(loads: [Load], extra: Load) {
