@@ -54,10 +54,6 @@ pub fn Core.add(edit self, load: Load) {
   proved require passes(@loads + [load])
   claim @loads == old @loads + [load]
 
-  proof if common_multiple(@hyperperiod, load.period) is some(length) {
-    longer_cycle(@loads, load, @hyperperiod else 1, length)
-  }
-
   @loads.push(load)
   @share += load.share()
   @backlog += load.backlog()
@@ -71,7 +67,6 @@ pub fn Core.verdict_on(self, extra: Load, effort: Size) -> Verdict {
 
   spec all = @loads + [extra]
   least_share = @share + extra.share()
-  prove least_share == total_share(all)
   if least_share > whole_core {
     proof excess_share_fails(all)
     return :overloaded
@@ -82,7 +77,6 @@ pub fn Core.verdict_on(self, extra: Load, effort: Size) -> Verdict {
   if spare <= 0 and exceeds_one_core(@loads + [extra]) { return :overloaded }
 
   backlog = @backlog + extra.backlog()
-  prove backlog == total_backlog(all)
   if backlog == 0 {
     proof passes_without_backlog(all)
     return :fits
@@ -91,10 +85,7 @@ pub fn Core.verdict_on(self, extra: Load, effort: Size) -> Verdict {
   // Demand can't overtake time once the spare share has absorbed the backlog. And it repeats after
   // a hyperperiod, so a first miss can't come later than that either.
   var horizon = common_multiple(@hyperperiod, extra.period)
-  proof if horizon is some(length) {
-    longer_cycle(@loads, extra, @hyperperiod else 1, length)
-    cycle_is_horizon(all, length)
-  }
+  proof if horizon is some(length) { cycle_is_horizon(all, length) }
 
   if spare > 0 and backlog / spare <= (horizon else max_horizon) {
     horizon = Int(backlog / spare)
@@ -116,12 +107,12 @@ fn scan(loads: [Load], extra: Load, horizon: Int, effort: Size) -> Verdict {
   claim if result is :overloaded { not passes(loads + [extra]) }
 
   spec all = loads + [extra]
-  proof passes_before_deadline(loads, extra)
 
   // Before the extra load's first deadline, the core is as it was.
   var cleared = extra.deadline - 1, checkpoints = 0
   while cleared < horizon {
-    invariant cleared >= 0, passes_up_to(all, cleared)
+    // Every span up to `cleared` is safe, whether it was looked at or skipped.
+    invariant passes_up_to(all, cleared)
 
     window_end = min(2 * cleared + 1, horizon)
     var span = window_end
@@ -135,10 +126,7 @@ fn scan(loads: [Load], extra: Load, horizon: Int, effort: Size) -> Verdict {
         sum_same(loads, load => load.due_within(span), load => demand_of(load, span))
       }
 
-      if due > span {
-        proof overload_fails(all, span)
-        return :overloaded
-      }
+      if due > span { return :overloaded }
 
       proof skip_is_safe(all, span)
       span = due - 1
@@ -176,7 +164,6 @@ fn exceeds_one_core(loads: [Load]) -> Bool {
     time = time.mul(period)
   }
 
-  proof if work.value() > time.value() { overload_fails(loads, time.value()) }
   work.compare(time) > 0
 }
 

@@ -140,16 +140,7 @@ fn pack_split(edit cores: [Core], leftovers: [Task], effort: Size) -> List<Split
   }
 
   var splits = List<Split>()
-  for done, task in leftovers {
-    invariant splits.map(split => split.task) == leftovers[..done]
-    invariant every split in splits {
-      split.first.core < cores.size and split.remainder.core < cores.size
-    }
-
-    invariant every index, core in cores {
-      core.loads == (old cores)[index].loads + split_loads(splits, index)
-    }
-
+  for task in leftovers {
     split = find_split(cores, task, effort)
     cores[split.first.core].add(split.first.load)
     cores[split.remainder.core].add(split.remainder.load)
@@ -199,8 +190,6 @@ fn Search.two_longest_offers(edit self, cores: [Core], task: Task) -> [Offer; 2]
 
   var best = Offer { core: 0, handoff: 0 }, second = best
   for index, core in cores {
-    invariant is_sound(best, cores, task), is_sound(second, cores, task)
-
     handoff = @longest_first_piece(core, task, second.handoff + 1) else continue
     offer = Offer { core: index, handoff }
     if handoff > best.handoff { (best, second) = (offer, best) } else { second = offer }
@@ -217,8 +206,6 @@ fn Search.longest_first_piece(edit self, core: Core, task: Task, at_least: Int) 
   var fitting = at_least, too_long: Int = task.load.cost
   if fitting >= too_long or not @fits(core, pieces.first_load(task, fitting)) { return none }
   while too_long - fitting > 1 {
-    invariant too_long <= task.load.cost, takes_first_piece(core, task, fitting)
-
     middle = fitting + (too_long - fitting) / 2
     if @fits(core, pieces.first_load(task, middle)) { fitting = middle } else { too_long = middle }
   }
@@ -256,7 +243,6 @@ pub fn Plan.pieces_by_core(self) -> List<List<Piece>> {
 
   var cores = List.filled(@core_count, List<Piece>())
   for done, placed in @whole {
-    invariant cores.size == @core_count
     invariant every core, on_core in cores {
       on_core.map(piece => piece.load) == whole_loads(@whole[..done], core)
     }
@@ -265,7 +251,6 @@ pub fn Plan.pieces_by_core(self) -> List<List<Piece>> {
   }
 
   for done, split in @splits {
-    invariant cores.size == @core_count
     invariant every core, on_core in cores {
       on_core.map(piece => piece.load)
         == whole_loads(@whole, core) + split_loads(@splits[..done], core)

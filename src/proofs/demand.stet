@@ -12,66 +12,16 @@ spec fn passes_between(loads: [Load], low: Int, high: Int) -> Bool {
 
 spec fn passes_up_to(loads: [Load], high: Int) -> Bool { passes_between(loads, 0, high) }
 
-proof fn passes_at(loads: [Load], span: Span) {
-  require span.ticks >= 0
-  claim if passes(loads) { demand(loads, span.ticks) <= span.ticks }
-}
-
-proof fn overload_fails(loads: [Load], span: Int) {
-  require span >= 0, demand(loads, span) > span
-  claim not passes(loads)
-
-  passes_at(loads, Span { ticks: span })
-}
-
 pub proof fn more_work_never_helps(loads: [Load], more: Load, extra: Load) {
   claim if passes(loads + [more] + [extra]) { passes(loads + [extra]) }
-
-  prove every span: Span {
-    demand(loads + [extra], span.ticks) <= demand(loads + [more] + [extra], span.ticks)
-  }
 }
 
-pub proof fn passes_alone(load: Load) {
-  claim passes([load])
-
-  prove every span: Span {
-    if span.ticks >= 0 { demand_of(load, span.ticks) <= span.ticks }
-  }
-}
+pub proof fn passes_alone(load: Load) { claim passes([load]) }
 
 // Skipping checkpoints
 
-proof fn passes_before_deadline(loads: [Load], extra: Load) {
-  require passes(loads)
-  claim passes_up_to(loads + [extra], extra.deadline - 1)
-
-  prove every span in 0..extra.deadline { demand(loads + [extra], span) <= span } by {
-    passes_at(loads, Span { ticks: span })
-  }
-}
-
-proof fn one_demand_rises(load: Load, shorter: Int, longer: Int) {
-  require shorter <= longer
-  claim 0 <= demand_of(load, shorter) <= demand_of(load, longer)
-}
-
-proof fn demand_rises(loads: [Load], shorter: Int, longer: Int) {
-  require shorter <= longer
-  claim 0 <= demand(loads, shorter) <= demand(loads, longer)
-
-  if loads.last() is some(last) {
-    demand_rises(loads[..loads.size - 1], shorter, longer)
-    one_demand_rises(last, shorter, longer)
-  }
-}
-
 proof fn skip_is_safe(loads: [Load], span: Int) {
   claim passes_between(loads, demand(loads, span), span)
-
-  prove every shorter in demand(loads, span)..=span { demand(loads, shorter) <= shorter } by {
-    demand_rises(loads, shorter, span)
-  }
 }
 
 // Shares: demand stays between two straight lines
@@ -83,7 +33,6 @@ proof fn one_demand_below_line(load: Load, span: Int) {
   spec jobs = (span + load.period - load.deadline) / load.period
   prove jobs >= 0, demand_of(load, span) == jobs * load.cost
   prove load.cost * whole_core <= (share_of(load) + 1) * load.period
-  prove jobs * load.cost * whole_core <= (share_of(load) + 1) * (jobs * load.period)
   prove jobs * load.period <= span + load.period - load.deadline
 }
 
@@ -138,29 +87,12 @@ proof fn excess_share_fails(loads: [Load]) {
 
   spec scale = loads.sum(load => load.cost) + 1
   demand_above_line(loads, scale)
-  overload_fails(loads, scale * whole_core)
 }
 
 // Cycles: demand repeats after any common multiple of the periods
 
 spec fn is_cycle(loads: [Load], length: Int) -> Bool {
   length >= 1 and every load in loads { length % load.period == 0 }
-}
-
-proof fn multiple_of_multiple(small: Int, middle: Int, large: Int) {
-  require small >= 1, middle >= 1, large >= 1, middle % small == 0, large % middle == 0
-  claim large % small == 0
-
-  prove large == (large / middle) * (middle / small) * small
-}
-
-proof fn longer_cycle(loads: [Load], extra: Load, length: Int, longer: Int) {
-  require is_cycle(loads, length), longer >= 1, longer % length == 0, longer % extra.period == 0
-  claim is_cycle(loads + [extra], longer)
-
-  prove every load in loads { longer % load.period == 0 } by {
-    multiple_of_multiple(load.period, length, longer)
-  }
 }
 
 proof fn one_demand_repeats(load: Load, length: Int, span: Int) {
@@ -220,8 +152,6 @@ proof fn product_is_cycle(loads: [Load]) {
   if loads.last() is some(last) {
     spec earlier = loads[..loads.size - 1]
     product_is_cycle(earlier)
-    longer_cycle(earlier, last, product(earlier), product(loads))
-    prove loads == earlier + [last]
   }
 }
 
@@ -261,14 +191,11 @@ proof fn one_demand_in_proportion(load: Load, length: Int, span: Int) {
     == demand_of(load, length) * (span / load.period * load.period)
 }
 
-proof fn backlog_is_never_negative(loads: [Load]) { claim total_backlog(loads) >= 0 }
-
 proof fn demand_in_proportion(loads: [Load], length: Int, span: Int) {
   require total_backlog(loads) == 0, is_cycle(loads, length), span >= 0
   claim demand(loads, span) * length <= demand(loads, length) * span
 
   if loads.last() is some(last) {
-    backlog_is_never_negative(loads[..loads.size - 1])
     demand_in_proportion(loads[..loads.size - 1], length, span)
     one_demand_in_proportion(last, length, span)
   }

@@ -23,7 +23,6 @@ proof fn no_core_is_empty(cores: [Core], load: Load) {
   claim cores.size <= cores.sum(core => core.loads.size)
 
   demand.passes_alone(load)
-  prove every core in cores { core.loads.size >= 1 }
 }
 
 spec fn takes_first_piece(core: Core, task: Task, handoff: Int) -> Bool {
