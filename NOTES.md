@@ -12,3 +12,15 @@
 4. A task is split only when no core can take it whole.
 5. Each of my tasks is in the plan exactly once, and only on cores that I have.
 6. In the timeline, every job gets all of its time, migration included, between its release and its deadline.
+
+## Other rules that a user would notice
+- Tasks are placed in order of cost over deadline, largest first, with ties in the file's order. Each goes on the lowest-numbered core that's shown to take it. Cores and jobs are numbered from 0.
+- A leftover's first piece is the longest that a core is shown to take, provided that another core can take the remainder. That search starts at 2,000 checkpoints for each test, and only tries harder if it finds no split. So a first piece may be a little shorter than it could be.
+- A core whose demand test is undecided is passed over. If no other core takes the task whole, the command gives up, and doesn't split it. A test is also undecided if it would have to look beyond 4 × 10^18 ticks.
+- The demand test assumes that all of a core's pieces can be released together. It gives no credit for a remainder's offset.
+- Each piece has at least one tick of the task's own work. A task whose cost and overhead together exceed its deadline is never split.
+- Preempting a job on its own core costs nothing, and nor does starting the next job back on the first core.
+- In the timeline, every task is first released at 0, and every job takes its full cost. Equal deadlines go to the job that was released first, and then to the earlier row of the table.
+- Unless `--until` is given, the timeline covers the longest period, or 100 of the shortest if that's less.
+- A task's name is one word, and is used once. A cost above the deadline is bad input. A file with no tasks gets an empty plan.
+- When there's no plan, nothing goes to standard output, and the message names the first task that couldn't be placed.
