@@ -77,7 +77,7 @@ It exits with 0 for a plan, 1 if it found none, 2 for bad input, 3 if it gave up
 ## What's only tested or checked at run time
 - That a simulated job stays within its turn is checked on every run. The simulation is tested against one that goes tick by tick.
 - That a plan is found at all is tested. So is that, given the cores as they stand and no undecided test, a leftover is split whenever some pair of cores could share it. That's compared with trying every pair and every handoff.
-- Reading the file, and printing the tables and the chart, are tested.
+- Reading the file, and turning a plan into the printed tables, chart and runs, are tested.
 
 ## Speed
-A few hundred tasks take milliseconds. 10,000 tasks that fill 256 cores to 99.5% took 0.2 s. Tests get slow as a core with early deadlines or split pieces nears 100%: 10,000 tasks with early deadlines on 8 cores took 6 s.
+A few hundred tasks usually take milliseconds. 10,000 tasks that fill 256 cores to 99.5% took 0.2 s. Tests get slow as a core with early deadlines or split pieces nears 100%: 10,000 tasks with early deadlines on 8 cores took 6 s.
