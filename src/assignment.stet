@@ -1,6 +1,7 @@
 // Describes a plan, or why there isn't one.
 import unicode
 import ./demand { Load }
+import ./names { Names }
 import ./pieces { Piece, Split }
 import ./planner { NoPlan, Plan }
 import ./workload { Workload }
@@ -8,9 +9,9 @@ import ./workload { Workload }
 pub fn describe(given: Workload, plan: Plan) -> Text {
   var text = "{summary(given)}, {plan.splits.size} split.\n"
   cores = plan.pieces_by_core()
-  if not cores.is_empty() { text.add("\n{piece_table(cores)}") }
+  if not cores.is_empty() { text.add("\n{piece_table(given.names, cores)}") }
   if not plan.splits.is_empty() { text.add("\n") }
-  for split in plan.splits { text.add("{handoff(split)}\n") }
+  for split in plan.splits { text.add("{handoff(given.names, split)}\n") }
 
   idle = given.cores - cores.size
   if idle > 0 {
@@ -20,7 +21,7 @@ pub fn describe(given: Workload, plan: Plan) -> Text {
   text
 }
 
-fn piece_table(cores: [List<Piece>]) -> Text {
+fn piece_table(all: Names, cores: [List<Piece>]) -> Text {
   var rows: List<List<Text>> = [["core", "task", "offset", "cost", "deadline", "period", "load"]]
   for core, on_core in cores {
     for piece in on_core {
@@ -28,7 +29,7 @@ fn piece_table(cores: [List<Piece>]) -> Text {
       share = percent([piece.load])
       rows.push([
         "{core}",
-        piece.label(),
+        piece.label(all),
         "{piece.offset}",
         "{cost}",
         "{deadline}",
@@ -43,16 +44,16 @@ fn piece_table(cores: [List<Piece>]) -> Text {
   unicode.format_table(rows, [:right, :left, :right, :right, :right, :right, :right])
 }
 
-fn handoff(split: Split) -> Text {
+fn handoff(all: Names, split: Split) -> Text {
   first = split.first
   remainder = split.remainder
   work_left = remainder.load.cost - remainder.migration
-  "{split.task.name} runs for {first.load.cost} on core {first.core}, then moves to core "
+  "{all.text(split.task.name)} runs for {first.load.cost} on core {first.core}, then moves to core "
     + "{remainder.core} for {remainder.migration} of migration and {work_left} more of work."
 }
 
 pub fn explain(given: Workload, failure: NoPlan) -> Text {
-  name = failure.task.name
+  name = given.names.text(failure.task.name)
   if failure.is_undecided {
     "gave up: a demand test for {name} was undecided, and a larger --effort may settle it"
   } else {

@@ -1,6 +1,7 @@
 // Draws the simulated timeline, with a row for each piece.
 import unicode
 import ./demand { max_ticks }
+import ./names { Names }
 import ./pieces { Piece }
 import ./simulation { Run, Simulation, Time }
 import ./workload { Task }
@@ -20,7 +21,7 @@ pub fn default_length(tasks: [Task]) -> Time {
   Int(min(i128(longest), 100 * i128(shortest)))
 }
 
-pub fn draw(cores: [List<Piece>], until: Time) -> Text {
+pub fn draw(all: Names, cores: [List<Piece>], until: Time) -> Text {
   require until > 0
 
   scale = Scale.covering(until)
@@ -30,7 +31,7 @@ pub fn draw(cores: [List<Piece>], until: Time) -> Text {
     var cells = List.filled(on_core.size, List.filled(scale.steps, Cell {}))
     for run in Simulation.new(on_core, until) { scale.record(run, edit cells[run.piece]) }
     for index, piece in on_core {
-      rows.push(["{core}", piece.label(), scale.bar(cells[index])])
+      rows.push(["{core}", piece.label(all), scale.bar(cells[index])])
     }
 
     work = cells.sum(row => row.sum(cell => cell.work))

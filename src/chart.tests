@@ -1,13 +1,15 @@
 import ./plain { load }
 import ./planner
 
+const letters = plain.named(1, [load(1, 1, 1); 3]).names
+
 fn crowded(unit: Int) -> List<List<Piece>> {
   loads = [7, 6, 6].map(cost => load(cost * unit, 10 * unit, 10 * unit))
   planner.plan(plain.tasks(loads, migration: unit), 2, 1000).pieces_by_core()
 }
 
 test "a coarse step shows work and migration that fill only part of it" {
-  expect draw(crowded(7), 75) == """
+  expect draw(letters, crowded(7), 75) == """
     Timeline from 0 to 75, in steps of 2 (# work, + some work, m some migration)
 
     core  task           0    10   20   30   40   50   60   70
@@ -24,8 +26,9 @@ test "a coarse step shows work and migration that fill only part of it" {
 }
 
 test "the longest timeline has labels that don't collide, and exact totals" {
-  lines =
-    draw(crowded(max_ticks / 10), max_ticks).lines().map(line => line.words().list().join(" "))
+  lines = draw(letters, crowded(max_ticks / 10), max_ticks)
+    .lines()
+    .map(line => line.words().list().join(" "))
   expect lines[2] == "core task 0 100000000000000000 500000000000000000 900000000000000000"
   expect lines[9] == "0 900000000000000000 100000000000000000 0"
 }

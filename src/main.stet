@@ -31,13 +31,34 @@ table Exit    | code: u8 {
 
 data Failure { exit: Exit, message: Text }
 
+// Passes the input on in parts that each end where a line does, so that it's never all in memory.
+fn read_in_parts(file: cli.FileOrDash?, add: fn([u8])) {
+  var reader = io.reader_or_stdin(file?.path()), wanted = 4096
+  while reader.fill(wanted) >= wanted {
+    if reader.buffered().find_last('\n') is some(last) {
+      add(reader.buffered()[..=last])
+      reader.skip(last + 1)
+    } else {
+      wanted *= 2
+    }
+  }
+
+  add(reader.buffered())
+}
+
 fn read_workload(file: cli.FileOrDash?) -> workload.Workload {
-  bytes = io.reader_or_stdin(file?.path()).read_all() catch e {
+  var draft = workload.Draft.new(), is_utf8 = true
+  read_in_parts(file, lines => {
+    if lines.utf8() is some(text) { draft.add(text) } else { is_utf8 = false }
+  }) catch e {
     fail Failure { exit: :bad_input, message: "{e}" }
   }
 
-  text = bytes.utf8() else fail Failure { exit: :bad_input, message: "the input isn't UTF-8" }
-  workload.parse(text) catch e {
+  if not is_utf8 {
+    fail Failure { exit: :bad_input, message: "the input isn't UTF-8" }
+  }
+
+  draft.finish() catch e {
     place = if e.line_number is some(number) { "line {number}: " } else { "" }
     fail Failure { exit: :bad_input, message: place + e.message }
   }
@@ -55,10 +76,10 @@ fn run(options: Options) {
   io.with_stdout(print => {
     print(assignment.describe(given, plan))
     if until == 0 or cores.is_empty() { return }
-    print("\n{chart.draw(cores, until)}")
+    print("\n{chart.draw(given.names, cores, until)}")
     if options.runs {
       print("\n")
-      run_list.write(cores, until, print)
+      run_list.write(given.names, cores, until, print)
     }
   }) catch e {
     fail Failure { exit: :output_lost, message: "the output is incomplete: {e.text()}" }

@@ -103,6 +103,17 @@ test "bad input exits with 2" with scenarios {
   })
 }
 
+test "a file is read in parts, whatever the length of its lines" with scenarios {
+  padding = "# é\n".repeat(5000) + "#" + "é".repeat(50_000) + "\n"
+  with_tool(() => {
+    expect run_command("", input: padding + roomy) == run_command("roomy")
+    expect run_command("", input: padding + "task a")
+      == refusal(2, "line 5002: the task needs a cost")
+    write_file("binary", concat(["task a\n", padding, [u8(0xff)]]))
+    expect run_command("binary") == refusal(2, "the input isn't UTF-8")
+  })
+}
+
 test "no plan exits with 1, and an undecided test with 3" with scenarios {
   with_tool(() => {
     expect run_command("", input: "cores 1\ntask a cost 2 period 3\ntask b cost 1 period 2")

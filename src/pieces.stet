@@ -1,15 +1,16 @@
 // The pieces that a task runs as: one if it's whole, and two if it's split.
 import ./demand { Load, Ticks }
+import ./names { Name, Names }
 import ./workload { Overhead, Task }
 
 pub type Role = whole | first | remainder
 
 // A piece is released `offset` after its task is, and its load's deadline counts from then. Its
 // load's cost includes `migration`, which is spent first.
-pub data Piece { name: Text, role: Role, core: Size, offset: Int, migration: Overhead, load: Load }
+pub data Piece { name: Name, role: Role, core: Size, offset: Int, migration: Overhead, load: Load }
 
-pub fn Piece.label(self) -> Text {
-  if @role is :whole { @name } else { "{@name} ({@role.name})" }
+pub fn Piece.label(self, all: Names) -> Text {
+  if @role is :whole { all.text(@name) } else { "{all.text(@name)} ({@role.name})" }
 }
 
 pub data Whole { task: Task, core: Size }

@@ -1,6 +1,7 @@
 // Slow and obvious versions, which the tests compare with the real code.
 import random
 import ./demand { Load }
+import ./names { Name, Names }
 import ./workload { Task, Workload }
 
 // Every period that's generated divides this.
@@ -31,10 +32,21 @@ pub fn passes(loads: [Load]) -> Bool {
   true
 }
 
-// Names the tasks a, b, c and so on.
-pub fn tasks(loads: [Load], migration: Int = 0) -> List<Task> {
-  List.filled_by(loads.size, i => Task { name: "{Char(u8('a' + i))}", load: loads[i], migration })
+// Names the tasks a, b, c and so on, and then t26, t27 and so on.
+pub fn named(cores: Int, loads: [Load], migration: Int = 0) -> Workload {
+  var all = Names.new()
+  listed = List.filled_by(loads.size, i => {
+    spelling = if i < 26 { "{Char(u8('a' + i))}" } else { "t{i}" }
+    Task { name: all.add(spelling), load: loads[i], migration }
+  })
+
+  Workload { cores, tasks: listed, names: all }
 }
+
+pub fn tasks(loads: [Load], migration: Int = 0) -> List<Task> { named(1, loads, migration).tasks }
+
+// Spells the name of one of the first 26 tasks.
+pub fn letter(name: Name) -> Text { named(1, [load(1, 1, 1); 26]).names.text(name) }
 
 // Makes large tasks that nearly fill the cores, since those are the ones that get split.
 pub fn crowded_workload(seed: u64) -> Workload {
@@ -52,5 +64,5 @@ pub fn crowded_workload(seed: u64) -> Workload {
     }
   }
 
-  Workload { cores, tasks: tasks(loads, rng.below(3)) }
+  named(cores, loads, rng.below(3))
 }

@@ -3,7 +3,7 @@ import ./plain { load }
 const effort = 10_000
 
 fn names_by_core(found: Plan) -> List<Text> {
-  found.pieces_by_core().map(pieces => pieces.map(piece => piece.name).join(" "))
+  found.pieces_by_core().map(pieces => pieces.map(piece => plain.letter(piece.name)).join(" "))
 }
 
 test "the densest task goes first, on the first core that can take it" {
@@ -19,7 +19,12 @@ test "cores that aren't needed stay idle, however many there are" {
 
 test "a task that has no room is named" {
   tasks = plain.tasks([load(6, 10, 10), load(7, 10, 10)])
-  expect plan(tasks, 1, effort) fails NoPlan { task: Task { name: "a", .. }, is_undecided: false }
+  _ = plan(tasks, 1, effort) catch e {
+    expect plain.letter(e.task.name) == "a" and not e.is_undecided
+    return
+  }
+
+  panic("there was a plan")
 }
 
 test "a core whose test is undecided is passed over" {
@@ -33,10 +38,23 @@ test "a leftover gets the longest first piece that fits, and its remainder pays 
   tasks = plain.tasks([load(7, 10, 10), load(6, 10, 10), load(6, 10, 10)], migration: 1)
   found = plan(tasks, 2, effort)
   expect names_by_core(found) == ["a c", "b c"]
-  expect found.splits[0].first
-    == Piece { name: "c", role: :first, core: 1, offset: 0, migration: 0, load: load(4, 4, 10) }
-  expect found.splits[0].remainder
-    == Piece { name: "c", role: :remainder, core: 0, offset: 4, migration: 1, load: load(3, 6, 10) }
+  expect found.splits[0].first == Piece {
+    name: tasks[2].name,
+    role: :first,
+    core: 1,
+    offset: 0,
+    migration: 0,
+    load: load(4, 4, 10),
+  }
+
+  expect found.splits[0].remainder == Piece {
+    name: tasks[2].name,
+    role: :remainder,
+    core: 0,
+    offset: 4,
+    migration: 1,
+    load: load(3, 6, 10),
+  }
 }
 
 test "a migration can cost more than the cores or the deadline can spare" {
@@ -50,7 +68,10 @@ test "a migration can cost more than the cores or the deadline can spare" {
 test "a task isn't split while a core might still take it whole" {
   tasks = plain.tasks([load(7, 12, 12), load(5, 9, 10), load(6, 12, 12)])
   expect names_by_core(plan(tasks, 2, effort)) == ["a", "b c"]
-  expect plan(tasks, 2, 2) fails NoPlan { task: Task { name: "c", .. }, is_undecided: true }
+  expect plan(tasks, 2, 2) fails NoPlan {
+    task: Task { load: Load { cost: 6, .. }, .. },
+    is_undecided: true,
+  }
 }
 
 test "the largest times can be split" {

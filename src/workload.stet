@@ -1,43 +1,63 @@
 // Reads the file that says how many cores there are and what the tasks need.
 import ./demand { Load, Ticks, max_ticks }
+import ./names { Name, Names, UniqueNames }
+
+part usual_line
 
 pub type Overhead = Int where 0 <= it <= max_ticks
 pub type CoreCount = Int where it >= 1
 
 // `migration` is the extra time that each job takes if the task is split.
-pub data Task { name: Text, load: Load, migration: Overhead }
-pub data Workload { cores: CoreCount, tasks: List<Task> }
+pub data Task { name: Name, load: Load, migration: Overhead }
+pub data Workload { cores: CoreCount, tasks: List<Task>, names: Names }
 
 pub data ParseError { line_number: Int?, message: Text }
 
 // What's wrong with a line, before its number is known.
 data Mistake { message: Text }
 
-// What the lines have said so far.
-type Draft {
+// What the lines have said so far. The file's overhead may come after its tasks, so they're only
+// given theirs at the end.
+pub type Draft {
+  line_count: Size = 0,
   cores: CoreCount? = none,
   migration: Overhead? = none,
-  tasks: Map<Text, DraftTask> = Map(),
+  tasks: List<Task> = [],
+  own_migrations: List<(Size, Overhead)> = [],
+  names: UniqueNames = UniqueNames.new(),
+  first_error: ParseError? = none,
 }
 
 data DraftTask { load: Load, migration: Overhead? }
 
-pub fn parse(text: Str) -> Workload {
-  var draft = Draft {}
-  for index, line in text.trim_prefix("\u{feff}").lines() {
-    (content, _comment) = line.cut('#')
-    draft.read_line(content.words().list()) catch mistake {
-      fail ParseError { line_number: index + 1, message: mistake.message }
+pub fn Draft.new() -> Draft { Draft {} }
+
+// Reads the next part of the file, which has to end where a line does.
+pub fn Draft.add(edit self, lines: Str) {
+  mark = if @line_count == 0 { "\u{feff}" } else { "" }
+  text = lines.trim_prefix(mark).trim_prefix(mark)
+  var at: Size = 0
+  while at < text.size and @first_error is none {
+    @line_count += 1
+    at = @read_usual_line(text.bytes, at) else {
+      (line, _) = text[at..].cut('\n')
+      (content, _comment) = line.cut('#')
+      @read_line(content.words().list()) catch mistake {
+        @first_error = ParseError { line_number: @line_count, message: mistake.message }
+      }
+
+      at + line.size + 1
     }
   }
+}
 
-  cores = draft.cores
+pub fn Draft.finish(take self) -> Workload {
+  if @first_error is some(error) { fail error }
+  cores = @cores
     else fail ParseError { line_number: none, message: "a line such as `cores 2` is needed" }
-  tasks = draft.tasks.map((name, task) => {
-    Task { name, load: task.load, migration: task.migration else draft.migration else 0 }
-  })
-
-  Workload { cores, tasks }
+  for edit task in @tasks { task.migration = @migration else 0 }
+  for (index, migration) in @own_migrations { @tasks[index].migration = migration }
+  Workload { cores, tasks: take @tasks, names: (take @names).finish() }
 }
 
 fn Draft.read_line(edit self, words: [Str]) {
@@ -56,11 +76,10 @@ fn Draft.read_line(edit self, words: [Str]) {
         fail Mistake { message: "a task's name can't have control characters" }
       }
 
-      if @tasks.has(name) {
-        fail Mistake { message: "there's already a task named {name}" }
-      }
-
-      @tasks[name] = parse_task(words[2..])
+      stored = @names.add(name) else fail Mistake { message: "there's already a task named {name}" }
+      task = parse_task(words[2..])
+      if task.migration is some(own) { @own_migrations.push((@tasks.size, own)) }
+      @tasks.push(Task { name: stored, load: task.load, migration: 0 })
     }
     else => fail Mistake {
       message: "expected `cores N`, `migration N` or `task NAME cost N period N`",

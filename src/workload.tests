@@ -1,4 +1,27 @@
+import random
 import ./plain { load }
+
+fn parse(text: Str) -> Workload {
+  var draft = Draft.new()
+  draft.add(text)
+  draft.finish()
+}
+
+// Reads every line in the general way.
+fn plain_parse(text: Str) -> Workload {
+  var draft = Draft.new()
+  for index, line in text.trim_prefix("\u{feff}").lines() {
+    draft.read_line(line.cut('#').0.words().list()) catch mistake {
+      fail ParseError { line_number: index + 1, message: mistake.message }
+    }
+  }
+
+  draft.finish()
+}
+
+fn spelled(given: Workload) -> List<(Text, Load, Int)> {
+  given.tasks.map(task => (given.names.text(task.name), task.load, Int(task.migration)))
+}
 
 fn complaint(text: Str) -> Text {
   _ = parse(text) catch e { return "{e.line_number else 0}: {e.message}" }
@@ -8,12 +31,43 @@ fn complaint(text: Str) -> Text {
 test "it reads every part of the format" {
   text = "\u{feff}# A comment\r\n\r\ntask lidar cost 6 period 10  # another\r\ncores 2\n"
     + "\ttask caméra period 20 migration 0 deadline 15 cost 3\nmigration 4"
-  expect parse(text) == Workload {
-    cores: 2,
-    tasks: [
-      Task { name: "lidar", load: load(6, 10, 10), migration: 4 },
-      Task { name: "caméra", load: load(3, 15, 20), migration: 0 },
-    ],
+  expect parse(text).cores == 2
+  expect spelled(parse(text)) == [("lidar", load(6, 10, 10), 4), ("caméra", load(3, 15, 20), 0)]
+}
+
+const slips: List<Text> = [
+  " ",
+  "  ",
+  "\t",
+  "\r",
+  "\n",
+  "#",
+  "0",
+  "+",
+  "/",
+  ":",
+  "x",
+  "é",
+  "\u{7f}",
+  "\u{feff}",
+  "",
+]
+
+test "a usual line is read as any other is, even with a slip in it" (seed: u64) {
+  var rng = random.new(seed)
+  for _ in 0..20 {
+    var text = ""
+    for _ in 0..3 {
+      period = rng.between(1, 10.pow(rng.below(19))) + rng.below(2) * 10.pow(rng.below(19))
+      deadline = if rng.chance(0.5) { " deadline {rng.between(1, period + 1)}" } else { "" }
+      text.add("task t{rng.below(12)} cost {1 + period / 9} period {period}{deadline}\n")
+    }
+
+    at = rng.below(text.size)
+    text.replace_range(at, at + rng.below(2), slips[rng.below(slips.size)])
+    text.add("migration 3\ncores 1")
+    expect ("{spelled(parse(text))}" catch e { "{e.line_number else 0}: {e.message}" })
+      == ("{spelled(plain_parse(text))}" catch e { "{e.line_number else 0}: {e.message}" })
   }
 }
 
