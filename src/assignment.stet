@@ -8,7 +8,7 @@ import ./workload { Workload }
 
 pub fn describe(given: Workload, plan: Plan) -> Text {
   var text = "{summary(given)}, {plan.splits.size} split.\n"
-  cores = plan.pieces_by_core()
+  cores = plan.pieces_by_core(given.tasks)
   if not cores.is_empty() { text.add("\n{piece_table(given.names, cores)}") }
   if not plan.splits.is_empty() { text.add("\n") }
   for split in plan.splits { text.add("{handoff(given.names, split)}\n") }

@@ -7,10 +7,10 @@ part proofs/demand
 
 // These two keep every sum in the test within 64 bits.
 pub const max_ticks = 1_000_000_000_000_000_000
-const max_horizon = 4 * max_ticks
+pub const max_horizon = 4 * max_ticks
 
 // A share of a core is a fixed-point number, and this is all of it.
-const whole_core: i128 = 0x1_0000_0000_0000_0000
+pub const whole_core: i128 = 0x1_0000_0000_0000_0000
 
 pub type Ticks = Int where 1 <= it <= max_ticks
 
@@ -37,36 +37,45 @@ pub spec fn passes(loads: [Load]) -> Bool {
 // A test is undecided if it runs out of checkpoints, or would have to look beyond max_horizon.
 pub type Verdict = fits | overloaded | undecided
 
+// What a scan found. An overload comes with a span in which more work is due than fits.
+pub type Finding = safe | overload(Int) | out_of_effort
+
+pub fn Finding.verdict(self) -> Verdict {
+  match self {
+    :safe => :fits
+    :overload(_) => :overloaded
+    :out_of_effort => :undecided
+  }
+}
+
 // The totals let most tests finish without reading the loads.
 pub type Core {
   pub readonly loads: List<Load>,
-  share: i128,
-  backlog: i128,
-  hyperperiod: Int?,  // This is none once it has passed max_horizon.
+  pub readonly share: i128,
+  pub readonly backlog: i128,
 }
-  claim passes(@loads)
   claim @share == total_share(@loads), @backlog == total_backlog(@loads)
-  claim if @hyperperiod is some(length) { is_cycle(@loads, length) }
 
-pub fn Core.new() -> Core { Core { loads: [], share: 0, backlog: 0, hyperperiod: 1 } }
+pub fn Core.new() -> Core { Core { loads: [], share: 0, backlog: 0 } }
 
 pub fn Core.add(edit self, load: Load) {
-  proved require passes(@loads + [load])
   claim @loads == old @loads + [load]
 
+  share = load.share()
   @loads.push(load)
-  @share += load.share()
-  @backlog += load.backlog()
-  @hyperperiod = common_multiple(@hyperperiod, load.period)
+  @share += share
+  @backlog += load.backlog(share)
 }
 
-// Tests whether the core could take one more load, and looks at no more than `effort` checkpoints.
+// Tests whether a core that passes could take one more load, and looks at no more than `effort`
+// checkpoints.
 pub fn Core.verdict_on(self, extra: Load, effort: Size) -> Verdict {
-  claim if result is :fits { passes(@loads + [extra]) }
+  claim if result is :fits and passes(@loads) { passes(@loads + [extra]) }
   claim if result is :overloaded { not passes(@loads + [extra]) }
 
   spec all = @loads + [extra]
-  least_share = @share + extra.share()
+  share = extra.share()
+  least_share = @share + share
   if least_share > whole_core {
     proof excess_share_fails(all)
     return :overloaded
@@ -76,7 +85,7 @@ pub fn Core.verdict_on(self, extra: Load, effort: Size) -> Verdict {
   spare = whole_core - (least_share + @loads.size + 1)
   if spare <= 0 and exceeds_one_core(@loads + [extra]) { return :overloaded }
 
-  backlog = @backlog + extra.backlog()
+  backlog = @backlog + extra.backlog(share)
   if backlog == 0 {
     proof passes_without_backlog(all)
     return :fits
@@ -84,7 +93,7 @@ pub fn Core.verdict_on(self, extra: Load, effort: Size) -> Verdict {
 
   // Demand can't overtake time once the spare share has absorbed the backlog. And it repeats after
   // a hyperperiod, so a first miss can't come later than that either.
-  var horizon = common_multiple(@hyperperiod, extra.period)
+  var horizon = hyperperiod(@loads, extra)
   proof if horizon is some(length) { cycle_is_horizon(all, length) }
 
   if spare > 0 and backlog / spare <= (horizon else max_horizon) {
@@ -92,7 +101,7 @@ pub fn Core.verdict_on(self, extra: Load, effort: Size) -> Verdict {
     proof backlog_sets_horizon(all, spare, backlog / spare)
   }
 
-  verdict = scan(@loads, extra, horizon else max_horizon, effort)
+  verdict = scan(@loads, extra, horizon else max_horizon, effort).verdict()
   if verdict is :fits and horizon is none { :undecided } else { verdict }
 }
 
@@ -101,10 +110,9 @@ pub fn Core.verdict_on(self, extra: Load, effort: Size) -> Verdict {
 // If `due` ticks of work fit in some span, then every shorter span down to `due` is safe too, so
 // the search jumps over them all. That's Zhang and Burns's QPA. Here it runs in windows that double
 // in size, since most overloads come early and the horizon can be far away.
-fn scan(loads: [Load], extra: Load, horizon: Int, effort: Size) -> Verdict {
-  proved require passes(loads)
-  claim if result is :fits { passes_up_to(loads + [extra], horizon) }
-  claim if result is :overloaded { not passes(loads + [extra]) }
+pub fn scan(loads: [Load], extra: Load, horizon: Int, effort: Size) -> Finding {
+  claim if result is :safe and passes(loads) { passes_up_to(loads + [extra], horizon) }
+  claim if result is :overload(span) { span >= 0 and demand(loads + [extra], span) > span }
 
   spec all = loads + [extra]
 
@@ -112,21 +120,21 @@ fn scan(loads: [Load], extra: Load, horizon: Int, effort: Size) -> Verdict {
   var cleared = extra.deadline - 1, checkpoints = 0
   while cleared < horizon {
     // Every span up to `cleared` is safe, whether it was looked at or skipped.
-    invariant passes_up_to(all, cleared)
+    invariant if passes(loads) { passes_up_to(all, cleared) }
 
     window_end = min(2 * cleared + 1, horizon)
     var span = window_end
     while span > cleared {
       invariant passes_between(all, span + 1, window_end)
 
-      if checkpoints == effort { return :undecided }
+      if checkpoints == effort { return :out_of_effort }
       checkpoints += 1
       due = loads.sum(load => load.due_within(span)) + extra.due_within(span)
       prove due == demand(all, span) by {
         sum_same(loads, load => load.due_within(span), load => demand_of(load, span))
       }
 
-      if due > span { return :overloaded }
+      if due > span { return :overload(span) }
 
       proof skip_is_safe(all, span)
       span = due - 1
@@ -135,20 +143,20 @@ fn scan(loads: [Load], extra: Load, horizon: Int, effort: Size) -> Verdict {
     cleared = window_end
   }
 
-  :fits
+  :safe
 }
 
-fn Load.due_within(self, span: Int) -> Int {
+pub fn Load.due_within(self, span: Int) -> Int {
   claim if span >= 0 { result == demand_of(self, span) }
 
   (span + @period - @deadline) / @period * @cost
 }
 
 // The part of a core that the load uses in the long run, rounded down.
-fn Load.share(self) -> i128 { whole_core * @cost / @period }
+pub fn Load.share(self) -> i128 { whole_core * @cost / @period }
 
 // How far an early deadline can put the load's demand ahead of its share, rounded up.
-fn Load.backlog(self) -> i128 { (@share() + 1) * (@period - @deadline) }
+pub fn Load.backlog(self, share: i128) -> i128 { (share + 1) * (@period - @deadline) }
 
 fn exceeds_one_core(loads: [Load]) -> Bool {
   claim if result { not passes(loads) } else { fits_in_product(loads) }
@@ -167,14 +175,24 @@ fn exceeds_one_core(loads: [Load]) -> Bool {
   work.compare(time) > 0
 }
 
-// Returns the least common multiple, or none if it's beyond max_horizon.
-fn common_multiple(hyperperiod: Int?, period: Ticks) -> Int? {
-  proved require (hyperperiod else 1) >= 1
-  claim if result is some(length) {
-    length >= 1 and length % period == 0 and hyperperiod is some(given) and length % given == 0
+// Returns the least common multiple of the periods, or none if it's beyond max_horizon.
+pub fn hyperperiod(loads: [Load], extra: Load) -> Int? {
+  claim if result is some(length) { is_cycle(loads + [extra], length) }
+
+  var length: Int = extra.period
+  for done, load in loads {
+    invariant is_cycle(loads[..done], length), length % extra.period == 0
+
+    length = try common_multiple(length, load.period)
   }
 
-  known = try hyperperiod
+  length
+}
+
+fn common_multiple(known: Int, period: Ticks) -> Int? {
+  require known >= 1
+  claim if result is some(length) { length >= 1 and length % period == 0 and length % known == 0 }
+
   factor = period / known.gcd(period)
   if i128(known) * factor > max_horizon { none } else { known * factor }
 }

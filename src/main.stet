@@ -71,7 +71,7 @@ fn run(options: Options) {
     fail Failure { exit, message: assignment.explain(given, e) }
   }
 
-  cores = plan.pieces_by_core()
+  cores = plan.pieces_by_core(given.tasks)
   until = options.until else chart.default_length(given.tasks)
   io.with_stdout(print => {
     print(assignment.describe(given, plan))

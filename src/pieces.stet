@@ -13,10 +13,8 @@ pub fn Piece.label(self, all: Names) -> Text {
   if @role is :whole { all.text(@name) } else { "{all.text(@name)} ({@role.name})" }
 }
 
-pub data Whole { task: Task, core: Size }
-
-pub fn Whole.piece(self) -> Piece {
-  Piece { name: @task.name, role: :whole, core: @core, offset: 0, migration: 0, load: @task.load }
+pub fn Piece.whole(task: Task, core: Size) -> Piece {
+  Piece { name: task.name, role: :whole, core, offset: 0, migration: 0, load: task.load }
 }
 
 pub type Split { pub readonly task: Task, pub readonly first: Piece, pub readonly remainder: Piece }

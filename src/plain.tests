@@ -66,3 +66,33 @@ pub fn crowded_workload(seed: u64) -> Workload {
 
   named(cores, loads, rng.below(3))
 }
+
+// Makes a load with the given share of a core, in millionths. Its period is from 1 to 1,000 times
+// `shortest`, and half of the loads are due early.
+pub fn unrelated_load(edit rng: random.Rng, shortest: Int, millionths: Int) -> Load {
+  period =
+    (F64(shortest) * 1000.0.pow(rng.float())).to_int(1, demand.max_ticks) else panic("too long")
+  cost = max(Int(i128(period) * millionths / 1_000_000), 1)
+  load(
+    cost,
+    if rng.chance(0.5) { rng.between((cost + period) / 2, period) } else { period },
+    period,
+  )
+}
+
+// Makes about `per_core` tasks for each core, which fill the cores to nearly `percent`.
+pub fn unrelated_workload(
+  edit rng: random.Rng,
+  cores: Int,
+  per_core: Int,
+  percent: Int,
+  shortest: Int,
+) -> Workload {
+  var loads = List<Load>(), room = cores * percent * 10_000
+  loop {
+    share = rng.between(400_000, 2_000_000) / per_core
+    if share > room { return named(cores, loads, shortest / 50) }
+    loads.push(unrelated_load(edit rng, shortest, share))
+    room -= share
+  }
+}

@@ -1,9 +1,13 @@
+import random
+import ./demand { Core }
 import ./plain { load }
+import ./plain_planner
 
 const effort = 10_000
 
 fn names_by_core(found: Plan) -> List<Text> {
-  found.pieces_by_core().map(pieces => pieces.map(piece => plain.letter(piece.name)).join(" "))
+  found.pieces_by_core(plain.tasks([load(1, 1, 1); 26]))
+    .map(pieces => pieces.map(piece => plain.letter(piece.name)).join(" "))
 }
 
 test "the densest task goes first, on the first core that can take it" {
@@ -113,8 +117,8 @@ test "a plan keeps the rules" {
       continue
     }
 
-    expect found.pieces_by_core().size <= given.cores
-    expect_rules_kept(given.tasks, found.pieces_by_core())
+    expect found.pieces_by_core(given.tasks).size <= given.cores
+    expect_rules_kept(given.tasks, found.pieces_by_core(given.tasks))
     splits += found.splits.size
   }
 
@@ -140,14 +144,16 @@ fn latest_handoff(cores: [Core], task: Task) -> Int? {
 }
 
 test "the search finds a split whenever one exists, with the longest first piece" {
+  is_exact = each(false, true)
   var found = 0
   for seed in 0..600 {
     given = plain.crowded_workload(u64(seed))
-    var cores = List.filled(given.cores, Core.new()), search = Search { effort }
-    (_, leftovers) = pack_whole(edit cores, given.tasks, effort)
+    var cores = Bins.new(given.cores, plain.hyperperiod), search = Search { effort, is_exact }
+    (_, leftovers) =
+      pack_whole(edit cores, given.tasks, List.filled_by(given.tasks.size, i => i), effort)
     for task in leftovers {
-      handoff = search.split(cores, task).map(split => split.remainder.offset)
-      expect handoff == latest_handoff(cores, task)
+      handoff = search.split(edit cores, task).map(split => split.remainder.offset)
+      expect handoff == latest_handoff(cores.cores, task)
       if handoff is not none { found += 1 }
     }
   }
@@ -156,11 +162,31 @@ test "the search finds a split whenever one exists, with the longest first piece
 }
 
 test "the effort is raised for a split that needs a core's last tick" {
-  var cores = [Core.new(), Core.new()]
-  cores[0].add(load(5000, 10_000, 10_000))
-  cores[1].add(load(9999, 10_002, 10_002))
-  cores[1].add(load(1, 1, 10_002))  // This leaves no room for another urgent piece.
+  var cores = Bins.new(2, 10_002)
+  cores.add(0, load(5000, 10_000, 10_000))
+  cores.add(1, load(9999, 10_002, 10_002))
+  cores.add(1, load(1, 1, 10_002))  // This leaves no room for another urgent piece.
   task = plain.tasks([load(5002, 10_002, 10_002)])[0]
-  expect find_split(cores, task, first_split_effort) fails NoPlan { is_undecided: true, .. }
-  expect find_split(cores, task, 1_000_000).first.load.cost == 5000
+  expect find_split(edit cores, task, first_split_effort) fails NoPlan { is_undecided: true, .. }
+  expect find_split(edit cores, task, 1_000_000).first.load.cost == 5000
+}
+
+type Outcome = planned(Plan) | refused(NoPlan)
+
+test "it agrees with the plain planner, even where tests are undecided" (seed: u64) {
+  var rng = random.new(seed)
+  shortest = [5, 1000, 1_000_000, demand.max_ticks / 1000][rng.below(4)]
+  allowed = [0, 3, 20, 200, 2000, 20_000][rng.below(6)]
+  (count, per_core) = if rng.chance(0.8) { (rng.between(1, 40), 3) } else { (2, 40) }
+  tasks = plain.unrelated_workload(edit rng, count, per_core, rng.between(92, 99), shortest).tasks
+  found = Outcome.planned(plan(tasks, count, allowed)) catch e { Outcome.refused(e) }
+  expect found
+    == (Outcome.planned(plain_planner.plan(tasks, count, allowed)) catch e { Outcome.refused(e) })
+}
+
+test "densities that round to the same number are still put in order" {
+  n = demand.max_ticks
+  tasks =
+    plain.tasks([load(n - 2, n - 1, n), load(n - 1, n, n), load(n - 2, n - 1, n), load(1, 1, 1)])
+  expect densest_first(tasks) == [3, 1, 0, 2]
 }

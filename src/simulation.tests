@@ -76,7 +76,7 @@ test "it matches a tick-by-tick simulation, and every job is served on one core 
   for seed in 0..300 {
     given = plain.crowded_workload(u64(seed))
     plan = planner.plan(given.tasks, given.cores, 10_000) catch _ { continue }
-    cores = plan.pieces_by_core()
+    cores = plan.pieces_by_core(given.tasks)
     until = plain.hyperperiod + seed % 7
     timelines = cores.map(on_core => ticks(on_core, until))
     expect timelines == cores.map(on_core => plain_ticks(on_core, until))
@@ -88,7 +88,7 @@ test "it matches a tick-by-tick simulation, and every job is served on one core 
 }
 
 fn whole_pieces(loads: [demand.Load]) -> List<Piece> {
-  plain.tasks(loads).map(task => pieces.Whole { task, core: 0 }.piece())
+  plain.tasks(loads).map(task => Piece.whole(task, 0))
 }
 
 test "a release that doesn't preempt the running job doesn't break its run" {

@@ -6,11 +6,11 @@ spec fn backlog_of(load: Load) -> Int { (share_of(load) + 1) * (load.period - lo
 spec fn total_share(loads: [Load]) -> Int { loads.sum(load => share_of(load)) }
 spec fn total_backlog(loads: [Load]) -> Int { loads.sum(load => backlog_of(load)) }
 
-spec fn passes_between(loads: [Load], low: Int, high: Int) -> Bool {
+pub spec fn passes_between(loads: [Load], low: Int, high: Int) -> Bool {
   every span in low..=high { demand(loads, span) <= span }
 }
 
-spec fn passes_up_to(loads: [Load], high: Int) -> Bool { passes_between(loads, 0, high) }
+pub spec fn passes_up_to(loads: [Load], high: Int) -> Bool { passes_between(loads, 0, high) }
 
 pub proof fn more_work_never_helps(loads: [Load], more: Load, extra: Load) {
   claim if passes(loads + [more] + [extra]) { passes(loads + [extra]) }
@@ -91,7 +91,7 @@ proof fn excess_share_fails(loads: [Load]) {
 
 // Cycles: demand repeats after any common multiple of the periods
 
-spec fn is_cycle(loads: [Load], length: Int) -> Bool {
+pub spec fn is_cycle(loads: [Load], length: Int) -> Bool {
   length >= 1 and every load in loads { length % load.period == 0 }
 }
 

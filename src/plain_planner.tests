@@ -1,0 +1,101 @@
+// The planner as it was before it was tuned. It asks the proved demand test about every core.
+import ./demand { Core, Load }
+import ./pieces { Split }
+import ./planner { NoPlan, Plan, Whole }
+import ./workload { Task }
+
+const first_split_effort = 2000
+
+type Search { effort: Size, is_undecided: Bool = false }
+data Offer { core: Size, handoff: Int }
+
+pub fn plan(tasks: [Task], available: Int, effort: Size) -> Plan {
+  var cores = List.filled(min(available, tasks.size), Core.new())
+  var whole = List<Whole>(), leftovers = List<Task>(), splits = List<Split>()
+  densest_first = tasks.sorted_indexes((a, b) => {
+    i128(a.load.cost) * b.load.deadline > i128(b.load.cost) * a.load.deadline
+  })
+
+  for position in densest_first {
+    task = tasks[position]
+    var search = Search { effort }
+    if search.first_fit(cores, task.load) is some(core) {
+      cores[core].add(task.load)
+      whole.push(Whole { task: position, core })
+    } else if search.is_undecided {
+      fail NoPlan { task, is_undecided: true }
+    } else {
+      leftovers.push(task)
+    }
+  }
+
+  for task in leftovers {
+    split = find_split(cores, task, effort)
+    cores[split.first.core].add(split.first.load)
+    cores[split.remainder.core].add(split.remainder.load)
+    splits.push(split)
+  }
+
+  Plan { core_count: cores.size, whole, splits }
+}
+
+fn find_split(cores: [Core], task: Task, effort: Size) -> Split {
+  var search = Search { effort: min(first_split_effort, effort) }
+  loop {
+    if search.split(cores, task) is some(split) { return split }
+    if not search.is_undecided or search.effort == effort {
+      fail NoPlan { task, is_undecided: search.is_undecided }
+    }
+
+    search = Search { effort: min(8 * search.effort, effort) }
+  }
+}
+
+fn Search.split(edit self, cores: [Core], task: Task) -> Split? {
+  if not pieces.can_split(task) { return none }
+  for offer in @two_longest_offers(cores, task) {
+    if offer.handoff == 0 { break }
+    remainder = pieces.remainder_load(task, offer.handoff)
+    if @first_fit(cores, remainder, excluded: offer.core) is some(core) {
+      return Split.new(task, offer.handoff, offer.core, core)
+    }
+  }
+
+  none
+}
+
+fn Search.two_longest_offers(edit self, cores: [Core], task: Task) -> [Offer; 2] {
+  var best = Offer { core: 0, handoff: 0 }, second = best
+  for index, core in cores {
+    handoff = @longest_first_piece(core, task, second.handoff + 1) else continue
+    offer = Offer { core: index, handoff }
+    if handoff > best.handoff { (best, second) = (offer, best) } else { second = offer }
+  }
+
+  [best, second]
+}
+
+fn Search.longest_first_piece(edit self, core: Core, task: Task, at_least: Int) -> Int? {
+  var fitting = at_least, too_long: Int = task.load.cost
+  if fitting >= too_long or not @fits(core, pieces.first_load(task, fitting)) { return none }
+  while too_long - fitting > 1 {
+    middle = fitting + (too_long - fitting) / 2
+    if @fits(core, pieces.first_load(task, middle)) { fitting = middle } else { too_long = middle }
+  }
+
+  fitting
+}
+
+fn Search.first_fit(edit self, cores: [Core], load: Load, excluded: Size? = none) -> Size? {
+  for index, core in cores {
+    if excluded != index and @fits(core, load) { return index }
+  }
+
+  none
+}
+
+fn Search.fits(edit self, core: Core, load: Load) -> Bool {
+  verdict = core.verdict_on(load, @effort)
+  if verdict is :undecided { @is_undecided = true }
+  verdict is :fits
+}

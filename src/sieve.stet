@@ -1,0 +1,163 @@
+// Rules out the cores that plainly can't take a load, without a demand test. Its numbers are all
+// rounded in the load's favor, so a core that it rules out really would be overloaded.
+import masks
+import ./demand { Core, Load, Ticks, whole_core }
+
+const group_size = 32
+const pinches_per_core = 8
+
+// A time, in the sieve's own unit.
+type Units = u32 where it < 1 << 30
+
+// A pinch is a span in which a core has much work due. One that has stopped a load is likely to
+// stop the next. A core only gains work, so they never become wrong. The newest comes first.
+data Pinches { spans: [Units; pinches_per_core], dues: [Units; pinches_per_core] }
+
+// Each core's spare share, and the least idle time that any of its pinches has left.
+data Group { spares: [u16; group_size], gaps: [u16; group_size] }
+
+pub type Sieve {
+  unit_bits: Int where 0 <= it < 64,
+  pinches: List<Pinches>,
+  groups: List<Group>,
+  most_spare: List<[u16; group_size]>,  // This has an entry for each group.
+}
+
+// A load, with what the sieve needs to know about it.
+pub type Probe {
+  pub readonly load: Load,
+  pub readonly share: i128,
+  spare: u16,
+  gap: u16,
+  cost: Units,
+  deadline: Units,
+  period: Units,
+  reciprocal: u32,
+} where deadline <= period
+  claim @share == whole_core * @load.cost / @load.period
+
+// The unit leaves room for spans of 64 times the longest period.
+pub fn Sieve.new(cores: Size, longest_period: Ticks) -> Sieve {
+  spare = rough_share(whole_core)
+  group = Group { spares: [spare; group_size], gaps: [u16.max_value(); group_size] }
+  group_count = cores.ceil_div(group_size)
+  Sieve {
+    unit_bits: max(longest_period.bit_width() - 24, 0),
+    pinches: List.filled(cores, Pinches {
+      spans: [0; pinches_per_core],
+      dues: [0; pinches_per_core],
+    }),
+    groups: List.filled(group_count, group),
+    most_spare: List.filled(group_count.ceil_div(group_size), [spare; group_size]),
+  }
+}
+
+pub inline fn Sieve.probe(self, load: Load) -> Probe {
+  share = load.share()
+  period = Units(@round_up(load.period))
+  Probe {
+    load,
+    share,
+    spare: rough_share(share),
+    gap: if load.cost == load.deadline { rough_time(load.cost) } else { 0 },
+    cost: Units(load.cost >> @unit_bits),
+    deadline: Units(@round_up(load.deadline)),
+    period,
+    reciprocal: u32.max_value() / period,
+  }
+}
+
+fn Sieve.round_up(self, ticks: Int) -> Int { ((ticks - 1) >> @unit_bits) + 1 }
+
+// These two keep their numbers' order, though close ones may become equal.
+fn rough_share(share: i128) -> u16 { u16(share >> 49) }
+
+fn rough_time(ticks: Int) -> u16 {
+  dropped = max(ticks.bit_width() - 10, 0)
+  u16((dropped << 9) + (ticks >> dropped))
+}
+
+pub simd fn Sieve.note_share(edit self, index: Size, core: Core) {
+  group = index / group_size
+  lane = u16(index % group_size)
+  spare = rough_share(whole_core - core.share)
+  var spares = @groups[group].spares, most: u16 = 0
+  for k in 0..group_size {
+    spares[k] = if u16(k) == lane { spare } else { spares[k] }
+  }
+
+  for k in 0..group_size { most = max(most, spares[k]) }
+  @groups[group].spares = spares
+  @most_spare[group / group_size][group % group_size] = most
+}
+
+// Remembers the work that's due within the span, as of the last deadline in it.
+pub fn Sieve.note_pinch(edit self, index: Size, core: Core, span: Int) {
+  var due = 0, last_deadline = 0
+  for load in core.loads {
+    jobs = (span + load.period - load.deadline) / load.period
+    due += jobs * load.cost
+    last_deadline = max(last_deadline, (jobs - 1) * load.period + load.deadline)
+  }
+
+  if due == 0 { return }
+  edit gap = @groups[index / group_size].gaps[index % group_size]
+  gap = min(gap, rough_time(last_deadline - due))
+
+  units = Units.of(@round_up(last_deadline)) else return
+  edit known = @pinches[index]
+  for k in reverse 1..pinches_per_core {
+    known.spans[k] = known.spans[k - 1]
+    known.dues[k] = known.dues[k - 1]
+  }
+
+  known.spans[0] = units
+  known.dues[0] = Units(due >> @unit_bits)
+}
+
+// Returns the first core from `start` on that isn't ruled out.
+pub simd fn Sieve.next(self, probe: Probe, start: Size) -> Size? {
+  first_group = start / group_size
+  for row in first_group / group_size..@most_spare.size {
+    most = @most_spare[row]
+    var open = u64(masks.bitmask_x32(k => most[k] >= probe.spare))
+      & lanes_from(first_group - row * group_size)
+    while open != 0 {
+      number = row * group_size + masks.first_set_bit(open)
+      group = try @groups.get(number)
+      var roomy = u64(
+        masks.bitmask_x32(k => (group.spares[k] >= probe.spare) & (group.gaps[k] >= probe.gap))
+      ) & lanes_from(start - number * group_size)
+      while roomy != 0 {
+        index = number * group_size + masks.first_set_bit(roomy)
+        if not (try @pinches.get(index)).stop(probe) { return index }
+        roomy = masks.clear_first_set_bit(roomy)
+      }
+
+      open = masks.clear_first_set_bit(open)
+    }
+  }
+
+  none
+}
+
+fn lanes_from(first: Int) -> u64 { u64.max_value() <<% max(first, 0) }
+
+pub simd fn Sieve.is_pinched(self, index: Size, probe: Probe) -> Bool {
+  @pinches[index].stop(probe)
+}
+
+// Tries each pinch as it is, and stretched to the load's next deadline. Multiplying by the
+// reciprocal may count one job too few, but never one too many.
+inline fn Pinches.stop(self, probe: Probe) -> Bool {
+  var overloads: u8 = 0
+  for k in 0..pinches_per_core {
+    span = u64(@spans[k])
+    jobs = u32((u64(@spans[k] + (probe.period - probe.deadline)) * u64(probe.reciprocal)) >> 32)
+    due = u64(@dues[k]) + u64(jobs) * u64(probe.cost)
+    stretched = max(span, u64(jobs) * u64(probe.period) + u64(probe.deadline))
+    overloads |= if (due > span) | (due + u64(probe.cost) > stretched) { u8(1) << k } else { 0 }
+  }
+
+  overloads != 0
+}
