@@ -1,9 +1,9 @@
 // The cores as they fill up. This accepts just the loads that `Core.verdict_on` would, but sooner.
-import ./demand { Core, Finding, Load, Ticks, Verdict, max_horizon, whole_core }
-import ./sieve { Probe, Sieve }
+import ./demand { Core, Finding, Load, Ticks, max_horizon, whole_core }
+import ./sieve { Pinch, Probe, Sieve }
 
-// Most scans end within this many checkpoints, which take less time than finding the hyperperiod.
-const short_scan = 48
+// With more than this to spare, a scan is too short for finding the hyperperiod to pay.
+const ample_spare = whole_core / 128
 
 // A core with more loads than this is crowded.
 const few_loads = 12
@@ -19,14 +19,14 @@ pub fn Bins.add(edit self, index: Size, load: Load) {
   edit core = @cores[index]
   core.add(load)
   @sieve.note_share(index, core)
-  if core.loads.size <= few_loads { @sieve.note_pinch(index, core, load.deadline) }
+  if core.loads.size <= few_loads { @sieve.note_pinch(index, Pinch.within(core, load.deadline)) }
 }
 
 pub fn Bins.first_fit(edit self, load: Load, effort: Size, excluded: Size? = none) -> Size? {
   probe = @sieve.probe(load)
   var start = 0
   while @sieve.next(probe, start) is some(index) {
-    if excluded != index and @verdict(index, probe, effort) is :fits { return index }
+    if excluded != index and @examine(index, probe, effort) is :safe { return index }
     start = index + 1
   }
 
@@ -39,33 +39,67 @@ pub fn Bins.is_undecided(self, load: Load, effort: Size) -> Bool {
   @cores.any(core => core.share <= room and core.verdict_on(load, effort) is :undecided)
 }
 
-// This may say either :overloaded or :undecided where `verdict_on` says the other, but an overload
-// is always real.
-pub fn Bins.verdict(edit self, index: Size, probe: Probe, effort: Size) -> Verdict {
-  tested claim (result is :fits) == (@cores[index].verdict_on(probe.load, effort) is :fits)
+// Where `verdict_on` is undecided this may find an overload, and the other way around. But an
+// overload is always real.
+pub fn Bins.examine(edit self, index: Size, probe: Probe, effort: Size) -> Finding {
+  tested claim (result is :safe) == (@cores[index].verdict_on(probe.load, effort) is :fits)
+  tested claim if result is :overload(span) {
+    demand.demand(@cores[index].loads + [probe.load], span) > span
+  }
 
   core = @cores[index]
   load = probe.load
   spare = whole_core - (core.share + probe.share + core.loads.size + 1)
   backlog = core.backlog + load.backlog(probe.share)
-  if spare <= 0 or backlog > spare * max_horizon { return core.verdict_on(load, effort) }
-  if backlog < spare * load.deadline { return :fits }
+  if spare <= 0 or backlog > spare * max_horizon {
+    return if core.verdict_on(load, effort) is :fits { :safe } else { :out_of_effort }
+  }
 
-  finding = scan(core, load, Int(backlog / spare), effort)
-  if finding is :overload(span) { @sieve.note_pinch(index, core, span) }
-  finding.verdict()
+  if backlog < spare * load.deadline { return :safe }
+
+  // This is the commonest overload. It says little about other loads, so it isn't remembered.
+  if core.loads.size <= few_loads and excess(core, load, load.deadline) > 0 {
+    return :overload(load.deadline)
+  }
+
+  finding = scan(core, load, spare, Int(backlog / spare), effort)
+  if finding is :overload(span) { :overload(@learn(index, load, span)) } else { finding }
+}
+
+// Remembers why the load didn't fit. Returns a span that it overloads at least as badly.
+pub fn Bins.learn(edit self, index: Size, load: Load, found: Int) -> Int {
+  core = @cores[index]
+  span = if core.loads.size <= few_loads { worst_before(core, load, found) } else { found }
+  @sieve.note_pinch(index, Pinch.within(core, span))
+  span
+}
+
+// A scan meets an overload at its tail. It's worst at the deadline that began it, and a pinch there
+// stops many more loads.
+fn worst_before(core: Core, load: Load, found: Int) -> Int {
+  if core.loads.size == 1 { return found }
+  var worst = found, most = excess(core, load, found)
+  for other in core.loads {
+    if other.deadline > found { continue }
+    span = found - (found - other.deadline) % other.period
+    over = excess(core, load, span)
+    if over > most { (worst, most) = (span, over) }
+  }
+
+  worst
+}
+
+// How much more work would be due within the span than fits.
+inline fn excess(core: Core, load: Load, span: Int) -> Int {
+  core.loads.sum(other => other.due_within(span)) + load.due_within(span) - span
 }
 
 // Looking beyond the hyperperiod finds nothing new, and never saves a checkpoint.
-fn scan(core: Core, load: Load, horizon: Int, effort: Size) -> Finding {
-  due = core.loads.sum(other => other.due_within(load.deadline)) + load.cost
-  if due > load.deadline { return :overload(load.deadline) }
-  finding = demand.scan(core.loads, load, horizon, min(effort, short_scan))
-  if finding is not :out_of_effort { return finding }
-  demand.scan(
-    core.loads,
-    load,
-    min(horizon, demand.hyperperiod(core.loads, load) else horizon),
-    effort,
-  )
+fn scan(core: Core, load: Load, spare: i128, horizon: Int, effort: Size) -> Finding {
+  if spare > ample_spare {
+    finding = demand.scan(core.loads, load, horizon, effort, _ => {})
+    if finding is not :out_of_effort { return finding }
+  }
+
+  demand.scan(core.loads, load, core.horizon(load) else horizon, effort, _ => {})
 }

@@ -9,6 +9,9 @@ part proofs/demand
 pub const max_ticks = 1_000_000_000_000_000_000
 pub const max_horizon = 4 * max_ticks
 
+// A scan has fewer windows than this.
+pub const max_windows = 64
+
 // A share of a core is a fixed-point number, and this is all of it.
 pub const whole_core: i128 = 0x1_0000_0000_0000_0000
 
@@ -40,7 +43,7 @@ pub type Verdict = fits | overloaded | undecided
 // What a scan found. An overload comes with a span in which more work is due than fits.
 pub type Finding = safe | overload(Int) | out_of_effort
 
-pub fn Finding.verdict(self) -> Verdict {
+fn Finding.verdict(self) -> Verdict {
   match self {
     :safe => :fits
     :overload(_) => :overloaded
@@ -85,32 +88,46 @@ pub fn Core.verdict_on(self, extra: Load, effort: Size) -> Verdict {
   spare = whole_core - (least_share + @loads.size + 1)
   if spare <= 0 and exceeds_one_core(@loads + [extra]) { return :overloaded }
 
-  backlog = @backlog + extra.backlog(share)
-  if backlog == 0 {
+  if @backlog + extra.backlog(share) == 0 {
     proof passes_without_backlog(all)
     return :fits
   }
 
-  // Demand can't overtake time once the spare share has absorbed the backlog. And it repeats after
-  // a hyperperiod, so a first miss can't come later than that either.
-  var horizon = hyperperiod(@loads, extra)
-  proof if horizon is some(length) { cycle_is_horizon(all, length) }
+  horizon = @horizon(extra)
+  verdict = scan(@loads, extra, horizon else max_horizon, effort, _ => {}).verdict()
+  if verdict is :fits and horizon is none { :undecided } else { verdict }
+}
 
-  if spare > 0 and backlog / spare <= (horizon else max_horizon) {
-    horizon = Int(backlog / spare)
-    proof backlog_sets_horizon(all, spare, backlog / spare)
+// Returns the longest span that has to be tested, or none if that's beyond max_horizon.
+//
+// Demand can't overtake time once the spare share has absorbed the backlog. And it repeats after a
+// hyperperiod, so a first miss can't come later than that either.
+pub fn Core.horizon(self, extra: Load) -> Int? {
+  claim if result is some(span) and passes_up_to(@loads + [extra], span) {
+    passes(@loads + [extra])
   }
 
-  verdict = scan(@loads, extra, horizon else max_horizon, effort).verdict()
-  if verdict is :fits and horizon is none { :undecided } else { verdict }
+  spec all = @loads + [extra]
+  share = extra.share()
+  spare = whole_core - (@share + share + @loads.size + 1)
+  backlog = @backlog + extra.backlog(share)
+  cycle = hyperperiod(@loads, extra)
+  if spare > 0 and backlog / spare <= (cycle else max_horizon) {
+    proof backlog_sets_horizon(all, spare, backlog / spare)
+    return Int(backlog / spare)
+  }
+
+  proof if cycle is some(length) { cycle_is_horizon(all, length) }
+  cycle
 }
 
 // Looks for a span of up to `horizon` ticks in which more work is due than fits.
 //
 // If `due` ticks of work fit in some span, then every shorter span down to `due` is safe too, so
 // the search jumps over them all. That's Zhang and Burns's QPA. Here it runs in windows that double
-// in size, since most overloads come early and the horizon can be far away.
-pub fn scan(loads: [Load], extra: Load, horizon: Int, effort: Size) -> Finding {
+// in size, since most overloads come early and the horizon can be far away. It passes each
+// checkpoint to `visit`.
+pub fn scan(loads: [Load], extra: Load, horizon: Int, effort: Size, visit: fn(Int)) -> Finding {
   claim if result is :safe and passes(loads) { passes_up_to(loads + [extra], horizon) }
   claim if result is :overload(span) { span >= 0 and demand(loads + [extra], span) > span }
 
@@ -129,6 +146,7 @@ pub fn scan(loads: [Load], extra: Load, horizon: Int, effort: Size) -> Finding {
 
       if checkpoints == effort { return :out_of_effort }
       checkpoints += 1
+      visit(span)
       due = loads.sum(load => load.due_within(span)) + extra.due_within(span)
       prove due == demand(all, span) by {
         sum_same(loads, load => load.due_within(span), load => demand_of(load, span))
@@ -176,7 +194,7 @@ fn exceeds_one_core(loads: [Load]) -> Bool {
 }
 
 // Returns the least common multiple of the periods, or none if it's beyond max_horizon.
-pub fn hyperperiod(loads: [Load], extra: Load) -> Int? {
+fn hyperperiod(loads: [Load], extra: Load) -> Int? {
   claim if result is some(length) { is_cycle(loads + [extra], length) }
 
   var length: Int = extra.period

@@ -2,6 +2,7 @@
 import sorted/numbers
 import ./bins { Bins }
 import ./demand { Load }
+import ./offers { Offer }
 import ./pieces { Piece, Split }
 import ./workload { CoreCount, Task }
 
@@ -19,9 +20,6 @@ pub data NoPlan { task: Task, is_undecided: Bool }
 // A search for a split of one task. It passes over a core whose test is undecided. Only an exact
 // search can tell whether there was one, since it doesn't skip the cores that are known to fail.
 type Search { effort: Size, is_exact: Bool, is_undecided: Bool = false }
-
-// A core, and the longest first piece that it can take.
-data Offer { core: Size, handoff: Int }
 
 pub spec fn Plan.stays_on_its_cores(self) -> Bool {
   @whole.all(placed => placed.core < @core_count)
@@ -144,15 +142,24 @@ fn Search.split(edit self, edit cores: Bins, task: Task) -> Split? {
   claim if result is some(found) { found.task == task }
 
   if not pieces.can_split(task) { return none }
+  if offers.longest(edit cores, task, @effort) is some(offer)
+      and @complete(edit cores, task, offer) is some(split) {
+    return split
+  }
+
   for offer in @two_longest_offers(edit cores, task) {
-    if offer.handoff == 0 { break }
-    remainder = pieces.remainder_load(task, offer.handoff)
-    if @first_fit(edit cores, remainder, offer.core) is some(core) {
-      return Split.new(task, offer.handoff, offer.core, core)
-    }
+    if offer.handoff > 0 and @complete(edit cores, task, offer) is some(split) { return split }
   }
 
   none
+}
+
+// Looks for a core to take what the offer leaves.
+fn Search.complete(edit self, edit cores: Bins, task: Task, offer: Offer) -> Split? {
+  claim if result is some(found) { found.task == task }
+
+  core = try @first_fit(edit cores, pieces.remainder_load(task, offer.handoff), offer.core)
+  Split.new(task, offer.handoff, offer.core, core)
 }
 
 // An offer that's missing has a handoff of 0.
@@ -204,7 +211,7 @@ fn Search.first_fit(edit self, edit cores: Bins, load: Load, excluded: Size) -> 
 fn Search.fits(edit self, edit cores: Bins, core: Size, load: Load) -> Bool {
   if not @is_exact {
     probe = cores.sieve.probe(load)
-    return not cores.sieve.is_pinched(core, probe) and cores.verdict(core, probe, @effort) is :fits
+    return not cores.sieve.is_pinched(core, probe) and cores.examine(core, probe, @effort) is :safe
   }
 
   verdict = cores.cores[core].verdict_on(load, @effort)

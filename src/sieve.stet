@@ -3,14 +3,28 @@
 import masks
 import ./demand { Core, Load, Ticks, whole_core }
 
-const group_size = 32
+const group_size = 64
 const pinches_per_core = 8
 
 // A time, in the sieve's own unit.
 type Units = u32 where it < 1 << 30
 
-// A pinch is a span in which a core has much work due. One that has stopped a load is likely to
-// stop the next. A core only gains work, so they never become wrong. The newest comes first.
+// A span in which a core has much work due. One that has stopped a load is likely to stop the next.
+pub data Pinch { span: Int, due: Int }
+
+// Shortens the span to the last deadline in it.
+pub fn Pinch.within(core: Core, span: Int) -> Pinch {
+  var due = 0, last_deadline = 0
+  for load in core.loads {
+    jobs = (span + load.period - load.deadline) / load.period
+    due += jobs * load.cost
+    last_deadline = max(last_deadline, (jobs - 1) * load.period + load.deadline)
+  }
+
+  Pinch { span: last_deadline, due }
+}
+
+// A core's latest pinches, newest first. It only gains work, so they never become wrong.
 data Pinches { spans: [Units; pinches_per_core], dues: [Units; pinches_per_core] }
 
 // Each core's spare share, and the least idle time that any of its pinches has left.
@@ -32,8 +46,9 @@ pub type Probe {
   cost: Units,
   deadline: Units,
   period: Units,
-  reciprocal: u32,
-} where deadline <= period
+  lead: Units,
+  reciprocal: u32 where it <= 1 << 31,  // This is 2^31 over the period.
+}
   claim @share == whole_core * @load.cost / @load.period
 
 // The unit leaves room for spans of 64 times the longest period.
@@ -54,6 +69,7 @@ pub fn Sieve.new(cores: Size, longest_period: Ticks) -> Sieve {
 
 pub inline fn Sieve.probe(self, load: Load) -> Probe {
   share = load.share()
+  deadline = Units(@round_up(load.deadline))
   period = Units(@round_up(load.period))
   Probe {
     load,
@@ -61,9 +77,10 @@ pub inline fn Sieve.probe(self, load: Load) -> Probe {
     spare: rough_share(share),
     gap: if load.cost == load.deadline { rough_time(load.cost) } else { 0 },
     cost: Units(load.cost >> @unit_bits),
-    deadline: Units(@round_up(load.deadline)),
+    deadline,
     period,
-    reciprocal: u32.max_value() / period,
+    lead: period - deadline,
+    reciprocal: (1 << 31) / period,
   }
 }
 
@@ -91,20 +108,12 @@ pub simd fn Sieve.note_share(edit self, index: Size, core: Core) {
   @most_spare[group / group_size][group % group_size] = most
 }
 
-// Remembers the work that's due within the span, as of the last deadline in it.
-pub fn Sieve.note_pinch(edit self, index: Size, core: Core, span: Int) {
-  var due = 0, last_deadline = 0
-  for load in core.loads {
-    jobs = (span + load.period - load.deadline) / load.period
-    due += jobs * load.cost
-    last_deadline = max(last_deadline, (jobs - 1) * load.period + load.deadline)
-  }
-
-  if due == 0 { return }
+pub fn Sieve.note_pinch(edit self, index: Size, pinch: Pinch) {
+  if pinch.due == 0 { return }
   edit gap = @groups[index / group_size].gaps[index % group_size]
-  gap = min(gap, rough_time(last_deadline - due))
+  gap = min(gap, rough_time(pinch.span - pinch.due))
 
-  units = Units.of(@round_up(last_deadline)) else return
+  units = Units.of(@round_up(pinch.span)) else return
   edit known = @pinches[index]
   for k in reverse 1..pinches_per_core {
     known.spans[k] = known.spans[k - 1]
@@ -112,24 +121,19 @@ pub fn Sieve.note_pinch(edit self, index: Size, core: Core, span: Int) {
   }
 
   known.spans[0] = units
-  known.dues[0] = Units(due >> @unit_bits)
+  known.dues[0] = Units(pinch.due >> @unit_bits)
 }
 
 // Returns the first core from `start` on that isn't ruled out.
 pub simd fn Sieve.next(self, probe: Probe, start: Size) -> Size? {
   first_group = start / group_size
   for row in first_group / group_size..@most_spare.size {
-    most = @most_spare[row]
-    var open = u64(masks.bitmask_x32(k => most[k] >= probe.spare))
-      & lanes_from(first_group - row * group_size)
+    var open = @open_groups(row, probe) & lanes_from(first_group - row * group_size)
     while open != 0 {
-      number = row * group_size + masks.first_set_bit(open)
-      group = try @groups.get(number)
-      var roomy = u64(
-        masks.bitmask_x32(k => (group.spares[k] >= probe.spare) & (group.gaps[k] >= probe.gap))
-      ) & lanes_from(start - number * group_size)
+      group = row * group_size + masks.first_set_bit(open)
+      var roomy = (try @groups.get(group)).roomy(probe) & lanes_from(start - group * group_size)
       while roomy != 0 {
-        index = number * group_size + masks.first_set_bit(roomy)
+        index = group * group_size + masks.first_set_bit(roomy)
         if not (try @pinches.get(index)).stop(probe) { return index }
         roomy = masks.clear_first_set_bit(roomy)
       }
@@ -141,10 +145,37 @@ pub simd fn Sieve.next(self, probe: Probe, start: Size) -> Size? {
   none
 }
 
+// Returns the last core before `end` that isn't ruled out.
+pub simd fn Sieve.previous(self, probe: Probe, end: Size) -> Size? {
+  var wanted = u64.max_value() >> (end.round_up(group_size) - end)
+  for group in reverse 0..end.ceil_div(group_size) {
+    var roomy = @groups[group].roomy(probe) & wanted
+    while roomy != 0 {
+      lane = roomy.bit_width() - 1
+      index = group * group_size + lane
+      if not @pinches[index].stop(probe) { return index }
+      roomy ^= u64(1) << lane
+    }
+
+    wanted = lanes_from(0)
+  }
+
+  none
+}
+
+inline fn Sieve.open_groups(self, row: Size, probe: Probe) -> u64 {
+  most = @most_spare[row]
+  masks.bitmask_x64(k => most[k] >= probe.spare)
+}
+
+inline fn Group.roomy(self, probe: Probe) -> u64 {
+  masks.bitmask_x64(k => (@spares[k] >= probe.spare) & (@gaps[k] >= probe.gap))
+}
+
 fn lanes_from(first: Int) -> u64 { u64.max_value() <<% max(first, 0) }
 
 pub simd fn Sieve.is_pinched(self, index: Size, probe: Probe) -> Bool {
-  @pinches[index].stop(probe)
+  @groups[index / group_size].gaps[index % group_size] < probe.gap or @pinches[index].stop(probe)
 }
 
 // Tries each pinch as it is, and stretched to the load's next deadline. Multiplying by the
@@ -153,7 +184,7 @@ inline fn Pinches.stop(self, probe: Probe) -> Bool {
   var overloads: u8 = 0
   for k in 0..pinches_per_core {
     span = u64(@spans[k])
-    jobs = u32((u64(@spans[k] + (probe.period - probe.deadline)) * u64(probe.reciprocal)) >> 32)
+    jobs = u32((u64(@spans[k] + probe.lead) * u64(probe.reciprocal)) >> 31)
     due = u64(@dues[k]) + u64(jobs) * u64(probe.cost)
     stretched = max(span, u64(jobs) * u64(probe.period) + u64(probe.deadline))
     overloads |= if (due > span) | (due + u64(probe.cost) > stretched) { u8(1) << k } else { 0 }

@@ -14,30 +14,31 @@ test "it never rules out a core that could take the load" (seed: u64) {
       sieve.note_share(0, core)
     }
 
-    sieve.note_pinch(0, core, extra.deadline)
+    sieve.note_pinch(0, Pinch.within(core, extra.deadline))
   }
 }
 
 test "a pinch stops a load that's one tick too large" {
   var core = Core.new(), sieve = Sieve.new(1, 100)
   core.add(load(6, 10, 100))
-  sieve.note_pinch(0, core, 50)
+  sieve.note_pinch(0, Pinch.within(core, 50))
   for (cost, deadline) in [(4, 9), (6, 12), (4, 5)] {
     expect sieve.next(sieve.probe(load(cost, deadline, 100)), 0) == 0
     expect sieve.next(sieve.probe(load(cost + 1, deadline, 100)), 0) is none
   }
 }
 
-test "it finds the next core with room, among many" {
-  var full = Core.new(), sieve = Sieve.new(2100, 10)
+test "it finds the nearest core with room, among many" {
+  var full = Core.new(), sieve = Sieve.new(4200, 10)
   full.add(load(9, 10, 10))
-  roomy = [0, 31, 32, 1023, 1024, 1030, 2098]
-  for index in 0..2100 {
+  roomy = [0, 63, 64, 4095, 4096, 4100, 4198]
+  for index in 0..4200 {
     if not roomy.has(index) { sieve.note_share(index, full) }
   }
 
-  for start in 0..=2100 {
-    expect (sieve.next(sieve.probe(load(2, 10, 10)), start) else -1)
-      == (roomy.first_where(index => index >= start) else -1)
+  probe = sieve.probe(load(2, 10, 10))
+  for at in 0..=4200 {
+    expect (sieve.next(probe, at) else -1) == (roomy.first_where(index => index >= at) else -1)
+    expect (sieve.previous(probe, at) else -1) == (roomy.last_where(index => index < at) else -1)
   }
 }
