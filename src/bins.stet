@@ -1,5 +1,7 @@
 // The cores as they fill up. This accepts just the loads that `Core.verdict_on` would, but sooner.
+import ./crowded { Crowd }
 import ./demand { Core, Finding, Load, Ticks, max_horizon, whole_core }
+import ./sawtooth { Line }
 import ./sieve { Pinch, Probe, Sieve }
 
 // With more than this to spare, a scan is too short for finding the hyperperiod to pay.
@@ -8,10 +10,14 @@ const ample_spare = whole_core / 128
 // A core with more loads than this is crowded.
 const few_loads = 12
 
-pub type Bins { pub readonly cores: List<Core>, pub readonly sieve: Sieve }
+pub type Bins { pub readonly cores: List<Core>, pub readonly sieve: Sieve, crowds: List<Crowd> }
 
 pub fn Bins.new(count: Size, longest_period: Ticks) -> Bins {
-  Bins { cores: List.filled_by(count, _ => Core.new()), sieve: Sieve.new(count, longest_period) }
+  Bins {
+    cores: List.filled_by(count, _ => Core.new()),
+    sieve: Sieve.new(count, longest_period),
+    crowds: [],
+  }
 }
 
 // The load has to fit.
@@ -62,7 +68,14 @@ pub fn Bins.examine(edit self, index: Size, probe: Probe, effort: Size) -> Findi
     return :overload(load.deadline)
   }
 
-  finding = scan(core, load, spare, Int(backlog / spare), effort)
+  horizon = Int(backlog / spare)
+  var predicted: Finding? = none
+  if core.loads.size > few_loads {
+    @crowds.grow_to(index + 1, Crowd.new())
+    predicted = @crowds[index].predict(core, load, Line.new(spare, backlog), horizon, effort)
+  }
+
+  finding = predicted else scan(core, load, spare, horizon, effort)
   if finding is :overload(span) { :overload(@learn(index, load, span)) } else { finding }
 }
 

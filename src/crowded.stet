@@ -1,0 +1,81 @@
+// Predicts what `demand.scan` would find on a core with many loads, from bounds on its slack.
+//
+// A scan's next checkpoint never rises when this one falls. So a walk whose steps are too short
+// takes at least as many as the scan, and one whose steps are too long takes at most as many.
+import ./demand { Core, Finding, Load, max_windows }
+import ./sawtooth { Line, Saw, block_size, max_blocks, max_time }
+
+// A core's first `count` loads, which are kept from one test to the next.
+pub type Crowd { saw: Saw, count: Size, cost: Int }
+
+pub fn Crowd.new() -> Crowd { Crowd { saw: Saw.new(0), count: 0, cost: 0 } }
+
+// One test. The saw has the extra load too, and `cost` is the total of them all.
+type Trial { core: read Core, extra: Load, saw: read Saw, line: Line, cost: Int }
+
+// If some spans are safe, this is the most checkpoints that a scan can need for them.
+type Tally = safe(Int) | overload(Int) | too_long
+
+// `horizon` mustn't be less than the core's own. Returns none if the bounds can't tell.
+pub fn Crowd.predict(
+  edit self,
+  core: Core,
+  extra: Load,
+  line: Line,
+  horizon: Int,
+  effort: Size,
+) -> Finding? {
+  if horizon >= max_time or core.loads.size >= max_blocks * block_size { return none }
+  if not @catch_up(core, extra) { return none }
+  trial = Trial { core, extra, saw: @saw, line, cost: @cost + extra.cost }
+
+  // Most overloads come early.
+  var cleared = extra.deadline - 1, budget = effort - max_windows
+  for end in [min(8 * trial.cost, horizon), horizon] {
+    if end <= cleared { continue }
+    match trial.tally(end, cleared, budget) {
+      :safe(checkpoints) => budget -= checkpoints
+      :overload(span) => return Finding.overload(span)
+      :too_long => return none
+    }
+
+    cleared = end
+  }
+
+  Finding.safe
+}
+
+// Returns false if a period is too long for a saw.
+fn Crowd.catch_up(edit self, core: Core, extra: Load) -> Bool {
+  loop {
+    load = core.loads.get(@count) else extra
+    if load.period >= max_time { return false }
+    if load.cost.bit_width() > @saw.cost_bits {
+      largest = max(core.loads.max_by(other => other.cost)?.cost else 1, extra.cost)
+      if largest >= max_time { return false }
+      self = Crowd { saw: Saw.new(largest.bit_width()), count: 0, cost: 0 }
+      continue
+    }
+
+    @saw.set(@count, load)
+    if @count == core.loads.size { return true }
+    @count += 1
+    @cost += load.cost
+  }
+}
+
+// Covers the spans from `start` down to just above `floor`, with every tooth.
+fn Trial.tally(self, start: Int, floor: Int, budget: Int) -> Tally {
+  var span = start, checkpoints = 0
+  loop {
+    walk = @saw.walk(@line, @cost, span, floor, budget - checkpoints)
+    checkpoints += walk.steps
+    if checkpoints >= budget { return :too_long }
+    if walk.span <= floor { return :safe(checkpoints) }
+
+    due = @core.loads.sum(load => load.due_within(walk.span)) + @extra.due_within(walk.span)
+    if due > walk.span { return :overload(walk.span) }
+    span = due - 1
+    checkpoints += 1
+  }
+}
