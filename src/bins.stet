@@ -48,6 +48,7 @@ pub fn Bins.is_undecided(self, load: Load, effort: Size) -> Bool {
 // Where `verdict_on` is undecided this may find an overload, and the other way around. But an
 // overload is always real.
 pub fn Bins.examine(edit self, index: Size, probe: Probe, effort: Size) -> Finding {
+  require index < @cores.size
   tested claim (result is :safe) == (@cores[index].verdict_on(probe.load, effort) is :fits)
   tested claim if result is :overload(span) {
     demand.demand(@cores[index].loads + [probe.load], span) > span

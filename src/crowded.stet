@@ -2,8 +2,14 @@
 //
 // A scan's next checkpoint never rises when this one falls. So a walk whose steps are too short
 // takes at least as many as the scan, and one whose steps are too long takes at most as many.
+import masks
+import parallel
+import sorted/numbers
 import ./demand { Core, Finding, Load, max_windows }
 import ./sawtooth { Line, Saw, block_size, max_blocks, max_time }
+import ./sweep { Stretch, Sweep, unit_gain }
+
+part far_spans
 
 // A core's first `count` loads, which are kept from one test to the next.
 pub type Crowd { saw: Saw, count: Size, cost: Int }
@@ -29,9 +35,10 @@ pub fn Crowd.predict(
   if not @catch_up(core, extra) { return none }
   trial = Trial { core, extra, saw: @saw, line, cost: @cost + extra.cost }
 
-  // Most overloads come early.
+  // Most overloads come early. A step is about half of the total cost.
   var cleared = extra.deadline - 1, budget = effort - max_windows
-  for end in [min(8 * trial.cost, horizon), horizon] {
+  for costs in [8, 64] {
+    end = min(horizon, costs * trial.cost)
     if end <= cleared { continue }
     match trial.tally(end, cleared, budget) {
       :safe(checkpoints) => budget -= checkpoints
@@ -42,7 +49,7 @@ pub fn Crowd.predict(
     cleared = end
   }
 
-  Finding.safe
+  if cleared >= horizon { Finding.safe } else { trial.predict_far(cleared, budget, effort) }
 }
 
 // Returns false if a period is too long for a saw.

@@ -15,7 +15,8 @@ fn all_but_full(edit rng: random.Rng, millionths: Int) -> (Core, Load) {
 }
 
 test "a prediction agrees with the scan, on either side of the effort that it needs" {
-  var rng = random.new(each(1, 2, 3)), safe = 0
+  set_time_limit(120s)
+  var rng = random.new(each(1, 2, 3)), safe = 0, not_safe = 0
   for millionths in [5000, 2000, 500, 200, 50, 10] {
     (core, extra) = all_but_full(edit rng, millionths)
     spare = whole_core - (core.share + extra.share() + core.loads.size + 1)
@@ -27,9 +28,55 @@ test "a prediction agrees with the scan, on either side of the effort that it ne
     for effort in [needed / 4, needed * 9 / 10, needed - 1, needed, needed * 11 / 10, 9 * needed] {
       finding = crowd.predict(core, extra, Line.new(spare, backlog), horizon, effort) else continue
       expect (finding is :safe) == (passes and effort >= needed)
-      if finding is :safe { safe += 1 }
+      if finding is :safe { safe += 1 } else { not_safe += 1 }
     }
   }
 
-  expect safe >= 6  // Otherwise it would pass by never predicting.
+  expect safe >= 6 and not_safe >= 3  // Otherwise it would pass by never predicting.
+}
+
+test "the sweeps' counts hold the scan's between them, at any pace and scale" {
+  set_time_limit(120s)
+  (seed, scale) = each((1, 1), (2, 1009), (3, 400_009))
+  var rng = random.new(u64(seed)), crowd = Crowd.new(), core = Core.new()
+  (small, last) = all_but_full(edit rng, 100)
+  loads = (small.loads + [last]).map(
+    load => plain.load(load.cost * scale, load.deadline * scale, load.period * scale)
+  )
+  for load in loads[..loads.size - 1] { core.add(load) }
+  extra = loads[loads.size - 1]
+
+  spare = whole_core - (core.share + extra.share() + loads.size)
+  line = Line.new(spare, core.backlog + extra.backlog(extra.share()))
+  expect crowd.catch_up(core, extra)
+  trial = Trial { core, extra, saw: crowd.saw, line, cost: crowd.cost + extra.cost }
+  stretch = Stretch { start: 1600 * trial.cost, floor: 100 * trial.cost }
+  var span = stretch.start, needed = 0, is_safe = true
+  while span > stretch.floor {
+    due = loads.sum(load => load.due_within(span))
+    is_safe = is_safe and due <= span
+    span = min(due, span) - 1
+    needed += 1
+  }
+
+  ranking = trial.ranking()
+  for allowed in [needed, needed * 3 / 2, 2 * needed, 20 * needed] {
+    pace = trial.pace(stretch, ranking.prefixes, allowed)
+    tally = trial.tally_stretch(stretch, ranking.loads, pace, 100 * needed)
+    expect if is_safe { tally is :safe(count) and count >= needed } else { tally is :overload(_) }
+  }
+
+  if not is_safe { return }
+  expect trial.outlasts([stretch], ranking, needed * 3 / 4, needed / 2)
+  expect not trial.outlasts([stretch], ranking, 2 * needed, needed)
+}
+
+test "a sweep finds an overload that only comes after hundreds of periods" {
+  var core = Core.new(), crowd = Crowd.new()
+  for _ in 0..20 { core.add(plain.load(25_000, 998_000, 1_000_000)) }
+  extra = plain.load(500_999, 1_001_000, 1_002_000)
+  spare = whole_core - (core.share + extra.share() + 21)
+  backlog = core.backlog + extra.backlog(extra.share())
+  found = crowd.predict(core, extra, Line.new(spare, backlog), Int(backlog / spare), 1_000_000)
+  expect found is some(:overload(span)) and span > 100_000_000
 }

@@ -53,7 +53,9 @@ pub fn Line.new(spare: i128, backlog: i128) -> Line {
   Line { spare: u64(spare), backlog: Int(backlog / whole_core) + 1 }
 }
 
-// This is never above the true line.
+pub const line_error = 4
+
+// This is never above the true line, and less than line_error below it.
 pub inline fn Line.at(self, span: Int) -> Int { Int(@spare.mul_high(u64(span))) - @backlog }
 
 // The most that errors in the phases can change teeth with this total cost.
