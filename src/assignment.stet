@@ -1,47 +1,102 @@
 // Describes a plan, or why there isn't one.
-import unicode
+import ./columns { add_number, add_spaces }
 import ./demand { Load }
+import ./layout { Cores, Layout }
 import ./names { Names }
-import ./pieces { Piece, Split }
-import ./planner { NoPlan, Plan }
+import ./output
+import ./pieces { Split }
+import ./planner { NoPlan }
 import ./workload { Workload }
 
-pub fn describe(given: Workload, plan: Plan) -> Text {
-  var text = "{summary(given)}, {plan.splits.size} split.\n"
-  cores = plan.pieces_by_core(given.tasks)
-  if not cores.is_empty() { text.add("\n{piece_table(given.names, cores)}") }
-  if not plan.splits.is_empty() { text.add("\n") }
-  for split in plan.splits { text.add("{handoff(given.names, split)}\n") }
+const rows_per_part = 1000
+const total_label = "(in all)"
 
-  idle = given.cores - cores.size
+// Each width from `offset` on includes the two spaces before its column.
+data Widths { core: Int, task: Int, offset: Int, cost: Int, deadline: Int, period: Int, load: Int }
+
+pub fn print(plan: Layout) {
+  var text = "{summary(plan.given)}, {plan.splits.size} split.\n"
+  if plan.core_count() > 0 {
+    widths = Widths.measure(plan)
+    output.print("{text}\n{widths.heading()}\n")
+    output.print_parts(plan.parts(rows_per_part), part => widths.rows(plan, part))
+    text.clear()
+  }
+
+  if not plan.splits.is_empty() { text.add("\n") }
+  for split in plan.splits { text.add("{handoff(plan.given.names, split)}\n") }
+
+  idle = plan.given.cores - plan.core_count()
   if idle > 0 {
     text.add("\n{idle.with_noun("core is", "cores are")} not needed.\n")
+  }
+
+  output.print(text)
+}
+
+fn Widths.measure(plan: Layout) -> Widths {
+  var offset = 0, cost = 0, deadline = 0, period = 0, tenths = 0
+  for core in 0..plan.core_count() {
+    var total = 0.0
+    for piece in plan.pieces_on(core) {
+      offset = max(offset, piece.offset)
+      cost = max(cost, piece.load.cost)
+      deadline = max(deadline, piece.load.deadline)
+      period = max(period, piece.load.period)
+      total += share(piece.load)
+    }
+
+    tenths = max(tenths, columns.tenths(100.0 * total))
+  }
+
+  Widths {
+    core: columns.width("core", plan.core_count() - 1),
+    task: max(plan.label_width, total_label.size),
+    offset: 2 + columns.width("offset", offset),
+    cost: 2 + columns.width("cost", cost),
+    deadline: 2 + columns.width("deadline", deadline),
+    period: 2 + columns.width("period", period),
+    load: 2 + columns.digit_count(tenths / 10) + ".0%".size,
+  }
+}
+
+fn Widths.heading(self) -> Text {
+  "{"core".pad_start(@core)}  {"task".pad_end(@task)}{"offset".pad_start(@offset)}"
+    + "{"cost".pad_start(@cost)}{"deadline".pad_start(@deadline)}{"period".pad_start(@period)}"
+    + "load".pad_start(@load)
+}
+
+fn Widths.rows(self, plan: Layout, part: Cores) -> List<u8> {
+  var text = List<u8>()
+  text.reserve_exact((part.row_count + part.end - part.first) * (@heading().size + 1))
+  for core in part.first..part.end {
+    var total = 0.0
+    for piece in plan.pieces_on(core) {
+      add_number(edit text, core, @core)
+      add_spaces(edit text, 2)
+      plan.add_label(edit text, piece, @task)
+      add_number(edit text, piece.offset, @offset)
+      add_number(edit text, piece.load.cost, @cost)
+      add_number(edit text, piece.load.deadline, @deadline)
+      add_number(edit text, piece.load.period, @period)
+      @end_row(edit text, share(piece.load))
+      total += share(piece.load)
+    }
+
+    add_number(edit text, core, @core)
+    add_spaces(edit text, 2)
+    text.extend(total_label)
+    add_spaces(edit text, @task - total_label.size + @offset + @cost + @deadline + @period)
+    @end_row(edit text, total)
   }
 
   text
 }
 
-fn piece_table(all: Names, cores: [List<Piece>]) -> Text {
-  var rows: List<List<Text>> = [["core", "task", "offset", "cost", "deadline", "period", "load"]]
-  for core, on_core in cores {
-    for piece in on_core {
-      Load { cost, deadline, period } = piece.load
-      share = percent([piece.load])
-      rows.push([
-        "{core}",
-        piece.label(all),
-        "{piece.offset}",
-        "{cost}",
-        "{deadline}",
-        "{period}",
-        share,
-      ])
-    }
-
-    rows.push(["{core}", "(in all)", "", "", "", "", percent(on_core.map(piece => piece.load))])
-  }
-
-  unicode.format_table(rows, [:right, :left, :right, :right, :right, :right, :right])
+inline fn Widths.end_row(self, edit text: List<u8>, load: F64) {
+  tenths = columns.tenths(100.0 * load)
+  add_number(edit text, tenths / 10, @load - ".0%".size)
+  text.extend(['.', u8('0' + tenths % 10), '%', '\n'])
 }
 
 fn handoff(all: Names, split: Split) -> Text {
@@ -63,13 +118,10 @@ pub fn explain(given: Workload, failure: NoPlan) -> Text {
 
 fn summary(given: Workload) -> Text {
   tasks = given.tasks.size.with_noun("task", "tasks")
-  total = percent(given.tasks.map(task => task.load))
-  "{tasks} with a load of {total} on {given.cores.with_noun("core", "cores")}"
+  var total = 0.0
+  for task in given.tasks { total += share(task.load) }
+  "{tasks} with a load of {(100.0 * total).to_fixed(1)}% on {given.cores.with_noun("core", "cores")}"
 }
 
 // This is only for show. No decision rests on a float.
-fn percent(loads: [Load]) -> Text {
-  var share = 0.0
-  for load in loads { share += F64(load.cost) / F64(load.period) }
-  "{(100.0 * share).to_fixed(1)}%"
-}
+fn share(load: Load) -> F64 { F64(load.cost) / F64(load.period) }

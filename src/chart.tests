@@ -1,12 +1,10 @@
 import ./plain { load }
-import ./planner
 
 const letters = plain.named(1, [load(1, 1, 1); 3]).names
 
 fn crowded(unit: Int) -> List<List<Piece>> {
   loads = [7, 6, 6].map(cost => load(cost * unit, 10 * unit, 10 * unit))
-  tasks = plain.tasks(loads, migration: unit)
-  planner.plan(tasks, 2, 1000).pieces_by_core(tasks)
+  plain.pieces_by_core(plain.laid_out(plain.named(2, loads, unit)) else panic("they fit"))
 }
 
 test "a coarse step shows work and migration that fill only part of it" {

@@ -6,6 +6,8 @@ import io
 import system
 import ./assignment
 import ./chart
+import ./layout { Layout }
+import ./output
 import ./planner
 import ./run_list
 import ./simulation
@@ -64,6 +66,17 @@ fn read_workload(file: cli.FileOrDash?) -> workload.Workload {
   }
 }
 
+fn print(plan: Layout, until: simulation.Time, has_runs: Bool) {
+  assignment.print(plan)
+  if until == 0 or plan.core_count() == 0 { return }
+  cores = List.filled_by(plan.core_count(), core => plan.pieces_on(core))
+  output.print("\n{chart.draw(plan.given.names, cores, until)}")
+  if has_runs {
+    output.print("\n")
+    io.with_stdout(add => run_list.write(plan.given.names, cores, until, add))
+  }
+}
+
 fn run(options: Options) {
   given = read_workload(options.file)
   plan = planner.plan(given.tasks, given.cores, options.effort) catch e {
@@ -71,17 +84,9 @@ fn run(options: Options) {
     fail Failure { exit, message: assignment.explain(given, e) }
   }
 
-  cores = plan.pieces_by_core(given.tasks)
-  until = options.until else chart.default_length(given.tasks)
-  io.with_stdout(print => {
-    print(assignment.describe(given, plan))
-    if until == 0 or cores.is_empty() { return }
-    print("\n{chart.draw(given.names, cores, until)}")
-    if options.runs {
-      print("\n")
-      run_list.write(given.names, cores, until, print)
-    }
-  }) catch e {
+  laid_out = Layout.new(given, plan)
+  until = options.until else chart.default_length(laid_out.given.tasks)
+  print(laid_out, until, options.runs) catch e {
     fail Failure { exit: :output_lost, message: "the output is incomplete: {e.text()}" }
   }
 }

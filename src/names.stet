@@ -1,14 +1,26 @@
 // The tasks' names are kept end to end in one list, so that a task owns no memory.
+import unicode
 
 // Where a name starts in its Names.
 pub type Name = Size
 
 // There's a line feed before and after each name.
-pub type Names { bytes: List<u8> }
+pub type Names {
+  bytes: List<u8>,
+  pub readonly is_ascii: Bool = true,
+  pub readonly widest: Int = 0,  // This is in a terminal's columns.
+}
 
 pub fn Names.new() -> Names { Names { bytes: ['\n'] } }
 
 pub fn Names.add(edit self, spelling: [u8]) -> Name {
+  if spelling.is_ascii() {
+    @widest = max(@widest, spelling.size)
+  } else {
+    @is_ascii = false
+    @widest = max(@widest, unicode.display_width(spelling.utf8_lossy()))
+  }
+
   name = @bytes.size
   @bytes.extend(spelling)
   @bytes.push('\n')

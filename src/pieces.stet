@@ -3,15 +3,17 @@ import ./demand { Load, Ticks }
 import ./names { Name, Names }
 import ./workload { Overhead, Task }
 
-pub type Role = whole | first | remainder
+pub table Role | suffix: Str {
+  whole        | ""
+  first        | " (first)"
+  remainder    | " (remainder)"
+}
 
 // A piece is released `offset` after its task is, and its load's deadline counts from then. Its
 // load's cost includes `migration`, which is spent first.
 pub data Piece { name: Name, role: Role, core: Size, offset: Int, migration: Overhead, load: Load }
 
-pub fn Piece.label(self, all: Names) -> Text {
-  if @role is :whole { all.text(@name) } else { "{all.text(@name)} ({@role.name})" }
-}
+pub fn Piece.label(self, all: Names) -> Text { all.text(@name) + @role.suffix }
 
 pub fn Piece.whole(task: Task, core: Size) -> Piece {
   Piece { name: task.name, role: :whole, core, offset: 0, migration: 0, load: task.load }

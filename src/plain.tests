@@ -1,7 +1,10 @@
 // Slow and obvious versions, which the tests compare with the real code.
 import random
 import ./demand { Load }
+import ./layout { Layout }
 import ./names { Name, Names }
+import ./pieces { Piece }
+import ./plain_planner
 import ./workload { Task, Workload }
 
 // Every period that's generated divides this.
@@ -95,4 +98,40 @@ pub fn unrelated_workload(
     loads.push(unrelated_load(edit rng, shortest, share))
     room -= share
   }
+}
+
+pub fn laid_out(given: Workload) -> Layout? {
+  Layout.new(given, plain_planner.plan(given.tasks, given.cores, 2000) catch _ { return none })
+}
+
+pub fn pieces_by_core(plan: Layout) -> List<List<Piece>> {
+  List.filled_by(plan.core_count(), core => plan.pieces_on(core))
+}
+
+const odd_names: List<Text> = [
+  "",
+  "",
+  "",
+  "",
+  "caméra",
+  "雷達雷達雷達",
+  "e\u{301}",
+  "a_name_that_is_longer_than_most_names_are",
+]
+
+// Plans a crowded workload, with its times scaled up, and some names that are long or aren't ASCII.
+pub fn any_layout(
+  seed: u64,
+  scales: [Int] = [1, 7, 1001, 10_000_000, 25_000_000_000_000_000],
+) -> Layout? {
+  var rng = random.new(seed), given = crowded_workload(seed)
+  scale = scales[rng.below(scales.size)]
+  given.names = Names.new()
+  for index, edit task in given.tasks {
+    task.name = given.names.add("{odd_names[rng.below(1 + Int(seed % 8))]}{index}")
+    task.load = load(task.load.cost * scale, task.load.deadline * scale, task.load.period * scale)
+    task.migration *= scale
+  }
+
+  laid_out(given)
 }

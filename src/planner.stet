@@ -218,19 +218,3 @@ fn Search.fits(edit self, edit cores: Bins, core: Size, load: Load) -> Bool {
   if verdict is :undecided { @is_undecided = true }
   verdict is :fits
 }
-
-// Lists what each core runs, as far as the last core that runs anything.
-pub fn Plan.pieces_by_core(self, tasks: [Task]) -> List<List<Piece>> {
-  var cores = List.filled(@core_count, List<Piece>())
-  for placed in @whole {
-    cores[placed.core].push(Piece.whole(tasks[placed.task], placed.core))
-  }
-
-  for split in @splits {
-    cores[split.first.core].push(split.first)
-    cores[split.remainder.core].push(split.remainder)
-  }
-
-  while cores.last() is some(last) and last.is_empty() { cores.pop() }
-  cores
-}

@@ -1,13 +1,14 @@
 import random
 import ./demand { Core }
+import ./layout { Layout }
 import ./plain { load }
 import ./plain_planner
 
 const effort = 10_000
 
 fn names_by_core(found: Plan) -> List<Text> {
-  found.pieces_by_core(plain.tasks([load(1, 1, 1); 26]))
-    .map(pieces => pieces.map(piece => plain.letter(piece.name)).join(" "))
+  all = Layout.new(plain.named(1, [load(1, 1, 1); 26]), found)
+  plain.pieces_by_core(all).map(pieces => pieces.map(piece => plain.letter(piece.name)).join(" "))
 }
 
 test "the densest task goes first, on the first core that can take it" {
@@ -117,8 +118,9 @@ test "a plan keeps the rules" {
       continue
     }
 
-    expect found.pieces_by_core(given.tasks).size <= given.cores
-    expect_rules_kept(given.tasks, found.pieces_by_core(given.tasks))
+    cores = plain.pieces_by_core(Layout.new(given, found))
+    expect cores.size <= given.cores
+    expect_rules_kept(given.tasks, cores)
     splits += found.splits.size
   }
 

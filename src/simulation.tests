@@ -1,3 +1,4 @@
+import ./layout { Layout }
 import ./plain { load }
 import ./planner
 import ./workload
@@ -76,7 +77,7 @@ test "it matches a tick-by-tick simulation, and every job is served on one core 
   for seed in 0..300 {
     given = plain.crowded_workload(u64(seed))
     plan = planner.plan(given.tasks, given.cores, 10_000) catch _ { continue }
-    cores = plan.pieces_by_core(given.tasks)
+    cores = plain.pieces_by_core(Layout.new(given, plan))
     until = plain.hyperperiod + seed % 7
     timelines = cores.map(on_core => ticks(on_core, until))
     expect timelines == cores.map(on_core => plain_ticks(on_core, until))
