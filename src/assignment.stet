@@ -19,7 +19,7 @@ pub fn print(plan: Layout) {
   if plan.core_count() > 0 {
     widths = Widths.measure(plan)
     output.print("{text}\n{widths.heading()}\n")
-    output.print_parts(plan.parts(rows_per_part), part => widths.rows(plan, part))
+    _ = output.print_parts(plan.parts(rows_per_part), part => (widths.rows(plan, part), ()))
     text.clear()
   }
 

@@ -1,53 +1,105 @@
 // Draws the simulated timeline, with a row for each piece.
-import unicode
+import ./columns { add_number, add_spaces }
 import ./demand { max_ticks }
-import ./names { Names }
+import ./layout { Cores, Layout }
+import ./output
 import ./pieces { Piece }
-import ./simulation { Run, Simulation, Time }
+import ./simulation { Simulation, Time, Totals }
 import ./workload { Task }
 
+const rows_per_part = 200
 const max_width = 60
 
 // Each step covers `ticks` ticks, or less if it's the last, and is drawn `zoom` characters wide.
 data Scale { until: Time, ticks: Int, steps: Size, zoom: Size }
 
-// The ticks that a piece spent in one step.
-data Cell { work: Int = 0, migration: Int = 0 }
+// The steps in which a piece did each thing, with a bit for each step.
+data Steps { work: u64 = 0, migration: u64 = 0, only_work: u64 = 0 }
+
+data Widths { core: Int, task: Int }
+
+// Each of a byte's bits, moved to a byte of its own.
+const spread_bits: List<u64> = List.filled_by(256, bits => {
+  var spread: u64 = 0
+  for k in 0..8 { spread |= u64((bits >> k) & 1) << (8 * k) }
+  spread
+})
 
 // Returns enough time for one job of every task, unless that would bury the most frequent one.
 pub fn default_length(tasks: [Task]) -> Time {
-  periods = tasks.map(task => task.load.period)
-  (some(shortest), some(longest)) = (periods.min(), periods.max()) else return 0
+  var shortest = max_ticks, longest = 0
+  for task in tasks {
+    shortest = min(shortest, task.load.period)
+    longest = max(longest, task.load.period)
+  }
+
   Int(min(i128(longest), 100 * i128(shortest)))
 }
 
-pub fn draw(all: Names, cores: [List<Piece>], until: Time) -> Text {
+pub fn print(plan: Layout, until: Time) {
   require until > 0
 
   scale = Scale.covering(until)
-  var rows: List<List<Text>> = [["core", "task", scale.axis()]]
-  var totals: List<List<Text>> = [["core", "work", "migration", "idle"]]
-  for core, on_core in cores {
-    var cells = List.filled(on_core.size, List.filled(scale.steps, Cell {}))
-    for run in Simulation.new(on_core, until) { scale.record(run, edit cells[run.piece]) }
-    for index, piece in on_core {
-      rows.push(["{core}", piece.label(all), scale.bar(cells[index])])
+  widths = Widths.measure(plan)
+  output.print(scale.heading(widths))
+  totals = output.print_parts(plan.parts(rows_per_part), part => scale.rows(plan, part, widths))
+  output.print(totals_table(totals.flatten(), until, widths))
+}
+
+fn Widths.measure(plan: Layout) -> Widths {
+  Widths {
+    core: columns.width("core", plan.core_count() - 1),
+    task: max(plan.label_width, "task".size),
+  }
+}
+
+fn Scale.heading(self, widths: Widths) -> Text {
+  legend = if @ticks == 1 { "# work, m migration" } else { "# work, + some work, m some migration" }
+  "Timeline from 0 to {@until}, in steps of {@ticks} ({legend})\n\n"
+    + "{"core".pad_start(widths.core)}  {"task".pad_end(widths.task)}  {@axis()}\n"
+}
+
+// Returns the cores' rows, and their totals.
+fn Scale.rows(self, plan: Layout, part: Cores, widths: Widths) -> (List<u8>, List<Totals>) {
+  var text = List<u8>(), all_totals = List<Totals>()
+  text.reserve_exact(part.row_count * (widths.core + widths.task + max_width + 8))
+  for core in part.first..part.end {
+    pieces = plan.pieces_on(core)
+    (steps, totals) = @simulate(pieces)
+    all_totals.push(totals)
+    for index, piece in pieces {
+      add_number(edit text, core, widths.core)
+      add_spaces(edit text, 2)
+      plan.add_label(edit text, piece, widths.task + 2)
+      @add_bar(edit text, steps[index])
+      text.push('\n')
     }
-
-    work = cells.sum(row => row.sum(cell => cell.work))
-    migration = cells.sum(row => row.sum(cell => cell.migration))
-    totals.push(["{core}", "{work}", "{migration}", "{until - work - migration}"])
   }
 
-  legend = if scale.ticks == 1 {
-    "# work, m migration"
-  } else {
-    "# work, + some work, m some migration"
+  (text, all_totals)
+}
+
+fn totals_table(totals: [Totals], until: Time, widths: Widths) -> List<u8> {
+  var work = "work".size, migration = "migration".size, idle = "idle".size
+  for spent in totals {
+    work = max(work, columns.digit_count(spent.work))
+    migration = max(migration, columns.digit_count(spent.migration))
+    idle = max(idle, columns.digit_count(until - spent.work - spent.migration))
   }
 
-  "Timeline from 0 to {until}, in steps of {scale.ticks} ({legend})\n\n"
-    + "{unicode.format_table(rows, [:right])}\n"
-    + unicode.format_table(totals, [:right, :right, :right, :right])
+  var text = List<u8>()
+  text.reserve_exact((totals.size + 2) * (widths.core + work + migration + idle + 7))
+  text.extend("\n{"core".pad_start(widths.core)}  {"work".pad_start(work)}")
+  text.extend("  {"migration".pad_start(migration)}  {"idle".pad_start(idle)}\n")
+  for core, spent in totals {
+    add_number(edit text, core, widths.core)
+    add_number(edit text, spent.work, work + 2)
+    add_number(edit text, spent.migration, migration + 2)
+    add_number(edit text, until - spent.work - spent.migration, idle + 2)
+    text.push('\n')
+  }
+
+  text
 }
 
 // A step is 1, 2 or 5 times a power of ten, so that the axis has round numbers.
@@ -77,29 +129,50 @@ fn Scale.axis(self) -> Text {
   axis
 }
 
-fn Scale.record(self, run: Run, edit cells: [Cell]) {
-  for step in run.start / @ticks..run.end.ceil_div(@ticks) {
-    overlap = min(run.end, (step + 1) * @ticks) - max(run.start, step * @ticks)
+fn Scale.simulate(self, pieces: [Piece]) -> (List<Steps>, Totals) {
+  var steps = List.filled(pieces.size, Steps {}), idle: u64 = 0, now = 0
+  var core = Simulation.new(pieces, @until)
+  while core.next() is some(run) {
+    if run.start > now { idle |= @steps_between(now, run.start) }
     match run.activity {
-      :work => cells[step].work += overlap
-      :migration => cells[step].migration += overlap
+      :work => steps[run.piece].work |= @steps_between(run.start, run.end)
+      :migration => steps[run.piece].migration |= @steps_between(run.start, run.end)
     }
-  }
-}
 
-fn Scale.bar(self, cells: [Cell]) -> Text {
-  var bar = ""
-  for step, cell in cells {
-    length = min(@ticks, @until - step * @ticks)
-    bar.add(symbol(cell.migration > 0, cell.work == length, cell.work > 0).repeat(@zoom))
+    now = run.end
   }
 
-  bar
+  if @until > now { idle |= @steps_between(now, @until) }
+
+  // A step is all one piece's work if nothing else happened in it.
+  var used = idle, mixed: u64 = 0
+  for piece in steps {
+    mixed |= (used & piece.work) | piece.migration
+    used |= piece.work
+  }
+
+  for edit piece in steps { piece.only_work = piece.work & ~mixed }
+  (steps, core.totals())
 }
 
-table symbol(has_migration: Bool, is_all_work: Bool, has_work: Bool) -> Str {
-  true | _    | _    => "m"
-  _    | true | _    => "#"
-  _    | _    | true => "+"
-  _    | _    | _    => "."
+inline fn Scale.steps_between(self, start: Int, end: Int) -> u64 {
+  (u64(2) << ((end - 1) / @ticks)) - (u64(1) << (start / @ticks))
 }
+
+// Makes eight symbols at a time. Each starts as a dot, and is turned into the one that applies.
+fn Scale.add_bar(self, edit text: List<u8>, steps: Steps) {
+  start = text.size
+  for first in 0..@steps by 8 {
+    some_work = spread(steps.work & ~steps.only_work & ~steps.migration, first) * ('.' ^ '+')
+    only_work = spread(steps.only_work, first) * ('.' ^ '#')
+    migration = spread(steps.migration, first) * ('.' ^ 'm')
+    text.put_le64((spread(0xff, 0) * '.') ^ some_work ^ only_work ^ migration)
+  }
+
+  text.truncate(start + @steps)
+  if @zoom == 1 { return }
+  text.grow_to(start + @steps * @zoom, 0)
+  for at in reverse 0..@steps * @zoom { text[start + at] = text[start + at / @zoom] }
+}
+
+fn spread(bits: u64, first: Int) -> u64 { spread_bits[u8.wrap(bits >> first)] }

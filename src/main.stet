@@ -69,10 +69,11 @@ fn read_workload(file: cli.FileOrDash?) -> workload.Workload {
 fn print(plan: Layout, until: simulation.Time, has_runs: Bool) {
   assignment.print(plan)
   if until == 0 or plan.core_count() == 0 { return }
-  cores = List.filled_by(plan.core_count(), core => plan.pieces_on(core))
-  output.print("\n{chart.draw(plan.given.names, cores, until)}")
+  output.print("\n")
+  chart.print(plan, until)
   if has_runs {
     output.print("\n")
+    cores = List.filled_by(plan.core_count(), core => plan.pieces_on(core))
     io.with_stdout(add => run_list.write(plan.given.names, cores, until, add))
   }
 }

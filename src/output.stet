@@ -4,7 +4,25 @@ import io
 
 pub fn print(text: [u8]) { io.with_stdout(add => add(text)) }
 
-pub fn print_parts<T: Any>(parts: [T], render: concurrent fn(T) -> List<u8>) {
-  if parts is [only] { return print(render(only)) }
-  _ = cores.fold(parts, :in_order, 0, part => render(part), (edit _count, take text) => print(text))
+// `render` returns a part's text, and anything else that the caller needs from it.
+pub fn print_parts<T: Any, R: Copy + Owned>(
+  parts: [T],
+  render: concurrent fn(T) -> (List<u8>, R),
+) -> List<R> {
+  if parts is [only] {
+    (text, extra) = render(only)
+    print(text)
+    return [extra]
+  }
+
+  cores.fold(
+    parts,
+    :in_order,
+    List<R>(),
+    part => render(part),
+    (edit extras, take rendered) => {
+      print(rendered.0)
+      extras.push(take rendered.1)
+    },
+  )
 }

@@ -2,8 +2,9 @@
 //
 // The cores needn't hear from each other. A remainder is released at a fixed offset, which is its
 // first piece's deadline, and a missed deadline is a panic.
-import ./demand { max_ticks }
+import ./demand { Load, max_ticks }
 import ./pieces { Piece }
+import ./tournament { Tournament }
 
 pub type Time = Int where 0 <= it <= max_ticks
 pub type Activity = migration | work
@@ -12,69 +13,102 @@ pub type Activity = migration | work
 // and each piece's jobs are numbered from 0.
 pub data Run { start: Int, end: Int, piece: Size, job: Int, activity: Activity }
 
-data Release { time: Int, piece: Size, job: Int }
-data Job { deadline: Int, release: Release, done: Int }
+// A piece, with its first job that hasn't finished.
+data Slot { piece: Size, load: Load, migration: Int, job: Int, due: Int, done: Int }
 
 // It jumps from one event to the next, so its cost doesn't depend on the size of a tick.
 pub type Simulation {
-  pieces: [Piece],
   until: Time,
   now: Int,
-  releases: Heap<Release>,  // This always has each piece's next release.
-  ready: Heap<Job>,
+  slots: List<Slot>,
+  releases: Tournament,  // This always has each piece's next release.
+  ready: Tournament,     // This has the deadline of each job that's waiting or running.
 }
 
-pub fn Simulation.new(pieces: [Piece], until: Time) -> Simulation {
-  first =
-    List.filled_by(pieces.size, piece => Release { time: pieces[piece].offset, piece, job: 0 })
-  Simulation { pieces, until, now: 0, releases: Heap.of(first, is_sooner), ready: Heap() }
+// Lists the pieces' positions in the order that wins a tie of deadlines. That goes to the older
+// job, so it never causes a preemption.
+pub fn tie_order(pieces: [Piece]) -> List<Int> {
+  pieces.sorted_indexes((a, b) => a.load.deadline > b.load.deadline)
+}
+
+// Every job that's released before `start` has to have finished by then.
+pub fn Simulation.new(pieces: [Piece], until: Time, start: Time = 0) -> Simulation {
+  latest = until + (pieces.max_by(piece => piece.load.period)?.load.period else 1)
+  var releases = Tournament.new(pieces.size, latest), slots = List<Slot>()
+  slots.reserve_exact(pieces.size)
+  for slot, position in tie_order(pieces) {
+    Piece { offset, migration, load, .. } = pieces[position]
+    job = max(start - offset, 0).ceil_div(load.period)
+    release = offset + job * load.period
+    releases.set(slot, release)
+    slots.push(Slot {
+      piece: position,
+      load,
+      migration,
+      job,
+      due: release + load.deadline,
+      done: 0,
+    })
+  }
+
+  Simulation { until, now: start, slots, releases, ready: Tournament.new(pieces.size, latest) }
 }
 
 pub Simulation is Iterator {
-  fn next(edit self) -> Run? {
-    if @ready.is_empty() { @now = (try @releases.peek()).time }
+  inline fn next(edit self) -> Run? {
+    if @ready.earliest() == @ready.forever { @now = @releases.earliest() }
     if @now >= @until { return none }
-    @release_due_jobs()
+    while @releases.earliest() <= @now { _ = @release() }
 
-    var job = @ready.pop(goes_first) else panic("a job is waiting, or was just released")
-    piece = @pieces[job.release.piece]
-    activity: Activity = if job.done < piece.migration { :migration } else { :work }
-    goal: Int = if activity is :migration { piece.migration } else { piece.load.cost }
+    running = @ready.winner()
+    Slot { piece, load, migration, job, due, done } = @slots[running]
+    activity: Activity = if done < migration { :migration } else { :work }
+    goal: Int = if activity is :migration { migration } else { load.cost }
 
     start = @now
-    @advance(job, min(start + goal - job.done, @until))
-    job.done += @now - start
-    if @now + piece.load.cost - job.done > job.deadline {
+    var end = min(start + goal - done, @until)
+    while @releases.earliest() < end {
+      time = @releases.earliest()
+      if @release() < due { end = time }
+    }
+
+    left = load.cost - done - (end - start)
+    if end + left > due {
       panic("a core that passed the demand test missed a deadline")
     }
 
-    if job.done < piece.load.cost { @ready.push(job, goes_first) }
-    Run { start, end: @now, piece: job.release.piece, job: job.release.job, activity }
+    @now = end
+    edit slot = @slots[running]
+    if left > 0 {
+      slot.done = load.cost - left
+    } else {
+      (slot.job, slot.due, slot.done) = (job + 1, due + load.period, 0)
+      @ready.set(running, @ready.forever)
+    }
+
+    Run { start, end, piece, job, activity }
   }
 }
 
-// Moves the time on to `end`, or to the release of a job that preempts the running one.
-fn Simulation.advance(edit self, running: Job, end: Int) {
-  while @now < end {
-    upcoming = @releases.peek() else panic("every piece has a next release")
-    @now = min(upcoming.time, end)
-    @release_due_jobs()
-    if @ready.peek() is some(rival) and goes_first(rival, running) { return }
-  }
+// Releases the next job, and returns its deadline.
+inline fn Simulation.release(edit self) -> Int {
+  slot = @releases.winner()
+  due = @slots[slot].due
+  @releases.set(slot, @releases.earliest() + @slots[slot].load.period)
+  @ready.set(slot, due)
+  due
 }
 
-fn Simulation.release_due_jobs(edit self) {
-  while @releases.peek() is some(release) and release.time <= @now {
-    load = @pieces[release.piece].load
-    following = Release { ..release, time: release.time + load.period, job: release.job + 1 }
-    @ready.push(Job { deadline: release.time + load.deadline, release, done: 0 }, goes_first)
-    @releases.replace_first(following, is_sooner)
+// The ticks spent on each activity since time 0.
+pub data Totals { work: Int = 0, migration: Int = 0 }
+
+pub fn Simulation.totals(self) -> Totals {
+  var totals = Totals {}
+  for slot in @slots {
+    migration = slot.job * slot.migration + min(slot.done, slot.migration)
+    totals.migration += migration
+    totals.work += slot.job * slot.load.cost + slot.done - migration
   }
-}
 
-fn is_sooner(a: Release, b: Release) -> Bool { a.time < b.time }
-
-// A tie goes to the older job, so it never causes a preemption.
-fn goes_first(a: Job, b: Job) -> Bool {
-  (a.deadline, a.release.time, a.release.piece) < (b.deadline, b.release.time, b.release.piece)
+  totals
 }
