@@ -129,11 +129,27 @@ fn Scale.axis(self) -> Text {
   axis
 }
 
+// A step that covers a whole turn of every piece has some work from each, and a migration from each
+// remainder. If the steps are that long, the simulation can jump ahead to near the end.
+fn Scale.evident_until(self, pieces: [Piece]) -> Time {
+  enough = pieces.map(piece => piece.load.period + piece.load.deadline).max() else 0
+  last_step = (@steps - 1) * @ticks
+  if @ticks < enough { 0 } else if @until - last_step < enough { last_step } else { @until }
+}
+
 fn Scale.simulate(self, pieces: [Piece]) -> (List<Steps>, Totals) {
-  var steps = List.filled(pieces.size, Steps {}), idle: u64 = 0, now = 0
-  var core = Simulation.new(pieces, @until)
+  skipped = @evident_until(pieces)
+  evident: u64 = if skipped > 0 { @steps_between(0, skipped) } else { 0 }
+  var steps = pieces.map(piece => Steps {
+    work: evident,
+    migration: if piece.migration > 0 { evident } else { 0 },
+  })
+
+  // These are the steps that have idle time, or are known to be mixed in some other way.
+  var mixed: u64 = if pieces[0].load.cost < pieces[0].load.period { evident } else { 0 }
+  var now: Int = simulation.quiet_time(pieces, skipped), core = Simulation.new(pieces, @until, now)
   while core.next() is some(run) {
-    if run.start > now { idle |= @steps_between(now, run.start) }
+    if run.start > now { mixed |= @steps_between(now, run.start) }
     match run.activity {
       :work => steps[run.piece].work |= @steps_between(run.start, run.end)
       :migration => steps[run.piece].migration |= @steps_between(run.start, run.end)
@@ -142,10 +158,10 @@ fn Scale.simulate(self, pieces: [Piece]) -> (List<Steps>, Totals) {
     now = run.end
   }
 
-  if @until > now { idle |= @steps_between(now, @until) }
+  if @until > now { mixed |= @steps_between(now, @until) }
 
   // A step is all one piece's work if nothing else happened in it.
-  var used = idle, mixed: u64 = 0
+  var used: u64 = 0
   for piece in steps {
     mixed |= (used & piece.work) | piece.migration
     used |= piece.work

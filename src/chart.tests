@@ -119,3 +119,9 @@ test "it draws what the plain version does" (seed: u64, length: u16) {
   until = Int(min(i128(period) * eighths / 8 + 1, max_ticks))
   expect draw(plan, until) == plain_draw(plan.given.names, plain.pieces_by_core(plan), until)
 }
+
+test "steps that are skipped show a core that's always busy with one task" {
+  plan = plain.laid_out(plain.named(2, [load(7, 7, 7), load(6, 7, 7)])) else panic("they fit")
+  until = each(6000, 5901, 5913, 5914)
+  expect draw(plan, until) == plain_draw(plan.given.names, plain.pieces_by_core(plan), until)
+}

@@ -38,7 +38,7 @@ pub fn Simulation.new(pieces: [Piece], until: Time, start: Time = 0) -> Simulati
   slots.reserve_exact(pieces.size)
   for slot, position in tie_order(pieces) {
     Piece { offset, migration, load, .. } = pieces[position]
-    job = max(start - offset, 0).ceil_div(load.period)
+    job = jobs_before(pieces[position], start)
     release = offset + job * load.period
     releases.set(slot, release)
     slots.push(Slot {
@@ -111,4 +111,37 @@ pub fn Simulation.totals(self) -> Totals {
   }
 
   totals
+}
+
+// Returns a time, no later than `target`, by which every job that was released earlier has
+// finished. It looks further and further back, and settles for 0 before it costs as much as
+// simulating would.
+pub fn quiet_time(pieces: [Piece], target: Time) -> Time {
+  var look_back: Int = pieces.min_by(piece => piece.load.period)?.load.period else return 0
+  var rounds_left = target / look_back / pieces.size
+  while look_back < target {
+    // A core never idles while there's work, so it isn't behind one that runs each piece at a
+    // steady rate. It's quiet once it has had time for the rest, and for all that's released
+    // meanwhile.
+    start = target - look_back
+    done = pieces.sum(
+      piece => Int(i128(max(start - piece.offset, 0)) * piece.load.cost / piece.load.period)
+    )
+    var time = start
+    while time <= target {
+      finished = start + pieces.sum(piece => jobs_before(piece, time) * piece.load.cost) - done
+      if finished == time { return time }
+      if rounds_left == 0 { return 0 }
+      (time, rounds_left) = (finished, rounds_left - 1)
+    }
+
+    look_back *= 2
+  }
+
+  0
+}
+
+// How many of the piece's jobs are released before this time.
+fn jobs_before(piece: Piece, time: Int) -> Int {
+  max(time - piece.offset, 0).ceil_div(piece.load.period)
 }

@@ -104,3 +104,23 @@ test "the largest times take no longer, and nothing runs on an empty core or in 
   expect Simulation.new(on_core, 0).count() == 0
   expect Simulation.new([], 10).count() == 0
 }
+
+test "starting at a quiet time changes none of the later runs, nor the totals" {
+  var skipped = 0
+  for seed in 0..100 {
+    plan = plain.any_layout(u64(seed), [1]) else continue
+    for on_core in plain.pieces_by_core(plan) {
+      until = 500 + seed
+      start = quiet_time(on_core, until - seed % 3)
+      var whole = Simulation.new(on_core, until), rest = Simulation.new(on_core, until, start)
+      while whole.next() is some(run) {
+        if run.end > start { expect rest.next() == run }
+      }
+
+      expect rest.next() is none and rest.totals() == whole.totals()
+      if start > 300 { skipped += 1 }
+    }
+  }
+
+  expect skipped >= 100
+}
