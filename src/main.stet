@@ -73,8 +73,7 @@ fn print(plan: Layout, until: simulation.Time, has_runs: Bool) {
   chart.print(plan, until)
   if has_runs {
     output.print("\n")
-    cores = List.filled_by(plan.core_count(), core => plan.pieces_on(core))
-    io.with_stdout(add => run_list.write(plan.given.names, cores, until, add))
+    run_list.print(plan, until)
   }
 }
 

@@ -1,0 +1,23 @@
+import ./plain
+import ./simulation { Simulation }
+
+test "each lane has the runs that its core has alone" (seed: u64, until: u8) {
+  cores = plain.pieces_by_core(plain.any_layout(seed, [1, 2]) else return)
+  var all = Lockstep.new(until), found = cores.map(_ => List<(Int, Int, Int, Int)>())
+  for core, pieces in cores { all.fill(3 * core, pieces, 0) }
+  for limit in [until / 3, until / 2, until] {
+    while all.step(limit) is some(runs) {
+      for core, edit listed in found {
+        k = 3 * core
+        if runs.starts[k] < limit {
+          listed.push((runs.starts[k], runs.ends[k], runs.jobs[k], runs.labels[k]))
+        }
+      }
+    }
+  }
+
+  for core, pieces in cores {
+    expect found[core] == Simulation.new(pieces, until)
+      .map(run => (run.start, run.end, run.job, 2 * run.piece + Int(run.activity is :migration)))
+  }
+}

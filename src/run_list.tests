@@ -1,0 +1,75 @@
+import random
+import ./names { Names }
+import ./pieces { Piece }
+import ./plain
+import ./run_slices { Cursor, TimeSlice }
+import ./simulation { Run }
+
+data Upcoming { core: Size, run: Run }
+
+// The runs of all cores are merged in order of their starts. Only one for each core is in memory.
+fn plain_write<E>(all: Names, cores: [List<Piece>], until: Time, write: fn([u8]) fails E) {
+  var simulations = List<Simulation>(), queue = Heap<Upcoming>()
+  for core, on_core in cores {
+    simulations.push(Simulation.new(on_core, until))
+    if simulations[core].next() is some(run) { queue.push(Upcoming { core, run }, starts_first) }
+  }
+
+  width = max("start".size, "{until}".size)
+  while queue.pop(starts_first) is some(Upcoming { core, run }) {
+    times = "{right(run.start, width)}  {right(run.end, width)}  {right(core, "core".size)}"
+    write("{times}  {cores[core][run.piece].label(all)}, job {run.job}: {run.activity.name}\n")
+    if simulations[core].next() is some(later) {
+      queue.push(Upcoming { core, run: later }, starts_first)
+    }
+  }
+}
+
+fn starts_first(a: Upcoming, b: Upcoming) -> Bool { (a.run.start, a.core) < (b.run.start, b.core) }
+
+fn right(number: Int, width: Int) -> Text { "{number}".pad_start(width) }
+
+fn expect_plain_lines(plan: Layout, until: Time, jobs: Size) {
+  var expected = List<u8>(), merged = List<u8>(), sliced = List<u8>()
+  plain_write(plan.given.names, plain.pieces_by_core(plan), until, text => expected.extend(text))
+  width = columns.width("start", until)
+  merge(plan, until, width, text => merged.extend(text))
+  expect merged.utf8_lossy() == expected.utf8_lossy()
+  if not run_slices.can_cover(plan, until) { return }
+
+  lines = Lines.new(plan, width)
+  var slices = Slices.new(plan, until, jobs)
+  while slices.next() is some(slice) { sliced.extend(lines.render(slice)) }
+  expect sliced.utf8_lossy() == expected.utf8_lossy()
+}
+
+test "both ways list what the plain version does" (seed: u64, length: u8, jobs: u8) {
+  plan = plain.any_layout(seed, [1, 1001, 200_003, 2_000_003, 8_000_009, 1 << 50]) else return
+  period = plan.given.tasks.first()?.load.period else return
+  expect_plain_lines(plan, period * (length % 64) / 8 + 1, jobs)
+}
+
+test "crowded cores are merged with many others" {
+  var rng = random.new(1)
+  heavy = List.filled_by(20, _ => plain.unrelated_load(edit rng, 100, 999_999))
+  light = List.filled_by(50, _ => plain.unrelated_load(edit rng, 100, 30_000))
+  plan = plain.laid_out(plain.named(30, heavy + light)) else panic("they fit")
+  expect_plain_lines(plan, 5000, 200)
+}
+
+test "numbers of every length are spelled" {
+  plan = plain.laid_out(plain.named(1, [plain.load(1, 1, 1)])) else panic("it fits")
+  number = u32(10.pow(each(0..=9)) - each(0, 1))
+  cursors: List<Cursor> = [Cursor { at: 0, stride: 1 }]
+  slice = TimeSlice {
+    limit: number + 1,
+    keys: [u64(number) << 32],
+    ends: [2 * number],
+    jobs: [number],
+    labels: [0],
+    cursors,
+  }
+
+  expect Lines.new(plan, 10).render(slice).utf8_lossy()
+    == "{right(number, 10)}  {right(2 * number, 10)}     0  a, job {number}: work\n"
+}
