@@ -1,6 +1,6 @@
 // Writes the cells of a table straight into its text.
 
-pub const eight_spaces: u64 = 0x2020_2020_2020_2020
+const eight_spaces: u64 = 0x2020_2020_2020_2020
 
 // The width of a column with this heading, whose numbers go up to `largest`.
 pub fn width(heading: Str, largest: Int) -> Int { max(heading.size, digit_count(largest)) }
@@ -29,7 +29,7 @@ pub inline fn add_number(edit text: List<u8>, number: Int, cell: Int) {
 }
 
 // Spreads a number below 10^8 into a byte for each digit, with the leading one lowest.
-pub inline fn digit_values(number: u32) -> u64 {
+inline fn digit_values(number: u32) -> u64 {
   fours = u64(number / 10_000) | (u64(number % 10_000) << 32)
   hundreds = ((fours * 10_486) >> 20) & 0x7f_0000_007f
   pairs = hundreds | ((fours - hundreds * 100) << 16)
@@ -38,9 +38,10 @@ pub inline fn digit_values(number: u32) -> u64 {
 }
 
 // Turns digits into characters, with spaces for the leading zeros.
-inline fn padded(values: u64) -> u64 {
-  leading_bits = (values | (1 << 56)).trailing_zeros() & 56
-  values | eight_spaces | (0x1010_1010_1010_1010 <<% leading_bits)
+pub inline fn padded(values: u64) -> u64 {
+  // A number and its negation together have every bit from the lowest one up.
+  shown = values | (1 << 56)
+  values | eight_spaces | ((shown | (0 -% shown)) & 0x1010_1010_1010_1010)
 }
 
 // Rounds one core's percentage to tenths, exactly as `to_fixed(1)` does.

@@ -1,21 +1,24 @@
 // Turns a slice of runs into the lines of the list.
+import hint
 import sorted/numbers
 import ./columns
 import ./layout { Layout }
+import ./lockstep { lane_count }
 import ./pieces { Piece }
-import ./run_slices { TimeSlice }
+import ./run_slices { Cursor, TimeSlice }
 
 // This many runs go through each stage together, so that their numbers can be spelled in vectors.
 const batch = 128
-const lanes = 16
 
-// The most that a line can need besides its caption. Copies may run on past their text.
+// Most captions are copied as this many bytes, which may run on past their text.
 const copy_size = 32
-const most_besides_caption = 44
+
+// The most that a line needs besides its caption, with what runs on past it.
+const most_besides_caption = 56
 
 // The middle of a line, such as `     3  lidar, job `, and what follows the job's number.
 data Caption { start: Size, size: Size }
-data Ending { text: [u8; 16], size: Size }
+data Ending { text: [u8; 16], size: Size where it <= 16 }
 
 const endings = [Ending.new(": work\n"), Ending.new(": migration\n")]
 
@@ -26,7 +29,12 @@ fn Ending.new(words: Str) -> Ending {
 }
 
 // `width` is that of each time's column. There's a caption for each piece.
-pub type Lines { width: Int where 5 <= it <= 10, captions: List<Caption>, caption_text: List<u8> }
+pub type Lines {
+  width: Int where 5 <= it <= 10,
+  captions: List<Caption>,
+  caption_text: List<u8>,
+  longest_caption: Size,
+}
 
 pub fn Lines.new(plan: Layout, width: Int) -> Lines {
   var captions = List<Caption>(), text = List<u8>()
@@ -39,7 +47,8 @@ pub fn Lines.new(plan: Layout, width: Int) -> Lines {
   }
 
   text.grow_by(copy_size, 0)
-  Lines { width, captions, caption_text: text }
+  longest_caption = captions.max_by(caption => caption.size)?.size else 0
+  Lines { width, captions, caption_text: text, longest_caption }
 }
 
 pub fn add_caption(edit text: List<u8>, plan: Layout, piece: Piece) {
@@ -50,140 +59,144 @@ pub fn add_caption(edit text: List<u8>, plan: Layout, piece: Piece) {
   text.extend(", job ")
 }
 
-// Numbers, and their ten characters with spaces in front: two, and then eight.
-data Column {
-  values: [u32; batch] = [0; batch],
-  heads: [u32; batch] = [0; batch],
-  tails: [u64; batch] = [0; batch],
+// A batch of numbers, and the characters for their last eight digits, with spaces in front.
+data Column { values: [u32; batch] = [0; batch], tails: [u64; batch] = [0; batch] }
+
+data Batch {
+  starts: Column = Column {},
+  ends: Column = Column {},
+  jobs: Column = Column {},
+  labels: [u32; batch] = [0; batch],
 }
 
-pub simd fn Lines.render(self, take slice: TimeSlice) -> List<u8> {
+pub fn Lines.render(self, take slice: TimeSlice) -> List<u8> {
   numbers.sort_u64s(edit slice.keys)
   count = slice.keys.partition_point(key => key >> 32 < slice.limit)
 
-  var text = List<u8>()
+  var text = List<u8>(), filled: Size = 0, runs = Batch {}
   text.reserve_exact((count + batch) * (most_besides_caption + copy_size))
-  var starts = Column {}, ends = Column {}, jobs = Column {}, labels = [u32(0); batch]
   for first in 0..count by batch {
     size = min(count - first, batch)
-    var room = size * most_besides_caption + copy_size
-    for index in 0..size {
-      key = slice.keys[first + index]
-      edit cursor = slice.cursors[u32.wrap(key)]
-      at = cursor.at
-      cursor.at += cursor.stride
-      starts.values[index] = u32(key >> 32)
-      ends.values[index] = slice.ends[at]
-      jobs.values[index] = slice.jobs[at]
-      labels[index] = slice.labels[at]
-      room += @captions[labels[index] / 2].size
-    }
-
-    starts.spell()
-    ends.spell()
-    jobs.spell()
-
-    filled = text.size
-    text.grow_by(room, 0)
-    written = @write(edit text[filled..], labels[..size], starts, ends, jobs)
-    text.truncate(filled + written)
+    runs.gather(slice.keys[first..first + size], slice.runs, edit slice.cursors)
+    runs.starts.spell()
+    runs.ends.spell()
+    runs.jobs.spell()
+    text.grow_to(filled + size * (@longest_caption + most_besides_caption), 0)
+    filled += @write(edit text[filled..], runs, size)
   }
 
+  text.truncate(filled)
   text
 }
 
-// Returns how many bytes the lines took.
-inline fn Lines.write(
-  self,
-  edit text: [u8],
-  labels: [u32],
-  starts: Column,
-  ends: Column,
-  jobs: Column,
-) -> Size {
-  require labels.size <= batch
+fn Batch.gather(edit self, keys: [u64], all: [lockstep.Runs], edit cursors: [Cursor]) {
+  require keys.size <= batch
 
+  for index, key in keys {
+    edit cursor = cursors[u32.wrap(key)]
+    runs = all[cursor.at / lane_count]
+    lane = cursor.at % lane_count
+    cursor.at += cursor.stride
+    @starts.values[index] = u32(key >> 32)
+    @ends.values[index] = runs.ends[lane]
+    @jobs.values[index] = runs.jobs[lane]
+    @labels[index] = runs.labels[lane]
+  }
+}
+
+// Writes a batch's lines, and returns how many bytes they took.
+simd fn Lines.write(self, edit text: [u8], runs: Batch, size: Size) -> Size {
+  hint.no_inline()
+  if @width > 8 or @longest_caption > copy_size {
+    @write_as(edit text, runs, size, is_wide: true)
+  } else {
+    @write_as(edit text, runs, size, is_wide: false)
+  }
+}
+
+// Only if `is_wide` can a number have more than eight digits, or a caption be longer than a copy.
+inline fn Lines.write_as(self, edit text: [u8], runs: Batch, size: Size, is_wide: Bool) -> Size {
+  require size <= batch
+
+  (width, captions, caption_text) = (@width, @captions[..], @caption_text[..])
   var at: Size = 0
-  width = @width
-  for index, label in labels {
-    edit times = text[at..at + 32]
-    put_digits(edit times[..16], starts, index, width)
-    times.store_le16(width, 0x2020)
-    put_digits(edit times[width + 2..width + 18], ends, index, width)
-    at += 2 * width + 2
-
-    caption = @captions[label / 2]
-    if caption.size <= copy_size {
-      text[at..at + copy_size].copy_from(@caption_text[caption.start..caption.start + copy_size])
-    } else {
+  for index in 0..size {
+    label = runs.labels[index]
+    caption = captions[label / 2]
+    edit front = text[at..at + 64]
+    runs.starts.put(edit front[..16], index, width, is_wide)
+    front.store_le16(width, 0x2020)
+    runs.ends.put(edit front[width + 2..width + 18], index, width, is_wide)
+    times_size = 2 * width + 2
+    front[times_size..times_size + copy_size].copy_from(
+      caption_text[caption.start..caption.start + copy_size]
+    )
+    at += times_size
+    if is_wide and caption.size > copy_size {
       text[at..at + caption.size].copy_from(
-        @caption_text[caption.start..caption.start + caption.size]
+        caption_text[caption.start..caption.start + caption.size]
       )
     }
 
     at += caption.size
-    edit rest = text[at..at + 32]
-    digits = jobs.digit_count(index)
-    put_digits(edit rest[..16], jobs, index, digits)
+    edit back = text[at..at + 32]
+    digits = runs.jobs.digit_count(index, is_wide)
+    runs.jobs.put(edit back[..16], index, digits, is_wide)
     ending = endings[label % 2]
-    rest[digits..digits + 16].copy_from(ending.text)
+    back[digits..digits + 16].copy_from(ending.text)
     at += digits + ending.size
   }
 
   at
 }
 
-// Writes the last `count` of a number's characters.
-inline fn put_digits(edit text: [u8], column: Column, index: Size, count: Int) {
-  if count <= 8 {
-    text.store_le64(0, column.tails[index] >> (64 - 8 * count))
+// Writes a number as `count` characters.
+inline fn Column.put(self, edit text: [u8], index: Size, count: Int, is_wide: Bool) {
+  if is_wide and count > 8 {
+    head = @values[index] / 100_000_000
+    text.store_le32(0, heads[head] >> (96 - 8 * count))
+    text.store_le64(count - 8, @tails[index] | if head > 0 { digit_bits } else { 0 })
   } else {
-    text.store_le32(0, column.heads[index] >> (80 - 8 * count))
-    text.store_le64(count - 8, column.tails[index])
+    text.store_le64(0, @tails[index].rotate_left(8 * count))
   }
 }
+
+// The characters for any digits of a u32 before its last eight.
+const heads: List<u32> = List.filled_by(43, head => {
+  spelled = if head > 0 { "{head}" } else { "" }
+  spelled.pad_start(4).bytes.load_le32(0)
+})
 
 // A digit has this bit, and a space doesn't.
 const digit_bits: u64 = 0x1010_1010_1010_1010
 
-inline fn Column.digit_count(self, index: Size) -> Int {
-  if @values[index] >= 100_000_000 { return 9 + Int(@values[index] >= 1_000_000_000) }
-  8 - ((@tails[index] & digit_bits) | (1 << 60)).trailing_zeros() / 8
+inline fn Column.digit_count(self, index: Size, is_wide: Bool) -> Int {
+  if is_wide and @values[index] >= 100_000_000 { return 9 + Int(@values[index] >= 1_000_000_000) }
+  8 - ((@tails[index] & digit_bits).trailing_zeros() >> 3)
 }
 
+// Each stage halves the numbers, so that twice as many fit in a vector.
 simd fn Column.spell(edit self) {
-  for first in 0..batch by lanes {
-    var heads = [u32(0); lanes], middles = [u32(0); lanes], lasts = [u32(0); lanes]
-    for k in 0..lanes {
-      value = @values[first + k]
-      above = value / 10_000
-      head = above / 10_000
-      heads[k] = four_characters(head, head) >> 16
-      middles[k] = four_characters(above - head * 10_000, above)
-      lasts[k] = four_characters(value - above * 10_000, value | 1)
+  hint.no_inline()
+  for first in 0..batch by lane_count {
+    var fours = [u16(0); 2 * lane_count]
+    var pairs = [u16(0); 4 * lane_count]
+    var digits = [u8(0); 8 * lane_count]
+    for k in 0..lane_count {
+      fours[2 * k] = u16(@values[first + k] / 10_000 % 10_000)
+      fours[2 * k + 1] = u16(@values[first + k] % 10_000)
     }
 
-    for k in 0..lanes { @heads[first + k] = heads[k] }
-    for k in 0..lanes { @tails[first + k] = u64(middles[k]) | (u64(lasts[k]) << 32) }
-  }
-}
+    for k in 0..2 * lane_count {
+      pairs[2 * k] = fours[k] / 100
+      pairs[2 * k + 1] = fours[k] % 100
+    }
 
-// Spells the last four digits of `whole`, which are given, with a space for any that it hasn't got.
-inline fn four_characters(last_four: u32, whole: u32) -> u32 {
-  hundreds = (last_four * 5243) >> 19
-  pairs = hundreds | ((last_four - hundreds * 100) << 16)
-  tens = ((pairs * 103) >> 10) & 0x000f_000f
-  zeros: u32 = if whole >= 1000 {
-    0x3030_3030
-  } else if whole >= 100 {
-    0x3030_3020
-  } else if whole >= 10 {
-    0x3030_2020
-  } else if whole >= 1 {
-    0x3020_2020
-  } else {
-    0x2020_2020
-  }
+    for k in 0..4 * lane_count {
+      digits[2 * k] = u8(pairs[k] / 10)
+      digits[2 * k + 1] = u8(pairs[k] % 10)
+    }
 
-  zeros | tens | ((pairs - tens * 10) << 8)
+    for k in 0..lane_count { @tails[first + k] = columns.padded(digits.load_le64(8 * k)) }
+  }
 }

@@ -8,7 +8,7 @@ import ./run_slices { Slices }
 import ./simulation { Simulation, Time }
 import ./tournament { Tournament }
 
-const jobs_per_slice = 3000
+const jobs_per_slice = 2500
 const bytes_per_write = 64 * 1024
 
 // The runs are in order of their starts, and then of their cores.

@@ -1,4 +1,5 @@
 import random
+import ./lockstep { Runs }
 import ./names { Names }
 import ./pieces { Piece }
 import ./plain
@@ -61,15 +62,9 @@ test "numbers of every length are spelled" {
   plan = plain.laid_out(plain.named(1, [plain.load(1, 1, 1)])) else panic("it fits")
   number = u32(10.pow(each(0..=9)) - each(0, 1))
   cursors: List<Cursor> = [Cursor { at: 0, stride: 1 }]
-  slice = TimeSlice {
-    limit: number + 1,
-    keys: [u64(number) << 32],
-    ends: [2 * number],
-    jobs: [number],
-    labels: [0],
-    cursors,
-  }
-
-  expect Lines.new(plan, 10).render(slice).utf8_lossy()
-    == "{right(number, 10)}  {right(2 * number, 10)}     0  a, job {number}: work\n"
+  runs: List<Runs> = [Runs { ends: [2 * number; 16], jobs: [number; 16], labels: [0; 16] }]
+  slice = TimeSlice { limit: number + 1, keys: [u64(number) << 32], runs, cursors }
+  width = columns.width("start", 2 * number)
+  expect Lines.new(plan, width).render(slice).utf8_lossy()
+    == "{right(number, width)}  {right(2 * number, width)}     0  a, job {number}: work\n"
 }
