@@ -24,7 +24,7 @@ pub fn Bins.new(count: Size, longest_period: Ticks) -> Bins {
 pub fn Bins.add(edit self, index: Size, load: Load) {
   edit core = @cores[index]
   core.add(load)
-  @sieve.note_share(index, core)
+  @sieve.note_load(index, core, load)
   if core.loads.size <= few_loads { @sieve.note_pinch(index, Pinch.within(core, load.deadline)) }
 }
 
@@ -41,8 +41,8 @@ pub fn Bins.first_fit(edit self, load: Load, effort: Size, excluded: Size? = non
 
 // Whether `verdict_on` is undecided on any core. It may be even where an overload is known.
 pub fn Bins.is_undecided(self, load: Load, effort: Size) -> Bool {
-  room = whole_core - load.share()
-  @cores.any(core => core.share <= room and core.verdict_on(load, effort) is :undecided)
+  @sieve.with_share_for(@sieve.probe(load))
+    .any(index => @cores[index].verdict_on(load, effort) is :undecided)
 }
 
 // Where `verdict_on` is undecided this may find an overload, and the other way around. But an

@@ -7,53 +7,63 @@ import ./sieve { Pinch, Probe }
 import ./workload { Task }
 
 // Only the last few ticks of a piece are worth trying one by one.
-const max_long_tests = 6
+const max_long_tests = 8
 
 // A core, and the longest first piece that it can take.
 pub data Offer { core: Size, handoff: Int }
 
-// What a binary search finds on a core may depend on where it starts.
-data Unsure {}
+// What the demand test says about a first piece. One that `fits_easily` has every shorter one fit
+// too.
+type Outcome = fits_easily | fits | at_most(Int) | undecided
 
 // Returns the offer that a binary search of every core would rank first. It's none if there's no
 // offer, or if undecided tests leave that in doubt.
 pub fn longest(edit cores: Bins, task: Task, effort: Size) -> Offer? {
-  {
-    favorite = try best(
-      edit cores,
-      task,
-      1,
-      (edit all, core, at_least) => upper_bound(all, core, task, at_least),
-    )
-    handoff = settle(edit cores, favorite.core, task, 1, effort)
-    if handoff == favorite.handoff { return favorite }
-    best(edit cores, task, handoff else 1, (edit all, core, at_least) => {
-      if core == favorite.core { handoff } else { settle(edit all, core, task, at_least, effort) }
-    })
-  } catch Unsure {} {
-    none
-  }
-}
-
-// A tie goes to the lowest core. The last cores tend to have the most room, so starting with them
-// rules out the others sooner.
-inline fn best<E>(
-  edit cores: Bins,
-  task: Task,
-  at_least: Int,
-  measure: fn(edit Bins, Size, Int) -> Int? fails E,
-) -> Offer? {
-  var leader: Offer? = none, to_match = probe(cores, task, at_least), end: Size = cores.cores.size
-  while cores.sieve.previous(to_match, end) is some(core) {
-    end = core
-    if measure(edit cores, core, to_match.load.cost) is some(handoff)
-        and handoff >= to_match.load.cost {
-      leader = Offer { core, handoff }
-      to_match = probe(cores, task, handoff)
+  highest = highest_bound(cores, task)
+  var long_tests = 0
+  for floor in [highest - highest / 16, highest - highest / 4, highest / 4, 0] {
+    var hopes = Heap.of(bounds(cores, task, max(floor, 1)), is_better)
+    while hopes.pop(is_better) is some(hope) and hope.handoff >= max(floor, 1) {
+      match examine(edit cores, task, hope, effort) {
+        :fits_easily => return hope
+        :fits => return if all_shorter_fit(edit cores, task, hope, effort) { hope } else { none }
+        :at_most(handoff) => hopes.push(Offer { ..hope, handoff }, is_better)
+        :undecided => {
+          long_tests += 1
+          if long_tests > max_long_tests { return none }
+          hopes.push(Offer { ..hope, handoff: hope.handoff - 1 }, is_better)
+        }
+      }
     }
   }
 
-  leader
+  none
+}
+
+fn is_better(a: Offer, b: Offer) -> Bool { (a.handoff, b.core) > (b.handoff, a.core) }
+
+// The last cores tend to have the most room, so starting with them rules out the others sooner.
+fn highest_bound(cores: Bins, task: Task) -> Int {
+  var highest = 0, end: Size = cores.cores.size
+  while highest + 1 < task.load.cost
+      and cores.sieve.previous(probe(cores, task, highest + 1), end) is some(core) {
+    highest = max(highest, upper_bound(cores, core, task, highest + 1))
+    end = core
+  }
+
+  highest
+}
+
+// Returns the bound for each core that might take a first piece of this length.
+fn bounds(cores: Bins, task: Task, at_least: Int) -> List<Offer> {
+  shortest = probe(cores, task, at_least)
+  var found = List<Offer>(), end: Size = cores.cores.size
+  while cores.sieve.previous(shortest, end) is some(core) {
+    found.push(Offer { core, handoff: upper_bound(cores, core, task, at_least) })
+    end = core
+  }
+
+  found
 }
 
 // Returns the longest first piece that isn't ruled out without a scan, or less than `at_least`.
@@ -66,42 +76,37 @@ fn upper_bound(cores: Bins, core: Size, task: Task, at_least: Int) -> Int {
   })
 }
 
-// Returns the longest first piece that the core is shown to take, unless it's below `at_least`.
-//
-// A binary search is only sure to end there if no test of a shorter piece is undecided. A shorter
-// piece can only have more work due at a checkpoint that falls within one of this piece's turns,
-// and it then catches up at its next checkpoint. So counting those twice bounds all of their tests.
-fn settle(edit cores: Bins, index: Size, task: Task, at_least: Int, effort: Size) -> Int? {
-  // On an all but empty core, rounding could give a shorter piece a more distant horizon.
-  if cores.cores[index].share < task.load.period { fail Unsure {} }
-
-  var handoff = upper_bound(cores, index, task, at_least), found: Int? = none, long_tests = 0
-  while handoff >= if found is none { at_least } else { 1 } {
-    core = cores.cores[index]
-    piece = pieces.first_load(task, handoff)
-    horizon = core.horizon(piece) else fail Unsure {}
-    var shorter_effort = 2 * max_windows
-    match demand.scan(core.loads, piece, horizon, effort, span => {
-      shorter_effort += 1 + Int(span % piece.period < piece.cost)
-    }) {
-      :overload(span) => {
-        worst = cores.learn(index, piece, span)
-        handoff = shortened(piece, cores.cores[index], worst)
-        continue
-      }
-      :safe => {
-        found = found else handoff
-        if shorter_effort <= effort { break }
-      }
-      :out_of_effort => if found is not none { fail Unsure {} }
-    }
-
-    long_tests += 1
-    if long_tests > max_long_tests { fail Unsure {} }
-    handoff -= 1
+// A binary search is only sure to end at the offer if no test of a shorter piece is undecided.
+fn all_shorter_fit(edit cores: Bins, task: Task, offer: Offer, effort: Size) -> Bool {
+  for handoff in reverse max(offer.handoff - max_long_tests, 1)..offer.handoff {
+    outcome = examine(edit cores, task, Offer { ..offer, handoff }, effort)
+    if outcome is not :fits { return outcome is :fits_easily }
   }
 
-  found
+  false
+}
+
+// A shorter piece can only have more work due at a checkpoint that falls within one of this piece's
+// turns, and it then catches up at its next. So counting those twice bounds all of their tests.
+fn examine(edit cores: Bins, task: Task, offer: Offer, effort: Size) -> Outcome {
+  core = cores.cores[offer.core]
+  piece = pieces.first_load(task, offer.handoff)
+  horizon = core.horizon(piece) else return :undecided
+  var shorter_effort = 2 * max_windows
+  finding = demand.scan(core.loads, piece, horizon, effort, span => {
+    shorter_effort += 1 + Int(span % piece.period < piece.cost)
+  })
+
+  match finding {
+    // On an all but empty core, rounding could give a shorter piece a more distant horizon.
+    :safe if shorter_effort <= effort and core.share >= piece.period => :fits_easily
+    :safe => :fits
+    :out_of_effort => :undecided
+    :overload(span) => {
+      worst = cores.learn(offer.core, piece, span)
+      :at_most(shortened(piece, cores.cores[offer.core], worst))
+    }
+  }
 }
 
 // Bounds a first piece, given a longer one that overloads a span. It has to fit as many jobs by the

@@ -2,6 +2,7 @@
 // rounded in the load's favor, so a core that it rules out really would be overloaded.
 import masks
 import ./demand { Core, Load, Ticks, whole_core }
+import ./sawtooth { mul_high }
 
 const group_size = 64
 const pinches_per_core = 8
@@ -27,11 +28,20 @@ pub fn Pinch.within(core: Core, span: Int) -> Pinch {
 // A core's latest pinches, newest first. It only gains work, so they never become wrong.
 data Pinches { spans: [Units; pinches_per_core], dues: [Units; pinches_per_core] }
 
-// Each core's spare share, and the least idle time that any of its pinches has left.
-data Group { spares: [u16; group_size], gaps: [u16; group_size] }
+type Row = [u16; group_size]
+
+// Rough facts about each core, which are tried for a whole group at once.
+data Group {
+  spares: Row,  // The spare share.
+  gaps: Row,    // The least idle time that any pinch has left.
+  lags: Row,    // The most that the work due can trail the core's share of a span.
+  spans: Row,   // The pinch that has the least idle time for its length,
+  idles: Row,   // and that idle time.
+}
 
 pub type Sieve {
   unit_bits: Int where 0 <= it < 64,
+  coarse_bits: Int where 0 <= it < 63,  // A group's spans have this unit, and its work twice that.
   pinches: List<Pinches>,
   groups: List<Group>,
   most_spare: List<[u16; group_size]>,  // This has an entry for each group.
@@ -43,6 +53,8 @@ pub type Probe {
   pub readonly share: i128,
   spare: u16,
   gap: u16,
+  coarse_cost: u16,
+  coarse_deadline: u16,
   cost: Units,
   deadline: Units,
   period: Units,
@@ -54,10 +66,21 @@ pub type Probe {
 // The unit leaves room for spans of 64 times the longest period.
 pub fn Sieve.new(cores: Size, longest_period: Ticks) -> Sieve {
   spare = rough_share(whole_core)
-  group = Group { spares: [spare; group_size], gaps: [u16.max_value(); group_size] }
+  unknown: Row = [u16.max_value(); group_size]
+
+  // A lag starts with what rounding can take from a spare share of a span.
+  group = Group {
+    spares: [spare; group_size],
+    gaps: unknown,
+    lags: [2; group_size],
+    spans: [0; group_size],
+    idles: unknown,
+  }
+
   group_count = cores.ceil_div(group_size)
   Sieve {
     unit_bits: max(longest_period.bit_width() - 24, 0),
+    coarse_bits: max(longest_period.bit_width() - 15, 0),
     pinches: List.filled(cores, Pinches {
       spans: [0; pinches_per_core],
       dues: [0; pinches_per_core],
@@ -76,6 +99,8 @@ pub inline fn Sieve.probe(self, load: Load) -> Probe {
     share,
     spare: rough_share(share),
     gap: if load.cost == load.deadline { rough_time(load.cost) } else { 0 },
+    coarse_cost: u16(load.cost >> (@coarse_bits + 1)),
+    coarse_deadline: u16((load.deadline >> @coarse_bits) + 1),
     cost: Units(load.cost >> @unit_bits),
     deadline,
     period,
@@ -94,8 +119,13 @@ fn rough_time(ticks: Int) -> u16 {
   u16((dropped << 9) + (ticks >> dropped))
 }
 
-pub simd fn Sieve.note_share(edit self, index: Size, core: Core) {
+// The load has just been added to the core.
+pub simd fn Sieve.note_load(edit self, index: Size, core: Core, load: Load) {
   group = index / group_size
+  edit lag = @groups[group].lags[index % group_size]
+  more = Int(i128(load.cost) * load.deadline / load.period) >> (@coarse_bits + 1)
+  lag = lag.saturating_add(u16(more + 1))  // No cost comes near the largest lag.
+
   lane = u16(index % group_size)
   spare = rough_share(whole_core - core.share)
   var spares = @groups[group].spares, most: u16 = 0
@@ -110,8 +140,14 @@ pub simd fn Sieve.note_share(edit self, index: Size, core: Core) {
 
 pub fn Sieve.note_pinch(edit self, index: Size, pinch: Pinch) {
   if pinch.due == 0 { return }
-  edit gap = @groups[index / group_size].gaps[index % group_size]
-  gap = min(gap, rough_time(pinch.span - pinch.due))
+  edit group = @groups[index / group_size]
+  lane = index % group_size
+  group.gaps[lane] = min(group.gaps[lane], rough_time(pinch.span - pinch.due))
+  idle = ((pinch.span - pinch.due) >> (@coarse_bits + 1)) + 1
+  if u16.of(pinch.span >> @coarse_bits) is some(span)
+      and idle * group.spans[lane] < Int(group.idles[lane]) * span {
+    (group.spans[lane], group.idles[lane]) = (span, u16(idle))
+  }
 
   units = Units.of(@round_up(pinch.span)) else return
   edit known = @pinches[index]
@@ -168,8 +204,31 @@ inline fn Sieve.open_groups(self, row: Size, probe: Probe) -> u64 {
   masks.bitmask_x64(k => most[k] >= probe.spare)
 }
 
+// The last two ask whether the load's first job fits by its deadline, and its share in a pinch.
 inline fn Group.roomy(self, probe: Probe) -> u64 {
-  masks.bitmask_x64(k => (@spares[k] >= probe.spare) & (@gaps[k] >= probe.gap))
+  open = masks.bitmask_x64(k => (@spares[k] >= probe.spare) & (@gaps[k] >= probe.gap))
+  job_fits = masks.bitmask_x64(
+    k => probe.coarse_cost.saturating_sub(@lags[k]) <= mul_high(@spares[k], probe.coarse_deadline)
+  )
+  share_fits = masks.bitmask_x64(
+    k => mul_high(@spans[k].saturating_sub(probe.coarse_deadline), probe.spare) <= @idles[k]
+  )
+  open & job_fits & share_fits
+}
+
+// Lists the cores whose spare share might be enough, whatever else is known about them.
+pub simd fn Sieve.with_share_for(self, probe: Probe) -> List<Size> {
+  var found = List<Size>()
+  for number, group in @groups {
+    var roomy = masks.bitmask_x64(k => group.spares[k] >= probe.spare)
+    while roomy != 0 {
+      index = number * group_size + masks.first_set_bit(roomy)
+      if index < @pinches.size { found.push(index) }
+      roomy = masks.clear_first_set_bit(roomy)
+    }
+  }
+
+  found
 }
 
 fn lanes_from(first: Int) -> u64 { u64.max_value() <<% max(first, 0) }

@@ -11,7 +11,7 @@ test "it never rules out a core that could take the load" (seed: u64) {
     if core.verdict_on(extra, 10_000) is :fits {
       expect sieve.next(sieve.probe(extra), 0) == 0
       core.add(extra)
-      sieve.note_share(0, core)
+      sieve.note_load(0, core, extra)
     }
 
     sieve.note_pinch(0, Pinch.within(core, extra.deadline))
@@ -33,7 +33,7 @@ test "it finds the nearest core with room, among many" {
   full.add(load(9, 10, 10))
   roomy = [0, 63, 64, 4095, 4096, 4100, 4198]
   for index in 0..4200 {
-    if not roomy.has(index) { sieve.note_share(index, full) }
+    if not roomy.has(index) { sieve.note_load(index, full, full.loads[0]) }
   }
 
   probe = sieve.probe(load(2, 10, 10))
