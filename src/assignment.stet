@@ -8,7 +8,7 @@ import ./pieces { Split }
 import ./planner { NoPlan }
 import ./workload { Workload }
 
-const rows_per_part = 1000
+const rows_per_part = 500
 const total_label = "(in all)"
 
 // Each width from `offset` on includes the two spaces before its column.

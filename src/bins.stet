@@ -6,6 +6,7 @@ import ./sieve { Pinch, Probe, Sieve }
 
 // With more than this to spare, a scan is too short for finding the hyperperiod to pay.
 const ample_spare = whole_core / 128
+const ample_effort = 1000  // Such a scan seldom takes more.
 
 // A core with more loads than this is crowded.
 const few_loads = 12
@@ -110,7 +111,7 @@ inline fn excess(core: Core, load: Load, span: Int) -> Int {
 
 // Looking beyond the hyperperiod finds nothing new, and never saves a checkpoint.
 fn scan(core: Core, load: Load, spare: i128, horizon: Int, effort: Size) -> Finding {
-  if spare > ample_spare {
+  if spare > ample_spare and effort >= ample_effort {
     finding = demand.scan(core.loads, load, horizon, effort, _ => {})
     if finding is not :out_of_effort { return finding }
   }

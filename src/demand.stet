@@ -211,6 +211,7 @@ fn common_multiple(known: Int, period: Ticks) -> Int? {
   require known >= 1
   claim if result is some(length) { length >= 1 and length % period == 0 and length % known == 0 }
 
+  if known % period == 0 { return known }
   factor = period / known.gcd(period)
   if i128(known) * factor > max_horizon { none } else { known * factor }
 }

@@ -74,7 +74,8 @@ pub fn Lines.render(self, take slice: TimeSlice) -> List<u8> {
   count = slice.keys.partition_point(key => key >> 32 < slice.limit)
 
   var text = List<u8>(), filled: Size = 0, runs = Batch {}
-  text.reserve_exact((count + batch) * (most_besides_caption + copy_size))
+  usual_size = 3 * @width + @caption_text.size / @captions.size + 8
+  text.reserve_exact(count * usual_size + batch * most_besides_caption)
   for first in 0..count by batch {
     size = min(count - first, batch)
     runs.gather(slice.keys[first..first + size], slice.runs, edit slice.cursors)

@@ -93,7 +93,7 @@ pub fn Slices.count(self) -> Int { @until.ceil_div(@length) }
 pub fn Slices.next(edit self) -> TimeSlice? {
   if @done == @until { return none }
   @done = min(@done + @length, @until)
-  var slice = TimeSlice.new(u32(@done), @core_count, @last_size + @last_size / 4)
+  var slice = TimeSlice.new(u32(@done), @core_count, @last_size + @last_size / 8)
   for edit team in @small_teams { team.run(edit slice) }
   for edit team in @large_teams { team.run(edit slice) }
   for edit loner in @loners { loner.run(edit slice) }

@@ -65,7 +65,16 @@ pub inline fn mul_high(a: u16, b: u16) -> u16 { u16((u32(a) * u32(b)) >> 16) }
 
 // This is never more than phase_loss above the true total.
 inline fn Saw.height(self, span: Int) -> Int {
-  (low, middle, high) = (u16.wrap(span), u16.wrap(span >> 16), u16.wrap(span >> 32))
+  // Most spans have no high part, which saves two multiplications in seven.
+  if span >> 32 == 0 {
+    @height_at(u32(span), 0)
+  } else {
+    @height_at(u32.wrap(span), u16(span >> 32))
+  }
+}
+
+inline fn Saw.height_at(self, span: u32, high: u16) -> Int {
+  (low, middle) = (u16.wrap(span), u16(span >> 16))
   var sums = [u32(0); block_size]
   for block in @blocks {
     var teeth = [u16(0); block_size]
