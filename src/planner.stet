@@ -1,7 +1,7 @@
 // Decides which core runs each task. It packs whole tasks first, and then splits the leftovers.
 import sorted/numbers
 import ./bins { Bins }
-import ./demand { Load }
+import ./demand { Load, passes }
 import ./offers { Offer }
 import ./pieces { Piece, Split }
 import ./workload { CoreCount, Task }
@@ -21,6 +21,19 @@ pub data NoPlan { task: Task, is_undecided: Bool }
 // search can tell whether there was one, since it doesn't skip the cores that are known to fail.
 type Search { effort: Size, is_exact: Bool, is_undecided: Bool = false }
 
+pub spec fn Plan.whole_loads(self, tasks: [Task], core: Int) -> [Load] {
+  @whole.filter(placed => placed.core == core).map(placed => tasks[placed.task].load)
+}
+
+pub spec fn loads_of_split(split: Split, core: Int) -> [Load] {
+  (if split.first.core == core { [split.first.load] } else { [] })
+    + (if split.remainder.core == core { [split.remainder.load] } else { [] })
+}
+
+pub spec fn Plan.loads_on(self, tasks: [Task], core: Int) -> [Load] {
+  @whole_loads(tasks, core) + @splits.flat_map(split => loads_of_split(split, core))
+}
+
 pub spec fn Plan.stays_on_its_cores(self) -> Bool {
   @whole.all(placed => placed.core < @core_count)
     and @splits.all(split => split.first.core < @core_count and split.remainder.core < @core_count)
@@ -28,6 +41,11 @@ pub spec fn Plan.stays_on_its_cores(self) -> Bool {
 
 // No demand test looks at more than `effort` checkpoints.
 pub fn plan(tasks: [Task], available: CoreCount, effort: Size) -> Plan {
+  // Every core passes the demand test.
+  tested claim if succeeds {
+    every core in 0..result.core_count { passes(result.loads_on(tasks, core)) }
+  }
+
   // Each task is there once, on cores that exist.
   tested claim if succeeds {
     is_permutation(
