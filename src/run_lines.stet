@@ -1,5 +1,4 @@
 // Turns a slice of runs into the lines of the list.
-import hint
 import sorted/numbers
 import ./columns
 import ./layout { Layout }
@@ -107,7 +106,6 @@ fn Batch.gather(edit self, keys: [u64], all: [lockstep.Runs], edit cursors: [Cur
 
 // Writes a batch's lines, and returns how many bytes they took.
 simd fn Lines.write(self, edit text: [u8], runs: Batch, size: Size) -> Size {
-  hint.no_inline()
   if @width > 8 or @longest_caption > copy_size {
     @write_as(edit text, runs, size, is_wide: true)
   } else {
@@ -178,7 +176,6 @@ inline fn Column.digit_count(self, index: Size, is_wide: Bool) -> Int {
 
 // Each stage halves the numbers, so that twice as many fit in a vector.
 simd fn Column.spell(edit self) {
-  hint.no_inline()
   for first in 0..batch by lane_count {
     var fours = [u16(0); 2 * lane_count]
     var pairs = [u16(0); 4 * lane_count]

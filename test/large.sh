@@ -37,3 +37,13 @@ END {
     if (spent[name, job, "migration"] != 20000 * is_split[name]) reject(name " paid the wrong overhead")
   }
 }' tasks out
+
+# Threads share the printing, which must come out the same as on one, and stop if it can't be written.
+STET_CORES=1 "$PROGRAM" tasks --until $until --runs | cmp - out
+
+for blocks in 100 1000 4000; do
+  code=0
+  (trap '' XFSZ; ulimit -f $blocks; "$PROGRAM" tasks --until $until --runs > part 2> err) || code=$?
+  [ $code = 4 ]
+  grep -q 'the output is incomplete' err
+done
