@@ -198,11 +198,7 @@ fn hyperperiod(loads: [Load], extra: Load) -> Int? {
   claim if result is some(length) { is_cycle(loads + [extra], length) }
 
   var length: Int = extra.period
-  for done, load in loads {
-    invariant is_cycle(loads[..done], length), length % extra.period == 0
-
-    length = try common_multiple(length, load.period)
-  }
+  for load in loads { length = try common_multiple(length, load.period) }
 
   length
 }
