@@ -17,13 +17,17 @@ pub data Offer { core: Size, handoff: Int }
 type Outcome = fits_easily | fits | at_most(Int) | undecided
 
 // Returns the offer that a binary search of every core would rank first. It's none if there's no
-// offer, or if undecided tests leave that in doubt.
+// offer, or if a few tests leave that in doubt.
 pub fn longest(edit cores: Bins, task: Task, effort: Size) -> Offer? {
   highest = highest_bound(cores, task)
-  var long_tests = 0
+
+  // With fine ticks a bound may fall very slowly, and then the binary search is quicker.
+  var tests_left = 32 + cores.cores.size / 16, long_tests = 0
   for floor in [highest - highest / 16, highest - highest / 4, highest / 4, 0] {
     var hopes = Heap.of(bounds(cores, task, max(floor, 1)), is_better)
     while hopes.pop(is_better) is some(hope) and hope.handoff >= max(floor, 1) {
+      if tests_left == 0 { return none }
+      tests_left -= 1
       match examine(edit cores, task, hope, effort) {
         :fits_easily => return hope
         :fits => return if all_shorter_fit(edit cores, task, hope, effort) { hope } else { none }

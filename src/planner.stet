@@ -144,12 +144,16 @@ fn pack_split(edit cores: Bins, leftovers: [Task], effort: Size) -> List<Split> 
 fn find_split(edit cores: Bins, task: Task, effort: Size) -> Split {
   claim if succeeds { result.task == task }
 
-  var allowed = min(first_split_effort, effort)
+  var search = Search { effort: min(first_split_effort, effort), is_exact: false }
   loop {
-    var search = Search { effort: allowed, is_exact: allowed == effort }
     if search.split(edit cores, task) is some(split) { return split }
-    if search.is_exact { fail NoPlan { task, is_undecided: search.is_undecided } }
-    allowed = min(8 * allowed, effort)
+    if not search.is_exact {
+      search.is_exact = true
+    } else if search.is_undecided and search.effort < effort {
+      search = Search { effort: min(8 * search.effort, effort), is_exact: true }
+    } else {
+      fail NoPlan { task, is_undecided: search.is_undecided }
+    }
   }
 }
 
@@ -160,7 +164,8 @@ fn Search.split(edit self, edit cores: Bins, task: Task) -> Split? {
   claim if result is some(found) { found.task == task }
 
   if not pieces.can_split(task) { return none }
-  if offers.longest(edit cores, task, @effort) is some(offer)
+  if not @is_exact
+      and offers.longest(edit cores, task, @effort) is some(offer)
       and @complete(edit cores, task, offer) is some(split) {
     return split
   }
