@@ -68,16 +68,27 @@ It reads the named file, or standard input. `#` starts a comment. Times are whol
 It exits with 0 for a plan, 1 if it found none, 2 for bad input, 3 if it gave up on an undecided demand test, and 4 if output was lost. The packing is greedy, so 1 doesn't mean that no plan exists.
 
 ## What's proved
-- **Every core in a plan passes the demand test:** in no span of time, however long, is more work due than fits. The quick test skips checkpoints and may be undecided, but neither its yes nor its no is ever wrong.
+- **The demand test is never wrong.** Given a core that passes, it says yes to another load only if in no span of time, however long, is more work due than fits, and no only if there is such a span. It skips checkpoints, and may be undecided. The planner's shortcuts around it are only tested.
 - **A split task's pieces add up** exactly to its cost plus its migration overhead.
 - **The pieces are on different cores, and their turns never overlap.** A turn lasts from a piece's release to its deadline, and both turns end by the task's deadline.
-- **A task is split only when no core can take it whole,** even counting only the whole tasks on that core.
-- **Each task is in the plan exactly once,** on cores that exist.
 
 ## What's only tested or checked at run time
-- That a simulated job stays within its turn is checked on every run. The simulation is tested against one that goes tick by tick.
+- Every core in a plan passes the demand test. A task is split only when no core can take it whole. Each task is in the plan exactly once, on cores that exist.
+- The planner skips cores that are known to have no room, and predicts long tests from integer bounds. It's compared with a plain planner that asks the proved test about every core, at small and large efforts.
 - That a plan is found at all is tested. So is that, given the cores as they stand and no undecided test, a leftover is split whenever some pair of cores could share it. That's compared with trying every pair and every handoff.
-- Reading the file, and turning a plan into the printed tables, chart and runs, are tested.
+- That a job stays within its turn is checked for every job that's simulated. Where each step of the chart covers a whole turn of all of a core's pieces, its simulation jumps to near the end. `--runs` simulates every job. The simulation is tested against one that goes tick by tick.
+- Reading the file, and turning a plan into the printed tables, chart and runs, are tested against plain versions.
 
 ## Speed
-A few hundred tasks usually take milliseconds. 10,000 tasks that fill 256 cores to 99.5% took 0.2 s. Tests get slow as a core with early deadlines or split pieces nears 100%: 10,000 tasks with early deadlines on 8 cores took 6 s.
+`bench/loads.sh` writes these task files. Their periods are unrelated, from 1,000 to 1,000,000, and half of the tasks are due early. The times are for four processors with AVX-512, with the output thrown away.
+
+| Tasks | Options | Time | Memory |
+|-|-|-|-|
+| 30,000 light ones that fill 128 cores to 97% | | 27 ms | 8 MB |
+| 20,000 heavy ones that fill 8,192 cores to 98%, with 416 splits | | 24 ms | 7 MB |
+| 640 heavy ones that fill 256 cores to 97% | `--until 600000000` | 2 ms | 3 MB |
+| The same | `--until 60000000 --runs` | 50 ms | 9 MB |
+
+The last prints 390 MB, and takes about 0.15 s into a pipe. Set `STET_CORES=1` to keep to one thread.
+
+Some input misses the shortcuts. Runs are listed several times more slowly if the timeline and two periods together pass 2^31 ticks. Tests of a nearly full core are much slower if it has periods beyond 2^47 ticks, or over 65,000 tasks. And refusing a set that all but fits can take seconds.
