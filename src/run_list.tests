@@ -50,6 +50,12 @@ test "both ways list what the plain version does" (seed: u64, length: u8, jobs: 
   expect_plain_lines(plan, period * (length % 64) / 8 + 1, jobs)
 }
 
+test "the smallest slices don't go tick by tick" {
+  plan =
+    plain.laid_out(plain.named(1, [plain.load(5, 100_000_000, 100_000_000)])) else panic("it fits")
+  expect_plain_lines(plan, 300_000_000, 0)
+}
+
 test "crowded cores are merged with many others" {
   var rng = random.new(1)
   heavy = List.filled_by(20, _ => plain.unrelated_load(edit rng, 100, 999_999))

@@ -37,7 +37,8 @@ pub fn can_cover(plan: Layout, until: Time) -> Bool {
     and plan.given.tasks.all(task => until + 2 * task.load.period < never_due)
 }
 
-// A slice has about `jobs_per_slice` jobs. Pieces are numbered in the layout's order.
+// A slice has about `jobs_per_slice` jobs, and at least one. Pieces are numbered in the layout's
+// order.
 pub fn Slices.new(plan: Layout, until: Time, jobs_per_slice: Size) -> Slices {
   var members = List<Member>(), loners = List<Loner>(), first_number = 0, total_rate = 0
   for core in 0..plan.core_count() {
@@ -59,7 +60,7 @@ pub fn Slices.new(plan: Layout, until: Time, jobs_per_slice: Size) -> Slices {
   members.sort_by(member => -member.rate)
   Slices {
     until,
-    length: (jobs_per_slice << 32) / total_rate + 1,
+    length: (max(jobs_per_slice, 1) << 32) / total_rate + 1,
     core_count: plan.core_count(),
     small_teams: teams(
       plan,
