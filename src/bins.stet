@@ -23,6 +23,8 @@ pub fn Bins.new(count: Size, longest_period: Ticks) -> Bins {
 
 // The load has to fit.
 pub fn Bins.add(edit self, index: Size, load: Load) {
+  claim index < @cores.size, @cores.size == old @cores.size
+
   edit core = @cores[index]
   core.add(load)
   @sieve.note_load(index, core, load)

@@ -6,6 +6,8 @@ import ./offers { Offer }
 import ./pieces { Piece, Split }
 import ./workload { CoreCount, Task }
 
+part proofs/planner
+
 const first_split_effort = 2000
 
 // `task` is a position in the list of tasks.
@@ -20,6 +22,16 @@ pub data NoPlan { task: Task, is_undecided: Bool }
 // A search for a split of one task. It passes over a core whose test is undecided. Only an exact
 // search can tell whether there was one, since it doesn't skip the cores that are known to fail.
 type Search { effort: Size, is_exact: Bool, is_undecided: Bool = false }
+
+pub spec fn are_among(whole: [Whole], tasks: [Task]) -> Bool {
+  every placed in whole { placed.task < tasks.size }
+}
+
+pub spec fn whole_tasks(whole: [Whole], tasks: [Task]) -> [Task] {
+  require are_among(whole, tasks)
+
+  whole.map(placed => tasks[placed.task])
+}
 
 pub spec fn Plan.whole_loads(self, tasks: [Task], core: Int) -> [Load] {
   @whole.filter(placed => placed.core == core).map(placed => tasks[placed.task].load)
@@ -47,14 +59,15 @@ pub fn plan(tasks: [Task], available: CoreCount, effort: Size) -> Plan {
   }
 
   // Each task is there once, on cores that exist.
-  tested claim if succeeds {
-    is_permutation(
-      tasks,
-      result.whole.map(placed => tasks[placed.task]) + result.splits.map(split => split.task),
-    )
+  claim if succeeds {
+    are_among(result.whole, tasks)
+      and is_permutation(
+        tasks,
+        whole_tasks(result.whole, tasks) + result.splits.map(split => split.task),
+      )
   }
 
-  tested claim if succeeds {
+  claim if succeeds {
     result.core_count <= available and result.stays_on_its_cores()
   }
 
@@ -70,6 +83,8 @@ pub fn plan(tasks: [Task], available: CoreCount, effort: Size) -> Plan {
 // returns their positions. It sorts plain numbers, which have a rounded density above the position,
 // and then puts right any tasks that the rounding couldn't tell apart.
 fn densest_first(tasks: [Task]) -> List<Int> {
+  claim is_order(result, tasks)
+
   position_bits = tasks.size.bit_width()
   position_mask = (1 << position_bits) - 1
   var keys = List.filled_by(tasks.size, position => {
@@ -78,23 +93,45 @@ fn densest_first(tasks: [Task]) -> List<Int> {
     (-density & ~position_mask) | position
   })
 
+  prove every position, key in keys { key & position_mask == position }
+  spec unsorted = keys
+  prove unsorted.map(key => key & position_mask) == range_list(0, tasks.size)
   numbers.sort_ints(edit keys)
+  spec sorted_keys = keys
+  spec positions = keys.map(key => key & position_mask)
+  proof permutation_map(keys, unsorted, key => key & position_mask)
   var start = 0
   while start < keys.size {
+    invariant 0 <= start <= keys.size, keys.size == positions.size
+    invariant keys[start..] == sorted_keys[start..]
+    invariant is_permutation(keys[..start], positions[..start])
+
     var end = start + 1
     while end < keys.size and keys[end] >> position_bits == keys[start] >> position_bits {
       end += 1
     }
 
-    for edit key in keys[start..end] { key &= position_mask }
-    if end - start > 1 {
-      keys[start..end].sort_with((a, b) => is_denser(tasks[a].load, tasks[b].load))
-    }
-
+    spec before = keys
+    prove keys[start..end].map(key => key & position_mask) == positions[start..end]
+    break_ties(edit keys[start..end], position_mask, tasks)
+    prove keys[..end] == before[..start] + keys[start..end]
+    prove positions[..end] == positions[..start] + positions[start..end]
     start = end
   }
 
+  proof positions_are_order(keys, tasks)
   keys
+}
+
+// Turns keys that have one rounded density into positions, in order of the exact densities.
+inline fn break_ties(edit keys: [Int], position_mask: Int, tasks: [Task]) {
+  claim is_permutation(keys, (old keys).map(key => key & position_mask))
+
+  for edit key in keys { key &= position_mask }
+  prove keys == (old keys).map(key => key & position_mask)
+  if keys.size > 1 {
+    keys.sort_with((a, b) => is_denser(tasks[a].load, tasks[b].load))
+  }
 }
 
 fn is_denser(a: Load, b: Load) -> Bool { i128(a.cost) * b.deadline > i128(b.cost) * a.deadline }
@@ -106,9 +143,24 @@ fn pack_whole(
   order: [Int],
   effort: Size,
 ) -> (List<Whole>, List<Task>) {
+  proved require is_order(order, tasks)
+  claim cores.cores.size == old cores.cores.size
+  claim if succeeds {
+    are_among(result.0, tasks) and is_permutation(tasks, whole_tasks(result.0, tasks) + result.1)
+  }
+
+  claim if succeeds {
+    every placed in result.0 { placed.core < cores.cores.size }
+  }
+
   var whole = List<Whole>(), leftovers = List<Task>()
   whole.reserve_exact(order.size)
   for done, position in order {
+    invariant cores.cores.size == old cores.cores.size
+    invariant every placed in whole { placed.core < cores.cores.size }
+    invariant are_among(whole, tasks)
+    invariant is_permutation(tasks_at(tasks, order[..done]), whole_tasks(whole, tasks) + leftovers)
+
     if order.get(done + 4) is some(later) { tasks.prefetch(later) }
     task = tasks[position]
     if cores.first_fit(task.load, effort) is some(core) {
@@ -127,6 +179,10 @@ fn pack_whole(
 
 fn pack_split(edit cores: Bins, leftovers: [Task], effort: Size) -> List<Split> {
   claim if succeeds { result.map(split => split.task) == leftovers }
+  claim cores.cores.size == old cores.cores.size
+  claim if succeeds {
+    every split in result { is_on_cores(split, cores.cores.size) }
+  }
 
   var splits = List<Split>()
   for task in leftovers {
@@ -142,6 +198,7 @@ fn pack_split(edit cores: Bins, leftovers: [Task], effort: Size) -> List<Split> 
 // The last few ticks of a first piece bring its core so close to full that they take nearly all of
 // the time to test, and they seldom matter. So the effort is only raised while there's no split.
 fn find_split(edit cores: Bins, task: Task, effort: Size) -> Split {
+  claim cores.cores == old cores.cores
   claim if succeeds { result.task == task }
 
   var search = Search { effort: min(first_split_effort, effort), is_exact: false }
@@ -161,6 +218,7 @@ fn find_split(edit cores: Bins, task: Task, effort: Size) -> Split {
 // of cores will do, the longest offer does, unless its own core is the one that's needed for the
 // remainder. In that case the second longest does.
 fn Search.split(edit self, edit cores: Bins, task: Task) -> Split? {
+  claim cores.cores == old cores.cores
   claim if result is some(found) { found.task == task }
 
   if not pieces.can_split(task) { return none }
@@ -179,6 +237,7 @@ fn Search.split(edit self, edit cores: Bins, task: Task) -> Split? {
 
 // Looks for a core to take what the offer leaves.
 fn Search.complete(edit self, edit cores: Bins, task: Task, offer: Offer) -> Split? {
+  claim cores.cores == old cores.cores
   claim if result is some(found) { found.task == task }
 
   core = try @first_fit(edit cores, pieces.remainder_load(task, offer.handoff), offer.core)

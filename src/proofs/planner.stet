@@ -1,0 +1,29 @@
+// What the planner's steps promise each other.
+part of planner
+
+spec fn tasks_at(tasks: [Task], positions: [Int]) -> [Task] {
+  require every position in positions { 0 <= position < tasks.size }
+
+  positions.map(position => tasks[position])
+}
+
+spec fn is_order(order: [Int], tasks: [Task]) -> Bool {
+  (every position in order { 0 <= position < tasks.size })
+    and is_permutation(tasks, tasks_at(tasks, order))
+}
+
+proof fn positions_are_order(order: [Int], tasks: [Task]) {
+  require is_permutation(order, range_list(0, tasks.size))
+  claim is_order(order, tasks)
+
+  permutation_all(order, range_list(0, tasks.size), position => 0 <= position < tasks.size)
+  if tasks.first() is some(first) {
+    permutation_map(order, range_list(0, tasks.size), position => tasks.get(position) else first)
+    prove range_list(0, tasks.size).map(position => tasks.get(position) else first) == tasks
+    prove order.map(position => tasks.get(position) else first) == tasks_at(tasks, order)
+  }
+}
+
+spec fn is_on_cores(split: Split, count: Int) -> Bool {
+  split.first.core < count and split.remainder.core < count
+}
