@@ -12,6 +12,8 @@ const ample_effort = 1000  // Such a scan seldom takes more.
 const few_loads = 12
 
 pub type Bins { pub readonly cores: List<Core>, pub readonly sieve: Sieve, crowds: List<Crowd> }
+  claim @crowds.size <= @cores.size
+  claim every index, crowd in @crowds { crowd.follows(@cores[index].loads) }
 
 pub fn Bins.new(count: Size, longest_period: Ticks) -> Bins {
   Bins {
@@ -108,7 +110,7 @@ fn worst_before(core: Core, load: Load, found: Int) -> Int {
 
 // How much more work would be due within the span than fits.
 inline fn excess(core: Core, load: Load, span: Int) -> Int {
-  core.loads.sum(other => other.due_within(span)) + load.due_within(span) - span
+  demand.due_within(core.loads, load, span) - span
 }
 
 // Looking beyond the hyperperiod finds nothing new, and never saves a checkpoint.

@@ -5,8 +5,8 @@
 import masks
 import parallel
 import sorted/numbers
-import ./demand { Core, Finding, Load, max_windows }
-import ./sawtooth { Line, Saw, block_size, max_blocks, max_time }
+import ./demand { Core, Finding, Load, max_windows, passes_between }
+import ./sawtooth { Line, Saw, block_size, max_blocks, max_time, total_cost }
 import ./sweep { Stretch, Sweep, unit_gain }
 
 part far_spans
@@ -16,11 +16,31 @@ pub type Crowd { saw: Saw, count: Size, cost: Int }
 
 pub fn Crowd.new() -> Crowd { Crowd { saw: Saw.new(0), count: 0, cost: 0 } }
 
+// The saw may also still have the last test's extra load.
+pub spec fn Crowd.follows(self, loads: [Load]) -> Bool {
+  @count <= loads.size
+    and @count <= @saw.loads.size <= @count + 1
+    and @saw.loads[..@count] == loads[..@count]
+    and @cost == total_cost(loads[..@count])
+}
+
 // One test. The saw has the extra load too, and `cost` is the total of them all.
 type Trial { core: read Core, extra: Load, saw: read Saw, line: Line, cost: Int }
+  claim @saw.loads == @core.loads + [@extra]
+  claim @line.is_of(@core.loads + [@extra]), @cost == total_cost(@core.loads + [@extra])
+
+spec fn Trial.loads(self) -> [Load] { @core.loads + [@extra] }
 
 // If some spans are safe, this is the most checkpoints that a scan can need for them.
 type Tally = safe(Int) | overload(Int) | too_long
+
+spec fn Tally.is_true(self, loads: [Load], start: Int, floor: Int) -> Bool {
+  match self {
+    :safe(_) => passes_between(loads, floor + 1, start)
+    :overload(span) => demand.overloads(loads, span)
+    :too_long => true
+  }
+}
 
 // `horizon` mustn't be less than the core's own. Returns none if the bounds can't tell.
 pub fn Crowd.predict(
@@ -31,6 +51,9 @@ pub fn Crowd.predict(
   horizon: Int,
   effort: Size,
 ) -> Finding? {
+  proved require @follows(core.loads), line.is_of(core.loads + [extra])
+  claim @follows(core.loads)
+
   if horizon >= max_time or core.loads.size >= max_blocks * block_size { return none }
   if not @catch_up(core, extra) { return none }
   trial = Trial { core, extra, saw: @saw, line, cost: @cost + extra.cost }
@@ -54,7 +77,15 @@ pub fn Crowd.predict(
 
 // Returns false if a period is too long for a saw.
 fn Crowd.catch_up(edit self, core: Core, extra: Load) -> Bool {
+  proved require @follows(core.loads)
+  claim @follows(core.loads)
+  claim if result {
+    @saw.loads == core.loads + [extra] and @cost == total_cost(core.loads)
+  }
+
   loop {
+    invariant @follows(core.loads)
+
     load = core.loads.get(@count) else extra
     if load.period >= max_time { return false }
     if load.cost.bit_width() > @saw.cost_bits {
@@ -73,15 +104,20 @@ fn Crowd.catch_up(edit self, core: Core, extra: Load) -> Bool {
 
 // Covers the spans from `start` down to just above `floor`, with every tooth.
 fn Trial.tally(self, start: Int, floor: Int, budget: Int) -> Tally {
+  claim result.is_true(@loads(), start, floor)
+
   var span = start, checkpoints = 0
   loop {
+    invariant passes_between(@loads(), max(span, floor) + 1, start)
+
     walk = @saw.walk(@line, @cost, span, floor, budget - checkpoints)
     checkpoints += walk.steps
     if checkpoints >= budget { return :too_long }
     if walk.span <= floor { return :safe(checkpoints) }
 
-    due = @core.loads.sum(load => load.due_within(walk.span)) + @extra.due_within(walk.span)
+    due = demand.due_within(@core.loads, @extra, walk.span)
     if due > walk.span { return :overload(walk.span) }
+    proof demand.skip_is_safe(@loads(), walk.span)
     span = due - 1
     checkpoints += 1
   }

@@ -37,6 +37,9 @@ pub spec fn passes(loads: [Load]) -> Bool {
   }
 }
 
+// More work is due in this span than fits.
+pub spec fn overloads(loads: [Load], span: Int) -> Bool { span >= 0 and demand(loads, span) > span }
+
 // A test is undecided if it runs out of checkpoints, or would have to look beyond max_horizon.
 pub type Verdict = fits | overloaded | undecided
 
@@ -129,7 +132,7 @@ pub fn Core.horizon(self, extra: Load) -> Int? {
 // checkpoint to `visit`.
 pub fn scan(loads: [Load], extra: Load, horizon: Int, effort: Size, visit: fn(Int)) -> Finding {
   claim if result is :safe and passes(loads) { passes_up_to(loads + [extra], horizon) }
-  claim if result is :overload(span) { span >= 0 and demand(loads + [extra], span) > span }
+  claim if result is :overload(span) { overloads(loads + [extra], span) }
 
   spec all = loads + [extra]
 
@@ -147,11 +150,7 @@ pub fn scan(loads: [Load], extra: Load, horizon: Int, effort: Size, visit: fn(In
       if checkpoints == effort { return :out_of_effort }
       checkpoints += 1
       visit(span)
-      due = loads.sum(load => load.due_within(span)) + extra.due_within(span)
-      prove due == demand(all, span) by {
-        sum_same(loads, load => load.due_within(span), load => demand_of(load, span))
-      }
-
+      due = due_within(loads, extra, span)
       if due > span { return :overload(span) }
 
       proof skip_is_safe(all, span)
@@ -162,6 +161,17 @@ pub fn scan(loads: [Load], extra: Load, horizon: Int, effort: Size, visit: fn(In
   }
 
   :safe
+}
+
+pub inline fn due_within(loads: [Load], extra: Load, span: Int) -> Int {
+  claim if span >= 0 { result == demand(loads + [extra], span) }
+
+  due = loads.sum(load => load.due_within(span))
+  prove if span >= 0 { due == demand(loads, span) } by {
+    sum_same(loads, load => load.due_within(span), load => demand_of(load, span))
+  }
+
+  due + extra.due_within(span)
 }
 
 pub fn Load.due_within(self, span: Int) -> Int {

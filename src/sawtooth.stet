@@ -3,7 +3,9 @@
 // The slack is the span less the work that's due in it. That's a straight line, which the core's
 // totals give, plus a sawtooth for each load. A tooth rises from 0 at one of the load's deadlines
 // to its cost just before the next. Its phase says how far it has got, as a fraction of 2^16.
-import ./demand { Load, whole_core }
+import ./demand { Load, passes_between, whole_core }
+
+part proofs/sawtooth
 
 pub const block_size = 32
 
@@ -14,6 +16,8 @@ pub const phase_error = 8
 // The teeth of this many blocks add up within 32 bits.
 pub const max_blocks = 2048
 
+type Lane = Int where 0 <= it < block_size
+type CostBits = Int where 0 <= it <= 47
 type Row = [u16; block_size]
 
 // A rate is 2^64 over the period, in four parts with the highest first. A weight is a scaled cost.
@@ -21,33 +25,56 @@ data Block { rates: [Row; 4], first_phases: Row, weights: Row }
 
 // Every cost is below 2^cost_bits.
 pub type Saw {
-  pub readonly cost_bits: Int where 0 <= it <= 47,
+  pub readonly cost_bits: CostBits,
   blocks: List<Block> where it.size <= max_blocks,
+  pub readonly loads: ProofOnly<List<Load>> = proof_only([]),
 }
+  claim @blocks.size == (@loads.size + block_size - 1) / block_size
+  claim every number, block in @blocks { block.holds_from(number * block_size, @loads, @cost_bits) }
 
 pub fn Saw.new(cost_bits: Int) -> Saw { Saw { cost_bits, blocks: [] } }
 
-// Replaces a load, or adds the next.
+// Replaces the last load, or adds the next.
 pub fn Saw.set(edit self, position: Size, load: Load) {
   require load.period < max_time, load.cost.bit_width() <= @cost_bits
+  proved require @loads.size - 1 <= position <= @loads.size
+  claim @loads == (old @loads)[..position] + [load]
 
   if position == @blocks.size * block_size {
     zeros = [u16(0); block_size]
     @blocks.push(Block { rates: [zeros; 4], first_phases: zeros, weights: zeros })
   }
 
-  edit block = @blocks[position / block_size]
-  lane = position % block_size
+  @blocks[position / block_size].set(position % block_size, load, @cost_bits)
+  @loads = proof_only(@loads[..position] + [load])
+}
+
+inline fn Block.set(edit self, lane: Lane, load: Load, cost_bits: CostBits) {
+  proved require load.period < max_time
+  claim @holds(lane, load, cost_bits)
+  claim every other in 0..block_size {
+    other == lane
+      or (@rate(other) == (old self).rate(other)
+        and @first_phases[other] == (old @first_phases)[other]
+        and @weights[other] == (old @weights)[other])
+  }
+
   rate = u64.max_value() / u64(load.period)
-  for part in 0..4 { block.rates[part][lane] = u16.wrap(rate >> (48 - 16 * part)) }
+  for part in 0..4 { @rates[part][lane] = u16.wrap(rate >> (48 - 16 * part)) }
 
   // Phases run a little ahead, so that one which wraps at the wrong moment is too low.
-  block.first_phases[lane] = u16((rate * u64(load.period - load.deadline)) >> 48) +% phase_error
-  block.weights[lane] = u16((load.cost << 16) >> @cost_bits)
+  @first_phases[lane] = u16((rate * u64(load.period - load.deadline)) >> 48) +% phase_error
+  @weights[lane] = u16((load.cost << 16) >> cost_bits)
 }
 
 // A core's spare share and backlog, as in the demand test.
 pub data Line { spare: u64, backlog: Int }
+
+pub spec fn Line.is_of(self, loads: [Load]) -> Bool {
+  @spare == demand.spare_of(loads) and @backlog * whole_core >= demand.total_backlog(loads)
+}
+
+pub spec fn Line.height(self, span: Int) -> Int { @spare * span / whole_core - @backlog }
 
 pub fn Line.new(spare: i128, backlog: i128) -> Line {
   Line { spare: u64(spare), backlog: Int(backlog / whole_core) + 1 }
@@ -56,15 +83,26 @@ pub fn Line.new(spare: i128, backlog: i128) -> Line {
 pub const line_error = 4
 
 // This is never above the true line, and less than line_error below it.
-pub inline fn Line.at(self, span: Int) -> Int { Int(@spare.mul_high(u64(span))) - @backlog }
+pub inline fn Line.at(self, span: Int) -> Int {
+  claim span >= 0, result == @height(span)
+
+  Int(@spare.mul_high(u64(span))) - @backlog
+}
 
 // The most that errors in the phases can change teeth with this total cost.
-pub fn phase_loss(cost: Int) -> Int { ((cost * phase_error) >> 16) + 1 }
+pub fn phase_loss(cost: Int) -> Int {
+  claim result * 65_536 >= cost * phase_error
+
+  ((cost * phase_error) >> 16) + 1
+}
 
 pub inline fn mul_high(a: u16, b: u16) -> u16 { u16((u32(a) * u32(b)) >> 16) }
 
 // This is never more than phase_loss above the true total.
 inline fn Saw.height(self, span: Int) -> Int {
+  proved require 0 <= span < max_time
+  claim result * whole_core <= padded_teeth(@loads, span)
+
   // Most spans have no high part, which saves two multiplications in seven.
   if span >> 32 == 0 {
     @height_at(u32(span), 0)
@@ -74,27 +112,64 @@ inline fn Saw.height(self, span: Int) -> Int {
 }
 
 inline fn Saw.height_at(self, span: u32, high: u16) -> Int {
+  spec whole_span = span + high * (1 << 32)
+  proved require whole_span < max_time
+  claim result * whole_core <= padded_teeth(@loads, whole_span)
+
   (low, middle) = (u16.wrap(span), u16(span >> 16))
   var sums = [u32(0); block_size]
-  for block in @blocks {
-    var teeth = [u16(0); block_size]
-    for k in 0..block_size {
-      phase = block.first_phases[k]
-        +% low *% block.rates[0][k]
-        +% mul_high(low, block.rates[1][k])
-        +% middle *% block.rates[1][k]
-        +% mul_high(middle, block.rates[2][k])
-        +% high *% block.rates[2][k]
-        +% mul_high(high, block.rates[3][k])
-      teeth[k] = mul_high(phase, block.weights[k])
-    }
+  for done, block in @blocks {
+    invariant sums.sum() == teeth_at(@blocks[..done], whole_span)
 
-    for k in 0..block_size { sums[k] += u32(teeth[k]) }
+    add_lanes(edit sums, block.teeth(low, middle, high))
   }
 
   var total: u32 = 0
   for k in 0..block_size { total += sums[k] }
+  prove total == teeth_at(@blocks, whole_span)
+  proof blocks_are_safe(self, @blocks.size, whole_span)
   Int((u64(total) << @cost_bits) >> 16)
+}
+
+// Takes the three parts of a span.
+inline fn Block.teeth(self, low: u16, middle: u16, high: u16) -> Row {
+  spec span = low + middle * 65_536 + high * (1 << 32)
+  claim result.sum() == @teeth_at(block_size, span)
+
+  var teeth = [u16(0); block_size]
+  for k in 0..block_size {
+    invariant teeth[..k].sum() == @teeth_at(k, span)
+
+    teeth[k] = @tooth(k, low, middle, high)
+  }
+
+  teeth
+}
+
+inline fn Block.tooth(self, lane: Lane, low: u16, middle: u16, high: u16) -> u16 {
+  spec span = low + middle * 65_536 + high * (1 << 32)
+  claim result == @tooth_at(lane, span)
+
+  phase = @first_phases[lane]
+    +% low *% @rates[0][lane]
+    +% mul_high(low, @rates[1][lane])
+    +% middle *% @rates[1][lane]
+    +% mul_high(middle, @rates[2][lane])
+    +% high *% @rates[2][lane]
+    +% mul_high(high, @rates[3][lane])
+  prove span % 65_536 == low, span / 65_536 % 65_536 == middle, span / (1 << 32) == high
+  prove phase == (@first_phases[lane] + @advance(lane, low, middle, high)) % 65_536
+  mul_high(phase, @weights[lane])
+}
+
+inline fn add_lanes(edit sums: [u32; block_size], teeth: Row) {
+  claim sums.sum() == (old sums).sum() + teeth.sum()
+
+  for k in 0..block_size {
+    invariant sums.sum() == (old sums).sum() + teeth[..k].sum()
+
+    sums[k] += u32(teeth[k])
+  }
 }
 
 // Where a walk ended, and how many steps it took.
@@ -104,12 +179,23 @@ pub data Walk { span: Int, steps: Int }
 // `floor` or the bound is negative. `cost` is the total of the saw's loads.
 pub simd fn Saw.walk(self, line: Line, cost: Int, start: Int, floor: Int, max_steps: Int) -> Walk {
   require 0 <= floor, start < max_time
+  proved require line.is_of(@loads), cost == total_cost(@loads)
+  claim result.span <= start, passes_between(@loads, max(result.span, floor) + 1, start)
 
   loss = phase_loss(cost)
   var span = start, steps = 0
   while span > floor and steps < max_steps {
+    invariant span <= start, passes_between(@loads, max(span, floor) + 1, start)
+
     slack = @height(span) + (line.at(span) - loss)
     if slack < 0 { break }
+    prove slack <= span - demand.demand(@loads, span) by {
+      slack_is_line_plus_teeth(@loads, span)
+      line_is_below(line, @loads, span)
+      padding_adds_up(@loads, span)
+    }
+
+    proof demand.skip_is_safe(@loads, span)
     span -= slack + 1
     steps += 1
   }

@@ -1,10 +1,11 @@
 // Why the demand test's shortcuts give the same answer as a test of every span.
 part of demand
 
-spec fn share_of(load: Load) -> Int { whole_core * load.cost / load.period }
-spec fn backlog_of(load: Load) -> Int { (share_of(load) + 1) * (load.period - load.deadline) }
-spec fn total_share(loads: [Load]) -> Int { loads.sum(load => share_of(load)) }
-spec fn total_backlog(loads: [Load]) -> Int { loads.sum(load => backlog_of(load)) }
+pub spec fn share_of(load: Load) -> Int { whole_core * load.cost / load.period }
+pub spec fn backlog_of(load: Load) -> Int { (share_of(load) + 1) * (load.period - load.deadline) }
+pub spec fn total_share(loads: [Load]) -> Int { loads.sum(load => share_of(load)) }
+pub spec fn total_backlog(loads: [Load]) -> Int { loads.sum(load => backlog_of(load)) }
+pub spec fn spare_of(loads: [Load]) -> Int { whole_core - (total_share(loads) + loads.size) }
 
 pub spec fn passes_between(loads: [Load], low: Int, high: Int) -> Bool {
   every span in low..=high { demand(loads, span) <= span }
@@ -20,7 +21,7 @@ pub proof fn passes_alone(load: Load) { claim passes([load]) }
 
 // Skipping checkpoints
 
-proof fn skip_is_safe(loads: [Load], span: Int) {
+pub proof fn skip_is_safe(loads: [Load], span: Int) {
   claim passes_between(loads, demand(loads, span), span)
 }
 
