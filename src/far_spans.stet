@@ -128,7 +128,14 @@ fn Trial.tally_stretches(
 }
 
 fn Trial.tally_stretch(self, stretch: Stretch, ranked: [Load], pace: Pace, budget: Int) -> Tally {
-  var lanes = Sweep.new(ranked[..pace.count], @cost, @line, stretch, :lower(u32(pace.gain)))
+  var lanes = Sweep.new(
+    ranked[..pace.count],
+    proof_only(@loads()),
+    @cost,
+    @line,
+    stretch,
+    :lower(u32(pace.gain)),
+  )
   var checkpoints = 0
   loop {
     (steps, stalled) = lanes.advance()
@@ -153,9 +160,16 @@ fn Trial.outlasts(self, stretches: [Stretch], ranking: Ranking, aim: Int, effort
     stretches.sum(stretch => @expected_steps(stretch, @cost - few.cost / 2)) > aim
   }) else ranking.prefixes[ranking.prefixes.size - 1]
 
+  all: ProofOnly<List<Load>> = proof_only(@loads())
   steps = parallel.map(stretches, stretch => {
-    var lanes =
-      Sweep.new(ranking.loads[..prefix.count], @cost, @line, stretch, :upper(@cost - prefix.cost))
+    var lanes = Sweep.new(
+      ranking.loads[..prefix.count],
+      all,
+      @cost,
+      @line,
+      stretch,
+      :upper(@cost - prefix.cost),
+    )
 
     // The scan may enter each lane's spans part way down, and so save a checkpoint.
     lanes.advance().0 - sweep.lane_count

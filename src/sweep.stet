@@ -1,8 +1,13 @@
 // Walks down a long stretch of spans in 64 lanes, each of which takes a part of it. It uses the
 // same teeth as a Saw, but only those of the costliest loads.
 import masks
-import ./demand { Load }
-import ./sawtooth { Line, mul_high, phase_error, phase_loss }
+import ./demand { Load, passes_between, whole_core }
+import ./sawtooth {
+  Line, have_short_periods, max_time, mul_high, padded_teeth, padded_tooth, phase_error, phase_loss,
+  rate_of, total_cost, true_line, true_teeth, true_tooth,
+}
+
+part proofs/sweep
 
 pub const lane_count = 64
 const row = lane_count / 2
@@ -16,6 +21,7 @@ pub const unit_gain = 256
 pub data Stretch { start: Int, floor: Int }
 
 // A sweep has its own unit of time, in which these fit. A height is in sixteenths of that unit.
+type UnitBits = Int where 0 <= it < 64
 type Distance = u32 where it < 1 << 31
 type Height = i32 where -(1 << 25) < it < 1 << 25
 
@@ -29,8 +35,9 @@ data Group { teeth: [Tooth; group_size], shift: Int where 0 <= it < 32 }
 pub type Side = lower(Gain) | upper(Int)
 
 pub type Sweep {
-  stretch: Stretch,
-  unit_bits: Int,
+  pub readonly all: ProofOnly<List<Load>>,
+  pub readonly stretch: Stretch,
+  unit_bits: UnitBits,
   groups: List<Group>,
   gain: Gain,
   bases: [Height; lane_count],  // What each lane adds to its teeth.
@@ -38,26 +45,79 @@ pub type Sweep {
   ends: [Distance; lane_count],
 }
 
-// The loads are in order of cost, largest first. `all_cost` includes those that were left out.
-pub fn Sweep.new(loads: [Load], all_cost: Int, line: Line, stretch: Stretch, side: Side) -> Sweep {
+// Leaving out the other loads can only lower the teeth.
+pub spec fn is_part_of(few: [Load], all: [Load]) -> Bool {
+  total_cost(few) <= total_cost(all)
+    and every span in 0..max_time { true_teeth(few, span) <= true_teeth(all, span) }
+}
+
+// The fastest that the line and these few teeth can fall as the span shortens.
+pub spec fn slope(few: [Load], all: [Load]) -> Int {
+  demand.spare_of(all) + demand.total_share(few) + few.size
+}
+
+// What a lower bound relies on.
+pub spec fn can_sweep(few: [Load], all: [Load], stretch: Stretch, gain: Int) -> Bool {
+  is_part_of(few, all)
+    and have_short_periods(few)
+    and 0 <= stretch.floor <= stretch.start < max_time
+    and gain * slope(few, all) <= unit_gain * whole_core
+}
+
+// The loads are in order of cost, largest first. `all` and `all_cost` include those that were left
+// out.
+pub fn Sweep.new(
+  loads: [Load],
+  all: ProofOnly<List<Load>>,
+  all_cost: Int,
+  line: Line,
+  stretch: Stretch,
+  side: Side,
+) -> Sweep {
+  spec is_lower_bound = side is :lower(asked)
+    and can_sweep(loads, all, stretch, asked)
+    and line.is_of(all)
+    and all_cost == total_cost(all)
+  claim result.all == all, result.stretch == stretch
+  claim if is_lower_bound { result.is_safe_so_far() }
+
   length = stretch.start - stretch.floor
-  unit_bits = max(max(length.bit_width() - 30, all_cost.bit_width() - 19), 0)
+  unit_bits: UnitBits = max(max(length.bit_width() - 30, all_cost.bit_width() - 19), 0)
+  spec unit = 1 << unit_bits
   units = length.ceil_div(1 << unit_bits)
   nudge: u16 = if side is :lower(_) { phase_error } else { 0 }
-  groups = loads.chunks(group_size).map(few => Group.new(few, stretch.start, unit_bits, nudge))
+  groups = Group.all(loads, stretch.start, unit_bits, nudge)
 
   // Each tooth is rounded down twice, and each group once.
   rounding = groups.sum(group => (((2 * group_size) << 15) >> group.shift) + 2)
   loss = phase_loss(all_cost)
+  gain: Gain = if side is :lower(chosen) { chosen } else { unit_gain }
   var bases: [Height; lane_count] = [0; lane_count]
   var done: [Distance; lane_count] = [0; lane_count], ends: [Distance; lane_count] = [0; lane_count]
   for lane in 0..lane_count {
+    invariant lane_start(ends, lane) == units * lane / lane_count
+    invariant every earlier in 0..lane { done[earlier] == lane_start(ends, earlier) }
+    invariant if is_lower_bound {
+      every earlier in 0..lane {
+        done[earlier] <= ends[earlier]
+          and steps_are_safe(stretch, all, unit, groups, gain, bases[earlier], ends[earlier])
+      }
+    }
+
     (first, end) = (units * lane / lane_count, units * (lane + 1) / lane_count)
     (done[lane], ends[lane]) = (Distance(first), Distance(end))
     bases[lane] = Height(match side {
       :lower(_) => {
         lowest = max(stretch.start - (end << unit_bits), stretch.floor)
-        (16 * (line.at(lowest) - loss)) >> unit_bits
+        base = (16 * (line.at(lowest) - loss)) >> unit_bits
+        proof if is_lower_bound {
+          prove is_base(base, all, unit, lowest) by { sawtooth.line_is_below(line, all, lowest) }
+          prove first <= end <= units, (units - 1) * unit < length
+          mul_monotonic(end - 1, units - 1, unit)
+          lane_is_safe(stretch, loads, all, unit, groups, gain, base, end)
+        }
+
+        base
       }
       :upper(other_cost) => {
         highest = stretch.start - (first << unit_bits)
@@ -69,87 +129,230 @@ pub fn Sweep.new(loads: [Load], all_cost: Int, line: Line, stretch: Stretch, sid
     })
   }
 
-  gain: Gain = if side is :lower(chosen) { chosen } else { unit_gain }
-  Sweep { stretch, unit_bits, groups, gain, bases, done, ends }
+  Sweep { all, stretch, unit_bits, groups, gain, bases, done, ends }
 }
 
-fn Group.new(loads: [Load], start: Int, unit_bits: Int, nudge: u16) -> Group {
+fn Group.all(loads: [Load], start: Int, unit_bits: UnitBits, nudge: u16) -> List<Group> {
+  claim if nudge == phase_error and start < max_time and have_short_periods(loads) {
+    are_below(result, loads, start, 1 << unit_bits)
+  }
+
+  List.filled_by(loads.size.ceil_div(group_size), number => {
+    few = loads[number * group_size..min((number + 1) * group_size, loads.size)]
+    Group.new(few, start, unit_bits, nudge)
+  })
+}
+
+fn Group.new(loads: [Load], start: Int, unit_bits: UnitBits, nudge: u16) -> Group {
+  require loads.size <= group_size
+  claim if nudge == phase_error and start < max_time and have_short_periods(loads) {
+    result.is_below(loads, start, 1 << unit_bits)
+  }
+
   cost_bits = max(loads[0].cost.bit_width(), unit_bits - 7)
   var teeth = [Tooth { phase: 0, rates: [0; 3], weight: 0 }; group_size]
   for index, load in loads {
-    rate = u64.max_value() / u64(load.period)
-    backward = (0 -% rate) <<% unit_bits
-    teeth[index] = Tooth {
-      phase: u16((rate *% u64(start + load.period - load.deadline)) >> 48) +% nudge,
-      rates: [u16(backward >> 48), u16.wrap(backward >> 32), u16.wrap(backward >> 16)],
-      weight: u16((load.cost << 13) >> cost_bits),
-    }
+    teeth[index] = Tooth.new(load, start, unit_bits, cost_bits, nudge)
   }
 
-  Group { teeth, shift: 24 + unit_bits - cost_bits }
+  group = Group { teeth, shift: 24 + unit_bits - cost_bits }
+  proof if nudge == phase_error and start < max_time and have_short_periods(loads) {
+    shift_of_sum(group.shift, cost_bits)
+    shift_of_sum(24, unit_bits)
+    group_is_safe(group, loads, start, 1 << unit_bits, 1 << cost_bits)
+  }
+
+  group
+}
+
+inline fn Tooth.new(
+  load: Load,
+  start: Int,
+  unit_bits: UnitBits,
+  cost_bits: UnitBits,
+  nudge: u16,
+) -> Tooth {
+  claim if nudge == phase_error { result.follows(load, start, 1 << unit_bits, 1 << cost_bits) }
+
+  rate = u64.max_value() / u64(load.period)
+  backward = (0 -% rate) <<% unit_bits
+  prove rate == rate_of(load), rate >= 1
+  prove backward == (whole_core - rate) * (1 << unit_bits) % whole_core
+  tooth = Tooth {
+    phase: u16((rate *% u64(start + load.period - load.deadline)) >> 48) +% nudge,
+    rates: [u16(backward >> 48), u16.wrap(backward >> 32), u16.wrap(backward >> 16)],
+    weight: u16((load.cost << 13) >> cost_bits),
+  }
+
+  prove tooth.rate() == backward / 65_536
+  prove tooth.phase == (rate * (start + load.period - load.deadline) / (1 << 48) + nudge) % 65_536
+  prove tooth.weight * (1 << cost_bits) <= load.cost * (1 << 13)
+  tooth
 }
 
 // Goes on until every lane has ended, or one has stalled because its bound shows no slack. Returns
 // the number of steps, and a bit for each lane that stalled.
 pub simd fn Sweep.advance(edit self) -> (Int, u64) {
+  spec was_safe = old @is_safe_so_far()
+  claim if was_safe { @is_safe_so_far() }
+  claim if was_safe and result.1 == 0 { passes_between(@all, @stretch.floor + 1, @stretch.start) }
+
   var steps = 0
   loop {
-    heights = @heights()
-    var lengths = [u32(0); lane_count]
-    for k in 0..lane_count {
-      slack = u32(max(i32(heights[k]) + @bases[k], 0))
-      lengths[k] = ((slack >> 4) * @gain) >> 8
-    }
+    invariant if was_safe { @is_safe_so_far() }
 
+    lengths = @step_lengths()
     going = masks.bitmask_x64(k => @done[k] < @ends[k])
     stalled = going & masks.bitmask_x64(k => lengths[k] == 0)
-    for k in 0..lane_count { @done[k] = min(@done[k] + lengths[k], @ends[k]) }
+    proof if was_safe and going == 0 { ended_lanes_cover(self, lane_count) }
+    @step(lengths)
     steps += (going ^ stalled).count_ones()
     if going == 0 or stalled != 0 { return (steps, stalled) }
   }
 }
 
+inline fn Sweep.step(edit self, lengths: [u32; lane_count]) {
+  proved require every k in 0..lane_count {
+    lengths[k] == step_length(@groups, @gain, @bases[k], @done[k])
+  }
+
+  spec was_safe = old @is_safe_so_far()
+  claim if was_safe { @is_safe_so_far() }
+
+  for k in 0..lane_count { @done[k] = min(@done[k] + lengths[k], @ends[k]) }
+  prove every k in 0..lane_count { @done[k] == min((old @done)[k] + lengths[k], @ends[k]) }
+  prove every k in 0..lane_count {
+    if was_safe {
+      @stretch.is_safe(@all, @unit(), lane_start(@ends, k), @done[k])
+    }
+  } by {
+    prove steps_are_safe(@stretch, @all, @unit(), @groups, @gain, @bases[k], @ends[k])
+    safe_parts_join(@stretch, @all, @unit(), lane_start(@ends, k), (old @done)[k], @done[k])
+  }
+}
+
+inline fn Sweep.step_lengths(self) -> [u32; lane_count] {
+  claim every k in 0..lane_count {
+    result[k] == step_length(@groups, @gain, @bases[k], @done[k])
+  }
+
+  heights = @heights()
+  var lengths = [u32(0); lane_count]
+  for k in 0..lane_count {
+    slack = u32(max(i32(heights[k]) + @bases[k], 0))
+    lengths[k] = ((slack >> 4) * @gain) >> 8
+    prove lengths[k] == step_length(@groups, @gain, @bases[k], @done[k])
+  }
+
+  lengths
+}
+
 // The lanes are handled as two rows, each of which fits in one of the widest vectors.
+type Rows = [[u16; row]; 2]
+
 inline fn Sweep.heights(self) -> [u32; lane_count] {
+  claim every k in 0..lane_count { result[k] == height_of(@groups, @done[k]) }
+
   var low = [[u16(0); row]; 2], high = [[u16(0); row]; 2], heights = [u32(0); lane_count]
   for half in 0..2 {
     for k in 0..row { low[half][k] = u16.wrap(@done[half * row + k]) }
     for k in 0..row { high[half][k] = u16(@done[half * row + k] >> 16) }
   }
 
-  for group in @groups {
-    var sums = [[u16(0); row]; 2]
-    for tooth in group.teeth {
-      for half in 0..2 {
-        for k in 0..row { sums[half][k] += tooth.at(low[half][k], high[half][k]) }
-      }
+  prove every lane in 0..lane_count { distance_of(low, high, lane) == @done[lane] }
+  for number, group in @groups {
+    invariant every lane in 0..lane_count {
+      heights[lane] == height_of(@groups[..number], @done[lane])
     }
 
-    for half in 0..2 {
-      for k in 0..row {
-        heights[half * row + k] += (u32(sums[half][k]) << 15) >> group.shift
-      }
-    }
+    group.add_to(edit heights, low, high)
   }
 
   heights
 }
 
+spec fn distance_of(low: Rows, high: Rows, lane: masks.Lane64) -> Int {
+  low[lane / row][lane % row] + high[lane / row][lane % row] * 65_536
+}
+
+inline fn Group.add_to(self, edit heights: [u32; lane_count], low: Rows, high: Rows) {
+  claim every lane in 0..lane_count {
+    heights[lane] == (old heights)[lane] + @height(distance_of(low, high, lane))
+  }
+
+  var sums = [[u16(0); row]; 2]
+  for count, tooth in @teeth {
+    invariant every lane in 0..lane_count {
+      sums[lane / row][lane % row] == @total(count, distance_of(low, high, lane))
+    }
+
+    tooth.add_to(edit sums, low, high)
+  }
+
+  for half in 0..2 {
+    for k in 0..row {
+      invariant every lane in 0..lane_count {
+        heights[lane]
+          == (old heights)[lane]
+            + if lane < half * row + k { @height(distance_of(low, high, lane)) } else { 0 }
+      }
+
+      height = (u32(sums[half][k]) << 15) >> @shift
+      prove height == @height(distance_of(low, high, half * row + k))
+      heights[half * row + k] += height
+    }
+  }
+}
+
+inline fn Tooth.add_to(self, edit sums: Rows, low: Rows, high: Rows) {
+  claim every half in 0..2 {
+    every k in 0..row {
+      sums[half][k] == (old sums)[half][k] + @height(low[half][k] + high[half][k] * 65_536)
+    }
+  }
+
+  for half in 0..2 {
+    for k in 0..row { sums[half][k] += @at(low[half][k], high[half][k]) }
+  }
+}
+
 // Takes the two halves of a distance.
 inline fn Tooth.at(self, low: u16, high: u16) -> u16 {
+  spec distance = low + high * 65_536
+  claim result == @height(distance)
+
   phase = @phase
     +% low *% @rates[0]
     +% mul_high(low, @rates[1])
     +% high *% @rates[1]
     +% mul_high(high, @rates[2])
+  prove distance % 65_536 == low, distance / 65_536 == high
+  prove phase == (@phase + @advance(low, high)) % 65_536
   mul_high(phase, @weight)
 }
 
 // Moves a lane on by at least this many ticks, or to its end, and returns what it passed over.
 pub fn Sweep.skip(edit self, lane: Int, ticks: Int) -> Stretch {
+  require ticks >= 0
+  claim if (old self).is_safe_so_far() and passes_between(@all, result.floor + 1, result.start) {
+    @is_safe_so_far()
+  }
+
   start = @span_at(@done[lane])
   @done[lane] = Distance(min(Int(@done[lane]) + (ticks >> @unit_bits) + 1, Int(@ends[lane])))
+  proof safe_parts_join(
+    @stretch,
+    @all,
+    @unit(),
+    lane_start(@ends, lane),
+    (old @done)[lane],
+    @done[lane],
+  )
   Stretch { start, floor: max(@span_at(@done[lane]), @stretch.floor) }
 }
 
-fn Sweep.span_at(self, distance: Int) -> Int { @stretch.start - (distance << @unit_bits) }
+fn Sweep.span_at(self, distance: Int) -> Int {
+  claim result == @stretch.start - distance * @unit()
+
+  @stretch.start - (distance << @unit_bits)
+}

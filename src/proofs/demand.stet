@@ -27,7 +27,7 @@ pub proof fn skip_is_safe(loads: [Load], span: Int) {
 
 // Shares: demand stays between two straight lines
 
-proof fn one_demand_below_line(load: Load, span: Int) {
+pub proof fn one_demand_below_line(load: Load, span: Int) {
   require span >= 0
   claim demand_of(load, span) * whole_core <= (share_of(load) + 1) * span + backlog_of(load)
 

@@ -4,6 +4,10 @@ part of sawtooth
 
 pub spec fn total_cost(loads: [Load]) -> Int { loads.sum(load => load.cost) }
 
+pub spec fn have_short_periods(loads: [Load]) -> Bool {
+  every load in loads { load.period < max_time }
+}
+
 // The slack is a line plus the teeth
 
 pub spec fn true_line(loads: [Load], span: Int) -> Int {

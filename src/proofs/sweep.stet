@@ -1,0 +1,414 @@
+// Why a sweep by a lower bound never steps over an overload.
+part of sweep
+
+// How far one step can go
+
+pub proof fn tooth_is_positive(load: Load, span: Int) {
+  require span >= 0
+  claim true_tooth(load, span) >= 0
+
+  demand.one_demand_below_line(load, span)
+}
+
+proof fn tooth_falls_slowly(load: Load, shorter: Int, span: Int) {
+  require shorter <= span
+  claim true_tooth(load, span) - true_tooth(load, shorter)
+    <= (demand.share_of(load) + 1) * (span - shorter)
+
+  prove demand.demand_of(load, shorter) <= demand.demand_of(load, span)
+}
+
+proof fn teeth_fall_slowly(loads: [Load], shorter: Int, span: Int) {
+  require shorter <= span
+  claim true_teeth(loads, span) - true_teeth(loads, shorter)
+    <= (demand.total_share(loads) + loads.size) * (span - shorter)
+
+  if loads.last() is some(last) {
+    teeth_fall_slowly(loads[..loads.size - 1], shorter, span)
+    tooth_falls_slowly(last, shorter, span)
+  }
+}
+
+// The line and a few teeth fall more slowly than time does, which is what allows a gain.
+proof fn stride_is_safe(few: [Load], all: [Load], span: Int, stride: Int) {
+  require is_part_of(few, all), demand.spare_of(all) >= 0, span < max_time
+  require stride * slope(few, all) <= true_line(all, span) + true_teeth(few, span)
+  claim passes_between(all, max(span - stride, 0), span)
+
+  prove slope(few, all) >= 0
+  prove every shorter in max(span - stride, 0)..=span {
+    demand.demand(all, shorter) <= shorter
+  } by {
+    teeth_fall_slowly(few, shorter, span)
+    sawtooth.slack_is_line_plus_teeth(all, shorter)
+    mul_monotonic(span - shorter, stride, slope(few, all))
+    prove true_teeth(few, shorter) <= true_teeth(all, shorter)
+  }
+}
+
+// One tooth
+
+spec fn Tooth.rate(self) -> Int {
+  Int(@rates[0]) * (1 << 32) + Int(@rates[1]) * (1 << 16) + @rates[2]
+}
+
+spec fn Tooth.advance(self, low: Int, high: Int) -> Int {
+  low * @rates[0] + low * @rates[1] / 65_536 + high * @rates[1] + high * @rates[2] / 65_536
+}
+
+spec fn Tooth.height(self, distance: Int) -> Int {
+  opaque
+
+  (@phase + @advance(distance % 65_536, distance / 65_536)) % 65_536 * @weight / 65_536
+}
+
+spec fn Tooth.follows(self, load: Load, start: Int, unit: Int, cost_unit: Int) -> Bool {
+  opaque
+
+  @phase
+      == (rate_of(load) * (start + load.period - load.deadline) / (1 << 48) + phase_error) % 65_536
+    and @rate() == (whole_core - rate_of(load)) * unit % whole_core / 65_536
+    and @weight * cost_unit <= load.cost * (1 << 13)
+}
+
+proof fn advance_is_close(tooth: Tooth, low: Int, high: Int) {
+  require 0 <= low < 65_536, 0 <= high < 65_536
+
+  spec exact = tooth.rate() * (low + high * 65_536)
+  claim exact - 3 * (1 << 32)
+    <= (tooth.advance(low, high) + high * tooth.rates[0] * 65_536) * (1 << 32)
+    <= exact
+}
+
+proof fn tooth_is_safe(
+  tooth: Tooth,
+  load: Load,
+  start: Int,
+  unit: Int,
+  cost_unit: Int,
+  distance: Int,
+) {
+  require tooth.follows(load, start, unit, cost_unit), unit >= 1, cost_unit >= 1
+  require 0 <= distance < 1 << 31, distance * unit <= start < max_time, load.period < max_time
+  claim tooth.height(distance) * cost_unit * (1 << 51)
+    <= padded_tooth(load, start - distance * unit)
+
+  spec low = distance % 65_536
+  spec high = distance / 65_536
+  spec moved = tooth.advance(low, high)
+  spec turns = high * tooth.rates[0]
+  advance_is_close(tooth, low, high)
+  multiply_both_sides(low + high * 65_536, distance, tooth.rate())
+
+  // The stored rate is the true one backward, plus whole turns, less what was cut off.
+  spec backward = (whole_core - rate_of(load)) * unit
+  prove backward >= 0
+  spec extra_turns = unit - backward / whole_core
+  spec cut = backward % whole_core % 65_536
+  prove tooth.rate() * 65_536 == extra_turns * whole_core - rate_of(load) * unit - cut
+  multiply_both_sides(
+    tooth.rate() * 65_536,
+    extra_turns * whole_core - rate_of(load) * unit - cut,
+    distance,
+  )
+  prove 0 <= cut * distance <= 1 << 48
+
+  spec first = rate_of(load) * (start + load.period - load.deadline) / (1 << 48) + phase_error
+  spec unwrapped = first + moved + (turns - extra_turns * distance) * 65_536
+  prove distance * unit >= 0, rate_of(load) * (start + load.period - load.deadline) >= 0, moved >= 0
+  sawtooth.phase_is_safe(unwrapped, load, start - distance * unit)
+  spec phase = unwrapped % 65_536
+  prove phase == (tooth.phase + moved) % 65_536
+  prove tooth.height(distance) == phase * tooth.weight / 65_536
+  sawtooth.weighing_rounds_down(phase, tooth.weight, cost_unit, load.cost * (1 << 13))
+}
+
+// Groups of teeth
+
+spec fn Group.total(self, count: Int, distance: Int) -> Int {
+  require 0 <= count <= group_size
+
+  @teeth[..count].sum(tooth => tooth.height(distance))
+}
+
+spec fn Group.height(self, distance: Int) -> Int {
+  opaque
+
+  @total(group_size, distance) * (1 << 15) / (1 << @shift)
+}
+
+spec fn height_of(groups: [Group], distance: Int) -> Int {
+  groups.sum(group => group.height(distance))
+}
+
+spec fn Group.follows(self, loads: [Load], start: Int, unit: Int, cost_unit: Int) -> Bool {
+  every index in 0..group_size {
+    if loads.get(index) is some(load) {
+      @teeth[index].follows(load, start, unit, cost_unit)
+    } else {
+      @teeth[index].weight == 0
+    }
+  }
+}
+
+proof fn total_is_safe(
+  group: Group,
+  loads: [Load],
+  start: Int,
+  unit: Int,
+  cost_unit: Int,
+  distance: Int,
+  count: Int,
+) {
+  require group.follows(loads, start, unit, cost_unit), unit >= 1, cost_unit >= 1
+  require 0 <= distance < 1 << 31, distance * unit <= start < max_time, have_short_periods(loads)
+  require 0 <= count <= group_size
+  claim group.total(count, distance) >= 0
+  claim group.total(count, distance) * cost_unit * (1 << 51)
+    <= padded_teeth(loads[..min(count, loads.size)], start - distance * unit)
+  decreases count
+
+  if count > 0 {
+    spec tooth = group.teeth[count - 1]
+    total_is_safe(group, loads, start, unit, cost_unit, distance, count - 1)
+    prove group.total(count, distance) == group.total(count - 1, distance) + tooth.height(distance)
+    prove tooth.height(distance) >= 0
+    if loads.get(count - 1) is some(load) {
+      tooth_is_safe(tooth, load, start, unit, cost_unit, distance)
+    } else {
+      prove tooth.height(distance) == 0
+    }
+  }
+}
+
+spec fn Group.is_below(self, loads: [Load], start: Int, unit: Int) -> Bool {
+  every distance in 0..1 << 31 {
+    if distance * unit <= start {
+      @height(distance) * unit * (1 << 60) <= padded_teeth(loads, start - distance * unit)
+    }
+  }
+}
+
+proof fn group_is_safe(group: Group, loads: [Load], start: Int, unit: Int, cost_unit: Int) {
+  require group.follows(loads, start, unit, cost_unit), unit >= 1, cost_unit >= 1
+  require start < max_time, have_short_periods(loads), loads.size <= group_size
+  require (1 << group.shift) * cost_unit == unit * (1 << 24)
+  claim group.is_below(loads, start, unit)
+
+  prove every distance in 0..1 << 31 {
+    if distance * unit <= start {
+      group.height(distance) * unit * (1 << 60) <= padded_teeth(loads, start - distance * unit)
+    }
+  } by {
+    total_is_safe(group, loads, start, unit, cost_unit, distance, group_size)
+    mul_monotonic(
+      group.height(distance) * (1 << group.shift),
+      group.total(group_size, distance) * (1 << 15),
+      cost_unit,
+    )
+    multiply_both_sides((1 << group.shift) * cost_unit, unit * (1 << 24), group.height(distance))
+  }
+}
+
+spec fn group_of(loads: [Load], number: Int) -> [Load] {
+  require number >= 0
+
+  loads[min(number * group_size, loads.size)..min((number + 1) * group_size, loads.size)]
+}
+
+spec fn are_below(groups: [Group], loads: [Load], start: Int, unit: Int) -> Bool {
+  groups.size * group_size >= loads.size
+    and every number, group in groups { group.is_below(group_of(loads, number), start, unit) }
+}
+
+proof fn groups_are_safe(
+  groups: [Group],
+  loads: [Load],
+  start: Int,
+  unit: Int,
+  distance: Int,
+  count: Int,
+) {
+  require are_below(groups, loads, start, unit), 0 <= count <= groups.size
+  require 0 <= distance < 1 << 31, distance * unit <= start
+  claim height_of(groups[..count], distance) * unit * (1 << 60)
+    <= padded_teeth(loads[..min(count * group_size, loads.size)], start - distance * unit)
+  decreases count
+
+  if count > 0 {
+    spec group = groups[count - 1]
+    spec span = start - distance * unit
+    groups_are_safe(groups, loads, start, unit, distance, count - 1)
+    prove group.is_below(group_of(loads, count - 1), start, unit)
+    prove group.height(distance) * unit * (1 << 60)
+      <= padded_teeth(group_of(loads, count - 1), span)
+    prove height_of(groups[..count], distance)
+      == height_of(groups[..count - 1], distance) + group.height(distance)
+    prove loads[..min(count * group_size, loads.size)]
+      == loads[..min((count - 1) * group_size, loads.size)] + group_of(loads, count - 1)
+  }
+}
+
+// One lane
+
+spec fn step_length(groups: [Group], gain: Int, base: Int, distance: Int) -> Int {
+  opaque
+
+  max(height_of(groups, distance) + base, 0) / 16 * gain / 256
+}
+
+// The stretch's spans are safe from one distance until just before another.
+spec fn Stretch.is_safe(self, all: [Load], unit: Int, from: Int, to: Int) -> Bool {
+  opaque
+
+  passes_between(all, max(@start - to * unit, @floor) + 1, @start - from * unit)
+}
+
+proof fn safe_parts_join(
+  stretch: Stretch,
+  all: [Load],
+  unit: Int,
+  from: Int,
+  middle: Int,
+  to: Int,
+) {
+  claim if stretch.is_safe(all, unit, from, middle) and stretch.is_safe(all, unit, middle, to) {
+    stretch.is_safe(all, unit, from, to)
+  }
+}
+
+// Wherever a lane is, its next step only passes over safe spans.
+spec fn steps_are_safe(
+  stretch: Stretch,
+  all: [Load],
+  unit: Int,
+  groups: [Group],
+  gain: Int,
+  base: Int,
+  end: Int,
+) -> Bool {
+  every distance in 0..end {
+    stretch.is_safe(
+      all,
+      unit,
+      distance,
+      min(distance + step_length(groups, gain, base, distance), end),
+    )
+  }
+}
+
+spec fn is_base(base: Int, all: [Load], unit: Int, lowest: Int) -> Bool {
+  opaque
+
+  base * unit * (1 << 60) <= true_line(all, lowest) - phase_error * total_cost(all) * (1 << 48)
+}
+
+proof fn gain_is_covered(slack: Int, gain: Int, unit: Int, fall: Int) {
+  require slack >= 0, gain >= 0, unit >= 1, fall >= 0, gain * fall <= unit_gain * whole_core
+  claim slack / 16 * gain / 256 * unit * fall <= slack * unit * (1 << 60)
+
+  mul_monotonic(slack / 16 * gain / 256 * 256, slack / 16 * gain, fall)
+  mul_monotonic(gain * fall, unit_gain * whole_core, slack / 16)
+  mul_monotonic(slack / 16 * gain / 256 * fall, slack * (1 << 60), unit)
+}
+
+proof fn lane_is_safe(
+  stretch: Stretch,
+  few: [Load],
+  all: [Load],
+  unit: Int,
+  groups: [Group],
+  gain: Int,
+  base: Int,
+  end: Int,
+) {
+  require can_sweep(few, all, stretch, gain), demand.spare_of(all) >= 0, unit >= 1, gain >= 0
+  require are_below(groups, few, stretch.start, unit)
+  require end < 1 << 31, (end - 1) * unit < stretch.start - stretch.floor
+  require is_base(base, all, unit, max(stretch.start - end * unit, stretch.floor))
+  claim steps_are_safe(stretch, all, unit, groups, gain, base, end)
+
+  prove slope(few, all) >= 0
+  prove every distance in 0..end {
+    stretch.is_safe(
+      all,
+      unit,
+      distance,
+      min(distance + step_length(groups, gain, base, distance), end),
+    )
+  } by {
+    step_is_safe(stretch, few, all, unit, groups, gain, base, end, distance)
+  }
+}
+
+proof fn step_is_safe(
+  stretch: Stretch,
+  few: [Load],
+  all: [Load],
+  unit: Int,
+  groups: [Group],
+  gain: Int,
+  base: Int,
+  end: Int,
+  distance: Int,
+) {
+  require can_sweep(few, all, stretch, gain), demand.spare_of(all) >= 0, unit >= 1, gain >= 0
+  require are_below(groups, few, stretch.start, unit)
+  require 0 <= distance < end < 1 << 31, (end - 1) * unit < stretch.start - stretch.floor
+  require is_base(base, all, unit, max(stretch.start - end * unit, stretch.floor))
+  claim stretch.is_safe(
+    all,
+    unit,
+    distance,
+    min(distance + step_length(groups, gain, base, distance), end),
+  )
+
+  spec span = stretch.start - distance * unit
+  spec slack = height_of(groups, distance) + base
+  spec length = step_length(groups, gain, base, distance)
+  if slack > 0 {
+    mul_monotonic(distance, end - 1, unit)
+    groups_are_safe(groups, few, stretch.start, unit, distance, groups.size)
+    sawtooth.padding_adds_up(few, span)
+    mul_monotonic(max(stretch.start - end * unit, stretch.floor), span, demand.spare_of(all))
+    prove slack * unit * (1 << 60) <= true_line(all, span) + true_teeth(few, span)
+    prove slope(few, all) >= 0, length == slack / 16 * gain / 256
+    gain_is_covered(slack, gain, unit, slope(few, all))
+    stride_is_safe(few, all, span, length * unit)
+    mul_monotonic(min(distance + length, end), distance + length, unit)
+  } else {
+    prove length == 0
+  }
+}
+
+// All of the lanes
+
+spec fn Sweep.unit(self) -> Int { 1 << @unit_bits }
+
+spec fn lane_start(ends: [Distance; lane_count], lane: Int) -> Int {
+  if 1 <= lane <= lane_count { ends[lane - 1] } else { 0 }
+}
+
+// Between them the lanes cover the stretch. Each can only take safe steps, and every span that it
+// has passed is safe.
+pub spec fn Sweep.is_safe_so_far(self) -> Bool {
+  @ends[lane_count - 1] * @unit() >= @stretch.start - @stretch.floor
+    and every lane in 0..lane_count {
+      @done[lane] <= @ends[lane]
+        and steps_are_safe(@stretch, @all, @unit(), @groups, @gain, @bases[lane], @ends[lane])
+        and @stretch.is_safe(@all, @unit(), lane_start(@ends, lane), @done[lane])
+    }
+}
+
+proof fn ended_lanes_cover(sweep: Sweep, count: Int) {
+  require sweep.is_safe_so_far(), 0 <= count <= lane_count
+  require every lane in 0..lane_count { sweep.done[lane] == sweep.ends[lane] }
+  claim sweep.stretch.is_safe(sweep.all, sweep.unit(), 0, lane_start(sweep.ends, count))
+  decreases count
+
+  if count > 0 {
+    spec first = lane_start(sweep.ends, count - 1)
+    ended_lanes_cover(sweep, count - 1)
+    safe_parts_join(sweep.stretch, sweep.all, sweep.unit(), 0, first, sweep.done[count - 1])
+  }
+}
