@@ -1,6 +1,8 @@
 // The cores as they fill up. This accepts just the loads that `Core.verdict_on` would, but sooner.
 import ./crowded { Crowd }
-import ./demand { Core, Finding, Load, Ticks, max_horizon, whole_core }
+import ./demand {
+  Core, Finding, Load, Ticks, max_horizon, overloads, passes, passes_up_to, whole_core,
+}
 import ./sawtooth { Line }
 import ./sieve { Pinch, Probe, Sieve }
 
@@ -50,14 +52,19 @@ pub fn Bins.is_undecided(self, load: Load, effort: Size) -> Bool {
     .any(index => @cores[index].verdict_on(load, effort) is :undecided)
 }
 
-// Where `verdict_on` is undecided this may find an overload, and the other way around. But an
-// overload is always real.
+// Where `verdict_on` is undecided this may find an overload, and the other way around.
 pub fn Bins.examine(edit self, index: Size, probe: Probe, effort: Size) -> Finding {
   require index < @cores.size
-  tested claim (result is :safe) == (@cores[index].verdict_on(probe.load, effort) is :fits)
-  tested claim if result is :overload(span) {
-    demand.demand(@cores[index].loads + [probe.load], span) > span
+  claim @cores == old @cores
+
+  // A load is only accepted if the core still passes with it, and an overload is always real.
+  claim if result is :safe and passes(@cores[index].loads) {
+    passes(@cores[index].loads + [probe.load])
   }
+
+  claim if result is :overload(span) { overloads(@cores[index].loads + [probe.load], span) }
+
+  tested claim (result is :safe) == (@cores[index].verdict_on(probe.load, effort) is :fits)
 
   core = @cores[index]
   load = probe.load
@@ -67,7 +74,12 @@ pub fn Bins.examine(edit self, index: Size, probe: Probe, effort: Size) -> Findi
     return if core.verdict_on(load, effort) is :fits { :safe } else { :out_of_effort }
   }
 
-  if backlog < spare * load.deadline { return :safe }
+  proof demand.backlog_sets_horizon(core.loads + [load], spare, backlog / spare)
+  if backlog < spare * load.deadline {
+    prove backlog / spare < load.deadline
+    proof demand.passes_before_first_deadline(core.loads, load)
+    return :safe
+  }
 
   // This is the commonest overload. It says little about other loads, so it isn't remembered.
   if core.loads.size <= few_loads and excess(core, load, load.deadline) > 0 {
@@ -87,6 +99,11 @@ pub fn Bins.examine(edit self, index: Size, probe: Probe, effort: Size) -> Findi
 
 // Remembers why the load didn't fit. Returns a span that it overloads at least as badly.
 pub fn Bins.learn(edit self, index: Size, load: Load, found: Int) -> Int {
+  claim index < @cores.size, @cores == old @cores
+  claim if overloads(@cores[index].loads + [load], found) {
+    overloads(@cores[index].loads + [load], result)
+  }
+
   core = @cores[index]
   span = if core.loads.size <= few_loads { worst_before(core, load, found) } else { found }
   @sieve.note_pinch(index, Pinch.within(core, span))
@@ -96,6 +113,8 @@ pub fn Bins.learn(edit self, index: Size, load: Load, found: Int) -> Int {
 // A scan meets an overload at its tail. It's worst at the deadline that began it, and a pinch there
 // stops many more loads.
 fn worst_before(core: Core, load: Load, found: Int) -> Int {
+  claim if overloads(core.loads + [load], found) { overloads(core.loads + [load], result) }
+
   if core.loads.size == 1 { return found }
   var worst = found, most = excess(core, load, found)
   for other in core.loads {
@@ -115,6 +134,9 @@ inline fn excess(core: Core, load: Load, span: Int) -> Int {
 
 // Looking beyond the hyperperiod finds nothing new, and never saves a checkpoint.
 fn scan(core: Core, load: Load, spare: i128, horizon: Int, effort: Size) -> Finding {
+  claim if result is :safe and passes(core.loads) { passes_up_to(core.loads + [load], horizon) }
+  claim if result is :overload(span) { overloads(core.loads + [load], span) }
+
   if spare > ample_spare and effort >= ample_effort {
     finding = demand.scan(core.loads, load, horizon, effort, _ => {})
     if finding is not :out_of_effort { return finding }

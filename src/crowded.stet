@@ -5,11 +5,13 @@
 import masks
 import parallel
 import sorted/numbers
-import ./demand { Core, Finding, Load, max_windows, passes_between }
-import ./sawtooth { Line, Saw, block_size, max_blocks, max_time, total_cost }
+import ./demand {
+  Core, Finding, Load, max_windows, overloads, passes, passes_between, passes_up_to, whole_core,
+}
+import ./sawtooth { Line, Saw, block_size, have_short_periods, max_blocks, max_time, total_cost }
 import ./sweep { Stretch, Sweep, unit_gain }
 
-part far_spans
+part far_spans, proofs/far_spans
 
 // A core's first `count` loads, which are kept from one test to the next.
 pub type Crowd { saw: Saw, count: Size, cost: Int }
@@ -37,12 +39,12 @@ type Tally = safe(Int) | overload(Int) | too_long
 spec fn Tally.is_true(self, loads: [Load], start: Int, floor: Int) -> Bool {
   match self {
     :safe(_) => passes_between(loads, floor + 1, start)
-    :overload(span) => demand.overloads(loads, span)
+    :overload(span) => overloads(loads, span)
     :too_long => true
   }
 }
 
-// `horizon` mustn't be less than the core's own. Returns none if the bounds can't tell.
+// Returns none if the bounds can't tell.
 pub fn Crowd.predict(
   edit self,
   core: Core,
@@ -52,7 +54,13 @@ pub fn Crowd.predict(
   effort: Size,
 ) -> Finding? {
   proved require @follows(core.loads), line.is_of(core.loads + [extra])
+  proved require line.spare > 0, horizon >= demand.backlog_horizon(core.loads + [extra])
   claim @follows(core.loads)
+  claim if result is some(:safe) and passes(core.loads) {
+    passes_up_to(core.loads + [extra], horizon)
+  }
+
+  claim if result is some(:overload(span)) { overloads(core.loads + [extra], span) }
 
   if horizon >= max_time or core.loads.size >= max_blocks * block_size { return none }
   if not @catch_up(core, extra) { return none }
@@ -61,6 +69,9 @@ pub fn Crowd.predict(
   // Most overloads come early. A step is about half of the total cost.
   var cleared = extra.deadline - 1, budget = effort - max_windows
   for costs in [8, 64] {
+    invariant cleared >= 0
+    invariant if passes(core.loads) { passes_up_to(core.loads + [extra], cleared) }
+
     end = min(horizon, costs * trial.cost)
     if end <= cleared { continue }
     match trial.tally(end, cleared, budget) {

@@ -1,5 +1,4 @@
 import random
-import ./demand { whole_core }
 import ./plain
 
 // Makes a crowded core, and a load that would leave it with only so many millionths to spare.
@@ -61,7 +60,7 @@ test "the sweeps' counts hold the scan's between them, at any pace and scale" {
 
   ranking = trial.ranking()
   for allowed in [needed, needed * 3 / 2, 2 * needed, 20 * needed] {
-    pace = trial.pace(stretch, ranking.prefixes, allowed)
+    pace = trial.pace(stretch, ranking, allowed)
     tally = trial.tally_stretch(stretch, ranking.loads, pace, 100 * needed)
     expect if is_safe { tally is :safe(count) and count >= needed } else { tally is :overload(_) }
   }

@@ -106,6 +106,10 @@ pub fn Core.verdict_on(self, extra: Load, effort: Size) -> Verdict {
 // Demand can't overtake time once the spare share has absorbed the backlog. And it repeats after a
 // hyperperiod, so a first miss can't come later than that either.
 pub fn Core.horizon(self, extra: Load) -> Int? {
+  claim if result is some(span) and spare_of(@loads + [extra]) > 0 {
+    span <= backlog_horizon(@loads + [extra])
+  }
+
   claim if result is some(span) and passes_up_to(@loads + [extra], span) {
     passes(@loads + [extra])
   }

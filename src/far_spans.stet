@@ -19,6 +19,10 @@ data Pace { count: Size, gain: Int, checkpoints: Int }
 
 // The spans up to `cleared` are safe, and have left `budget` of the effort.
 fn Trial.predict_far(self, cleared: Int, budget: Int, effort: Size) -> Finding? {
+  proved require cleared >= 0, @line.spare > 0, demand.backlog_horizon(@loads()) < max_time
+  claim if result is some(:safe) and passes_up_to(@loads(), cleared) { passes(@loads()) }
+  claim if result is some(:overload(span)) { overloads(@loads(), span) }
+
   length = try @core.horizon(@extra) - cleared
   if length <= 0 { return Finding.safe }
 
@@ -26,11 +30,7 @@ fn Trial.predict_far(self, cleared: Int, budget: Int, effort: Size) -> Finding? 
   if length / (@cost + sawtooth.line_error) > effort { return Finding.out_of_effort }
 
   count = min(2 * length / @cost / stretch_checkpoints + 1, max_stretches)
-  stretches = List.filled_by(count, k => Stretch {
-    start: cleared + length * (k + 1) / count,
-    floor: cleared + length * k / count,
-  })
-
+  stretches = cut(cleared, length, count)
   ranking = @ranking()
   expected = stretches.sum(stretch => @expected_steps(stretch, @cost / 2))
   for thrifty in [true, false] {
@@ -42,7 +42,10 @@ fn Trial.predict_far(self, cleared: Int, budget: Int, effort: Size) -> Finding? 
 
     if expected > effort and thrifty { continue }
     match @tally_stretches(stretches, ranking, expected, aim, budget) {
-      :safe(_) => return Finding.safe
+      :safe(_) => {
+        proof safe_stretches_join(stretches, @loads(), cleared, cleared + length)
+        return Finding.safe
+      }
       :overload(span) => return Finding.overload(span)
       :too_long => {}
     }
@@ -51,24 +54,54 @@ fn Trial.predict_far(self, cleared: Int, budget: Int, effort: Size) -> Finding? 
   none
 }
 
+// Cuts the `length` spans that follow `cleared` into stretches.
+fn cut(cleared: Int, length: Int, count: Int) -> List<Stretch> {
+  proved require cleared >= 0, length > 0, cleared + length < max_time, count >= 1
+  claim tile(result, cleared, cleared + length), every stretch in result { is_in_range(stretch) }
+
+  List.filled_by(count, k => Stretch {
+    start: cleared + length * (k + 1) / count,
+    floor: cleared + length * k / count,
+  })
+}
+
 fn Trial.ranking(self) -> Ranking {
-  unranked = @core.loads + [@extra]
-  var keys = List.filled_by(unranked.size, position => (-unranked[position].cost << 16) | position)
-  numbers.sort_ints(edit keys)
-  loads = keys.map(key => unranked[key & 0xffff])
+  claim result.is_of(@loads())
 
-  var prefixes = List<Prefix>(), count = 0, cost = 0, other_share = @core.share + @extra.share()
-  for group in loads.chunks(sweep.group_size) {
-    count += group.size
-    for load in group {
-      cost += load.cost
-      other_share -= load.share()
+  loads = costliest_first(@core.loads + [@extra])
+  var prefixes = List<Prefix>(), cost = 0, other_share = @core.share + @extra.share()
+  for done, load in loads {
+    invariant other_share == demand.total_share(loads[done..])
+    invariant every prefix in prefixes { prefix.is_of(loads) }
+
+    count = done + 1
+    cost += load.cost
+    other_share -= load.share()
+    if count % sweep.group_size == 0 or count == loads.size {
+      prefixes.push(Prefix { count, cost, other_share: Int(other_share >> 56) })
     }
-
-    prefixes.push(Prefix { count, cost, other_share: Int(other_share >> 56) })
   }
 
   Ranking { loads, prefixes }
+}
+
+// A key has a load's position in its low 16 bits.
+fn costliest_first(loads: [Load]) -> List<Load> {
+  proved require loads.size <= 1 << 16
+  claim is_permutation(result, loads)
+
+  var keys = List.filled_by(loads.size, position => (-loads[position].cost << 16) | position)
+  prove every position, key in keys { key & 0xffff == position }
+  spec unsorted = keys
+  numbers.sort_ints(edit keys)
+  ranked = keys.map(key => loads[key & 0xffff])
+  proof if loads.first() is some(first) {
+    permutation_map(keys, unsorted, key => loads.get(key & 0xffff) else first)
+    prove unsorted.map(key => loads.get(key & 0xffff) else first) == loads
+    prove keys.map(key => loads.get(key & 0xffff) else first) == ranked
+  }
+
+  ranked
 }
 
 // Guesses how many steps a walk takes if its teeth add up to this much on average.
@@ -81,17 +114,30 @@ fn Trial.expected_steps(self, stretch: Stretch, teeth: Int) -> Int {
 //
 // As the span shortens, the loads that are left out take their share of the work with them. So each
 // of the scan's steps is at least that share of the one before, and several can be taken as one.
-fn Trial.pace(self, stretch: Stretch, prefixes: [Prefix], allowed: i128) -> Pace {
+fn Trial.pace(self, stretch: Stretch, ranking: Ranking, allowed: i128) -> Pace {
+  proved require ranking.is_of(@loads())
+  claim result.suits(ranking.loads)
+
   var best = Pace { count: @core.loads.size + 1, gain: unit_gain, checkpoints: 1 }
   var least_work = Int.max_value()
-  for prefix in prefixes {
+  for prefix in ranking.prefixes {
+    invariant best.suits(ranking.loads)
+
     // With less to spare than this, the bound would often be negative.
     if prefix.cost * 3 / 8 + @line.at(stretch.floor) < 0 { continue }
 
     plain_steps = @expected_steps(stretch, prefix.cost / 2)
     var gain = 0
     for checkpoints in 1..=16 {
-      gain = unit_gain + gain * prefix.other_share / 256
+      invariant best.suits(ranking.loads)
+      invariant gain >= 0, gain * (256 - prefix.other_share) <= 256 * unit_gain
+
+      gain = next_gain(gain, prefix.other_share)
+      proof mul_monotonic(
+        prefix.other_share * (1 << 56),
+        demand.total_share(ranking.loads[prefix.count..]),
+        gain,
+      )
       steps = plain_steps * unit_gain / gain
       if steps * checkpoints > allowed { break }
       work = steps * (prefix.count + sweep.group_size)
@@ -104,6 +150,14 @@ fn Trial.pace(self, stretch: Stretch, prefixes: [Prefix], allowed: i128) -> Pace
   best
 }
 
+// The gain for one more checkpoint. It never passes the sum of the whole geometric series.
+inline fn next_gain(gain: Int, other_share: Int) -> Int {
+  proved require gain >= 0, other_share >= 0, gain * (256 - other_share) <= 256 * unit_gain
+  claim result >= 0, result * (256 - other_share) <= 256 * unit_gain
+
+  unit_gain + gain * other_share / 256
+}
+
 // `aim` is the count to choose paces for. Each stretch gets its part of that.
 fn Trial.tally_stretches(
   self,
@@ -113,10 +167,16 @@ fn Trial.tally_stretches(
   aim: Int,
   budget: Int,
 ) -> Tally {
+  proved require ranking.is_of(@loads()), every stretch in stretches { is_in_range(stretch) }
+  claim if result is :safe(_) { are_safe(stretches, @loads()) }
+  claim if result is :overload(span) { overloads(@loads(), span) }
+
   tallies = parallel.map(stretches, stretch => {
     allowed = i128(@expected_steps(stretch, @cost / 2)) * aim / expected
-    @tally_stretch(stretch, ranking.loads, @pace(stretch, ranking.prefixes, allowed), budget)
+    @tally_stretch(stretch, ranking.loads, @pace(stretch, ranking, allowed), budget)
   })
+
+  prove every k, stretch in stretches { tallies[k].is_true(@loads(), stretch.start, stretch.floor) }
 
   var total = 0
   for tally in tallies {
@@ -128,6 +188,10 @@ fn Trial.tally_stretches(
 }
 
 fn Trial.tally_stretch(self, stretch: Stretch, ranked: [Load], pace: Pace, budget: Int) -> Tally {
+  proved require is_permutation(ranked, @loads()), pace.suits(ranked), is_in_range(stretch)
+  claim result.is_true(@loads(), stretch.start, stretch.floor)
+
+  proof ranked_prefix_can_sweep(ranked, @loads(), stretch, pace)
   var lanes = Sweep.new(
     ranked[..pace.count],
     proof_only(@loads()),
@@ -138,6 +202,8 @@ fn Trial.tally_stretch(self, stretch: Stretch, ranked: [Load], pace: Pace, budge
   )
   var checkpoints = 0
   loop {
+    invariant lanes.is_safe_so_far(), lanes.all == @loads(), lanes.stretch == stretch
+
     (steps, stalled) = lanes.advance()
     checkpoints += steps * pace.checkpoints
     if stalled == 0 { return :safe(checkpoints) }
@@ -145,6 +211,8 @@ fn Trial.tally_stretch(self, stretch: Stretch, ranked: [Load], pace: Pace, budge
     // It takes every tooth to get past a place where the few weren't enough.
     var left = stalled
     while left != 0 {
+      invariant lanes.is_safe_so_far(), lanes.all == @loads(), lanes.stretch == stretch
+
       skipped = lanes.skip(masks.first_set_bit(left), @cost / 8)
       tally = @tally(skipped.start, skipped.floor, budget - checkpoints)
       :safe(more) = tally else return tally

@@ -29,6 +29,7 @@ pub type Saw {
   blocks: List<Block> where it.size <= max_blocks,
   pub readonly loads: ProofOnly<List<Load>> = proof_only([]),
 }
+  claim have_short_periods(@loads)
   claim @blocks.size == (@loads.size + block_size - 1) / block_size
   claim every number, block in @blocks { block.holds_from(number * block_size, @loads, @cost_bits) }
 

@@ -7,6 +7,8 @@ pub spec fn total_share(loads: [Load]) -> Int { loads.sum(load => share_of(load)
 pub spec fn total_backlog(loads: [Load]) -> Int { loads.sum(load => backlog_of(load)) }
 pub spec fn spare_of(loads: [Load]) -> Int { whole_core - (total_share(loads) + loads.size) }
 
+pub spec fn backlog_horizon(loads: [Load]) -> Int { total_backlog(loads) / max(spare_of(loads), 1) }
+
 pub spec fn passes_between(loads: [Load], low: Int, high: Int) -> Bool {
   every span in low..=high { demand(loads, span) <= span }
 }
@@ -20,6 +22,10 @@ pub proof fn more_work_never_helps(loads: [Load], more: Load, extra: Load) {
 pub proof fn passes_alone(load: Load) { claim passes([load]) }
 
 // Skipping checkpoints
+
+pub proof fn passes_before_first_deadline(loads: [Load], extra: Load) {
+  claim if passes(loads) { passes_up_to(loads + [extra], extra.deadline - 1) }
+}
 
 pub proof fn skip_is_safe(loads: [Load], span: Int) {
   claim passes_between(loads, demand(loads, span), span)
@@ -48,7 +54,7 @@ proof fn demand_below_line(loads: [Load], span: Int) {
   }
 }
 
-proof fn backlog_sets_horizon(loads: [Load], spare: Int, horizon: Int) {
+pub proof fn backlog_sets_horizon(loads: [Load], spare: Int, horizon: Int) {
   require spare > 0, spare == whole_core - (total_share(loads) + loads.size)
   require horizon == total_backlog(loads) / spare
   claim if passes_up_to(loads, horizon) { passes(loads) }
