@@ -25,9 +25,16 @@ pub fn Bins.new(count: Size, longest_period: Ticks) -> Bins {
   }
 }
 
-// The load has to fit.
+pub spec fn can_take(cores: [Core], index: Int, load: Load) -> Bool {
+  0 <= index < cores.size and passes(cores[index].loads + [load])
+}
+
 pub fn Bins.add(edit self, index: Size, load: Load) {
-  claim index < @cores.size, @cores.size == old @cores.size
+  proved require can_take(@cores, index, load)
+  claim @cores.size == old @cores.size
+  claim every other, core in @cores {
+    core.loads == (old @cores)[other].loads + if other == index { [load] } else { [] }
+  }
 
   edit core = @cores[index]
   core.add(load)
@@ -36,6 +43,9 @@ pub fn Bins.add(edit self, index: Size, load: Load) {
 }
 
 pub fn Bins.first_fit(edit self, load: Load, effort: Size, excluded: Size? = none) -> Size? {
+  claim @cores == old @cores
+  claim if result is some(index) { can_take(@cores, index, load) and excluded != index }
+
   probe = @sieve.probe(load)
   var start = 0
   while @sieve.next(probe, start) is some(index) {
@@ -58,9 +68,7 @@ pub fn Bins.examine(edit self, index: Size, probe: Probe, effort: Size) -> Findi
   claim @cores == old @cores
 
   // A load is only accepted if the core still passes with it, and an overload is always real.
-  claim if result is :safe and passes(@cores[index].loads) {
-    passes(@cores[index].loads + [probe.load])
-  }
+  claim if result is :safe { passes(@cores[index].loads + [probe.load]) }
 
   claim if result is :overload(span) { overloads(@cores[index].loads + [probe.load], span) }
 
@@ -134,7 +142,7 @@ inline fn excess(core: Core, load: Load, span: Int) -> Int {
 
 // Looking beyond the hyperperiod finds nothing new, and never saves a checkpoint.
 fn scan(core: Core, load: Load, spare: i128, horizon: Int, effort: Size) -> Finding {
-  claim if result is :safe and passes(core.loads) { passes_up_to(core.loads + [load], horizon) }
+  claim if result is :safe { passes_up_to(core.loads + [load], horizon) }
   claim if result is :overload(span) { overloads(core.loads + [load], span) }
 
   if spare > ample_spare and effort >= ample_effort {

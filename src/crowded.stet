@@ -56,9 +56,7 @@ pub fn Crowd.predict(
   proved require @follows(core.loads), line.is_of(core.loads + [extra])
   proved require line.spare > 0, horizon >= demand.backlog_horizon(core.loads + [extra])
   claim @follows(core.loads)
-  claim if result is some(:safe) and passes(core.loads) {
-    passes_up_to(core.loads + [extra], horizon)
-  }
+  claim if result is some(:safe) { passes_up_to(core.loads + [extra], horizon) }
 
   claim if result is some(:overload(span)) { overloads(core.loads + [extra], span) }
 
@@ -70,7 +68,7 @@ pub fn Crowd.predict(
   var cleared = extra.deadline - 1, budget = effort - max_windows
   for costs in [8, 64] {
     invariant cleared >= 0
-    invariant if passes(core.loads) { passes_up_to(core.loads + [extra], cleared) }
+    invariant passes_up_to(core.loads + [extra], cleared)
 
     end = min(horizon, costs * trial.cost)
     if end <= cleared { continue }

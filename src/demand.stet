@@ -60,11 +60,13 @@ pub type Core {
   pub readonly share: i128,
   pub readonly backlog: i128,
 }
+  claim passes(@loads)
   claim @share == total_share(@loads), @backlog == total_backlog(@loads)
 
 pub fn Core.new() -> Core { Core { loads: [], share: 0, backlog: 0 } }
 
 pub fn Core.add(edit self, load: Load) {
+  proved require passes(@loads + [load])
   claim @loads == old @loads + [load]
 
   share = load.share()
@@ -73,10 +75,10 @@ pub fn Core.add(edit self, load: Load) {
   @backlog += load.backlog(share)
 }
 
-// Tests whether a core that passes could take one more load, and looks at no more than `effort`
+// Tests whether the core could take one more load, and looks at no more than `effort`
 // checkpoints.
 pub fn Core.verdict_on(self, extra: Load, effort: Size) -> Verdict {
-  claim if result is :fits and passes(@loads) { passes(@loads + [extra]) }
+  claim if result is :fits { passes(@loads + [extra]) }
   claim if result is :overloaded { not passes(@loads + [extra]) }
 
   spec all = @loads + [extra]

@@ -12,6 +12,16 @@ const max_long_tests = 8
 // A core, and the longest first piece that it can take.
 pub data Offer { core: Size, handoff: Int }
 
+// An offer that's missing has a handoff of 0.
+pub spec fn Offer.is_sound(self, cores: [Core], task: Task) -> Bool {
+  @handoff == 0
+    or (1 <= @handoff < task.load.cost and bins.can_take(cores, @core, Load {
+      cost: @handoff,
+      deadline: @handoff,
+      period: task.load.period,
+    }))
+}
+
 // What the demand test says about a first piece. One that `fits_easily` has every shorter one fit
 // too.
 type Outcome = fits_easily | fits | at_most(Int) | undecided
@@ -19,6 +29,9 @@ type Outcome = fits_easily | fits | at_most(Int) | undecided
 // Returns the offer that a binary search of every core would rank first. It's none if there's no
 // offer, or if a few tests leave that in doubt.
 pub fn longest(edit cores: Bins, task: Task, effort: Size) -> Offer? {
+  claim cores.cores == old cores.cores
+  claim if result is some(offer) { offer.is_sound(cores.cores, task) }
+
   highest = highest_bound(cores, task)
 
   // With fine ticks a bound may fall very slowly, and then the binary search is quicker.
@@ -82,6 +95,8 @@ fn upper_bound(cores: Bins, core: Size, task: Task, at_least: Int) -> Int {
 
 // A binary search is only sure to end at the offer if no test of a shorter piece is undecided.
 fn all_shorter_fit(edit cores: Bins, task: Task, offer: Offer, effort: Size) -> Bool {
+  claim cores.cores == old cores.cores
+
   for handoff in reverse max(offer.handoff - max_long_tests, 1)..offer.handoff {
     outcome = examine(edit cores, task, Offer { ..offer, handoff }, effort)
     if outcome is not :fits { return outcome is :fits_easily }
@@ -93,6 +108,9 @@ fn all_shorter_fit(edit cores: Bins, task: Task, offer: Offer, effort: Size) -> 
 // A shorter piece can only have more work due at a checkpoint that falls within one of this piece's
 // turns, and it then catches up at its next. So counting those twice bounds all of their tests.
 fn examine(edit cores: Bins, task: Task, offer: Offer, effort: Size) -> Outcome {
+  claim cores.cores == old cores.cores
+  claim if result is :fits_easily | :fits { offer.is_sound(cores.cores, task) }
+
   core = cores.cores[offer.core]
   piece = pieces.first_load(task, offer.handoff)
   horizon = core.horizon(piece) else return :undecided

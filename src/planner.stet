@@ -1,7 +1,7 @@
 // Decides which core runs each task. It packs whole tasks first, and then splits the leftovers.
 import sorted/numbers
-import ./bins { Bins }
-import ./demand { Load, passes }
+import ./bins { Bins, can_take }
+import ./demand { Core, Load, passes }
 import ./offers { Offer }
 import ./pieces { Piece, Split }
 import ./workload { CoreCount, Task }
@@ -33,17 +33,31 @@ pub spec fn whole_tasks(whole: [Whole], tasks: [Task]) -> [Task] {
   whole.map(placed => tasks[placed.task])
 }
 
-pub spec fn Plan.whole_loads(self, tasks: [Task], core: Int) -> [Load] {
-  @whole.filter(placed => placed.core == core).map(placed => tasks[placed.task].load)
+pub spec fn whole_pieces(whole: [Whole], tasks: [Task]) -> [Piece] {
+  require are_among(whole, tasks)
+
+  whole.map(placed => Piece {
+    name: tasks[placed.task].name,
+    role: :whole,
+    core: placed.core,
+    offset: 0,
+    migration: 0,
+    load: tasks[placed.task].load,
+  })
 }
 
-pub spec fn loads_of_split(split: Split, core: Int) -> [Load] {
-  (if split.first.core == core { [split.first.load] } else { [] })
-    + (if split.remainder.core == core { [split.remainder.load] } else { [] })
+pub spec fn split_pieces(splits: [Split]) -> [Piece] {
+  splits.flat_map(split => [split.first, split.remainder])
 }
 
-pub spec fn Plan.loads_on(self, tasks: [Task], core: Int) -> [Load] {
-  @whole_loads(tasks, core) + @splits.flat_map(split => loads_of_split(split, core))
+pub spec fn Plan.pieces(self, tasks: [Task]) -> [Piece] {
+  require are_among(@whole, tasks)
+
+  whole_pieces(@whole, tasks) + split_pieces(@splits)
+}
+
+pub spec fn loads_on(all: [Piece], core: Int) -> [Load] {
+  all.filter(piece => piece.core == core).map(piece => piece.load)
 }
 
 pub spec fn Plan.stays_on_its_cores(self) -> Bool {
@@ -53,9 +67,11 @@ pub spec fn Plan.stays_on_its_cores(self) -> Bool {
 
 // No demand test looks at more than `effort` checkpoints.
 pub fn plan(tasks: [Task], available: CoreCount, effort: Size) -> Plan {
+  claim if succeeds { are_among(result.whole, tasks) }
+
   // Every core passes the demand test.
-  tested claim if succeeds {
-    every core in 0..result.core_count { passes(result.loads_on(tasks, core)) }
+  claim if succeeds {
+    every core in 0..result.core_count { passes(loads_on(result.pieces(tasks), core)) }
   }
 
   // Each task is there once, on cores that exist.
@@ -143,7 +159,7 @@ fn pack_whole(
   order: [Int],
   effort: Size,
 ) -> (List<Whole>, List<Task>) {
-  proved require is_order(order, tasks)
+  proved require is_order(order, tasks), every core in cores.cores { core.loads.is_empty() }
   claim cores.cores.size == old cores.cores.size
   claim if succeeds {
     are_among(result.0, tasks) and is_permutation(tasks, whole_tasks(result.0, tasks) + result.1)
@@ -153,12 +169,15 @@ fn pack_whole(
     every placed in result.0 { placed.core < cores.cores.size }
   }
 
+  claim if succeeds { hold(cores.cores, whole_pieces(result.0, tasks)) }
+
   var whole = List<Whole>(), leftovers = List<Task>()
   whole.reserve_exact(order.size)
   for done, position in order {
     invariant cores.cores.size == old cores.cores.size
     invariant every placed in whole { placed.core < cores.cores.size }
     invariant are_among(whole, tasks)
+    invariant hold(cores.cores, whole_pieces(whole, tasks))
     invariant is_permutation(tasks_at(tasks, order[..done]), whole_tasks(whole, tasks) + leftovers)
 
     if order.get(done + 4) is some(later) { tasks.prefetch(later) }
@@ -184,8 +203,19 @@ fn pack_split(edit cores: Bins, leftovers: [Task], effort: Size) -> List<Split> 
     every split in result { is_on_cores(split, cores.cores.size) }
   }
 
+  claim if succeeds {
+    every index, core in cores.cores {
+      core.loads == (old cores.cores)[index].loads + loads_on(split_pieces(result), index)
+    }
+  }
+
   var splits = List<Split>()
   for task in leftovers {
+    invariant cores.cores.size == old cores.cores.size
+    invariant every index, core in cores.cores {
+      core.loads == (old cores.cores)[index].loads + loads_on(split_pieces(splits), index)
+    }
+
     split = find_split(edit cores, task, effort)
     cores.add(split.first.core, split.first.load)
     cores.add(split.remainder.core, split.remainder.load)
@@ -199,7 +229,7 @@ fn pack_split(edit cores: Bins, leftovers: [Task], effort: Size) -> List<Split> 
 // the time to test, and they seldom matter. So the effort is only raised while there's no split.
 fn find_split(edit cores: Bins, task: Task, effort: Size) -> Split {
   claim cores.cores == old cores.cores
-  claim if succeeds { result.task == task }
+  claim if succeeds { result.task == task and split_fits(cores.cores, result) }
 
   var search = Search { effort: min(first_split_effort, effort), is_exact: false }
   loop {
@@ -219,7 +249,7 @@ fn find_split(edit cores: Bins, task: Task, effort: Size) -> Split {
 // remainder. In that case the second longest does.
 fn Search.split(edit self, edit cores: Bins, task: Task) -> Split? {
   claim cores.cores == old cores.cores
-  claim if result is some(found) { found.task == task }
+  claim if result is some(found) { found.task == task and split_fits(cores.cores, found) }
 
   if not pieces.can_split(task) { return none }
   if not @is_exact
@@ -237,15 +267,18 @@ fn Search.split(edit self, edit cores: Bins, task: Task) -> Split? {
 
 // Looks for a core to take what the offer leaves.
 fn Search.complete(edit self, edit cores: Bins, task: Task, offer: Offer) -> Split? {
+  proved require offer.is_sound(cores.cores, task)
   claim cores.cores == old cores.cores
-  claim if result is some(found) { found.task == task }
+  claim if result is some(found) { found.task == task and split_fits(cores.cores, found) }
 
   core = try @first_fit(edit cores, pieces.remainder_load(task, offer.handoff), offer.core)
   Split.new(task, offer.handoff, offer.core, core)
 }
 
-// An offer that's missing has a handoff of 0.
 fn Search.two_longest_offers(edit self, edit cores: Bins, task: Task) -> [Offer; 2] {
+  claim cores.cores == old cores.cores
+  claim every offer in result { offer.is_sound(cores.cores, task) }
+
   var best = Offer { core: 0, handoff: 0 }, second = best, start = 0
   while start < cores.cores.size and second.handoff + 1 < task.load.cost {
     shortest = cores.sieve.probe(pieces.first_load(task, second.handoff + 1))
@@ -267,6 +300,9 @@ fn Search.longest_first_piece(
   task: Task,
   at_least: Int,
 ) -> Int? {
+  claim cores.cores == old cores.cores
+  claim if result is some(handoff) { Offer { core, handoff }.is_sound(cores.cores, task) }
+
   var fitting = at_least, too_long: Int = task.load.cost
   if not @fits(edit cores, core, pieces.first_load(task, fitting)) { return none }
   while too_long - fitting > 1 {
@@ -282,6 +318,9 @@ fn Search.longest_first_piece(
 }
 
 fn Search.first_fit(edit self, edit cores: Bins, load: Load, excluded: Size) -> Size? {
+  claim cores.cores == old cores.cores
+  claim if result is some(core) { can_take(cores.cores, core, load) and core != excluded }
+
   if not @is_exact { return cores.first_fit(load, @effort, excluded) }
   for core in 0..cores.cores.size {
     if core != excluded and @fits(edit cores, core, load) { return core }
@@ -291,6 +330,9 @@ fn Search.first_fit(edit self, edit cores: Bins, load: Load, excluded: Size) -> 
 }
 
 fn Search.fits(edit self, edit cores: Bins, core: Size, load: Load) -> Bool {
+  claim cores.cores == old cores.cores
+  claim if result { can_take(cores.cores, core, load) }
+
   if not @is_exact {
     probe = cores.sieve.probe(load)
     return not cores.sieve.is_pinched(core, probe) and cores.examine(core, probe, @effort) is :safe

@@ -91,6 +91,8 @@ pub fn Sieve.new(cores: Size, longest_period: Ticks) -> Sieve {
 }
 
 pub inline fn Sieve.probe(self, load: Load) -> Probe {
+  claim result.load == load
+
   share = load.share()
   deadline = Units(@round_up(load.deadline))
   period = Units(@round_up(load.period))

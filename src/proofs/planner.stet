@@ -27,3 +27,12 @@ proof fn positions_are_order(order: [Int], tasks: [Task]) {
 spec fn is_on_cores(split: Split, count: Int) -> Bool {
   split.first.core < count and split.remainder.core < count
 }
+
+spec fn hold(cores: [Core], all: [Piece]) -> Bool {
+  every index, core in cores { core.loads == loads_on(all, index) }
+}
+
+spec fn split_fits(cores: [Core], split: Split) -> Bool {
+  can_take(cores, split.first.core, split.first.load)
+    and can_take(cores, split.remainder.core, split.remainder.load)
+}
