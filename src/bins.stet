@@ -14,6 +14,8 @@ const ample_effort = 1000  // Such a scan seldom takes more.
 const few_loads = 12
 
 pub type Bins { pub readonly cores: List<Core>, pub readonly sieve: Sieve, crowds: List<Crowd> }
+  claim @sieve.loads.size == @cores.size
+  claim every index, core in @cores { @sieve.loads[index] == core.loads }
   claim @crowds.size <= @cores.size
   claim every index, crowd in @crowds { crowd.follows(@cores[index].loads) }
 
@@ -107,7 +109,8 @@ pub fn Bins.examine(edit self, index: Size, probe: Probe, effort: Size) -> Findi
 
 // Remembers why the load didn't fit. Returns a span that it overloads at least as badly.
 pub fn Bins.learn(edit self, index: Size, load: Load, found: Int) -> Int {
-  claim index < @cores.size, @cores == old @cores
+  proved require found >= 0
+  claim index < @cores.size, @cores == old @cores, result >= 0
   claim if overloads(@cores[index].loads + [load], found) {
     overloads(@cores[index].loads + [load], result)
   }
@@ -121,6 +124,7 @@ pub fn Bins.learn(edit self, index: Size, load: Load, found: Int) -> Int {
 // A scan meets an overload at its tail. It's worst at the deadline that began it, and a pinch there
 // stops many more loads.
 fn worst_before(core: Core, load: Load, found: Int) -> Int {
+  claim if found >= 0 { result >= 0 }
   claim if overloads(core.loads + [load], found) { overloads(core.loads + [load], result) }
 
   if core.loads.size == 1 { return found }

@@ -134,6 +134,8 @@ fn examine(edit cores: Bins, task: Task, offer: Offer, effort: Size) -> Outcome 
 // Bounds a first piece, given a longer one that overloads a span. It has to fit as many jobs by the
 // core's last deadline in that span, or else by the last job's own.
 fn shortened(piece: Load, core: Core, span: Int) -> Int {
+  proved require span >= 0
+
   pinch = Pinch.within(core, span)
   jobs = (span + piece.period - piece.deadline) / piece.period
   by_own_deadline = if jobs > 1 { piece.period - pinch.due.ceil_div(jobs - 1) } else { 0 }

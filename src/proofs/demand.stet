@@ -88,7 +88,7 @@ proof fn demand_above_line(loads: [Load], scale: Int) {
   }
 }
 
-proof fn excess_share_fails(loads: [Load]) {
+pub proof fn excess_share_fails(loads: [Load]) {
   require total_share(loads) > whole_core
   claim not passes(loads)
 
