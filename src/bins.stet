@@ -31,6 +31,10 @@ pub spec fn can_take(cores: [Core], index: Int, load: Load) -> Bool {
   0 <= index < cores.size and passes(cores[index].loads + [load])
 }
 
+pub spec fn fits_nowhere(cores: [Core], load: Load) -> Bool {
+  every core in cores { not passes(core.loads + [load]) }
+}
+
 pub fn Bins.add(edit self, index: Size, load: Load) {
   proved require can_take(@cores, index, load)
   claim @cores.size == old @cores.size
@@ -58,10 +62,13 @@ pub fn Bins.first_fit(edit self, load: Load, effort: Size, excluded: Size? = non
   none
 }
 
-// Whether `verdict_on` is undecided on any core. It may be even where an overload is known.
-pub fn Bins.is_undecided(self, load: Load, effort: Size) -> Bool {
+// Whether `verdict_on` finds every core overloaded. It may be undecided even where an overload is
+// known.
+pub fn Bins.all_overloaded_by(self, load: Load, effort: Size) -> Bool {
+  claim if result { fits_nowhere(@cores, load) }
+
   @sieve.with_share_for(@sieve.probe(load))
-    .any(index => @cores[index].verdict_on(load, effort) is :undecided)
+    .all(index => @cores[index].verdict_on(load, effort) is :overloaded)
 }
 
 // Where `verdict_on` is undecided this may find an overload, and the other way around.

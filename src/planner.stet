@@ -1,6 +1,6 @@
 // Decides which core runs each task. It packs whole tasks first, and then splits the leftovers.
 import sorted/numbers
-import ./bins { Bins, can_take }
+import ./bins { Bins, can_take, fits_nowhere }
 import ./demand { Core, Load, passes }
 import ./offers { Offer }
 import ./pieces { Piece, Split }
@@ -74,13 +74,18 @@ pub fn plan(tasks: [Task], available: CoreCount, effort: Size) -> Plan {
     every core in 0..result.core_count { passes(loads_on(result.pieces(tasks), core)) }
   }
 
+  // A task that's split would fail the test on every core, even beside only the whole tasks.
+  claim if succeeds {
+    every split in result.splits {
+      every core in 0..available {
+        not passes(loads_on(whole_pieces(result.whole, tasks), core) + [split.task.load])
+      }
+    }
+  }
+
   // Each task is there once, on cores that exist.
   claim if succeeds {
-    are_among(result.whole, tasks)
-      and is_permutation(
-        tasks,
-        whole_tasks(result.whole, tasks) + result.splits.map(split => split.task),
-      )
+    is_permutation(tasks, whole_tasks(result.whole, tasks) + result.splits.map(split => split.task))
   }
 
   claim if succeeds {
@@ -170,6 +175,11 @@ fn pack_whole(
   }
 
   claim if succeeds { hold(cores.cores, whole_pieces(result.0, tasks)) }
+  claim if succeeds {
+    every leftover in result.1 { fits_nowhere(cores.cores, leftover.load) }
+  }
+
+  claim if succeeds { result.1.is_empty() or cores.cores.size <= result.0.size }
 
   var whole = List<Whole>(), leftovers = List<Task>()
   whole.reserve_exact(order.size)
@@ -179,16 +189,26 @@ fn pack_whole(
     invariant are_among(whole, tasks)
     invariant hold(cores.cores, whole_pieces(whole, tasks))
     invariant is_permutation(tasks_at(tasks, order[..done]), whole_tasks(whole, tasks) + leftovers)
+    invariant every leftover in leftovers { fits_nowhere(cores.cores, leftover.load) }
+    invariant cores.cores.sum(core => core.loads.size) == whole.size
+    invariant leftovers.is_empty() or cores.cores.size <= whole.size
 
     if order.get(done + 4) is some(later) { tasks.prefetch(later) }
     task = tasks[position]
     if cores.first_fit(task.load, effort) is some(core) {
+      prove every leftover in leftovers {
+        not passes(cores.cores[core].loads + [task.load] + [leftover.load])
+      } by {
+        demand.more_work_never_helps(cores.cores[core].loads, task.load, leftover.load)
+      }
+
       cores.add(core, task.load)
       whole.push(Whole { task: position, core })
-    } else if cores.is_undecided(task.load, effort) {
+    } else if not cores.all_overloaded_by(task.load, effort) {
       // Some core may be able to take it whole, so it mustn't be split.
       fail NoPlan { task, is_undecided: true }
     } else {
+      proof no_core_is_empty(cores.cores, task.load)
       leftovers.push(task)
     }
   }

@@ -352,10 +352,24 @@ inline fn Group.roomy(self, probe: Probe) -> u64 {
 
 // Lists the cores whose spare share might be enough, whatever else is known about them.
 pub simd fn Sieve.with_share_for(self, probe: Probe) -> List<Size> {
+  claim every index, loads in @loads { result.has(index) or refuses(loads, probe.load) }
+
+  proof short_spares_refuse(self, probe)
   var found = List<Size>()
   for number, group in @groups {
+    invariant every index, loads in @loads {
+      index / group_size >= number or found.has(index) or refuses(loads, probe.load)
+    }
+
     var roomy = masks.bitmask_x64(k => group.spares[k] >= probe.spare)
     while roomy != 0 {
+      invariant every other, loads in @loads {
+        other / group_size > number
+          or (other / group_size == number and has_bit(roomy, other % group_size))
+          or found.has(other)
+          or refuses(loads, probe.load)
+      }
+
       index = number * group_size + masks.first_set_bit(roomy)
       if index < @pinches.size { found.push(index) }
       roomy = masks.clear_first_set_bit(roomy)

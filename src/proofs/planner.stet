@@ -36,3 +36,11 @@ spec fn split_fits(cores: [Core], split: Split) -> Bool {
   can_take(cores, split.first.core, split.first.load)
     and can_take(cores, split.remainder.core, split.remainder.load)
 }
+
+// So a task is only left over if every available core is in use.
+proof fn no_core_is_empty(cores: [Core], load: Load) {
+  require fits_nowhere(cores, load)
+  claim cores.size <= cores.sum(core => core.loads.size)
+
+  demand.passes_alone(load)
+}

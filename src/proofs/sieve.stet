@@ -331,3 +331,14 @@ proof fn ruled_out_refuses(sieve: Sieve, probe: Probe) {
     )
   }
 }
+
+proof fn short_spares_refuse(sieve: Sieve, probe: Probe) {
+  claim every index, loads in sieve.loads {
+    sieve.groups[index / group_size].spares[index % group_size] >= probe.spare
+      or refuses(loads, probe.load)
+  } by {
+    spec facts = sieve.groups[index / group_size].facts(index % group_size)
+    prove facts.are_of(loads, sieve.coarse())
+    if facts.spare < probe.spare { short_spare_refuses(loads, facts.spare, probe) }
+  }
+}
