@@ -1,9 +1,12 @@
 // A plan in the order that it's printed: core by core, as far as the last that runs anything.
 import unicode
 import ./columns
-import ./pieces { Piece, Split }
+import ./demand { passes }
+import ./pieces { Piece, Split, loads_on, on_core }
 import ./planner { Plan }
-import ./workload { Workload }
+import ./workload { Task, Workload }
+
+part proofs/layout
 
 // A core's rows run from its start to the next core's. A row is a whole task's position, or else
 // counts on from the last task through the pieces of the splits.
@@ -13,54 +16,160 @@ pub type Layout {
   pub readonly label_width: Int,
   starts: List<Size>,
   rows: List<Size>,
+  pub readonly pieces: ProofOnly<List<Piece>>,
 }
+  // Every piece is on a core that's printed, and each of those passes the demand test.
+  claim every piece in @pieces { piece.core < @starts.size - 1 and piece.is_well_formed() }
+  claim every core in 0..@starts.size - 1 { passes(loads_on(@pieces, core)) }
+
+  claim @starts.size >= 1, every core, start in @starts { start == count_before(@pieces, core) }
+  claim are_filled(@rows, @pieces, @pieces.size, @starts.size - 1, @given.tasks, @splits)
 
 // The cores from `first` up to `end`.
 pub data Cores { first: Size, end: Size, row_count: Size }
 
 pub fn Layout.new(take given: Workload, take plan: Plan) -> Layout {
-  var starts = List<Size>.filled(plan.core_count + 2, 0), row_count = 0
-  each_row(plan, given.tasks.size, (core, _) => { starts[core + 1] += 1 })
-  for edit start in starts { (start, row_count) = (row_count, row_count + start) }
+  proved require plan.is_for(given.tasks)
+  proved require every core in 0..plan.core_count {
+    passes(loads_on(plan.pieces(given.tasks), core))
+  }
 
-  // Filling a core's rows moves the entry after its own on to where the next core starts.
-  var rows = List<Size>.filled(row_count, 0)
-  each_row(plan, given.tasks.size, (core, row) => {
-    rows[starts[core + 1]] = row
-    starts[core + 1] += 1
-  })
+  claim result.pieces == (old plan).pieces(old given.tasks)
+  claim result.splits == old plan.splits, result.given == old given
+  claim result.core_count() <= old plan.core_count
 
-  starts.truncate(starts.partition_point(start => start < row_count) + 1)
+  all: ProofOnly<List<Piece>> = proof_only(plan.pieces(given.tasks))
+  proof pieces_are_placed(plan, given.tasks)
+  var starts = first_rows(plan, given.tasks)
+  rows = fill_rows(edit starts, plan, given.tasks)
+  prove starts[plan.core_count] == rows.size
+  prove every core in 0..starts.size {
+    every later in core..starts.size { starts[core] <= starts[later] }
+  }
+
+  starts.truncate(starts.partition_point(start => start < rows.size) + 1)
+  prove count_before(all, starts.size - 1) == all.size
   var label_width = given.names.widest
   for split in plan.splits {
     label_width = max(label_width, unicode.display_width(split.remainder.label(given.names)))
   }
 
-  Layout { given, splits: take plan.splits, label_width, starts, rows }
+  Layout { given, splits: take plan.splits, label_width, starts, rows, pieces: all }
 }
 
-inline fn each_row(plan: Plan, task_count: Size, visit: fn(Size, Size)) {
-  for placed in plan.whole { visit(placed.core, placed.task) }
-  for index, split in plan.splits {
-    visit(split.first.core, task_count + 2 * index)
-    visit(split.remainder.core, task_count + 2 * index + 1)
+// Returns where each core's rows start, in the entry after its own.
+fn first_rows(plan: Plan, tasks: [Task]) -> List<Size> {
+  proved require plan.is_for(tasks)
+  spec all = plan.pieces(tasks)
+  claim result.size == plan.core_count + 2
+  claim every entry, start in result { start == count_before(all, entry - 1) }
+
+  proof pieces_are_placed(plan, tasks)
+  var starts = List<Size>.filled(plan.core_count + 2, 0), row_count = 0
+  for done in 0..piece_count(plan) {
+    invariant every entry, count in starts { count == count_on(all[..done], entry - 1) }
+
+    starts[placement(plan, tasks, done).core + 1] += 1
+  }
+
+  for entry in 0..starts.size {
+    invariant row_count == count_before(all, entry - 1)
+    invariant every k, start in starts {
+      start == if k < entry { count_before(all, k - 1) } else { count_on(all, k - 1) }
+    }
+
+    proof counts_add_up(all, entry - 1)
+    (starts[entry], row_count) = (row_count, row_count + starts[entry])
+  }
+
+  starts
+}
+
+// Filling a core's rows moves the entry after its own on to where the next core starts.
+fn fill_rows(edit starts: [Size], plan: Plan, tasks: [Task]) -> List<Size> {
+  proved require plan.is_for(tasks), starts.size == plan.core_count + 2
+  spec all = plan.pieces(tasks)
+  proved require every entry, start in starts { start == count_before(all, entry - 1) }
+  claim every core, start in starts { start == count_before(all, core) }
+  claim result.size == all.size,
+    are_filled(result, all, all.size, plan.core_count, tasks, plan.splits)
+
+  proof pieces_are_placed(plan, tasks)
+  var rows = List<Size>.filled(piece_count(plan), 0)
+  for done in 0..rows.size {
+    invariant are_filled(rows, all, done, plan.core_count, tasks, plan.splits)
+    invariant every entry, start in starts {
+      start == count_before(all, entry - 1) + count_on(all[..done], entry - 1)
+    }
+
+    Placement { core, row } = placement(plan, tasks, done)
+    proof cores_are_apart(all, done + 1, core, core + 1)
+    proof fill_next(rows, all, done, plan.core_count, tasks, plan.splits, starts[core + 1], row)
+    rows[starts[core + 1]] = row
+    starts[core + 1] += 1
+  }
+
+  rows
+}
+
+data Placement { core: Size, row: Size }
+
+fn piece_count(plan: Plan) -> Size { plan.whole.size + 2 * plan.splits.size }
+
+// The pieces are numbered through the whole tasks, and then through the splits.
+inline fn placement(plan: Plan, tasks: [Task], number: Size) -> Placement {
+  proved require plan.is_for(tasks), number < plan.pieces(tasks).size
+  spec piece = plan.pieces(tasks)[number]
+  claim result.core == piece.core, is_row_of(result.row, piece, tasks, plan.splits)
+
+  if plan.whole.get(number) is some(placed) {
+    return Placement { core: placed.core, row: placed.task }
+  }
+
+  proof splits_have_two_pieces(plan.splits)
+  k = number - plan.whole.size
+  split = plan.splits[k / 2]
+  Placement {
+    core: if k % 2 == 0 { split.first.core } else { split.remainder.core },
+    row: tasks.size + k,
   }
 }
 
 pub fn Layout.core_count(self) -> Size { @starts.size - 1 }
 
 pub fn Layout.pieces_on(self, core: Size) -> List<Piece> {
-  @rows[@starts[core]..@starts[core + 1]].map(row => {
-    if @given.tasks.get(row) is some(task) { return Piece.whole(task, core) }
-    piece = row - @given.tasks.size
-    if piece % 2 == 0 { @splits[piece / 2].first } else { @splits[piece / 2].remainder }
-  })
+  // These are the plan's own pieces for the core, each with its task, offset, migration and load.
+  claim core < @core_count(), result == on_core(@pieces, core)
+
+  rows = @rows[@starts[core]..@starts[core + 1]]
+  proof counts_add_up(@pieces, core)
+  prove are_rows_of(@rows, @starts[core], on_core(@pieces, core), @given.tasks, @splits)
+  prove every piece in on_core(@pieces, core) { piece.core == core }
+  rows.map(row => @piece(row, core))
+}
+
+inline fn Layout.piece(self, row: Size, core: Size) -> Piece {
+  claim every meant: Piece {
+    if meant.core == core and is_row_of(row, meant, @given.tasks, @splits) { result == meant }
+  }
+
+  if @given.tasks.get(row) is some(task) { return Piece.whole(task, core) }
+  proof splits_have_two_pieces(@splits)
+  k = row - @given.tasks.size
+  if k % 2 == 0 { @splits[k / 2].first } else { @splits[k / 2].remainder }
 }
 
 // Cuts the cores into parts, each of which but the last has at least this many rows.
 pub fn Layout.parts(self, least_rows: Size) -> List<Cores> {
+  // Each core is in one part, and they're in order.
+  claim result.flat_map(part => range_list(part.first, part.end)) == range_list(0, @core_count())
+
   var parts = List<Cores>(), first = 0
-  for end in 1..=@core_count() {
+  for core in 0..@core_count() {
+    invariant 0 <= first <= core, core < @core_count() or first == core
+    invariant parts.flat_map(part => range_list(part.first, part.end)) == range_list(0, first)
+
+    end = core + 1
     row_count = @starts[end] - @starts[first]
     if row_count >= least_rows or end == @core_count() {
       parts.push(Cores { first, end, row_count })

@@ -78,6 +78,18 @@ fn print(plan: Layout, until: simulation.Time, has_runs: Bool) {
 }
 
 fn run(options: Options) {
+  // What's printed is the plan that was made for the tasks and the cores that were read.
+  claim before print(shown, _, _) {
+    any read_workload(_) returned given { shown.given == given }
+      and any planner.plan(tasks, cores, _) returned made {
+        tasks == shown.given.tasks
+          and cores == shown.given.cores
+          and made.is_for(tasks)
+          and shown.pieces == made.pieces(tasks)
+          and shown.splits == made.splits
+      }
+  }
+
   given = read_workload(options.file)
   plan = planner.plan(given.tasks, given.cores, options.effort) catch e {
     exit: Exit = if e.is_undecided { :undecided } else { :no_plan }

@@ -13,6 +13,14 @@ pub table Role | suffix: Str {
 // load's cost includes `migration`, which is spent first.
 pub data Piece { name: Name, role: Role, core: Size, offset: Int, migration: Overhead, load: Load }
 
+pub spec fn Piece.is_well_formed(self) -> Bool {
+  @offset >= 0 and @migration < @load.cost and @offset + @load.deadline <= @load.period
+}
+
+pub spec fn on_core(all: [Piece], core: Int) -> [Piece] { all.filter(piece => piece.core == core) }
+pub spec fn loads_of(all: [Piece]) -> [Load] { all.map(piece => piece.load) }
+pub spec fn loads_on(all: [Piece], core: Int) -> [Load] { loads_of(on_core(all, core)) }
+
 pub fn Piece.label(self, all: Names) -> Text { all.text(@name) + @role.suffix }
 
 pub fn Piece.whole(task: Task, core: Size) -> Piece {
@@ -20,6 +28,10 @@ pub fn Piece.whole(task: Task, core: Size) -> Piece {
 }
 
 pub type Split { pub readonly task: Task, pub readonly first: Piece, pub readonly remainder: Piece }
+  // Each is labeled as this task's.
+  claim @first.name == @task.name, @first.role == :first
+  claim @remainder.name == @task.name, @remainder.role == :remainder
+
   // The pieces add up to the task's cost plus its overhead, which the remainder pays.
   claim @first.load.cost + @remainder.load.cost == @task.load.cost + @task.migration
   claim @first.migration == 0, @remainder.migration == @task.migration

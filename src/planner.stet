@@ -3,7 +3,7 @@ import sorted/numbers
 import ./bins { Bins, can_take, fits_nowhere }
 import ./demand { Core, Load, passes }
 import ./offers { Offer }
-import ./pieces { Piece, Split }
+import ./pieces { Piece, Split, loads_on }
 import ./workload { CoreCount, Task }
 
 part proofs/planner
@@ -56,13 +56,13 @@ pub spec fn Plan.pieces(self, tasks: [Task]) -> [Piece] {
   whole_pieces(@whole, tasks) + split_pieces(@splits)
 }
 
-pub spec fn loads_on(all: [Piece], core: Int) -> [Load] {
-  all.filter(piece => piece.core == core).map(piece => piece.load)
-}
-
 pub spec fn Plan.stays_on_its_cores(self) -> Bool {
   @whole.all(placed => placed.core < @core_count)
     and @splits.all(split => split.first.core < @core_count and split.remainder.core < @core_count)
+}
+
+pub spec fn Plan.is_for(self, tasks: [Task]) -> Bool {
+  are_among(@whole, tasks) and @stays_on_its_cores()
 }
 
 // No demand test looks at more than `effort` checkpoints.
