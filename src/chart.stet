@@ -5,6 +5,7 @@ import ./layout { Cores, Layout }
 import ./output
 import ./pieces { Piece }
 import ./simulation { Simulation, Time, Totals }
+import ./timeline
 import ./workload { Task }
 
 const rows_per_part = 200
@@ -138,6 +139,8 @@ fn Scale.evident_until(self, pieces: [Piece]) -> Time {
 }
 
 fn Scale.simulate(self, pieces: [Piece]) -> (List<Steps>, Totals) {
+  proved require timeline.can_run(pieces)
+
   skipped = @evident_until(pieces)
   evident: u64 = if skipped > 0 { @steps_between(0, skipped) } else { 0 }
   var steps = pieces.map(piece => Steps {

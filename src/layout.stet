@@ -4,6 +4,7 @@ import ./columns
 import ./demand { passes }
 import ./pieces { Piece, Split, loads_on, on_core }
 import ./planner { Plan }
+import ./timeline
 import ./workload { Task, Workload }
 
 part proofs/layout
@@ -140,6 +141,7 @@ pub fn Layout.core_count(self) -> Size { @starts.size - 1 }
 pub fn Layout.pieces_on(self, core: Size) -> List<Piece> {
   // These are the plan's own pieces for the core, each with its task, offset, migration and load.
   claim core < @core_count(), result == on_core(@pieces, core)
+  claim timeline.can_run(result)
 
   rows = @rows[@starts[core]..@starts[core + 1]]
   proof counts_add_up(@pieces, core)

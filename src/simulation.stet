@@ -3,8 +3,11 @@
 // The cores needn't hear from each other. A remainder is released at a fixed offset, which is its
 // first piece's deadline, and a missed deadline is a panic.
 import ./demand { Load, max_ticks }
-import ./pieces { Piece }
+import ./pieces { Piece, loads_of }
+import ./timeline { can_run, received, release_of, running }
 import ./tournament { Tournament }
+
+part proofs/quiet_time
 
 pub type Time = Int where 0 <= it <= max_ticks
 pub type Activity = migration | work
@@ -60,8 +63,8 @@ pub Simulation is Iterator {
     if @now >= @until { return none }
     while @releases.earliest() <= @now { _ = @release() }
 
-    running = @ready.winner()
-    Slot { piece, load, migration, job, due, done } = @slots[running]
+    current = @ready.winner()
+    Slot { piece, load, migration, job, due, done } = @slots[current]
     activity: Activity = if done < migration { :migration } else { :work }
     goal: Int = if activity is :migration { migration } else { load.cost }
 
@@ -78,12 +81,12 @@ pub Simulation is Iterator {
     }
 
     @now = end
-    edit slot = @slots[running]
+    edit slot = @slots[current]
     if left > 0 {
       slot.done = load.cost - left
     } else {
       (slot.job, slot.due, slot.done) = (job + 1, due + load.period, 0)
-      @ready.set(running, @ready.forever)
+      @ready.set(current, @ready.forever)
     }
 
     Run { start, end, piece, job, activity }
@@ -113,10 +116,18 @@ pub fn Simulation.totals(self) -> Totals {
   totals
 }
 
-// Returns a time, no later than `target`, by which every job that was released earlier has
-// finished. It looks further and further back, and settles for 0 before it costs as much as
-// simulating would.
+// Every job that was released before this time has finished.
+pub spec fn is_quiet(pieces: [Piece], time: Int) -> Bool {
+  every index, piece in pieces { received(pieces, time)[index] == released(piece, time) }
+}
+
+// Returns a quiet time that's no later than `target`. It looks further and further back, and
+// settles for 0 before it costs as much as simulating would.
 pub fn quiet_time(pieces: [Piece], target: Time) -> Time {
+  proved require can_run(pieces)
+  claim result <= target, is_quiet(pieces, result)
+
+  prove is_quiet(pieces, 0)
   var look_back: Int = pieces.min_by(piece => piece.load.period)?.load.period else return 0
   var rounds_left = target / look_back / pieces.size
   while look_back < target {
@@ -124,13 +135,24 @@ pub fn quiet_time(pieces: [Piece], target: Time) -> Time {
     // steady rate. It's quiet once it has had time for the rest, and for all that's released
     // meanwhile.
     start = target - look_back
-    done = pieces.sum(
-      piece => Int(i128(max(start - piece.offset, 0)) * piece.load.cost / piece.load.period)
+    done = pieces.sum(piece => steady_work_by(piece, start))
+    proof sum_same(
+      pieces,
+      piece => steady_work_by(piece, start),
+      piece => steady_work(piece, start),
     )
+    proof steady_work_limits_idling(pieces, start)
     var time = start
     while time <= target {
-      finished = start + pieces.sum(piece => jobs_before(piece, time) * piece.load.cost) - done
-      if finished == time { return time }
+      invariant time >= 0, limits_idling(pieces, start - done, time)
+
+      finished = start + work_before(pieces, time) - done
+      if finished == time {
+        proof caught_up_is_quiet(pieces, time)
+        return time
+      }
+
+      proof backlog_limits_idling(pieces, start - done, time)
       if rounds_left == 0 { return 0 }
       (time, rounds_left) = (finished, rounds_left - 1)
     }
@@ -141,7 +163,23 @@ pub fn quiet_time(pieces: [Piece], target: Time) -> Time {
   0
 }
 
+inline fn steady_work_by(piece: Piece, time: Int) -> Int {
+  claim result == steady_work(piece, time)
+
+  Int(i128(max(time - piece.offset, 0)) * piece.load.cost / piece.load.period)
+}
+
+inline fn work_before(pieces: [Piece], time: Int) -> Int {
+  claim result == total_released(pieces, time)
+
+  var work = 0
+  for piece in pieces { work += jobs_before(piece, time) * piece.load.cost }
+  work
+}
+
 // How many of the piece's jobs are released before this time.
 fn jobs_before(piece: Piece, time: Int) -> Int {
+  claim result == jobs_released(piece, time)
+
   max(time - piece.offset, 0).ceil_div(piece.load.period)
 }

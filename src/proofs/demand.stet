@@ -224,3 +224,29 @@ proof fn passes_without_backlog(loads: [Load]) {
     }
   }
 }
+
+// A core that passes has time to run each load at a steady rate
+
+pub spec fn work_at_rate(load: Load, span: Int) -> Int { span * load.cost / load.period }
+
+proof fn rates_in_proportion(loads: [Load], length: Int, span: Int) {
+  require is_cycle(loads, length), span >= 0
+  claim loads.sum(load => work_at_rate(load, span)) * length <= demand(loads, length) * span
+
+  if loads.last() is some(last) {
+    rates_in_proportion(loads[..loads.size - 1], length, span)
+    one_demand_repeats(last, length, 0)
+    mul_monotonic(work_at_rate(last, span) * last.period, span * last.cost, length / last.period)
+    multiply_both_sides(length / last.period * last.period, length, work_at_rate(last, span))
+    prove work_at_rate(last, span) * length <= demand_of(last, length) * span
+  }
+}
+
+pub proof fn rates_fit(loads: [Load], span: Int) {
+  require passes(loads), span >= 0
+  claim loads.sum(load => work_at_rate(load, span)) <= span
+
+  product_is_cycle(loads)
+  rates_in_proportion(loads, product(loads), span)
+  mul_monotonic(demand(loads, product(loads)), product(loads), span)
+}
