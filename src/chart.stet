@@ -12,7 +12,8 @@ const rows_per_part = 200
 const max_width = 60
 
 // Each step covers `ticks` ticks, or less if it's the last, and is drawn `zoom` characters wide.
-data Scale { until: Time, ticks: Int, steps: Size, zoom: Size }
+type Scale { until: Time, ticks: Int, steps: Size, zoom: Size }
+  claim @ticks >= 1, (@steps - 1) * @ticks < @until <= @steps * @ticks
 
 // The steps in which a piece did each thing, with a bit for each step.
 data Steps { work: u64 = 0, migration: u64 = 0, only_work: u64 = 0 }
@@ -133,6 +134,8 @@ fn Scale.axis(self) -> Text {
 // A step that covers a whole turn of every piece has some work from each, and a migration from each
 // remainder. If the steps are that long, the simulation can jump ahead to near the end.
 fn Scale.evident_until(self, pieces: [Piece]) -> Time {
+  claim result <= @until
+
   enough = pieces.map(piece => piece.load.period + piece.load.deadline).max() else 0
   last_step = (@steps - 1) * @ticks
   if @ticks < enough { 0 } else if @until - last_step < enough { last_step } else { @until }
@@ -140,6 +143,9 @@ fn Scale.evident_until(self, pieces: [Piece]) -> Time {
 
 fn Scale.simulate(self, pieces: [Piece]) -> (List<Steps>, Totals) {
   proved require timeline.can_run(pieces)
+
+  // The totals are the whole timeline's, even if the simulation jumps.
+  claim result.1.are_of(pieces, @until)
 
   skipped = @evident_until(pieces)
   evident: u64 = if skipped > 0 { @steps_between(0, skipped) } else { 0 }

@@ -4,6 +4,7 @@ import ./columns
 import ./demand { passes }
 import ./pieces { Piece, Split, loads_on, on_core }
 import ./planner { Plan }
+import ./simulation { Simulation, Time }
 import ./timeline
 import ./workload { Task, Workload }
 
@@ -159,6 +160,12 @@ inline fn Layout.piece(self, row: Size, core: Size) -> Piece {
   proof splits_have_two_pieces(@splits)
   k = row - @given.tasks.size
   if k % 2 == 0 { @splits[k / 2].first } else { @splits[k / 2].remainder }
+}
+
+pub fn Layout.simulate(self, core: Size, until: Time) -> Simulation {
+  claim result.pieces == on_core(@pieces, core), result.now == 0, result.until == until
+
+  Simulation.new(@pieces_on(core), until)
 }
 
 // Cuts the cores into parts, each of which but the last has at least this many rows.

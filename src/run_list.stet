@@ -5,7 +5,7 @@ import ./layout { Layout }
 import ./output
 import ./run_lines { Lines }
 import ./run_slices { Slices }
-import ./simulation { Simulation, Time }
+import ./simulation { Run, Simulation, Time }
 import ./tournament { Tournament }
 
 const jobs_per_slice = 2500
@@ -38,14 +38,8 @@ pub fn print(plan: Layout, until: Time) {
 // memory.
 fn merge<E>(plan: Layout, until: Time, width: Int, write: fn([u8]) fails E) {
   pieces = List.filled_by(plan.core_count(), core => plan.pieces_on(core))
-  var simulations = pieces.map(on_core => Simulation.new(on_core, until))
-  var upcoming = List.filled_by(pieces.size, core => simulations[core].next())
-  var starts = Tournament.new(pieces.size, until), text = List<u8>()
-  for core, run in upcoming { starts.set(core, run?.start else starts.forever) }
-
-  while starts.earliest() < starts.forever {
-    core = starts.winner()
-    run = upcoming[core] else panic("a core with no run starts at forever")
+  var all = Merger.new(plan, until), text = List<u8>()
+  while all.next() is some((core, run)) {
     add_number(edit text, run.start, width)
     add_number(edit text, run.end, width + 2)
     run_lines.add_caption(edit text, plan, pieces[core][run.piece])
@@ -55,10 +49,37 @@ fn merge<E>(plan: Layout, until: Time, width: Int, write: fn([u8]) fails E) {
       write(text)
       text.clear()
     }
-
-    upcoming[core] = simulations[core].next()
-    starts.set(core, upcoming[core]?.start else starts.forever)
   }
 
   write(text)
+}
+
+// Each core's simulation, its next run, and when that starts.
+type Merger { simulations: List<Simulation>, upcoming: List<Run?>, starts: Tournament }
+  claim @starts.size == @simulations.size
+  claim every core in @simulations { core.until < @starts.forever }
+
+fn Merger.new(plan: Layout, until: Time) -> Merger {
+  var all = Merger {
+    simulations: List.filled_by(plan.core_count(), core => plan.simulate(core, until)),
+    upcoming: List<Run?>.filled(plan.core_count(), none),
+    starts: Tournament.new(plan.core_count(), until),
+  }
+
+  for core in 0..plan.core_count() { all.advance(core) }
+  all
+}
+
+inline fn Merger.next(edit self) -> (Size, Run)? {
+  if @starts.earliest() == @starts.forever { return none }
+  core = @starts.winner()
+  run = @upcoming[core] else panic("a core with no run starts at forever")
+  @advance(core)
+  (core, run)
+}
+
+inline fn Merger.advance(edit self, core: Size) {
+  run = @simulations[core].next()
+  @starts.set(core, run?.start else @starts.forever)
+  @upcoming[core] = run
 }

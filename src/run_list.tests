@@ -4,7 +4,6 @@ import ./names { Names }
 import ./pieces { Piece }
 import ./plain
 import ./run_slices { Cursor, TimeSlice }
-import ./simulation { Run }
 
 data Upcoming { core: Size, run: Run }
 

@@ -47,7 +47,7 @@ pub fn Slices.new(plan: Layout, until: Time, jobs_per_slice: Size) -> Slices {
     if pieces.size <= large_team_pieces {
       members.push(Member { rate, core, first_number, piece_count: pieces.size })
     } else {
-      var alone = Simulation.new(pieces, until)
+      var alone = plan.simulate(core, until)
       upcoming = alone.next()
       loners.push(Loner { core, first_number, simulation: alone, upcoming })
     }

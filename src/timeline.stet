@@ -59,6 +59,17 @@ pub spec fn running(all: [Piece], now: Int) -> Int? {
   most_urgent(all, received(all, now), now, all.size)
 }
 
+// How many of the piece's ticks before this time went to migration, which each job does first.
+pub spec fn migrated(all: [Piece], index: Int, time: Int) -> Int {
+  piece = all.get(index) else return 0
+  had = received(all, time)[index]
+  had / piece.load.cost * piece.migration + min(had % piece.load.cost, piece.migration)
+}
+
+pub spec fn total_migration(all: [Piece], time: Int) -> Int {
+  range_list(0, all.size).sum(index => migrated(all, index, time))
+}
+
 // A job hasn't begun by its release, and has had its whole cost, with any migration, by its
 // deadline. That's so for every job, however late, whether or not it's ever simulated.
 pub proof fn every_job_gets_its_time(all: [Piece], index: Int, job: Int) {
