@@ -4,9 +4,11 @@ import ./demand { max_ticks }
 import ./layout { Cores, Layout }
 import ./output
 import ./pieces { Piece }
-import ./simulation { Simulation, Time, Totals }
-import ./timeline
+import ./simulation { Activity, Run, Simulation, Time, Totals }
+import ./timeline { can_run, received, running }
 import ./workload { Task }
+
+part proofs/chart
 
 const rows_per_part = 200
 const max_width = 60
@@ -134,18 +136,20 @@ fn Scale.axis(self) -> Text {
 // A step that covers a whole turn of every piece has some work from each, and a migration from each
 // remainder. If the steps are that long, the simulation can jump ahead to near the end.
 fn Scale.evident_until(self, pieces: [Piece]) -> Time {
-  claim result <= @until
+  claim result <= @until, every piece in pieces { @are_long_until(piece, result) }
 
   enough = pieces.map(piece => piece.load.period + piece.load.deadline).max() else 0
+  prove every piece in pieces { piece.load.period + piece.load.deadline <= enough }
   last_step = (@steps - 1) * @ticks
   if @ticks < enough { 0 } else if @until - last_step < enough { last_step } else { @until }
 }
 
 fn Scale.simulate(self, pieces: [Piece]) -> (List<Steps>, Totals) {
-  proved require timeline.can_run(pieces)
+  proved require can_run(pieces)
 
-  // The totals are the whole timeline's, even if the simulation jumps.
-  claim result.1.are_of(pieces, @until)
+  // The steps in which each piece works or migrates, and the totals, are the whole timeline's, even
+  // if the simulation jumps.
+  claim @marks_all(result.0, pieces, @until), result.1.are_of(pieces, @until)
 
   skipped = @evident_until(pieces)
   evident: u64 = if skipped > 0 { @steps_between(0, skipped) } else { 0 }
@@ -154,34 +158,79 @@ fn Scale.simulate(self, pieces: [Piece]) -> (List<Steps>, Totals) {
     migration: if piece.migration > 0 { evident } else { 0 },
   })
 
+  prove every index, own in steps {
+    @marks(own.work, pieces, index, :work, skipped)
+      and @marks(own.migration, pieces, index, :migration, skipped)
+  } by {
+    skipped_steps_are_marked(self, evident, pieces, index, :work, skipped)
+    skipped_steps_are_marked(self, evident, pieces, index, :migration, skipped)
+  }
+
   // These are the steps that have idle time, or are known to be mixed in some other way.
   var mixed: u64 = if pieces[0].load.cost < pieces[0].load.period { evident } else { 0 }
   var now: Int = simulation.quiet_time(pieces, skipped), core = Simulation.new(pieces, @until, now)
+  proof idle_time_is_marked(self, steps, pieces, skipped, now)
   while core.next() is some(run) {
-    if run.start > now { mixed |= @steps_between(now, run.start) }
-    match run.activity {
-      :work => steps[run.piece].work |= @steps_between(run.start, run.end)
-      :migration => steps[run.piece].migration |= @steps_between(run.start, run.end)
-    }
+    invariant core.now == now,
+      core.pieces == pieces,
+      core.until == @until,
+      @marks_all(steps, pieces, now)
 
+    if run.start > now { mixed |= @steps_between(now, run.start) }
+    proof idle_time_is_marked(self, steps, pieces, now, run.start)
+    @mark(edit steps, run, core.pieces)
     now = run.end
   }
 
   if @until > now { mixed |= @steps_between(now, @until) }
+  proof idle_time_is_marked(self, steps, pieces, now, @until)
+  mark_only_work(edit steps, mixed)
+  (steps, core.totals())
+}
 
-  // A step is all one piece's work if nothing else happened in it.
-  var used: u64 = 0
+inline fn Scale.mark(self, edit steps: [Steps], run: Run, all: ProofOnly<List<Piece>>) {
+  proved require @marks_all(steps, all, run.start),
+    run.is_in(all),
+    0 <= run.start < run.end <= @until
+  claim @marks_all(steps, all, run.end)
+
+  added = @steps_between(run.start, run.end)
+  match run.activity {
+    :work => steps[run.piece].work |= added
+    :migration => steps[run.piece].migration |= added
+  }
+
+  prove every index, own in steps {
+    @marks(own.work, all, index, :work, run.end)
+      and @marks(own.migration, all, index, :migration, run.end)
+  } by {
+    run_is_marked(self, (old steps)[index].work, all, index, :work, run, added)
+    run_is_marked(self, (old steps)[index].migration, all, index, :migration, run, added)
+  }
+}
+
+// A step is all one piece's work if nothing else happened in it.
+inline fn mark_only_work(edit steps: [Steps], known_mixed: u64) {
+  claim every index, own in steps {
+    own.work == (old steps)[index].work and own.migration == (old steps)[index].migration
+  }
+
+  var mixed = known_mixed, used: u64 = 0
   for piece in steps {
     mixed |= (used & piece.work) | piece.migration
     used |= piece.work
   }
 
   for edit piece in steps { piece.only_work = piece.work & ~mixed }
-  (steps, core.totals())
 }
 
 inline fn Scale.steps_between(self, start: Int, end: Int) -> u64 {
-  (u64(2) << ((end - 1) / @ticks)) - (u64(1) << (start / @ticks))
+  proved require 0 <= start < end
+  claim @are_between(result, start, end)
+
+  (first, last) = (start / @ticks, (end - 1) / @ticks)
+  prove 0 <= first <= last
+  (u64(2) << last) - (u64(1) << first)
 }
 
 // Makes eight symbols at a time. Each starts as a dot, and is turned into the one that applies.

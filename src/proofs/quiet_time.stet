@@ -1,7 +1,7 @@
 // Why nothing is left to do at a quiet time.
 part of simulation
 
-spec fn jobs_released(piece: Piece, time: Int) -> Int {
+pub spec fn jobs_released(piece: Piece, time: Int) -> Int {
   claim result >= 0, time <= release_of(piece, result)
   claim result == 0 or release_of(piece, result - 1) < time
 
