@@ -73,3 +73,37 @@ test "numbers of every length are spelled" {
   expect Lines.new(plan, width).render(slice).utf8_lossy()
     == "{right(number, width)}  {right(2 * number, width)}     0  a, job {number}: work\n"
 }
+
+test "both ways agree on either side of the longest timeline that slices can cover" {
+  unit = each(10_000_019, 100_000_007)
+  loads = [7, 6, 6].map(cost => plain.load(cost * unit, 10 * unit, 10 * unit))
+  plan = plain.laid_out(plain.named(2, loads, unit)) else panic("they fit")
+  longest = (1 << 31) - 2 - 20 * unit
+  for until in [longest - 1, longest, longest + 1, (1 << 31) - 1, 1 << 31, (1 << 32) + 1] {
+    expect run_slices.can_cover(plan, until) == (until <= longest)
+    for jobs in [1, jobs_per_slice] { expect_plain_lines(plan, until, jobs) }
+  }
+}
+
+test "a job may end with the longest sliced timeline, and the next be due just before 2^31" {
+  period = ((1 << 31) - 2) / each(3, 7, 151)
+  plan = plain.laid_out(plain.named(2, [
+    plain.load(period, period, period),
+    plain.load(1, period, period),
+  ])) else panic("they fit")
+  for beyond in -1..=2 {
+    until = (1 << 31) - 2 - 2 * period + beyond
+    expect run_slices.can_cover(plan, until) == (beyond <= 0)
+    expect_plain_lines(plan, until, 3)
+  }
+}
+
+test "a core's runs are the same in a small team, a large one or alone, however many teams there are" {
+  (per_core, count) = (each(3, 4, 7, 8), each(16, 17))
+  period = 200_000_000
+  loads =
+    List.filled_by(per_core * count, k => plain.load(period / per_core - 200, period - k, period))
+  plan = plain.laid_out(plain.named(count, loads)) else panic("they fit")
+  expect plain.pieces_by_core(plan).all(on_core => on_core.size == per_core)
+  expect_plain_lines(plan, (1 << 31) - 2 - 2 * period, 100)
+}

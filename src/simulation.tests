@@ -124,3 +124,15 @@ test "starting at a quiet time changes none of the later runs, nor the totals" {
 
   expect skipped >= 100
 }
+
+test "ties go the same way whether or not the times leave room for a slot in a key" {
+  on_core =
+    whole_pieces([load(1, 4, 4), load(2, 8, 8), load(1, 4, 4), load(1, 8, 8), load(1, 8, 8)])
+  unit = (1 << 54) + each(-1, 0)  // The latest time is 32 units, and a slot takes 3 of the 62 bits.
+  scaled = whole_pieces(on_core.map(piece => {
+    load(piece.load.cost * unit, piece.load.deadline * unit, piece.load.period * unit)
+  }))
+
+  expect Simulation.new(scaled, 24 * unit).map(run => (run.start, run.end, run.piece))
+    == Simulation.new(on_core, 24).map(run => (run.start * unit, run.end * unit, run.piece))
+}

@@ -1,0 +1,180 @@
+// Tries both sides of each point where `examine` hands over from one way of testing to another.
+// Where a shortcut should answer, a test sees that it does, or it could pass on plain scans alone.
+import random
+import ./demand { max_ticks, max_windows }
+import ./plain { load }
+import ./sawtooth { block_size, max_blocks, max_time }
+
+const ample = 1_000_000
+
+// The loads have to pass together.
+fn one_core(loads: [Load]) -> Bins {
+  var bins = Bins.new(1, max_ticks)
+  for each_load in loads { bins.add(0, each_load) }
+  bins
+}
+
+fn spare_with(core: Core, extra: Load) -> i128 {
+  whole_core - (core.share + extra.share() + core.loads.size + 1)
+}
+
+fn backlog_with(core: Core, extra: Load) -> i128 { core.backlog + extra.backlog(extra.share()) }
+
+fn horizon_with(core: Core, extra: Load) -> i128 {
+  backlog_with(core, extra) / spare_with(core, extra)
+}
+
+fn is_predicted(core: Core, extra: Load) -> Bool {
+  line = Line.new(spare_with(core, extra), backlog_with(core, extra))
+  var crowd = Crowd.new()
+  crowd.predict(core, extra, line, Int(horizon_with(core, extra)), ample) is not none
+}
+
+// How many checkpoints the plain test needs to show that the load fits, or none if it doesn't.
+fn checkpoints_needed(core: Core, extra: Load) -> Int? {
+  var needed = 0
+  finding = demand.scan(core.loads, extra, try core.horizon(extra), ample, _ => { needed += 1 })
+  if finding is :safe { needed } else { none }
+}
+
+fn Bins.accepts(edit self, extra: Load, effort: Size) -> Bool {
+  @examine(0, @sieve.probe(extra), effort) is :safe
+}
+
+// Returns the checkpoints that were needed.
+fn Bins.expect_plain_verdicts(edit self, extra: Load) -> Int? {
+  needed = checkpoints_needed(@cores[0], extra)
+  for edge in [1, needed else 0, max_windows, (needed else 0) + max_windows, ample_effort, ample] {
+    for effort in max(edge - 1, 0)..=edge + 1 {
+      expect @accepts(extra, effort) == (needed is some(count) and effort >= count)
+    }
+  }
+
+  needed
+}
+
+// Fills a core to about 90% with loads whose periods are up to `longest`.
+fn mostly_full(edit rng: random.Rng, count: Size, longest: Int) -> Bins {
+  var bins = one_core([])
+  while bins.cores[0].loads.size < count {
+    next = plain.unrelated_load(edit rng, longest / 1001, 900_000 / count)
+    if bins.cores[0].verdict_on(next, ample) is :fits { bins.add(0, next) }
+  }
+
+  bins
+}
+
+// Makes a load that would leave the core with about this share to spare.
+fn filler(core: Core, spare: i128, deadline: Int, period: Int) -> Load {
+  cost = Int(((whole_core - core.share - spare) * period) >> 64)
+  load(cost, max(deadline, cost), period)
+}
+
+test "a core's verdicts are the same just before and after it becomes crowded" {
+  count = each(few_loads - 1..=few_loads + 2)
+  var rng = random.new(u64(count)), scanned = 0, overloaded = 0, used_bounds = false
+  for _ in 0..20 {
+    var bins = mostly_full(edit rng, count, 1_000_000)
+    extra = filler(bins.cores[0], whole_core >> rng.between(4, 11), rng.below(50_000), 50_021)
+    match bins.expect_plain_verdicts(extra) {
+      some(needed) => scanned += Int(needed > 0)
+      none => overloaded += 1
+    }
+
+    used_bounds = used_bounds or not bins.crowds.is_empty()
+  }
+
+  expect scanned >= 3 and overloaded >= 1
+  expect used_bounds == (count > 12)
+}
+
+test "they're the same where a crowded core needs another block or group of teeth" {
+  count = each(15, 16, 31, 32, 33, 63, 64)
+  var rng = random.new(u64(count)), bins = mostly_full(edit rng, count, 1_000_000)
+  extra = filler(bins.cores[0], whole_core >> 13, 999_983, 999_983)
+  expect bins.expect_plain_verdicts(extra) is some(needed) and needed > 200
+  expect is_predicted(bins.cores[0], extra)
+}
+
+test "they're the same for a period on either side of 2^47, on the core or not" {
+  period = max_time + each(-1, 0, 1)
+  var rng = random.new(each(1, 2)), bins = mostly_full(edit rng, 13, max_time / 1000)
+  long = load(max_time / 100_000, max_time / 1000, period)
+  is_on_core = each(false, true)
+  if is_on_core {
+    expect bins.cores[0].verdict_on(long, ample) == :fits
+    bins.add(0, long)
+  }
+
+  extra = if is_on_core {
+    filler(bins.cores[0], whole_core / 400, 1 << 30, 1 << 30)
+  } else {
+    load(1000, 1 << 20, period)
+  }
+
+  expect horizon_with(bins.cores[0], extra) < max_time
+  expect bins.expect_plain_verdicts(extra) is some(needed) and needed > 0
+  expect is_predicted(bins.cores[0], extra) == (period < 1 << 47)
+  expect bins.expect_plain_verdicts(load(max_time / 500, max_time / 500, period)) is none
+}
+
+test "they're the same for a horizon on either side of 2^32 and of 2^47" {
+  edge = each(1 << 32, max_time)
+  var rng = random.new(each(1, 2, 3)), bins = mostly_full(edit rng, 20, edge / 1000)
+  period = edge / 100
+  last = filler(bins.cores[0], bins.cores[0].backlog / edge * 101 / 100, period, period)
+
+  // Each tick that's taken from the deadline moves the horizon further out.
+  crossing = (period - last.cost).partition_point(early => {
+    horizon_with(bins.cores[0], load(last.cost, period - early, period)) < edge
+  })
+
+  for early in crossing - 1..=crossing {
+    extra = load(last.cost, period - early, period)
+    horizon = horizon_with(bins.cores[0], extra)
+    expect (horizon < edge) == (early < crossing)
+    expect bins.expect_plain_verdicts(extra) is some(needed) and needed > 200
+    expect is_predicted(bins.cores[0], extra) == (horizon < 1 << 47)
+  }
+}
+
+test "they're the same on either side of 65,536 loads" {
+  set_time_limit(120s)
+  count = max_blocks * block_size + each(-1, 0)
+  var rng = random.new(1)
+  loads = List.filled_by(count, _ => {
+    period = rng.between(100_000_000, 200_000_000)
+    load(period / 70_000, period - period / 8, period)
+  })
+
+  var bins = one_core(loads)
+  extra = filler(bins.cores[0], whole_core / 600, 1_000_003, 1_000_003)
+
+  // It's far enough out for a sweep, which ranks the loads by keys that have 16 bits for each.
+  expect horizon_with(bins.cores[0], extra) > 64 * (loads + [extra]).sum(one => Int(one.cost))
+  expect is_predicted(bins.cores[0], extra) == (count < 65_536)
+  needed = checkpoints_needed(bins.cores[0], extra) else panic("it fits")
+  for effort in [needed - 1, needed, ample] {
+    expect bins.accepts(extra, effort) == (effort >= needed)
+  }
+
+  expect not bins.accepts(load(90_000_000, 90_000_000, 1 << 32), ample)
+}
+
+test "a short hyperperiod saves as many checkpoints with ample spare as with less" {
+  var bins = one_core([load(640, 1279, 1280)])
+  cost = each(629, 630, 631)
+  extra = load(cost, 640, 1280)
+  expect (spare_with(bins.cores[0], extra) > ample_spare) == (cost < 630)
+  expect bins.expect_plain_verdicts(extra) is some(needed) and needed > 0
+}
+
+test "they're the same with nothing to spare, and with a horizon beyond the longest" {
+  half = max_ticks / 2
+  var bins = one_core([load(half, max_ticks - 9, max_ticks)])
+  idle = each(0, 1, 2, 9, 10, 11)
+  extra = load(half - idle, max_ticks, max_ticks)
+  core = bins.cores[0]
+  expect (spare_with(core, extra) > 0 and horizon_with(core, extra) <= max_horizon) == (idle >= 2)
+  expect bins.expect_plain_verdicts(extra) is not none
+}
