@@ -3,7 +3,7 @@
 // one at whose start every load releases a job.
 import big { Nat }
 
-part proofs/demand
+part proofs/demand, proofs/effort
 
 // These two keep every sum in the test within 64 bits.
 pub const max_ticks = 1_000_000_000_000_000_000
@@ -75,11 +75,27 @@ pub fn Core.add(edit self, load: Load) {
   @backlog += load.backlog(share)
 }
 
+// There's enough to spare for the backlog to set a horizon. The shortcuts only handle such loads.
+pub spec fn have_horizon(loads: [Load]) -> Bool {
+  spare_of(loads) > 0 and backlog_horizon(loads) <= max_horizon
+}
+
+pub spec fn horizon_of(loads: [Load], extra: Load) -> Int {
+  min(backlog_horizon(loads + [extra]), cycle_of(loads, extra))
+}
+
+pub spec fn effort_needed(loads: [Load], extra: Load) -> Int {
+  scan_length(loads + [extra], extra.deadline - 1, horizon_of(loads, extra))
+}
+
 // Tests whether the core could take one more load, and looks at no more than `effort`
 // checkpoints.
 pub fn Core.verdict_on(self, extra: Load, effort: Size) -> Verdict {
   claim if result is :fits { passes(@loads + [extra]) }
   claim if result is :overloaded { not passes(@loads + [extra]) }
+  claim if have_horizon(@loads + [extra]) and passes(@loads + [extra]) {
+    (result is :fits) == (effort_needed(@loads, extra) <= effort)
+  }
 
   spec all = @loads + [extra]
   share = extra.share()
@@ -108,6 +124,10 @@ pub fn Core.verdict_on(self, extra: Load, effort: Size) -> Verdict {
 // Demand can't overtake time once the spare share has absorbed the backlog. And it repeats after a
 // hyperperiod, so a first miss can't come later than that either.
 pub fn Core.horizon(self, extra: Load) -> Int? {
+  claim if have_horizon(@loads + [extra]) {
+    result is some(span) and span == horizon_of(@loads, extra)
+  }
+
   claim if result is some(span) and spare_of(@loads + [extra]) > 0 {
     span <= backlog_horizon(@loads + [extra])
   }
@@ -141,17 +161,28 @@ pub fn scan(loads: [Load], extra: Load, horizon: Int, effort: Size, visit: fn(In
   claim if result is :overload(span) { overloads(loads + [extra], span) }
 
   spec all = loads + [extra]
+  spec needed = scan_length(all, extra.deadline - 1, horizon)
+  claim if result is :safe { needed <= effort }
+  claim if result is :out_of_effort { needed > effort }
 
   // Before the extra load's first deadline, the core is as it was.
   var cleared = extra.deadline - 1, checkpoints = 0
   while cleared < horizon {
     // Every span up to `cleared` is safe, whether it was looked at or skipped.
     invariant if passes(loads) { passes_up_to(all, cleared) }
+    invariant cleared >= 0,
+      checkpoints <= effort,
+      checkpoints + scan_length(all, cleared, horizon) == needed
 
     window_end = min(2 * cleared + 1, horizon)
     var span = window_end
     while span > cleared {
       invariant passes_between(all, span + 1, window_end)
+      invariant checkpoints <= effort
+      invariant checkpoints
+          + walk_length(all, span, cleared)
+          + scan_length(all, window_end, horizon)
+        == needed
 
       if checkpoints == effort { return :out_of_effort }
       checkpoints += 1
@@ -212,9 +243,20 @@ fn exceeds_one_core(loads: [Load]) -> Bool {
 // Returns the least common multiple of the periods, or none if it's beyond max_horizon.
 fn hyperperiod(loads: [Load], extra: Load) -> Int? {
   claim if result is some(length) { is_cycle(loads + [extra], length) }
+  claim if result is some(length) {
+    length == cycle_of(loads, extra) and length <= max_horizon
+  } else {
+    cycle_of(loads, extra) > max_horizon
+  }
 
   var length: Int = extra.period
-  for load in loads { length = try common_multiple(length, load.period) }
+  for done, load in loads {
+    invariant length == cycle_of(loads[..done], extra), length <= max_horizon
+    invariant is_cycle(loads[..done] + [extra], length)
+
+    proof long_cycle_stays(loads, extra, done + 1)
+    length = try common_multiple(length, load.period)
+  }
 
   length
 }

@@ -32,7 +32,7 @@ pub fn Pinch.within(core: Core, span: Int) -> Pinch {
     jobs = (span + load.period - load.deadline) / load.period
     due += jobs * load.cost
     last_deadline = max(last_deadline, (jobs - 1) * load.period + load.deadline)
-    proof demand_grows(core.loads[..done], earlier, last_deadline)
+    proof demand.demand_grows(core.loads[..done], earlier, last_deadline)
     prove jobs >= 0, jobs * load.cost <= demand.demand_of(load, last_deadline)
   }
 
@@ -213,7 +213,7 @@ pub fn Sieve.note_pinch(edit self, index: Size, pinch: Pinch) {
   @groups[index / group_size].note_pinch(index % group_size, pinch, @coarse_bits, loads)
 
   units = Units.of(span) else return
-  proof demand_grows(loads, pinch.span, units * (1 << @unit_bits))
+  proof demand.demand_grows(loads, pinch.span, units * (1 << @unit_bits))
   prove @pinches[index].are_of(loads, 1 << @unit_bits)
   @pinches[index].push(units, Units(pinch.due >> @unit_bits))
   prove @pinches[index].are_of(loads, 1 << @unit_bits)

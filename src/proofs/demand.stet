@@ -19,6 +19,11 @@ pub proof fn more_work_never_helps(loads: [Load], more: Load, extra: Load) {
   claim if passes(loads + [more] + [extra]) { passes(loads + [extra]) }
 }
 
+pub proof fn demand_grows(loads: [Load], shorter: Int, span: Int) {
+  require shorter <= span
+  claim demand(loads, shorter) <= demand(loads, span)
+}
+
 pub proof fn passes_alone(load: Load) { claim passes([load]) }
 
 // Skipping checkpoints

@@ -22,11 +22,6 @@ proof fn more_work_still_refuses(loads: [Load], more: Load) {
   }
 }
 
-proof fn demand_grows(loads: [Load], shorter: Int, span: Int) {
-  require shorter <= span
-  claim demand.demand(loads, shorter) <= demand.demand(loads, span)
-}
-
 // Spare shares
 
 spec fn is_spare(spare: Int, loads: [Load]) -> Bool {
@@ -80,7 +75,7 @@ proof fn pinch_leaves_gap(loads: [Load], pinch: Pinch) {
       rough_time_keeps_order(load.cost, pinch.span - pinch.due)
     }
 
-    demand_grows(loads, pinch.span, max(pinch.span, load.cost))
+    demand.demand_grows(loads, pinch.span, max(pinch.span, load.cost))
     overload_refuses(loads, load, max(pinch.span, load.cost))
   }
 }
@@ -301,7 +296,7 @@ proof fn pinch_refuses(loads: [Load], span: Int, due: Int, unit: Int, probe: Pro
     spec stretched = max(span, jobs * probe.period + probe.deadline)
     jobs_fall_due(probe, unit, jobs + 1, stretched)
     mul_monotonic(span, stretched, unit)
-    demand_grows(loads, span * unit, stretched * unit)
+    demand.demand_grows(loads, span * unit, stretched * unit)
     mul_monotonic(stretched + 1, due + (jobs + 1) * probe.cost, unit)
     overload_refuses(loads, probe.load, stretched * unit)
   }
