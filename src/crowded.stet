@@ -6,10 +6,11 @@ import masks
 import parallel
 import sorted/numbers
 import ./demand {
-  Core, Finding, Load, max_windows, overloads, passes, passes_between, passes_up_to, whole_core,
+  Core, Finding, Load, max_windows, overloads, passes, passes_between, passes_up_to, walk_length,
+  whole_core,
 }
 import ./sawtooth { Line, Saw, block_size, have_short_periods, max_blocks, max_time, total_cost }
-import ./sweep { Stretch, Sweep, unit_gain }
+import ./sweep { Stretch, Stride, Sweep, unit_gain }
 
 part far_spans, proofs/far_spans
 
@@ -38,7 +39,8 @@ type Tally = safe(Int) | overload(Int) | too_long
 
 spec fn Tally.is_true(self, loads: [Load], start: Int, floor: Int) -> Bool {
   match self {
-    :safe(_) => passes_between(loads, floor + 1, start)
+    :safe(checkpoints) =>
+      passes_between(loads, floor + 1, start) and walk_length(loads, start, floor) <= checkpoints
     :overload(span) => overloads(loads, span)
     :too_long => true
   }
@@ -57,7 +59,7 @@ pub fn Crowd.predict(
   proved require line.spare > 0, horizon >= demand.backlog_horizon(core.loads + [extra])
   claim @follows(core.loads)
   claim if result is some(:safe) { passes_up_to(core.loads + [extra], horizon) }
-
+  claim if result is some(:safe) { demand.effort_needed(core.loads, extra) <= effort }
   claim if result is some(:overload(span)) { overloads(core.loads + [extra], span) }
 
   if horizon >= max_time or core.loads.size >= max_blocks * block_size { return none }
@@ -67,7 +69,7 @@ pub fn Crowd.predict(
   // Most overloads come early. A step is about half of the total cost.
   var cleared = extra.deadline - 1, budget = effort - max_windows
   for costs in [8, 64] {
-    invariant cleared >= 0
+    invariant trial.has_left(budget, cleared, effort)
     invariant passes_up_to(core.loads + [extra], cleared)
 
     end = min(horizon, costs * trial.cost)
@@ -78,9 +80,11 @@ pub fn Crowd.predict(
       :too_long => return none
     }
 
+    proof demand.walk_splits(trial.loads(), end, cleared, extra.deadline - 1)
     cleared = end
   }
 
+  proof cleared_spans_are_paid_for(trial, budget, cleared, effort)
   if cleared >= horizon { Finding.safe } else { trial.predict_far(cleared, budget, effort) }
 }
 
@@ -114,10 +118,13 @@ fn Crowd.catch_up(edit self, core: Core, extra: Load) -> Bool {
 // Covers the spans from `start` down to just above `floor`, with every tooth.
 fn Trial.tally(self, start: Int, floor: Int, budget: Int) -> Tally {
   claim result.is_true(@loads(), start, floor)
+  claim if result is :safe(count) { count < budget }
 
   var span = start, checkpoints = 0
   loop {
     invariant passes_between(@loads(), max(span, floor) + 1, start)
+    invariant walk_length(@loads(), start, floor)
+      <= checkpoints + walk_length(@loads(), span, floor)
 
     walk = @saw.walk(@line, @cost, span, floor, budget - checkpoints)
     checkpoints += walk.steps

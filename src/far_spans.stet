@@ -19,10 +19,13 @@ data Pace { count: Size, gain: Int, checkpoints: Int }
 
 // The spans up to `cleared` are safe, and have left `budget` of the effort.
 fn Trial.predict_far(self, cleared: Int, budget: Int, effort: Size) -> Finding? {
-  proved require cleared >= 0, @line.spare > 0, demand.backlog_horizon(@loads()) < max_time
+  proved require @has_left(budget, cleared, effort)
+  proved require @line.spare > 0, demand.backlog_horizon(@loads()) < max_time
   claim if result is some(:safe) and passes_up_to(@loads(), cleared) { passes(@loads()) }
+  claim if result is some(:safe) { demand.effort_needed(@core.loads, @extra) <= effort }
   claim if result is some(:overload(span)) { overloads(@loads(), span) }
 
+  proof cleared_spans_are_paid_for(self, budget, cleared, effort)
   length = try @core.horizon(@extra) - cleared
   if length <= 0 { return Finding.safe }
 
@@ -31,6 +34,7 @@ fn Trial.predict_far(self, cleared: Int, budget: Int, effort: Size) -> Finding? 
 
   count = min(2 * length / @cost / stretch_checkpoints + 1, max_stretches)
   stretches = cut(cleared, length, count)
+  proof walks_join(stretches, @loads(), cleared, cleared + length)
   ranking = @ranking()
   expected = stretches.sum(stretch => @expected_steps(stretch, @cost / 2))
   for thrifty in [true, false] {
@@ -131,7 +135,12 @@ fn Trial.pace(self, stretch: Stretch, ranking: Ranking, allowed: i128) -> Pace {
     for checkpoints in 1..=16 {
       invariant best.suits(ranking.loads)
       invariant gain >= 0, gain * (256 - prefix.other_share) <= 256 * unit_gain
+      invariant gain <= sweep.most_gain(
+        sweep.slope(ranking.loads[..prefix.count], ranking.loads),
+        checkpoints - 1,
+      )
 
+      proof gain_keeps_up(prefix, ranking.loads, gain, checkpoints)
       gain = next_gain(gain, prefix.other_share)
       proof mul_monotonic(
         prefix.other_share * (1 << 56),
@@ -168,7 +177,10 @@ fn Trial.tally_stretches(
   budget: Int,
 ) -> Tally {
   proved require ranking.is_of(@loads()), every stretch in stretches { is_in_range(stretch) }
-  claim if result is :safe(_) { are_safe(stretches, @loads()) }
+  claim if result is :safe(_) {
+    are_safe(stretches, @loads()) and walks_over(stretches, @loads()) <= budget
+  }
+
   claim if result is :overload(span) { overloads(@loads(), span) }
 
   tallies = parallel.map(stretches, stretch => {
@@ -179,7 +191,10 @@ fn Trial.tally_stretches(
   prove every k, stretch in stretches { tallies[k].is_true(@loads(), stretch.start, stretch.floor) }
 
   var total = 0
-  for tally in tallies {
+  for done, tally in tallies {
+    invariant are_safe(stretches[..done], @loads()),
+      walks_over(stretches[..done], @loads()) <= total
+
     :safe(checkpoints) = tally else return tally
     total += checkpoints
   }
@@ -191,27 +206,25 @@ fn Trial.tally_stretch(self, stretch: Stretch, ranked: [Load], pace: Pace, budge
   proved require is_permutation(ranked, @loads()), pace.suits(ranked), is_in_range(stretch)
   claim result.is_true(@loads(), stretch.start, stretch.floor)
 
-  proof ranked_prefix_can_sweep(ranked, @loads(), stretch, pace)
-  var lanes = Sweep.new(
-    ranked[..pace.count],
-    proof_only(@loads()),
-    @cost,
-    @line,
-    stretch,
-    :lower(u32(pace.gain)),
-  )
+  spec walk = walk_length(@loads(), stretch.start, stretch.floor)
+  stride = Stride { gain: u32(pace.gain), checkpoints: pace.checkpoints }
+  proof ranked_prefix_can_sweep(ranked, @loads(), stretch, pace, stride)
+  var lanes =
+    Sweep.new(ranked[..pace.count], proof_only(@loads()), @cost, @line, stretch, :lower(stride))
   var checkpoints = 0
   loop {
     invariant lanes.is_safe_so_far(), lanes.all == @loads(), lanes.stretch == stretch
+    invariant walk <= checkpoints + lanes.left(sweep.lane_count)
 
-    (steps, stalled) = lanes.advance()
-    checkpoints += steps * pace.checkpoints
+    (passed, stalled) = lanes.advance()
+    checkpoints += passed
     if stalled == 0 { return :safe(checkpoints) }
 
     // It takes every tooth to get past a place where the few weren't enough.
     var left = stalled
     while left != 0 {
       invariant lanes.is_safe_so_far(), lanes.all == @loads(), lanes.stretch == stretch
+      invariant walk <= checkpoints + lanes.left(sweep.lane_count)
 
       skipped = lanes.skip(masks.first_set_bit(left), @cost / 8)
       tally = @tally(skipped.start, skipped.floor, budget - checkpoints)

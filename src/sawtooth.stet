@@ -3,7 +3,7 @@
 // The slack is the span less the work that's due in it. That's a straight line, which the core's
 // totals give, plus a sawtooth for each load. A tooth rises from 0 at one of the load's deadlines
 // to its cost just before the next. Its phase says how far it has got, as a fraction of 2^16.
-import ./demand { Load, passes_between, whole_core }
+import ./demand { Load, passes_between, walk_length, whole_core }
 
 part proofs/sawtooth
 
@@ -182,11 +182,13 @@ pub simd fn Saw.walk(self, line: Line, cost: Int, start: Int, floor: Int, max_st
   require 0 <= floor, start < max_time
   proved require line.is_of(@loads), cost == total_cost(@loads)
   claim result.span <= start, passes_between(@loads, max(result.span, floor) + 1, start)
+  claim walk_length(@loads, start, floor) <= result.steps + walk_length(@loads, result.span, floor)
 
   loss = phase_loss(cost)
   var span = start, steps = 0
   while span > floor and steps < max_steps {
     invariant span <= start, passes_between(@loads, max(span, floor) + 1, start)
+    invariant walk_length(@loads, start, floor) <= steps + walk_length(@loads, span, floor)
 
     slack = @height(span) + (line.at(span) - loss)
     if slack < 0 { break }
@@ -197,6 +199,7 @@ pub simd fn Saw.walk(self, line: Line, cost: Int, start: Int, floor: Int, max_st
     }
 
     proof demand.skip_is_safe(@loads, span)
+    proof demand.walks_grow(@loads, demand.next_checkpoint(@loads, span), span - slack - 1, floor)
     span -= slack + 1
     steps += 1
   }

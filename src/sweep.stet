@@ -1,13 +1,13 @@
 // Walks down a long stretch of spans in 64 lanes, each of which takes a part of it. It uses the
 // same teeth as a Saw, but only those of the costliest loads.
 import masks
-import ./demand { Load, passes_between, whole_core }
+import ./demand { Load, passes_between, walk_length, whole_core }
 import ./sawtooth {
   Line, have_short_periods, max_time, mul_high, padded_teeth, padded_tooth, phase_error, phase_loss,
   rate_of, total_cost, true_line, true_teeth, true_tooth,
 }
 
-part proofs/sweep
+part proofs/sweep, proofs/sweep_counts
 
 pub const lane_count = 64
 const row = lane_count / 2
@@ -16,6 +16,11 @@ pub const group_size = 8
 // A step's length is the bound on the slack times a gain, which is in 256ths.
 pub type Gain = u32 where it <= 4096
 pub const unit_gain = 256
+
+// Each of a sweep's steps stands for this many of a scan's checkpoints.
+pub data Stride { gain: Gain, checkpoints: Size }
+
+pub const plain_stride = Stride { gain: unit_gain, checkpoints: 1 }
 
 // The spans from `start` down to just above `floor`.
 pub data Stretch { start: Int, floor: Int }
@@ -32,14 +37,14 @@ data Tooth { phase: u16, rates: [u16; 3], weight: u16 where it < 1 << 13 }
 data Group { teeth: [Tooth; group_size], shift: Int where 0 <= it < 32 }
 
 // Which side of the true slack the bound is on. An upper bound needs the other loads' total cost.
-pub type Side = lower(Gain) | upper(Int)
+pub type Side = lower(Stride) | upper(Int)
 
 pub type Sweep {
   pub readonly all: ProofOnly<List<Load>>,
   pub readonly stretch: Stretch,
   unit_bits: UnitBits,
   groups: List<Group>,
-  gain: Gain,
+  stride: Stride,
   bases: [Height; lane_count],  // What each lane adds to its teeth.
   done: [Distance; lane_count],
   ends: [Distance; lane_count],
@@ -57,11 +62,13 @@ pub spec fn slope(few: [Load], all: [Load]) -> Int {
 }
 
 // What a lower bound relies on.
-pub spec fn can_sweep(few: [Load], all: [Load], stretch: Stretch, gain: Int) -> Bool {
+pub spec fn can_sweep(few: [Load], all: [Load], stretch: Stretch, stride: Stride) -> Bool {
   is_part_of(few, all)
     and have_short_periods(few)
     and 0 <= stretch.floor <= stretch.start < max_time
-    and gain * slope(few, all) <= unit_gain * whole_core
+    and slope(few, all) <= whole_core
+    and stride.gain * slope(few, all) <= unit_gain * whole_core
+    and stride.gain <= most_gain(slope(few, all), stride.checkpoints)
 }
 
 // The loads are in order of cost, largest first. `all` and `all_cost` include those that were left
@@ -81,6 +88,9 @@ pub fn Sweep.new(
   claim result.all == all, result.stretch == stretch
   claim if is_lower_bound { result.is_safe_so_far() }
 
+  spec walk = walk_length(all, stretch.start, stretch.floor)
+  claim if stretch.floor <= stretch.start { walk <= result.left(lane_count) < walk + lane_count }
+
   length = stretch.start - stretch.floor
   unit_bits: UnitBits = max(max(length.bit_width() - 30, all_cost.bit_width() - 19), 0)
   spec unit = 1 << unit_bits
@@ -91,16 +101,19 @@ pub fn Sweep.new(
   // Each tooth is rounded down twice, and each group once.
   rounding = groups.sum(group => (((2 * group_size) << 15) >> group.shift) + 2)
   loss = phase_loss(all_cost)
-  gain: Gain = if side is :lower(chosen) { chosen } else { unit_gain }
+  stride = if side is :lower(chosen) { chosen } else { plain_stride }
   var bases: [Height; lane_count] = [0; lane_count]
   var done: [Distance; lane_count] = [0; lane_count], ends: [Distance; lane_count] = [0; lane_count]
   for lane in 0..lane_count {
     invariant lane_start(ends, lane) == units * lane / lane_count
-    invariant every earlier in 0..lane { done[earlier] == lane_start(ends, earlier) }
+    invariant every earlier in 0..lane {
+      done[earlier] == lane_start(ends, earlier) and (length < 0 or done[earlier] <= ends[earlier])
+    }
+
     invariant if is_lower_bound {
       every earlier in 0..lane {
         done[earlier] <= ends[earlier]
-          and steps_are_safe(stretch, all, unit, groups, gain, bases[earlier], ends[earlier])
+          and steps_are_safe(stretch, all, unit, groups, stride, bases[earlier], ends[earlier])
       }
     }
 
@@ -114,7 +127,7 @@ pub fn Sweep.new(
           prove is_base(base, all, unit, lowest) by { sawtooth.line_is_below(line, all, lowest) }
           prove first <= end <= units, (units - 1) * unit < length
           mul_monotonic(end - 1, units - 1, unit)
-          lane_is_safe(stretch, loads, all, unit, groups, gain, base, end)
+          lane_is_safe(stretch, loads, all, unit, groups, stride, base, end)
         }
 
         base
@@ -129,7 +142,9 @@ pub fn Sweep.new(
     })
   }
 
-  Sweep { all, stretch, unit_bits, groups, gain, bases, done, ends }
+  sweep = Sweep { all, stretch, unit_bits, groups, stride, bases, done, ends }
+  proof if length >= 0 { new_lanes_add_up(sweep, lane_count) }
+  sweep
 }
 
 fn Group.all(loads: [Load], start: Int, unit_bits: UnitBits, nudge: u16) -> List<Group> {
@@ -191,57 +206,69 @@ inline fn Tooth.new(
 }
 
 // Goes on until every lane has ended, or one has stalled because its bound shows no slack. Returns
-// the number of steps, and a bit for each lane that stalled.
+// the checkpoints that its steps stand for, and a bit for each lane that stalled.
 pub simd fn Sweep.advance(edit self) -> (Int, u64) {
   spec was_safe = old @is_safe_so_far()
-  claim if was_safe { @is_safe_so_far() }
-  claim if was_safe and result.1 == 0 { passes_between(@all, @stretch.floor + 1, @stretch.start) }
+  claim if was_safe {
+    @is_safe_so_far() and old @left(lane_count) <= result.0 + @left(lane_count)
+  }
+
+  claim if was_safe and result.1 == 0 {
+    passes_between(@all, @stretch.floor + 1, @stretch.start) and @left(lane_count) == 0
+  }
 
   var steps = 0
   loop {
-    invariant if was_safe { @is_safe_so_far() }
+    invariant if was_safe {
+      @is_safe_so_far() and old @left(lane_count) <= steps * @stride.checkpoints + @left(lane_count)
+    }
 
     lengths = @step_lengths()
     going = masks.bitmask_x64(k => @done[k] < @ends[k])
     stalled = going & masks.bitmask_x64(k => lengths[k] == 0)
-    proof if was_safe and going == 0 { ended_lanes_cover(self, lane_count) }
-    @step(lengths)
-    steps += (going ^ stalled).count_ones()
-    if going == 0 or stalled != 0 { return (steps, stalled) }
+    steps += @step(lengths, going ^ stalled)
+    proof if was_safe and going == 0 {
+      ended_lanes_cover(self, lane_count)
+      ended_lanes_have_none_left(self, lane_count)
+    }
+
+    if going == 0 or stalled != 0 { return (steps * @stride.checkpoints, stalled) }
   }
 }
 
-inline fn Sweep.step(edit self, lengths: [u32; lane_count]) {
+// Returns how many lanes moved.
+inline fn Sweep.step(edit self, lengths: [u32; lane_count], moving: u64) -> Int {
   proved require every k in 0..lane_count {
-    lengths[k] == step_length(@groups, @gain, @bases[k], @done[k])
+    lengths[k] == step_length(@groups, @stride.gain, @bases[k], @done[k])
+  }
+
+  proved require every k in 0..lane_count {
+    has_bit(moving, k) == (@done[k] < @ends[k] and lengths[k] > 0)
   }
 
   spec was_safe = old @is_safe_so_far()
-  claim if was_safe { @is_safe_so_far() }
+  claim every k in 0..lane_count { @done[k] == min((old @done)[k] + lengths[k], @ends[k]) }
+  claim if was_safe {
+    @is_safe_so_far() and old @left(lane_count) <= result * @stride.checkpoints + @left(lane_count)
+  }
 
   for k in 0..lane_count { @done[k] = min(@done[k] + lengths[k], @ends[k]) }
-  prove every k in 0..lane_count { @done[k] == min((old @done)[k] + lengths[k], @ends[k]) }
-  prove every k in 0..lane_count {
-    if was_safe {
-      @stretch.is_safe(@all, @unit(), lane_start(@ends, k), @done[k])
-    }
-  } by {
-    prove steps_are_safe(@stretch, @all, @unit(), @groups, @gain, @bases[k], @ends[k])
-    safe_parts_join(@stretch, @all, @unit(), lane_start(@ends, k), (old @done)[k], @done[k])
-  }
+  prove @is_step_after(old self, moving)
+  proof if was_safe { safe_step(old self, self, moving) }
+  moving.count_ones()
 }
 
 inline fn Sweep.step_lengths(self) -> [u32; lane_count] {
   claim every k in 0..lane_count {
-    result[k] == step_length(@groups, @gain, @bases[k], @done[k])
+    result[k] == step_length(@groups, @stride.gain, @bases[k], @done[k])
   }
 
   heights = @heights()
   var lengths = [u32(0); lane_count]
   for k in 0..lane_count {
     slack = u32(max(i32(heights[k]) + @bases[k], 0))
-    lengths[k] = ((slack >> 4) * @gain) >> 8
-    prove lengths[k] == step_length(@groups, @gain, @bases[k], @done[k])
+    lengths[k] = ((slack >> 4) * @stride.gain) >> 8
+    prove lengths[k] == step_length(@groups, @stride.gain, @bases[k], @done[k])
   }
 
   lengths
@@ -338,6 +365,10 @@ pub fn Sweep.skip(edit self, lane: Int, ticks: Int) -> Stretch {
     @is_safe_so_far()
   }
 
+  claim if old @is_safe_so_far() {
+    old @left(lane_count) <= walk_length(@all, result.start, result.floor) + @left(lane_count)
+  }
+
   start = @span_at(@done[lane])
   @done[lane] = Distance(min(Int(@done[lane]) + (ticks >> @unit_bits) + 1, Int(@ends[lane])))
   proof safe_parts_join(
@@ -348,6 +379,11 @@ pub fn Sweep.skip(edit self, lane: Int, ticks: Int) -> Stretch {
     (old @done)[lane],
     @done[lane],
   )
+  proof if old @is_safe_so_far() {
+    lane_splits(@stretch, @all, @unit(), (old @done)[lane], @done[lane], @ends[lane])
+    one_lane_moves(old self, self, lane, lane_count)
+  }
+
   Stretch { start, floor: max(@span_at(@done[lane]), @stretch.floor) }
 }
 

@@ -16,12 +16,38 @@ spec fn Pace.suits(self, ranked: [Load]) -> Bool {
   @count <= ranked.size
     and @gain >= 0
     and @gain * (whole_core - demand.total_share(ranked[@count..])) <= unit_gain * whole_core
+    and @gain <= sweep.most_gain(sweep.slope(ranked[..@count], ranked), @checkpoints)
 }
 
-proof fn ranked_prefix_can_sweep(ranked: [Load], all: [Load], stretch: Stretch, pace: Pace) {
+proof fn gain_keeps_up(prefix: Prefix, ranked: [Load], gain: Int, checkpoints: Int) {
+  require prefix.is_of(ranked), checkpoints >= 1
+
+  spec fall = sweep.slope(ranked[..prefix.count], ranked)
+
+  require 0 <= gain <= sweep.most_gain(fall, checkpoints - 1)
+
+  claim unit_gain + gain * prefix.other_share / 256 <= sweep.most_gain(fall, checkpoints)
+
+  prove ranked == ranked[..prefix.count] + ranked[prefix.count..]
+  prove prefix.other_share * (1 << 56) <= whole_core - fall
+  product_grows(
+    gain,
+    prefix.other_share * (1 << 56),
+    sweep.most_gain(fall, checkpoints - 1),
+    whole_core - fall,
+  )
+}
+
+proof fn ranked_prefix_can_sweep(
+  ranked: [Load],
+  all: [Load],
+  stretch: Stretch,
+  pace: Pace,
+  stride: Stride,
+) {
   require is_permutation(ranked, all), have_short_periods(all), pace.suits(ranked)
-  require is_in_range(stretch)
-  claim sweep.can_sweep(ranked[..pace.count], all, stretch, pace.gain)
+  require is_in_range(stretch), stride.gain == pace.gain, stride.checkpoints == pace.checkpoints
+  claim sweep.can_sweep(ranked[..pace.count], all, stretch, stride)
 
   spec few = ranked[..pace.count]
   spec others = ranked[pace.count..]
@@ -40,6 +66,7 @@ proof fn ranked_prefix_can_sweep(ranked: [Load], all: [Load], stretch: Stretch, 
     prove sawtooth.true_teeth(others, span) >= 0
   }
 
+  prove sweep.slope(few, all) == sweep.slope(few, ranked), sweep.slope(few, all) <= whole_core
   mul_monotonic(sweep.slope(few, all), whole_core - demand.total_share(others), pace.gain)
 }
 
@@ -70,4 +97,45 @@ proof fn safe_stretches_join(stretches: [Stretch], loads: [Load], floor: Int, st
       stretches[stretches.size - 2].start,
     )
   }
+}
+
+// Counting checkpoints
+
+spec fn walks_over(stretches: [Stretch], loads: [Load]) -> Int {
+  stretches.sum(stretch => walk_length(loads, stretch.start, stretch.floor))
+}
+
+proof fn walks_join(stretches: [Stretch], loads: [Load], floor: Int, start: Int) {
+  require tile(stretches, floor, start), every stretch in stretches { is_in_range(stretch) }
+
+  spec whole = walk_length(loads, start, floor)
+  claim floor <= start, whole <= walks_over(stretches, loads) < whole + stretches.size
+
+  decreases stretches.size
+
+  if stretches.size > 1 {
+    spec middle = stretches[stretches.size - 2].start
+    walks_join(stretches[..stretches.size - 1], loads, floor, middle)
+    demand.walk_splits(loads, start, middle, floor)
+  }
+}
+
+// Besides the budget, there's effort for the spans up to `cleared`, and for each window's start.
+spec fn Trial.has_left(self, budget: Int, cleared: Int, effort: Int) -> Bool {
+  first = @extra.deadline - 1
+  (cleared == first or (cleared > first and budget >= 0))
+    and walk_length(@loads(), cleared, first) + max_windows + budget <= effort
+}
+
+proof fn cleared_spans_are_paid_for(trial: Trial, budget: Int, cleared: Int, effort: Size) {
+  require trial.has_left(budget, cleared, effort), demand.have_horizon(trial.loads())
+
+  spec horizon = demand.horizon_of(trial.core.loads, trial.extra)
+  spec needed = demand.effort_needed(trial.core.loads, trial.extra)
+  spec rest = walk_length(trial.loads(), horizon, cleared)
+  claim if horizon <= cleared or rest <= budget { needed <= effort }
+  claim needed >= rest
+
+  demand.scan_is_nearly_a_walk(trial.loads(), trial.extra.deadline - 1, horizon)
+  demand.walk_splits(trial.loads(), horizon, cleared, trial.extra.deadline - 1)
 }

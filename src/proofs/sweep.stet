@@ -277,23 +277,33 @@ proof fn safe_parts_join(
   }
 }
 
-// Wherever a lane is, its next step only passes over safe spans.
+// From this distance, a lane's step only passes over safe spans, and over few enough checkpoints.
+spec fn is_good_step(
+  stretch: Stretch,
+  all: [Load],
+  unit: Int,
+  groups: [Group],
+  pace: Stride,
+  base: Int,
+  end: Int,
+  distance: Int,
+) -> Bool {
+  length = step_length(groups, pace.gain, base, distance)
+  stretch.is_safe(all, unit, distance, min(distance + length, end))
+    and step_is_short(stretch, all, unit, distance, length, end, pace.checkpoints)
+}
+
 spec fn steps_are_safe(
   stretch: Stretch,
   all: [Load],
   unit: Int,
   groups: [Group],
-  gain: Int,
+  pace: Stride,
   base: Int,
   end: Int,
 ) -> Bool {
   every distance in 0..end {
-    stretch.is_safe(
-      all,
-      unit,
-      distance,
-      min(distance + step_length(groups, gain, base, distance), end),
-    )
+    is_good_step(stretch, all, unit, groups, pace, base, end, distance)
   }
 }
 
@@ -318,66 +328,38 @@ proof fn lane_is_safe(
   all: [Load],
   unit: Int,
   groups: [Group],
-  gain: Int,
+  pace: Stride,
   base: Int,
   end: Int,
 ) {
-  require can_sweep(few, all, stretch, gain), demand.spare_of(all) >= 0, unit >= 1, gain >= 0
+  require can_sweep(few, all, stretch, pace), demand.spare_of(all) >= 0, unit >= 1
   require are_below(groups, few, stretch.start, unit)
   require end < 1 << 31, (end - 1) * unit < stretch.start - stretch.floor
   require is_base(base, all, unit, max(stretch.start - end * unit, stretch.floor))
-  claim steps_are_safe(stretch, all, unit, groups, gain, base, end)
+  claim steps_are_safe(stretch, all, unit, groups, pace, base, end)
 
   prove slope(few, all) >= 0
   prove every distance in 0..end {
-    stretch.is_safe(
-      all,
-      unit,
-      distance,
-      min(distance + step_length(groups, gain, base, distance), end),
-    )
+    is_good_step(stretch, all, unit, groups, pace, base, end, distance)
   } by {
-    step_is_safe(stretch, few, all, unit, groups, gain, base, end, distance)
-  }
-}
-
-proof fn step_is_safe(
-  stretch: Stretch,
-  few: [Load],
-  all: [Load],
-  unit: Int,
-  groups: [Group],
-  gain: Int,
-  base: Int,
-  end: Int,
-  distance: Int,
-) {
-  require can_sweep(few, all, stretch, gain), demand.spare_of(all) >= 0, unit >= 1, gain >= 0
-  require are_below(groups, few, stretch.start, unit)
-  require 0 <= distance < end < 1 << 31, (end - 1) * unit < stretch.start - stretch.floor
-  require is_base(base, all, unit, max(stretch.start - end * unit, stretch.floor))
-  claim stretch.is_safe(
-    all,
-    unit,
-    distance,
-    min(distance + step_length(groups, gain, base, distance), end),
-  )
-
-  spec span = stretch.start - distance * unit
-  spec slack = height_of(groups, distance) + base
-  spec length = step_length(groups, gain, base, distance)
-  if slack > 0 {
-    mul_monotonic(distance, end - 1, unit)
-    groups_are_safe(groups, few, stretch.start, unit, distance, groups.size)
-    sawtooth.padding_adds_up(few, span)
-    mul_monotonic(max(stretch.start - end * unit, stretch.floor), span, demand.spare_of(all))
-    prove slack * unit * (1 << 60) <= true_line(all, span) + true_teeth(few, span)
-    prove slope(few, all) >= 0, length == slack / 16 * gain / 256
-    gain_is_covered(slack, gain, unit, slope(few, all))
-    stride_is_safe(few, all, span, length * unit)
-    mul_monotonic(min(distance + length, end), distance + length, unit)
-  } else {
-    prove length == 0
+    spec span = stretch.start - distance * unit
+    spec slack = height_of(groups, distance) + base
+    spec length = step_length(groups, pace.gain, base, distance)
+    if slack > 0 {
+      mul_monotonic(distance, end - 1, unit)
+      groups_are_safe(groups, few, stretch.start, unit, distance, groups.size)
+      sawtooth.padding_adds_up(few, span)
+      mul_monotonic(max(stretch.start - end * unit, stretch.floor), span, demand.spare_of(all))
+      prove slack * unit * (1 << 60) <= true_line(all, span) + true_teeth(few, span)
+      prove length == slack / 16 * pace.gain / 256
+      gain_is_covered(slack, pace.gain, unit, slope(few, all))
+      stride_is_safe(few, all, span, length * unit)
+      mul_monotonic(min(distance + length, end), distance + length, unit)
+      prove stretch.is_safe(all, unit, distance, min(distance + length, end))
+      stride_is_short(stretch, few, all, unit, pace, slack, distance, end)
+    } else {
+      prove length == 0
+    }
   }
 }
 
@@ -395,7 +377,7 @@ pub spec fn Sweep.is_safe_so_far(self) -> Bool {
   @ends[lane_count - 1] * @unit() >= @stretch.start - @stretch.floor
     and every lane in 0..lane_count {
       @done[lane] <= @ends[lane]
-        and steps_are_safe(@stretch, @all, @unit(), @groups, @gain, @bases[lane], @ends[lane])
+        and steps_are_safe(@stretch, @all, @unit(), @groups, @stride, @bases[lane], @ends[lane])
         and @stretch.is_safe(@all, @unit(), lane_start(@ends, lane), @done[lane])
     }
 }
@@ -411,4 +393,65 @@ proof fn ended_lanes_cover(sweep: Sweep, count: Int) {
     ended_lanes_cover(sweep, count - 1)
     safe_parts_join(sweep.stretch, sweep.all, sweep.unit(), 0, first, sweep.done[count - 1])
   }
+}
+
+spec fn Sweep.is_step_after(self, before: Sweep, moved: u64) -> Bool {
+  @all == before.all
+    and @stretch == before.stretch
+    and @unit_bits == before.unit_bits
+    and @groups == before.groups
+    and @stride == before.stride
+    and @bases == before.bases
+    and @ends == before.ends
+    and every k in 0..lane_count {
+      length = step_length(@groups, @stride.gain, @bases[k], before.done[k])
+      length >= 0
+        and @done[k] == min(before.done[k] + length, @ends[k])
+        and has_bit(moved, k) == (before.done[k] < @ends[k] and length > 0)
+    }
+}
+
+proof fn safe_step(before: Sweep, after: Sweep, moved: u64) {
+  require before.is_safe_so_far(), after.is_step_after(before, moved)
+
+  spec worth = before.stride.checkpoints
+  claim after.is_safe_so_far()
+  claim before.left(lane_count) <= moved.count_ones() * worth + after.left(lane_count)
+
+  prove every k in 0..lane_count {
+    before.stretch.is_safe(before.all, before.unit(), lane_start(before.ends, k), after.done[k])
+      and before.lane_left(k) - after.lane_left(k) <= if has_bit(moved, k) { worth } else { 0 }
+  } by {
+    prove steps_are_safe(
+      before.stretch,
+      before.all,
+      before.unit(),
+      before.groups,
+      before.stride,
+      before.bases[k],
+      before.ends[k],
+    )
+    prove before.done[k] == before.ends[k]
+      or is_good_step(
+        before.stretch,
+        before.all,
+        before.unit(),
+        before.groups,
+        before.stride,
+        before.bases[k],
+        before.ends[k],
+        before.done[k],
+      )
+    safe_parts_join(
+      before.stretch,
+      before.all,
+      before.unit(),
+      lane_start(before.ends, k),
+      before.done[k],
+      after.done[k],
+    )
+  }
+
+  lanes_lose_at_most(before, after, moved, worth, lane_count)
+  ones_are_counted(moved, lane_count)
 }
