@@ -72,7 +72,8 @@ inline fn Block.set(edit self, lane: Lane, load: Load, cost_bits: CostBits) {
 pub data Line { spare: u64, backlog: Int }
 
 pub spec fn Line.is_of(self, loads: [Load]) -> Bool {
-  @spare == demand.spare_of(loads) and @backlog * whole_core >= demand.total_backlog(loads)
+  @spare == demand.spare_of(loads)
+    and (@backlog - 1) * whole_core <= demand.total_backlog(loads) <= @backlog * whole_core
 }
 
 pub spec fn Line.height(self, span: Int) -> Int { @spare * span / whole_core - @backlog }

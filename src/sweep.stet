@@ -7,7 +7,7 @@ import ./sawtooth {
   rate_of, total_cost, true_line, true_teeth, true_tooth,
 }
 
-part proofs/sweep, proofs/sweep_counts
+part proofs/sweep, proofs/sweep_counts, proofs/upper_sweep
 
 pub const lane_count = 64
 const row = lane_count / 2
@@ -71,6 +71,14 @@ pub spec fn can_sweep(few: [Load], all: [Load], stretch: Stretch, stride: Stride
     and stride.gain <= most_gain(slope(few, all), stride.checkpoints)
 }
 
+// What an upper bound relies on: the other loads' teeth add little more than their cost.
+pub spec fn leaves_out(few: [Load], all: [Load], other_cost: Int) -> Bool {
+  have_short_periods(few) and total_cost(few) <= total_cost(all) and every span in 0..max_time {
+    true_teeth(all, span) - true_teeth(few, span) + few.size * (1 << 48)
+      <= (other_cost + 1) * whole_core
+  }
+}
+
 // The loads are in order of cost, largest first. `all` and `all_cost` include those that were left
 // out.
 pub fn Sweep.new(
@@ -85,8 +93,14 @@ pub fn Sweep.new(
     and can_sweep(loads, all, stretch, asked)
     and line.is_of(all)
     and all_cost == total_cost(all)
+  spec is_upper_bound = side is :upper(left_out)
+    and leaves_out(loads, all, left_out)
+    and 0 <= stretch.floor <= stretch.start < max_time
+    and line.is_of(all)
+    and all_cost == total_cost(all)
   claim result.all == all, result.stretch == stretch
   claim if is_lower_bound { result.is_safe_so_far() }
+  claim if is_upper_bound { result.is_fast() }
 
   spec walk = walk_length(all, stretch.start, stretch.floor)
   claim if stretch.floor <= stretch.start { walk <= result.left(lane_count) < walk + lane_count }
@@ -100,6 +114,14 @@ pub fn Sweep.new(
 
   // Each tooth is rounded down twice, and each group once.
   rounding = groups.sum(group => (((2 * group_size) << 15) >> group.shift) + 2)
+  prove rounding == rounding_of(groups) by {
+    sum_same(
+      groups,
+      group => (((2 * group_size) << 15) >> group.shift) + 2,
+      group => group.rounding(),
+    )
+  }
+
   loss = phase_loss(all_cost)
   stride = if side is :lower(chosen) { chosen } else { plain_stride }
   var bases: [Height; lane_count] = [0; lane_count]
@@ -114,6 +136,12 @@ pub fn Sweep.new(
       every earlier in 0..lane {
         done[earlier] <= ends[earlier]
           and steps_are_safe(stretch, all, unit, groups, stride, bases[earlier], ends[earlier])
+      }
+    }
+
+    invariant if is_upper_bound {
+      every earlier in 0..lane {
+        steps_are_long(stretch, all, unit, groups, bases[earlier], done[earlier], ends[earlier])
       }
     }
 
@@ -137,7 +165,17 @@ pub fn Sweep.new(
         ticks = line.at(highest) + sawtooth.line_error + loss + other_cost
 
         // A scan steps one tick further than the slack, and the extra unit covers that.
-        ((16 * ticks) >> unit_bits) + 1 + rounding + 16
+        base = ((16 * ticks) >> unit_bits) + 1 + rounding + 16
+        proof if is_upper_bound {
+          prove 0 <= first <= end <= units,
+            (units - 1) * unit < length,
+            highest == stretch.start - first * unit
+          line_gives_ceiling(ticks, loads, all, line, other_cost, highest)
+          mul_monotonic(end - 1, units - 1, unit)
+          lane_is_fast(stretch, loads, all, unit, groups, ticks, base, first, end)
+        }
+
+        base
       }
     })
   }
@@ -152,6 +190,10 @@ fn Group.all(loads: [Load], start: Int, unit_bits: UnitBits, nudge: u16) -> List
     are_below(result, loads, start, 1 << unit_bits)
   }
 
+  claim if nudge == 0 and start < max_time and have_short_periods(loads) {
+    are_above(result, loads, start, 1 << unit_bits)
+  }
+
   List.filled_by(loads.size.ceil_div(group_size), number => {
     few = loads[number * group_size..min((number + 1) * group_size, loads.size)]
     Group.new(few, start, unit_bits, nudge)
@@ -164,6 +206,10 @@ fn Group.new(loads: [Load], start: Int, unit_bits: UnitBits, nudge: u16) -> Grou
     result.is_below(loads, start, 1 << unit_bits)
   }
 
+  claim if nudge == 0 and start < max_time and have_short_periods(loads) {
+    result.is_above(loads, start, 1 << unit_bits)
+  }
+
   cost_bits = max(loads[0].cost.bit_width(), unit_bits - 7)
   var teeth = [Tooth { phase: 0, rates: [0; 3], weight: 0 }; group_size]
   for index, load in loads {
@@ -171,10 +217,16 @@ fn Group.new(loads: [Load], start: Int, unit_bits: UnitBits, nudge: u16) -> Grou
   }
 
   group = Group { teeth, shift: 24 + unit_bits - cost_bits }
-  proof if nudge == phase_error and start < max_time and have_short_periods(loads) {
+  proof if start < max_time and have_short_periods(loads) {
     shift_of_sum(group.shift, cost_bits)
     shift_of_sum(24, unit_bits)
-    group_is_safe(group, loads, start, 1 << unit_bits, 1 << cost_bits)
+    if nudge == phase_error {
+      group_is_safe(group, loads, start, 1 << unit_bits, 1 << cost_bits)
+    }
+
+    if nudge == 0 {
+      group_is_high(group, loads, start, 1 << unit_bits, 1 << cost_bits)
+    }
   }
 
   group
@@ -187,7 +239,7 @@ inline fn Tooth.new(
   cost_bits: UnitBits,
   nudge: u16,
 ) -> Tooth {
-  claim if nudge == phase_error { result.follows(load, start, 1 << unit_bits, 1 << cost_bits) }
+  claim result.follows(load, start, 1 << unit_bits, 1 << cost_bits, nudge)
 
   rate = u64.max_value() / u64(load.period)
   backward = (0 -% rate) <<% unit_bits
@@ -217,8 +269,14 @@ pub simd fn Sweep.advance(edit self) -> (Int, u64) {
     passes_between(@all, @stretch.floor + 1, @stretch.start) and @left(lane_count) == 0
   }
 
+  claim if old @is_fast() { result.0 <= old @left(lane_count) }
+
   var steps = 0
   loop {
+    invariant if old @is_fast() {
+      @is_fast() and steps + @left(lane_count) <= old @left(lane_count)
+    }
+
     invariant if was_safe {
       @is_safe_so_far() and old @left(lane_count) <= steps * @stride.checkpoints + @left(lane_count)
     }
@@ -252,9 +310,14 @@ inline fn Sweep.step(edit self, lengths: [u32; lane_count], moving: u64) -> Int 
     @is_safe_so_far() and old @left(lane_count) <= result * @stride.checkpoints + @left(lane_count)
   }
 
+  claim if old @is_fast() {
+    @is_fast() and result + @left(lane_count) <= old @left(lane_count)
+  }
+
   for k in 0..lane_count { @done[k] = min(@done[k] + lengths[k], @ends[k]) }
   prove @is_step_after(old self, moving)
   proof if was_safe { safe_step(old self, self, moving) }
+  proof if old @is_fast() { fast_step(old self, self, moving) }
   moving.count_ones()
 }
 

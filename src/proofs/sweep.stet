@@ -62,13 +62,25 @@ spec fn Tooth.height(self, distance: Int) -> Int {
   (@phase + @advance(distance % 65_536, distance / 65_536)) % 65_536 * @weight / 65_536
 }
 
-spec fn Tooth.follows(self, load: Load, start: Int, unit: Int, cost_unit: Int) -> Bool {
+spec fn phase_at(load: Load, start: Int) -> Int {
+  rate_of(load) * (start + load.period - load.deadline) / (1 << 48)
+}
+
+spec fn Tooth.follows(self, load: Load, start: Int, unit: Int, cost_unit: Int, nudge: u16) -> Bool {
   opaque
 
-  @phase
-      == (rate_of(load) * (start + load.period - load.deadline) / (1 << 48) + phase_error) % 65_536
+  @phase == (phase_at(load, start) + nudge) % 65_536
     and @rate() == (whole_core - rate_of(load)) * unit % whole_core / 65_536
-    and @weight * cost_unit <= load.cost * (1 << 13)
+    and @weight * cost_unit <= load.cost * (1 << 13) < (@weight + 1) * cost_unit
+}
+
+// The tooth's phase at this distance, with its whole turns and without any nudge.
+spec fn Tooth.unwrapped(self, load: Load, start: Int, unit: Int, distance: Int) -> Int {
+  opaque
+
+  extra_turns = unit - (whole_core - rate_of(load)) * unit / whole_core
+  turns = distance / 65_536 * @rates[0] - extra_turns * distance
+  phase_at(load, start) + @advance(distance % 65_536, distance / 65_536) + turns * 65_536
 }
 
 proof fn advance_is_close(tooth: Tooth, low: Int, high: Int) {
@@ -80,18 +92,22 @@ proof fn advance_is_close(tooth: Tooth, low: Int, high: Int) {
     <= exact
 }
 
-proof fn tooth_is_safe(
+proof fn phase_keeps_up(
   tooth: Tooth,
   load: Load,
   start: Int,
   unit: Int,
   cost_unit: Int,
+  nudge: u16,
   distance: Int,
 ) {
-  require tooth.follows(load, start, unit, cost_unit), unit >= 1, cost_unit >= 1
-  require 0 <= distance < 1 << 31, distance * unit <= start < max_time, load.period < max_time
-  claim tooth.height(distance) * cost_unit * (1 << 51)
-    <= padded_tooth(load, start - distance * unit)
+  require tooth.follows(load, start, unit, cost_unit, nudge), unit >= 1
+  require 0 <= distance < 1 << 31, distance * unit <= start
+
+  spec unwrapped = tooth.unwrapped(load, start, unit, distance)
+  claim distance * unit >= 0,
+    sawtooth.is_ahead(unwrapped + phase_error, load, start - distance * unit)
+  claim tooth.height(distance) == (unwrapped + nudge).floor_mod(65_536) * tooth.weight / 65_536
 
   spec low = distance % 65_536
   spec high = distance / 65_536
@@ -113,14 +129,28 @@ proof fn tooth_is_safe(
   )
   prove 0 <= cut * distance <= 1 << 48
 
-  spec first = rate_of(load) * (start + load.period - load.deadline) / (1 << 48) + phase_error
-  spec unwrapped = first + moved + (turns - extra_turns * distance) * 65_536
+  prove unwrapped == phase_at(load, start) + moved + (turns - extra_turns * distance) * 65_536
   prove distance * unit >= 0, rate_of(load) * (start + load.period - load.deadline) >= 0, moved >= 0
+  prove (unwrapped + nudge).floor_mod(65_536) == (tooth.phase + moved) % 65_536
+}
+
+proof fn tooth_is_safe(
+  tooth: Tooth,
+  load: Load,
+  start: Int,
+  unit: Int,
+  cost_unit: Int,
+  distance: Int,
+) {
+  require tooth.follows(load, start, unit, cost_unit, phase_error), unit >= 1, cost_unit >= 1
+  require 0 <= distance < 1 << 31, distance * unit <= start < max_time, load.period < max_time
+  claim tooth.height(distance) * cost_unit * (1 << 51)
+    <= padded_tooth(load, start - distance * unit)
+
+  spec unwrapped = tooth.unwrapped(load, start, unit, distance) + phase_error
+  phase_keeps_up(tooth, load, start, unit, cost_unit, phase_error, distance)
   sawtooth.phase_is_safe(unwrapped, load, start - distance * unit)
-  spec phase = unwrapped % 65_536
-  prove phase == (tooth.phase + moved) % 65_536
-  prove tooth.height(distance) == phase * tooth.weight / 65_536
-  sawtooth.weighing_rounds_down(phase, tooth.weight, cost_unit, load.cost * (1 << 13))
+  sawtooth.weighing_rounds_down(unwrapped % 65_536, tooth.weight, cost_unit, load.cost * (1 << 13))
 }
 
 // Groups of teeth
@@ -141,10 +171,17 @@ spec fn height_of(groups: [Group], distance: Int) -> Int {
   groups.sum(group => group.height(distance))
 }
 
-spec fn Group.follows(self, loads: [Load], start: Int, unit: Int, cost_unit: Int) -> Bool {
+spec fn Group.follows(
+  self,
+  loads: [Load],
+  start: Int,
+  unit: Int,
+  cost_unit: Int,
+  nudge: u16,
+) -> Bool {
   every index in 0..group_size {
     if loads.get(index) is some(load) {
-      @teeth[index].follows(load, start, unit, cost_unit)
+      @teeth[index].follows(load, start, unit, cost_unit, nudge)
     } else {
       @teeth[index].weight == 0
     }
@@ -160,7 +197,7 @@ proof fn total_is_safe(
   distance: Int,
   count: Int,
 ) {
-  require group.follows(loads, start, unit, cost_unit), unit >= 1, cost_unit >= 1
+  require group.follows(loads, start, unit, cost_unit, phase_error), unit >= 1, cost_unit >= 1
   require 0 <= distance < 1 << 31, distance * unit <= start < max_time, have_short_periods(loads)
   require 0 <= count <= group_size
   claim group.total(count, distance) >= 0
@@ -190,7 +227,7 @@ spec fn Group.is_below(self, loads: [Load], start: Int, unit: Int) -> Bool {
 }
 
 proof fn group_is_safe(group: Group, loads: [Load], start: Int, unit: Int, cost_unit: Int) {
-  require group.follows(loads, start, unit, cost_unit), unit >= 1, cost_unit >= 1
+  require group.follows(loads, start, unit, cost_unit, phase_error), unit >= 1, cost_unit >= 1
   require start < max_time, have_short_periods(loads), loads.size <= group_size
   require (1 << group.shift) * cost_unit == unit * (1 << 24)
   claim group.is_below(loads, start, unit)
