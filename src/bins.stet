@@ -52,9 +52,25 @@ pub fn Bins.first_fit(edit self, load: Load, effort: Size, excluded: Size? = non
   claim @cores == old @cores
   claim if result is some(index) { can_take(@cores, index, load) and excluded != index }
 
+  // It's the core that asking the plain test about each in turn would find.
+  claim every index, core in @cores {
+    if index <= (result else @cores.size)
+        and excluded != index
+        and core.verdict_on(load, effort) returns verdict {
+      (verdict is :fits) == (result == index)
+    }
+  }
+
   probe = @sieve.probe(load)
   var start = 0
   while @sieve.next(probe, start) is some(index) {
+    invariant @cores == old @cores
+    invariant every earlier, core in @cores {
+      if earlier < start and excluded != earlier and core.verdict_on(load, effort) returns verdict {
+        verdict is not :fits
+      }
+    }
+
     if excluded != index and @examine(index, probe, effort) is :safe { return index }
     start = index + 1
   }
@@ -78,10 +94,12 @@ pub fn Bins.examine(edit self, index: Size, probe: Probe, effort: Size) -> Findi
 
   // A load is only accepted if the core still passes with it, and an overload is always real.
   claim if result is :safe { passes(@cores[index].loads + [probe.load]) }
-
   claim if result is :overload(span) { overloads(@cores[index].loads + [probe.load], span) }
 
-  tested claim (result is :safe) == (@cores[index].verdict_on(probe.load, effort) is :fits)
+  // At every effort, it accepts just the loads that the plain test does.
+  claim if @cores[index].verdict_on(probe.load, effort) returns verdict {
+    (result is :safe) == (verdict is :fits)
+  }
 
   core = @cores[index]
   load = probe.load
@@ -153,9 +171,19 @@ inline fn excess(core: Core, load: Load, span: Int) -> Int {
 
 // Looking beyond the hyperperiod finds nothing new, and never saves a checkpoint.
 fn scan(core: Core, load: Load, spare: i128, horizon: Int, effort: Size) -> Finding {
+  proved require demand.have_horizon(core.loads + [load]),
+    horizon == demand.backlog_horizon(core.loads + [load])
+  claim if result is :safe { demand.effort_needed(core.loads, load) <= effort }
+  claim if result is :out_of_effort { demand.effort_needed(core.loads, load) > effort }
   claim if result is :safe { passes_up_to(core.loads + [load], horizon) }
   claim if result is :overload(span) { overloads(core.loads + [load], span) }
 
+  proof demand.scans_grow(
+    core.loads + [load],
+    load.deadline - 1,
+    demand.horizon_of(core.loads, load),
+    horizon,
+  )
   if spare > ample_spare and effort >= ample_effort {
     finding = demand.scan(core.loads, load, horizon, effort, _ => {})
     if finding is not :out_of_effort { return finding }

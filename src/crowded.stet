@@ -60,6 +60,7 @@ pub fn Crowd.predict(
   claim @follows(core.loads)
   claim if result is some(:safe) { passes_up_to(core.loads + [extra], horizon) }
   claim if result is some(:safe) { demand.effort_needed(core.loads, extra) <= effort }
+  claim if result is some(:out_of_effort) { demand.effort_needed(core.loads, extra) > effort }
   claim if result is some(:overload(span)) { overloads(core.loads + [extra], span) }
 
   if horizon >= max_time or core.loads.size >= max_blocks * block_size { return none }

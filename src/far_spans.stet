@@ -23,6 +23,7 @@ fn Trial.predict_far(self, cleared: Int, budget: Int, effort: Size) -> Finding? 
   proved require @line.spare > 0, demand.backlog_horizon(@loads()) < max_time
   claim if result is some(:safe) and passes_up_to(@loads(), cleared) { passes(@loads()) }
   claim if result is some(:safe) { demand.effort_needed(@core.loads, @extra) <= effort }
+  claim if result is some(:out_of_effort) { demand.effort_needed(@core.loads, @extra) > effort }
   claim if result is some(:overload(span)) { overloads(@loads(), span) }
 
   proof cleared_spans_are_paid_for(self, budget, cleared, effort)
@@ -30,6 +31,17 @@ fn Trial.predict_far(self, cleared: Int, budget: Int, effort: Size) -> Finding? 
   if length <= 0 { return Finding.safe }
 
   // Up to the horizon, the slack is never more than the teeth can add.
+  prove length / (@cost + sawtooth.line_error)
+      <= walk_length(@loads(), cleared + length, cleared) by {
+    steps_are_at_most_the_cost(@loads(), cleared + length, cleared)
+    prove @cost >= 0
+    quotient_bound(
+      length,
+      @cost + sawtooth.line_error,
+      walk_length(@loads(), cleared + length, cleared) + 1,
+    )
+  }
+
   if length / (@cost + sawtooth.line_error) > effort { return Finding.out_of_effort }
 
   count = min(2 * length / @cost / stretch_checkpoints + 1, max_stretches)
@@ -75,7 +87,7 @@ fn Trial.ranking(self) -> Ranking {
   loads = costliest_first(@core.loads + [@extra])
   var prefixes = List<Prefix>(), cost = 0, other_share = @core.share + @extra.share()
   for done, load in loads {
-    invariant other_share == demand.total_share(loads[done..])
+    invariant cost == total_cost(loads[..done]), other_share == demand.total_share(loads[done..])
     invariant every prefix in prefixes { prefix.is_of(loads) }
 
     count = done + 1
@@ -237,24 +249,33 @@ fn Trial.tally_stretch(self, stretch: Stretch, ranked: [Load], pace: Pace, budge
 
 // Whether a scan is sure to run out of effort, unless it finds an overload first.
 fn Trial.outlasts(self, stretches: [Stretch], ranking: Ranking, aim: Int, effort: Size) -> Bool {
+  proved require ranking.is_of(@loads()), every stretch in stretches { is_in_range(stretch) }
+  claim if result { walks_over(stretches, @loads()) > effort + stretches.size }
+
   prefix = ranking.prefixes.first_where(few => {
     stretches.sum(stretch => @expected_steps(stretch, @cost - few.cost / 2)) > aim
   }) else ranking.prefixes[ranking.prefixes.size - 1]
 
-  all: ProofOnly<List<Load>> = proof_only(@loads())
-  steps = parallel.map(stretches, stretch => {
-    var lanes = Sweep.new(
-      ranking.loads[..prefix.count],
-      all,
-      @cost,
-      @line,
-      stretch,
-      :upper(@cost - prefix.cost),
-    )
+  counts = parallel.map(stretches, stretch => @least_checkpoints(stretch, ranking.loads, prefix))
+  prove every k, stretch in stretches {
+    counts[k] < walk_length(@loads(), stretch.start, stretch.floor)
+  }
 
-    // The scan may enter each lane's spans part way down, and so save a checkpoint.
-    lanes.advance().0 - sweep.lane_count
-  })
+  prove every k in 0..=stretches.size {
+    counts[..k].sum() + k <= walks_over(stretches[..k], @loads())
+  }
 
-  steps.sum() > effort
+  counts.sum() > effort
+}
+
+fn Trial.least_checkpoints(self, stretch: Stretch, ranked: [Load], prefix: Prefix) -> Int {
+  proved require is_permutation(ranked, @loads()), prefix.is_of(ranked), is_in_range(stretch)
+  claim result < walk_length(@loads(), stretch.start, stretch.floor)
+
+  proof ranked_prefix_leaves_out(ranked, @loads(), prefix)
+  side = sweep.Side.upper(@cost - prefix.cost)
+  var lanes = Sweep.new(ranked[..prefix.count], proof_only(@loads()), @cost, @line, stretch, side)
+
+  // The scan may enter each lane's spans part way down, and so save a checkpoint.
+  lanes.advance().0 - sweep.lane_count
 }

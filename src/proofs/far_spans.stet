@@ -3,6 +3,7 @@ part of crowded
 
 spec fn Prefix.is_of(self, ranked: [Load]) -> Bool {
   @count <= ranked.size
+    and @cost == total_cost(ranked[..@count])
     and @other_share >= 0
     and @other_share * (1 << 56) <= demand.total_share(ranked[@count..])
 }
@@ -138,4 +139,42 @@ proof fn cleared_spans_are_paid_for(trial: Trial, budget: Int, cleared: Int, eff
 
   demand.scan_is_nearly_a_walk(trial.loads(), trial.extra.deadline - 1, horizon)
   demand.walk_splits(trial.loads(), horizon, cleared, trial.extra.deadline - 1)
+}
+
+// Running out of effort
+
+proof fn ranked_prefix_leaves_out(ranked: [Load], all: [Load], prefix: Prefix) {
+  require is_permutation(ranked, all),
+    have_short_periods(all),
+    all.size <= 1 << 16,
+    prefix.is_of(ranked)
+  claim sweep.leaves_out(ranked[..prefix.count], all, total_cost(all) - prefix.cost)
+
+  spec few = ranked[..prefix.count]
+  spec others = ranked[prefix.count..]
+  prove ranked == few + others
+  permutation_all(ranked, all, load => load.period < max_time)
+  prove total_cost(all) == total_cost(few) + total_cost(others)
+  prove every span in 0..max_time {
+    sawtooth.true_teeth(all, span) - sawtooth.true_teeth(few, span)
+      <= total_cost(others) * whole_core + others.size * (1 << 48)
+  } by {
+    permutation_sum(ranked, all, load => sawtooth.true_tooth(load, span))
+    sweep.teeth_are_low(others, span)
+  }
+}
+
+proof fn steps_are_at_most_the_cost(loads: [Load], start: Int, floor: Int) {
+  require have_short_periods(loads), demand.spare_of(loads) > 0, floor >= 0
+  require start <= demand.backlog_horizon(loads) < max_time, loads.size <= 1 << 16
+  claim start - floor
+    <= walk_length(loads, start, floor) * (total_cost(loads) + sawtooth.line_error)
+  decreases start - floor
+
+  if start > floor {
+    steps_are_at_most_the_cost(loads, demand.next_checkpoint(loads, start), floor)
+    sawtooth.slack_is_line_plus_teeth(loads, start)
+    sweep.teeth_are_low(loads, start)
+    prove sawtooth.true_line(loads, start) <= 0, total_cost(loads) >= 0
+  }
 }
