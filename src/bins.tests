@@ -2,17 +2,10 @@
 // Where a shortcut should answer, a test sees that it does, or it could pass on plain scans alone.
 import random
 import ./demand { max_ticks, max_windows }
-import ./plain { load }
+import ./plain { checkpoints_needed, load, one_core }
 import ./sawtooth { block_size, max_blocks, max_time }
 
 const ample = 1_000_000
-
-// The loads have to pass together.
-fn one_core(loads: [Load]) -> Bins {
-  var bins = Bins.new(1, max_ticks)
-  for each_load in loads { bins.add(0, each_load) }
-  bins
-}
 
 fn spare_with(core: Core, extra: Load) -> i128 {
   whole_core - (core.share + extra.share() + core.loads.size + 1)
@@ -28,13 +21,6 @@ fn is_predicted(core: Core, extra: Load) -> Bool {
   line = Line.new(spare_with(core, extra), backlog_with(core, extra))
   var crowd = Crowd.new()
   crowd.predict(core, extra, line, Int(horizon_with(core, extra)), ample) is not none
-}
-
-// How many checkpoints the plain test needs to show that the load fits, or none if it doesn't.
-fn checkpoints_needed(core: Core, extra: Load) -> Int? {
-  var needed = 0
-  finding = demand.scan(core.loads, extra, try core.horizon(extra), ample, _ => { needed += 1 })
-  if finding is :safe { needed } else { none }
 }
 
 fn Bins.accepts(edit self, extra: Load, effort: Size) -> Bool {

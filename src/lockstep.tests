@@ -1,3 +1,5 @@
+import sim
+import tasks
 import ./plain
 import ./simulation { Simulation }
 
@@ -20,4 +22,20 @@ test "each lane has the runs that its core has alone" (seed: u64, until: u8) {
     expect found[core] == Simulation.new(pieces, until)
       .map(run => (run.start, run.end, run.job, 2 * run.piece + Int(run.activity is :migration)))
   }
+}
+
+test "a job that would end one tick late stops the simulation" {
+  deadline = each(5, 6)
+  sim.allow_panics(6 - deadline)
+  loads = [plain.load(3, 3, 10), plain.load(3, deadline, 10)]
+  is_finished = tasks.isolated(() => {
+    var all: Lockstep<3> = Lockstep.new(10)
+    all.fill(15, plain.tasks(loads).map(task => Piece.whole(task, 0)), 0)
+    all.run(10, (_, _) => {})
+    true
+  }) catch _ {
+    false
+  }
+
+  expect is_finished == (deadline == 6)
 }

@@ -1,13 +1,13 @@
 import random
-import ./plain
+import ./plain { load }
 
 test "no core beats the offer, and every shorter piece is shown to fit on its core" {
   var rng = random.new(1), found = 0
   for _ in 0..150 {
     var cores = Bins.new(3, 10_000)
     for _ in 0..12 {
-      load = plain.unrelated_load(edit rng, 10, rng.between(150_000, 500_000))
-      if cores.first_fit(load, 200) is some(core) { cores.add(core, load) }
+      next = plain.unrelated_load(edit rng, 10, rng.between(150_000, 500_000))
+      if cores.first_fit(next, 200) is some(core) { cores.add(core, next) }
     }
 
     task = plain.tasks([plain.unrelated_load(edit rng, 10, 400_000)])[0]
@@ -27,4 +27,65 @@ test "no core beats the offer, and every shorter piece is shown to fit on its co
   }
 
   expect found >= 40
+}
+
+fn first_piece(handoff: Int, period: Int) -> Load { load(handoff, handoff, period) }
+
+fn long_task(period: Int) -> Task { plain.tasks([load(period, period, period)])[0] }
+
+// The checkpoints that each first piece needs, from a handoff of 1 to the longest that fits.
+fn efforts_needed(core: Core, period: Int) -> List<Int> {
+  var all = List<Int>()
+  while core.verdict_on(first_piece(all.size + 1, period), 1_000_000) is :fits {
+    all.push(
+      plain.checkpoints_needed(core, first_piece(all.size + 1, period)) else panic("it fits")
+    )
+  }
+
+  all
+}
+
+test "an offer is only made at an effort that's enough for every shorter piece too" {
+  var rng = random.new(1), offered = 0, uneven = 0
+  for _ in 0..300 {
+    period = rng.between(20, 300)
+    own = List.filled_by(rng.between(1, 3), _ => plain.unrelated_load(edit rng, 4, 160_000))
+    needs = efforts_needed(plain.one_core(own).cores[0], period)
+    for effort in Set.of(needs.flat_map(need => [
+      need - 1,
+      need,
+      need + 2 * max_windows,
+      2 * (need + max_windows),
+    ])) {
+      shown = if needs.find_last_where(need => need <= effort) is some(last) { last + 1 } else { 0 }
+      is_even = needs[..shown].all(need => need <= effort)
+      uneven += Int(not is_even)
+      var cores = plain.one_core(own)
+      offer = longest(edit cores, long_task(period), max(effort, 0)) else continue
+      expect offer.handoff == shown and is_even
+      offered += 1
+    }
+  }
+
+  expect offered >= 300 and uneven >= 3
+}
+
+test "an overload never rules out a shorter piece that fits" {
+  var exact = 0
+  for own_period in 2..=14 {
+    for cost in 1..own_period {
+      for period in 2..=14 {
+        var cores = plain.one_core([load(cost, own_period - (own_period - cost) / 3, own_period)])
+        best = efforts_needed(cores.cores[0], period).size
+        for handoff in best + 1..period {
+          :at_most(bound) = examine(edit cores, long_task(period), Offer { core: 0, handoff }, 1000)
+            else panic("it's too long")
+          expect best <= bound < handoff
+          exact += Int(bound == best)
+        }
+      }
+    }
+  }
+
+  expect exact >= 1000
 }

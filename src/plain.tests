@@ -1,6 +1,7 @@
 // Slow and obvious versions, which the tests compare with the real code.
 import random
-import ./demand { Load }
+import ./bins { Bins }
+import ./demand { Core, Load }
 import ./layout { Layout }
 import ./names { Name, Names }
 import ./pieces { Piece }
@@ -134,4 +135,18 @@ pub fn any_layout(
   }
 
   laid_out(given)
+}
+
+// The loads have to pass together.
+pub fn one_core(loads: [Load]) -> Bins {
+  var bins = Bins.new(1, demand.max_ticks)
+  for each_load in loads { bins.add(0, each_load) }
+  bins
+}
+
+// How many checkpoints the plain test needs to show that the load fits, or none if it doesn't.
+pub fn checkpoints_needed(core: Core, extra: Load) -> Int? {
+  var needed = 0
+  finding = demand.scan(core.loads, extra, try core.horizon(extra), 1_000_000, _ => { needed += 1 })
+  if finding is :safe { needed } else { none }
 }

@@ -192,3 +192,45 @@ test "densities that round to the same number are still put in order" {
     plain.tasks([load(n - 2, n - 1, n), load(n - 1, n, n), load(n - 2, n - 1, n), load(1, 1, 1)])
   expect densest_first(tasks) == [3, 1, 0, 2]
 }
+
+// Checks that the quick search and the exact one find the same first piece beside `own`. Returns
+// whether the shortcut found it.
+fn is_found_by_shortcut(own: Load, period: Int, allowed: Size) -> Bool {
+  var cores = Bins.new(2, demand.max_ticks)
+  cores.add(0, own)
+  cores.add(1, load(1, 1, period))  // This leaves room for a remainder, but not for a first piece.
+  task = plain.tasks([load(period - 1, period, period)])[0]
+  var alone = copy cores
+  is_found = offers.longest(edit alone, task, allowed) is not none
+
+  var quick = Search { effort: allowed, is_exact: false }
+  var exact = Search { effort: allowed, is_exact: true }
+  expected = exact.split(edit cores, task)
+  expect expected is not none and quick.split(edit cores, task) == expected
+  is_found
+}
+
+test "the split is the same whether the shortcut gets past its undecided tests or gives up" {
+  own = load(50_000, 100_000, 100_000)
+  undecided = each(7, 8, 9, 10)
+  handoff = 50_000 - undecided
+  allowed = plain.checkpoints_needed(
+    plain.one_core([own]).cores[0],
+    load(handoff, handoff, 100_001),
+  ) else panic("it fits")
+  expect is_found_by_shortcut(own, 100_001, allowed) == (undecided <= 8)
+}
+
+test "it's the same on a core that's just full enough for the shortcut, and on one that isn't" {
+  own = load(1, demand.max_ticks, demand.max_ticks)
+  period = Int(own.share()) + each(0, 1)
+  expect is_found_by_shortcut(own, period, effort) == (period == own.share())
+}
+
+test "it's the same when the shortcut's bound falls too slowly" {
+  expect not is_found_by_shortcut(
+    load(250_331_635, 423_587_866, 500_663_271),
+    2_588_833,
+    100_000_000,
+  )
+}
