@@ -1,7 +1,7 @@
 // What a core does, tick by tick from time 0. Nothing here runs. It's what the simulation is proved
 // against, and it has the proof that every job gets all of its time.
 import ./demand { passes }
-import ./pieces { Piece, loads_of }
+import ./pieces { Piece, Split, loads_of }
 
 part proofs/timeline
 
@@ -84,4 +84,25 @@ pub proof fn every_job_gets_its_time(all: [Piece], index: Int, job: Int) {
   never_early(all, index, job + 1, release + load.deadline)
   never_late(all, index, job, release + load.deadline)
   if job > 0 { never_late(all, index, job - 1, release) }
+}
+
+// There's no tick in which one core runs a task's first piece and another runs its remainder.
+pub proof fn split_task_runs_in_one_place(
+  split: Split,
+  sender: [Piece],
+  receiver: [Piece],
+  now: Int,
+) {
+  require can_run(sender), can_run(receiver), now >= 0
+  claim if running(sender, now) is some(one) and running(receiver, now) is some(other) {
+    sender[one] != split.first or receiver[other] != split.remainder
+  }
+
+  if running(sender, now) is some(one) and running(receiver, now) is some(other) {
+    nothing_is_overdue(sender, one, now)
+    nothing_is_overdue(receiver, other, now)
+    spec job = received(sender, now)[one] / sender[one].load.cost
+    spec other_job = received(receiver, now)[other] / receiver[other].load.cost
+    pieces.never_at_the_same_time(split, job, other_job, now)
+  }
 }
