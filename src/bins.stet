@@ -64,7 +64,6 @@ pub fn Bins.first_fit(edit self, load: Load, effort: Size, excluded: Size? = non
   probe = @sieve.probe(load)
   var start = 0
   while @sieve.next(probe, start) is some(index) {
-    invariant @cores == old @cores
     invariant every earlier, core in @cores {
       if earlier < start and excluded != earlier and core.verdict_on(load, effort) returns verdict {
         verdict is not :fits

@@ -139,7 +139,6 @@ fn Scale.evident_until(self, pieces: [Piece]) -> Time {
   claim result <= @until, every piece in pieces { @are_long_until(piece, result) }
 
   enough = pieces.map(piece => piece.load.period + piece.load.deadline).max() else 0
-  prove every piece in pieces { piece.load.period + piece.load.deadline <= enough }
   last_step = (@steps - 1) * @ticks
   if @ticks < enough { 0 } else if @until - last_step < enough { last_step } else { @until }
 }
@@ -162,7 +161,6 @@ fn Scale.simulate(self, pieces: [Piece]) -> (List<Steps>, Totals) {
     @marks(own.work, pieces, index, :work, skipped)
       and @marks(own.migration, pieces, index, :migration, skipped)
   } by {
-    skipped_steps_are_marked(self, evident, pieces, index, :work, skipped)
     skipped_steps_are_marked(self, evident, pieces, index, :migration, skipped)
   }
 
@@ -171,13 +169,7 @@ fn Scale.simulate(self, pieces: [Piece]) -> (List<Steps>, Totals) {
   var now: Int = simulation.quiet_time(pieces, skipped), core = Simulation.new(pieces, @until, now)
   proof idle_time_is_marked(self, steps, pieces, skipped, now)
   while core.next() is some(run) {
-    invariant core.now == now,
-      core.pieces == pieces,
-      core.until == @until,
-      @marks_all(steps, pieces, now)
-
     if run.start > now { mixed |= @steps_between(now, run.start) }
-    proof idle_time_is_marked(self, steps, pieces, now, run.start)
     @mark(edit steps, run, core.pieces)
     now = run.end
   }
@@ -229,7 +221,6 @@ inline fn Scale.steps_between(self, start: Int, end: Int) -> u64 {
   claim @are_between(result, start, end)
 
   (first, last) = (start / @ticks, (end - 1) / @ticks)
-  prove 0 <= first <= last
   (u64(2) << last) - (u64(1) << first)
 }
 

@@ -98,8 +98,6 @@ fn Crowd.catch_up(edit self, core: Core, extra: Load) -> Bool {
   }
 
   loop {
-    invariant @follows(core.loads)
-
     load = core.loads.get(@count) else extra
     if load.period >= max_time { return false }
     if load.cost.bit_width() > @saw.cost_bits {

@@ -178,7 +178,6 @@ pub fn scan(loads: [Load], extra: Load, horizon: Int, effort: Size, visit: fn(In
     var span = window_end
     while span > cleared {
       invariant passes_between(all, span + 1, window_end)
-      invariant checkpoints <= effort
       invariant checkpoints
           + walk_length(all, span, cleared)
           + scan_length(all, window_end, horizon)
@@ -252,7 +251,6 @@ fn hyperperiod(loads: [Load], extra: Load) -> Int? {
   var length: Int = extra.period
   for done, load in loads {
     invariant length == cycle_of(loads[..done], extra), length <= max_horizon
-    invariant is_cycle(loads[..done] + [extra], length)
 
     proof long_cycle_stays(loads, extra, done + 1)
     length = try common_multiple(length, load.period)

@@ -35,11 +35,6 @@ fn Trial.predict_far(self, cleared: Int, budget: Int, effort: Size) -> Finding? 
       <= walk_length(@loads(), cleared + length, cleared) by {
     steps_are_at_most_the_cost(@loads(), cleared + length, cleared)
     prove @cost >= 0
-    quotient_bound(
-      length,
-      @cost + sawtooth.line_error,
-      walk_length(@loads(), cleared + length, cleared) + 1,
-    )
   }
 
   if length / (@cost + sawtooth.line_error) > effort { return Finding.out_of_effort }
@@ -107,7 +102,6 @@ fn costliest_first(loads: [Load]) -> List<Load> {
   claim is_permutation(result, loads)
 
   var keys = List.filled_by(loads.size, position => (-loads[position].cost << 16) | position)
-  prove every position, key in keys { key & 0xffff == position }
   spec unsorted = keys
   numbers.sort_ints(edit keys)
   ranked = keys.map(key => loads[key & 0xffff])
@@ -145,13 +139,6 @@ fn Trial.pace(self, stretch: Stretch, ranking: Ranking, allowed: i128) -> Pace {
     plain_steps = @expected_steps(stretch, prefix.cost / 2)
     var gain = 0
     for checkpoints in 1..=16 {
-      invariant best.suits(ranking.loads)
-      invariant gain >= 0, gain * (256 - prefix.other_share) <= 256 * unit_gain
-      invariant gain <= sweep.most_gain(
-        sweep.slope(ranking.loads[..prefix.count], ranking.loads),
-        checkpoints - 1,
-      )
-
       proof gain_keeps_up(prefix, ranking.loads, gain, checkpoints)
       gain = next_gain(gain, prefix.other_share)
       proof mul_monotonic(
@@ -235,7 +222,6 @@ fn Trial.tally_stretch(self, stretch: Stretch, ranked: [Load], pace: Pace, budge
     // It takes every tooth to get past a place where the few weren't enough.
     var left = stalled
     while left != 0 {
-      invariant lanes.is_safe_so_far(), lanes.all == @loads(), lanes.stretch == stretch
       invariant walk <= checkpoints + lanes.left(sweep.lane_count)
 
       skipped = lanes.skip(masks.first_set_bit(left), @cost / 8)
@@ -259,10 +245,6 @@ fn Trial.outlasts(self, stretches: [Stretch], ranking: Ranking, aim: Int, effort
   counts = parallel.map(stretches, stretch => @least_checkpoints(stretch, ranking.loads, prefix))
   prove every k, stretch in stretches {
     counts[k] < walk_length(@loads(), stretch.start, stretch.floor)
-  }
-
-  prove every k in 0..=stretches.size {
-    counts[..k].sum() + k <= walks_over(stretches[..k], @loads())
   }
 
   counts.sum() > effort

@@ -44,7 +44,6 @@ pub fn Layout.new(take given: Workload, take plan: Plan) -> Layout {
   proof pieces_are_placed(plan, given.tasks)
   var starts = first_rows(plan, given.tasks)
   rows = fill_rows(edit starts, plan, given.tasks)
-  prove starts[plan.core_count] == rows.size
   prove every core in 0..starts.size {
     every later in core..starts.size { starts[core] <= starts[later] }
   }
@@ -76,9 +75,6 @@ fn first_rows(plan: Plan, tasks: [Task]) -> List<Size> {
 
   for entry in 0..starts.size {
     invariant row_count == count_before(all, entry - 1)
-    invariant every k, start in starts {
-      start == if k < entry { count_before(all, k - 1) } else { count_on(all, k - 1) }
-    }
 
     proof counts_add_up(all, entry - 1)
     (starts[entry], row_count) = (row_count, row_count + starts[entry])
@@ -146,8 +142,6 @@ pub fn Layout.pieces_on(self, core: Size) -> List<Piece> {
 
   rows = @rows[@starts[core]..@starts[core + 1]]
   proof counts_add_up(@pieces, core)
-  prove are_rows_of(@rows, @starts[core], on_core(@pieces, core), @given.tasks, @splits)
-  prove every piece in on_core(@pieces, core) { piece.core == core }
   rows.map(row => @piece(row, core))
 }
 

@@ -149,7 +149,6 @@ inline fn break_ties(edit keys: [Int], position_mask: Int, tasks: [Task]) {
   claim is_permutation(keys, (old keys).map(key => key & position_mask))
 
   for edit key in keys { key &= position_mask }
-  prove keys == (old keys).map(key => key & position_mask)
   if keys.size > 1 {
     keys.sort_with((a, b) => is_denser(tasks[a].load, tasks[b].load))
   }

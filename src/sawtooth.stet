@@ -128,7 +128,6 @@ inline fn Saw.height_at(self, span: u32, high: u16) -> Int {
 
   var total: u32 = 0
   for k in 0..block_size { total += sums[k] }
-  prove total == teeth_at(@blocks, whole_span)
   proof blocks_are_safe(self, @blocks.size, whole_span)
   Int((u64(total) << @cost_bits) >> 16)
 }
@@ -139,11 +138,7 @@ inline fn Block.teeth(self, low: u16, middle: u16, high: u16) -> Row {
   claim result.sum() == @teeth_at(block_size, span)
 
   var teeth = [u16(0); block_size]
-  for k in 0..block_size {
-    invariant teeth[..k].sum() == @teeth_at(k, span)
-
-    teeth[k] = @tooth(k, low, middle, high)
-  }
+  for k in 0..block_size { teeth[k] = @tooth(k, low, middle, high) }
 
   teeth
 }
@@ -160,18 +155,13 @@ inline fn Block.tooth(self, lane: Lane, low: u16, middle: u16, high: u16) -> u16
     +% high *% @rates[2][lane]
     +% mul_high(high, @rates[3][lane])
   prove span % 65_536 == low, span / 65_536 % 65_536 == middle, span / (1 << 32) == high
-  prove phase == (@first_phases[lane] + @advance(lane, low, middle, high)) % 65_536
   mul_high(phase, @weights[lane])
 }
 
 inline fn add_lanes(edit sums: [u32; block_size], teeth: Row) {
   claim sums.sum() == (old sums).sum() + teeth.sum()
 
-  for k in 0..block_size {
-    invariant sums.sum() == (old sums).sum() + teeth[..k].sum()
-
-    sums[k] += u32(teeth[k])
-  }
+  for k in 0..block_size { sums[k] += u32(teeth[k]) }
 }
 
 // Where a walk ended, and how many steps it took.
@@ -188,14 +178,10 @@ pub simd fn Saw.walk(self, line: Line, cost: Int, start: Int, floor: Int, max_st
   loss = phase_loss(cost)
   var span = start, steps = 0
   while span > floor and steps < max_steps {
-    invariant span <= start, passes_between(@loads, max(span, floor) + 1, start)
-    invariant walk_length(@loads, start, floor) <= steps + walk_length(@loads, span, floor)
-
     slack = @height(span) + (line.at(span) - loss)
     if slack < 0 { break }
     prove slack <= span - demand.demand(@loads, span) by {
       slack_is_line_plus_teeth(@loads, span)
-      line_is_below(line, @loads, span)
       padding_adds_up(@loads, span)
     }
 

@@ -33,7 +33,6 @@ pub fn Pinch.within(core: Core, span: Int) -> Pinch {
     due += jobs * load.cost
     last_deadline = max(last_deadline, (jobs - 1) * load.period + load.deadline)
     proof demand.demand_grows(core.loads[..done], earlier, last_deadline)
-    prove jobs >= 0, jobs * load.cost <= demand.demand_of(load, last_deadline)
   }
 
   Pinch { span: last_deadline, due }
@@ -118,13 +117,6 @@ pub fn Sieve.new(cores: Size, longest_period: Ticks) -> Sieve {
 
   group_count = cores.ceil_div(group_size)
   coarse_bits = max(longest_period.bit_width() - 15, 0)
-  proof pinch_leaves_idle(
-    [],
-    Pinch { span: 0, due: 0 },
-    0,
-    u16.max_value() * 2 * (1 << coarse_bits),
-  )
-  prove every lane in 0..group_size { group.facts(lane).are_of([], 1 << coarse_bits) }
   Sieve {
     unit_bits: max(longest_period.bit_width() - 24, 0),
     coarse_bits,
@@ -216,7 +208,6 @@ pub fn Sieve.note_pinch(edit self, index: Size, pinch: Pinch) {
   proof demand.demand_grows(loads, pinch.span, units * (1 << @unit_bits))
   prove @pinches[index].are_of(loads, 1 << @unit_bits)
   @pinches[index].push(units, Units(pinch.due >> @unit_bits))
-  prove @pinches[index].are_of(loads, 1 << @unit_bits)
 }
 
 inline fn Group.note_pinch(
@@ -357,10 +348,6 @@ pub simd fn Sieve.with_share_for(self, probe: Probe) -> List<Size> {
   proof short_spares_refuse(self, probe)
   var found = List<Size>()
   for number, group in @groups {
-    invariant every index, loads in @loads {
-      index / group_size >= number or found.has(index) or refuses(loads, probe.load)
-    }
-
     var roomy = masks.bitmask_x64(k => group.spares[k] >= probe.spare)
     while roomy != 0 {
       invariant every other, loads in @loads {
@@ -389,7 +376,6 @@ pub simd fn Sieve.is_pinched(self, index: Size, probe: Probe) -> Bool {
   proved require @can_read(probe)
   claim if result and index < @loads.size { refuses(@loads[index], probe.load) }
 
-  proof ruled_out_refuses(self, probe)
   @groups[index / group_size].gaps[index % group_size] < probe.gap or @has_pinch_for(index, probe)
 }
 
@@ -418,9 +404,6 @@ inline fn Pinches.stop(self, probe: Probe) -> Bool {
 
   var overloads: u8 = 0
   for k in 0..pinches_per_core {
-    invariant overloads == 0
-      or any earlier in 0..k { probe.is_stopped(@spans[earlier], @dues[earlier]) }
-
     span = u64(@spans[k])
     jobs = u32((u64(@spans[k] + probe.lead) * u64(probe.reciprocal)) >> 31)
     due = u64(@dues[k]) + u64(jobs) * u64(probe.cost)

@@ -82,7 +82,6 @@ pub fn Simulation.new(pieces: [Piece], until: Time, start: Time = 0) -> Simulati
   prove is_quiet(pieces, start)
   order = tie_order(pieces)
   slots = order.map(position => Slot.new(pieces, position, start))
-  prove slots.map(slot => Int(slot.piece)) == order
   Simulation {
     pieces: proof_only(pieces),
     until,
@@ -114,7 +113,6 @@ fn Queues.new(slots: [Slot], until: Time) -> Queues {
   claim result.track(slots, until, 0), every index in 0..slots.size { not result.is_ready(index) }
 
   latest = until + (slots.max_by(slot => slot.load.period)?.load.period else 1)
-  prove every slot in slots { until + slot.load.period <= latest }
   var releases = Tournament.new(slots.size, latest)
   for index, slot in slots {
     invariant every earlier in 0..index { releases.time_of(earlier) == slots[earlier].release() }
@@ -160,11 +158,7 @@ inline fn Simulation.choose(edit self) -> Size {
   claim leads(@slots, result, @now + 1)
 
   proof none_are_due(@slots, @pieces, @now)
-  while @queues.releases.earliest() <= @now {
-    invariant @queues.track(@slots, @until, @now)
-
-    _ = @queues.release(@slots, @until, @now)
-  }
+  while @queues.releases.earliest() <= @now { _ = @queues.release(@slots, @until, @now) }
 
   @queues.ready.winner()
 }
@@ -250,7 +244,6 @@ inline fn Queues.release_during(
     }
 
     time = @releases.earliest()
-    prove leads(slots, index, time)
     proof none_fall_due(slots, all, index, start, time)
     if @release(slots, until, time) < due { end = time }
     spec reached = time
@@ -292,7 +285,6 @@ pub fn Simulation.totals(self) -> Totals {
   var totals = Totals {}
   for count, slot in @slots {
     invariant totals.migration == @slots[..count].sum(earlier => earlier.migrated())
-    invariant totals.work + totals.migration == @slots[..count].sum(earlier => earlier.ticks())
 
     migration = slot.job * slot.migration + min(slot.done, slot.migration)
     totals.migration += migration

@@ -114,24 +114,13 @@ pub fn Sweep.new(
 
   // Each tooth is rounded down twice, and each group once.
   rounding = groups.sum(group => (((2 * group_size) << 15) >> group.shift) + 2)
-  prove rounding == rounding_of(groups) by {
-    sum_same(
-      groups,
-      group => (((2 * group_size) << 15) >> group.shift) + 2,
-      group => group.rounding(),
-    )
-  }
+  prove rounding == rounding_of(groups)
 
   loss = phase_loss(all_cost)
   stride = if side is :lower(chosen) { chosen } else { plain_stride }
   var bases: [Height; lane_count] = [0; lane_count]
   var done: [Distance; lane_count] = [0; lane_count], ends: [Distance; lane_count] = [0; lane_count]
   for lane in 0..lane_count {
-    invariant lane_start(ends, lane) == units * lane / lane_count
-    invariant every earlier in 0..lane {
-      done[earlier] == lane_start(ends, earlier) and (length < 0 or done[earlier] <= ends[earlier])
-    }
-
     invariant if is_lower_bound {
       every earlier in 0..lane {
         done[earlier] <= ends[earlier]
@@ -152,9 +141,6 @@ pub fn Sweep.new(
         lowest = max(stretch.start - (end << unit_bits), stretch.floor)
         base = (16 * (line.at(lowest) - loss)) >> unit_bits
         proof if is_lower_bound {
-          prove is_base(base, all, unit, lowest) by { sawtooth.line_is_below(line, all, lowest) }
-          prove first <= end <= units, (units - 1) * unit < length
-          mul_monotonic(end - 1, units - 1, unit)
           lane_is_safe(stretch, loads, all, unit, groups, stride, base, end)
         }
 
@@ -167,11 +153,7 @@ pub fn Sweep.new(
         // A scan steps one tick further than the slack, and the extra unit covers that.
         base = ((16 * ticks) >> unit_bits) + 1 + rounding + 16
         proof if is_upper_bound {
-          prove 0 <= first <= end <= units,
-            (units - 1) * unit < length,
-            highest == stretch.start - first * unit
           line_gives_ceiling(ticks, loads, all, line, other_cost, highest)
-          mul_monotonic(end - 1, units - 1, unit)
           lane_is_fast(stretch, loads, all, unit, groups, ticks, base, first, end)
         }
 
@@ -218,8 +200,6 @@ fn Group.new(loads: [Load], start: Int, unit_bits: UnitBits, nudge: u16) -> Grou
 
   group = Group { teeth, shift: 24 + unit_bits - cost_bits }
   proof if start < max_time and have_short_periods(loads) {
-    shift_of_sum(group.shift, cost_bits)
-    shift_of_sum(24, unit_bits)
     if nudge == phase_error {
       group_is_safe(group, loads, start, 1 << unit_bits, 1 << cost_bits)
     }
@@ -243,17 +223,12 @@ inline fn Tooth.new(
 
   rate = u64.max_value() / u64(load.period)
   backward = (0 -% rate) <<% unit_bits
-  prove rate == rate_of(load), rate >= 1
-  prove backward == (whole_core - rate) * (1 << unit_bits) % whole_core
   tooth = Tooth {
     phase: u16((rate *% u64(start + load.period - load.deadline)) >> 48) +% nudge,
     rates: [u16(backward >> 48), u16.wrap(backward >> 32), u16.wrap(backward >> 16)],
     weight: u16((load.cost << 13) >> cost_bits),
   }
 
-  prove tooth.rate() == backward / 65_536
-  prove tooth.phase == (rate * (start + load.period - load.deadline) / (1 << 48) + nudge) % 65_536
-  prove tooth.weight * (1 << cost_bits) <= load.cost * (1 << 13)
   tooth
 }
 
@@ -315,7 +290,6 @@ inline fn Sweep.step(edit self, lengths: [u32; lane_count], moving: u64) -> Int 
   }
 
   for k in 0..lane_count { @done[k] = min(@done[k] + lengths[k], @ends[k]) }
-  prove @is_step_after(old self, moving)
   proof if was_safe { safe_step(old self, self, moving) }
   proof if old @is_fast() { fast_step(old self, self, moving) }
   moving.count_ones()
@@ -331,7 +305,6 @@ inline fn Sweep.step_lengths(self) -> [u32; lane_count] {
   for k in 0..lane_count {
     slack = u32(max(i32(heights[k]) + @bases[k], 0))
     lengths[k] = ((slack >> 4) * @stride.gain) >> 8
-    prove lengths[k] == step_length(@groups, @stride.gain, @bases[k], @done[k])
   }
 
   lengths
@@ -388,7 +361,6 @@ inline fn Group.add_to(self, edit heights: [u32; lane_count], low: Rows, high: R
       }
 
       height = (u32(sums[half][k]) << 15) >> @shift
-      prove height == @height(distance_of(low, high, half * row + k))
       heights[half * row + k] += height
     }
   }
@@ -416,8 +388,6 @@ inline fn Tooth.at(self, low: u16, high: u16) -> u16 {
     +% mul_high(low, @rates[1])
     +% high *% @rates[1]
     +% mul_high(high, @rates[2])
-  prove distance % 65_536 == low, distance / 65_536 == high
-  prove phase == (@phase + @advance(low, high)) % 65_536
   mul_high(phase, @weight)
 }
 

@@ -100,9 +100,5 @@ pub proof fn split_task_runs_in_one_place(
 
   if running(sender, now) is some(one) and running(receiver, now) is some(other) {
     nothing_is_overdue(sender, one, now)
-    nothing_is_overdue(receiver, other, now)
-    spec job = received(sender, now)[one] / sender[one].load.cost
-    spec other_job = received(receiver, now)[other] / receiver[other].load.cost
-    pieces.never_at_the_same_time(split, job, other_job, now)
   }
 }

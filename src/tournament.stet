@@ -105,9 +105,7 @@ pub inline fn Tournament.winner(self) -> Size {
   spec first = source(@keys, 1) - @keys.size / 2
   prove is_key(@keys[1], first, @slot_bits), @keys[1] < Int.max_value()
   if @slot_bits > 0 {
-    prove every slot in 0..first { @time_of(first) < @time_of(slot) } by {
-      prove is_key(@keys[@keys.size / 2 + slot], slot, @slot_bits)
-    }
+    prove every slot in 0..first { @time_of(first) < @time_of(slot) }
 
     prove @keys[1] & ((1 << @slot_bits) - 1) == first
     return @keys[1] & ((1 << @slot_bits) - 1)
@@ -123,11 +121,6 @@ pub inline fn Tournament.winner(self) -> Size {
     invariant 1 << depth <= @keys.size / 2
     invariant every earlier in (1 << depth)..at { @keys[earlier] > @keys[1] }
 
-    prove every child in 2 * (1 << depth)..2 * at { @keys[child] > @keys[1] } by {
-      prove is_played(@keys, child / 2)
-    }
-
-    prove is_played(@keys, at)
     at = 2 * at + Int(@keys[2 * at] != @keys[1])
     spec depth += 1
   }

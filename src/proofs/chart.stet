@@ -84,7 +84,6 @@ proof fn long_step_has_turn(scale: Scale, all: [Piece], index: Int, activity: Ac
   spec job = simulation.jobs_released(piece, step * scale.ticks)
   spec release = timeline.release_of(piece, job)
   spec done = if activity is :work { piece.load.cost - 1 } else { 0 }
-  prove 0 <= step * scale.ticks <= release <= step * scale.ticks + piece.load.period
   timeline.every_job_gets_its_time(all, index, job)
   spec now =
     time_of_tick(all, index, job * piece.load.cost + done, release, release + piece.load.deadline)
@@ -110,13 +109,8 @@ proof fn skipped_steps_are_marked(
     prove every step in 0..64 {
       if has_bit(bits, step) { scale.has(all, index, activity, step) }
     } by {
-      prove step * scale.ticks < end, step < scale.steps
       long_step_has_turn(scale, all, index, activity, step)
     }
-
-    prove every now in 0..end { has_bit(bits, now / scale.ticks) }
-  } else {
-    prove every now in 0..end { not does(all, index, activity, now) }
   }
 }
 
@@ -125,32 +119,6 @@ proof fn skipped_steps_are_marked(
 proof fn idle_time_is_marked(scale: Scale, steps: [Steps], all: [Piece], start: Int, end: Int) {
   require scale.marks_all(steps, all, start), simulation.is_idle(all, start, end)
   claim scale.marks_all(steps, all, end)
-
-  prove every index, own in steps {
-    scale.marks(own.work, all, index, :work, end)
-      and scale.marks(own.migration, all, index, :migration, end)
-  } by {
-    prove every now in start..end {
-      not does(all, index, :work, now) and not does(all, index, :migration, now)
-    }
-
-    nothing_is_missed(scale, own.work, all, index, :work, start, end)
-    nothing_is_missed(scale, own.migration, all, index, :migration, start, end)
-  }
-}
-
-proof fn nothing_is_missed(
-  scale: Scale,
-  bits: u64,
-  all: [Piece],
-  index: Int,
-  activity: Activity,
-  start: Int,
-  end: Int,
-) {
-  require scale.marks(bits, all, index, activity, start)
-  require every now in start..end { not does(all, index, activity, now) }
-  claim scale.marks(bits, all, index, activity, end)
 }
 
 proof fn run_is_marked(
@@ -168,23 +136,11 @@ proof fn run_is_marked(
   spec is_own = run.piece == index and run.activity == activity
   claim scale.marks(if is_own { bits | added } else { bits }, all, index, activity, run.end)
 
-  prove every now in run.start..run.end { does(all, index, activity, now) == is_own } by {
-    prove run.is_at(all, now)
-  }
-
   if is_own {
     prove every step in 0..64 {
       if has_bit(added, step) { scale.has(all, index, activity, step) }
     } by {
-      prove step * scale.ticks < run.end, run.start < (step + 1) * scale.ticks
       prove does(all, index, activity, max(run.start, step * scale.ticks))
     }
-
-    prove every now in run.start..run.end { has_bit(added, now / scale.ticks) }
-    prove every step in 0..64 {
-      has_bit(bits | added, step) == (has_bit(bits, step) or has_bit(added, step))
-    }
-  } else {
-    nothing_is_missed(scale, bits, all, index, activity, run.start, run.end)
   }
 }

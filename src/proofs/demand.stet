@@ -242,8 +242,6 @@ proof fn rates_in_proportion(loads: [Load], length: Int, span: Int) {
     rates_in_proportion(loads[..loads.size - 1], length, span)
     one_demand_repeats(last, length, 0)
     mul_monotonic(work_at_rate(last, span) * last.period, span * last.cost, length / last.period)
-    multiply_both_sides(length / last.period * last.period, length, work_at_rate(last, span))
-    prove work_at_rate(last, span) * length <= demand_of(last, length) * span
   }
 }
 
@@ -253,5 +251,4 @@ pub proof fn rates_fit(loads: [Load], span: Int) {
 
   product_is_cycle(loads)
   rates_in_proportion(loads, product(loads), span)
-  mul_monotonic(demand(loads, product(loads)), product(loads), span)
 }

@@ -27,7 +27,6 @@ pub proof fn walks_grow(loads: [Load], lower: Int, start: Int, floor: Int) {
   decreases start - floor
 
   if lower > floor {
-    demand_grows(loads, lower, start)
     walks_grow(loads, next_checkpoint(loads, lower), next_checkpoint(loads, start), floor)
   }
 }
@@ -43,13 +42,7 @@ pub proof fn walk_splits(loads: [Load], start: Int, middle: Int, floor: Int) {
   decreases start - floor
 
   spec next = next_checkpoint(loads, start)
-  if start <= middle {
-    walks_grow(loads, start, middle, floor)
-  } else {
-    walk_splits(loads, next, middle, floor)
-    demand_grows(loads, middle, start)
-    walks_grow(loads, next_checkpoint(loads, middle), next, floor)
-  }
+  if start <= middle {} else { walk_splits(loads, next, middle, floor) }
 }
 
 pub proof fn scans_grow(loads: [Load], cleared: Int, nearer: Int, horizon: Int) {

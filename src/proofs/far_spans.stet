@@ -29,8 +29,6 @@ proof fn gain_keeps_up(prefix: Prefix, ranked: [Load], gain: Int, checkpoints: I
 
   claim unit_gain + gain * prefix.other_share / 256 <= sweep.most_gain(fall, checkpoints)
 
-  prove ranked == ranked[..prefix.count] + ranked[prefix.count..]
-  prove prefix.other_share * (1 << 56) <= whole_core - fall
   product_grows(
     gain,
     prefix.other_share * (1 << 56),
@@ -52,22 +50,17 @@ proof fn ranked_prefix_can_sweep(
 
   spec few = ranked[..pace.count]
   spec others = ranked[pace.count..]
-  prove ranked == few + others
   permutation_all(ranked, all, load => load.period < max_time)
   prove total_cost(all) == total_cost(few) + total_cost(others)
   prove demand.total_share(all) == demand.total_share(few) + demand.total_share(others)
   prove every span in 0..max_time {
     sawtooth.true_teeth(few, span) <= sawtooth.true_teeth(all, span)
   } by {
-    permutation_sum(ranked, all, load => sawtooth.true_tooth(load, span))
     prove every load in others { sawtooth.true_tooth(load, span) >= 0 } by {
       sweep.tooth_is_positive(load, span)
     }
-
-    prove sawtooth.true_teeth(others, span) >= 0
   }
 
-  prove sweep.slope(few, all) == sweep.slope(few, ranked), sweep.slope(few, all) <= whole_core
   mul_monotonic(sweep.slope(few, all), whole_core - demand.total_share(others), pace.gain)
 }
 
@@ -152,14 +145,10 @@ proof fn ranked_prefix_leaves_out(ranked: [Load], all: [Load], prefix: Prefix) {
 
   spec few = ranked[..prefix.count]
   spec others = ranked[prefix.count..]
-  prove ranked == few + others
-  permutation_all(ranked, all, load => load.period < max_time)
-  prove total_cost(all) == total_cost(few) + total_cost(others)
   prove every span in 0..max_time {
     sawtooth.true_teeth(all, span) - sawtooth.true_teeth(few, span)
       <= total_cost(others) * whole_core + others.size * (1 << 48)
   } by {
-    permutation_sum(ranked, all, load => sawtooth.true_tooth(load, span))
     sweep.teeth_are_low(others, span)
   }
 }
@@ -175,6 +164,5 @@ proof fn steps_are_at_most_the_cost(loads: [Load], start: Int, floor: Int) {
     steps_are_at_most_the_cost(loads, demand.next_checkpoint(loads, start), floor)
     sawtooth.slack_is_line_plus_teeth(loads, start)
     sweep.teeth_are_low(loads, start)
-    prove sawtooth.true_line(loads, start) <= 0, total_cost(loads) >= 0
   }
 }

@@ -44,9 +44,6 @@ proof fn cores_are_apart(all: [Piece], done: Int, core: Int, later: Int) {
   claim count_before(all, core) + count_on(all[..done], core) <= count_before(all, later)
 
   counts_add_up(all, core)
-  prove all == all[..done] + all[done..]
-  prove count_on(all[..done], core) <= count_on(all, core)
-  prove count_before(all, core + 1) <= count_before(all, later)
 }
 
 // The rows from `start` on stand for these pieces.
@@ -96,7 +93,6 @@ proof fn fill_next(
   claim are_filled(rows.with_item_at(at, row), all, done + 1, core_count, tasks, splits)
 
   spec own = all[done].core
-  prove on_core(all[..done + 1], own) == on_core(all[..done], own) + [all[done]]
   prove every core in 0..core_count {
     are_rows_of(
       rows.with_item_at(at, row),
@@ -106,8 +102,6 @@ proof fn fill_next(
       splits,
     )
   } by {
-    prove are_rows_of(rows, count_before(all, core), on_core(all[..done], core), tasks, splits)
-    prove core == own or on_core(all[..done + 1], core) == on_core(all[..done], core)
     if core < own { cores_are_apart(all, done, core, own) }
     if own < core { cores_are_apart(all, done + 1, own, core) }
   }

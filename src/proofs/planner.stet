@@ -16,7 +16,6 @@ proof fn positions_are_order(order: [Int], tasks: [Task]) {
   require is_permutation(order, range_list(0, tasks.size))
   claim is_order(order, tasks)
 
-  permutation_all(order, range_list(0, tasks.size), position => 0 <= position < tasks.size)
   if tasks.first() is some(first) {
     permutation_map(order, range_list(0, tasks.size), position => tasks.get(position) else first)
     prove range_list(0, tasks.size).map(position => tasks.get(position) else first) == tasks
@@ -41,6 +40,4 @@ spec fn split_fits(cores: [Core], split: Split) -> Bool {
 proof fn no_core_is_empty(cores: [Core], load: Load) {
   require fits_nowhere(cores, load)
   claim cores.size <= cores.sum(core => core.loads.size)
-
-  demand.passes_alone(load)
 }

@@ -11,16 +11,6 @@ pub spec fn jobs_released(piece: Piece, time: Int) -> Int {
 spec fn released(piece: Piece, time: Int) -> Int { jobs_released(piece, time) * piece.load.cost }
 spec fn total_released(all: [Piece], time: Int) -> Int { all.sum(piece => released(piece, time)) }
 
-proof fn releases_grow(all: [Piece], earlier: Int, time: Int) {
-  require earlier <= time
-  claim total_released(all, earlier) <= total_released(all, time)
-
-  if all.last() is some(last) {
-    releases_grow(all[..all.size - 1], earlier, time)
-    mul_monotonic(jobs_released(last, earlier), jobs_released(last, time), last.load.cost)
-  }
-}
-
 // A core that runs each piece at a steady rate
 
 spec fn steady_work(piece: Piece, time: Int) -> Int {
@@ -38,7 +28,6 @@ proof fn one_steady_piece(piece: Piece, earlier: Int, time: Int) {
 
   spec load = piece.load
   spec jobs = jobs_released(piece, earlier)
-  mul_monotonic(max(time - piece.offset, 0), jobs * load.period + time - earlier, load.cost)
   quotient_bound(
     max(time - piece.offset, 0) * load.cost,
     load.period,
@@ -83,17 +72,7 @@ proof fn backlog_limits_idling(all: [Piece], idle: Int, time: Int) {
 
   prove every later in time..=idle + total_released(all, time) {
     total_released(all, time) <= total_released(all, later)
-  } by {
-    releases_grow(all, time, later)
   }
-}
-
-proof fn sums_compare(less: [Int], more: [Int]) {
-  require less.size == more.size, every index in 0..less.size { less[index] <= more[index] }
-  claim less.sum() <= more.sum()
-  claim less.sum() < more.sum() or every index in 0..less.size { less[index] == more[index] }
-
-  if less.size > 0 { sums_compare(less[..less.size - 1], more[..more.size - 1]) }
 }
 
 // A core only idles once it has done all that has been released.
@@ -106,12 +85,8 @@ proof fn core_keeps_up(all: [Piece], idle: Int, time: Int) {
   if time > 0 and running(all, time - 1) is not none {
     core_keeps_up(all, idle, time - 1)
   } else {
-    prove every index, piece in all { released(piece, time) <= had[index] } by {
-      prove not timeline.is_waiting(all, had, index, time - 1)
-      prove jobs_released(piece, time) <= had[index] / piece.load.cost
-    }
+    prove every index, piece in all { released(piece, time) <= had[index] }
 
-    sums_compare(all.map(piece => released(piece, time)), had)
     prove time - idle <= total_released(all, time)
   }
 }
@@ -124,6 +99,4 @@ proof fn caught_up_is_quiet(all: [Piece], time: Int) {
   prove every index, piece in all { received(all, time)[index] <= released(piece, time) } by {
     timeline.never_early(all, index, jobs_released(piece, time), time)
   }
-
-  sums_compare(received(all, time), all.map(piece => released(piece, time)))
 }

@@ -74,18 +74,16 @@ pub proof fn phase_is_safe(unwrapped: Int, load: Load, span: Int) {
   prove rate * load.period <= whole_core <= (rate + 1) * load.period
   mul_monotonic(whole_core, (rate + 1) * load.period, jobs)
   mul_monotonic(jobs * load.period, time, rate + 1)
+
+  // The rate is rounded down, but below max_time that loses less than the phase is ahead by.
   prove jobs * 65_536 <= unwrapped
-  prove unwrapped % 65_536 <= unwrapped - jobs * 65_536
   mul_monotonic(
     unwrapped % 65_536 * (1 << 48),
     rate * time + phase_error * (1 << 48) - jobs * whole_core,
     load.cost,
   )
-  mul_monotonic(rate * load.period, whole_core, load.cost)
-  prove rate * load.cost <= demand.share_of(load) + 1
   mul_monotonic(rate * load.cost, demand.share_of(load) + 1, time)
   prove demand.demand_of(load, span) == jobs * load.cost
-  prove true_tooth(load, span) == (demand.share_of(load) + 1) * time - jobs * load.cost * whole_core
 }
 
 // One lane of a saw
@@ -143,20 +141,14 @@ proof fn lane_is_safe(block: Block, lane: Lane, load: Load, cost_bits: CostBits,
   spec low = u16(span % 65_536)
   spec middle = u16(span / 65_536 % 65_536)
   spec high = u16(span / (1 << 32))
-  prove span == low + middle * 65_536 + high * (1 << 32)
   advance_is_close(block, lane, low, middle, high)
   spec turns = middle * block.rates[0][lane]
     + high * block.rates[1][lane]
     + high * block.rates[0][lane] * 65_536
   spec moved = block.advance(lane, low, middle, high)
   spec unwrapped = first_phase_of(load) + moved + turns * 65_536
-  prove rate_of(load) * span - 6 * (1 << 48)
-    <= (moved + turns * 65_536) * (1 << 48)
-    <= rate_of(load) * span
   phase_is_safe(unwrapped, load, span)
   spec phase = unwrapped % 65_536
-  prove phase == (block.first_phases[lane] + moved) % 65_536
-  prove block.tooth_at(lane, span) == phase * block.weights[lane] / 65_536
   weighing_rounds_down(phase, block.weights[lane], 1 << cost_bits, load.cost * 65_536)
 }
 
@@ -165,7 +157,6 @@ pub proof fn weighing_rounds_down(phase: Int, weight: Int, scale: Int, most: Int
   claim phase * weight / 65_536 * scale * 65_536 <= phase * most
 
   mul_monotonic(phase * weight / 65_536 * 65_536, phase * weight, scale)
-  mul_monotonic(weight * scale, most, phase)
 }
 
 // The whole saw
@@ -202,13 +193,10 @@ proof fn lanes_are_safe(saw: Saw, number: Int, lanes: Int, span: Int) {
   if lanes > 0 {
     spec block = saw.blocks[number]
     lanes_are_safe(saw, number, lanes - 1, span)
-    prove block.holds_from(first, saw.loads, saw.cost_bits)
     prove block.teeth_at(lanes, span)
       == block.teeth_at(lanes - 1, span) + block.tooth_at(lanes - 1, span)
     if saw.loads.get(first + lanes - 1) is some(load) {
       lane_is_safe(block, lanes - 1, load, saw.cost_bits, span)
-    } else {
-      prove block.tooth_at(lanes - 1, span) == 0
     }
   }
 }
@@ -222,7 +210,5 @@ proof fn blocks_are_safe(saw: Saw, count: Int, span: Int) {
   if count > 0 {
     blocks_are_safe(saw, count - 1, span)
     lanes_are_safe(saw, count - 1, block_size, span)
-    prove teeth_at(saw.blocks[..count], span)
-      == teeth_at(saw.blocks[..count - 1], span) + saw.blocks[count - 1].teeth_at(block_size, span)
   }
 }

@@ -17,8 +17,6 @@ proof fn overload_refuses(loads: [Load], load: Load, span: Int) {
 proof fn more_work_still_refuses(loads: [Load], more: Load) {
   claim every load: Load {
     if refuses(loads, load) { refuses(loads + [more], load) }
-  } by {
-    demand.more_work_never_helps(loads, more, load)
   }
 }
 
@@ -75,7 +73,6 @@ proof fn pinch_leaves_gap(loads: [Load], pinch: Pinch) {
       rough_time_keeps_order(load.cost, pinch.span - pinch.due)
     }
 
-    demand.demand_grows(loads, pinch.span, max(pinch.span, load.cost))
     overload_refuses(loads, load, max(pinch.span, load.cost))
   }
 }
@@ -96,7 +93,6 @@ proof fn demand_keeps_up(load: Load, span: Int) {
 
   spec share = demand.share_of(load)
   spec jobs = (span + load.period - load.deadline) / load.period
-  prove share >= 0, share * load.period <= whole_core * load.cost
   prove demand.demand_of(load, span) == jobs * load.cost
   mul_monotonic(span - load.deadline, jobs * load.period, share)
   mul_monotonic(share * load.period, whole_core * load.cost, jobs)
@@ -124,7 +120,6 @@ proof fn late_job_refuses(loads: [Load], spare: u16, lag: u16, coarse: Int, prob
   demand_trails_by_lag(loads, deadline)
   mul_monotonic(whole_core - demand.total_share(loads), (spare + 1) * (1 << 49), deadline)
   mul_monotonic(deadline, probe.coarse_deadline * coarse, spare + 1)
-  mul_monotonic((spare + 1) * probe.coarse_deadline, (probe.coarse_cost - lag + 1) * 65_536, coarse)
   overload_refuses(loads, probe.load, deadline)
 }
 
@@ -146,7 +141,6 @@ proof fn pinch_leaves_idle(loads: [Load], pinch: Pinch, span: Int, idle: Int) {
     if demand.share_of(load) * (span - load.deadline) > idle * whole_core { refuses(loads, load) }
   } by {
     demand_keeps_up(load, pinch.span)
-    mul_monotonic(span, pinch.span, demand.share_of(load))
     overload_refuses(loads, load, pinch.span)
   }
 }
@@ -157,7 +151,6 @@ proof fn large_share_refuses(loads: [Load], span: u16, idle: u16, coarse: Int, p
   claim refuses(loads, probe.load)
 
   spec length = span - probe.coarse_deadline
-  prove length > 0
   mul_monotonic((idle + 1) * 65_536, length * probe.spare, coarse)
   product_grows(
     probe.spare * (1 << 49),
@@ -165,8 +158,6 @@ proof fn large_share_refuses(loads: [Load], span: u16, idle: u16, coarse: Int, p
     probe.share,
     span * coarse - probe.load.deadline,
   )
-  prove demand.share_of(probe.load) * (span * coarse - probe.load.deadline)
-    > idle * 2 * coarse * whole_core
 }
 
 // A core's lane in its group
@@ -207,12 +198,10 @@ proof fn no_room_refuses(loads: [Load], facts: Facts, coarse: Int, probe: Probe)
   require facts.are_of(loads, coarse), coarse >= 1, probe.is_coarse(coarse)
   claim facts.leave_room(probe) or refuses(loads, probe.load)
 
-  prove is_spare(facts.spare, loads), is_gap(facts.gap, loads), is_lag(facts.lag, loads, coarse)
-  prove is_idle(facts.span * coarse, facts.idle * 2 * coarse, loads)
-
   if facts.spare < probe.spare {
     short_spare_refuses(loads, facts.spare, probe)
   } else if facts.gap < probe.gap {
+    // Only an urgent load has a gap, and the core's own says that it doesn't fit.
     prove refuses(loads, probe.load)
   } else if probe.coarse_cost - facts.lag > facts.spare * probe.coarse_deadline / 65_536 {
     late_job_refuses(loads, facts.spare, facts.lag, coarse, probe)
@@ -228,11 +217,6 @@ proof fn facts_follow_load(loads: [Load], load: Load, before: Facts, after: Fact
   claim after.are_of(loads + [load], coarse)
 
   more_work_still_refuses(loads, load)
-  prove is_gap(before.gap, loads), is_idle(before.span * coarse, before.idle * 2 * coarse, loads)
-  prove is_gap(after.gap, loads + [load]),
-    is_idle(after.span * coarse, after.idle * 2 * coarse, loads + [load])
-  prove lag_of(load) >= 1, is_lag(before.lag, loads, coarse)
-  prove is_lag(after.lag, loads + [load], coarse)
 }
 
 // A core's latest pinches
@@ -267,15 +251,7 @@ proof fn jobs_fall_due(probe: Probe, unit: Int, jobs: Int, span: Int) {
   if jobs > 0 {
     spec load = probe.load
     mul_monotonic((jobs - 1) * probe.period + probe.deadline, span, unit)
-    mul_monotonic(load.period, probe.period * unit, jobs - 1)
-    prove 0 <= (jobs - 1) * load.period <= span * unit - load.deadline
     prove jobs <= (span * unit - load.deadline) / load.period + 1
-    product_grows(
-      jobs,
-      probe.cost * unit,
-      (span * unit - load.deadline) / load.period + 1,
-      load.cost,
-    )
   }
 }
 
@@ -285,19 +261,14 @@ proof fn pinch_refuses(loads: [Load], span: Int, due: Int, unit: Int, probe: Pro
   claim refuses(loads, probe.load)
 
   spec jobs = (span + probe.lead) * probe.reciprocal / (1 << 31)
-  prove jobs >= 0
   if due + jobs * probe.cost > span {
     mul_monotonic(jobs * (1 << 31), (span + probe.lead) * probe.reciprocal, probe.period)
-    mul_monotonic(probe.reciprocal * probe.period, 1 << 31, span + probe.lead)
     jobs_fall_due(probe, unit, jobs, span)
-    mul_monotonic(span + 1, due + jobs * probe.cost, unit)
     overload_refuses(loads, probe.load, span * unit)
   } else {
     spec stretched = max(span, jobs * probe.period + probe.deadline)
     jobs_fall_due(probe, unit, jobs + 1, stretched)
-    mul_monotonic(span, stretched, unit)
     demand.demand_grows(loads, span * unit, stretched * unit)
-    mul_monotonic(stretched + 1, due + (jobs + 1) * probe.cost, unit)
     overload_refuses(loads, probe.load, stretched * unit)
   }
 }
@@ -333,7 +304,6 @@ proof fn short_spares_refuse(sieve: Sieve, probe: Probe) {
       or refuses(loads, probe.load)
   } by {
     spec facts = sieve.groups[index / group_size].facts(index % group_size)
-    prove facts.are_of(loads, sieve.coarse())
     if facts.spare < probe.spare { short_spare_refuses(loads, facts.spare, probe) }
   }
 }

@@ -26,8 +26,6 @@ proof fn slots_know_releases(slots: [Slot], all: [Piece], time: Int) {
   require all_follow(slots, all, time)
   claim every slot in slots {
     slot.release() == next_release(all[slot.piece], received(all, time)[slot.piece])
-  } by {
-    division_is_unique(received(all, time)[slot.piece], slot.load.cost, slot.job, slot.done)
   }
 }
 
@@ -70,13 +68,9 @@ proof fn stays_idle(slots: [Slot], all: [Piece], start: Int, end: Int) {
   if start < end {
     stays_idle(slots, all, start, end - 1)
     slots_know_releases(slots, all, start)
-    prove received(all, end - 1) == received(all, start)
     if running(all, end - 1) is some(chosen) {
       prove slots[slot_of(slots, all, chosen)].release() >= end
     }
-
-    prove running(all, end - 1) is none
-    prove received(all, end) == received(all, start)
   }
 }
 
@@ -133,8 +127,6 @@ proof fn keeps_running(slots: [Slot], all: [Piece], index: Int, start: Int, end:
   if start < end {
     keeps_running(slots, all, index, start, end - 1)
     leader_runs(slots, all, index, start, end - 1)
-    prove received(all, end) == after_run(received(all, end - 1), slots[index].piece, 1)
-    prove received(all, end) == after_run(received(all, start), slots[index].piece, end - start)
   }
 }
 
@@ -147,7 +139,6 @@ proof fn none_fall_due(slots: [Slot], all: [Piece], index: Int, start: Int, now:
   spec own = slots[index]
   keeps_running(slots, all, index, start, now)
   slots_know_releases(slots, all, start)
-  prove received(all, now) == after_run(received(all, start), own.piece, now - start)
   division_is_unique(received(all, now)[own.piece], own.load.cost, own.job, own.done + now - start)
   prove every slot in slots { slot.due > now } by {
     timeline.nothing_is_overdue(all, slot.piece, now)
@@ -158,7 +149,6 @@ proof fn none_are_due(slots: [Slot], all: [Piece], now: Int) {
   require can_run(all), all_follow(slots, all, now), now >= 0
   claim every slot in slots { now + slot.load.cost - slot.done <= slot.due }
 
-  slots_know_releases(slots, all, now)
   prove every slot in slots { now + slot.load.cost - slot.done <= slot.due } by {
     timeline.nothing_is_overdue(all, slot.piece, now)
     timeline.never_late(all, slot.piece, slot.job, slot.due)
@@ -190,7 +180,6 @@ proof fn run_is_real(slots: [Slot], all: [Piece], index: Int, run: Run) {
 
   keeps_running(slots, all, index, run.start, run.end)
   prove every now in run.start..run.end { run.is_at(all, now) } by {
-    prove received(all, now) == after_run(received(all, run.start), own.piece, now - run.start)
     division_is_unique(
       received(all, now)[own.piece],
       own.load.cost,
@@ -223,11 +212,7 @@ proof fn slots_follow_run(
   claim all_follow(slots.with_item_at(index, after), all, end)
 
   keeps_running(slots, all, index, start, end)
-  prove received(all, end) == after_run(received(all, start), after.piece, end - start)
-  prove slots.with_item_at(index, after).map(slot => Int(slot.piece))
-    == slots.map(slot => Int(slot.piece))
   prove every other, slot in slots { other == index or slot.piece != after.piece }
-  prove after.follows(all, received(all, end))
 }
 
 // The totals
@@ -239,15 +224,11 @@ proof fn totals_are_real(slots: [Slot], all: [Piece], time: Int) {
 
   spec order = slots.map(slot => Int(slot.piece))
   spec had = received(all, time)
-  prove every slot in slots { slot.migrated() == timeline.migrated(all, slot.piece, time) } by {
-    division_is_unique(had[slot.piece], slot.load.cost, slot.job, slot.done)
-  }
+  prove every slot in slots { slot.migrated() == timeline.migrated(all, slot.piece, time) }
 
   permutation_sum(order, range_list(0, all.size), index => timeline.migrated(all, index, time))
-  sum_same(slots, slot => slot.migrated(), slot => timeline.migrated(all, slot.piece, time))
   permutation_sum(order, range_list(0, all.size), index => had.get(index) else 0)
   sum_same(slots, slot => slot.ticks(), slot => had.get(slot.piece) else 0)
-  prove range_list(0, all.size).map(index => had.get(index) else 0) == had
 }
 
 spec fn Slot.ticks(self) -> Int { @job * @load.cost + @done }

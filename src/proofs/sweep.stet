@@ -14,8 +14,6 @@ proof fn tooth_falls_slowly(load: Load, shorter: Int, span: Int) {
   require shorter <= span
   claim true_tooth(load, span) - true_tooth(load, shorter)
     <= (demand.share_of(load) + 1) * (span - shorter)
-
-  prove demand.demand_of(load, shorter) <= demand.demand_of(load, span)
 }
 
 proof fn teeth_fall_slowly(loads: [Load], shorter: Int, span: Int) {
@@ -41,8 +39,6 @@ proof fn stride_is_safe(few: [Load], all: [Load], span: Int, stride: Int) {
   } by {
     teeth_fall_slowly(few, shorter, span)
     sawtooth.slack_is_line_plus_teeth(all, shorter)
-    mul_monotonic(span - shorter, stride, slope(few, all))
-    prove true_teeth(few, shorter) <= true_teeth(all, shorter)
   }
 }
 
@@ -118,10 +114,8 @@ proof fn phase_keeps_up(
 
   // The stored rate is the true one backward, plus whole turns, less what was cut off.
   spec backward = (whole_core - rate_of(load)) * unit
-  prove backward >= 0
   spec extra_turns = unit - backward / whole_core
   spec cut = backward % whole_core % 65_536
-  prove tooth.rate() * 65_536 == extra_turns * whole_core - rate_of(load) * unit - cut
   multiply_both_sides(
     tooth.rate() * 65_536,
     extra_turns * whole_core - rate_of(load) * unit - cut,
@@ -131,7 +125,6 @@ proof fn phase_keeps_up(
 
   prove unwrapped == phase_at(load, start) + moved + (turns - extra_turns * distance) * 65_536
   prove distance * unit >= 0, rate_of(load) * (start + load.period - load.deadline) >= 0, moved >= 0
-  prove (unwrapped + nudge).floor_mod(65_536) == (tooth.phase + moved) % 65_536
 }
 
 proof fn tooth_is_safe(
@@ -208,12 +201,8 @@ proof fn total_is_safe(
   if count > 0 {
     spec tooth = group.teeth[count - 1]
     total_is_safe(group, loads, start, unit, cost_unit, distance, count - 1)
-    prove group.total(count, distance) == group.total(count - 1, distance) + tooth.height(distance)
-    prove tooth.height(distance) >= 0
     if loads.get(count - 1) is some(load) {
       tooth_is_safe(tooth, load, start, unit, cost_unit, distance)
-    } else {
-      prove tooth.height(distance) == 0
     }
   }
 }
@@ -243,7 +232,6 @@ proof fn group_is_safe(group: Group, loads: [Load], start: Int, unit: Int, cost_
       group.total(group_size, distance) * (1 << 15),
       cost_unit,
     )
-    multiply_both_sides((1 << group.shift) * cost_unit, unit * (1 << 24), group.height(distance))
   }
 }
 
@@ -274,15 +262,8 @@ proof fn groups_are_safe(
 
   if count > 0 {
     spec group = groups[count - 1]
-    spec span = start - distance * unit
     groups_are_safe(groups, loads, start, unit, distance, count - 1)
     prove group.is_below(group_of(loads, count - 1), start, unit)
-    prove group.height(distance) * unit * (1 << 60)
-      <= padded_teeth(group_of(loads, count - 1), span)
-    prove height_of(groups[..count], distance)
-      == height_of(groups[..count - 1], distance) + group.height(distance)
-    prove loads[..min(count * group_size, loads.size)]
-      == loads[..min((count - 1) * group_size, loads.size)] + group_of(loads, count - 1)
   }
 }
 
@@ -355,8 +336,6 @@ proof fn gain_is_covered(slack: Int, gain: Int, unit: Int, fall: Int) {
   claim slack / 16 * gain / 256 * unit * fall <= slack * unit * (1 << 60)
 
   mul_monotonic(slack / 16 * gain / 256 * 256, slack / 16 * gain, fall)
-  mul_monotonic(gain * fall, unit_gain * whole_core, slack / 16)
-  mul_monotonic(slack / 16 * gain / 256 * fall, slack * (1 << 60), unit)
 }
 
 proof fn lane_is_safe(
@@ -375,7 +354,6 @@ proof fn lane_is_safe(
   require is_base(base, all, unit, max(stretch.start - end * unit, stretch.floor))
   claim steps_are_safe(stretch, all, unit, groups, pace, base, end)
 
-  prove slope(few, all) >= 0
   prove every distance in 0..end {
     is_good_step(stretch, all, unit, groups, pace, base, end, distance)
   } by {
@@ -383,19 +361,12 @@ proof fn lane_is_safe(
     spec slack = height_of(groups, distance) + base
     spec length = step_length(groups, pace.gain, base, distance)
     if slack > 0 {
-      mul_monotonic(distance, end - 1, unit)
       groups_are_safe(groups, few, stretch.start, unit, distance, groups.size)
       sawtooth.padding_adds_up(few, span)
-      mul_monotonic(max(stretch.start - end * unit, stretch.floor), span, demand.spare_of(all))
       prove slack * unit * (1 << 60) <= true_line(all, span) + true_teeth(few, span)
-      prove length == slack / 16 * pace.gain / 256
       gain_is_covered(slack, pace.gain, unit, slope(few, all))
       stride_is_safe(few, all, span, length * unit)
-      mul_monotonic(min(distance + length, end), distance + length, unit)
-      prove stretch.is_safe(all, unit, distance, min(distance + length, end))
       stride_is_short(stretch, few, all, unit, pace, slack, distance, end)
-    } else {
-      prove length == 0
     }
   }
 }
@@ -425,11 +396,7 @@ proof fn ended_lanes_cover(sweep: Sweep, count: Int) {
   claim sweep.stretch.is_safe(sweep.all, sweep.unit(), 0, lane_start(sweep.ends, count))
   decreases count
 
-  if count > 0 {
-    spec first = lane_start(sweep.ends, count - 1)
-    ended_lanes_cover(sweep, count - 1)
-    safe_parts_join(sweep.stretch, sweep.all, sweep.unit(), 0, first, sweep.done[count - 1])
-  }
+  if count > 0 { ended_lanes_cover(sweep, count - 1) }
 }
 
 spec fn Sweep.is_step_after(self, before: Sweep, moved: u64) -> Bool {
@@ -459,15 +426,6 @@ proof fn safe_step(before: Sweep, after: Sweep, moved: u64) {
     before.stretch.is_safe(before.all, before.unit(), lane_start(before.ends, k), after.done[k])
       and before.lane_left(k) - after.lane_left(k) <= if has_bit(moved, k) { worth } else { 0 }
   } by {
-    prove steps_are_safe(
-      before.stretch,
-      before.all,
-      before.unit(),
-      before.groups,
-      before.stride,
-      before.bases[k],
-      before.ends[k],
-    )
     prove before.done[k] == before.ends[k]
       or is_good_step(
         before.stretch,
@@ -479,16 +437,7 @@ proof fn safe_step(before: Sweep, after: Sweep, moved: u64) {
         before.ends[k],
         before.done[k],
       )
-    safe_parts_join(
-      before.stretch,
-      before.all,
-      before.unit(),
-      lane_start(before.ends, k),
-      before.done[k],
-      after.done[k],
-    )
   }
 
   lanes_lose_at_most(before, after, moved, worth, lane_count)
-  ones_are_counted(moved, lane_count)
 }

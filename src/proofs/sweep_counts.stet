@@ -18,8 +18,6 @@ proof fn lane_splits(stretch: Stretch, all: [Load], unit: Int, from: Int, middle
   spec apart = stretch.walk(all, unit, from, middle) + stretch.walk(all, unit, middle, to)
   claim apart - 1 <= stretch.walk(all, unit, from, to) <= apart
 
-  mul_monotonic(from, middle, unit)
-  mul_monotonic(middle, to, unit)
   demand.walk_splits(all, stretch.at(unit, from), stretch.at(unit, middle), stretch.at(unit, to))
 }
 
@@ -40,7 +38,6 @@ proof fn next_stride_is_covered(slack: Int, gain: Int, rest: Int, stride: Int) {
   claim (stride - slack - 1) * whole_core <= slack * gain / 256 * rest
 
   mul_monotonic(gain * rest / whole_core * whole_core, gain * rest, slack)
-  mul_monotonic(slack * gain, (slack * gain / 256 + 1) * 256, rest)
 }
 
 proof fn checkpoints_cover_stride(
@@ -63,12 +60,10 @@ proof fn checkpoints_cover_stride(
   if checkpoints == 0 {
     demand.walks_grow(all, span, span - stride, floor)
   } else {
-    prove before >= 0
     checkpoints_cover_stride(few, all, span, floor, slack, before, checkpoints - 1)
     if span - before > floor {
       teeth_fall_slowly(few, span - before, span)
       sawtooth.slack_is_line_plus_teeth(all, span - before)
-      prove true_teeth(few, span - before) <= true_teeth(all, span - before)
       next_stride_is_covered(slack, gain, whole_core - slope(few, all), stride)
       demand.walks_grow(all, demand.next_checkpoint(all, span - before), span - stride, floor)
     }
@@ -119,12 +114,7 @@ proof fn stride_is_short(
   )
 
   spec length = slack / 16 * pace.gain / 256
-  spec most = most_gain(slope(few, all), pace.checkpoints)
   spec floor = stretch.at(unit, end)
-  prove distance * unit >= 0, slack / 16 * unit >= 0
-  mul_monotonic(slack / 16 * 16, slack, unit)
-  mul_monotonic(pace.gain, most, slack / 16)
-  mul_monotonic(length * 256, slack / 16 * most, unit)
   checkpoints_cover_stride(
     few,
     all,
@@ -134,8 +124,6 @@ proof fn stride_is_short(
     length * unit,
     pace.checkpoints,
   )
-  mul_monotonic(min(distance + length, end), distance + length, unit)
-  demand.walks_grow(all, span - length * unit, stretch.at(unit, min(distance + length, end)), floor)
 }
 
 // All of the lanes

@@ -6,10 +6,7 @@ pub proof fn never_early(all: [Piece], index: Int, job: Int, time: Int) {
   claim received(all, time)[index] <= job * all[index].load.cost
   decreases time
 
-  if time > 0 {
-    never_early(all, index, job, time - 1)
-    prove job * all[index].load.cost / all[index].load.cost == job
-  }
+  if time > 0 { never_early(all, index, job, time - 1) }
 }
 
 // The work that a piece still has to do by `end`.
@@ -37,14 +34,6 @@ proof fn owes_if_due(piece: Piece, had: Int, end: Int) {
   require had >= 0
   claim (owed(piece, had, end) > 0) == (next_release(piece, had) + piece.load.deadline <= end)
   claim owed(piece, had + 1, end) == max(owed(piece, had, end) - 1, 0)
-
-  spec late = end - piece.offset - piece.load.deadline
-  spec job = had / piece.load.cost
-  prove job * piece.load.period >= 0
-  if late >= 0 {
-    quotient_bound(late, piece.load.period, job)
-    quotient_bound(had, piece.load.cost, late / piece.load.period + 1)
-  }
 }
 
 // What's released from `time` on is no worse than if it began just then.
@@ -55,8 +44,6 @@ proof fn owes_at_most_demand(piece: Piece, had: Int, time: Int, end: Int) {
   spec load = piece.load
   spec job = had / load.cost
   spec rest = end - next_release(piece, had) - load.deadline
-  owes_if_due(piece, had, end)
-  prove demand.demand_of(load, end - time) >= 0
   if rest >= 0 {
     division_is_unique(
       end - piece.offset - load.deadline,
@@ -64,8 +51,6 @@ proof fn owes_at_most_demand(piece: Piece, had: Int, time: Int, end: Int) {
       job + rest / load.period,
       rest % load.period,
     )
-    mul_monotonic(rest / load.period, (end - time - load.deadline) / load.period, load.cost)
-    prove demand.demand_of(load, end - piece.offset) == (job + rest / load.period + 1) * load.cost
   }
 }
 
@@ -83,8 +68,6 @@ proof fn total_is_at_most_demand(all: [Piece], had: [Int], time: Int, end: Int, 
   if count > 0 {
     spec piece = all[count - 1]
     total_is_at_most_demand(all, had, time, end, count - 1)
-    owes_if_due(piece, had[count - 1], end)
-    prove demand.demand_of(piece.load, end - time) >= 0
     if time <= next_release(piece, had[count - 1]) {
       owes_at_most_demand(piece, had[count - 1], time, end)
     }
@@ -109,28 +92,22 @@ proof fn what_is_owed_fits(all: [Piece], time: Int, end: Int) {
   decreases time
 
   spec before = received(all, time - 1)
+
+  // This is the one place where the demand test comes in.
   prove demand.demand(loads_of(all), end - time) <= end - time
   if time == 0 {
     total_is_at_most_demand(all, received(all, 0), 0, end, all.size)
   } else if running(all, time - 1) is some(chosen) {
     spec piece = all[chosen]
     spec after = before.with_item_at(chosen, before[chosen] + 1)
-    prove received(all, time) == after
     owes_if_due(piece, before[chosen], end)
     if owed(piece, before[chosen], end) > 0 {
       what_is_owed_fits(all, time - 1, end)
       tick_pays(all, before, chosen, end, all.size)
     } else {
-      owes_if_due(piece, before[chosen] + 1, end)
-      prove every other in 0..all.size {
-        not is_waiting(all, before, other, time - 1) or not goes_before(all, before, other, chosen)
-      }
-
       total_is_at_most_demand(all, after, time, end, all.size)
     }
   } else {
-    prove received(all, time) == before
-    prove every other in 0..all.size { not is_waiting(all, before, other, time - 1) }
     total_is_at_most_demand(all, before, time, end, all.size)
   }
 }
@@ -141,7 +118,6 @@ pub proof fn nothing_is_overdue(all: [Piece], index: Int, time: Int) {
   claim next_release(all[index], received(all, time)[index]) + all[index].load.deadline > time
 
   what_is_owed_fits(all, time, time)
-  owes_if_due(all[index], received(all, time)[index], time)
 }
 
 pub proof fn never_late(all: [Piece], index: Int, job: Int, time: Int) {
@@ -149,9 +125,5 @@ pub proof fn never_late(all: [Piece], index: Int, job: Int, time: Int) {
   require time >= release_of(all[index], job) + all[index].load.deadline
   claim received(all, time)[index] >= (job + 1) * all[index].load.cost
 
-  spec had = received(all, time)[index]
-  prove job * all[index].load.period >= 0
   nothing_is_overdue(all, index, time)
-  prove had / all[index].load.cost > job
-  quotient_bound(had, all[index].load.cost, job + 1)
 }

@@ -19,10 +19,7 @@ proof fn root_is_least(keys: [Int], at: Int) {
   claim keys[1] <= keys[at]
   decreases at
 
-  if at > 1 {
-    root_is_least(keys, at / 2)
-    prove is_played(keys, at / 2)
-  }
+  if at > 1 { root_is_least(keys, at / 2) }
 }
 
 // The leaf that a key came from.
@@ -42,7 +39,5 @@ proof fn root_is_earliest(all: Tournament) {
     root_is_least(all.keys, all.keys.size / 2 + slot)
   }
 
-  claim every slot in 0..all.size { all.keys[1] / (1 << all.slot_bits) <= all.time_of(slot) } by {
-    root_is_least(all.keys, all.keys.size / 2 + slot)
-  }
+  claim every slot in 0..all.size { all.keys[1] / (1 << all.slot_bits) <= all.time_of(slot) }
 }

@@ -25,7 +25,6 @@ proof fn tooth_is_low(load: Load, span: Int) {
   prove demand.demand_of(load, span) == jobs * load.cost
   mul_monotonic(time, (jobs + 1) * load.period, share)
   mul_monotonic(share * load.period, whole_core * load.cost, jobs + 1)
-  prove true_tooth(load, span) == (share + 1) * time - jobs * load.cost * whole_core
 }
 
 pub proof fn teeth_are_low(loads: [Load], span: Int) {
@@ -52,14 +51,10 @@ proof fn late_phase_is_high(unwrapped: Int, load: Load, span: Int) {
   prove rate >= 1, rate * load.period <= whole_core <= (rate + 1) * load.period
   mul_monotonic(rate * load.period, whole_core, jobs + 1)
   mul_monotonic(time + 1, (jobs + 1) * load.period, rate)
-  prove unwrapped < (jobs + 1) * 65_536
   prove phase >= unwrapped - jobs * 65_536
   mul_monotonic((rate + 1) * time - jobs * whole_core, (phase + phase_error) * (1 << 48), load.cost)
-  mul_monotonic(whole_core, (rate + 1) * load.period, load.cost)
-  prove demand.share_of(load) <= (rate + 1) * load.cost
   mul_monotonic(demand.share_of(load), (rate + 1) * load.cost, time)
   prove demand.demand_of(load, span) == jobs * load.cost
-  prove true_tooth(load, span) == (demand.share_of(load) + 1) * time - jobs * load.cost * whole_core
 }
 
 proof fn weighing_loses_little(phase: Int, weight: Int, scale: Int, least: Int) {
@@ -67,7 +62,6 @@ proof fn weighing_loses_little(phase: Int, weight: Int, scale: Int, least: Int) 
   claim phase * least <= (phase * weight / 65_536 + 2) * scale * 65_536
 
   mul_monotonic(phase * (weight + 1), (phase * weight / 65_536 + 2) * 65_536, scale)
-  mul_monotonic(least, (weight + 1) * scale, phase)
 }
 
 proof fn tooth_is_high(
@@ -111,9 +105,6 @@ proof fn total_is_high(
   if count > 0 {
     spec tooth = group.teeth[count - 1]
     total_is_high(group, loads, start, unit, cost_unit, distance, count - 1)
-    prove group.total(count, distance) == group.total(count - 1, distance) + tooth.height(distance)
-    prove tooth.height(distance) >= 0
-    mul_nonnegative(tooth.height(distance) + 2, cost_unit)
     if loads.get(count - 1) is some(load) {
       tooth_is_high(tooth, load, start, unit, cost_unit, distance)
     }
@@ -144,14 +135,7 @@ proof fn group_is_high(group: Group, loads: [Load], start: Int, unit: Int, cost_
         <= (group.height(distance) + group.rounding()) * unit * (1 << 60)
     }
   } by {
-    spec most = group.height(distance) + group.rounding()
     total_is_high(group, loads, start, unit, cost_unit, distance, group_size)
-    mul_monotonic(
-      (group.total(group_size, distance) + 2 * group_size) * (1 << 15),
-      most * (1 << group.shift),
-      cost_unit,
-    )
-    multiply_both_sides((1 << group.shift) * cost_unit, unit * (1 << 24), most)
   }
 }
 
@@ -181,11 +165,6 @@ proof fn groups_are_high(
     prove group.is_above(group_of(loads, count - 1), start, unit)
     prove trimmed_teeth(group_of(loads, count - 1), span)
       <= (group.height(distance) + group.rounding()) * unit * (1 << 60)
-    prove height_of(groups[..count], distance)
-      == height_of(groups[..count - 1], distance) + group.height(distance)
-    prove rounding_of(groups[..count]) == rounding_of(groups[..count - 1]) + group.rounding()
-    prove loads[..min(count * group_size, loads.size)]
-      == loads[..min((count - 1) * group_size, loads.size)] + group_of(loads, count - 1)
   }
 }
 
@@ -212,16 +191,12 @@ proof fn line_gives_ceiling(
     >= total_cost(all) * phase_error
   claim is_ceiling(ticks, few, all, highest)
 
-  prove true_line(all, highest) <= (line.height(highest) + 2) * whole_core
   prove every span in 0..=highest {
     (span - demand.demand(all, span) + 1) * whole_core
       <= ticks * whole_core + trimmed_teeth(few, span)
   } by {
     sawtooth.slack_is_line_plus_teeth(all, span)
     trimming_adds_up(few, span)
-    mul_monotonic(span, highest, demand.spare_of(all))
-    prove true_teeth(all, span) - true_teeth(few, span) + few.size * (1 << 48)
-      <= (other_cost + 1) * whole_core
   }
 }
 
@@ -280,21 +255,10 @@ proof fn lane_is_fast(
     spec span = stretch.start - distance * unit
     spec length = step_length(groups, unit_gain, base, distance)
     spec floor = stretch.at(unit, end)
-    mul_monotonic(first, distance, unit)
-    mul_monotonic(distance, end - 1, unit)
-    prove span > floor,
-      stretch.walk(all, unit, distance, end)
-        == 1 + walk_length(all, demand.next_checkpoint(all, span), floor)
     if 0 < length < end - distance {
       groups_are_high(groups, few, stretch.start, unit, distance, groups.size)
-      prove (span - demand.demand(all, span) + 1) * whole_core
-        <= ticks * whole_core + trimmed_teeth(few, span)
       mul_monotonic(height_of(groups, distance) + base - 16, length * 16, unit)
-      mul_monotonic(1, length, unit)
-      mul_monotonic(distance + length, end - 1, unit)
       demand.walks_grow(all, span - length * unit, demand.next_checkpoint(all, span), floor)
-      prove stretch.walk(all, unit, distance + length, end)
-        == walk_length(all, span - length * unit, floor)
     }
   }
 }
@@ -331,30 +295,6 @@ proof fn lanes_lose_at_least(before: Sweep, after: Sweep, moved: u64, count: Int
 proof fn fast_step(before: Sweep, after: Sweep, moved: u64) {
   require before.is_fast(), after.is_step_after(before, moved)
   claim after.is_fast(), before.left(lane_count) >= moved.count_ones() + after.left(lane_count)
-
-  prove every k in 0..lane_count {
-    before.lane_left(k) - after.lane_left(k) >= Int(has_bit(moved, k))
-  } by {
-    prove steps_are_long(
-      before.stretch,
-      before.all,
-      before.unit(),
-      before.groups,
-      before.bases[k],
-      lane_start(before.ends, k),
-      before.ends[k],
-    )
-    prove before.done[k] == before.ends[k]
-      or is_long_step(
-        before.stretch,
-        before.all,
-        before.unit(),
-        before.groups,
-        before.bases[k],
-        before.ends[k],
-        before.done[k],
-      )
-  }
 
   lanes_lose_at_least(before, after, moved, lane_count)
   ones_are_counted(moved, lane_count)
