@@ -68,16 +68,32 @@ It reads the named file, or standard input. `#` starts a comment. Times are whol
 It exits with 0 for a plan, 1 if it found none, 2 for bad input, 3 if it gave up on an undecided demand test, and 4 if output was lost. The packing is greedy, so 1 doesn't mean that no plan exists.
 
 ## What's proved
-- **The demand test is never wrong.** Given a core that passes, it says yes to another load only if in no span of time, however long, is more work due than fits, and no only if there is such a span. It skips checkpoints, and may be undecided. The planner's shortcuts around it are only tested.
+These hold for any tasks and any `--effort`, and are about the code that runs, shortcuts included. The claims are beside the code, and the longer arguments are in src/proofs.
+
+**The plan** (src/planner.stet and src/pieces.stet)
+- **Every core passes the demand test:** in no span of time, however long, is more work due than fits.
+- **A task is split only when no core can take it whole,** even beside only the whole tasks.
+- **Each task is there exactly once,** on cores that exist.
 - **A split task's pieces add up** exactly to its cost plus its migration overhead.
 - **The pieces are on different cores, and their turns never overlap.** A turn lasts from a piece's release to its deadline, and both turns end by the task's deadline.
+- **The tables and the simulations are given the plan's own pieces,** each with its task, core, offset, migration and load (src/layout.stet and src/main.stet).
+
+**The demand test** (src/demand.stet, src/bins.stet and src/sieve.stet)
+- **It's never wrong,** though it skips checkpoints, and may be undecided.
+- **The quick test of a core accepts just the loads that the plain one does** with the same effort. A core that the sieve rules out really has no room. So a whole task goes on the first core that the plain test would accept.
+
+**The timeline** (src/timeline.stet, src/simulation.stet and src/chart.stet)
+- **Every job gets all of its time,** migration included, within its turn, and no tick runs both pieces of a split task. That's proved of a timeline that's defined tick by tick from 0, so it covers the jobs that are never simulated.
+- **The simulation of a single core gives just that timeline's runs.** Where each step of the chart covers a whole turn of all of a core's pieces, it jumps to near the end, to a time by which every earlier job has finished.
+- **The chart's totals, and the steps in which it has each piece working or migrating, are that timeline's,** whether or not the simulation jumped.
 
 ## What's only tested or checked at run time
-- Every core in a plan passes the demand test. A task is split only when no core can take it whole. Each task is in the plan exactly once, on cores that exist.
-- The planner skips cores that are known to have no room, and predicts long tests from integer bounds. It's compared with a plain planner that asks the proved test about every core, at small and large efforts.
-- That a plan is found at all is tested. So is that, given the cores as they stand and no undecided test, a leftover is split whenever some pair of cores could share it. That's compared with trying every pair and every handoff.
-- That a job stays within its turn is checked for every job that's simulated. Where each step of the chart covers a whole turn of all of a core's pieces, its simulation jumps to near the end. `--runs` simulates every job. The simulation is tested against one that goes tick by tick.
-- Reading the file, and turning a plan into the printed tables, chart and runs, are tested against plain versions.
+- **That there's an answer at all.** The proofs are about the plans and timelines that are returned. That a plan is found, and that the command ends without a crash, are tested.
+- **Which plan is chosen.** The order of the tasks and the length of a first piece are compared with a plain planner's, at small and large efforts. That includes the shortcut to the longest first piece (src/offers.stet), which is only proved to offer one that fits. That a leftover is split whenever some pair of cores could share it, if no test is undecided, is compared with trying every pair and every handoff.
+- **The list that `--runs` prints.** It usually comes from a second simulation, of sixteen cores at once (src/lockstep.stet). That one is tested against the proved one, and checks at run time that no run is too late for its job's deadline. Merging the cores' runs is tested too.
+- **Reading and writing text.** That's reading the file, refusing a repeated name, and turning pieces, steps, totals and runs into lines, including the choice between `#` and `+`.
+
+The tests try both sides of the limits at which a fast path hands over to a slower one: 12 and 65,536 loads on a core, periods and horizons of 2^47, a first piece's eighth undecided test, cores of 3 and 7 pieces in `--runs`, and runs that end near 2^31. test/limits.sh tries the main ones with the built program. One limit is too large to try, which is that of 2^29 tasks in `--runs`.
 
 ## Speed
 `bench/loads.sh` writes these task files. Their periods are unrelated, from 1,000 to 1,000,000, and half of the tasks are due early. The times are for four processors with AVX-512, with the output thrown away.
