@@ -76,11 +76,11 @@ These hold for any tasks and any `--effort`, and are about the code that runs, s
 - **Each task is there exactly once,** on cores that exist.
 - **A split task's pieces add up** exactly to its cost plus its migration overhead.
 - **The pieces are on different cores, and their turns never overlap.** A turn lasts from a piece's release to its deadline, and both turns end by the task's deadline.
-- **The tables and the simulations are given the plan's own pieces,** each with its task, core, offset, migration and load (src/layout.stet and src/main.stet).
+- **The layout that's printed and simulated has just the plan's pieces,** each with its task, core, offset, migration and load (src/layout.stet and src/main.stet).
 
 **The demand test** (src/demand.stet, src/bins.stet and src/sieve.stet)
 - **It's never wrong,** though it skips checkpoints, and may be undecided.
-- **The quick test of a core accepts just the loads that the plain one does** with the same effort. A core that the sieve rules out really has no room. So a whole task goes on the first core that the plain test would accept.
+- **The quick test of a core accepts just the loads that the plain one does** with the same effort. A core that the sieve rules out really has no room. So the search for a core finds the first that the plain test would accept.
 
 **The timeline** (src/timeline.stet, src/simulation.stet and src/chart.stet)
 - **Every job gets all of its time,** migration included, within its turn, and no tick runs both pieces of a split task. That's proved of a timeline that's defined tick by tick from 0, so it covers the jobs that are never simulated.
@@ -91,7 +91,7 @@ These hold for any tasks and any `--effort`, and are about the code that runs, s
 - **That there's an answer at all.** The proofs are about the plans and timelines that are returned. That a plan is found, and that the command ends without a crash, are tested.
 - **Which plan is chosen.** The order of the tasks and the length of a first piece are compared with a plain planner's, at small and large efforts. That includes the shortcut to the longest first piece (src/offers.stet), which is only proved to offer one that fits. That a leftover is split whenever some pair of cores could share it, if no test is undecided, is compared with trying every pair and every handoff.
 - **The list that `--runs` prints.** It usually comes from a second simulation, of sixteen cores at once (src/lockstep.stet). That one is tested against the proved one, and checks at run time that no run is too late for its job's deadline. Merging the cores' runs is tested too.
-- **Reading and writing text.** That's reading the file, refusing a repeated name, and turning pieces, steps, totals and runs into lines, including the choice between `#` and `+`.
+- **Reading and writing text.** That's reading the file, refusing a repeated name, and going through the layout to turn its pieces, steps, totals and runs into lines, including the choice between `#` and `+`.
 
 The tests try both sides of the limits at which a fast path hands over to a slower one: 12 and 65,536 loads on a core, periods and horizons of 2^47, a first piece's eighth undecided test, cores of 3 and 7 pieces in `--runs`, and runs that end near 2^31. test/limits.sh tries the main ones with the built program. One limit is too large to try, which is that of 2^29 tasks in `--runs`.
 
