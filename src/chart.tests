@@ -125,3 +125,9 @@ test "steps that are skipped show a core that's always busy with one task" {
   until = each(6000, 5901, 5913, 5914)
   expect draw(plan, until) == plain_draw(plan.given.names, plain.pieces_by_core(plan), until)
 }
+
+test "the longest timeline is drawn for cores that are never idle" {
+  lines = draw(crowded(1), max_ticks - 1).lines().map(line => line.words().list().join(" "))
+  expect lines[9] == "0 899999999999999999 100000000000000000 0"
+  expect lines[10] == "1 999999999999999999 0 0"
+}
