@@ -306,6 +306,11 @@ pub fn quiet_time(pieces: [Piece], target: Time) -> Time {
   proved require can_run(pieces)
   claim result <= target, is_quiet(pieces, result)
 
+  // However full the core is, less than a hyperperiod is left to simulate.
+  claim every cycle in 1..=target {
+    if demand.is_cycle(loads_of(pieces), cycle) { target - result < cycle }
+  }
+
   prove is_quiet(pieces, 0)
   var look_back: Int = pieces.min_by(piece => piece.load.period)?.load.period else return 0
   var rounds_left = target / look_back / pieces.size

@@ -103,7 +103,7 @@ pub proof fn excess_share_fails(loads: [Load]) {
 
 // Cycles: demand repeats after any common multiple of the periods
 
-spec fn is_cycle(loads: [Load], length: Int) -> Bool {
+pub spec fn is_cycle(loads: [Load], length: Int) -> Bool {
   length >= 1 and every load in loads { length % load.period == 0 }
 }
 
