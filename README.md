@@ -84,7 +84,7 @@ These hold for any tasks and any `--effort`, and are about the code that runs, s
 
 **The timeline** (src/timeline.stet, src/simulation.stet and src/chart.stet)
 - **Every job gets all of its time,** migration included, within its turn, and no tick runs both pieces of a split task. That's proved of a timeline that's defined tick by tick from 0, so it covers the jobs that are never simulated.
-- **The simulation of a single core gives just that timeline's runs.** Where each step of the chart covers a whole turn of all of a core's pieces, it jumps to near the end, to a time by which every earlier job has finished.
+- **The simulation of a single core gives just that timeline's runs.** Where each step of the chart covers a whole turn of all of a core's pieces, it jumps to a time by which every earlier job has finished. That's less than a hyperperiod (the least common multiple of the core's periods) before the time that it aims for.
 - **The chart's totals, and the steps in which it has each piece working or migrating, are that timeline's,** whether or not the simulation jumped.
 
 ## What's only tested or checked at run time

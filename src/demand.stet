@@ -240,12 +240,18 @@ fn exceeds_one_core(loads: [Load]) -> Bool {
 }
 
 // Returns the least common multiple of the periods, or none if it's beyond max_horizon.
-fn hyperperiod(loads: [Load], extra: Load) -> Int? {
+pub fn hyperperiod(loads: [Load], extra: Load) -> Int? {
   claim if result is some(length) { is_cycle(loads + [extra], length) }
   claim if result is some(length) {
     length == cycle_of(loads, extra) and length <= max_horizon
   } else {
     cycle_of(loads, extra) > max_horizon
+  }
+
+  claim every other in 1..=max_horizon {
+    if is_cycle(loads + [extra], other) { result is some(length) and length <= other }
+  } by {
+    cycle_divides_others(loads, extra, other)
   }
 
   var length: Int = extra.period

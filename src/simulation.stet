@@ -301,7 +301,7 @@ pub spec fn is_quiet(pieces: [Piece], time: Int) -> Bool {
 }
 
 // Returns a quiet time that's no later than `target`. It looks further and further back, and
-// settles for 0 before it costs as much as simulating would.
+// settles for the hyperperiod's start before it costs as much as simulating from there would.
 pub fn quiet_time(pieces: [Piece], target: Time) -> Time {
   proved require can_run(pieces)
   claim result <= target, is_quiet(pieces, result)
@@ -311,10 +311,10 @@ pub fn quiet_time(pieces: [Piece], target: Time) -> Time {
     if demand.is_cycle(loads_of(pieces), cycle) { target - result < cycle }
   }
 
-  prove is_quiet(pieces, 0)
-  var look_back: Int = pieces.min_by(piece => piece.load.period)?.load.period else return 0
-  var rounds_left = target / look_back / pieces.size
-  while look_back < target {
+  restart = last_restart(pieces, target)
+  var look_back: Int = pieces.min_by(piece => piece.load.period)?.load.period else return restart
+  var rounds_left = (target - restart) / look_back / pieces.size
+  while look_back < target - restart {
     // A core never idles while there's work, so it isn't behind one that runs each piece at a
     // steady rate. It's quiet once it has had time for the rest, and for all that's released
     // meanwhile.
@@ -328,7 +328,7 @@ pub fn quiet_time(pieces: [Piece], target: Time) -> Time {
     proof steady_work_limits_idling(pieces, start)
     var time = start
     while time <= target {
-      invariant time >= 0, limits_idling(pieces, start - done, time)
+      invariant time >= start, limits_idling(pieces, start - done, time)
 
       finished = start + work_before(pieces, time) - done
       if finished == time {
@@ -337,14 +337,30 @@ pub fn quiet_time(pieces: [Piece], target: Time) -> Time {
       }
 
       proof backlog_limits_idling(pieces, start - done, time)
-      if rounds_left == 0 { return 0 }
+      if rounds_left == 0 { return restart }
       (time, rounds_left) = (finished, rounds_left - 1)
     }
 
     look_back *= 2
   }
 
-  0
+  restart
+}
+
+// When every task was last released at once. A core that's exactly full may be quiet only then.
+fn last_restart(pieces: [Piece], target: Time) -> Time {
+  proved require can_run(pieces)
+  claim result <= target, is_quiet(pieces, result)
+  claim every cycle in 1..=target {
+    if demand.is_cycle(loads_of(pieces), cycle) { target - result < cycle }
+  }
+
+  var loads = pieces.map(piece => piece.load)
+  last = loads.pop() else return target
+  prove loads + [last] == loads_of(pieces), is_quiet(pieces, 0)
+  cycle = demand.hyperperiod(loads, last) else return 0
+  proof cycles_end_quietly(pieces, cycle, target / cycle)
+  target / cycle * cycle
 }
 
 inline fn steady_work_by(piece: Piece, time: Int) -> Int {

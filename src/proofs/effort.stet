@@ -99,3 +99,33 @@ proof fn long_cycle_stays(loads: [Load], extra: Load, count: Int) {
 
   if count < loads.size { long_cycle_stays(loads[..loads.size - 1], extra, count) }
 }
+
+proof fn cycle_divides_others(loads: [Load], extra: Load, other: Int) {
+  require is_cycle(loads + [extra], other)
+  claim other % cycle_of(loads, extra) == 0
+
+  if loads.last() is some(last) {
+    spec earlier = loads[..loads.size - 1]
+    cycle_divides_others(earlier, extra, other)
+    least_multiple_divides(cycle_of(earlier, extra), last.period, other)
+  }
+}
+
+proof fn least_multiple_divides(a: Int, b: Int, n: Int) {
+  require a >= 1, b >= 1, n >= 1, n % a == 0, n % b == 0
+  claim n % (a * (b / a.gcd(b))) == 0
+
+  spec g = a.gcd(b)
+  spec count = euclid_count(a, b, a * b, n, n / b, n / a)
+  prove count * (a * (b / g)) * g == n * g
+  division_is_unique(n, a * (b / g), count, 0)
+}
+
+// If a * n and b * n are whole numbers of a unit, so is each step of Euclid's algorithm times n.
+spec fn euclid_count(a: Int, b: Int, unit: Int, n: Int, in_a: Int, in_b: Int) -> Int {
+  require a >= 1, b >= 0, in_a * unit == a * n, in_b * unit == b * n
+  claim result * unit == a.gcd(b) * n
+  decreases b
+
+  if b == 0 { in_a } else { euclid_count(b, a % b, unit, n, in_b, in_a - a / b * in_b) }
+}

@@ -100,3 +100,28 @@ proof fn caught_up_is_quiet(all: [Piece], time: Int) {
     timeline.never_early(all, index, jobs_released(piece, time), time)
   }
 }
+
+// Each turn ends within its own period, so none lasts from one cycle into the next.
+proof fn cycles_end_quietly(all: [Piece], cycle: Int, count: Int) {
+  require can_run(all), demand.is_cycle(loads_of(all), cycle), count >= 0
+  claim is_quiet(all, count * cycle)
+
+  prove every index, piece in all {
+    received(all, count * cycle)[index] == released(piece, count * cycle)
+  } by {
+    prove loads_of(all)[index] == piece.load, cycle % piece.load.period == 0
+    prove count * (cycle / piece.load.period) * piece.load.period == count * cycle
+    periods_end_quietly(all, index, count * (cycle / piece.load.period))
+  }
+}
+
+proof fn periods_end_quietly(all: [Piece], index: Int, count: Int) {
+  require can_run(all), 0 <= index < all.size, count >= 0
+
+  spec time = count * all[index].load.period
+  claim received(all, time)[index] == released(all[index], time)
+
+  prove jobs_released(all[index], time) == count
+  timeline.never_early(all, index, count, time)
+  if count > 0 { timeline.never_late(all, index, count - 1, time) }
+}
