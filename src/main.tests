@@ -131,6 +131,20 @@ test "no plan exits with 1, and an undecided test with 3" with scenarios {
   })
 }
 
+test "it doesn't give up over a first piece whose remainder has nowhere to go" with scenarios {
+  pair = "task a cost 5000000000 period 10000000000\ntask b cost 7000000000 period 10000000002\n"
+  third = "task c cost 7000000000 period 10000000002\nmigration 2000000000\n"
+  (input, summary) = each(
+    ("{pair}cores 1", "2 tasks with a load of 120.0% on 1 core"),
+    ("{pair}{third}cores 2", "3 tasks with a load of 190.0% on 2 cores"),
+  )
+
+  with_tool(() => {
+    expect run_command("--effort 20000", input: input)
+      == refusal(1, "no plan found: there's no room for a, whole or split ({summary})")
+  })
+}
+
 test "a reader that goes away ends the tool with 141" with scenarios {
   with_tool(() => {
     process = start_command("roomy")
