@@ -163,6 +163,45 @@ test "the search finds a split whenever one exists, with the longest first piece
   expect found >= 30
 }
 
+// Whether there's a handoff and a pair of cores that the tests at this effort don't rule out.
+fn has_open_split(cores: [Core], task: Task, allowed: Size) -> Bool {
+  if not pieces.can_split(task) { return false }
+  for handoff in 1..task.load.cost {
+    remainder = pieces.remainder_load(task, handoff)
+    for from, sender in cores {
+      if sender.verdict_on(pieces.first_load(task, handoff), allowed) is :overloaded { continue }
+      for to, receiver in cores {
+        if to != from and receiver.verdict_on(remainder, allowed) is not :overloaded { return true }
+      }
+    }
+  }
+
+  false
+}
+
+test "it only gives up on a split that may exist, and only refuses one that doesn't" {
+  var gave_up = 0, refused = 0
+  for seed in 0..600 {
+    given = plain.crowded_workload(u64(seed))
+    var cores = Bins.new(given.cores, plain.hyperperiod)
+    (_, leftovers) = pack_whole(edit cores, given.tasks, densest_first(given.tasks), effort)
+    task = leftovers.first() else continue
+    for allowed in 0..8 {
+      _ = find_split(edit cores, task, allowed) catch e {
+        if e.is_undecided {
+          expect has_open_split(cores.cores, task, allowed)
+          gave_up += 1
+        } else {
+          expect latest_handoff(cores.cores, task) is none
+          refused += 1
+        }
+      }
+    }
+  }
+
+  expect gave_up >= 30 and refused >= 30
+}
+
 test "the effort is raised for a split that needs a core's last tick" {
   var cores = Bins.new(2, 10_002)
   cores.add(0, load(5000, 10_000, 10_000))
