@@ -16,6 +16,7 @@
 ## Other rules that a user would notice
 - Tasks are placed in order of cost over deadline, largest first, with ties in the file's order. Each goes on the lowest-numbered core that's shown to take it. Cores and jobs are numbered from 0.
 - A leftover's first piece is the longest that a core is shown to take, provided that another core can take the remainder. That search starts at 2,000 checkpoints for each test, and only tries harder if it finds no split. So a first piece may be a little shorter than it could be.
+- If a leftover couldn't be split even if every undecided test passed, there's no plan. The command doesn't give up, or try harder.
 - A core whose demand test is undecided is passed over. If no other core takes the task whole, the command gives up, and doesn't split it. A test is also undecided if it would have to look beyond 4 × 10^18 ticks.
 - The demand test assumes that all of a core's pieces can be released together. It gives no credit for a remainder's offset.
 - Each piece has at least one tick of the task's own work. A task whose cost and overhead together exceed its deadline is never split.

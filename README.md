@@ -73,6 +73,7 @@ These hold for any tasks and any `--effort`, and are about the code that runs, s
 **The plan** (src/planner.stet and src/pieces.stet)
 - **Every core passes the demand test:** in no span of time, however long, is more work due than fits.
 - **A task is split only when no core can take it whole,** even beside only the whole tasks.
+- **The search for a split only says that there's no room if there's none:** no handoff on any pair of cores would pass, beside what's been placed already (src/no_room.stet).
 - **Each task is there exactly once,** on cores that exist.
 - **A split task's pieces add up** exactly to its cost plus its migration overhead.
 - **The pieces are on different cores, and their turns never overlap.** A turn lasts from a piece's release to its deadline, and both turns end by the task's deadline.
@@ -89,7 +90,7 @@ These hold for any tasks and any `--effort`, and are about the code that runs, s
 
 ## What's only tested or checked at run time
 - **That there's an answer at all.** The proofs are about the plans and timelines that are returned. That a plan is found, and that the command ends without a crash, are tested.
-- **Which plan is chosen.** The order of the tasks and the length of a first piece are compared with a plain planner's, at small and large efforts. That includes the shortcut to the longest first piece (src/offers.stet), which is only proved to offer one that fits. That a leftover is split whenever some pair of cores could share it, if no test is undecided, is compared with trying every pair and every handoff.
+- **Which plan is chosen.** The order of the tasks and the length of a first piece are compared with a plain planner's, at small and large efforts. That includes the shortcut to the longest first piece (src/offers.stet), which is only proved to offer one that fits. That it only gives up on a split that the tests leave open is compared with trying every pair and every handoff.
 - **The list that `--runs` prints.** It usually comes from a second simulation, of sixteen cores at once (src/lockstep.stet). That one is tested against the proved one, and checks at run time that no run is too late for its job's deadline. Merging the cores' runs is tested too.
 - **Reading and writing text.** That's reading the file, refusing a repeated name, and going through the layout to turn its pieces, steps, totals and runs into lines, including the choice between `#` and `+`.
 

@@ -6,7 +6,8 @@ import ./workload { Task }
 
 const first_split_effort = 2000
 
-type Search { effort: Size, is_undecided: Bool = false }
+// A hopeful search takes an undecided test as a yes.
+type Search { effort: Size, is_hopeful: Bool = false }
 data Offer { core: Size, handoff: Int }
 
 pub fn plan(tasks: [Task], available: Int, effort: Size) -> Plan {
@@ -18,11 +19,11 @@ pub fn plan(tasks: [Task], available: Int, effort: Size) -> Plan {
 
   for position in densest_first {
     task = tasks[position]
-    var search = Search { effort }
+    search = Search { effort }
     if search.first_fit(cores, task.load) is some(core) {
       cores[core].add(task.load)
       whole.push(Whole { task: position, core })
-    } else if search.is_undecided {
+    } else if cores.any(core => core.verdict_on(task.load, effort) is :undecided) {
       fail NoPlan { task, is_undecided: true }
     } else {
       leftovers.push(task)
@@ -43,15 +44,17 @@ fn find_split(cores: [Core], task: Task, effort: Size) -> Split {
   var search = Search { effort: min(first_split_effort, effort) }
   loop {
     if search.split(cores, task) is some(split) { return split }
-    if not search.is_undecided or search.effort == effort {
-      fail NoPlan { task, is_undecided: search.is_undecided }
-    }
-
+    is_undecided = Search { ..search, is_hopeful: true }.split(cores, task) is not none
+    if not is_undecided or search.effort == effort { fail NoPlan { task, is_undecided } }
     search = Search { effort: min(8 * search.effort, effort) }
   }
 }
 
-fn Search.split(edit self, cores: [Core], task: Task) -> Split? {
+pub fn split_at_effort(cores: [Core], task: Task, effort: Size) -> Split? {
+  Search { effort }.split(cores, task)
+}
+
+fn Search.split(self, cores: [Core], task: Task) -> Split? {
   if not pieces.can_split(task) { return none }
   for offer in @two_longest_offers(cores, task) {
     if offer.handoff == 0 { break }
@@ -64,7 +67,7 @@ fn Search.split(edit self, cores: [Core], task: Task) -> Split? {
   none
 }
 
-fn Search.two_longest_offers(edit self, cores: [Core], task: Task) -> [Offer; 2] {
+fn Search.two_longest_offers(self, cores: [Core], task: Task) -> [Offer; 2] {
   var best = Offer { core: 0, handoff: 0 }, second = best
   for index, core in cores {
     handoff = @longest_first_piece(core, task, second.handoff + 1) else continue
@@ -75,7 +78,7 @@ fn Search.two_longest_offers(edit self, cores: [Core], task: Task) -> [Offer; 2]
   [best, second]
 }
 
-fn Search.longest_first_piece(edit self, core: Core, task: Task, at_least: Int) -> Int? {
+fn Search.longest_first_piece(self, core: Core, task: Task, at_least: Int) -> Int? {
   var fitting = at_least, too_long: Int = task.load.cost
   if fitting >= too_long or not @fits(core, pieces.first_load(task, fitting)) { return none }
   while too_long - fitting > 1 {
@@ -86,7 +89,7 @@ fn Search.longest_first_piece(edit self, core: Core, task: Task, at_least: Int) 
   fitting
 }
 
-fn Search.first_fit(edit self, cores: [Core], load: Load, excluded: Size? = none) -> Size? {
+fn Search.first_fit(self, cores: [Core], load: Load, excluded: Size? = none) -> Size? {
   for index, core in cores {
     if excluded != index and @fits(core, load) { return index }
   }
@@ -94,8 +97,7 @@ fn Search.first_fit(edit self, cores: [Core], load: Load, excluded: Size? = none
   none
 }
 
-fn Search.fits(edit self, core: Core, load: Load) -> Bool {
+fn Search.fits(self, core: Core, load: Load) -> Bool {
   verdict = core.verdict_on(load, @effort)
-  if verdict is :undecided { @is_undecided = true }
-  verdict is :fits
+  verdict is :fits or (@is_hopeful and verdict is :undecided)
 }

@@ -2,6 +2,7 @@
 import sorted/numbers
 import ./bins { Bins, can_take, fits_nowhere }
 import ./demand { Core, Load, passes }
+import ./no_room
 import ./offers { Offer }
 import ./pieces { Piece, Split, loads_on }
 import ./workload { CoreCount, Task }
@@ -19,9 +20,8 @@ pub data Plan { core_count: Size, whole: List<Whole>, splits: List<Split> }
 // There's no room for the task, or else a demand test that might have found some was undecided.
 pub data NoPlan { task: Task, is_undecided: Bool }
 
-// A search for a split of one task. It passes over a core whose test is undecided. Only an exact
-// search can tell whether there was one, since it doesn't skip the cores that are known to fail.
-type Search { effort: Size, is_exact: Bool, is_undecided: Bool = false }
+// A search for a split of one task. It passes over a core whose test is undecided.
+type Search { effort: Size }
 
 pub spec fn are_among(whole: [Whole], tasks: [Task]) -> Bool {
   every placed in whole { placed.task < tasks.size }
@@ -245,34 +245,33 @@ fn pack_split(edit cores: Bins, leftovers: [Task], effort: Size) -> List<Split> 
 }
 
 // The last few ticks of a first piece bring its core so close to full that they take nearly all of
-// the time to test, and they seldom matter. So the effort is only raised while there's no split.
+// the time to test, and they seldom matter. So the effort is only raised while no split has been
+// found, and one is still possible.
 fn find_split(edit cores: Bins, task: Task, effort: Size) -> Split {
   claim cores.cores == old cores.cores
   claim if succeeds { result.task == task and split_fits(cores.cores, result) }
 
-  var search = Search { effort: min(first_split_effort, effort), is_exact: false }
+  // It only says that there's no room if no handoff and no pair of cores would do.
+  claim if fails NoPlan { is_undecided: false, .. } { not no_room.can_share(cores.cores, task) }
+
+  var search = Search { effort: min(first_split_effort, effort) }
   loop {
     if search.split(edit cores, task) is some(split) { return split }
-    if not search.is_exact {
-      search.is_exact = true
-    } else if search.is_undecided and search.effort < effort {
-      search = Search { effort: min(8 * search.effort, effort), is_exact: true }
-    } else {
-      fail NoPlan { task, is_undecided: search.is_undecided }
-    }
+    is_undecided = not no_room.is_certain(cores.cores, task, search.effort)
+    if not is_undecided or search.effort == effort { fail NoPlan { task, is_undecided } }
+    search.effort = min(8 * search.effort, effort)
   }
 }
 
 // A core that can take a remainder can also take what a longer first piece leaves. So if any pair
 // of cores will do, the longest offer does, unless its own core is the one that's needed for the
 // remainder. In that case the second longest does.
-fn Search.split(edit self, edit cores: Bins, task: Task) -> Split? {
+fn Search.split(self, edit cores: Bins, task: Task) -> Split? {
   claim cores.cores == old cores.cores
   claim if result is some(found) { found.task == task and split_fits(cores.cores, found) }
 
   if not pieces.can_split(task) { return none }
-  if not @is_exact
-      and offers.longest(edit cores, task, @effort) is some(offer)
+  if offers.longest(edit cores, task, @effort) is some(offer)
       and @complete(edit cores, task, offer) is some(split) {
     return split
   }
@@ -285,23 +284,23 @@ fn Search.split(edit self, edit cores: Bins, task: Task) -> Split? {
 }
 
 // Looks for a core to take what the offer leaves.
-fn Search.complete(edit self, edit cores: Bins, task: Task, offer: Offer) -> Split? {
+fn Search.complete(self, edit cores: Bins, task: Task, offer: Offer) -> Split? {
   proved require offer.is_sound(cores.cores, task)
   claim cores.cores == old cores.cores
   claim if result is some(found) { found.task == task and split_fits(cores.cores, found) }
 
-  core = try @first_fit(edit cores, pieces.remainder_load(task, offer.handoff), offer.core)
+  core = try cores.first_fit(pieces.remainder_load(task, offer.handoff), @effort, offer.core)
   Split.new(task, offer.handoff, offer.core, core)
 }
 
-fn Search.two_longest_offers(edit self, edit cores: Bins, task: Task) -> [Offer; 2] {
+fn Search.two_longest_offers(self, edit cores: Bins, task: Task) -> [Offer; 2] {
   claim cores.cores == old cores.cores
   claim every offer in result { offer.is_sound(cores.cores, task) }
 
   var best = Offer { core: 0, handoff: 0 }, second = best, start = 0
   while start < cores.cores.size and second.handoff + 1 < task.load.cost {
     shortest = cores.sieve.probe(pieces.first_load(task, second.handoff + 1))
-    core = if @is_exact { start } else { cores.sieve.next(shortest, start) else break }
+    core = cores.sieve.next(shortest, start) else break
     start = core + 1
     handoff = @longest_first_piece(edit cores, core, task, second.handoff + 1) else continue
     offer = Offer { core, handoff }
@@ -313,7 +312,7 @@ fn Search.two_longest_offers(edit self, edit cores: Bins, task: Task) -> [Offer;
 
 // A core that can take a first piece can take any shorter one, so this is a binary search.
 fn Search.longest_first_piece(
-  edit self,
+  self,
   edit cores: Bins,
   core: Size,
   task: Task,
@@ -336,28 +335,10 @@ fn Search.longest_first_piece(
   fitting
 }
 
-fn Search.first_fit(edit self, edit cores: Bins, load: Load, excluded: Size) -> Size? {
-  claim cores.cores == old cores.cores
-  claim if result is some(core) { can_take(cores.cores, core, load) and core != excluded }
-
-  if not @is_exact { return cores.first_fit(load, @effort, excluded) }
-  for core in 0..cores.cores.size {
-    if core != excluded and @fits(edit cores, core, load) { return core }
-  }
-
-  none
-}
-
-fn Search.fits(edit self, edit cores: Bins, core: Size, load: Load) -> Bool {
+fn Search.fits(self, edit cores: Bins, core: Size, load: Load) -> Bool {
   claim cores.cores == old cores.cores
   claim if result { can_take(cores.cores, core, load) }
 
-  if not @is_exact {
-    probe = cores.sieve.probe(load)
-    return not cores.sieve.is_pinched(core, probe) and cores.examine(core, probe, @effort) is :safe
-  }
-
-  verdict = cores.cores[core].verdict_on(load, @effort)
-  if verdict is :undecided { @is_undecided = true }
-  verdict is :fits
+  probe = cores.sieve.probe(load)
+  not cores.sieve.is_pinched(core, probe) and cores.examine(core, probe, @effort) is :safe
 }

@@ -146,16 +146,16 @@ fn latest_handoff(cores: [Core], task: Task) -> Int? {
 }
 
 test "the search finds a split whenever one exists, with the longest first piece" {
-  is_exact = each(false, true)
   var found = 0
   for seed in 0..600 {
     given = plain.crowded_workload(u64(seed))
-    var cores = Bins.new(given.cores, plain.hyperperiod), search = Search { effort, is_exact }
+    var cores = Bins.new(given.cores, plain.hyperperiod)
     (_, leftovers) =
       pack_whole(edit cores, given.tasks, List.filled_by(given.tasks.size, i => i), effort)
     for task in leftovers {
-      handoff = search.split(edit cores, task).map(split => split.remainder.offset)
+      handoff = Search { effort }.split(edit cores, task).map(split => split.remainder.offset)
       expect handoff == latest_handoff(cores.cores, task)
+      expect no_room.is_certain(cores.cores, task, effort) == (handoff is none)
       if handoff is not none { found += 1 }
     }
   }
@@ -232,7 +232,7 @@ test "densities that round to the same number are still put in order" {
   expect densest_first(tasks) == [3, 1, 0, 2]
 }
 
-// Checks that the quick search and the exact one find the same first piece beside `own`. Returns
+// Checks that the quick search and the plain one find the same first piece beside `own`. Returns
 // whether the shortcut found it.
 fn is_found_by_shortcut(own: Load, period: Int, allowed: Size) -> Bool {
   var cores = Bins.new(2, demand.max_ticks)
@@ -242,10 +242,8 @@ fn is_found_by_shortcut(own: Load, period: Int, allowed: Size) -> Bool {
   var alone = copy cores
   is_found = offers.longest(edit alone, task, allowed) is not none
 
-  var quick = Search { effort: allowed, is_exact: false }
-  var exact = Search { effort: allowed, is_exact: true }
-  expected = exact.split(edit cores, task)
-  expect expected is not none and quick.split(edit cores, task) == expected
+  expected = plain_planner.split_at_effort(cores.cores, task, allowed)
+  expect expected is not none and Search { effort: allowed }.split(edit cores, task) == expected
   is_found
 }
 

@@ -26,6 +26,26 @@ pub proof fn demand_grows(loads: [Load], shorter: Int, span: Int) {
 
 pub proof fn passes_alone(load: Load) { claim passes([load]) }
 
+// Taking the same time off a load's cost and its deadline never makes it harder to place.
+pub proof fn trimmed_load_fits(loads: [Load], load: Load, trimmed: Load) {
+  spec trim = load.cost - trimmed.cost
+
+  require trim >= 0, trimmed.deadline == load.deadline - trim, trimmed.period == load.period
+  require passes(loads + [load])
+
+  claim passes(loads + [trimmed])
+
+  prove every span: Span {
+    if span.ticks >= 0 { demand(loads + [trimmed], span.ticks) <= span.ticks }
+  } by {
+    demand_grows(loads, span.ticks, span.ticks + trim)
+    prove demand(loads + [load], span.ticks) <= span.ticks
+    prove demand(loads + [load], span.ticks + trim) <= span.ticks + trim
+    prove span.ticks < trimmed.deadline
+      or demand_of(trimmed, span.ticks) + trim <= demand_of(load, span.ticks + trim)
+  }
+}
+
 // Skipping checkpoints
 
 pub proof fn passes_before_first_deadline(loads: [Load], extra: Load) {
