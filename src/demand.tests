@@ -44,6 +44,15 @@ test "a core can be exactly full, even if its hyperperiod is beyond 64 bits" {
   expect verdict(thirds + [load(1, max_ticks, max_ticks)], 0) == :overloaded
 }
 
+test "a great many loads with one period can fill a core exactly" {
+  count = 250_000
+  part = load(max_ticks / count, max_ticks, max_ticks)
+  var core = Core.new()
+  for _ in 1..count { core.add(part) }
+  expect core.verdict_on(part, 0) == :fits
+  expect core.verdict_on(load(part.cost + 1, max_ticks, max_ticks), 0) == :overloaded
+}
+
 test "an excess that's too small for the fixed-point shares is still an overload" {
   n = max_ticks
   expect verdict([load(n - 1, n, n), load(1, n - 1, n - 1)], 0) == :overloaded
