@@ -225,6 +225,18 @@ pub fn Load.backlog(self, share: i128) -> i128 { (share + 1) * (@period - @deadl
 fn exceeds_one_core(loads: [Load]) -> Bool {
   claim if result { not passes(loads) } else { fits_in_product(loads) }
 
+  (work, time) = exact_share(loads)
+  proof cycle_stands_for_product(loads, time.value())
+  work.compare(time) > 0
+}
+
+// Returns the work that's due in a hyperperiod, and its length, however long that is.
+fn exact_share(loads: [Load]) -> (Nat, Nat) {
+  claim is_cycle(loads, result.1.value()), result.0.value() == demand(loads, result.1.value())
+
+  // The numbers are no larger than they have to be, since every load takes a pass over them.
+  claim divides_every_cycle(result.1.value(), loads)
+
   var work = Nat.zero(), time = Nat.from_u64(1)
   for done, load in loads {
     invariant time.value() == product(loads[..done])
@@ -236,7 +248,8 @@ fn exceeds_one_core(loads: [Load]) -> Bool {
     time = time.mul(period)
   }
 
-  work.compare(time) > 0
+  proof product_is_cycle(loads)
+  (work, time)
 }
 
 // Returns the least common multiple of the periods, or none if it's beyond max_horizon.

@@ -127,6 +127,12 @@ pub spec fn is_cycle(loads: [Load], length: Int) -> Bool {
   length >= 1 and every load in loads { length % load.period == 0 }
 }
 
+spec fn divides_every_cycle(length: Int, loads: [Load]) -> Bool {
+  every other: Span {
+    if is_cycle(loads, other.ticks) { length >= 1 and other.ticks % length == 0 }
+  }
+}
+
 proof fn one_demand_repeats(load: Load, length: Int, span: Int) {
   require length >= 1, length % load.period == 0, span >= 0
   claim demand_of(load, length) == length / load.period * load.cost
@@ -196,6 +202,15 @@ proof fn demand_of_cycles(loads: [Load], length: Int, count: Int) {
     demand_of_cycles(loads, length, count - 1)
     demand_repeats(loads, length, (count - 1) * length)
   }
+}
+
+proof fn cycle_stands_for_product(loads: [Load], length: Int) {
+  require is_cycle(loads, length)
+  claim if demand(loads, length) <= length { fits_in_product(loads) }
+
+  product_is_cycle(loads)
+  demand_of_cycles(loads, length, product(loads))
+  demand_of_cycles(loads, product(loads), length)
 }
 
 proof fn next_fraction(loads: [Load]) {
