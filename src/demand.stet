@@ -239,17 +239,28 @@ fn exact_share(loads: [Load]) -> (Nat, Nat) {
 
   var work = Nat.zero(), time = Nat.from_u64(1)
   for done, load in loads {
-    invariant time.value() == product(loads[..done])
+    invariant is_cycle(loads[..done], time.value()), divides_every_cycle(time.value(), loads)
     invariant work.value() == demand(loads[..done], time.value())
 
-    proof next_fraction(loads[..done + 1])
-    period = Nat.from_u64(u64(load.period))
-    work = work.mul(period).add(time.mul(Nat.from_u64(u64(load.cost))))
-    time = time.mul(period)
+    shared = load.period.gcd(divide(time, load.period).1)
+    proof next_fraction(loads[..done], load, time.value(), shared)
+    proof next_cycle_is_least(loads, done, time.value(), shared)
+    factor = Nat.from_u64(u64(load.period / shared))
+    jobs = divide(time, shared).0
+    work = work.mul(factor).add(jobs.mul(Nat.from_u64(u64(load.cost))))
+    time = time.mul(factor)
   }
 
-  proof product_is_cycle(loads)
   (work, time)
+}
+
+// Returns the quotient and the remainder.
+fn divide(number: Nat, divisor: Ticks) -> (Nat, Int) {
+  claim result.0.value() == number.value() / divisor, result.1 == number.value() % divisor
+
+  division = number.div_rem(Nat.from_u64(u64(divisor))) else panic("the divisor isn't 0")
+  remainder = division.remainder.to_u64() else panic("it's less than the divisor")
+  (take division.quotient, Int(remainder))
 }
 
 // Returns the least common multiple of the periods, or none if it's beyond max_horizon.

@@ -173,7 +173,7 @@ proof fn cycle_is_horizon(loads: [Load], length: Int) {
   }
 }
 
-// The exact sum of the shares, whose denominator is the product of the periods
+// The exact sum of the shares, which is the same over any cycle
 
 spec fn product(loads: [Load]) -> Int {
   claim result >= 1
@@ -213,17 +213,34 @@ proof fn cycle_stands_for_product(loads: [Load], length: Int) {
   demand_of_cycles(loads, product(loads), length)
 }
 
-proof fn next_fraction(loads: [Load]) {
-  require loads.size > 0
+proof fn next_fraction(earlier: [Load], load: Load, length: Int, shared: Int) {
+  require is_cycle(earlier, length), shared == load.period.gcd(length % load.period)
 
-  spec earlier = loads[..loads.size - 1]
-  spec last = loads[loads.size - 1]
-  claim demand(loads, product(loads))
-    == demand(earlier, product(earlier)) * last.period + product(earlier) * last.cost
+  spec factor = load.period / shared
+  claim is_cycle(earlier + [load], length * factor)
+  claim demand(earlier + [load], length * factor)
+    == demand(earlier, length) * factor + length / shared * load.cost
 
-  product_is_cycle(earlier)
-  demand_of_cycles(earlier, product(earlier), last.period)
-  one_demand_repeats(last, product(loads), 0)
+  prove length % shared == 0
+  prove length * factor == length / shared * load.period
+  demand_of_cycles(earlier, length, factor)
+  one_demand_repeats(load, length * factor, 0)
+}
+
+proof fn next_cycle_is_least(loads: [Load], index: Int, length: Int, shared: Int) {
+  require 0 <= index < loads.size, length >= 1, divides_every_cycle(length, loads)
+
+  spec period = loads[index].period
+
+  require shared == period.gcd(length % period)
+
+  claim divides_every_cycle(length * (period / shared), loads)
+
+  prove every other: Span {
+    if is_cycle(loads, other.ticks) { other.ticks % (length * (period / shared)) == 0 }
+  } by {
+    least_multiple_divides(length, period, other.ticks)
+  }
 }
 
 // With no early deadlines, the shares alone decide

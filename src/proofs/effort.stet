@@ -111,12 +111,13 @@ proof fn cycle_divides_others(loads: [Load], extra: Load, other: Int) {
   }
 }
 
+// `a` may be beyond 64 bits, so `gcd` is only given its remainder.
 proof fn least_multiple_divides(a: Int, b: Int, n: Int) {
   require a >= 1, b >= 1, n >= 1, n % a == 0, n % b == 0
-  claim n % (a * (b / a.gcd(b))) == 0
+  claim n % (a * (b / b.gcd(a % b))) == 0
 
-  spec g = a.gcd(b)
-  spec count = euclid_count(a, b, a * b, n, n / b, n / a)
+  spec g = b.gcd(a % b)
+  spec count = euclid_count(b, a % b, a * b, n, n / a, n / b - a / b * (n / a))
   prove count * (a * (b / g)) * g == n * g
   division_is_unique(n, a * (b / g), count, 0)
 }
