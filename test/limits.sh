@@ -46,3 +46,19 @@ for until in $((5 * period)) $((5 * period + 1)) $(((1 << 31) + 1)); do
   "$PROGRAM" tasks --until $until --runs > out
   grep ', job ' out | cmp - expected
 done
+
+# In each of the four tables, a core's number ends where its heading does, even if it's the wider.
+for count in 10000 10001; do
+  for period in 10 10000000000; do
+    awk -v count=$count -v period=$period 'BEGIN {
+      print "cores " count
+      for (i = 0; i < count; i++) printf "task t%d cost %.0f period %.0f\n", i, period, period
+    }' > tasks
+    "$PROGRAM" tasks --runs > out
+    awk '
+      /^$/ { end = 0; next }
+      /core  / { end = index($0, "core") + 3; tables++; next }
+      end && substr($0, end, 3) !~ /[0-9]  / { print "out of line: " $0; exit 1 }
+      END { if (tables != 4) exit 1 }' out
+  done
+done
