@@ -50,7 +50,7 @@ fn Widths.measure(plan: Layout) -> Widths {
   }
 
   Widths {
-    core: columns.width("core", plan.core_count() - 1),
+    core: plan.core_width(),
     task: max(plan.label_width, total_label.size),
     offset: 2 + columns.width("offset", offset),
     cost: 2 + columns.width("cost", cost),

@@ -51,10 +51,7 @@ pub fn print(plan: Layout, until: Time) {
 }
 
 fn Widths.measure(plan: Layout) -> Widths {
-  Widths {
-    core: columns.width("core", plan.core_count() - 1),
-    task: max(plan.label_width, "task".size),
-  }
+  Widths { core: plan.core_width(), task: max(plan.label_width, "task".size) }
 }
 
 fn Scale.heading(self, widths: Widths) -> Text {

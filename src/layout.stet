@@ -135,6 +135,9 @@ inline fn placement(plan: Plan, tasks: [Task], number: Size) -> Placement {
 
 pub fn Layout.core_count(self) -> Size { @starts.size - 1 }
 
+// The width of the column of cores, in every table.
+pub fn Layout.core_width(self) -> Int { columns.width("core", @core_count() - 1) }
+
 pub fn Layout.pieces_on(self, core: Size) -> List<Piece> {
   // These are the plan's own pieces for the core, each with its task, offset, migration and load.
   claim core < @core_count(), result == on_core(@pieces, core)

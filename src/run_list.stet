@@ -14,7 +14,8 @@ const bytes_per_write = 64 * 1024
 // The runs are in order of their starts, and then of their cores.
 pub fn print(plan: Layout, until: Time) {
   width = columns.width("start", until)
-  output.print("{"start".pad_start(width)}  {"end".pad_start(width)}  core  activity\n")
+  core = "core".pad_start(plan.core_width())
+  output.print("{"start".pad_start(width)}  {"end".pad_start(width)}  {core}  activity\n")
   if not run_slices.can_cover(plan, until) {
     return merge(plan, until, width, text => output.print(text))
   }

@@ -16,8 +16,9 @@ fn plain_write<E>(all: Names, cores: [List<Piece>], until: Time, write: fn([u8])
   }
 
   width = max("start".size, "{until}".size)
+  core_width = max("core".size, "{cores.size - 1}".size)
   while queue.pop(starts_first) is some(Upcoming { core, run }) {
-    times = "{right(run.start, width)}  {right(run.end, width)}  {right(core, "core".size)}"
+    times = "{right(run.start, width)}  {right(run.end, width)}  {right(core, core_width)}"
     write("{times}  {cores[core][run.piece].label(all)}, job {run.job}: {run.activity.name}\n")
     if simulations[core].next() is some(later) {
       queue.push(Upcoming { core, run: later }, starts_first)
