@@ -24,6 +24,14 @@ test "each lane has the runs that its core has alone" (seed: u64, until: u8) {
   }
 }
 
+test "the last piece of the largest plan that slices cover isn't taken for an empty slot" {
+  number = 2 * (never_due / 4 - 1) - 1  // Every task is split.
+  var all: Lockstep<3> = Lockstep.new(20), found = List<(Int, Int, Int)>()
+  all.fill(0, [Piece.whole(plain.tasks([plain.load(3, 10, 10)])[0], 0)], number)
+  all.run(20, (starts, runs) => found.push((starts[0], runs.ends[0], runs.labels[0])))
+  expect found == [(0, 3, 2 * number), (10, 13, 2 * number)]
+}
+
 test "a job that would end one tick late stops the simulation" {
   deadline = each(5, 6)
   sim.allow_panics(6 - deadline)
