@@ -4,6 +4,10 @@
 - **May a task be cut into more than two pieces?** The spec names "an urgent first piece and a remainder", so it may not. A task that would need the spare time of three cores gets no plan.
 - **Which core pays for a migration?** The spec doesn't say. The receiving core does, once for each job, before it resumes the work.
 - **May a deadline be later than the period?** The spec doesn't mention deadlines. One may be earlier, but not later, since the next job's first piece could then run beside this job's remainder.
+- **Should a timeline that would take hours be refused?** The spec sets no limit, so any `--until` is simulated. README.md's Speed section says which are slow. The alternative is a limit on the jobs that are simulated.
+- **Should it say when more effort can't help?** It gives up with 3, and suggests a larger `--effort`, even if the test would have to look beyond 4 × 10^18 ticks, or the tasks that are still to be placed would overload the cores. The alternative is a message of its own for the first, and refusing a load above the cores' total at once, without naming a task.
+- **Is a carriage return on its own the end of a line?** It's read as a space. So in a file with only those, the first comment hides every later line, tasks included. The alternative is to refuse such a file.
+- **Are two names that look alike the same?** They're compared byte by byte, so `é` spelled in two ways is two tasks.
 
 ## Rules that must always hold
 1. Every core in a plan that I'm given passes the demand test: it never has more work due than it has had time for.
@@ -22,6 +26,5 @@
 - Each piece has at least one tick of the task's own work. A task whose cost and overhead together exceed its deadline is never split.
 - Preempting a job on its own core costs nothing, and nor does starting the next job back on the first core.
 - In the timeline, every task is first released at 0, and every job takes its full cost. Equal deadlines go to the job that was released first, and then to the earlier row of the table.
-- Unless `--until` is given, the timeline covers the longest period, or 100 of the shortest if that's less.
 - A task's name is one word, and is used once. A cost above the deadline is bad input. A file with no tasks gets an empty plan.
 - When there's no plan, nothing goes to standard output, and the message names the first task that couldn't be placed.

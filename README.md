@@ -61,11 +61,11 @@ It reads the named file, or standard input. `#` starts a comment. Times are whol
 
 | Option | Meaning |
 |-|-|
-| `--until N` | When the timeline ends. 0 leaves it out. |
+| `--until N` | When the timeline ends. 0 leaves it out. The default is the longest period, or 100 of the shortest if that's less. |
 | `--runs` | Also list every run, with its exact start and end. |
 | `--effort N` | The most checkpoints that one demand test may look at. The default is a million. |
 
-It exits with 0 for a plan, 1 if it found none, 2 for bad input, 3 if it gave up on an undecided demand test, and 4 if output was lost. The packing is greedy, so 1 doesn't mean that no plan exists.
+It exits with 0 for a plan, 1 if it found none, 2 for bad input, 3 if it gave up on an undecided demand test, and 4 if output was lost. A closed pipe, as after `| head`, ends it quietly with 141. The packing is greedy, so 1 doesn't mean that no plan exists.
 
 ## What's proved
 These hold for any tasks and any `--effort`, and are about the code that runs, shortcuts included. The claims are beside the code, and the longer arguments are in src/proofs.
@@ -85,7 +85,7 @@ These hold for any tasks and any `--effort`, and are about the code that runs, s
 
 **The timeline** (src/timeline.stet, src/simulation.stet and src/chart.stet)
 - **Every job gets all of its time,** migration included, within its turn, and no tick runs both pieces of a split task. That's proved of a timeline that's defined tick by tick from 0, so it covers the jobs that are never simulated.
-- **The simulation of a single core gives just that timeline's runs.** Where each step of the chart covers a whole turn of all of a core's pieces, it jumps to a time by which every earlier job has finished. That's less than a hyperperiod (the least common multiple of the core's periods) before the time that it aims for.
+- **The simulation of a single core gives just that timeline's runs.** Where each step of the chart covers a whole turn of all of a core's pieces, it may jump ahead, to a time by which every earlier job has finished. The jump falls short of its aim by less than a hyperperiod, which is the least common multiple of the core's periods. That it aims near the end, and usually gets closer than that, is only tested.
 - **The chart's totals, and the steps in which it has each piece working or migrating, are that timeline's,** whether or not the simulation jumped.
 
 ## What's only tested or checked at run time
@@ -108,4 +108,9 @@ The tests try both sides of the limits at which a fast path hands over to a slow
 
 The last prints 390 MB, and takes about 0.15 s into a pipe. Set `STET_CORES=1` to keep to one thread.
 
-Some input misses the shortcuts. Runs are listed several times more slowly if the timeline and two periods together pass 2^31 ticks. Tests of a nearly full core are much slower if it has periods beyond 2^47 ticks, or over 65,000 tasks. And refusing a set that all but fits can take seconds.
+Some input misses the shortcuts. Runs are listed several times more slowly if the timeline and two periods together pass 2^31 ticks. Tests of a nearly full core are much slower if they have to look beyond 2^47 ticks, or it has periods that long, or over 65,000 tasks. Giving up on a set that all but fits can take seconds.
+
+Some time grows faster than the input:
+- With many identical tasks it's tasks times cores. 22,400 of them on 16,000 cores, with 6,400 splits, take 5 s.
+- For a core that's exactly full, with unrelated periods, it's the square of its tasks. 20,000 take 2 s.
+- The chart simulates every one of a core's jobs if a step is shorter than any of its periods plus that piece's deadline. It may also do so for a core that's all but full, if its hyperperiod is longer than the timeline. A very large `--until` can then take hours.

@@ -14,10 +14,11 @@ import ./simulation
 import ./workload
 
 // Packs periodic tasks onto cores. FILE has lines such as `cores 2` and
-// `task lidar cost 6 period 10`.
+// `task lidar cost 6 period 10`. The timeline covers the longest period, or 100 of the shortest if
+// that's less.
 data Options {
   file: cli.FileOrDash?,
-  until: simulation.Time?,   // when the timeline ends, or 0 for none (default: the longest period)
+  until: simulation.Time?,   // end the timeline at this time instead, or 0 for none
   runs: Bool,                // also list every run in the timeline, with its exact times
   effort: Size = 1_000_000,  // the most checkpoints that one demand test may look at
 }
