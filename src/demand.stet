@@ -239,6 +239,7 @@ fn exact_share(loads: [Load]) -> (Nat, Nat) {
 
   var work = Nat.zero(), time = Nat.from_u64(1)
   for done, load in loads {
+    // `time` is the hyperperiod of the loads so far.
     invariant is_cycle(loads[..done], time.value()), divides_every_cycle(time.value(), loads)
     invariant work.value() == demand(loads[..done], time.value())
 

@@ -77,6 +77,7 @@ fn first_piece_bound(core: Core, task: Task, at_least: Int, effort: Size) -> Int
 
   var possible = at_least, too_long: Int = task.load.cost
   while too_long - possible > 1 {
+    // Only an overload lowers `too_long`, so an undecided test never loses a piece that fits.
     invariant at_least <= possible < too_long <= task.load.cost
     invariant takes_at_most(core, task, too_long - 1)
 

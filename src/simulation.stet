@@ -357,7 +357,6 @@ fn last_restart(pieces: [Piece], target: Time) -> Time {
 
   var loads = pieces.map(piece => piece.load)
   last = loads.pop() else return target
-  prove loads + [last] == loads_of(pieces), is_quiet(pieces, 0)
   cycle = demand.hyperperiod(loads, last) else return 0
   proof cycles_end_quietly(pieces, cycle, target / cycle)
   target / cycle * cycle

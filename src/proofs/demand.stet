@@ -39,7 +39,6 @@ pub proof fn trimmed_load_fits(loads: [Load], load: Load, trimmed: Load) {
     if span.ticks >= 0 { demand(loads + [trimmed], span.ticks) <= span.ticks }
   } by {
     demand_grows(loads, span.ticks, span.ticks + trim)
-    prove demand(loads + [load], span.ticks) <= span.ticks
     prove demand(loads + [load], span.ticks + trim) <= span.ticks + trim
     prove span.ticks < trimmed.deadline
       or demand_of(trimmed, span.ticks) + trim <= demand_of(load, span.ticks + trim)

@@ -109,8 +109,6 @@ proof fn cycles_end_quietly(all: [Piece], cycle: Int, count: Int) {
   prove every index, piece in all {
     received(all, count * cycle)[index] == released(piece, count * cycle)
   } by {
-    prove loads_of(all)[index] == piece.load, cycle % piece.load.period == 0
-    prove count * (cycle / piece.load.period) * piece.load.period == count * cycle
     periods_end_quietly(all, index, count * (cycle / piece.load.period))
   }
 }
@@ -121,7 +119,6 @@ proof fn periods_end_quietly(all: [Piece], index: Int, count: Int) {
   spec time = count * all[index].load.period
   claim received(all, time)[index] == released(all[index], time)
 
-  prove jobs_released(all[index], time) == count
   timeline.never_early(all, index, count, time)
   if count > 0 { timeline.never_late(all, index, count - 1, time) }
 }
