@@ -14,6 +14,10 @@ fn refusal(exit_code: u8, message: Str) -> CommandResult {
   CommandResult { exit_code, stderr: "coresplit: {message}\n" }
 }
 
+fn no_room(name: Str, summary: Str) -> CommandResult {
+  refusal(1, "no plan found: there's no room for {name}, whole or split ({summary})")
+}
+
 test "it prints the assignment, for a file or for standard input" with scenarios {
   stdout = """
     3 tasks with a load of 135.0% on 3 cores, 0 split.
@@ -111,6 +115,35 @@ test "a file is read in parts, whatever the length of its lines" with scenarios 
       == refusal(2, "line 5002: the task needs a cost")
     write_file("binary", concat(["task a\n", padding, [u8(0xff)]]))
     expect run_command("binary") == refusal(2, "the input isn't UTF-8")
+  })
+}
+
+test "a carriage return ends a comment, so the task after it is planned" with scenarios {
+  stdout = """
+    2 tasks with a load of 90.0% on 1 core, 0 split.
+
+    core  task      offset  cost  deadline  period   load
+       0  a              0     6        10      10  60.0%
+       0  b              0     3        10      10  30.0%
+       0  (in all)                                  90.0%
+
+    """
+  only = "cores 1 # one\rtask a cost 6 period 10\rtask b cost 3 period 10\r"
+  stray =
+    "cores 1\ntask a cost 6 period 20 deadline 6 # lidar\rtask b cost 6 period 20 deadline 6\n"
+  with_tool(() => {
+    expect run_command("--until 0", input: only) == CommandResult { stdout }
+    expect run_command("--until 0", input: stray)
+      == no_room("b", "2 tasks with a load of 60.0% on 1 core")
+  })
+}
+
+test "a carriage return counts as a line's end, and isn't a space" with scenarios {
+  with_tool(() => {
+    write_file("mixed", "cores 2\r\n# note\r\rtask a cost 6 period 10\n\rtask a cost 1 period 10\r")
+    expect run_command("mixed") == refusal(2, "line 6: there's already a task named a")
+    expect run_command("--until 0", input: "cores 1\ntask a cost 6\rperiod 10\n")
+      == refusal(2, "line 2: the task needs a period")
   })
 }
 
