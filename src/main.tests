@@ -1,4 +1,5 @@
 // These tests run the real main on a simulated machine.
+import random
 import server/scenarios { CommandResult, run_command, start_command, write_file }
 
 const roomy = "cores 3\ntask imu cost 1 period 4 deadline 2\ntask lidar cost 7 period 10\ntask gps cost 2 period 5"
@@ -144,6 +145,55 @@ test "a carriage return counts as a line's end, and isn't a space" with scenario
     expect run_command("mixed") == refusal(2, "line 6: there's already a task named a")
     expect run_command("--until 0", input: "cores 1\ntask a cost 6\rperiod 10\n")
       == refusal(2, "line 2: the task needs a period")
+  })
+}
+
+// Ends each line with one of the endings.
+fn with_endings(lines: [Text], endings: [Str], edit rng: random.Rng) -> Text {
+  var text = ""
+  for line in lines {
+    ending = endings[rng.below(endings.size)]
+    text.add(line)
+
+    // A line feed here would be part of the ending before it.
+    text.add(if ending == "\n" and text.ends_with("\r") { "\r" } else { ending })
+  }
+
+  text
+}
+
+test "every task and every line is counted, whichever endings a file has" (seed: u64)
+    with scenarios {
+  var rng = random.new(seed), lines: List<Text> = ["cores 1"], count = 0
+  for _ in 0..rng.below([10, 600][rng.below(2)]) {
+    var line = ""
+    if rng.chance(0.6) {
+      line = "task t{count} " + ["cost 1 period 1000", "period 1000\tcost 1"][rng.below(2)]
+      count += 1
+    }
+
+    lines.push(line + ["", "", " ", "#", " # task é cost 1 period 1"][rng.below(5)])
+  }
+
+  endings = ["\r", "\n", "\r\n"][..rng.between(1, 3)]
+  text = with_endings(lines, endings, edit rng)
+  with_tool(() => {
+    answer = run_command("--until 0", input: text)
+    expect answer.stdout.starts_with("{count.with_noun("task", "tasks")} with")
+    expect answer == run_command("--until 0", input: lines.join("\n"))
+    expect run_command("", input: text + "cores 1")
+      == refusal(2, "line {lines.size + 1}: cores is given twice")
+  })
+}
+
+test "an ending counts once, wherever a read stops" with scenarios {
+  (endings, per_repeat) = each(("\r\n", 1), ("\r", 1), ("\r\r\n\n", 3))
+  text = " ".repeat(each(0..4)) + endings.repeat(100_000) + "task a"
+  expected = refusal(2, "line {per_repeat * 100_000 + 1}: the task needs a cost")
+  with_tool(() => {
+    write_file("blank", text)
+    expect run_command("blank") == expected
+    expect run_command("", input: text) == expected
   })
 }
 

@@ -10,7 +10,8 @@ fn parse(text: Str) -> Workload {
 // Reads every line in the general way.
 fn plain_parse(text: Str) -> Workload {
   var draft = Draft.new()
-  for index, line in text.trim_prefix("\u{feff}").lines() {
+  with_line_feeds = text.replace("\r\n", "\n").replace("\r", "\n")
+  for index, line in with_line_feeds.trim_prefix("\u{feff}").lines() {
     draft.read_line(line.cut('#').0.words().list()) catch mistake {
       fail ParseError { line_number: index + 1, message: mistake.message }
     }
@@ -41,6 +42,7 @@ const slips: List<Text> = [
   "\t",
   "\r",
   "\n",
+  "\r\n",
   "#",
   "0",
   "+",
@@ -60,7 +62,8 @@ test "a usual line is read as any other is, even with a slip in it" (seed: u64) 
     for _ in 0..3 {
       period = rng.between(1, 10.pow(rng.below(19))) + rng.below(2) * 10.pow(rng.below(19))
       deadline = if rng.chance(0.5) { " deadline {rng.between(1, period + 1)}" } else { "" }
-      text.add("task t{rng.below(12)} cost {1 + period / 9} period {period}{deadline}\n")
+      text.add("task t{rng.below(12)} cost {1 + period / 9} period {period}{deadline}")
+      text.add(["\n", "\r\n", "\r"][rng.below(3)])
     }
 
     at = rng.below(text.size)
@@ -69,6 +72,11 @@ test "a usual line is read as any other is, even with a slip in it" (seed: u64) 
     expect ("{spelled(parse(text))}" catch e { "{e.line_number else 0}: {e.message}" })
       == ("{spelled(plain_parse(text))}" catch e { "{e.line_number else 0}: {e.message}" })
   }
+}
+
+test "nothing but a line feed or a carriage return ends a line" {
+  other = each("\u{0}", "\u{b}", "\u{c}", "\u{1e}", "\u{85}", "\u{2028}", "\u{2029}")
+  expect complaint("# a{other}b\ncores 1\ncores 1") == "3: cores is given twice"
 }
 
 test "migration is free unless it's declared" {
