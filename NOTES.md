@@ -6,7 +6,6 @@
 - **May a deadline be later than the period?** The spec doesn't mention deadlines. One may be earlier, but not later, since the next job's first piece could then run beside this job's remainder.
 - **Should a timeline that would take hours be refused?** The spec sets no limit, so any `--until` is simulated. README.md's Speed section says which are slow. The alternative is a limit on the jobs that are simulated.
 - **Should it say when more effort can't help?** It gives up with 3, and suggests a larger `--effort`, even if the test would have to look beyond 4 × 10^18 ticks, or the tasks that are still to be placed would overload the cores. The alternative is a message of its own for the first, and refusing a load above the cores' total at once, without naming a task.
-- **Is a carriage return on its own the end of a line?** It's read as a space. So in a file with only those, the first comment hides every later line, tasks included. The alternative is to refuse such a file.
 - **Are two names that look alike the same?** They're compared byte by byte, so `é` spelled in two ways is two tasks.
 
 ## Rules that must always hold
@@ -16,6 +15,7 @@
 4. A task is split only when no core can take it whole.
 5. Each of my tasks is in the plan exactly once, and only on cores that I have.
 6. In the timeline, every job gets all of its time, migration included, between its release and its deadline.
+7. Whichever line endings my file has, I get the same answer, and every task in it is counted.
 
 ## Other rules that a user would notice
 - Tasks are placed in order of cost over deadline, largest first, with ties in the file's order. Each goes on the lowest-numbered core that's shown to take it. Cores and jobs are numbered from 0.

@@ -51,7 +51,7 @@ No two of the first four tasks fit on one core, so one of them is split:
 A piece is released `offset` after its task is, and its deadline counts from then.
 
 ## Input
-It reads the named file, or standard input. `#` starts a comment. Times are whole numbers up to 10^18, in any one unit.
+It reads the named file, or standard input. A line ends at a line feed, a carriage return, or a carriage return and then a line feed, and a file may mix them. `#` starts a comment, which stops where its line ends. Times are whole numbers up to 10^18, in any one unit.
 
 | Line | Meaning |
 |-|-|
@@ -92,7 +92,7 @@ These hold for any tasks and any `--effort`, and are about the code that runs, s
 - **That there's an answer at all.** The proofs are about the plans and timelines that are returned. That a plan is found, and that the command ends without a crash, are tested.
 - **Which plan is chosen.** The order of the tasks and the length of a first piece are compared with a plain planner's, at small and large efforts. That includes the shortcut to the longest first piece (src/offers.stet), which is only proved to offer one that fits. That it only gives up on a split that the tests leave open is compared with trying every pair and every handoff.
 - **The list that `--runs` prints.** It usually comes from a second simulation, of sixteen cores at once (src/lockstep.stet). That one is tested against the proved one, and checks at run time that no run is too late for its job's deadline. Merging the cores' runs is tested too.
-- **Reading and writing text.** That's reading the file, refusing a repeated name, and going through the layout to turn its pieces, steps, totals and runs into lines, including the choice between `#` and `+`.
+- **Reading and writing text.** That's reading the file, with any mix of line endings, refusing a repeated name, and going through the layout to turn its pieces, steps, totals and runs into lines, including the choice between `#` and `+`.
 
 The tests try both sides of the limits at which a fast path hands over to a slower one: 12 and 65,536 loads on a core, periods and horizons of 2^47, a first piece's eighth undecided test, cores of 3 and 7 pieces in `--runs`, and runs that end near 2^31. test/limits.sh tries the main ones with the built program. One limit is too large to try, which is that of 2^29 tasks in `--runs`. Only its highest piece number is tried, in one lane.
 

@@ -38,9 +38,10 @@ data Failure { exit: Exit, message: Text }
 fn read_in_parts(file: cli.FileOrDash?, add: fn([u8])) {
   var reader = io.reader_or_stdin(file?.path()), wanted = 4096
   while reader.fill(wanted) >= wanted {
-    if reader.buffered().find_last('\n') is some(last) {
-      add(reader.buffered()[..=last])
-      reader.skip(last + 1)
+    size = workload.whole_lines_size(reader.buffered())
+    if size > 0 {
+      add(reader.buffered()[..size])
+      reader.skip(size)
     } else {
       wanted *= 2
     }

@@ -21,11 +21,11 @@ inline fn Draft.read_usual_line(edit self, bytes: [u8], start: Size) -> Size? {
     period
   }
 
-  if bytes.get(at) == '\r' { at += 1 }
-  if bytes.get(at) != '\n' or not (cost <= deadline <= period) { return none }
+  next_line = try after_ending(bytes, at)
+  if not (cost <= deadline <= period) { return none }
   name = try @names.add(spelling)
   @tasks.push(Task { name, load: Load { cost, deadline, period }, migration: 0 })
-  at + 1
+  next_line
 }
 
 // Passes over the word, if it's next, and any spaces after it.

@@ -4,6 +4,8 @@ import ./names { Name, Names, UniqueNames }
 
 part usual_line
 
+const line_breaks = ascii_set("\r\n")
+
 pub type Overhead = Int where 0 <= it <= max_ticks
 pub type CoreCount = Int where it >= 1
 
@@ -32,7 +34,8 @@ data DraftTask { load: Load, migration: Overhead? }
 
 pub fn Draft.new() -> Draft { Draft {} }
 
-// Reads the next part of the file, which has to end where a line does.
+// Reads the next part of the file, which has to stop after a line's whole ending, unless it's the
+// last.
 pub fn Draft.add(edit self, lines: Str) {
   mark = if @line_count == 0 { "\u{feff}" } else { "" }
   text = lines.trim_prefix(mark).trim_prefix(mark)
@@ -40,15 +43,33 @@ pub fn Draft.add(edit self, lines: Str) {
   while at < text.size and @first_error is none {
     @line_count += 1
     at = @read_usual_line(text.bytes, at) else {
-      (line, _) = text[at..].cut('\n')
+      (line, _) = text[at..].cut_in(line_breaks)
       (content, _comment) = line.cut('#')
       @read_line(content.words().list()) catch mistake {
         @first_error = ParseError { line_number: @line_count, message: mistake.message }
       }
 
-      at + line.size + 1
+      after_ending(text.bytes, at + line.size) else text.size
     }
   }
+}
+
+// A line ends at LF, at CR LF, or at CR alone. If one ends here, this returns where the next
+// starts.
+inline fn after_ending(bytes: [u8], at: Size) -> Size? {
+  match try bytes.get(at) {
+    '\n' => at + 1
+    '\r' => if bytes.get(at + 1) == '\n' { at + 2 } else { at + 1 }
+    else => none
+  }
+}
+
+// How much of the input so far is whole lines. A CR at its very end may be half of a CR LF, so that
+// line has to wait for more.
+pub fn whole_lines_size(bytes: [u8]) -> Size {
+  settled = bytes.strip_suffix("\r") else bytes
+  after_feed = (settled.find_last('\n') else -1) + 1
+  after_feed + (settled[after_feed..].find_last('\r') else -1) + 1
 }
 
 pub fn Draft.finish(take self) -> Workload {

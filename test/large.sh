@@ -47,3 +47,13 @@ for blocks in 100 1000 4000; do
   [ $code = 4 ]
   grep -q 'the output is incomplete' err
 done
+
+# A million lines are all counted, from a file or a pipe, whichever ending they have.
+for ending in '\n' '\r\n' '\r'; do
+  awk -v ORS="$ending" 'BEGIN {
+    for (i = 0; i < 1000000; i++) print "task t" i " cost 1 period 9" (i % 2 ? " # note" : "")
+    print "task t0 cost 1 period 9"
+  }' > tasks
+  timeout 30 "$PROGRAM" tasks 2>&1 | grep -q "line 1000001: there's already a task named t0"
+  cat tasks | timeout 30 "$PROGRAM" 2>&1 | grep -q "line 1000001: there's already a task named t0"
+done
