@@ -19,6 +19,10 @@ fn no_room(name: Str, summary: Str) -> CommandResult {
   refusal(1, "no plan found: there's no room for {name}, whole or split ({summary})")
 }
 
+fn too_much(summary: Str) -> CommandResult {
+  refusal(1, "no plan found: the tasks need more time than the cores have ({summary})")
+}
+
 test "it prints the assignment, for a file or for standard input" with scenarios {
   stdout = """
     3 tasks with a load of 135.0% on 3 cores, 0 split.
@@ -225,6 +229,37 @@ test "it doesn't give up over a first piece whose remainder has nowhere to go" w
   with_tool(() => {
     expect run_command("--effort 20000", input: input)
       == refusal(1, "no plan found: there's no room for a, whole or split ({summary})")
+  })
+}
+
+const nearly_full = "cores 1\ntask a cost 5000000000 period 10000000000 deadline 9999999999\n"
+  + "task b cost 5000000001 period 10000000002\n"
+
+test "a load that's more than the cores is refused at any effort" with scenarios {
+  options = each("", "--effort 0", "--effort 1000000000000000")
+  overloaded = nearly_full + "task c cost 4 period 10\n"
+  by_a_hair = "cores 2\ntask a cost 2 period 3\ntask b cost 2 period 3\n"
+    + "task c cost 666666666666666667 period 1000000000000000000\n"
+  with_tool(() => {
+    expect run_command(options, input: overloaded)
+      == too_much("3 tasks with a load of 140.0% on 1 core")
+    expect run_command(options, input: by_a_hair)
+      == too_much("3 tasks with a load of 200.0% on 2 cores")
+    expect run_command(options, input: overloaded + "task d")
+      == refusal(2, "line 5: the task needs a cost")
+  })
+}
+
+test "a load that's exactly the cores is searched, and its migration isn't counted" with scenarios {
+  thirds =
+    "cores 2\nmigration 1\ntask a cost 2 period 3\ntask b cost 2 period 3\ntask c cost 2 period 3\n"
+  with_tool(() => {
+    expect run_command("", input: nearly_full) == refusal(
+      3,
+      "gave up: a demand test for b was undecided, and a larger --effort may settle it",
+    )
+    expect run_command("", input: thirds)
+      == no_room("c", "3 tasks with a load of 200.0% on 2 cores")
   })
 }
 
