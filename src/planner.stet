@@ -5,6 +5,7 @@ import ./demand { Core, Load, passes }
 import ./no_room
 import ./offers { Offer }
 import ./pieces { Piece, Split, loads_on }
+import ./total_load { is_too_much }
 import ./workload { CoreCount, Task }
 
 part proofs/planner
@@ -91,6 +92,9 @@ pub fn plan(tasks: [Task], available: CoreCount, effort: Size) -> Plan {
   claim if succeeds {
     result.core_count <= available and result.stays_on_its_cores()
   }
+
+  // It never gives up on a task, or blames one, when the tasks together are too much for the cores.
+  claim if fails NoPlan { .. } { not is_too_much(tasks, available) }
 
   // An empty core can take any task, so more cores than tasks are never needed.
   longest_period = tasks.max_by(task => task.load.period)?.load.period else 1

@@ -174,7 +174,7 @@ proof fn cycle_is_horizon(loads: [Load], length: Int) {
 
 // The exact sum of the shares, which is the same over any cycle
 
-spec fn product(loads: [Load]) -> Int {
+pub spec fn product(loads: [Load]) -> Int {
   claim result >= 1
 
   last = loads.last() else return 1
