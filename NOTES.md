@@ -5,7 +5,7 @@
 - **Which core pays for a migration?** The spec doesn't say. The receiving core does, once for each job, before it resumes the work.
 - **May a deadline be later than the period?** The spec doesn't mention deadlines. One may be earlier, but not later, since the next job's first piece could then run beside this job's remainder.
 - **Should a timeline that would take hours be refused?** The spec sets no limit, so any `--until` is simulated. README.md's Speed section says which are slow. The alternative is a limit on the jobs that are simulated.
-- **Should it say when more effort can't help?** It gives up with 3, and suggests a larger `--effort`, even if the test would have to look beyond 4 × 10^18 ticks, or the tasks that are still to be placed would overload the cores. The alternative is a message of its own for the first, and refusing a load above the cores' total at once, without naming a task.
+- **Should it say when more effort can't help?** It gives up with 3, and suggests a larger `--effort`, even if the test would have to look beyond 4 × 10^18 ticks. The alternative is a message of its own.
 - **Are two names that look alike the same?** They're compared byte by byte, so `é` spelled in two ways is two tasks.
 
 ## Rules that must always hold
@@ -16,6 +16,7 @@
 5. Each of my tasks is in the plan exactly once, and only on cores that I have.
 6. In the timeline, every job gets all of its time, migration included, between its release and its deadline.
 7. Whichever line endings my file has, I get the same answer, and every task in it is counted.
+8. I'm told that the tasks need more time than the cores have exactly when their load is more than the cores, with no rounding.
 
 ## Other rules that a user would notice
 - Tasks are placed in order of cost over deadline, largest first, with ties in the file's order. Each goes on the lowest-numbered core that's shown to take it. Cores and jobs are numbered from 0.
@@ -27,4 +28,4 @@
 - Preempting a job on its own core costs nothing, and nor does starting the next job back on the first core.
 - In the timeline, every task is first released at 0, and every job takes its full cost. Equal deadlines go to the job that was released first, and then to the earlier row of the table.
 - A task's name is one word, and is used once. A cost above the deadline is bad input. A file with no tasks gets an empty plan.
-- When there's no plan, nothing goes to standard output, and the message names the first task that couldn't be placed.
+- When there's no plan, nothing goes to standard output. The message names the first task that couldn't be placed, unless the load is more than the cores.

@@ -65,7 +65,9 @@ It reads the named file, or standard input. A line ends at a line feed, a carria
 | `--runs` | Also list every run, with its exact start and end. |
 | `--effort N` | The most checkpoints that one demand test may look at. The default is a million. |
 
-It exits with 0 for a plan, 1 if it found none, 2 for bad input, 3 if it gave up on an undecided demand test, and 4 if output was lost. A closed pipe, as after `| head`, ends it quietly with 141. The packing is greedy, so 1 doesn't mean that no plan exists.
+It exits with 0 for a plan, 1 if it found none, 2 for bad input, 3 if it gave up on an undecided demand test, and 4 if output was lost. A closed pipe, as after `| head`, ends it quietly with 141. The packing is greedy, so "there's no room" doesn't mean that no plan exists.
+
+The total load is the sum of cost over period, without migration. If it's more than the number of cores, by however little, the command says that the tasks need more time than the cores have, and exits with 1 without searching. The percentage in that message is rounded, so it may look like an exact fit.
 
 ## What's proved
 These hold for any tasks and any `--effort`, and are about the code that runs, shortcuts included. The claims are beside the code, and the longer arguments are in src/proofs.
@@ -78,6 +80,10 @@ These hold for any tasks and any `--effort`, and are about the code that runs, s
 - **A split task's pieces add up** exactly to its cost plus its migration overhead.
 - **The pieces are on different cores, and their turns never overlap.** A turn lasts from a piece's release to its deadline, and both turns end by the task's deadline.
 - **The layout that's printed and simulated has just the plan's pieces,** each with its task, core, offset, migration and load (src/layout.stet and src/main.stet).
+
+**The total load** (src/planner.stet and src/total_load.stet)
+- **The planner refuses the tasks for their load exactly when it's more than the cores,** with no rounding. It then doesn't search, give up or name a task. Turning that refusal into its message and exit code is only tested.
+- **No schedule could run such tasks:** in some span, more work is due than all of the cores can do.
 
 **The demand test** (src/demand.stet, src/bins.stet and src/sieve.stet)
 - **It's never wrong,** though it skips checkpoints, and may be undecided.
@@ -113,4 +119,5 @@ Some input misses the shortcuts. Runs are listed several times more slowly if th
 Some time grows faster than the input:
 - With many identical tasks it's tasks times cores. 22,400 of them on 16,000 cores, with 6,400 splits, take 5 s.
 - For a core that's exactly full, with unrelated periods, it's the square of its tasks. 20,000 take 2 s.
+- If the total load is within about 10^-19 of a core per task of filling the cores exactly, it's added up in long numbers. With unrelated periods, that takes up to 0.3 s for 100,000 tasks, and 3 s for a million.
 - The chart simulates every one of a core's jobs if a step is shorter than any of its periods plus that piece's deadline. It may also do so for a core that's all but full, if its hyperperiod is longer than the timeline. A very large `--until` can then take hours.

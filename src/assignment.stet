@@ -116,6 +116,10 @@ pub fn explain(given: Workload, failure: NoPlan) -> Text {
   }
 }
 
+pub fn explain_load(given: Workload) -> Text {
+  "no plan found: the tasks need more time than the cores have ({summary(given)})"
+}
+
 fn summary(given: Workload) -> Text {
   tasks = given.tasks.size.with_noun("task", "tasks")
   var total = 0.0

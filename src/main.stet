@@ -94,8 +94,13 @@ fn run(options: Options) {
 
   given = read_workload(options.file)
   plan = planner.plan(given.tasks, given.cores, options.effort) catch e {
-    exit: Exit = if e.is_undecided { :undecided } else { :no_plan }
-    fail Failure { exit, message: assignment.explain(given, e) }
+    fail match e {
+      planner.TooMuchLoad(_) => Failure { exit: :no_plan, message: assignment.explain_load(given) }
+      planner.NoPlan(stuck) => Failure {
+        exit: if stuck.is_undecided { :undecided } else { :no_plan },
+        message: assignment.explain(given, stuck),
+      }
+    }
   }
 
   laid_out = Layout.new(given, plan)

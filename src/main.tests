@@ -204,10 +204,9 @@ test "an ending counts once, wherever a read stops" with scenarios {
 test "no plan exits with 1, and an undecided test with 3" with scenarios {
   with_tool(() => {
     expect run_command("", input: "cores 1\ntask a cost 2 period 3\ntask b cost 1 period 2")
-      == refusal(
-        1,
-        "no plan found: there's no room for b, whole or split (2 tasks with a load of 116.7% on 1 core)",
-      )
+      == too_much("2 tasks with a load of 116.7% on 1 core")
+    early = "cores 1\ntask a cost 2 period 3 deadline 2\ntask b cost 1 period 4 deadline 2"
+    expect run_command("", input: early) == no_room("b", "2 tasks with a load of 91.7% on 1 core")
 
     tight = "cores 1\ntask a cost 5 period 10 deadline 9\ntask b cost 6 period 12"
     expect run_command("", input: tight).exit_code == 0
@@ -221,8 +220,10 @@ test "no plan exits with 1, and an undecided test with 3" with scenarios {
 test "it doesn't give up over a first piece whose remainder has nowhere to go" with scenarios {
   pair = "task a cost 5000000000 period 10000000000\ntask b cost 7000000000 period 10000000002\n"
   third = "task c cost 7000000000 period 10000000002\nmigration 2000000000\n"
+  one_tick_late = "task a cost 3000000000 period 10000000000 deadline 9999999999\n"
+    + "task b cost 7000000000 period 10000000002 deadline 9999999999\n"
   (input, summary) = each(
-    ("{pair}cores 1", "2 tasks with a load of 120.0% on 1 core"),
+    ("{one_tick_late}cores 1", "2 tasks with a load of 100.0% on 1 core"),
     ("{pair}{third}cores 2", "3 tasks with a load of 190.0% on 2 cores"),
   )
 

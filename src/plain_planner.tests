@@ -1,7 +1,8 @@
 // The planner as it was before it was tuned. It asks the proved demand test about every core.
+import big { Integer }
 import ./demand { Core, Load }
 import ./pieces { Split }
-import ./planner { NoPlan, Plan, Whole }
+import ./planner { NoPlan, Plan, TooMuchLoad, Whole }
 import ./workload { Task }
 
 const first_split_effort = 2000
@@ -10,7 +11,18 @@ const first_split_effort = 2000
 type Search { effort: Size, is_hopeful: Bool = false }
 data Offer { core: Size, handoff: Int }
 
+pub fn is_too_much(tasks: [Task], available: Int) -> Bool {
+  var work = Integer.from_int(0), time = Integer.from_int(1)
+  for task in tasks {
+    work = work.mul_int(task.load.period).add(time.mul_int(task.load.cost))
+    time = time.mul_int(task.load.period)
+  }
+
+  work.compare(time.mul_int(available)) > 0
+}
+
 pub fn plan(tasks: [Task], available: Int, effort: Size) -> Plan {
+  if is_too_much(tasks, available) { fail TooMuchLoad {} }
   var cores = List.filled(min(available, tasks.size), Core.new())
   var whole = List<Whole>(), leftovers = List<Task>(), splits = List<Split>()
   densest_first = tasks.sorted_indexes((a, b) => {

@@ -21,6 +21,9 @@ pub data Plan { core_count: Size, whole: List<Whole>, splits: List<Split> }
 // There's no room for the task, or else a demand test that might have found some was undecided.
 pub data NoPlan { task: Task, is_undecided: Bool }
 
+// The tasks need more time than the cores have, so nothing was searched.
+pub data TooMuchLoad {}
+
 // A search for a split of one task. It passes over a core whose test is undecided.
 type Search { effort: Size }
 
@@ -95,6 +98,12 @@ pub fn plan(tasks: [Task], available: CoreCount, effort: Size) -> Plan {
 
   // It never gives up on a task, or blames one, when the tasks together are too much for the cores.
   claim if fails NoPlan { .. } { not is_too_much(tasks, available) }
+
+  // It says that they're too much exactly when they are, and then it doesn't search.
+  claim (fails TooMuchLoad {}) == is_too_much(tasks, available)
+  claim if is_too_much(tasks, available) { pack_whole never called }
+
+  if total_load.exceeds(tasks, available) { fail TooMuchLoad {} }
 
   // An empty core can take any task, so more cores than tasks are never needed.
   longest_period = tasks.max_by(task => task.load.period)?.load.period else 1

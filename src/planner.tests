@@ -23,13 +23,21 @@ test "cores that aren't needed stay idle, however many there are" {
 }
 
 test "a task that has no room is named" {
-  tasks = plain.tasks([load(6, 10, 10), load(7, 10, 10)])
-  _ = plan(tasks, 1, effort) catch e {
+  tasks = plain.tasks([load(6, 10, 20), load(7, 10, 20)])
+  _ = plan(tasks, 1, effort) catch NoPlan(e) {
     expect plain.letter(e.task.name) == "a" and not e.is_undecided
     return
   }
 
   panic("there was a plan")
+}
+
+test "a load that's too much is refused without naming a task" {
+  expect plan(
+    plain.tasks([load(6, 10, 10), load(7, 10, 10)]),
+    1,
+    each(0, effort),
+  ) fails TooMuchLoad {}
 }
 
 test "a core whose test is undecided is passed over" {
@@ -113,7 +121,7 @@ test "a plan keeps the rules" {
   var splits = 0
   for seed in 0..600 {
     given = plain.crowded_workload(u64(seed))
-    found = plan(given.tasks, given.cores, effort) catch e {
+    found = plan(given.tasks, given.cores, effort) catch NoPlan(e) {
       expect not e.is_undecided
       continue
     }
@@ -212,7 +220,16 @@ test "the effort is raised for a split that needs a core's last tick" {
   expect find_split(edit cores, task, 1_000_000).first.load.cost == 5000
 }
 
-type Outcome = planned(Plan) | refused(NoPlan)
+type Outcome = planned(Plan) | refused(NoPlan) | too_much
+
+fn outcome(planning: fn() -> Plan fails NoPlan | TooMuchLoad) -> Outcome {
+  Outcome.planned(planning()) catch e {
+    match e {
+      NoPlan(stuck) => Outcome.refused(stuck)
+      TooMuchLoad(_) => Outcome.too_much
+    }
+  }
+}
 
 test "it agrees with the plain planner, even where tests are undecided" (seed: u64) {
   var rng = random.new(seed)
@@ -220,9 +237,8 @@ test "it agrees with the plain planner, even where tests are undecided" (seed: u
   allowed = [0, 3, 20, 200, 2000, 20_000][rng.below(6)]
   (count, per_core) = if rng.chance(0.8) { (rng.between(1, 40), 3) } else { (2, 40) }
   tasks = plain.unrelated_workload(edit rng, count, per_core, rng.between(92, 99), shortest).tasks
-  found = Outcome.planned(plan(tasks, count, allowed)) catch e { Outcome.refused(e) }
-  expect found
-    == (Outcome.planned(plain_planner.plan(tasks, count, allowed)) catch e { Outcome.refused(e) })
+  expect outcome(() => plan(tasks, count, allowed))
+    == outcome(() => plain_planner.plan(tasks, count, allowed))
 }
 
 test "densities that round to the same number are still put in order" {

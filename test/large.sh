@@ -57,3 +57,20 @@ for ending in '\n' '\r\n' '\r'; do
   timeout 30 "$PROGRAM" tasks 2>&1 | grep -q "line 1000001: there's already a task named t0"
   cat tasks | timeout 30 "$PROGRAM" 2>&1 | grep -q "line 1000001: there's already a task named t0"
 done
+
+# 300,000 tasks with unrelated periods fill their cores exactly, so only an exact sum can tell that
+# one more tick is too much. Adding them one at a time would take minutes.
+awk 'BEGIN {
+  print "cores 150000"
+  for (i = 1; i <= 150000; i++) {
+    period = 1000000000000000 + i
+    cost = i * 3000000000
+    printf "task a%d cost %.0f period %.0f\n", i, cost, period
+    printf "task b%d cost %.0f period %.0f\n", i, 2 * (period - cost), 2 * period
+  }
+}' > tasks
+timeout 30 "$PROGRAM" tasks --until 0 > out
+grep -q '^300,000 tasks .*, 0 split\.$' out
+
+echo 'task last cost 1 period 1000000000000000000' >> tasks
+timeout 30 "$PROGRAM" tasks 2>&1 | grep -q 'the tasks need more time than the cores have'

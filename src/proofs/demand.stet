@@ -183,7 +183,7 @@ pub spec fn product(loads: [Load]) -> Int {
 
 spec fn fits_in_product(loads: [Load]) -> Bool { demand(loads, product(loads)) <= product(loads) }
 
-proof fn product_is_cycle(loads: [Load]) {
+pub proof fn product_is_cycle(loads: [Load]) {
   claim is_cycle(loads, product(loads))
 
   if loads.last() is some(last) {
