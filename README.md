@@ -65,7 +65,7 @@ It reads the named file, or standard input. A line ends at a line feed, a carria
 | `--runs` | Also list every run, with its exact start and end. |
 | `--effort N` | The most checkpoints that one demand test may look at. The default is a million. |
 
-It exits with 0 for a plan, 1 if it found none, 2 for bad input, 3 if it gave up on an undecided demand test, and 4 if output was lost. A closed pipe, as after `| head`, ends it quietly with 141. The packing is greedy, so "there's no room" doesn't mean that no plan exists.
+It exits with 0 for a plan, 1 if it found none, 2 for bad input, 3 if it gave up on an undecided demand test, and 4 if output was lost. With 3, a larger `--effort` may help, but no effort settles a test that would have to look beyond 4 × 10^18 ticks, though the message is the same. A closed pipe, as after `| head`, ends it quietly with 141. The packing is greedy, so "there's no room" doesn't mean that no plan exists.
 
 The total load is the sum of cost over period, without migration. If it's more than the number of cores, by however little, the command says that the tasks need more time than the cores have, and exits with 1 without searching. The percentage in that message is rounded, so it may look like an exact fit.
 
