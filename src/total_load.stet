@@ -73,7 +73,6 @@ fn add_up(groups: [[Load]]) -> Fraction {
       sum.is_share(work_of_groups(groups, length.ticks), length.ticks)
     }
   } by {
-    sum_join(first, second, group => work_in(group, length.ticks))
     shares_add(
       left,
       work_of_groups(first, length.ticks),

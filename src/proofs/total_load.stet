@@ -21,6 +21,8 @@ proof fn shares_bound_work(loads: [Load], length: Int) {
 
   if loads.last() is some(last) {
     shares_bound_work(loads[..loads.size - 1], length)
+
+    // The last load's true share is between its rounded one and the next.
     spec jobs = length / last.period
     mul_monotonic(share_of(last) * last.period, whole_core * last.cost, jobs)
     mul_monotonic(whole_core * last.cost, (share_of(last) + 1) * last.period, jobs)
