@@ -100,11 +100,15 @@ inline fn Widths.end_row(self, edit text: List<u8>, load: F64) {
 }
 
 fn handoff(all: Names, split: Split) -> Text {
-  first = split.first
-  remainder = split.remainder
-  work_left = remainder.load.cost - remainder.migration
-  "{all.text(split.task.name)} runs for {first.load.cost} on core {first.core}, then moves to core "
-    + "{remainder.core} for {remainder.migration} of migration and {work_left} more of work."
+  first = split.pieces[0]
+  var text = "{all.text(split.task.name)} runs for {first.load.cost} on core {first.core}"
+  for piece in split.pieces[1..] {
+    work = piece.load.cost - piece.migration
+    text.add(", then moves to core {piece.core}")
+    text.add(" for {piece.migration} of migration and {work} more of work")
+  }
+
+  text + "."
 }
 
 pub fn explain(given: Workload, failure: NoPlan) -> Text {

@@ -11,11 +11,12 @@ import ./workload { Task, Workload }
 part proofs/layout
 
 // A core's rows run from its start to the next core's. A row is a whole task's position, or else
-// counts on from the last task through the pieces of the splits.
+// counts on from the last task through `split_pieces`.
 pub type Layout {
   pub readonly given: Workload,
   pub readonly splits: List<Split>,
   pub readonly label_width: Int,
+  split_pieces: List<Piece>,
   starts: List<Size>,
   rows: List<Size>,
   pub readonly pieces: ProofOnly<List<Piece>>,
@@ -25,7 +26,7 @@ pub type Layout {
   claim every core in 0..@starts.size - 1 { passes(loads_on(@pieces, core)) }
 
   claim @starts.size >= 1, every core, start in @starts { start == count_before(@pieces, core) }
-  claim are_filled(@rows, @pieces, @pieces.size, @starts.size - 1, @given.tasks, @splits)
+  claim are_filled(@rows, @pieces, @pieces.size, @starts.size - 1, @given.tasks, @split_pieces)
 
 // The cores from `first` up to `end`.
 pub data Cores { first: Size, end: Size, row_count: Size }
@@ -42,8 +43,9 @@ pub fn Layout.new(take given: Workload, take plan: Plan) -> Layout {
 
   all: ProofOnly<List<Piece>> = proof_only(plan.pieces(given.tasks))
   proof pieces_are_placed(plan, given.tasks)
-  var starts = first_rows(plan, given.tasks)
-  rows = fill_rows(edit starts, plan, given.tasks)
+  split_pieces = plan.splits.flat_map(split => split.pieces)
+  var starts = first_rows(plan, given.tasks, split_pieces)
+  rows = fill_rows(edit starts, plan, given.tasks, split_pieces)
   prove every core in 0..starts.size {
     every later in core..starts.size { starts[core] <= starts[later] }
   }
@@ -51,26 +53,27 @@ pub fn Layout.new(take given: Workload, take plan: Plan) -> Layout {
   starts.truncate(starts.partition_point(start => start < rows.size) + 1)
   prove count_before(all, starts.size - 1) == all.size
   var label_width = given.names.widest
-  for split in plan.splits {
-    label_width = max(label_width, unicode.display_width(split.remainder.label(given.names)))
+  for piece in split_pieces {
+    if piece.role is not :remainder { continue }  // No other suffix is as long.
+    label_width = max(label_width, unicode.display_width(piece.label(given.names)))
   }
 
-  Layout { given, splits: take plan.splits, label_width, starts, rows, pieces: all }
+  Layout { given, splits: take plan.splits, label_width, split_pieces, starts, rows, pieces: all }
 }
 
 // Returns where each core's rows start, in the entry after its own.
-fn first_rows(plan: Plan, tasks: [Task]) -> List<Size> {
-  proved require plan.is_for(tasks)
+fn first_rows(plan: Plan, tasks: [Task], split_pieces: [Piece]) -> List<Size> {
+  proved require plan.is_for(tasks), split_pieces == planner.split_pieces(plan.splits)
   spec all = plan.pieces(tasks)
   claim result.size == plan.core_count + 2
   claim every entry, start in result { start == count_before(all, entry - 1) }
 
   proof pieces_are_placed(plan, tasks)
   var starts = List<Size>.filled(plan.core_count + 2, 0), row_count = 0
-  for done in 0..piece_count(plan) {
+  for done in 0..plan.whole.size + split_pieces.size {
     invariant every entry, count in starts { count == count_on(all[..done], entry - 1) }
 
-    starts[placement(plan, tasks, done).core + 1] += 1
+    starts[placement(plan, tasks, split_pieces, done).core + 1] += 1
   }
 
   for entry in 0..starts.size {
@@ -84,25 +87,26 @@ fn first_rows(plan: Plan, tasks: [Task]) -> List<Size> {
 }
 
 // Filling a core's rows moves the entry after its own on to where the next core starts.
-fn fill_rows(edit starts: [Size], plan: Plan, tasks: [Task]) -> List<Size> {
+fn fill_rows(edit starts: [Size], plan: Plan, tasks: [Task], split_pieces: [Piece]) -> List<Size> {
   proved require plan.is_for(tasks), starts.size == plan.core_count + 2
+  proved require split_pieces == planner.split_pieces(plan.splits)
   spec all = plan.pieces(tasks)
   proved require every entry, start in starts { start == count_before(all, entry - 1) }
   claim every core, start in starts { start == count_before(all, core) }
   claim result.size == all.size,
-    are_filled(result, all, all.size, plan.core_count, tasks, plan.splits)
+    are_filled(result, all, all.size, plan.core_count, tasks, split_pieces)
 
   proof pieces_are_placed(plan, tasks)
-  var rows = List<Size>.filled(piece_count(plan), 0)
+  var rows = List<Size>.filled(plan.whole.size + split_pieces.size, 0)
   for done in 0..rows.size {
-    invariant are_filled(rows, all, done, plan.core_count, tasks, plan.splits)
+    invariant are_filled(rows, all, done, plan.core_count, tasks, split_pieces)
     invariant every entry, start in starts {
       start == count_before(all, entry - 1) + count_on(all[..done], entry - 1)
     }
 
-    Placement { core, row } = placement(plan, tasks, done)
+    Placement { core, row } = placement(plan, tasks, split_pieces, done)
     proof cores_are_apart(all, done + 1, core, core + 1)
-    proof fill_next(rows, all, done, plan.core_count, tasks, plan.splits, starts[core + 1], row)
+    proof fill_next(rows, all, done, plan.core_count, tasks, split_pieces, starts[core + 1], row)
     rows[starts[core + 1]] = row
     starts[core + 1] += 1
   }
@@ -112,28 +116,23 @@ fn fill_rows(edit starts: [Size], plan: Plan, tasks: [Task]) -> List<Size> {
 
 data Placement { core: Size, row: Size }
 
-fn piece_count(plan: Plan) -> Size { plan.whole.size + 2 * plan.splits.size }
-
 // The pieces are numbered through the whole tasks, and then through the splits.
-inline fn placement(plan: Plan, tasks: [Task], number: Size) -> Placement {
+inline fn placement(plan: Plan, tasks: [Task], split_pieces: [Piece], number: Size) -> Placement {
+  proved require split_pieces == planner.split_pieces(plan.splits)
   proved require plan.is_for(tasks), number < plan.pieces(tasks).size
   spec piece = plan.pieces(tasks)[number]
-  claim result.core == piece.core, is_row_of(result.row, piece, tasks, plan.splits)
+  claim result.core == piece.core, is_row_of(result.row, piece, tasks, split_pieces)
 
   if plan.whole.get(number) is some(placed) {
     return Placement { core: placed.core, row: placed.task }
   }
 
-  proof splits_have_two_pieces(plan.splits)
   k = number - plan.whole.size
-  split = plan.splits[k / 2]
-  Placement {
-    core: if k % 2 == 0 { split.first.core } else { split.remainder.core },
-    row: tasks.size + k,
-  }
+  Placement { core: split_pieces[k].core, row: tasks.size + k }
 }
 
 pub fn Layout.core_count(self) -> Size { @starts.size - 1 }
+pub fn Layout.piece_count(self) -> Size { @rows.size }
 
 // The width of the column of cores, in every table.
 pub fn Layout.core_width(self) -> Int { columns.width("core", @core_count() - 1) }
@@ -150,13 +149,11 @@ pub fn Layout.pieces_on(self, core: Size) -> List<Piece> {
 
 inline fn Layout.piece(self, row: Size, core: Size) -> Piece {
   claim every meant: Piece {
-    if meant.core == core and is_row_of(row, meant, @given.tasks, @splits) { result == meant }
+    if meant.core == core and is_row_of(row, meant, @given.tasks, @split_pieces) { result == meant }
   }
 
   if @given.tasks.get(row) is some(task) { return Piece.whole(task, core) }
-  proof splits_have_two_pieces(@splits)
-  k = row - @given.tasks.size
-  if k % 2 == 0 { @splits[k / 2].first } else { @splits[k / 2].remainder }
+  @split_pieces[row - @given.tasks.size]
 }
 
 pub fn Layout.simulate(self, core: Size, until: Time) -> Simulation {
@@ -190,7 +187,7 @@ pub fn Layout.parts(self, least_rows: Size) -> List<Cores> {
 pub fn Layout.add_label(self, edit text: List<u8>, piece: Piece, width: Int) {
   start = text.size
   text.extend(@given.names.spelling(piece.name))
-  if piece.role is not :whole { text.extend(piece.role.suffix) }
+  if piece.role is not :whole { text.extend(piece.role.suffix()) }
   used = if @given.names.is_ascii {
     text.size - start
   } else {

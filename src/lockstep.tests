@@ -25,7 +25,7 @@ test "each lane has the runs that its core has alone" (seed: u64, until: u8) {
 }
 
 test "the last piece of the largest plan that slices cover isn't taken for an empty slot" {
-  number = 2 * (never_due / 4 - 1) - 1  // Every task is split.
+  number = never_due / 2 - 2
   var all: Lockstep<3> = Lockstep.new(20), found = List<(Int, Int, Int)>()
   all.fill(0, [Piece.whole(plain.tasks([plain.load(3, 10, 10)])[0], 0)], number)
   all.run(20, (starts, runs) => found.push((starts[0], runs.ends[0], runs.labels[0])))

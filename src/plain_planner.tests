@@ -1,7 +1,7 @@
 // The planner as it was before it was tuned. It asks the proved demand test about every core.
 import big { Integer }
 import ./demand { Core, Load }
-import ./pieces { Split }
+import ./pieces { Rest, Split }
 import ./planner { NoPlan, Plan, TooMuchLoad, Whole }
 import ./workload { Task }
 
@@ -44,8 +44,7 @@ pub fn plan(tasks: [Task], available: Int, effort: Size) -> Plan {
 
   for task in leftovers {
     split = find_split(cores, task, effort)
-    cores[split.first.core].add(split.first.load)
-    cores[split.remainder.core].add(split.remainder.load)
+    for piece in split.pieces { cores[piece.core].add(piece.load) }
     splits.push(split)
   }
 
@@ -72,7 +71,7 @@ fn Search.split(self, cores: [Core], task: Task) -> Split? {
     if offer.handoff == 0 { break }
     remainder = pieces.remainder_load(task, offer.handoff)
     if @first_fit(cores, remainder, excluded: offer.core) is some(core) {
-      return Split.new(task, offer.handoff, offer.core, core)
+      return Rest.new(task, 2).after(offer.core, offer.handoff).finish(core)
     }
   }
 

@@ -4,7 +4,7 @@ import ./bins { Bins, can_take, fits_nowhere }
 import ./demand { Core, Load, passes }
 import ./no_room
 import ./offers { Offer }
-import ./pieces { Piece, Split, loads_on }
+import ./pieces { Piece, Rest, Split, loads_on }
 import ./total_load { is_too_much }
 import ./workload { CoreCount, Task }
 
@@ -50,9 +50,7 @@ pub spec fn whole_pieces(whole: [Whole], tasks: [Task]) -> [Piece] {
   })
 }
 
-pub spec fn split_pieces(splits: [Split]) -> [Piece] {
-  splits.flat_map(split => [split.first, split.remainder])
-}
+pub spec fn split_pieces(splits: [Split]) -> [Piece] { splits.flat_map(split => split.pieces) }
 
 pub spec fn Plan.pieces(self, tasks: [Task]) -> [Piece] {
   require are_among(@whole, tasks)
@@ -62,7 +60,7 @@ pub spec fn Plan.pieces(self, tasks: [Task]) -> [Piece] {
 
 pub spec fn Plan.stays_on_its_cores(self) -> Bool {
   @whole.all(placed => placed.core < @core_count)
-    and @splits.all(split => split.first.core < @core_count and split.remainder.core < @core_count)
+    and @splits.all(split => split.pieces.all(piece => piece.core < @core_count))
 }
 
 pub spec fn Plan.is_for(self, tasks: [Task]) -> Bool {
@@ -249,8 +247,7 @@ fn pack_split(edit cores: Bins, leftovers: [Task], effort: Size) -> List<Split> 
     }
 
     split = find_split(edit cores, task, effort)
-    cores.add(split.first.core, split.first.load)
-    cores.add(split.remainder.core, split.remainder.load)
+    for piece in split.pieces { cores.add(piece.core, piece.load) }
     splits.push(split)
   }
 
@@ -303,7 +300,7 @@ fn Search.complete(self, edit cores: Bins, task: Task, offer: Offer) -> Split? {
   claim if result is some(found) { found.task == task and split_fits(cores.cores, found) }
 
   core = try cores.first_fit(pieces.remainder_load(task, offer.handoff), @effort, offer.core)
-  Split.new(task, offer.handoff, offer.core, core)
+  Rest.new(task, 2).after(offer.core, offer.handoff).finish(core)
 }
 
 fn Search.two_longest_offers(self, edit cores: Bins, task: Task) -> [Offer; 2] {

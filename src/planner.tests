@@ -51,7 +51,7 @@ test "a leftover gets the longest first piece that fits, and its remainder pays 
   tasks = plain.tasks([load(7, 10, 10), load(6, 10, 10), load(6, 10, 10)], migration: 1)
   found = plan(tasks, 2, effort)
   expect names_by_core(found) == ["a c", "b c"]
-  expect found.splits[0].first == Piece {
+  expect found.splits[0].pieces[0] == Piece {
     name: tasks[2].name,
     role: :first,
     core: 1,
@@ -60,7 +60,7 @@ test "a leftover gets the longest first piece that fits, and its remainder pays 
     load: load(4, 4, 10),
   }
 
-  expect found.splits[0].remainder == Piece {
+  expect found.splits[0].pieces[1] == Piece {
     name: tasks[2].name,
     role: :remainder,
     core: 0,
@@ -91,7 +91,7 @@ test "the largest times can be split" {
   tenth = demand.max_ticks / 10
   big = load(6 * tenth, 10 * tenth, 10 * tenth)
   split = plan(plain.tasks([big, big, big], migration: 2 * tenth), 2, effort).splits[0]
-  expect split.first.load.cost == 4 * tenth and split.remainder.load.cost == 4 * tenth
+  expect split.pieces.map(piece => piece.load.cost) == [4 * tenth, 4 * tenth]
 }
 
 // Checks the rules against the pieces that are printed and simulated.
@@ -161,7 +161,7 @@ test "the search finds a split whenever one exists, with the longest first piece
     (_, leftovers) =
       pack_whole(edit cores, given.tasks, List.filled_by(given.tasks.size, i => i), effort)
     for task in leftovers {
-      handoff = Search { effort }.split(edit cores, task).map(split => split.remainder.offset)
+      handoff = Search { effort }.split(edit cores, task).map(split => split.pieces[1].offset)
       expect handoff == latest_handoff(cores.cores, task)
       expect no_room.is_certain(cores.cores, task, effort) == (handoff is none)
       if handoff is not none { found += 1 }
@@ -217,7 +217,7 @@ test "the effort is raised for a split that needs a core's last tick" {
   cores.add(1, load(1, 1, 10_002))  // This leaves no room for another urgent piece.
   task = plain.tasks([load(5002, 10_002, 10_002)])[0]
   expect find_split(edit cores, task, first_split_effort) fails NoPlan { is_undecided: true, .. }
-  expect find_split(edit cores, task, 1_000_000).first.load.cost == 5000
+  expect find_split(edit cores, task, 1_000_000).pieces[0].load.cost == 5000
 }
 
 type Outcome = planned(Plan) | refused(NoPlan) | too_much

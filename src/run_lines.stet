@@ -54,7 +54,7 @@ pub fn add_caption(edit text: List<u8>, plan: Layout, piece: Piece) {
   columns.add_number(edit text, piece.core, 2 + plan.core_width())
   text.extend("  ")
   text.extend(plan.given.names.spelling(piece.name))
-  text.extend(piece.role.suffix)
+  text.extend(piece.role.suffix())
   text.extend(", job ")
 }
 

@@ -33,7 +33,7 @@ pub type Slices {
 
 // A lane looks as far as the deadline of the job after the last.
 pub fn can_cover(plan: Layout, until: Time) -> Bool {
-  plan.given.tasks.size < never_due / 4
+  plan.piece_count() < never_due / 2
     and plan.given.tasks.all(task => until + 2 * task.load.period < never_due)
 }
 

@@ -86,16 +86,19 @@ pub proof fn every_job_gets_its_time(all: [Piece], index: Int, job: Int) {
   if job > 0 { never_late(all, index, job - 1, release) }
 }
 
-// There's no tick in which one core runs a task's first piece and another runs its remainder.
+// There's no tick in which one core runs one of a task's pieces and another runs a later one.
 pub proof fn split_task_runs_in_one_place(
   split: Split,
+  earlier: Int,
+  later: Int,
   sender: [Piece],
   receiver: [Piece],
   now: Int,
 ) {
   require can_run(sender), can_run(receiver), now >= 0
+  require 0 <= earlier < later < split.pieces.size
   claim if running(sender, now) is some(one) and running(receiver, now) is some(other) {
-    sender[one] != split.first or receiver[other] != split.remainder
+    sender[one] != split.pieces[earlier] or receiver[other] != split.pieces[later]
   }
 
   if running(sender, now) is some(one) and running(receiver, now) is some(other) {

@@ -24,7 +24,7 @@ proof fn positions_are_order(order: [Int], tasks: [Task]) {
 }
 
 spec fn is_on_cores(split: Split, count: Int) -> Bool {
-  split.first.core < count and split.remainder.core < count
+  every piece in split.pieces { piece.core < count }
 }
 
 spec fn hold(cores: [Core], all: [Piece]) -> Bool {
@@ -32,8 +32,7 @@ spec fn hold(cores: [Core], all: [Piece]) -> Bool {
 }
 
 spec fn split_fits(cores: [Core], split: Split) -> Bool {
-  can_take(cores, split.first.core, split.first.load)
-    and can_take(cores, split.remainder.core, split.remainder.load)
+  every piece in split.pieces { can_take(cores, piece.core, piece.load) }
 }
 
 // So a task is only left over if every available core is in use.
