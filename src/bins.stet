@@ -48,14 +48,14 @@ pub fn Bins.add(edit self, index: Size, load: Load) {
   if core.loads.size <= few_loads { @sieve.note_pinch(index, Pinch.within(core, load.deadline)) }
 }
 
-pub fn Bins.first_fit(edit self, load: Load, effort: Size, excluded: Size? = none) -> Size? {
+pub fn Bins.first_fit(edit self, load: Load, effort: Size, excluded: [Size] = []) -> Size? {
   claim @cores == old @cores
-  claim if result is some(index) { can_take(@cores, index, load) and excluded != index }
+  claim if result is some(index) { can_take(@cores, index, load) and not excluded.has(index) }
 
   // It's the core that asking the plain test about each in turn would find.
   claim every index, core in @cores {
     if index <= (result else @cores.size)
-        and excluded != index
+        and not excluded.has(index)
         and core.verdict_on(load, effort) returns verdict {
       (verdict is :fits) == (result == index)
     }
@@ -65,12 +65,14 @@ pub fn Bins.first_fit(edit self, load: Load, effort: Size, excluded: Size? = non
   var start = 0
   while @sieve.next(probe, start) is some(index) {
     invariant every earlier, core in @cores {
-      if earlier < start and excluded != earlier and core.verdict_on(load, effort) returns verdict {
+      if earlier < start
+          and not excluded.has(earlier)
+          and core.verdict_on(load, effort) returns verdict {
         verdict is not :fits
       }
     }
 
-    if excluded != index and @examine(index, probe, effort) is :safe { return index }
+    if not excluded.has(index) and @examine(index, probe, effort) is :safe { return index }
     start = index + 1
   }
 

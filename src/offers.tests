@@ -10,18 +10,18 @@ test "no core beats the offer, and every shorter piece is shown to fit on its co
       if cores.first_fit(next, 200) is some(core) { cores.add(core, next) }
     }
 
-    task = plain.tasks([plain.unrelated_load(edit rng, 10, 400_000)])[0]
+    rest = Rest.new(plain.tasks([plain.unrelated_load(edit rng, 10, 400_000)])[0], 2)
     effort = rng.between(130, 300)
-    offer = longest(edit cores, task, effort) else continue
+    offer = longest(edit cores, rest, effort) else continue
     found += 1
     for handoff in 1..=offer.handoff {
-      expect cores.cores[offer.core].verdict_on(pieces.first_load(task, handoff), effort) == :fits
+      expect cores.cores[offer.core].verdict_on(rest.urgent_load(handoff), effort) == :fits
     }
 
     for index, core in cores.cores {
       rival = if index < offer.core { offer.handoff } else { offer.handoff + 1 }
-      for handoff in rival..min(rival + 20, task.load.cost) {
-        expect core.verdict_on(pieces.first_load(task, handoff), effort) != :fits
+      for handoff in rival..min(rival + 20, rest.load.cost) {
+        expect core.verdict_on(rest.urgent_load(handoff), effort) != :fits
       }
     }
   }
@@ -31,7 +31,7 @@ test "no core beats the offer, and every shorter piece is shown to fit on its co
 
 fn first_piece(handoff: Int, period: Int) -> Load { load(handoff, handoff, period) }
 
-fn long_task(period: Int) -> Task { plain.tasks([load(period, period, period)])[0] }
+fn long_task(period: Int) -> Rest { Rest.new(plain.tasks([load(period, period, period)])[0], 2) }
 
 // The checkpoints that each first piece needs, from a handoff of 1 to the longest that fits.
 fn efforts_needed(core: Core, period: Int) -> List<Int> {

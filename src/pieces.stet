@@ -138,6 +138,7 @@ pub fn Rest.new(task: Task, limit: PieceLimit) -> Rest {
   Rest { task, limit, placed: [], load: task.load }
 }
 
+pub fn Rest.cores(self) -> List<Size> { @placed.map(piece => piece.core) }
 pub fn Rest.is_on(self, core: Int) -> Bool { @placed.any(piece => piece.core == core) }
 
 // What the next piece pays before its work.
@@ -195,27 +196,4 @@ pub fn Rest.finish(self, core: Size) -> Split {
 fn Rest.next_piece(self, role: Role, core: Size, load: Load) -> Piece {
   offset = @task.load.deadline - @load.deadline
   Piece { name: @task.name, role, core, offset, migration: @migration(), load }
-}
-
-// Each piece needs some of the work, and the deadline has to leave time for the migration.
-pub fn can_split(task: Task) -> Bool {
-  task.load.cost >= 2 and task.load.cost + task.migration <= task.load.deadline
-}
-
-// The first piece is urgent: its deadline equals its cost, so it runs at once, and always ends at
-// the same point. That leaves all of the task's slack to the remainder.
-pub fn first_load(task: Task, handoff: Ticks) -> Load {
-  require handoff < task.load.cost
-
-  Load { cost: handoff, deadline: handoff, period: task.load.period }
-}
-
-pub fn remainder_load(task: Task, handoff: Ticks) -> Load {
-  require can_split(task), handoff < task.load.cost
-
-  Load {
-    cost: task.load.cost - handoff + task.migration,
-    deadline: task.load.deadline - handoff,
-    period: task.load.period,
-  }
 }

@@ -52,36 +52,39 @@ pub fn plan(tasks: [Task], available: Int, effort: Size) -> Plan {
 }
 
 fn find_split(cores: [Core], task: Task, effort: Size) -> Split {
+  rest = Rest.new(task, 2)
   var search = Search { effort: min(first_split_effort, effort) }
   loop {
-    if search.split(cores, task) is some(split) { return split }
-    is_undecided = Search { ..search, is_hopeful: true }.split(cores, task) is not none
+    if search.split(cores, rest) is some(split) { return split }
+    is_undecided = Search { ..search, is_hopeful: true }.split(cores, rest) is not none
     if not is_undecided or search.effort == effort { fail NoPlan { task, is_undecided } }
     search = Search { effort: min(8 * search.effort, effort) }
   }
 }
 
-pub fn split_at_effort(cores: [Core], task: Task, effort: Size) -> Split? {
-  Search { effort }.split(cores, task)
+pub fn split_at_effort(cores: [Core], rest: Rest, effort: Size) -> Split? {
+  Search { effort }.split(cores, rest)
 }
 
-fn Search.split(self, cores: [Core], task: Task) -> Split? {
-  if not pieces.can_split(task) { return none }
-  for offer in @two_longest_offers(cores, task) {
+fn Search.split(self, cores: [Core], rest: Rest) -> Split? {
+  if not rest.can_split() { return none }
+  for offer in @two_longest_offers(cores, rest) {
     if offer.handoff == 0 { break }
-    remainder = pieces.remainder_load(task, offer.handoff)
-    if @first_fit(cores, remainder, excluded: offer.core) is some(core) {
-      return Rest.new(task, 2).after(offer.core, offer.handoff).finish(core)
+    remainder = rest.after(offer.core, offer.handoff)
+    if @first_fit(cores, remainder.load, excluded: remainder.cores()) is some(core) {
+      return remainder.finish(core)
     }
   }
 
   none
 }
 
-fn Search.two_longest_offers(self, cores: [Core], task: Task) -> [Offer; 2] {
+fn Search.two_longest_offers(self, cores: [Core], rest: Rest) -> [Offer; 2] {
   var best = Offer { core: 0, handoff: 0 }, second = best
   for index, core in cores {
-    handoff = @longest_first_piece(core, task, second.handoff + 1) else continue
+    if rest.cores().has(index) { continue }
+    at_least = max(second.handoff, rest.migration()) + 1
+    handoff = @longest_first_piece(core, rest, at_least) else continue
     offer = Offer { core: index, handoff }
     if handoff > best.handoff { (best, second) = (offer, best) } else { second = offer }
   }
@@ -89,20 +92,20 @@ fn Search.two_longest_offers(self, cores: [Core], task: Task) -> [Offer; 2] {
   [best, second]
 }
 
-fn Search.longest_first_piece(self, core: Core, task: Task, at_least: Int) -> Int? {
-  var fitting = at_least, too_long: Int = task.load.cost
-  if fitting >= too_long or not @fits(core, pieces.first_load(task, fitting)) { return none }
+fn Search.longest_first_piece(self, core: Core, rest: Rest, at_least: Int) -> Int? {
+  var fitting = at_least, too_long: Int = rest.load.cost
+  if fitting >= too_long or not @fits(core, rest.urgent_load(fitting)) { return none }
   while too_long - fitting > 1 {
     middle = fitting + (too_long - fitting) / 2
-    if @fits(core, pieces.first_load(task, middle)) { fitting = middle } else { too_long = middle }
+    if @fits(core, rest.urgent_load(middle)) { fitting = middle } else { too_long = middle }
   }
 
   fitting
 }
 
-fn Search.first_fit(self, cores: [Core], load: Load, excluded: Size? = none) -> Size? {
+fn Search.first_fit(self, cores: [Core], load: Load, excluded: [Size] = []) -> Size? {
   for index, core in cores {
-    if excluded != index and @fits(core, load) { return index }
+    if not excluded.has(index) and @fits(core, load) { return index }
   }
 
   none

@@ -259,15 +259,18 @@ fn pack_split(edit cores: Bins, leftovers: [Task], effort: Size) -> List<Split> 
 // found, and one is still possible.
 fn find_split(edit cores: Bins, task: Task, effort: Size) -> Split {
   claim cores.cores == old cores.cores
-  claim if succeeds { result.task == task and split_fits(cores.cores, result) }
+  claim if succeeds { result.task == task and all_fit(cores.cores, result.pieces) }
 
   // It only says that there's no room if no handoff and no pair of cores would do.
-  claim if fails NoPlan { is_undecided: false, .. } { not no_room.can_share(cores.cores, task) }
+  claim if fails NoPlan { is_undecided: false, .. } {
+    not no_room.can_share(cores.cores, Rest.new(task, 2))
+  }
 
+  rest = Rest.new(task, 2)
   var search = Search { effort: min(first_split_effort, effort) }
   loop {
-    if search.split(edit cores, task) is some(split) { return split }
-    is_undecided = not no_room.is_certain(cores.cores, task, search.effort)
+    if search.split(edit cores, rest) is some(split) { return split }
+    is_undecided = not no_room.is_certain(cores.cores, rest, search.effort)
     if not is_undecided or search.effort == effort { fail NoPlan { task, is_undecided } }
     search.effort = min(8 * search.effort, effort)
   }
@@ -276,43 +279,45 @@ fn find_split(edit cores: Bins, task: Task, effort: Size) -> Split {
 // A core that can take a remainder can also take what a longer first piece leaves. So if any pair
 // of cores will do, the longest offer does, unless its own core is the one that's needed for the
 // remainder. In that case the second longest does.
-fn Search.split(self, edit cores: Bins, task: Task) -> Split? {
+fn Search.split(self, edit cores: Bins, rest: Rest) -> Split? {
   claim cores.cores == old cores.cores
-  claim if result is some(found) { found.task == task and split_fits(cores.cores, found) }
+  claim if result is some(found) { completes(found, rest, cores.cores) }
 
-  if not pieces.can_split(task) { return none }
-  if offers.longest(edit cores, task, @effort) is some(offer)
-      and @complete(edit cores, task, offer) is some(split) {
+  if not rest.can_split() { return none }
+  if offers.longest(edit cores, rest, @effort) is some(offer)
+      and @complete(edit cores, rest, offer) is some(split) {
     return split
   }
 
-  for offer in @two_longest_offers(edit cores, task) {
-    if offer.handoff > 0 and @complete(edit cores, task, offer) is some(split) { return split }
+  for offer in @two_longest_offers(edit cores, rest) {
+    if offer.handoff > 0 and @complete(edit cores, rest, offer) is some(split) { return split }
   }
 
   none
 }
 
 // Looks for a core to take what the offer leaves.
-fn Search.complete(self, edit cores: Bins, task: Task, offer: Offer) -> Split? {
-  proved require offer.is_sound(cores.cores, task)
+fn Search.complete(self, edit cores: Bins, rest: Rest, offer: Offer) -> Split? {
+  proved require offer.is_sound(cores.cores, rest)
   claim cores.cores == old cores.cores
-  claim if result is some(found) { found.task == task and split_fits(cores.cores, found) }
+  claim if result is some(found) { completes(found, rest, cores.cores) }
 
-  core = try cores.first_fit(pieces.remainder_load(task, offer.handoff), @effort, offer.core)
-  Rest.new(task, 2).after(offer.core, offer.handoff).finish(core)
+  remainder = rest.after(offer.core, offer.handoff)
+  remainder.finish(try cores.first_fit(remainder.load, @effort, remainder.cores()))
 }
 
-fn Search.two_longest_offers(self, edit cores: Bins, task: Task) -> [Offer; 2] {
+fn Search.two_longest_offers(self, edit cores: Bins, rest: Rest) -> [Offer; 2] {
   claim cores.cores == old cores.cores
-  claim every offer in result { offer.is_sound(cores.cores, task) }
+  claim every offer in result { offer.is_sound(cores.cores, rest) }
 
   var best = Offer { core: 0, handoff: 0 }, second = best, start = 0
-  while start < cores.cores.size and second.handoff + 1 < task.load.cost {
-    shortest = cores.sieve.probe(pieces.first_load(task, second.handoff + 1))
-    core = cores.sieve.next(shortest, start) else break
+  while start < cores.cores.size {
+    at_least = max(second.handoff + 1, rest.shortest_piece())
+    if at_least >= rest.load.cost { break }
+    core = cores.sieve.next(cores.sieve.probe(rest.urgent_load(at_least)), start) else break
     start = core + 1
-    handoff = @longest_first_piece(edit cores, core, task, second.handoff + 1) else continue
+    if rest.is_on(core) { continue }
+    handoff = @longest_first_piece(edit cores, core, rest, at_least) else continue
     offer = Offer { core, handoff }
     if handoff > best.handoff { (best, second) = (offer, best) } else { second = offer }
   }
@@ -325,17 +330,18 @@ fn Search.longest_first_piece(
   self,
   edit cores: Bins,
   core: Size,
-  task: Task,
+  rest: Rest,
   at_least: Int,
 ) -> Int? {
+  proved require at_least >= rest.shortest_piece(), not rest.is_on(core)
   claim cores.cores == old cores.cores
-  claim if result is some(handoff) { Offer { core, handoff }.is_sound(cores.cores, task) }
+  claim if result is some(handoff) { Offer { core, handoff }.is_sound(cores.cores, rest) }
 
-  var fitting = at_least, too_long: Int = task.load.cost
-  if not @fits(edit cores, core, pieces.first_load(task, fitting)) { return none }
+  var fitting = at_least, too_long: Int = rest.load.cost
+  if not @fits(edit cores, core, rest.urgent_load(fitting)) { return none }
   while too_long - fitting > 1 {
     middle = fitting + (too_long - fitting) / 2
-    if @fits(edit cores, core, pieces.first_load(task, middle)) {
+    if @fits(edit cores, core, rest.urgent_load(middle)) {
       fitting = middle
     } else {
       too_long = middle

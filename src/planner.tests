@@ -161,9 +161,10 @@ test "the search finds a split whenever one exists, with the longest first piece
     (_, leftovers) =
       pack_whole(edit cores, given.tasks, List.filled_by(given.tasks.size, i => i), effort)
     for task in leftovers {
-      handoff = Search { effort }.split(edit cores, task).map(split => split.pieces[1].offset)
+      rest = Rest.new(task, 2)
+      handoff = Search { effort }.split(edit cores, rest).map(split => split.pieces[1].offset)
       expect handoff == latest_handoff(cores.cores, task)
-      expect no_room.is_certain(cores.cores, task, effort) == (handoff is none)
+      expect no_room.is_certain(cores.cores, rest, effort) == (handoff is none)
       if handoff is not none { found += 1 }
     }
   }
@@ -173,11 +174,12 @@ test "the search finds a split whenever one exists, with the longest first piece
 
 // Whether there's a handoff and a pair of cores that the tests at this effort don't rule out.
 fn has_open_split(cores: [Core], task: Task, allowed: Size) -> Bool {
-  if not pieces.can_split(task) { return false }
+  rest = Rest.new(task, 2)
+  if not rest.can_split() { return false }
   for handoff in 1..task.load.cost {
-    remainder = pieces.remainder_load(task, handoff)
+    remainder = rest.remainder_load(handoff)
     for from, sender in cores {
-      if sender.verdict_on(pieces.first_load(task, handoff), allowed) is :overloaded { continue }
+      if sender.verdict_on(rest.urgent_load(handoff), allowed) is :overloaded { continue }
       for to, receiver in cores {
         if to != from and receiver.verdict_on(remainder, allowed) is not :overloaded { return true }
       }
@@ -255,11 +257,12 @@ fn is_found_by_shortcut(own: Load, period: Int, allowed: Size) -> Bool {
   cores.add(0, own)
   cores.add(1, load(1, 1, period))  // This leaves room for a remainder, but not for a first piece.
   task = plain.tasks([load(period - 1, period, period)])[0]
+  rest = Rest.new(task, 2)
   var alone = copy cores
-  is_found = offers.longest(edit alone, task, allowed) is not none
+  is_found = offers.longest(edit alone, rest, allowed) is not none
 
-  expected = plain_planner.split_at_effort(cores.cores, task, allowed)
-  expect expected is not none and Search { effort: allowed }.split(edit cores, task) == expected
+  expected = plain_planner.split_at_effort(cores.cores, rest, allowed)
+  expect expected is not none and Search { effort: allowed }.split(edit cores, rest) == expected
   is_found
 }
 
@@ -286,4 +289,19 @@ test "it's the same when the shortcut's bound falls too slowly" {
     2_588_833,
     100_000_000,
   )
+}
+
+test "what's left of a task keeps off its cores, and its next piece is longer than the migration" {
+  var cores = Bins.new(4, 20)
+  for core, cost in [10, 18, 17, 17] { cores.add(core, load(cost, 20, 20)) }
+  for (migration, cost, expected) in [(1, 5, [0, 2, 1]), (2, 3, [0, 2, 3])] {
+    rest = Rest.new(plain.tasks([load(cost, 20, 20)], migration)[0], 3).after(0, 1 + migration % 2)
+    split = Search { effort }.split(edit cores, rest) else panic("it fits")
+    expect split.pieces.map(piece => piece.core) == expected
+    expect not no_room.is_certain(cores.cores, rest, effort)
+  }
+
+  rest = Rest.new(plain.tasks([load(3, 20, 20)], migration: 3)[0], 3).after(0, 1)
+  expect Search { effort }.split(edit cores, rest) is none
+  expect no_room.is_certain(cores.cores, rest, effort)
 }
