@@ -1,4 +1,4 @@
-// Tells a task that has no room, even in two pieces, from one that more effort might place.
+// Tells a task that has no room, even in pieces, from one that more effort might place.
 //
 // The search for a split takes an undecided test as a no. This takes it as a yes, and sees whether
 // that would be enough.
@@ -31,42 +31,74 @@ pub spec fn can_share(cores: [Core], rest: Rest) -> Bool {
   }
 }
 
+// Whether there's no room for two more pieces.
 pub fn is_certain(cores: [Core], rest: Rest, effort: Size) -> Bool {
   claim if result { not can_share(cores, rest) }
 
   if not rest.can_split() { return true }
 
-  // No first piece is longer than `longest` on the roomiest core, or than `second` on any other.
-  too_short = rest.shortest_piece() - 1
-  var roomiest = 0, longest = too_short, second = too_short
-  for index, core in cores {
-    invariant too_short <= second <= longest < rest.load.cost
-    invariant every earlier in 0..index {
-      rest.is_on(earlier)
-        or takes_at_most(cores[earlier], rest, if earlier == roomiest { longest } else { second })
-    }
-
-    if rest.is_on(index) { continue }
-    bound = first_piece_bound(core, rest, second, effort)
-    if bound > longest {
-      (roomiest, longest, second) = (index, bound, longest)
-    } else {
-      second = bound
-    }
-  }
-
+  bounds = Bounds.new(cores, rest, effort)
   for index, core in cores {
     invariant every earlier in 0..index {
-      rest.is_on(earlier)
-        or needs_more_than(cores[earlier], rest, if earlier == roomiest { second } else { longest })
+      rest.is_on(earlier) or needs_more_than(cores[earlier], rest, bounds.besides(earlier))
     }
 
-    handoff = if index == roomiest { second } else { longest }
-    if handoff == too_short or rest.is_on(index) { continue }
+    handoff = bounds.besides(index)
+    if handoff < rest.shortest_piece() or rest.is_on(index) { continue }
     if not is_too_early(core, rest, handoff, effort) { return false }
   }
 
   true
+}
+
+// Whether there's still no room after one or more urgent pieces, each the longest that isn't ruled
+// out. Like the search, this never takes one back.
+pub fn is_certain_in_more_pieces(cores: [Core], take rest: Rest, effort: Size) -> Bool {
+  while rest.may_split_twice() {
+    bounds = Bounds.new(cores, rest, effort)
+    if bounds.longest < rest.shortest_piece() { break }
+    rest = rest.after(bounds.roomiest, bounds.longest)
+    if not is_certain(cores, rest, effort) { return false }
+  }
+
+  true
+}
+
+// No first piece is longer than `longest` on the roomiest core, or than `second` on any other.
+data Bounds { roomiest: Size, longest: Int, second: Int }
+
+fn Bounds.new(cores: [Core], rest: Rest, effort: Size) -> Bounds {
+  proved require rest.can_split()
+  claim rest.migration() <= result.second <= result.longest < rest.load.cost
+  claim result.hold_for(cores, rest)
+
+  var bounds = Bounds { roomiest: 0, longest: rest.migration(), second: rest.migration() }
+  for index, core in cores {
+    invariant rest.migration() <= bounds.second <= bounds.longest < rest.load.cost
+    invariant bounds.hold_for(cores[..index], rest)
+
+    if rest.is_on(index) { continue }
+    bound = first_piece_bound(core, rest, bounds.second, effort)
+    if bound > bounds.longest {
+      bounds = Bounds { roomiest: index, longest: bound, second: bounds.longest }
+    } else {
+      bounds.second = bound
+    }
+  }
+
+  bounds
+}
+
+// The bound for all of the other cores.
+fn Bounds.besides(self, core: Int) -> Int {
+  if core == @roomiest { @second } else { @longest }
+}
+
+spec fn Bounds.hold_for(self, cores: [Core], rest: Rest) -> Bool {
+  every index, core in cores {
+    rest.is_on(index)
+      or takes_at_most(core, rest, if index == @roomiest { @longest } else { @second })
+  }
 }
 
 spec fn takes_at_most(core: Core, rest: Rest, bound: Int) -> Bool {

@@ -159,6 +159,9 @@ pub fn Rest.can_split(self) -> Bool {
     and @load.cost + @task.migration <= @load.deadline
 }
 
+// Whether it could be split, and the limit would allow what's left to be split again.
+pub fn Rest.may_split_twice(self) -> Bool { @can_split() and @placed.size + 3 <= @limit }
+
 // An urgent piece's deadline equals its cost, so it runs at once, and always ends at the same
 // point. That leaves all of the task's slack to the remainder.
 pub fn Rest.urgent_load(self, handoff: Ticks) -> Load {
@@ -178,7 +181,7 @@ pub fn Rest.remainder_load(self, handoff: Ticks) -> Load {
 }
 
 // Runs an urgent piece on the core, and hands the task on after `handoff` ticks.
-pub fn Rest.after(self, core: Size, handoff: Ticks) -> Rest {
+pub fn Rest.after(take self, core: Size, handoff: Ticks) -> Rest {
   require @can_split(), @can_hand_off(handoff), not @is_on(core)
 
   role: Role = if @placed.is_empty() { :first } else { :middle(u8(@placed.size + 1)) }

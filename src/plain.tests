@@ -71,6 +71,20 @@ pub fn crowded_workload(seed: u64) -> Workload {
   named(cores, loads, rng.below(3))
 }
 
+// Leaves a sliver of each core, and has a few tasks that would need several of those.
+pub fn slivered_workload(seed: u64) -> Workload {
+  var rng = random.new(seed), loads = List<Load>()
+  cores = rng.between(3, 8)
+  for index in 0..cores + rng.between(1, 2) {
+    period = [30, 40, 60, 60][rng.below(4)]
+    cost = period * (if index < cores { rng.between(78, 90) } else { rng.between(25, 60) }) / 100
+    deadline = if rng.chance(0.15) { rng.between(cost, period) } else { period }
+    loads.push(Load { cost, deadline, period })
+  }
+
+  named(cores, loads, rng.below(3))
+}
+
 // Makes a load with the given share of a core, in millionths. Its period is from 1 to 1,000 times
 // `shortest`, and half of the loads are due early.
 pub fn unrelated_load(edit rng: random.Rng, shortest: Int, millionths: Int) -> Load {

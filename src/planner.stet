@@ -4,7 +4,7 @@ import ./bins { Bins, can_take, fits_nowhere }
 import ./demand { Core, Load, passes }
 import ./no_room
 import ./offers { Offer }
-import ./pieces { Piece, Rest, Split, loads_on }
+import ./pieces { Piece, PieceLimit, Rest, Split, loads_on }
 import ./total_load { is_too_much }
 import ./workload { CoreCount, Task }
 
@@ -107,7 +107,7 @@ pub fn plan(tasks: [Task], available: CoreCount, effort: Size) -> Plan {
   longest_period = tasks.max_by(task => task.load.period)?.load.period else 1
   var cores = Bins.new(min(available, tasks.size), longest_period)
   (whole, leftovers) = pack_whole(edit cores, tasks, densest_first(tasks), effort)
-  splits = pack_split(edit cores, leftovers, effort)
+  splits = pack_split(edit cores, leftovers, effort, 2)
   Plan { core_count: cores.cores.size, whole, splits }
 }
 
@@ -226,11 +226,13 @@ fn pack_whole(
   (whole, leftovers)
 }
 
-fn pack_split(edit cores: Bins, leftovers: [Task], effort: Size) -> List<Split> {
+fn pack_split(edit cores: Bins, leftovers: [Task], effort: Size, limit: PieceLimit) -> List<Split> {
   claim if succeeds { result.map(split => split.task) == leftovers }
   claim cores.cores.size == old cores.cores.size
   claim if succeeds {
-    every split in result { is_on_cores(split, cores.cores.size) }
+    every split in result {
+      is_on_cores(split, cores.cores.size) and split.pieces.size <= limit
+    }
   }
 
   claim if succeeds {
@@ -246,7 +248,7 @@ fn pack_split(edit cores: Bins, leftovers: [Task], effort: Size) -> List<Split> 
       core.loads == (old cores.cores)[index].loads + loads_on(split_pieces(splits), index)
     }
 
-    split = find_split(edit cores, task, effort)
+    split = find_split(edit cores, task, effort, limit)
     for piece in split.pieces { cores.add(piece.core, piece.load) }
     splits.push(split)
   }
@@ -257,28 +259,40 @@ fn pack_split(edit cores: Bins, leftovers: [Task], effort: Size) -> List<Split> 
 // The last few ticks of a first piece bring its core so close to full that they take nearly all of
 // the time to test, and they seldom matter. So the effort is only raised while no split has been
 // found, and one is still possible.
-fn find_split(edit cores: Bins, task: Task, effort: Size) -> Split {
+fn find_split(edit cores: Bins, task: Task, effort: Size, limit: PieceLimit) -> Split {
   claim cores.cores == old cores.cores
-  claim if succeeds { result.task == task and all_fit(cores.cores, result.pieces) }
+  claim if succeeds {
+    result.task == task and result.pieces.size <= limit and all_fit(cores.cores, result.pieces)
+  }
 
   // It only says that there's no room if no handoff and no pair of cores would do.
   claim if fails NoPlan { is_undecided: false, .. } {
-    not no_room.can_share(cores.cores, Rest.new(task, 2))
+    not no_room.can_share(cores.cores, Rest.new(task, limit))
   }
 
-  rest = Rest.new(task, 2)
   var search = Search { effort: min(first_split_effort, effort) }
   loop {
-    if search.split(edit cores, rest) is some(split) { return split }
-    is_undecided = not no_room.is_certain(cores.cores, rest, search.effort)
+    var rest = Rest.new(task, limit), is_undecided = false
+    loop {
+      if search.split(edit cores, rest) is some(split) { return split }
+      is_undecided = is_undecided or not no_room.is_certain(cores.cores, rest, search.effort)
+
+      // A split in two gets all of the effort before it's passed over for a longer one.
+      if not rest.may_split_twice() or (is_undecided and search.effort < effort) { break }
+      offer = search.longest_offer(edit cores, rest) else break
+      rest = rest.after(offer.core, offer.handoff)
+    }
+
+    is_undecided = is_undecided
+      or not no_room.is_certain_in_more_pieces(cores.cores, Rest.new(task, limit), search.effort)
     if not is_undecided or search.effort == effort { fail NoPlan { task, is_undecided } }
     search.effort = min(8 * search.effort, effort)
   }
 }
 
-// A core that can take a remainder can also take what a longer first piece leaves. So if any pair
-// of cores will do, the longest offer does, unless its own core is the one that's needed for the
-// remainder. In that case the second longest does.
+// Splits the rest in two. A core that can take a remainder can also take what a longer first piece
+// leaves. So if any pair of cores will do, the longest offer does, unless its own core is the one
+// that's needed for the remainder. In that case the second longest does.
 fn Search.split(self, edit cores: Bins, rest: Rest) -> Split? {
   claim cores.cores == old cores.cores
   claim if result is some(found) { completes(found, rest, cores.cores) }
@@ -304,6 +318,14 @@ fn Search.complete(self, edit cores: Bins, rest: Rest, offer: Offer) -> Split? {
 
   remainder = rest.after(offer.core, offer.handoff)
   remainder.finish(try cores.first_fit(remainder.load, @effort, remainder.cores()))
+}
+
+fn Search.longest_offer(self, edit cores: Bins, rest: Rest) -> Offer? {
+  claim cores.cores == old cores.cores
+  claim if result is some(offer) { offer.handoff > 0 and offer.is_sound(cores.cores, rest) }
+
+  offer = offers.longest(edit cores, rest, @effort) else @two_longest_offers(edit cores, rest)[0]
+  if offer.handoff > 0 { offer } else { none }
 }
 
 fn Search.two_longest_offers(self, edit cores: Bins, rest: Rest) -> [Offer; 2] {

@@ -197,7 +197,7 @@ test "it only gives up on a split that may exist, and only refuses one that does
     (_, leftovers) = pack_whole(edit cores, given.tasks, densest_first(given.tasks), effort)
     task = leftovers.first() else continue
     for allowed in 0..8 {
-      _ = find_split(edit cores, task, allowed) catch e {
+      _ = find_split(edit cores, task, allowed, 2) catch e {
         if e.is_undecided {
           expect has_open_split(cores.cores, task, allowed)
           gave_up += 1
@@ -218,8 +218,8 @@ test "the effort is raised for a split that needs a core's last tick" {
   cores.add(1, load(9999, 10_002, 10_002))
   cores.add(1, load(1, 1, 10_002))  // This leaves no room for another urgent piece.
   task = plain.tasks([load(5002, 10_002, 10_002)])[0]
-  expect find_split(edit cores, task, first_split_effort) fails NoPlan { is_undecided: true, .. }
-  expect find_split(edit cores, task, 1_000_000).pieces[0].load.cost == 5000
+  expect find_split(edit cores, task, first_split_effort, 2) fails NoPlan { is_undecided: true, .. }
+  expect find_split(edit cores, task, 1_000_000, 2).pieces[0].load.cost == 5000
 }
 
 type Outcome = planned(Plan) | refused(NoPlan) | too_much
@@ -304,4 +304,107 @@ test "what's left of a task keeps off its cores, and its next piece is longer th
   rest = Rest.new(plain.tasks([load(3, 20, 20)], migration: 3)[0], 3).after(0, 1)
   expect Search { effort }.split(edit cores, rest) is none
   expect no_room.is_certain(cores.cores, rest, effort)
+}
+
+// The core and the cost of each piece.
+type Turns = List<(Int, Int)>
+
+fn turns(split: Split) -> Turns {
+  split.pieces.map(piece => (Int(piece.core), Int(piece.load.cost)))
+}
+
+// Splits a leftover by the rules alone, trying every length on every core.
+fn split_by_the_rules(cores: [Core], task: Task, limit: Int) -> Turns? {
+  var done: Turns = [], work: Int = task.load.cost, time: Int = task.load.deadline
+  for _ in 2..=limit {
+    paid = if done.is_empty() { 0 } else { task.migration }
+    free = List.filled_by(cores.size, k => k).filter(core => done.all(turn => turn.0 != core))
+    var longest: (Int, Int)? = none
+    for own in reverse 1..work {
+      (cost, left) = (paid + own, task.migration + work - own)
+      if cost + left > time { return none }
+      for from in free {
+        if not plain.passes(cores[from].loads + [load(cost, cost, task.load.period)]) { continue }
+        if longest is none { longest = (from, cost) }
+        remainder = load(left, time - cost, task.load.period)
+        for to in free {
+          if to != from and plain.passes(cores[to].loads + [remainder]) {
+            return done + [(from, cost), (to, left)]
+          }
+        }
+      }
+    }
+
+    urgent = try longest
+    done.push(urgent)
+    (work, time) = (work - (urgent.1 - paid), time - urgent.1)
+  }
+
+  none
+}
+
+// Packs the whole tasks of a workload that leaves slivers, and returns its first leftover.
+fn first_leftover(seed: Int) -> (Bins, Task)? {
+  given = plain.slivered_workload(u64(seed))
+  var cores = Bins.new(given.cores, plain.hyperperiod)
+  (_, leftovers) = pack_whole(edit cores, given.tasks, densest_first(given.tasks), effort)
+  (cores, try leftovers.first())
+}
+
+test "a leftover gets the pieces that the rules give it, at every limit" {
+  var longer = 0, refused = 0
+  for seed in 0..200 {
+    var (cores, task) = first_leftover(seed) else continue
+    for limit in [2, 3, 4, 16] {
+      expected = split_by_the_rules(cores.cores, task, limit)
+      split = find_split(edit cores, task, effort, limit) catch e {
+        expect expected is none and not e.is_undecided
+        refused += 1
+        continue
+      }
+
+      expect turns(split) == expected
+      longer += Int(split.pieces.size > 3)
+    }
+  }
+
+  expect longer >= 30 and refused >= 30
+}
+
+fn cores_with(loads: [Load]) -> Bins {
+  var cores = Bins.new(loads.size, demand.max_ticks)
+  for core, own in loads { cores.add(core, own) }
+  cores
+}
+
+test "the effort is raised for a longer split that needs each core's last tick" {
+  var cores =
+    cores_with([load(5000, 10_000, 10_000), load(7501, 10_002, 10_002), load(7501, 10_002, 10_002)])
+  task = plain.tasks([load(10_002, 10_002, 10_002)])[0]
+  expect find_split(edit cores, task, first_split_effort, 2) fails NoPlan {
+    is_undecided: false,
+    ..,
+  }
+
+  expect find_split(edit cores, task, first_split_effort, 3) fails NoPlan { is_undecided: true, .. }
+  expect turns(find_split(edit cores, task, 1_000_000, 3)) == [(0, 5000), (1, 2501), (2, 2501)]
+}
+
+test "it doesn't give up over an urgent piece if the longest that may fit would leave too much" {
+  var cores =
+    cores_with([load(5000, 10_000, 10_000), load(7501, 10_002, 10_002), load(7502, 10_002, 10_002)])
+  task = plain.tasks([load(10_002, 10_002, 10_002)])[0]
+  expect find_split(edit cores, task, first_split_effort, each(3, 16)) fails NoPlan {
+    is_undecided: false,
+    ..,
+  }
+}
+
+test "a split in two gets all of the effort, and is only passed over if it's still undecided" {
+  var cores =
+    cores_with([load(5000, 10_000, 10_000), load(7501, 10_002, 10_002), load(9002, 10_002, 10_002)])
+  task = plain.tasks([load(7501, 10_002, 10_002)])[0]
+  expect turns(find_split(edit cores, task, 1_000_000, 3)) == [(0, 5000), (1, 2501)]
+  expect find_split(edit cores, task, first_split_effort, 2) fails NoPlan { is_undecided: true, .. }
+  expect find_split(edit cores, task, first_split_effort, 3).pieces.size == 3
 }
