@@ -8,6 +8,7 @@ import ./assignment
 import ./chart
 import ./layout { Layout }
 import ./output
+import ./pieces { PieceLimit }
 import ./planner
 import ./run_list
 import ./simulation
@@ -21,6 +22,7 @@ data Options {
   until: simulation.Time?,   // end the timeline at this time instead, or 0 for none
   runs: Bool,                // also list every run in the timeline, with its exact times
   effort: Size = 1_000_000,  // the most checkpoints that one demand test may look at
+  pieces: PieceLimit = 2,    // the most pieces that one task may have, from 2 to 16
 }
 
 Options is cli.Cli { file as "FILE" }
@@ -83,9 +85,10 @@ fn run(options: Options) {
   // What's printed is the plan that was made for the tasks and the cores that were read.
   claim before print(shown, _, _) {
     any read_workload(_) returned given { shown.given == given }
-      and any planner.plan(tasks, cores, _) returned made {
+      and any planner.plan(tasks, cores, _, limit) returned made {
         tasks == shown.given.tasks
           and cores == shown.given.cores
+          and limit == options.pieces
           and made.is_for(tasks)
           and shown.pieces == made.pieces(tasks)
           and shown.splits == made.splits
@@ -93,7 +96,7 @@ fn run(options: Options) {
   }
 
   given = read_workload(options.file)
-  plan = planner.plan(given.tasks, given.cores, options.effort) catch e {
+  plan = planner.plan(given.tasks, given.cores, options.effort, options.pieces) catch e {
     fail match e {
       planner.TooMuchLoad(_) => Failure { exit: :no_plan, message: assignment.explain_load(given) }
       planner.NoPlan(stuck) => Failure {

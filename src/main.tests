@@ -93,6 +93,128 @@ test "--runs adds every run, in order of time" with scenarios {
   })
 }
 
+const three_quarters = "cores 3\nmigration 1\ntask a cost 15 period 20\ntask b cost 15 period 20\n"
+  + "task c cost 15 period 20\ntask d cost 12 period 20\n"
+
+test "--pieces lets a task cross three cores, and each piece has its rows and runs" with scenarios {
+  stdout = """
+    4 tasks with a load of 285.0% on 3 cores, 1 split.
+
+    core  task           offset  cost  deadline  period    load
+       0  a                   0    15        20      20   75.0%
+       0  d (first)           0     5         5      20   25.0%
+       0  (in all)                                       100.0%
+       1  b                   0    15        20      20   75.0%
+       1  d (piece 2)         5     5         5      20   25.0%
+       1  (in all)                                       100.0%
+       2  c                   0    15        20      20   75.0%
+       2  d (remainder)      10     4        10      20   20.0%
+       2  (in all)                                        95.0%
+
+    d runs for 5 on core 0, then moves to core 1 for 1 of migration and 4 more of work, then moves to core 2 for 1 of migration and 3 more of work.
+
+    Timeline from 0 to 20, in steps of 1 (# work, m migration)
+
+    core  task           0              5              10             15
+       0  a              ...............#############################################
+       0  d (first)      ###############.............................................
+       1  b              ###############...............##############################
+       1  d (piece 2)    ...............mmm############..............................
+       2  c              #############################################...............
+       2  d (remainder)  .............................................mmm#########...
+
+    core  work  migration  idle
+       0    20          0     0
+       1    19          1     0
+       2    18          1     1
+
+    start    end  core  activity
+        0      5     0  d (first), job 0: work
+        0      5     1  b, job 0: work
+        0     15     2  c, job 0: work
+        5     20     0  a, job 0: work
+        5      6     1  d (piece 2), job 0: migration
+        6     10     1  d (piece 2), job 0: work
+       10     20     1  b, job 0: work
+       15     16     2  d (remainder), job 0: migration
+       16     19     2  d (remainder), job 0: work
+
+    """
+  with_tool(() => {
+    expect run_command("--pieces 3 --until 20 --runs", input: three_quarters)
+      == CommandResult { stdout }
+    expect run_command("", input: three_quarters)
+      == no_room("d", "4 tasks with a load of 285.0% on 3 cores")
+  })
+}
+
+test "each urgent piece is the longest that's left, and the limit has to allow them all"
+    with scenarios {
+  input = "cores 4\nmigration 5\ntask a cost 85 period 100\ntask b cost 82 period 100\n"
+    + "task c cost 80 period 100\ntask d cost 80 period 100\ntask e cost 60 period 100 migration 2\n"
+  stdout = """
+    5 tasks with a load of 387.0% on 4 cores, 1 split.
+
+    core  task           offset  cost  deadline  period    load
+       0  a                   0    85       100     100   85.0%
+       0  e (remainder)      58     8        42     100    8.0%
+       0  (in all)                                        93.0%
+       1  b                   0    82       100     100   82.0%
+       1  e (piece 3)        40    18        18     100   18.0%
+       1  (in all)                                       100.0%
+       2  c                   0    80       100     100   80.0%
+       2  e (first)           0    20        20     100   20.0%
+       2  (in all)                                       100.0%
+       3  d                   0    80       100     100   80.0%
+       3  e (piece 2)        20    20        20     100   20.0%
+       3  (in all)                                       100.0%
+
+    e runs for 20 on core 2, then moves to core 3 for 2 of migration and 18 more of work, then moves to core 1 for 2 of migration and 16 more of work, then moves to core 0 for 2 of migration and 6 more of work.
+
+    """
+  with_tool(() => {
+    expect run_command("--pieces 3 --until 0", input: input)
+      == no_room("e", "5 tasks with a load of 387.0% on 4 cores")
+    expect run_command("--pieces 4 --until 0", input: input) == CommandResult { stdout }
+    expect run_command("--pieces 16 --until 0", input: input) == CommandResult { stdout }
+  })
+}
+
+test "the deadline has to leave time for every move" with scenarios {
+  input = "cores 3\nmigration 2\ntask a cost 17 period 20\ntask b cost 17 period 20\n"
+    + "task c cost 17 period 20\ntask d cost 5 period 40 deadline "
+  stdout = """
+    4 tasks with a load of 267.5% on 3 cores, 1 split.
+
+    core  task           offset  cost  deadline  period   load
+       0  a                   0    17        20      20  85.0%
+       0  d (first)           0     3         3      40   7.5%
+       0  (in all)                                       92.5%
+       1  b                   0    17        20      20  85.0%
+       1  d (piece 2)         3     3         3      40   7.5%
+       1  (in all)                                       92.5%
+       2  c                   0    17        20      20  85.0%
+       2  d (remainder)       6     3         3      40   7.5%
+       2  (in all)                                       92.5%
+
+    d runs for 3 on core 0, then moves to core 1 for 2 of migration and 1 more of work, then moves to core 2 for 2 of migration and 1 more of work.
+
+    """
+  with_tool(() => {
+    expect run_command("--pieces 3 --until 0", input: input + "8\n")
+      == no_room("d", "4 tasks with a load of 267.5% on 3 cores")
+    expect run_command("--pieces 3 --until 0", input: input + "9\n") == CommandResult { stdout }
+  })
+}
+
+test "--pieces is from 2 to 16" with scenarios {
+  limit = each("1", "17", "0", "-2", "2.5", "many", "")
+  with_tool(() => {
+    answer = run_command("--pieces {limit}", input: three_quarters)
+    expect answer.exit_code == 2 and answer.stdout == "" and answer.stderr.contains("--pieces")
+  })
+}
+
 test "a file may have no tasks" with scenarios {
   stdout = "0 tasks with a load of 0.0% on 2 cores, 0 split.\n\n2 cores are not needed.\n"
   with_tool(() => {

@@ -116,7 +116,7 @@ pub fn unrelated_workload(
 }
 
 pub fn laid_out(given: Workload) -> Layout? {
-  Layout.new(given, plain_planner.plan(given.tasks, given.cores, 2000) catch _ { return none })
+  Layout.new(given, plain_planner.plan(given.tasks, given.cores, 2000, 8) catch _ { return none })
 }
 
 pub fn pieces_by_core(plan: Layout) -> List<List<Piece>> {
@@ -134,13 +134,15 @@ const odd_names: List<Text> = [
   "a_name_that_is_longer_than_most_names_are",
 ]
 
-// Plans a crowded workload, with its times scaled up, and some names that are long or aren't ASCII.
+// Plans a crowded or a slivered workload, with its times scaled up, and some names that are long or
+// aren't ASCII.
 pub fn any_layout(
   seed: u64,
   scales: [Int] = [1, 7, 1001, 10_000_000, 25_000_000_000_000_000],
 ) -> Layout? {
   var rng = random.new(seed), given = crowded_workload(seed)
   scale = scales[rng.below(scales.size)]
+  if rng.chance(0.3) and scale <= demand.max_ticks / hyperperiod { given = slivered_workload(seed) }
   given.names = Names.new()
   for index, edit task in given.tasks {
     task.name = given.names.add("{odd_names[rng.below(1 + Int(seed % 8))]}{index}")

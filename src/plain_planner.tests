@@ -21,8 +21,20 @@ pub fn is_too_much(tasks: [Task], available: Int) -> Bool {
   work.compare(time.mul_int(available)) > 0
 }
 
-pub fn plan(tasks: [Task], available: Int, effort: Size) -> Plan {
+pub fn plan(tasks: [Task], available: Int, effort: Size, most_pieces: Int = 2) -> Plan {
   if is_too_much(tasks, available) { fail TooMuchLoad {} }
+  var refusals = List<NoPlan>()
+  for limit in 2..=most_pieces {
+    return try_plan(tasks, available, effort, limit) catch stuck {
+      refusals.push(stuck)
+      continue
+    }
+  }
+
+  fail refusals.first_where(stuck => stuck.is_undecided) else refusals[refusals.size - 1]
+}
+
+fn try_plan(tasks: [Task], available: Int, effort: Size, limit: Int) -> Plan {
   var cores = List.filled(min(available, tasks.size), Core.new())
   var whole = List<Whole>(), leftovers = List<Task>(), splits = List<Split>()
   densest_first = tasks.sorted_indexes((a, b) => {
@@ -43,7 +55,7 @@ pub fn plan(tasks: [Task], available: Int, effort: Size) -> Plan {
   }
 
   for task in leftovers {
-    split = find_split(cores, task, effort)
+    split = find_split(cores, task, effort, limit)
     for piece in split.pieces { cores[piece.core].add(piece.load) }
     splits.push(split)
   }
@@ -51,15 +63,38 @@ pub fn plan(tasks: [Task], available: Int, effort: Size) -> Plan {
   Plan { core_count: cores.size, whole, splits }
 }
 
-fn find_split(cores: [Core], task: Task, effort: Size) -> Split {
-  rest = Rest.new(task, 2)
+fn find_split(cores: [Core], task: Task, effort: Size, limit: Int) -> Split {
+  whole = Rest.new(task, limit)
   var search = Search { effort: min(first_split_effort, effort) }
   loop {
-    if search.split(cores, rest) is some(split) { return split }
-    is_undecided = Search { ..search, is_hopeful: true }.split(cores, rest) is not none
+    hopeful = Search { ..search, is_hopeful: true }
+    var is_undecided = false
+    for rest in search.stages(cores, whole) {
+      if is_undecided and search.effort < effort { break }
+      if search.split(cores, rest) is some(split) { return split }
+      if hopeful.split(cores, rest) is not none { is_undecided = true }
+    }
+
+    if hopeful.stages(cores, whole).any(rest => hopeful.split(cores, rest) is not none) {
+      is_undecided = true
+    }
+
     if not is_undecided or search.effort == effort { fail NoPlan { task, is_undecided } }
     search = Search { effort: min(8 * search.effort, effort) }
   }
+}
+
+// The task, and what's left of it after each longest urgent piece, while two more are allowed.
+fn Search.stages(self, cores: [Core], whole: Rest) -> List<Rest> {
+  var all: List<Rest> = [whole]
+  for _ in 3..=whole.limit {
+    rest = all[all.size - 1]
+    offer = @two_longest_offers(cores, rest)[0]
+    if offer.handoff == 0 or not rest.can_split() { break }
+    all.push(rest.after(offer.core, offer.handoff))
+  }
+
+  all
 }
 
 pub fn split_at_effort(cores: [Core], rest: Rest, effort: Size) -> Split? {

@@ -67,8 +67,14 @@ pub spec fn Plan.is_for(self, tasks: [Task]) -> Bool {
   are_among(@whole, tasks) and @stays_on_its_cores()
 }
 
-// No demand test looks at more than `effort` checkpoints.
-pub fn plan(tasks: [Task], available: CoreCount, effort: Size) -> Plan {
+// No demand test looks at more than `effort` checkpoints. It tries with each limit on a task's
+// pieces up to `most_pieces`, and returns the first plan that it finds.
+pub fn plan(
+  tasks: [Task],
+  available: CoreCount,
+  effort: Size,
+  most_pieces: PieceLimit = 2,
+) -> Plan {
   claim if succeeds { are_among(result.whole, tasks) }
 
   // Every core passes the demand test.
@@ -94,20 +100,38 @@ pub fn plan(tasks: [Task], available: CoreCount, effort: Size) -> Plan {
     result.core_count <= available and result.stays_on_its_cores()
   }
 
+  // No task has more pieces than it may.
+  claim if succeeds {
+    every split in result.splits { split.pieces.size <= most_pieces }
+  }
+
   // It never gives up on a task, or blames one, when the tasks together are too much for the cores.
   claim if fails NoPlan { .. } { not is_too_much(tasks, available) }
 
   // It says that they're too much exactly when they are, and then it doesn't search.
   claim (fails TooMuchLoad {}) == is_too_much(tasks, available)
-  claim if is_too_much(tasks, available) { pack_whole never called }
+  claim if is_too_much(tasks, available) { try_plan never called }
 
   if total_load.exceeds(tasks, available) { fail TooMuchLoad {} }
 
+  var refusal: NoPlan? = none
+  for limit in 2..=most_pieces {
+    return try_plan(tasks, available, effort, limit) catch stuck {
+      // The first try that gave up is the one to report, or else the last.
+      if refusal is not some(NoPlan { is_undecided: true, .. }) { refusal = stuck }
+      continue
+    }
+  }
+
+  fail refusal else panic("there was a try")
+}
+
+fn try_plan(tasks: [Task], available: CoreCount, effort: Size, limit: PieceLimit) -> Plan {
   // An empty core can take any task, so more cores than tasks are never needed.
   longest_period = tasks.max_by(task => task.load.period)?.load.period else 1
   var cores = Bins.new(min(available, tasks.size), longest_period)
   (whole, leftovers) = pack_whole(edit cores, tasks, densest_first(tasks), effort)
-  splits = pack_split(edit cores, leftovers, effort, 2)
+  splits = pack_split(edit cores, leftovers, effort, limit)
   Plan { core_count: cores.cores.size, whole, splits }
 }
 

@@ -95,7 +95,7 @@ test "the largest times can be split" {
 }
 
 // Checks the rules against the pieces that are printed and simulated.
-fn expect_rules_kept(tasks: [Task], cores: [List<Piece>]) {
+fn expect_rules_kept(tasks: [Task], cores: [List<Piece>], limit: Int) {
   expect cores.all(on_core => plain.passes(on_core.map(piece => piece.load)))
   for core, on_core in cores { expect on_core.all(piece => piece.core == core) }
   for task in tasks {
@@ -105,11 +105,19 @@ fn expect_rules_kept(tasks: [Task], cores: [List<Piece>]) {
       continue
     }
 
-    [first, remainder] = own.sorted_by(piece => piece.offset) else panic("one or two pieces")
-    expect first.load.cost + remainder.load.cost == task.load.cost + task.migration
-    expect first.core != remainder.core
-    expect first.offset == 0 and first.load.deadline <= remainder.offset
-    expect remainder.offset + remainder.load.deadline <= task.load.deadline
+    expect 2 <= own.size <= limit
+    expect own.sum(piece => piece.load.cost) == task.load.cost + (own.size - 1) * task.migration
+    expect Set.of(own.map(piece => piece.core)).size == own.size
+    var now = 0
+    for index, piece in own.sorted_by(piece => piece.offset) {
+      expect piece.offset == now and piece.load.period == task.load.period
+      expect piece.migration == if index == 0 { 0 } else { task.migration }
+      expect piece.load.cost > piece.migration
+      expect piece.load.deadline == piece.load.cost or index == own.size - 1
+      now += piece.load.deadline
+    }
+
+    expect now == task.load.deadline
     for on_core in cores {
       others = on_core.filter(piece => piece.role is :whole).map(piece => piece.load)
       expect not plain.passes(others + [task.load])
@@ -128,11 +136,36 @@ test "a plan keeps the rules" {
 
     cores = plain.pieces_by_core(Layout.new(given, found))
     expect cores.size <= given.cores
-    expect_rules_kept(given.tasks, cores)
+    expect_rules_kept(given.tasks, cores, 2)
     splits += found.splits.size
   }
 
   expect splits >= 30  // Otherwise the workloads have become too easy to show much.
+}
+
+test "a higher limit keeps the rules, and never loses or changes a plan" {
+  var longer = 0
+  for seed in 0..300 {
+    given = plain.slivered_workload(u64(seed))
+    allowed = if seed % 3 == 0 { seed % 7 } else { effort }
+    var had: Plan? = none
+    for limit in [2, 3, 4, 5, 16] {
+      found = plan(given.tasks, given.cores, allowed, limit) catch _ {
+        expect had is none
+        continue
+      }
+
+      if had is none {
+        expect_rules_kept(given.tasks, plain.pieces_by_core(Layout.new(given, found)), limit)
+        longer += Int(limit > 2)
+        had = found
+      }
+
+      expect had == found
+    }
+  }
+
+  expect longer >= 30
 }
 
 // Tries every handoff on every pair of cores, and returns the latest that works.
@@ -241,6 +274,23 @@ test "it agrees with the plain planner, even where tests are undecided" (seed: u
   tasks = plain.unrelated_workload(edit rng, count, per_core, rng.between(92, 99), shortest).tasks
   expect outcome(() => plan(tasks, count, allowed))
     == outcome(() => plain_planner.plan(tasks, count, allowed))
+}
+
+test "it agrees with the plain planner on longer splits too" (seed: u64) {
+  var rng = random.new(seed)
+  unit = [1, 100, 100_000, demand.max_ticks / 100][rng.below(4)]
+  allowed = [0, 3, 20, 200, 2000, 5000][rng.below(6)]
+  limit = [3, 4, 6, 16][rng.below(4)]
+  var given = plain.slivered_workload(seed)
+  for edit task in given.tasks {
+    Load { cost, deadline, period } = task.load
+    drift = rng.below(unit)  // This makes the periods unrelated, so that tests can be undecided.
+    task.load = load(cost * unit, deadline * unit + drift, period * unit + drift)
+    task.migration *= unit
+  }
+
+  expect outcome(() => plan(given.tasks, given.cores, allowed, limit))
+    == outcome(() => plain_planner.plan(given.tasks, given.cores, allowed, limit))
 }
 
 test "densities that round to the same number are still put in order" {

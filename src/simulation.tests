@@ -52,7 +52,7 @@ fn plain_ticks(on_core: [Piece], until: Time) -> List<Tick> {
 
 // Checks what a task's author expects of its jobs, whatever pieces it was cut into.
 fn expect_served(task: workload.Task, cores: [List<Piece>], timelines: [List<Tick>]) {
-  is_split = cores.sum(on_core => on_core.count(piece => piece.name == task.name)) > 1
+  moves = cores.sum(on_core => on_core.count(piece => piece.name == task.name)) - 1
   for release in 0..plain.hyperperiod by task.load.period {
     var work = 0, migration = 0
     for now in release..release + task.load.deadline {
@@ -68,21 +68,27 @@ fn expect_served(task: workload.Task, cores: [List<Piece>], timelines: [List<Tic
     }
 
     expect work == task.load.cost
-    expect migration == if is_split { task.migration } else { 0 }
+    expect migration == moves * task.migration
   }
 }
 
 test "it matches a tick-by-tick simulation, and every job is served on one core at a time" {
+  is_slivered = each(false, true)
   var splits = 0
   for seed in 0..300 {
-    given = plain.crowded_workload(u64(seed))
-    plan = planner.plan(given.tasks, given.cores, 10_000) catch _ { continue }
+    given = if is_slivered {
+      plain.slivered_workload(u64(seed))
+    } else {
+      plain.crowded_workload(u64(seed))
+    }
+
+    plan = planner.plan(given.tasks, given.cores, 10_000, 16) catch _ { continue }
     cores = plain.pieces_by_core(Layout.new(given, plan))
     until = plain.hyperperiod + seed % 7
     timelines = cores.map(on_core => ticks(on_core, until))
     expect timelines == cores.map(on_core => plain_ticks(on_core, until))
     for task in given.tasks { expect_served(task, cores, timelines) }
-    splits += plan.splits.size
+    splits += plan.splits.count(split => split.pieces.size > 2 or not is_slivered)
   }
 
   expect splits >= 15
