@@ -207,6 +207,69 @@ test "the deadline has to leave time for every move" with scenarios {
   })
 }
 
+test "the second order is tried without the option" with scenarios {
+  input = "cores 3\nmigration 1\ntask a cost 6 period 10\ntask b cost 11 period 20\n"
+    + "task c cost 22 period 40\ntask d cost 6 period 10\n"
+  stdout = """
+    4 tasks with a load of 230.0% on 3 cores, 1 split.
+
+    core  task           offset  cost  deadline  period   load
+       0  c                   0    22        40      40  55.0%
+       0  d (first)           0     4         4      10  40.0%
+       0  (in all)                                       95.0%
+       1  b                   0    11        20      20  55.0%
+       1  d (remainder)       4     3         6      10  30.0%
+       1  (in all)                                       85.0%
+       2  a                   0     6        10      10  60.0%
+       2  (in all)                                       60.0%
+
+    d runs for 4 on core 0, then moves to core 1 for 1 of migration and 2 more of work.
+
+    """
+  with_tool(() => {
+    expect run_command("--until 0", input: input) == CommandResult { stdout }
+    expect run_command("--pieces 16 --until 0", input: input) == CommandResult { stdout }
+  })
+}
+
+test "the second order's plan with two pieces comes before the first's with three" with scenarios {
+  input = "cores 3\ntask a cost 27 period 30 migration 1\ntask b cost 31 period 60\n"
+    + "task c cost 15 period 40 migration 1\ntask d cost 7 period 10\ntask e cost 8 period 20\n"
+  with_tool(() => {
+    answer = run_command("--pieces 3", input: input)
+    expect answer.stdout.contains(
+      "\nd runs for 6 on core 2, then moves to core 0 for 0 of migration and 1 more of work.\n"
+    )
+    expect answer == run_command("", input: input)
+  })
+}
+
+test "no room names the task at which the first order stopped with the highest limit"
+    with scenarios {
+  input = "cores 3\ntask a cost 7 period 20\ntask b cost 16 period 20\n"
+    + "task c cost 66 period 120 deadline 77 migration 2\ntask d cost 4 period 10\ntask e cost 54 period 60\n"
+  summary = "5 tasks with a load of 300.0% on 3 cores"
+  with_tool(() => {
+    expect run_command("", input: input) == no_room("d", summary)
+    expect run_command("--pieces 4", input: input) == no_room("a", summary)
+  })
+}
+
+test "a try that gives up doesn't stop the later ones, and is reported if none finds a plan"
+    with scenarios {
+  first_gives_up =
+    "cores 2\ntask a cost 16 period 20\ntask b cost 7 period 10\ntask c cost 16 period 40\n"
+  second_gives_up = "cores 1\ntask a cost 9 period 12\ntask b cost 5 period 20 deadline 7\n"
+  with_tool(() => {
+    expect run_command("--effort 4", input: first_gives_up).stdout
+      .contains("\nb runs for 6 on core 0")
+    expect run_command("--effort 1 --pieces {each(2, 16)}", input: second_gives_up) == refusal(
+      3,
+      "gave up: a demand test for a was undecided, and a larger --effort may settle it",
+    )
+  })
+}
+
 test "--pieces is from 2 to 16" with scenarios {
   limit = each("1", "17", "0", "-2", "2.5", "many", "")
   with_tool(() => {

@@ -23,25 +23,30 @@ pub fn is_too_much(tasks: [Task], available: Int) -> Bool {
 
 pub fn plan(tasks: [Task], available: Int, effort: Size, most_pieces: Int = 2) -> Plan {
   if is_too_much(tasks, available) { fail TooMuchLoad {} }
+  densest_first = tasks.sorted_indexes((a, b) => is_denser(a.load, b.load))
+  longest_first = tasks.sorted_indexes((a, b) => {
+    a.load.period > b.load.period or (a.load.period == b.load.period and is_denser(a.load, b.load))
+  })
+
   var refusals = List<NoPlan>()
   for limit in 2..=most_pieces {
-    return try_plan(tasks, available, effort, limit) catch stuck {
-      refusals.push(stuck)
-      continue
+    for order in [densest_first, longest_first] {
+      return try_plan(tasks, order, available, effort, limit) catch stuck {
+        refusals.push(stuck)
+        continue
+      }
     }
   }
 
-  fail refusals.first_where(stuck => stuck.is_undecided) else refusals[refusals.size - 1]
+  fail refusals.first_where(stuck => stuck.is_undecided) else refusals[refusals.size - 2]
 }
 
-fn try_plan(tasks: [Task], available: Int, effort: Size, limit: Int) -> Plan {
+fn is_denser(a: Load, b: Load) -> Bool { i128(a.cost) * b.deadline > i128(b.cost) * a.deadline }
+
+fn try_plan(tasks: [Task], order: [Int], available: Int, effort: Size, limit: Int) -> Plan {
   var cores = List.filled(min(available, tasks.size), Core.new())
   var whole = List<Whole>(), leftovers = List<Task>(), splits = List<Split>()
-  densest_first = tasks.sorted_indexes((a, b) => {
-    i128(a.load.cost) * b.load.deadline > i128(b.load.cost) * a.load.deadline
-  })
-
-  for position in densest_first {
+  for position in order {
     task = tasks[position]
     search = Search { effort }
     if search.first_fit(cores, task.load) is some(core) {

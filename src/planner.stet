@@ -24,6 +24,9 @@ pub data NoPlan { task: Task, is_undecided: Bool }
 // The tasks need more time than the cores have, so nothing was searched.
 pub data TooMuchLoad {}
 
+// The orders in which a try may place the tasks. The one that's listed first is tried first.
+type Order = densest_first | longest_period_first
+
 // A search for a split of one task. It passes over a core whose test is undecided.
 type Search { effort: Size }
 
@@ -67,8 +70,8 @@ pub spec fn Plan.is_for(self, tasks: [Task]) -> Bool {
   are_among(@whole, tasks) and @stays_on_its_cores()
 }
 
-// No demand test looks at more than `effort` checkpoints. It tries with each limit on a task's
-// pieces up to `most_pieces`, and returns the first plan that it finds.
+// No demand test looks at more than `effort` checkpoints. It tries both orders with each limit on a
+// task's pieces, up to `most_pieces`, and returns the first plan that it finds.
 pub fn plan(
   tasks: [Task],
   available: CoreCount,
@@ -116,23 +119,44 @@ pub fn plan(
 
   var refusal: NoPlan? = none
   for limit in 2..=most_pieces {
-    return try_plan(tasks, available, effort, limit) catch stuck {
-      // The first try that gave up is the one to report, or else the last.
-      if refusal is not some(NoPlan { is_undecided: true, .. }) { refusal = stuck }
-      continue
+    for order in Order.all {
+      return try_plan(tasks, available, effort, limit, order) catch stuck {
+        // The first try that gave up is the one to report, or else the last in the first order.
+        has_given_up = refusal is some(earlier) and earlier.is_undecided
+        if not has_given_up and (stuck.is_undecided or order is :densest_first) { refusal = stuck }
+        continue
+      }
     }
   }
 
   fail refusal else panic("there was a try")
 }
 
-fn try_plan(tasks: [Task], available: CoreCount, effort: Size, limit: PieceLimit) -> Plan {
+fn try_plan(
+  tasks: [Task],
+  available: CoreCount,
+  effort: Size,
+  limit: PieceLimit,
+  order: Order,
+) -> Plan {
   // An empty core can take any task, so more cores than tasks are never needed.
   longest_period = tasks.max_by(task => task.load.period)?.load.period else 1
   var cores = Bins.new(min(available, tasks.size), longest_period)
-  (whole, leftovers) = pack_whole(edit cores, tasks, densest_first(tasks), effort)
+  (whole, leftovers) = pack_whole(edit cores, tasks, order.positions(tasks), effort)
   splits = pack_split(edit cores, leftovers, effort, limit)
   Plan { core_count: cores.cores.size, whole, splits }
+}
+
+fn Order.positions(self, tasks: [Task]) -> List<Int> {
+  claim is_order(result, tasks)
+
+  var positions = densest_first(tasks)
+  match self {
+    :densest_first => {}
+    :longest_period_first => positions.sort_by_int(position => -tasks[position].load.period)
+  }
+
+  positions
 }
 
 // The tasks that need the most of the time before their deadlines are the hardest to place. This

@@ -300,6 +300,17 @@ test "densities that round to the same number are still put in order" {
   expect densest_first(tasks) == [3, 1, 0, 2]
 }
 
+test "the second order is by period, then by density, and then as in the file" {
+  tasks = plain.tasks([
+    load(9, 10, 10),
+    load(2, 20, 20),
+    load(1, 5, 20),
+    load(1, 10, 20),
+    load(1, 30, 30),
+  ])
+  expect Order.longest_period_first.positions(tasks) == [4, 2, 1, 3, 0]
+}
+
 // Checks that the quick search and the plain one find the same first piece beside `own`. Returns
 // whether the shortcut found it.
 fn is_found_by_shortcut(own: Load, period: Int, allowed: Size) -> Bool {
