@@ -22,7 +22,7 @@
 - A leftover is split in two if it can be. Its first piece is then the longest that a core is shown to take, provided that another core can take the remainder.
 - If it can't be, and the limit allows another piece, it gets the longest urgent piece that any core is shown to take, on the lowest-numbered core in a tie. What's left is split in the same way, among the cores that have no piece of this task. That piece is never taken back, even if its core was the only one that could have run the remainder.
 - The search for a split starts at 2,000 checkpoints for each test. It only tries harder if it finds no split, or before it passes over a split in two that's undecided. So an urgent piece may be a little shorter than it could be.
-- If those rules couldn't split a leftover even if every undecided test passed, and no split in two was left undecided, the try has no room for it. It doesn't give up, or try harder.
+- If those rules couldn't split a leftover, however its undecided tests turned out, the try has no room for it. It doesn't give up, or try harder, unless it passed over a split in two that was undecided.
 - A core whose demand test is undecided is passed over. If no other core takes the task whole, the try gives up, and doesn't split it. A test is also undecided if it would have to look beyond 4 × 10^18 ticks. That gets the same message, with its advice of a larger `--effort`.
 - The demand test assumes that all of a core's pieces can be released together. It gives no credit for a piece's offset.
 - Every piece but the last is urgent: its deadline equals its cost. Each is released at the deadline of the one before, and the last has all the time that's left.

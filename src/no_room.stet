@@ -53,10 +53,28 @@ pub fn is_certain(cores: [Core], rest: Rest, effort: Size) -> Bool {
 
 // Whether there's still no room after one or more urgent pieces, each the longest that isn't ruled
 // out. Like the search, this never takes one back.
-pub fn is_certain_in_more_pieces(cores: [Core], take rest: Rest, effort: Size) -> Bool {
+//
+// But if a core's piece turned out shorter, the search might leave that core for the remainder. So
+// each core that gets a piece is also `spared` in turn, for as long as another could be chosen.
+pub fn is_certain_in_more_pieces(
+  cores: [Core],
+  take rest: Rest,
+  effort: Size,
+  spared: Size? = none,
+) -> Bool {
   while rest.may_split_twice() {
-    bounds = Bounds.new(cores, rest, effort)
+    bounds = Bounds.new(cores, rest, effort, spared)
     if bounds.longest < rest.shortest_piece() { break }
+    if spared is some(core) {
+      to_win = bounds.longest + Int(bounds.roomiest < core)
+      if to_win < rest.load.cost
+          and cores[core].verdict_on(rest.urgent_load(to_win), effort) is :fits {
+        break
+      }
+    } else if not is_certain_in_more_pieces(cores, copy rest, effort, bounds.roomiest) {
+      return false
+    }
+
     rest = rest.after(bounds.roomiest, bounds.longest)
     if not is_certain(cores, rest, effort) { return false }
   }
@@ -67,17 +85,17 @@ pub fn is_certain_in_more_pieces(cores: [Core], take rest: Rest, effort: Size) -
 // No first piece is longer than `longest` on the roomiest core, or than `second` on any other.
 data Bounds { roomiest: Size, longest: Int, second: Int }
 
-fn Bounds.new(cores: [Core], rest: Rest, effort: Size) -> Bounds {
+fn Bounds.new(cores: [Core], rest: Rest, effort: Size, skipped: Size? = none) -> Bounds {
   proved require rest.can_split()
   claim rest.migration() <= result.second <= result.longest < rest.load.cost
-  claim result.hold_for(cores, rest)
+  claim if skipped is none { result.hold_for(cores, rest) }
 
   var bounds = Bounds { roomiest: 0, longest: rest.migration(), second: rest.migration() }
   for index, core in cores {
     invariant rest.migration() <= bounds.second <= bounds.longest < rest.load.cost
-    invariant bounds.hold_for(cores[..index], rest)
+    invariant if skipped is none { bounds.hold_for(cores[..index], rest) }
 
-    if rest.is_on(index) { continue }
+    if rest.is_on(index) or skipped == index { continue }
     bound = first_piece_bound(core, rest, bounds.second, effort)
     if bound > bounds.longest {
       bounds = Bounds { roomiest: index, longest: bound, second: bounds.longest }

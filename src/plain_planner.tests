@@ -80,10 +80,7 @@ fn find_split(cores: [Core], task: Task, effort: Size, limit: Int) -> Split {
       if hopeful.split(cores, rest) is not none { is_undecided = true }
     }
 
-    if hopeful.stages(cores, whole).any(rest => hopeful.split(cores, rest) is not none) {
-      is_undecided = true
-    }
-
+    is_undecided = is_undecided or hopeful.may_split(cores, whole)
     if not is_undecided or search.effort == effort { fail NoPlan { task, is_undecided } }
     search = Search { effort: min(8 * search.effort, effort) }
   }
@@ -100,6 +97,23 @@ fn Search.stages(self, cores: [Core], whole: Rest) -> List<Rest> {
   }
 
   all
+}
+
+// Whether the rest could be split, even by passing over one core that isn't shown to be the best.
+fn Search.may_split(self, cores: [Core], rest: Rest, spared: Size? = none) -> Bool {
+  if @split(cores, rest) is not none { return true }
+  offer = @two_longest_offers(cores, rest, spared)[0]
+  if offer.handoff == 0 or not rest.may_split_twice() { return false }
+  if spared is none and @may_split(cores, rest, offer.core) { return true }
+  if spared is some(core) {
+    to_win = if core < offer.core { offer.handoff } else { offer.handoff + 1 }
+    if rest.can_hand_off(to_win)
+        and Search { effort: @effort }.fits(cores[core], rest.urgent_load(to_win)) {
+      return false
+    }
+  }
+
+  @may_split(cores, rest.after(offer.core, offer.handoff), spared)
 }
 
 pub fn split_at_effort(cores: [Core], rest: Rest, effort: Size) -> Split? {
@@ -119,10 +133,10 @@ fn Search.split(self, cores: [Core], rest: Rest) -> Split? {
   none
 }
 
-fn Search.two_longest_offers(self, cores: [Core], rest: Rest) -> [Offer; 2] {
+fn Search.two_longest_offers(self, cores: [Core], rest: Rest, spared: Size? = none) -> [Offer; 2] {
   var best = Offer { core: 0, handoff: 0 }, second = best
   for index, core in cores {
-    if rest.cores().has(index) { continue }
+    if rest.cores().has(index) or spared == index { continue }
     at_least = max(second.handoff, rest.migration()) + 1
     handoff = @longest_first_piece(core, rest, at_least) else continue
     offer = Offer { core: index, handoff }

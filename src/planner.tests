@@ -432,6 +432,39 @@ test "a leftover gets the pieces that the rules give it, at every limit" {
   expect longer >= 30 and refused >= 30
 }
 
+test "at any effort, it only refuses a leftover that the rules can't split" {
+  var gave_up = 0, refused = 0
+  for seed in 0..200 {
+    var (cores, task) = first_leftover(seed) else continue
+    limit = [3, 4, 16][seed % 3]
+    has_split = split_by_the_rules(cores.cores, task, limit) is not none
+    for allowed in 0..8 {
+      _ = find_split(edit cores, task, allowed, limit) catch e {
+        expect e.is_undecided or not has_split
+        if e.is_undecided { gave_up += 1 } else { refused += 1 }
+      }
+    }
+  }
+
+  expect gave_up >= 30 and refused >= 30
+}
+
+test "a core that only may have the longest piece may be the one for the remainder" {
+  var cores = cores_with([load(37, 40, 40), load(8, 9, 10), load(10, 20, 20)])
+  cores.add(2, load(27, 60, 60))
+  task = plain.tasks([load(17, 60, 60)])[0]
+  expect turns(find_split(edit cores, task, effort, 3)) == [(0, 3), (2, 3), (1, 11)]
+  expect find_split(edit cores, task, 1, 3) fails NoPlan { is_undecided: true, .. }
+}
+
+test "an urgent piece isn't taken back, even if its core was the one for the remainder" {
+  var cores = cores_with([load(7, 10, 10), load(38, 40, 40), load(38, 40, 40)])
+  task = plain.tasks([load(15, 40, 40)])[0]
+  expect plain.passes(cores.cores[0].loads + [load(11, 36, 40)])
+  expect plain.passes(cores.cores[1].loads + [load(2, 2, 40)])
+  expect find_split(edit cores, task, effort, 16) fails NoPlan { is_undecided: false, .. }
+}
+
 fn cores_with(loads: [Load]) -> Bins {
   var cores = Bins.new(loads.size, demand.max_ticks)
   for core, own in loads { cores.add(core, own) }
