@@ -40,6 +40,7 @@ pub fn longest(edit cores: Bins, rest: Rest, effort: Size) -> Offer? {
     at_least = max(floor, rest.shortest_piece())
     var hopes = Heap.of(bounds(cores, rest, at_least), is_better)
     while hopes.pop(is_better) is some(hope) and hope.handoff >= at_least {
+      if rest.is_on(hope.core) { continue }
       if tests_left == 0 { return none }
       tests_left -= 1
       match examine(edit cores, rest, hope, effort) {
@@ -79,9 +80,8 @@ fn bounds(cores: Bins, rest: Rest, at_least: Int) -> List<Offer> {
   shortest = probe(cores, rest, at_least)
   var found = List<Offer>(), end: Size = cores.cores.size
   while cores.sieve.previous(shortest, end) is some(core) {
-    end = core
-    if rest.is_on(core) { continue }
     found.push(Offer { core, handoff: upper_bound(cores, core, rest, at_least) })
+    end = core
   }
 
   found

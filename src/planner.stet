@@ -297,11 +297,28 @@ fn pack_split(edit cores: Bins, leftovers: [Task], effort: Size, limit: PieceLim
     }
 
     split = find_split(edit cores, task, effort, limit)
-    for piece in split.pieces { cores.add(piece.core, piece.load) }
+    add_pieces(edit cores, split)
     splits.push(split)
   }
 
   splits
+}
+
+fn add_pieces(edit cores: Bins, split: Split) {
+  proved require all_fit(cores.cores, split.pieces)
+  claim cores.cores.size == old cores.cores.size
+  claim every index, core in cores.cores {
+    core.loads == (old cores.cores)[index].loads + loads_on(split.pieces, index)
+  }
+
+  for done, piece in split.pieces {
+    invariant cores.cores.size == old cores.cores.size
+    invariant every index, core in cores.cores {
+      core.loads == (old cores.cores)[index].loads + loads_on(split.pieces[..done], index)
+    }
+
+    cores.add(piece.core, piece.load)
+  }
 }
 
 // The last few ticks of a first piece bring its core so close to full that they take nearly all of
