@@ -2,8 +2,9 @@
 //
 // The search for a split takes an undecided test as a no. This takes it as a yes, and sees whether
 // that would be enough.
+import ./bins
 import ./demand { Core, passes }
-import ./pieces { Rest }
+import ./pieces { PieceLimit, Rest, Split }
 
 spec fn takes_first(core: Core, rest: Rest, handoff: Int) -> Bool {
   rest.can_hand_off(handoff) and passes(core.loads + [rest.urgent_load(handoff)])
@@ -29,6 +30,19 @@ pub spec fn can_share(cores: [Core], rest: Rest) -> Bool {
       }
     }
   }
+}
+
+// So if the cores can't share a task, no split of it in two fits, however it was made.
+pub proof fn covers_every_split_in_two(cores: [Core], split: Split, limit: PieceLimit) {
+  require split.pieces.size == 2
+  require every piece in split.pieces { bins.can_take(cores, piece.core, piece.load) }
+  claim can_share(cores, Rest.new(split.task, limit))
+
+  spec rest = Rest.new(split.task, limit)
+  spec handoff = split.pieces[0].load.cost
+  prove split.pieces.sum(piece => piece.load.cost) == handoff + split.pieces[1].load.cost
+  prove takes_first(cores[split.pieces[0].core], rest, handoff)
+  prove takes_remainder(cores[split.pieces[1].core], rest, handoff)
 }
 
 // Whether there's no room for two more pieces.

@@ -108,6 +108,11 @@ pub fn plan(
     every split in result.splits { split.pieces.size <= most_pieces }
   }
 
+  // It's the plan of the first try that finds one.
+  spec first = first_found(tasks, available, effort, most_pieces)
+  claim if succeeds { first == result }
+  claim if fails NoPlan { .. } { first is none }
+
   // It never gives up on a task, or blames one, when the tasks together are too much for the cores.
   claim if fails NoPlan { .. } { not is_too_much(tasks, available) }
 
@@ -118,8 +123,15 @@ pub fn plan(
   if total_load.exceeds(tasks, available) { fail TooMuchLoad {} }
 
   var refusal: NoPlan? = none
-  for limit in 2..=most_pieces {
-    for order in Order.all {
+  for limit in 2..most_pieces + 1 {
+    invariant first_found(tasks, available, effort, limit - 1) is none
+
+    for done, order in Order.all {
+      invariant every earlier in Order.all[..done] {
+        found_by(tasks, available, effort, limit, earlier) is none
+      }
+
+      proof first_found_stays(tasks, available, effort, limit, most_pieces)
       return try_plan(tasks, available, effort, limit, order) catch stuck {
         // The first try that gave up is the one to report, or else the last in the first order.
         has_given_up = refusal is some(earlier) and earlier.is_undecided
@@ -130,6 +142,45 @@ pub fn plan(
   }
 
   fail refusal else panic("there was a try")
+}
+
+// Allowing more pieces never loses or changes a plan.
+pub proof fn more_pieces_keep_the_plan(
+  tasks: [Task],
+  available: CoreCount,
+  effort: Size,
+  fewer: PieceLimit,
+  more: PieceLimit,
+) {
+  require fewer <= more
+  claim if plan(tasks, available, effort, fewer) returns had {
+    (if plan(tasks, available, effort, more) returns found { found == had })
+      and (if plan(tasks, available, effort, more) fails _ { false })
+  }
+
+  first_found_stays(tasks, available, effort, fewer, more)
+}
+
+// The plan of the first try that finds one, of those up to this limit.
+pub spec fn first_found(tasks: [Task], available: CoreCount, effort: Size, limit: Int) -> Plan? {
+  require limit <= pieces.max_pieces
+  decreases limit
+
+  if limit < 2 { return none }
+  first_found(tasks, available, effort, limit - 1)
+    else found_by(tasks, available, effort, limit, :densest_first)
+    else found_by(tasks, available, effort, limit, :longest_period_first)
+}
+
+spec fn found_by(
+  tasks: [Task],
+  available: CoreCount,
+  effort: Size,
+  limit: PieceLimit,
+  order: Order,
+) -> Plan? {
+  if try_plan(tasks, available, effort, limit, order) returns found { return found }
+  none
 }
 
 fn try_plan(

@@ -47,3 +47,20 @@ proof fn no_core_is_empty(cores: [Core], load: Load) {
   require fits_nowhere(cores, load)
   claim cores.size <= cores.sum(core => core.loads.size)
 }
+
+proof fn first_found_stays(
+  tasks: [Task],
+  available: CoreCount,
+  effort: Size,
+  fewer: Int,
+  more: Int,
+) {
+  require fewer <= more <= pieces.max_pieces
+  claim if first_found(tasks, available, effort, fewer) is some(had) {
+    first_found(tasks, available, effort, more) == had
+  }
+
+  decreases more - fewer
+
+  if fewer < more { first_found_stays(tasks, available, effort, fewer, more - 1) }
+}
