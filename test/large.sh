@@ -2,6 +2,30 @@
 # Plans far more tasks than a real device has, and checks the printed runs against the input.
 set -eu
 
+# Checks the runs in the file out, up to $until, against the file tasks.
+check_runs() {
+  awk -v until=$until '
+  function reject(why) { print why ": " $0; failed = 1; exit 1 }
+  NR == FNR { if ($1 == "task") { cost[$2] = $4; period[$2] = $6 }; next }
+  / runs for / { moves[$1] = gsub(/then moves/, "") }
+  /, job [0-9]+: / {
+    name = $4; sub(/,$/, "", name)
+    job = $(NF - 1) + 0
+    if ($1 < core_free[$3]) reject("a core does two things at once")
+    if ($1 < task_free[name]) reject("a task runs on two cores at once")
+    if ($1 < job * period[name] || $2 > (job + 1) * period[name]) reject("a job runs out of turn")
+    core_free[$3] = task_free[name] = $2
+    spent[name, job, $NF] += $2 - $1
+  }
+  END {
+    if (failed) exit 1
+    for (name in cost) for (job = 0; (job + 1) * period[name] <= until; job++) {
+      if (spent[name, job, "work"] != cost[name]) reject(name " got the wrong amount of work")
+      if (spent[name, job, "migration"] != 20000 * moves[name]) reject(name " paid the wrong overhead")
+    }
+  }' tasks out
+}
+
 # 5,000 tasks on 2,000 cores, in nanoseconds. The periods are unrelated, so hyperperiods are huge.
 awk 'function next_random() { seed = seed * 16807 % 2147483647; return seed / 2147483647 }
 BEGIN {
@@ -17,26 +41,7 @@ until=500000000
 "$PROGRAM" tasks --until $until --runs > out
 grep -q '^5,000 tasks .*, [1-9][0-9][0-9] split\.$' out
 
-awk -v until=$until '
-function reject(why) { print why ": " $0; failed = 1; exit 1 }
-NR == FNR { if ($1 == "task") { cost[$2] = $4; period[$2] = $6 }; next }
-/ runs for / { is_split[$1] = 1 }
-/, job [0-9]+: / {
-  name = $4; sub(/,$/, "", name)
-  job = $(NF - 1) + 0
-  if ($1 < core_free[$3]) reject("a core does two things at once")
-  if ($1 < task_free[name]) reject("a task runs on two cores at once")
-  if ($1 < job * period[name] || $2 > (job + 1) * period[name]) reject("a job runs out of turn")
-  core_free[$3] = task_free[name] = $2
-  spent[name, job, $NF] += $2 - $1
-}
-END {
-  if (failed) exit 1
-  for (name in cost) for (job = 0; (job + 1) * period[name] <= until; job++) {
-    if (spent[name, job, "work"] != cost[name]) reject(name " got the wrong amount of work")
-    if (spent[name, job, "migration"] != 20000 * is_split[name]) reject(name " paid the wrong overhead")
-  }
-}' tasks out
+check_runs
 
 # Threads share the printing, which must come out the same as on one, and stop if it can't be written.
 STET_CORES=1 "$PROGRAM" tasks --until $until --runs | cmp - out
@@ -47,6 +52,17 @@ for blocks in 100 1000 4000; do
   [ $code = 4 ]
   grep -q 'the output is incomplete' err
 done
+
+# Each of 100 tasks needs the spare time of 16 cores, and so the most pieces that there can be.
+awk 'BEGIN {
+  print "cores 1600\nmigration 20000"
+  for (i = 0; i < 1600; i++) print "task t" i " cost 47500000 period 50000000"
+  for (i = 0; i < 100; i++) print "task u" i " cost 39700000 period 50000000"
+}' > tasks
+"$PROGRAM" tasks --pieces 15 2>&1 | grep -q "there's no room for u0,"
+"$PROGRAM" tasks --pieces 16 --until $until --runs > out
+[ "$(grep -c '(piece 15), job 0: work' out)" = 100 ]
+check_runs
 
 # A million lines are all counted, from a file or a pipe, whichever ending they have.
 for ending in '\n' '\r\n' '\r'; do
