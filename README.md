@@ -1,6 +1,6 @@
 # coresplit
 
-Packs periodic tasks onto cores, and splits the few that won't fit. A split task runs an urgent first piece on one core, and moves at a fixed point to another for the remainder. Each core runs the job with the earliest deadline first. It prints the assignment, and a simulated timeline that includes the cost of migrating.
+Packs periodic tasks onto cores, and splits the few that won't fit. A split task runs an urgent first piece on one core, and moves at a fixed point to another for the remainder. With `--pieces`, it may cross more cores on the way. Each core runs the job with the earliest deadline first. It prints the assignment, and a simulated timeline that includes the cost of migrating.
 
     stet build
     tmp/main examples/lidar.tasks
@@ -50,13 +50,45 @@ No two of the first four tasks fit on one core, so one of them is split:
 
 A piece is released `offset` after its task is, and its deadline counts from then.
 
+## More pieces
+In examples/slivers.tasks, no two cores have enough to spare for the last task:
+
+    cores 3
+    migration 1
+
+    task returns   cost 15 period 20
+    task ground    cost 15 period 20
+    task clusters  cost 15 period 20
+    task deskew    cost 12 period 20
+
+So it gets no plan by default, but `tmp/main examples/slivers.tasks --pieces 3 --until 0` prints:
+
+    4 tasks with a load of 285.0% on 3 cores, 1 split.
+
+    core  task                offset  cost  deadline  period    load
+       0  returns                  0    15        20      20   75.0%
+       0  deskew (first)           0     5         5      20   25.0%
+       0  (in all)                                            100.0%
+       1  ground                   0    15        20      20   75.0%
+       1  deskew (piece 2)         5     5         5      20   25.0%
+       1  (in all)                                            100.0%
+       2  clusters                 0    15        20      20   75.0%
+       2  deskew (remainder)      10     4        10      20   20.0%
+       2  (in all)                                             95.0%
+
+    deskew runs for 5 on core 0, then moves to core 1 for 1 of migration and 4 more of work, then moves to core 2 for 1 of migration and 3 more of work.
+
+A leftover is split in two if it can be. Otherwise it gets the longest urgent piece that any core is shown to take, and what's left is split in the same way among the other cores. Every piece after the first pays the migration overhead.
+
+The tasks are tried densest first, and then longest period first. Both orders are tried with a limit of 2 pieces, then with 3, and so on up to `--pieces`. The first plan that's found is printed.
+
 ## Input
 It reads the named file, or standard input. A line ends at a line feed, a carriage return, or a carriage return and then a line feed, and a file may mix them. `#` starts a comment, which stops where its line ends. Times are whole numbers up to 10^18, in any one unit.
 
 | Line | Meaning |
 |-|-|
 | `cores N` | How many identical cores there are. |
-| `migration N` | The extra time that each job of a split task takes. It's 0 if it's left out. |
+| `migration N` | The extra time that each move of a split task's job takes. It's 0 if it's left out. |
 | `task NAME cost N period N` | A task. Add `deadline N` if it's due before its period ends, and `migration N` if it has its own overhead. |
 
 | Option | Meaning |
@@ -64,21 +96,23 @@ It reads the named file, or standard input. A line ends at a line feed, a carria
 | `--until N` | When the timeline ends. 0 leaves it out. The default is the longest period, or 100 of the shortest if that's less. |
 | `--runs` | Also list every run, with its exact start and end. |
 | `--effort N` | The most checkpoints that one demand test may look at. The default is a million. |
+| `--pieces N` | The most pieces that one task may have, from 2 to 16. The default is 2. |
 
-It exits with 0 for a plan, 1 if it found none, 2 for bad input, 3 if it gave up on an undecided demand test, and 4 if output was lost. With 3, a larger `--effort` may help, but no effort settles a test that would have to look beyond 4 × 10^18 ticks, though the message is the same. A closed pipe, as after `| head`, ends it quietly with 141. The packing is greedy, so "there's no room" doesn't mean that no plan exists.
+It exits with 0 for a plan, 1 if it found none, 2 for bad input, 3 if it found none and any try gave up on an undecided demand test, and 4 if output was lost. With 3, a larger `--effort` may help, but no effort settles a test that would have to look beyond 4 × 10^18 ticks, though the message is the same. A closed pipe, as after `| head`, ends it quietly with 141. The packing is greedy, so "there's no room" doesn't mean that no plan exists.
 
 The total load is the sum of cost over period, without migration. If it's more than the number of cores, by however little, the command says that the tasks need more time than the cores have, and exits with 1 without searching. The percentage in that message is rounded, so it may look like an exact fit.
 
 ## What's proved
-These hold for any tasks and any `--effort`, and are about the code that runs, shortcuts included. The claims are beside the code, and the longer arguments are in src/proofs.
+These hold for any tasks, any `--effort` and any `--pieces`, in either order, and are about the code that runs, shortcuts included. The claims are beside the code, and the longer arguments are in src/proofs.
 
 **The plan** (src/planner.stet and src/pieces.stet)
 - **Every core passes the demand test:** in no span of time, however long, is more work due than fits.
 - **A task is split only when no core can take it whole,** even beside only the whole tasks.
-- **The search for a split only says that there's no room if there's none:** no handoff on any pair of cores would pass, beside what's been placed already (src/no_room.stet).
+- **The search for a split only says that there's no room if there's none for two pieces:** no handoff on any pair of cores would pass, beside what's been placed already (src/no_room.stet). Longer splits are greedy, so one may exist that it doesn't find.
 - **Each task is there exactly once,** on cores that exist.
-- **A split task's pieces add up** exactly to its cost plus its migration overhead.
-- **The pieces are on different cores, and their turns never overlap.** A turn lasts from a piece's release to its deadline, and both turns end by the task's deadline.
+- **A split task's pieces add up** exactly to its cost plus one migration overhead for each move. There are no more of them than `--pieces` allows, and each has some of the task's own work.
+- **The pieces are all on different cores, and their turns never overlap.** A turn lasts from a piece's release to its deadline. Each begins as the one before ends, the last ends at the task's deadline, and every piece but the last is urgent.
+- **Allowing more pieces never loses or changes a plan.** The planner returns the plan of the first try that finds one.
 - **The layout that's printed and simulated has just the plan's pieces,** each with its task, core, offset, migration and load (src/layout.stet and src/main.stet).
 
 **The total load** (src/planner.stet and src/total_load.stet)
@@ -90,17 +124,17 @@ These hold for any tasks and any `--effort`, and are about the code that runs, s
 - **The quick test of a core accepts just the loads that the plain one does** with the same effort. A core that the sieve rules out really has no room. So the search for a core finds the first that the plain test would accept.
 
 **The timeline** (src/timeline.stet, src/simulation.stet and src/chart.stet)
-- **Every job gets all of its time,** migration included, within its turn, and no tick runs both pieces of a split task. That's proved of a timeline that's defined tick by tick from 0, so it covers the jobs that are never simulated.
+- **Every job gets all of its time,** migration included, within its turn, and no tick runs two pieces of a split task. That's proved of a timeline that's defined tick by tick from 0, so it covers the jobs that are never simulated.
 - **The simulation of a single core gives just that timeline's runs.** Where each step of the chart covers a whole turn of all of a core's pieces, it may jump ahead, to a time by which every earlier job has finished. The jump falls short of its aim by less than a hyperperiod, which is the least common multiple of the core's periods. That it aims near the end, and usually gets closer than that, is only tested.
 - **The chart's totals, and the steps in which it has each piece working or migrating, are that timeline's,** whether or not the simulation jumped.
 
 ## What's only tested or checked at run time
 - **That there's an answer at all.** The proofs are about the plans and timelines that are returned. That a plan is found, and that the command ends without a crash, are tested.
-- **Which plan is chosen.** The order of the tasks and the length of a first piece are compared with a plain planner's, at small and large efforts. That includes the shortcut to the longest first piece (src/offers.stet), which is only proved to offer one that fits. That it only gives up on a split that the tests leave open is compared with trying every pair and every handoff.
+- **Which plan is chosen.** The two orders of the tasks, the length and core of each piece, and the task that a refusal names are compared with a plain planner's, at small and large efforts. That includes the shortcut to the longest first piece (src/offers.stet), which is only proved to offer one that fits. That it only gives up on a split that the tests leave open is compared, for two pieces, with trying every pair and every handoff. Longer splits are compared with following the rules tick by tick, which also checks that a small effort never makes it say "no room" for a leftover that those rules would split.
 - **The list that `--runs` prints.** It usually comes from a second simulation, of sixteen cores at once (src/lockstep.stet). That one is tested against the proved one, and checks at run time that no run is too late for its job's deadline. Merging the cores' runs is tested too.
 - **Reading and writing text.** That's reading the file, with any mix of line endings, refusing a repeated name, and going through the layout to turn its pieces, steps, totals and runs into lines, including the choice between `#` and `+`.
 
-The tests try both sides of the limits at which a fast path hands over to a slower one: 12 and 65,536 loads on a core, periods and horizons of 2^47, a first piece's eighth undecided test, cores of 3 and 7 pieces in `--runs`, and runs that end near 2^31. test/limits.sh tries the main ones with the built program. One limit is too large to try, which is that of 2^29 tasks in `--runs`. Only its highest piece number is tried, in one lane.
+The tests try both sides of the limits at which a fast path hands over to a slower one: 12 and 65,536 loads on a core, periods and horizons of 2^47, a first piece's eighth undecided test, cores of 3 and 7 pieces in `--runs`, and runs that end near 2^31. test/limits.sh tries the main ones with the built program. One limit is too large to try, which is that of 2^30 pieces in `--runs`. Only its highest piece number is tried, in one lane.
 
 ## Speed
 `bench/loads.sh` writes these task files. Their periods are unrelated, from 1,000 to 1,000,000, and half of the tasks are due early. The times are for four processors with AVX-512, with the output thrown away.
@@ -114,10 +148,11 @@ The tests try both sides of the limits at which a fast path hands over to a slow
 
 The last prints 390 MB, and takes about 0.15 s into a pipe. Set `STET_CORES=1` to keep to one thread.
 
-Some input misses the shortcuts. Runs are listed several times more slowly if the timeline and two periods together pass 2^31 ticks. Tests of a nearly full core are much slower if they have to look beyond 2^47 ticks, or it has periods that long, or over 65,000 tasks. Giving up on a set that all but fits can take seconds.
+Some input misses the shortcuts. Runs are listed several times more slowly if the timeline and two periods together pass 2^31 ticks. Tests of a nearly full core are much slower if they have to look beyond 2^47 ticks, or it has periods that long, or over 65,000 tasks. Giving up on a set that all but fits can take seconds. A refusal takes two tries for each limit on the pieces, so 30 with `--pieces 16`.
 
 Some time grows faster than the input:
 - With many identical tasks it's tasks times cores. 22,400 of them on 16,000 cores, with 6,400 splits, take 5 s.
+- With more than two pieces it's pieces times cores, in each try. With `--pieces 16`, refusing 20,000 heavy tasks that fill 8,192 cores to 99% takes 16 s, and giving 1,000 tasks 16 pieces each on 16,000 cores takes 27 s.
 - For a core that's exactly full, with unrelated periods, it's the square of its tasks. 20,000 take 2 s.
 - If the total load is within about 10^-19 of a core per task of filling the cores exactly, it's added up in long numbers. With unrelated periods, that takes up to 0.3 s for 100,000 tasks, and 3 s for a million.
 - The chart simulates every one of a core's jobs if a step is shorter than any of its periods plus that piece's deadline. It may also do so for a core that's all but full, if its hyperperiod is longer than the timeline. A very large `--until` can then take hours.

@@ -22,7 +22,7 @@ data Options {
   until: simulation.Time?,   // end the timeline at this time instead, or 0 for none
   runs: Bool,                // also list every run in the timeline, with its exact times
   effort: Size = 1_000_000,  // the most checkpoints that one demand test may look at
-  pieces: PieceLimit = 2,    // the most pieces that one task may have, from 2 to 16
+  pieces: PieceLimit = 2,    // the most pieces that one task may have
 }
 
 Options is cli.Cli { file as "FILE" }
