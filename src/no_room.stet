@@ -40,7 +40,8 @@ pub proof fn covers_every_split_in_two(cores: [Core], split: Split, limit: Piece
 
   spec rest = Rest.new(split.task, limit)
   spec handoff = split.pieces[0].load.cost
-  prove split.pieces.sum(piece => piece.load.cost) == handoff + split.pieces[1].load.cost
+
+  // The split's own handoff and cores are the ones that would do.
   prove takes_first(cores[split.pieces[0].core], rest, handoff)
   prove takes_remainder(cores[split.pieces[1].core], rest, handoff)
 }
@@ -107,7 +108,6 @@ fn Bounds.new(cores: [Core], rest: Rest, effort: Size, skipped: Size? = none) ->
   var bounds = Bounds { roomiest: 0, longest: rest.migration(), second: rest.migration() }
   for index, core in cores {
     invariant rest.migration() <= bounds.second <= bounds.longest < rest.load.cost
-    invariant if skipped is none { bounds.hold_for(cores[..index], rest) }
 
     if rest.is_on(index) or skipped == index { continue }
     bound = first_piece_bound(core, rest, bounds.second, effort)

@@ -181,8 +181,8 @@ pub fn Rest.remainder_load(self, handoff: Ticks) -> Load {
 }
 
 // Runs an urgent piece on the core, and hands the task on after `handoff` ticks.
+// allow(slow-guard): a task has only a few pieces
 pub fn Rest.after(take self, core: Size, handoff: Ticks) -> Rest {
-  // allow(slow-guard): a task has only a few pieces
   require @can_split(), @can_hand_off(handoff), not @is_on(core)
 
   role: Role = if @placed.is_empty() { :first } else { :middle(u8(@placed.size + 1)) }

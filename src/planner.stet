@@ -190,11 +190,19 @@ fn try_plan(
   limit: PieceLimit,
   order: Order,
 ) -> Plan {
+  claim if succeeds {
+    result.is_for(tasks)
+      and every core in 0..result.core_count { passes(loads_on(result.pieces(tasks), core)) }
+  }
+
   // An empty core can take any task, so more cores than tasks are never needed.
   longest_period = tasks.max_by(task => task.load.period)?.load.period else 1
   var cores = Bins.new(min(available, tasks.size), longest_period)
   (whole, leftovers) = pack_whole(edit cores, tasks, order.positions(tasks), effort)
   splits = pack_split(edit cores, leftovers, effort, limit)
+
+  // The cores only ever took loads that pass, and they now hold just the plan's pieces.
+  prove hold(cores.cores, whole_pieces(whole, tasks) + split_pieces(splits))
   Plan { core_count: cores.cores.size, whole, splits }
 }
 
@@ -363,7 +371,6 @@ fn add_pieces(edit cores: Bins, split: Split) {
   }
 
   for done, piece in split.pieces {
-    invariant cores.cores.size == old cores.cores.size
     invariant every index, core in cores.cores {
       core.loads == (old cores.cores)[index].loads + loads_on(split.pieces[..done], index)
     }
