@@ -1,7 +1,8 @@
 # Notes
 
 ## Open questions about the spec
-- May a leftover get more pieces when its split in two is still undecided at the full `--effort`? For now it may, since an undecided test never counts as passing. If the longer split fails too, the try has given up.
+- What if the tasks that are pinned to one core don't pass the demand test together? For now there's no plan, since rules 1 and 11 leave none. The message names the first pinned task in the file that isn't shown to fit beside the earlier ones. The exit code is 1, or 3 if that task's test was undecided.
+- May the message for an unknown field list `core`? For now it still says "expected cost, period, deadline or migration", since a file with no pins has to get the same answer as before.
 
 ## Rules that must always hold
 1. Every core in a plan that I'm given passes the demand test: it never has more work due than it has had time for.
@@ -14,14 +15,17 @@
 8. I'm told that the tasks need more time than the cores have exactly when their load is more than the cores, with no rounding.
 9. No task has more pieces than `--pieces` allows.
 10. Allowing more pieces never loses or changes a plan that I had.
+11. In every plan that I'm given, a pinned task is whole, and on the core that I named.
+12. A file with no pins gets the same answer as it did before there were pins, and is no slower.
 
 ## Other rules that a user would notice
-- A try packs whole tasks on empty cores, and then splits the leftovers, both in one order. The first order is densest first, which is by cost over deadline, with ties in the file's order. The second is longest period first, with ties as in the first.
+- A try begins with the pinned tasks on their cores, in the file's order. It packs the other tasks whole, and then splits the leftovers, both in one order and on all of the cores. The first order is densest first, which is by cost over deadline, with ties in the file's order. The second is longest period first, with ties as in the first.
 - Both orders are tried with a limit of 2 pieces, then both with 3, and so on up to `--pieces`. The first plan that's found is printed. A try that gives up doesn't stop the later ones.
-- Each whole task goes on the lowest-numbered core that's shown to take it. Cores and jobs are numbered from 0.
+- Each whole task that isn't pinned goes on the lowest-numbered core that's shown to take it. Cores and jobs are numbered from 0.
 - A leftover is split in two if it can be. Its first piece is then the longest that a core is shown to take, provided that another core can take the remainder.
 - If it can't be, and the limit allows another piece, it gets the longest urgent piece that any core is shown to take, on the lowest-numbered core in a tie. What's left is split in the same way, among the cores that have no piece of this task. That piece is never taken back, even if its core was the only one that could have run the remainder.
 - The search for a split starts at 2,000 checkpoints for each test. It only tries harder if it finds no split, or before it passes over a split in two that's undecided. So an urgent piece may be a little shorter than it could be.
+- A leftover may get more pieces when its split in two is still undecided at the full `--effort`. If that fails too, the try has given up.
 - If those rules couldn't split a leftover, however its undecided tests turned out, the try has no room for it. It doesn't give up, or try harder, unless it passed over a split in two that was undecided.
 - A core whose demand test is undecided is passed over. If no other core takes the task whole, the try gives up, and doesn't split it. A test is also undecided if it would have to look beyond 4 × 10^18 ticks. That gets the same message, with its advice of a larger `--effort`.
 - The demand test assumes that all of a core's pieces can be released together. It gives no credit for a piece's offset.
@@ -33,4 +37,5 @@
 - No `--until` is refused for being slow.
 - A task's name is one word, and is used once. Names are compared byte by byte, so `é` spelled in two ways is two tasks.
 - A cost above the deadline is bad input, and so is a deadline that's later than the period. A file with no tasks gets an empty plan.
+- Reading stops at a line that has a mistake of its own. An earlier pin to a core that I don't have is reported instead, if `cores` has been read by then.
 - When there's no plan, nothing goes to standard output. Unless the load is more than the cores, the message names a task. If any try gave up, it's the task of the first that did, and the exit code is 3. Otherwise it's the one at which the first order stopped with the highest limit.
