@@ -26,7 +26,7 @@ pub fn print(plan: Layout) {
   if not plan.splits.is_empty() { text.add("\n") }
   for split in plan.splits { text.add("{handoff(plan.given.names, split)}\n") }
 
-  idle = plan.given.cores - plan.core_count()
+  idle = plan.given.cores - plan.used_core_count()
   if idle > 0 {
     text.add("\n{idle.with_noun("core is", "cores are")} not needed.\n")
   }
@@ -70,6 +70,7 @@ fn Widths.rows(self, plan: Layout, part: Cores) -> List<u8> {
   var text = List<u8>()
   text.reserve_exact((part.row_count + part.end - part.first) * (@heading().size + 1))
   for core in part.first..part.end {
+    if not plan.is_used(core) { continue }
     var total = 0.0
     for piece in plan.pieces_on(core) {
       add_number(edit text, core, @core)

@@ -5,6 +5,7 @@ import ./plain
 fn plain_table(all: Names, cores: [List<Piece>]) -> Text {
   var rows: List<List<Text>> = [["core", "task", "offset", "cost", "deadline", "period", "load"]]
   for core, on_core in cores {
+    if on_core.is_empty() { continue }
     for piece in on_core {
       Load { cost, deadline, period } = piece.load
       share = percent([piece.load])
@@ -59,4 +60,19 @@ test "a task in the most pieces has a label for each, and a clause for each move
   widths = Widths.measure(plan)
   rows = plan.parts(3).flat_map(part => widths.rows(plan, part))
   expect "{widths.heading()}\n{rows.utf8_lossy()}" == plain_table(given.names, cores)
+}
+
+test "a core that runs nothing has no rows, and isn't counted as used" {
+  plan = plain.layout_with_gaps()
+  widths = Widths.measure(plan)
+  rows = plan.parts(each(1, 3)).flat_map(part => widths.rows(plan, part))
+  expect plan.used_core_count() == 2
+  expect "{widths.heading()}\n{rows.utf8_lossy()}" == """
+    core  task      offset  cost  deadline  period   load
+       1  b              0  1900      2000    2000  95.0%
+       1  (in all)                                  95.0%
+       4  a              0   999      1000    1000  99.9%
+       4  (in all)                                  99.9%
+
+    """
 }

@@ -21,6 +21,7 @@ type Scale { until: Time, ticks: Int, steps: Size, zoom: Size }
 data Steps { work: u64 = 0, migration: u64 = 0, only_work: u64 = 0 }
 
 data Widths { core: Int, task: Int }
+data CoreTotals { core: Size, spent: Totals }
 
 // Each of a byte's bits, moved to a byte of its own.
 const spread_bits: List<u64> = List.filled_by(256, bits => {
@@ -61,13 +62,14 @@ fn Scale.heading(self, widths: Widths) -> Text {
 }
 
 // Returns the cores' rows, and their totals.
-fn Scale.rows(self, plan: Layout, part: Cores, widths: Widths) -> (List<u8>, List<Totals>) {
-  var text = List<u8>(), all_totals = List<Totals>()
+fn Scale.rows(self, plan: Layout, part: Cores, widths: Widths) -> (List<u8>, List<CoreTotals>) {
+  var text = List<u8>(), all_totals = List<CoreTotals>()
   text.reserve_exact(part.row_count * (widths.core + widths.task + max_width + 8))
   for core in part.first..part.end {
+    if not plan.is_used(core) { continue }
     pieces = plan.pieces_on(core)
     (steps, totals) = @simulate(pieces)
-    all_totals.push(totals)
+    all_totals.push(CoreTotals { core, spent: totals })
     for index, piece in pieces {
       add_number(edit text, core, widths.core)
       add_spaces(edit text, 2)
@@ -80,9 +82,9 @@ fn Scale.rows(self, plan: Layout, part: Cores, widths: Widths) -> (List<u8>, Lis
   (text, all_totals)
 }
 
-fn totals_table(totals: [Totals], until: Time, widths: Widths) -> List<u8> {
+fn totals_table(totals: [CoreTotals], until: Time, widths: Widths) -> List<u8> {
   var work = "work".size, migration = "migration".size, idle = "idle".size
-  for spent in totals {
+  for CoreTotals { spent, .. } in totals {
     work = max(work, columns.digit_count(spent.work))
     migration = max(migration, columns.digit_count(spent.migration))
     idle = max(idle, columns.digit_count(until - spent.work - spent.migration))
@@ -92,7 +94,7 @@ fn totals_table(totals: [Totals], until: Time, widths: Widths) -> List<u8> {
   text.reserve_exact((totals.size + 2) * (widths.core + work + migration + idle + 7))
   text.extend("\n{"core".pad_start(widths.core)}  {"work".pad_start(work)}")
   text.extend("  {"migration".pad_start(migration)}  {"idle".pad_start(idle)}\n")
-  for core, spent in totals {
+  for CoreTotals { core, spent } in totals {
     add_number(edit text, core, widths.core)
     add_number(edit text, spent.work, work + 2)
     add_number(edit text, spent.migration, migration + 2)

@@ -63,6 +63,7 @@ fn plain_draw(all: Names, cores: [List<Piece>], until: Time) -> Text {
   var rows: List<List<Text>> = [["core", "task", scale.axis()]]
   var totals: List<List<Text>> = [["core", "work", "migration", "idle"]]
   for core, on_core in cores {
+    if on_core.is_empty() { continue }
     var cells = List.filled(on_core.size, List.filled(scale.steps, Cell {}))
     for run in Simulation.new(on_core, until) { scale.record(run, edit cells[run.piece]) }
     for index, piece in on_core {
@@ -130,4 +131,19 @@ test "the longest timeline is drawn for cores that are never idle" {
   lines = draw(crowded(1), max_ticks - 1).lines().map(line => line.words().list().join(" "))
   expect lines[9] == "0 899999999999999999 100000000000000000 0"
   expect lines[10] == "1 999999999999999999 0 0"
+}
+
+test "a core that runs nothing has no rows, and doesn't widen the column of idle time" {
+  expect draw(plain.layout_with_gaps(), 10_000) == """
+    Timeline from 0 to 10000, in steps of 200 (# work, + some work, m some migration)
+
+    core  task  0    1000 2000 3000 4000 5000 6000 7000 8000 9000
+       1  b     #########+#########+#########+#########+#########+
+       4  a     ####+####+####+####+####+####+####+####+####+####+
+
+    core  work  migration  idle
+       1  9500          0   500
+       4  9990          0    10
+
+    """
 }

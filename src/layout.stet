@@ -1,4 +1,5 @@
 // A plan in the order that it's printed: core by core, as far as the last that runs anything.
+// An earlier core may run nothing, and then it has no rows.
 import unicode
 import ./columns
 import ./demand { passes }
@@ -21,7 +22,7 @@ pub type Layout {
   rows: List<Size>,
   pub readonly pieces: ProofOnly<List<Piece>>,
 }
-  // Every piece is on a core that's printed, and each of those passes the demand test.
+  // Every piece is on one of these cores, and each of those passes the demand test.
   claim every piece in @pieces { piece.core < @starts.size - 1 and piece.is_well_formed() }
   claim every core in 0..@starts.size - 1 { passes(loads_on(@pieces, core)) }
 
@@ -133,6 +134,14 @@ inline fn placement(plan: Plan, tasks: [Task], split_pieces: [Piece], number: Si
 
 pub fn Layout.core_count(self) -> Size { @starts.size - 1 }
 pub fn Layout.piece_count(self) -> Size { @rows.size }
+
+pub fn Layout.is_used(self, core: Size) -> Bool { @starts[core] < @starts[core + 1] }
+
+pub fn Layout.used_core_count(self) -> Size {
+  var count = 0
+  for core in 0..@core_count() { count += Int(@is_used(core)) }
+  count
+}
 
 // The width of the column of cores, in every table.
 pub fn Layout.core_width(self) -> Int { columns.width("core", @core_count() - 1) }

@@ -6,6 +6,7 @@ import ./layout { Layout }
 import ./names { Name, Names }
 import ./pieces { Piece }
 import ./plain_planner
+import ./planner { Plan, Whole }
 import ./workload { Task, Workload }
 
 // Every period that's generated divides this.
@@ -117,6 +118,13 @@ pub fn unrelated_workload(
 
 pub fn laid_out(given: Workload) -> Layout? {
   Layout.new(given, plain_planner.plan(given.tasks, given.cores, 2000, 8) catch _ { return none })
+}
+
+// Has a nearly full task on each of cores 1 and 4, and nothing on the other four cores.
+pub fn layout_with_gaps() -> Layout {
+  given = named(6, [load(999, 1000, 1000), load(1900, 2000, 2000)])
+  whole: List<Whole> = [Whole { task: 0, core: 4 }, Whole { task: 1, core: 1 }]
+  Layout.new(given, Plan { core_count: 6, whole, splits: [] })
 }
 
 pub fn pieces_by_core(plan: Layout) -> List<List<Piece>> {

@@ -108,3 +108,7 @@ test "a core's runs are the same in a small team, a large one or alone, however 
   expect plain.pieces_by_core(plan).all(on_core => on_core.size == per_core)
   expect_plain_lines(plan, (1 << 31) - 2 - 2 * period, 100)
 }
+
+test "cores keep their numbers when an earlier one runs nothing" {
+  expect_plain_lines(plain.layout_with_gaps(), 10_000, each(1, jobs_per_slice))
+}

@@ -42,6 +42,7 @@ pub fn can_cover(plan: Layout, until: Time) -> Bool {
 pub fn Slices.new(plan: Layout, until: Time, jobs_per_slice: Size) -> Slices {
   var members = List<Member>(), loners = List<Loner>(), first_number = 0, total_rate = 0
   for core in 0..plan.core_count() {
+    if not plan.is_used(core) { continue }
     pieces = plan.pieces_on(core)
     rate = pieces.sum(piece => (1 << 32) / piece.load.period)
     if pieces.size <= large_team_pieces {
