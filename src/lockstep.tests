@@ -5,6 +5,7 @@ import ./simulation { Simulation }
 
 test "each lane has the runs that its core has alone" (seed: u64, until: u8) {
   cores = plain.pieces_by_core(plain.any_layout(seed, [1, 2]) else return)
+    .filter(pieces => not pieces.is_empty())
   var all: Lockstep<6> = Lockstep.new(until), found = cores.map(_ => List<(Int, Int, Int, Int)>())
   for core, pieces in cores { all.fill(3 * core % lane_count, pieces, 0) }
   for limit in [until / 3, until / 2, until] {

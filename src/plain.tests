@@ -86,6 +86,17 @@ pub fn slivered_workload(seed: u64) -> Workload {
   named(cores, loads, rng.below(3))
 }
 
+// Pins some of the tasks to any cores, whether or not they fit there, and may add a few cores.
+pub fn with_pins(take given: Workload, edit rng: random.Rng) -> Workload {
+  if rng.chance(0.3) { given.cores += rng.below(20) }
+  share = [0.05, 0.2, 0.4, 1.0][rng.below(4)]
+  for edit task in given.tasks {
+    if rng.chance(share) { task.pin = rng.below(given.cores) }
+  }
+
+  given
+}
+
 // Makes a load with the given share of a core, in millionths. Its period is from 1 to 1,000 times
 // `shortest`, and half of the loads are due early.
 pub fn unrelated_load(edit rng: random.Rng, shortest: Int, millionths: Int) -> Load {
@@ -143,7 +154,7 @@ const odd_names: List<Text> = [
 ]
 
 // Plans a crowded or a slivered workload, with its times scaled up, and some names that are long or
-// aren't ASCII.
+// aren't ASCII. Some have a task that's pinned beyond cores that get nothing.
 pub fn any_layout(
   seed: u64,
   scales: [Int] = [1, 7, 1001, 10_000_000, 25_000_000_000_000_000],
@@ -156,6 +167,11 @@ pub fn any_layout(
     task.name = given.names.add("{odd_names[rng.below(1 + Int(seed % 8))]}{index}")
     task.load = load(task.load.cost * scale, task.load.deadline * scale, task.load.period * scale)
     task.migration *= scale
+  }
+
+  if rng.chance(0.3) and not given.tasks.is_empty() {
+    given.cores += rng.between(2, 40)
+    given.tasks[0].pin = given.cores - rng.between(1, 2)
   }
 
   laid_out(given)

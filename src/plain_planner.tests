@@ -44,10 +44,21 @@ pub fn plan(tasks: [Task], available: Int, effort: Size, most_pieces: Int = 2) -
 fn is_denser(a: Load, b: Load) -> Bool { i128(a.cost) * b.deadline > i128(b.cost) * a.deadline }
 
 fn try_plan(tasks: [Task], order: [Int], available: Int, effort: Size, limit: Int) -> Plan {
-  var cores = List.filled(min(available, tasks.size), Core.new())
+  var cores = List.filled(available, Core.new())
   var whole = List<Whole>(), leftovers = List<Task>(), splits = List<Split>()
+  var core_count = min(available, tasks.size)
+  for position, task in tasks {
+    core = task.pin else continue
+    verdict = cores[core].verdict_on(task.load, effort)
+    if verdict is not :fits { fail NoPlan { task, is_undecided: verdict is :undecided } }
+    cores[core].add(task.load)
+    whole.push(Whole { task: position, core })
+    core_count = max(core_count, core + 1)
+  }
+
   for position in order {
     task = tasks[position]
+    if task.pin is not none { continue }
     search = Search { effort }
     if search.first_fit(cores, task.load) is some(core) {
       cores[core].add(task.load)
@@ -65,7 +76,7 @@ fn try_plan(tasks: [Task], order: [Int], available: Int, effort: Size, limit: In
     splits.push(split)
   }
 
-  Plan { core_count: cores.size, whole, splits }
+  Plan { core_count, whole, splits }
 }
 
 fn find_split(cores: [Core], task: Task, effort: Size, limit: Int) -> Split {

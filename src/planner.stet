@@ -1,4 +1,5 @@
-// Decides which core runs each task. It packs whole tasks first, and then splits the leftovers.
+// Decides which core runs each task. It packs whole tasks first, beginning with those that are
+// pinned, and then splits the leftovers.
 import sorted/numbers
 import ./bins { Bins, can_take, fits_nowhere }
 import ./demand { Core, Load, passes }
@@ -71,7 +72,8 @@ pub spec fn Plan.is_for(self, tasks: [Task]) -> Bool {
 }
 
 // No demand test looks at more than `effort` checkpoints. It tries both orders with each limit on a
-// task's pieces, up to `most_pieces`, and returns the first plan that it finds.
+// task's pieces, up to `most_pieces`, and returns the first plan that it finds. Every pin has to be
+// to one of the available cores.
 pub fn plan(
   tasks: [Task],
   available: CoreCount,
@@ -195,9 +197,11 @@ fn try_plan(
       and every core in 0..result.core_count { passes(loads_on(result.pieces(tasks), core)) }
   }
 
-  // An empty core can take any task, so more cores than tasks are never needed.
+  // An empty core can take any task, so only a pin can call for more cores than there are tasks.
+  highest_pin = tasks.filter_map(task => task.pin).max() else -1
+  core_count = min(available, max(tasks.size, highest_pin + 1))
   longest_period = tasks.max_by(task => task.load.period)?.load.period else 1
-  var cores = Bins.new(min(available, tasks.size), longest_period)
+  var cores = Bins.new(core_count, longest_period)
   (whole, leftovers) = pack_whole(edit cores, tasks, order.positions(tasks), effort)
   splits = pack_split(edit cores, leftovers, effort, limit)
 
@@ -206,6 +210,7 @@ fn try_plan(
   Plan { core_count: cores.cores.size, whole, splits }
 }
 
+// Both orders begin with the pinned tasks, in the file's order.
 fn Order.positions(self, tasks: [Task]) -> List<Int> {
   claim is_order(result, tasks)
 
@@ -213,6 +218,14 @@ fn Order.positions(self, tasks: [Task]) -> List<Int> {
   match self {
     :densest_first => {}
     :longest_period_first => positions.sort_by_int(position => -tasks[position].load.period)
+  }
+
+  if tasks.any(task => task.pin is not none) {
+    positions.sort_by_int(position => if tasks[position].pin is none {
+      tasks.size
+    } else {
+      position
+    })
   }
 
   positions
@@ -312,7 +325,7 @@ fn pack_whole(
 
     if order.get(done + 4) is some(later) { tasks.prefetch(later) }
     task = tasks[position]
-    if cores.first_fit(task.load, effort) is some(core) {
+    if choose_core(edit cores, task, effort) is some(core) {
       prove every leftover in leftovers {
         not passes(cores.cores[core].loads + [task.load] + [leftover.load])
       } by {
@@ -331,6 +344,17 @@ fn pack_whole(
   }
 
   (whole, leftovers)
+}
+
+// Looks for a core to run the task whole. A pinned task can't go anywhere else or be left over, so
+// the try fails unless its own core is shown to take it.
+inline fn choose_core(edit cores: Bins, task: Task, effort: Size) -> Size? {
+  pin = task.pin else return cores.first_fit(task.load, effort)
+  if Search { effort }.fits(edit cores, pin, task.load) { return pin }
+  fail NoPlan {
+    task,
+    is_undecided: cores.cores[pin].verdict_on(task.load, effort) is not :overloaded,
+  }
 }
 
 fn pack_split(edit cores: Bins, leftovers: [Task], effort: Size, limit: PieceLimit) -> List<Split> {

@@ -98,8 +98,14 @@ test "the largest times can be split" {
 fn expect_rules_kept(tasks: [Task], cores: [List<Piece>], limit: Int) {
   expect cores.all(on_core => plain.passes(on_core.map(piece => piece.load)))
   for core, on_core in cores { expect on_core.all(piece => piece.core == core) }
+  for core, on_core in cores {
+    pinned = tasks.filter(task => task.pin == core)
+    expect on_core.first_items(pinned.size) == pinned.map(task => Piece.whole(task, core))
+  }
+
   for task in tasks {
     own = cores.flat_map(on_core => on_core.filter(piece => piece.name == task.name))
+    if task.pin is some(core) { expect own.size == 1 and own[0].core == core }
     if own is [only] {
       expect only.load == task.load and only.offset == 0 and only.migration == 0
       continue
@@ -501,4 +507,80 @@ test "a split in two gets all of the effort, and is only passed over if it's sti
   expect turns(find_split(edit cores, task, 1_000_000, 3)) == [(0, 5000), (1, 2501)]
   expect find_split(edit cores, task, first_split_effort, 2) fails NoPlan { is_undecided: true, .. }
   expect find_split(edit cores, task, first_split_effort, 3).pieces.size == 3
+}
+
+// Each pin is a task's position, and its core.
+fn pinned(loads: [Load], pins: [(Int, Int)]) -> List<Task> {
+  var tasks = plain.tasks(loads)
+  for (position, core) in pins { tasks[position].pin = core }
+  tasks
+}
+
+test "pinned tasks come first on their core, as in the file, and others may join them" {
+  loads = [load(7, 10, 10), load(6, 10, 10), load(1, 10, 10), load(3, 10, 10)]
+  expect names_by_core(plan(pinned(loads, [(2, 0), (3, 0)]), 2, effort)) == ["c d b", "a"]
+}
+
+test "a pin may be to a higher core than there are tasks" {
+  tasks = pinned([load(1, 2, 2), load(1, 2, 2)], [(0, 3)])
+  expect names_by_core(plan(tasks, each(4, Int.max_value()), effort)) == ["b", "", "", "a"]
+}
+
+test "a pinned task that its core can't take is neither moved nor split" {
+  own = each(load(6, 10, 10), load(3, 5, 100))
+  tasks = pinned([own, own, own], [(0, 1), (1, 1), (2, 1)])
+  expect outcome(() => plan(tasks, 4, effort, each(2, 16)))
+    == :refused(NoPlan { task: tasks[1], is_undecided: false })
+}
+
+test "it gives up on a pinned task whose test is undecided, though another core is free" {
+  tasks = pinned([load(5, 9, 10), load(6, 12, 12)], [(0, 0), (1, 0)])
+  expect names_by_core(plan(tasks, 2, effort)) == ["a b"]
+  expect outcome(() => plan(tasks, 2, 1)) == :refused(NoPlan { task: tasks[1], is_undecided: true })
+}
+
+test "a plan with pins keeps the rules, and a pinned task is only refused if its core's pins clash" {
+  var splits = 0, clashes = 0
+  for seed in 0..600 {
+    var rng = random.new(u64(seed) + 1000)
+    drawn = if seed % 2 == 0 {
+      plain.crowded_workload(u64(seed))
+    } else {
+      plain.slivered_workload(u64(seed))
+    }
+
+    given = plain.with_pins(drawn, edit rng)
+    if given.tasks.all(task => task.pin is none) { continue }
+    found = plan(given.tasks, given.cores, effort, 4) catch e {
+      if e is NoPlan(stuck) and stuck.task.pin is some(core) {
+        expect not stuck.is_undecided
+        expect not plain.passes(given.tasks.filter(task => task.pin == core).map(task => task.load))
+        clashes += 1
+      }
+
+      continue
+    }
+
+    expect_rules_kept(given.tasks, plain.pieces_by_core(Layout.new(given, found)), 4)
+    splits += found.splits.size
+  }
+
+  expect splits >= 30 and clashes >= 30
+}
+
+test "it agrees with the plain planner when some tasks are pinned" (seed: u64) {
+  var rng = random.new(seed)
+  shortest = [5, 1000, 1_000_000, demand.max_ticks / 1000][rng.below(4)]
+  allowed = [0, 3, 20, 200, 2000][rng.below(5)]
+  limit = rng.between(2, 4)
+  drawn = match rng.below(4) {
+    0 => plain.crowded_workload(seed)
+    1 => plain.slivered_workload(seed)
+    2 => plain.unrelated_workload(edit rng, 12, 3, 95, shortest)
+    else => plain.unrelated_workload(edit rng, 2, 30, 95, shortest)
+  }
+
+  given = plain.with_pins(drawn, edit rng)
+  expect outcome(() => plan(given.tasks, given.cores, allowed, limit))
+    == outcome(() => plain_planner.plan(given.tasks, given.cores, allowed, limit))
 }

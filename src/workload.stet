@@ -5,12 +5,16 @@ import ./names { Name, Names, UniqueNames }
 part usual_line
 
 const line_breaks = ascii_set("\r\n")
+const max_pin = 65_535
 
 pub type Overhead = Int where 0 <= it <= max_ticks
 pub type CoreCount = Int where it >= 1
 
+// The core that a task has to run on, whole.
+pub type Pin = Int where 0 <= it <= max_pin
+
 // `migration` is the extra time that each job takes if the task is split.
-pub data Task { name: Name, load: Load, migration: Overhead }
+pub data Task { name: Name, load: Load, migration: Overhead, pin: Pin? = none }
 pub data Workload { cores: CoreCount, tasks: List<Task>, names: Names }
 
 pub data ParseError { line_number: Int?, message: Text }
