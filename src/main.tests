@@ -278,6 +278,207 @@ test "--pieces is from 2 to 16" with scenarios {
   })
 }
 
+test "a pinned task stays whole, and another is split in its place" with scenarios {
+  input = "cores 3\nmigration 1\ntask returns cost 14 period 20\ntask ground cost 26 period 40\n"
+    + "task clusters cost 25 period 40\ntask tracking cost 22 period 40 core 0\n"
+    + "task imu cost 1 period 10 deadline 5 core 1\n"
+  stdout = """
+    5 tasks with a load of 262.5% on 3 cores, 1 split.
+
+    core  task                  offset  cost  deadline  period    load
+       0  tracking                   0    22        40      40   55.0%
+       0  clusters (first)           0    18        18      40   45.0%
+       0  (in all)                                              100.0%
+       1  imu                        0     1         5      10   10.0%
+       1  returns                    0    14        20      20   70.0%
+       1  (in all)                                               80.0%
+       2  ground                     0    26        40      40   65.0%
+       2  clusters (remainder)      18     8        22      40   20.0%
+       2  (in all)                                               85.0%
+
+    clusters runs for 18 on core 0, then moves to core 2 for 1 of migration and 7 more of work.
+
+    Timeline from 0 to 40, in steps of 1 (# work, m migration)
+
+    core  task                  0    5    10   15   20   25   30   35
+       0  tracking              ..................######################
+       0  clusters (first)      ##################......................
+       1  imu                   #.........#.........#.........#.........
+       1  returns               .#########.#####.....#########.#####....
+       2  ground                ##########################..............
+       2  clusters (remainder)  ..........................m#######......
+
+    core  work  migration  idle
+       0    40          0     0
+       1    32          0     8
+       2    33          1     6
+
+    """
+  with_tool(() => {
+    expect run_command("--until 40", input: input) == CommandResult { stdout }
+  })
+}
+
+test "a core that gets nothing has no rows, and the others keep their numbers" with scenarios {
+  input = "task imu core 3 cost 2 period 20\ntask driver cost 9 core 3 period 20\n"
+    + "task ground cost 12 period 20\ncores 5\n"
+  stdout = """
+    3 tasks with a load of 115.0% on 5 cores, 0 split.
+
+    core  task      offset  cost  deadline  period   load
+       0  ground         0    12        20      20  60.0%
+       0  (in all)                                  60.0%
+       3  imu            0     2        20      20  10.0%
+       3  driver         0     9        20      20  45.0%
+       3  (in all)                                  55.0%
+
+    3 cores are not needed.
+
+    Timeline from 0 to 20, in steps of 1 (# work, m migration)
+
+    core  task    0              5              10             15
+       0  ground  ####################################........................
+       3  imu     ######......................................................
+       3  driver  ......###########################...........................
+
+    core  work  migration  idle
+       0    12          0     8
+       3    11          0     9
+
+    start    end  core  activity
+        0     12     0  ground, job 0: work
+        0      2     3  imu, job 0: work
+        2     11     3  driver, job 0: work
+
+    """
+  with_tool(() => {
+    expect run_command("--until 20 --runs", input: input) == CommandResult { stdout }
+  })
+}
+
+test "a pinned task is its core's first row, even if a denser one joins it" with scenarios {
+  input = "cores 2\ntask a cost 7 period 10\ntask b cost 6 period 10\n"
+    + "task imu cost 1 period 10 core 1\n"
+  stdout = """
+    3 tasks with a load of 140.0% on 2 cores, 0 split.
+
+    core  task      offset  cost  deadline  period   load
+       0  a              0     7        10      10  70.0%
+       0  (in all)                                  70.0%
+       1  imu            0     1        10      10  10.0%
+       1  b              0     6        10      10  60.0%
+       1  (in all)                                  70.0%
+
+    """
+  with_tool(() => {
+    expect run_command("--until 0", input: input) == CommandResult { stdout }
+  })
+}
+
+test "a longer split may cross cores that have pinned tasks" with scenarios {
+  input = "cores 3\nmigration 1\ntask a cost 15 period 20 core 2\ntask b cost 15 period 20\n"
+    + "task c cost 15 period 20\ntask d cost 12 period 20 core 1\n"
+  stdout = """
+    4 tasks with a load of 285.0% on 3 cores, 1 split.
+
+    core  task           offset  cost  deadline  period    load
+       0  b                   0    15        20      20   75.0%
+       0  c (piece 2)         8     5         5      20   25.0%
+       0  (in all)                                       100.0%
+       1  d                   0    12        20      20   60.0%
+       1  c (first)           0     8         8      20   40.0%
+       1  (in all)                                       100.0%
+       2  a                   0    15        20      20   75.0%
+       2  c (remainder)      13     4         7      20   20.0%
+       2  (in all)                                        95.0%
+
+    c runs for 8 on core 1, then moves to core 0 for 1 of migration and 4 more of work, then moves to core 2 for 1 of migration and 3 more of work.
+
+    """
+  with_tool(() => {
+    expect run_command("--until 0 --pieces 3", input: input) == CommandResult { stdout }
+  })
+}
+
+test "the second order begins with the pinned tasks too" with scenarios {
+  input = "cores 3\nmigration 1\ntask a cost 6 period 10 core 0\ntask b cost 11 period 20\n"
+    + "task c cost 22 period 40\ntask d cost 6 period 10\n"
+  stdout = """
+    4 tasks with a load of 230.0% on 3 cores, 1 split.
+
+    core  task           offset  cost  deadline  period    load
+       0  a                   0     6        10      10   60.0%
+       0  d (first)           0     4         4      10   40.0%
+       0  (in all)                                       100.0%
+       1  c                   0    22        40      40   55.0%
+       1  d (remainder)       4     3         6      10   30.0%
+       1  (in all)                                        85.0%
+       2  b                   0    11        20      20   55.0%
+       2  (in all)                                        55.0%
+
+    d runs for 4 on core 0, then moves to core 1 for 1 of migration and 2 more of work.
+
+    """
+  with_tool(() => {
+    expect run_command("--until 0", input: input) == CommandResult { stdout }
+  })
+}
+
+test "a task may be pinned to core 65535" with scenarios {
+  input = "cores 65536\ntask a cost 1 period 10 core 65535\ntask b cost 2 period 10\n"
+  stdout = """
+    2 tasks with a load of 30.0% on 65,536 cores, 0 split.
+
+     core  task      offset  cost  deadline  period   load
+        0  b              0     2        10      10  20.0%
+        0  (in all)                                  20.0%
+    65535  a              0     1        10      10  10.0%
+    65535  (in all)                                  10.0%
+
+    65,534 cores are not needed.
+
+    """
+  with_tool(() => {
+    expect run_command("--until 0", input: input) == CommandResult { stdout }
+  })
+}
+
+test "pinned tasks aren't moved to make room for another" with scenarios {
+  input = "cores 2\nmigration 2\ntask a cost 3 period 10 core 0\ntask b cost 3 period 10 core 1\n"
+    + "task c cost 9 period 10\n"
+  with_tool(() => {
+    expect run_command("--until 0", input: input)
+      == no_room("c", "3 tasks with a load of 150.0% on 2 cores")
+  })
+}
+
+test "a pin to a core that isn't there exits with 2" with scenarios {
+  input = "task a cost 1 period 10 core 1\ntask b cost 1 period 10 core 2\ncores 2\n"
+  with_tool(() => {
+    expect run_command("", input: input)
+      == refusal(2, "line 2: there's no core 2, since the cores are numbered from 0 to 1")
+  })
+}
+
+test "there's no plan unless a core's pinned tasks are shown to fit together" with scenarios {
+  clash = "task a cost 6 period 10 core 0\ntask b cost 7 period 10 core 0\n"
+  tight = "cores 2\ntask a cost 5 period 10 deadline 9 core 1\ntask b cost 6 period 12 core 1\n"
+  with_tool(() => {
+    expect run_command("", input: clash + "cores 2") == refusal(
+      1,
+      "no plan found: there's no room for b, which is pinned to core 0 "
+        + "(2 tasks with a load of 130.0% on 2 cores)",
+    )
+    expect run_command("", input: clash + "cores 1")
+      == too_much("2 tasks with a load of 130.0% on 1 core")
+    expect run_command("", input: tight).exit_code == 0
+    expect run_command("--effort 1", input: tight) == refusal(
+      3,
+      "gave up: a demand test for b was undecided, and a larger --effort may settle it",
+    )
+  })
+}
+
 test "a file may have no tasks" with scenarios {
   stdout = "0 tasks with a load of 0.0% on 2 cores, 0 split.\n\n2 cores are not needed.\n"
   with_tool(() => {

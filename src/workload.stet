@@ -22,19 +22,21 @@ pub data ParseError { line_number: Int?, message: Text }
 // What's wrong with a line, before its number is known.
 data Mistake { message: Text }
 
-// What the lines have said so far. The file's overhead may come after its tasks, so they're only
-// given theirs at the end.
+// What the lines have said so far. The file's overhead and its cores may come after its tasks, so
+// only at the end are they given their overhead, and their pins checked.
 pub type Draft {
   line_count: Size = 0,
   cores: CoreCount? = none,
   migration: Overhead? = none,
   tasks: List<Task> = [],
   own_migrations: List<(Size, Overhead)> = [],
+  pin_lines: List<PinLine> = [],
   names: UniqueNames = UniqueNames.new(),
   first_error: ParseError? = none,
 }
 
-data DraftTask { load: Load, migration: Overhead? }
+data DraftTask { load: Load, migration: Overhead?, pin: Pin? }
+data PinLine { line_number: Size, pin: Pin }
 
 pub fn Draft.new() -> Draft { Draft {} }
 
@@ -77,6 +79,11 @@ pub fn whole_lines_size(bytes: [u8]) -> Size {
 }
 
 pub fn Draft.finish(take self) -> Workload {
+  if @cores is some(count) and @pin_lines.first_where(line => line.pin >= count) is some(bad) {
+    message = "there's no core {bad.pin}, since the cores are numbered from 0 to {count - 1}"
+    fail ParseError { line_number: bad.line_number, message }
+  }
+
   if @first_error is some(error) { fail error }
   cores = @cores
     else fail ParseError { line_number: none, message: "a line such as `cores 2` is needed" }
@@ -104,7 +111,8 @@ fn Draft.read_line(edit self, words: [Str]) {
       stored = @names.add(name) else fail Mistake { message: "there's already a task named {name}" }
       task = parse_task(words[2..])
       if task.migration is some(own) { @own_migrations.push((@tasks.size, own)) }
-      @tasks.push(Task { name: stored, load: task.load, migration: 0 })
+      if task.pin is some(pin) { @pin_lines.push(PinLine { line_number: @line_count, pin }) }
+      @tasks.push(Task { name: stored, load: task.load, migration: 0, pin: task.pin })
     }
     else => fail Mistake {
       message: "expected `cores N`, `migration N` or `task NAME cost N period N`",
@@ -117,15 +125,16 @@ fn parse_task(words: [Str]) -> DraftTask {
   var fields = Map<Str, Int>()
   for pair in words.chunks(2) {
     field = pair[0]
-    least = match field {
-      "cost" | "period" | "deadline" => 1
-      "migration" => 0
+    (least, most) = match field {
+      "cost" | "period" | "deadline" => (1, max_ticks)
+      "migration" => (0, max_ticks)
+      "core" => (0, max_pin)
       else => fail Mistake { message: "expected cost, period, deadline or migration, not {field}" }
     }
 
     if fields.has(field) { fail Mistake { message: "{field} is given twice" } }
     digits = pair.get(1) else fail Mistake { message: "{field} needs a number" }
-    fields[field] = number(field, digits, least, max_ticks)
+    fields[field] = number(field, digits, least, most)
   }
 
   cost: Ticks = fields.get("cost") else fail Mistake { message: "the task needs a cost" }
@@ -139,7 +148,11 @@ fn parse_task(words: [Str]) -> DraftTask {
     fail Mistake { message: "a cost of {cost} can't meet a deadline of {deadline} on any core" }
   }
 
-  DraftTask { load: Load { cost, deadline, period }, migration: fields.get("migration") }
+  DraftTask {
+    load: Load { cost, deadline, period },
+    migration: fields.get("migration"),
+    pin: fields.get("core"),
+  }
 }
 
 fn number(field: Str, digits: Str, least: Int, most: Int) -> Int {

@@ -12,6 +12,7 @@ fn plain_parse(text: Str) -> Workload {
   var draft = Draft.new()
   with_line_feeds = text.replace("\r\n", "\n").replace("\r", "\n")
   for index, line in with_line_feeds.trim_prefix("\u{feff}").lines() {
+    draft.line_count = index + 1
     draft.read_line(line.cut('#').0.words().list()) catch mistake {
       fail ParseError { line_number: index + 1, message: mistake.message }
     }
@@ -107,4 +108,33 @@ test "a number has to be whole and in range" {
     == "1: cost has to be a whole number from 1 to 1000000000000000000, not {bad}"
   expect complaint("cores 0").starts_with("1: cores has to be a whole number from 1 to")
   expect complaint("migration -1").starts_with("1: migration has to be a whole number from 0 to")
+}
+
+test "a pin may be anywhere among a task's fields, and the cores anywhere in the file" {
+  var fields: List<Text> = ["cost 1", "period 10", "deadline 5", "migration 2"]
+  pin = each(0, 65_535)
+  fields.insert(each(0..=4), "core {pin}")
+  lines = "task core cost 2 period 10\ntask b {fields.join(" ")}\ntask c cost 3 period 10\n"
+  given = parse(each("cores 65536\n{lines}", "{lines}cores 65536\n"))
+  expect given.tasks.map(task => task.pin) == [none, pin, none]
+  expect spelled(given)[1] == ("b", load(1, 5, 10), 2)
+}
+
+test "a pin is one whole number up to 65535, however many cores there are" {
+  start = "cores 100000\ntask a cost 1 period 1 core"
+  bad = each("-1", "65536", "1.5", "one", "99999999999999999999")
+  expect complaint("{start} {bad}\n")
+    == "2: core has to be a whole number from 0 to 65535, not {bad}"
+  expect complaint("{start}\n") == "2: core needs a number"
+  expect complaint("{start} 1 core 1\n") == "2: core is given twice"
+}
+
+test "the first pin to a core that isn't there is refused, with its own line" {
+  lines = "\ntask a cost 1 period 9 core 1\ntask b cost 1 period 9 core 2\ntask c cost 1 period 9 core 7\n"
+  expected = "3: there's no core 2, since the cores are numbered from 0 to 1"
+  expect complaint("cores 2{lines}") == expected
+  expect complaint("{lines}cores 2") == expected
+  expect complaint("{lines}cores 2\ntask d") == expected
+  expect complaint("{lines}task d\ncores 2") == "5: the task needs a cost"
+  expect complaint(lines) == "0: a line such as `cores 2` is needed"
 }
