@@ -116,7 +116,7 @@ pub fn explain(given: Workload, failure: NoPlan) -> Text {
   name = given.names.text(failure.task.name)
   if failure.is_undecided {
     "gave up: a demand test for {name} was undecided, and a larger --effort may settle it"
-  } else if failure.task.pin is some(core) {
+  } else if failure.pin is some(core) {
     "no plan found: there's no room for {name}, which is pinned to core {core} ({summary(given)})"
   } else {
     "no plan found: there's no room for {name}, whole or split ({summary(given)})"

@@ -85,9 +85,10 @@ fn run(options: Options) {
   // What's printed is the plan that was made for the tasks and the cores that were read.
   claim before print(shown, _, _) {
     any read_workload(_) returned given { shown.given == given }
-      and any planner.plan(tasks, cores, _, limit) returned made {
+      and any planner.plan(tasks, cores, _, limit, pins) returned made {
         tasks == shown.given.tasks
           and cores == shown.given.cores
+          and pins == shown.given.pins
           and limit == options.pieces
           and made.is_for(tasks)
           and shown.pieces == made.pieces(tasks)
@@ -96,7 +97,9 @@ fn run(options: Options) {
   }
 
   given = read_workload(options.file)
-  plan = planner.plan(given.tasks, given.cores, options.effort, options.pieces) catch e {
+  plan = planner.plan(
+    given.tasks, given.cores, options.effort, options.pieces, given.pins,
+  ) catch e {
     fail match e {
       planner.TooMuchLoad(_) => Failure { exit: :no_plan, message: assignment.explain_load(given) }
       planner.NoPlan(stuck) => Failure {

@@ -5,6 +5,7 @@ import ./demand { Core, Load }
 import ./layout { Layout }
 import ./names { Name, Names }
 import ./pieces { Piece }
+import ./pins { Pins }
 import ./plain_planner
 import ./planner { Plan, Whole }
 import ./workload { Task, Workload }
@@ -45,7 +46,7 @@ pub fn named(cores: Int, loads: [Load], migration: Int = 0) -> Workload {
     Task { name: all.add(spelling), load: loads[i], migration }
   })
 
-  Workload { cores, tasks: listed, names: all }
+  Workload { cores, tasks: listed, pins: Pins.new(), names: all }
 }
 
 pub fn tasks(loads: [Load], migration: Int = 0) -> List<Task> { named(1, loads, migration).tasks }
@@ -90,8 +91,8 @@ pub fn slivered_workload(seed: u64) -> Workload {
 pub fn with_pins(take given: Workload, edit rng: random.Rng) -> Workload {
   if rng.chance(0.3) { given.cores += rng.below(20) }
   share = [0.05, 0.2, 0.4, 1.0][rng.below(4)]
-  for edit task in given.tasks {
-    if rng.chance(share) { task.pin = rng.below(given.cores) }
+  for position in 0..given.tasks.size {
+    if rng.chance(share) { given.pins.set(position, rng.below(given.cores)) }
   }
 
   given
@@ -128,7 +129,8 @@ pub fn unrelated_workload(
 }
 
 pub fn laid_out(given: Workload) -> Layout? {
-  Layout.new(given, plain_planner.plan(given.tasks, given.cores, 2000, 8) catch _ { return none })
+  found = plain_planner.plan(given.tasks, given.cores, 2000, 8, given.pins) catch _ { return none }
+  Layout.new(given, found)
 }
 
 // Has a nearly full task on each of cores 1 and 4, and nothing on the other four cores.
@@ -171,7 +173,7 @@ pub fn any_layout(
 
   if rng.chance(0.3) and not given.tasks.is_empty() {
     given.cores += rng.between(2, 40)
-    given.tasks[0].pin = given.cores - rng.between(1, 2)
+    given.pins.set(0, given.cores - rng.between(1, 2))
   }
 
   laid_out(given)

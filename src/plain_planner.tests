@@ -2,6 +2,7 @@
 import big { Integer }
 import ./demand { Core, Load }
 import ./pieces { Rest, Split }
+import ./pins { Pins }
 import ./planner { NoPlan, Plan, TooMuchLoad, Whole }
 import ./workload { Task }
 
@@ -21,7 +22,13 @@ pub fn is_too_much(tasks: [Task], available: Int) -> Bool {
   work.compare(time.mul_int(available)) > 0
 }
 
-pub fn plan(tasks: [Task], available: Int, effort: Size, most_pieces: Int = 2) -> Plan {
+pub fn plan(
+  tasks: [Task],
+  available: Int,
+  effort: Size,
+  most_pieces: Int = 2,
+  pins: Pins = Pins.new(),
+) -> Plan {
   if is_too_much(tasks, available) { fail TooMuchLoad {} }
   densest_first = tasks.sorted_indexes((a, b) => is_denser(a.load, b.load))
   longest_first = tasks.sorted_indexes((a, b) => {
@@ -31,7 +38,7 @@ pub fn plan(tasks: [Task], available: Int, effort: Size, most_pieces: Int = 2) -
   var refusals = List<NoPlan>()
   for limit in 2..=most_pieces {
     for order in [densest_first, longest_first] {
-      return try_plan(tasks, order, available, effort, limit) catch stuck {
+      return try_plan(tasks, pins, order, available, effort, limit) catch stuck {
         refusals.push(stuck)
         continue
       }
@@ -43,14 +50,24 @@ pub fn plan(tasks: [Task], available: Int, effort: Size, most_pieces: Int = 2) -
 
 fn is_denser(a: Load, b: Load) -> Bool { i128(a.cost) * b.deadline > i128(b.cost) * a.deadline }
 
-fn try_plan(tasks: [Task], order: [Int], available: Int, effort: Size, limit: Int) -> Plan {
+fn try_plan(
+  tasks: [Task],
+  pins: Pins,
+  order: [Int],
+  available: Int,
+  effort: Size,
+  limit: Int,
+) -> Plan {
   var cores = List.filled(available, Core.new())
   var whole = List<Whole>(), leftovers = List<Task>(), splits = List<Split>()
   var core_count = min(available, tasks.size)
   for position, task in tasks {
-    core = task.pin else continue
+    core = pins.core_of(position) else continue
     verdict = cores[core].verdict_on(task.load, effort)
-    if verdict is not :fits { fail NoPlan { task, is_undecided: verdict is :undecided } }
+    if verdict is not :fits {
+      fail NoPlan { task, pin: core, is_undecided: verdict is :undecided }
+    }
+
     cores[core].add(task.load)
     whole.push(Whole { task: position, core })
     core_count = max(core_count, core + 1)
@@ -58,7 +75,7 @@ fn try_plan(tasks: [Task], order: [Int], available: Int, effort: Size, limit: In
 
   for position in order {
     task = tasks[position]
-    if task.pin is not none { continue }
+    if pins.core_of(position) is not none { continue }
     search = Search { effort }
     if search.first_fit(cores, task.load) is some(core) {
       cores[core].add(task.load)

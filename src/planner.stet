@@ -6,6 +6,7 @@ import ./demand { Core, Load, passes }
 import ./no_room
 import ./offers { Offer }
 import ./pieces { Piece, PieceLimit, Rest, Split, loads_on }
+import ./pins { Pin, Pins }
 import ./total_load { is_too_much }
 import ./workload { CoreCount, Task }
 
@@ -19,8 +20,9 @@ pub data Whole { task: Size, core: Size }
 // Every core from `core_count` on is idle.
 pub data Plan { core_count: Size, whole: List<Whole>, splits: List<Split> }
 
-// There's no room for the task, or else a demand test that might have found some was undecided.
-pub data NoPlan { task: Task, is_undecided: Bool }
+// There's no room for the task, or else a demand test that might have found some was undecided. If
+// it's pinned, only that core was tried.
+pub data NoPlan { task: Task, pin: Pin? = none, is_undecided: Bool }
 
 // The tasks need more time than the cores have, so nothing was searched.
 pub data TooMuchLoad {}
@@ -79,6 +81,7 @@ pub fn plan(
   available: CoreCount,
   effort: Size,
   most_pieces: PieceLimit = 2,
+  pins: Pins = Pins.new(),
 ) -> Plan {
   claim if succeeds { are_among(result.whole, tasks) }
 
@@ -111,7 +114,7 @@ pub fn plan(
   }
 
   // It's the plan of the first try that finds one.
-  spec first = first_found(tasks, available, effort, most_pieces)
+  spec first = first_found(tasks, pins, available, effort, most_pieces)
   claim if succeeds { first == result }
   claim if fails NoPlan { .. } { first is none }
 
@@ -126,15 +129,15 @@ pub fn plan(
 
   var refusal: NoPlan? = none
   for limit in 2..most_pieces + 1 {
-    invariant first_found(tasks, available, effort, limit - 1) is none
+    invariant first_found(tasks, pins, available, effort, limit - 1) is none
 
     for done, order in Order.all {
       invariant every earlier in Order.all[..done] {
-        found_by(tasks, available, effort, limit, earlier) is none
+        found_by(tasks, pins, available, effort, limit, earlier) is none
       }
 
-      proof first_found_stays(tasks, available, effort, limit, most_pieces)
-      return try_plan(tasks, available, effort, limit, order) catch stuck {
+      proof first_found_stays(tasks, pins, available, effort, limit, most_pieces)
+      return try_plan(tasks, pins, available, effort, limit, order) catch stuck {
         // The first try that gave up is the one to report, or else the last in the first order.
         has_given_up = refusal is some(earlier) and earlier.is_undecided
         if not has_given_up and (stuck.is_undecided or order is :densest_first) { refusal = stuck }
@@ -149,44 +152,53 @@ pub fn plan(
 // Allowing more pieces never loses or changes a plan.
 pub proof fn more_pieces_keep_the_plan(
   tasks: [Task],
+  pins: Pins,
   available: CoreCount,
   effort: Size,
   fewer: PieceLimit,
   more: PieceLimit,
 ) {
   require fewer <= more
-  claim if plan(tasks, available, effort, fewer) returns had {
-    (if plan(tasks, available, effort, more) returns found { found == had })
-      and (if plan(tasks, available, effort, more) fails _ { false })
+  claim if plan(tasks, available, effort, fewer, pins) returns had {
+    (if plan(tasks, available, effort, more, pins) returns found { found == had })
+      and (if plan(tasks, available, effort, more, pins) fails _ { false })
   }
 
-  first_found_stays(tasks, available, effort, fewer, more)
+  first_found_stays(tasks, pins, available, effort, fewer, more)
 }
 
 // The plan of the first try that finds one, of those up to this limit.
-pub spec fn first_found(tasks: [Task], available: CoreCount, effort: Size, limit: Int) -> Plan? {
+pub spec fn first_found(
+  tasks: [Task],
+  pins: Pins,
+  available: CoreCount,
+  effort: Size,
+  limit: Int,
+) -> Plan? {
   require limit <= pieces.max_pieces
   decreases limit
 
   if limit < 2 { return none }
-  first_found(tasks, available, effort, limit - 1)
-    else found_by(tasks, available, effort, limit, :densest_first)
-    else found_by(tasks, available, effort, limit, :longest_period_first)
+  first_found(tasks, pins, available, effort, limit - 1)
+    else found_by(tasks, pins, available, effort, limit, :densest_first)
+    else found_by(tasks, pins, available, effort, limit, :longest_period_first)
 }
 
 spec fn found_by(
   tasks: [Task],
+  pins: Pins,
   available: CoreCount,
   effort: Size,
   limit: PieceLimit,
   order: Order,
 ) -> Plan? {
-  if try_plan(tasks, available, effort, limit, order) returns found { return found }
+  if try_plan(tasks, pins, available, effort, limit, order) returns found { return found }
   none
 }
 
 fn try_plan(
   tasks: [Task],
+  pins: Pins,
   available: CoreCount,
   effort: Size,
   limit: PieceLimit,
@@ -198,11 +210,12 @@ fn try_plan(
   }
 
   // An empty core can take any task, so only a pin can call for more cores than there are tasks.
-  highest_pin = tasks.filter_map(task => task.pin).max() else -1
+  highest_pin = pins.highest() else -1
   core_count = min(available, max(tasks.size, highest_pin + 1))
   longest_period = tasks.max_by(task => task.load.period)?.load.period else 1
   var cores = Bins.new(core_count, longest_period)
-  (whole, leftovers) = pack_whole(edit cores, tasks, order.positions(tasks), effort)
+  (whole, leftovers) =
+    pack_whole(edit cores, tasks, pinned_first(order.positions(tasks), pins), effort, pins)
   splits = pack_split(edit cores, leftovers, effort, limit)
 
   // The cores only ever took loads that pass, and they now hold just the plan's pieces.
@@ -210,7 +223,6 @@ fn try_plan(
   Plan { core_count: cores.cores.size, whole, splits }
 }
 
-// Both orders begin with the pinned tasks, in the file's order.
 fn Order.positions(self, tasks: [Task]) -> List<Int> {
   claim is_order(result, tasks)
 
@@ -220,15 +232,15 @@ fn Order.positions(self, tasks: [Task]) -> List<Int> {
     :longest_period_first => positions.sort_by_int(position => -tasks[position].load.period)
   }
 
-  if tasks.any(task => task.pin is not none) {
-    positions.sort_by_int(position => if tasks[position].pin is none {
-      tasks.size
-    } else {
-      position
-    })
-  }
-
   positions
+}
+
+// Moves the pinned tasks to the front, in the file's order. The others keep their order.
+fn pinned_first(take order: List<Int>, pins: Pins) -> List<Int> {
+  if pins.is_empty() { return order }
+  end = order.size
+  order.sort_by_int(position => if pins.core_of(position) is none { end } else { position })
+  order
 }
 
 // The tasks that need the most of the time before their deadlines are the hardest to place. This
@@ -293,6 +305,7 @@ fn pack_whole(
   tasks: [Task],
   order: [Int],
   effort: Size,
+  pins: Pins = Pins.new(),
 ) -> (List<Whole>, List<Task>) {
   proved require is_order(order, tasks), every core in cores.cores { core.loads.is_empty() }
   claim cores.cores.size == old cores.cores.size
@@ -325,7 +338,7 @@ fn pack_whole(
 
     if order.get(done + 4) is some(later) { tasks.prefetch(later) }
     task = tasks[position]
-    if choose_core(edit cores, task, effort) is some(core) {
+    if choose_core(edit cores, task, pins.core_of(position), effort) is some(core) {
       prove every leftover in leftovers {
         not passes(cores.cores[core].loads + [task.load] + [leftover.load])
       } by {
@@ -348,12 +361,13 @@ fn pack_whole(
 
 // Looks for a core to run the task whole. A pinned task can't go anywhere else or be left over, so
 // the try fails unless its own core is shown to take it.
-inline fn choose_core(edit cores: Bins, task: Task, effort: Size) -> Size? {
-  pin = task.pin else return cores.first_fit(task.load, effort)
-  if Search { effort }.fits(edit cores, pin, task.load) { return pin }
+inline fn choose_core(edit cores: Bins, task: Task, pin: Pin?, effort: Size) -> Size? {
+  core = pin else return cores.first_fit(task.load, effort)
+  if Search { effort }.fits(edit cores, core, task.load) { return core }
   fail NoPlan {
     task,
-    is_undecided: cores.cores[pin].verdict_on(task.load, effort) is not :overloaded,
+    pin,
+    is_undecided: cores.cores[core].verdict_on(task.load, effort) is not :overloaded,
   }
 }
 

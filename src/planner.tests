@@ -3,6 +3,7 @@ import ./demand { Core }
 import ./layout { Layout }
 import ./plain { load }
 import ./plain_planner
+import ./workload { Workload }
 
 const effort = 10_000
 
@@ -83,6 +84,7 @@ test "a task isn't split while a core might still take it whole" {
   expect names_by_core(plan(tasks, 2, effort)) == ["a", "b c"]
   expect plan(tasks, 2, 2) fails NoPlan {
     task: Task { load: Load { cost: 6, .. }, .. },
+    pin: none,
     is_undecided: true,
   }
 }
@@ -95,17 +97,17 @@ test "the largest times can be split" {
 }
 
 // Checks the rules against the pieces that are printed and simulated.
-fn expect_rules_kept(tasks: [Task], cores: [List<Piece>], limit: Int) {
+fn expect_rules_kept(given: Workload, cores: [List<Piece>], limit: Int) {
   expect cores.all(on_core => plain.passes(on_core.map(piece => piece.load)))
   for core, on_core in cores { expect on_core.all(piece => piece.core == core) }
   for core, on_core in cores {
-    pinned = tasks.filter(task => task.pin == core)
-    expect on_core.first_items(pinned.size) == pinned.map(task => Piece.whole(task, core))
+    first_rows = pinned_to(given, core).map(task => Piece.whole(task, core))
+    expect on_core.first_items(first_rows.size) == first_rows
   }
 
-  for task in tasks {
+  for position, task in given.tasks {
     own = cores.flat_map(on_core => on_core.filter(piece => piece.name == task.name))
-    if task.pin is some(core) { expect own.size == 1 and own[0].core == core }
+    if given.pins.core_of(position) is some(core) { expect own.size == 1 and own[0].core == core }
     if own is [only] {
       expect only.load == task.load and only.offset == 0 and only.migration == 0
       continue
@@ -142,7 +144,7 @@ test "a plan keeps the rules" {
 
     cores = plain.pieces_by_core(Layout.new(given, found))
     expect cores.size <= given.cores
-    expect_rules_kept(given.tasks, cores, 2)
+    expect_rules_kept(given, cores, 2)
     splits += found.splits.size
   }
 
@@ -162,7 +164,7 @@ test "a higher limit keeps the rules, and never loses or changes a plan" {
       }
 
       if had is none {
-        expect_rules_kept(given.tasks, plain.pieces_by_core(Layout.new(given, found)), limit)
+        expect_rules_kept(given, plain.pieces_by_core(Layout.new(given, found)), limit)
         longer += Int(limit > 2)
         had = found
       }
@@ -509,34 +511,43 @@ test "a split in two gets all of the effort, and is only passed over if it's sti
   expect find_split(edit cores, task, first_split_effort, 3).pieces.size == 3
 }
 
-// Each pin is a task's position, and its core.
-fn pinned(loads: [Load], pins: [(Int, Int)]) -> List<Task> {
-  var tasks = plain.tasks(loads)
-  for (position, core) in pins { tasks[position].pin = core }
-  tasks
+// Each pair is a task's position, and its core.
+fn pinned(pairs: [(Int, Int)]) -> Pins {
+  var pins = Pins.new()
+  for (position, core) in pairs { pins.set(position, core) }
+  pins
+}
+
+fn pinned_to(given: Workload, core: Int) -> List<Task> {
+  List
+    .filled_by(given.tasks.size, position => position)
+    .filter(position => given.pins.core_of(position) == core)
+    .map(position => given.tasks[position])
 }
 
 test "pinned tasks come first on their core, as in the file, and others may join them" {
-  loads = [load(7, 10, 10), load(6, 10, 10), load(1, 10, 10), load(3, 10, 10)]
-  expect names_by_core(plan(pinned(loads, [(2, 0), (3, 0)]), 2, effort)) == ["c d b", "a"]
+  tasks = plain.tasks([load(7, 10, 10), load(6, 10, 10), load(1, 10, 10), load(3, 10, 10)])
+  expect names_by_core(plan(tasks, 2, effort, pins: pinned([(2, 0), (3, 0)]))) == ["c d b", "a"]
 }
 
 test "a pin may be to a higher core than there are tasks" {
-  tasks = pinned([load(1, 2, 2), load(1, 2, 2)], [(0, 3)])
-  expect names_by_core(plan(tasks, each(4, Int.max_value()), effort)) == ["b", "", "", "a"]
+  tasks = plain.tasks([load(1, 2, 2), load(1, 2, 2)])
+  found = plan(tasks, each(4, Int.max_value()), effort, pins: pinned([(0, 3)]))
+  expect names_by_core(found) == ["b", "", "", "a"]
 }
 
 test "a pinned task that its core can't take is neither moved nor split" {
   own = each(load(6, 10, 10), load(3, 5, 100))
-  tasks = pinned([own, own, own], [(0, 1), (1, 1), (2, 1)])
-  expect outcome(() => plan(tasks, 4, effort, each(2, 16)))
-    == :refused(NoPlan { task: tasks[1], is_undecided: false })
+  (tasks, pins) = (plain.tasks([own, own, own]), pinned([(0, 1), (1, 1), (2, 1)]))
+  expect outcome(() => plan(tasks, 4, effort, each(2, 16), pins))
+    == :refused(NoPlan { task: tasks[1], pin: 1, is_undecided: false })
 }
 
 test "it gives up on a pinned task whose test is undecided, though another core is free" {
-  tasks = pinned([load(5, 9, 10), load(6, 12, 12)], [(0, 0), (1, 0)])
-  expect names_by_core(plan(tasks, 2, effort)) == ["a b"]
-  expect outcome(() => plan(tasks, 2, 1)) == :refused(NoPlan { task: tasks[1], is_undecided: true })
+  (tasks, pins) = (plain.tasks([load(5, 9, 10), load(6, 12, 12)]), pinned([(0, 0), (1, 0)]))
+  expect names_by_core(plan(tasks, 2, effort, pins: pins)) == ["a b"]
+  expect outcome(() => plan(tasks, 2, 1, pins: pins))
+    == :refused(NoPlan { task: tasks[1], pin: 0, is_undecided: true })
 }
 
 test "a plan with pins keeps the rules, and a pinned task is only refused if its core's pins clash" {
@@ -550,18 +561,18 @@ test "a plan with pins keeps the rules, and a pinned task is only refused if its
     }
 
     given = plain.with_pins(drawn, edit rng)
-    if given.tasks.all(task => task.pin is none) { continue }
-    found = plan(given.tasks, given.cores, effort, 4) catch e {
-      if e is NoPlan(stuck) and stuck.task.pin is some(core) {
+    if given.pins.is_empty() { continue }
+    found = plan(given.tasks, given.cores, effort, 4, given.pins) catch e {
+      if e is NoPlan(stuck) and stuck.pin is some(core) {
         expect not stuck.is_undecided
-        expect not plain.passes(given.tasks.filter(task => task.pin == core).map(task => task.load))
+        expect not plain.passes(pinned_to(given, core).map(task => task.load))
         clashes += 1
       }
 
       continue
     }
 
-    expect_rules_kept(given.tasks, plain.pieces_by_core(Layout.new(given, found)), 4)
+    expect_rules_kept(given, plain.pieces_by_core(Layout.new(given, found)), 4)
     splits += found.splits.size
   }
 
@@ -581,6 +592,6 @@ test "it agrees with the plain planner when some tasks are pinned" (seed: u64) {
   }
 
   given = plain.with_pins(drawn, edit rng)
-  expect outcome(() => plan(given.tasks, given.cores, allowed, limit))
-    == outcome(() => plain_planner.plan(given.tasks, given.cores, allowed, limit))
+  expect outcome(() => plan(given.tasks, given.cores, allowed, limit, given.pins))
+    == outcome(() => plain_planner.plan(given.tasks, given.cores, allowed, limit, given.pins))
 }

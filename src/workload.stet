@@ -1,21 +1,18 @@
 // Reads the file that says how many cores there are and what the tasks need.
 import ./demand { Load, Ticks, max_ticks }
 import ./names { Name, Names, UniqueNames }
+import ./pins { Pin, Pins, max_pin }
 
 part usual_line
 
 const line_breaks = ascii_set("\r\n")
-const max_pin = 65_535
 
 pub type Overhead = Int where 0 <= it <= max_ticks
 pub type CoreCount = Int where it >= 1
 
-// The core that a task has to run on, whole.
-pub type Pin = Int where 0 <= it <= max_pin
-
 // `migration` is the extra time that each job takes if the task is split.
-pub data Task { name: Name, load: Load, migration: Overhead, pin: Pin? = none }
-pub data Workload { cores: CoreCount, tasks: List<Task>, names: Names }
+pub data Task { name: Name, load: Load, migration: Overhead }
+pub data Workload { cores: CoreCount, tasks: List<Task>, pins: Pins, names: Names }
 
 pub data ParseError { line_number: Int?, message: Text }
 
@@ -30,6 +27,7 @@ pub type Draft {
   migration: Overhead? = none,
   tasks: List<Task> = [],
   own_migrations: List<(Size, Overhead)> = [],
+  pins: Pins = Pins.new(),
   pin_lines: List<PinLine> = [],
   names: UniqueNames = UniqueNames.new(),
   first_error: ParseError? = none,
@@ -89,7 +87,7 @@ pub fn Draft.finish(take self) -> Workload {
     else fail ParseError { line_number: none, message: "a line such as `cores 2` is needed" }
   for edit task in @tasks { task.migration = @migration else 0 }
   for (index, migration) in @own_migrations { @tasks[index].migration = migration }
-  Workload { cores, tasks: take @tasks, names: (take @names).finish() }
+  Workload { cores, tasks: take @tasks, pins: take @pins, names: (take @names).finish() }
 }
 
 fn Draft.read_line(edit self, words: [Str]) {
@@ -111,8 +109,12 @@ fn Draft.read_line(edit self, words: [Str]) {
       stored = @names.add(name) else fail Mistake { message: "there's already a task named {name}" }
       task = parse_task(words[2..])
       if task.migration is some(own) { @own_migrations.push((@tasks.size, own)) }
-      if task.pin is some(pin) { @pin_lines.push(PinLine { line_number: @line_count, pin }) }
-      @tasks.push(Task { name: stored, load: task.load, migration: 0, pin: task.pin })
+      if task.pin is some(pin) {
+        @pins.set(@tasks.size, pin)
+        @pin_lines.push(PinLine { line_number: @line_count, pin })
+      }
+
+      @tasks.push(Task { name: stored, load: task.load, migration: 0 })
     }
     else => fail Mistake {
       message: "expected `cores N`, `migration N` or `task NAME cost N period N`",

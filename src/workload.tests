@@ -116,7 +116,7 @@ test "a pin may be anywhere among a task's fields, and the cores anywhere in the
   fields.insert(each(0..=4), "core {pin}")
   lines = "task core cost 2 period 10\ntask b {fields.join(" ")}\ntask c cost 3 period 10\n"
   given = parse(each("cores 65536\n{lines}", "{lines}cores 65536\n"))
-  expect given.tasks.map(task => task.pin) == [none, pin, none]
+  expect [0, 1, 2].map(task => given.pins.core_of(task)) == [none, pin, none]
   expect spelled(given)[1] == ("b", load(1, 5, 10), 2)
 }
 

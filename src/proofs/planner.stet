@@ -50,17 +50,20 @@ proof fn no_core_is_empty(cores: [Core], load: Load) {
 
 proof fn first_found_stays(
   tasks: [Task],
+  pins: Pins,
   available: CoreCount,
   effort: Size,
   fewer: Int,
   more: Int,
 ) {
   require fewer <= more <= pieces.max_pieces
-  claim if first_found(tasks, available, effort, fewer) is some(had) {
-    first_found(tasks, available, effort, more) == had
+  claim if first_found(tasks, pins, available, effort, fewer) is some(had) {
+    first_found(tasks, pins, available, effort, more) == had
   }
 
   decreases more - fewer
 
-  if fewer < more { first_found_stays(tasks, available, effort, fewer, more - 1) }
+  if fewer < more {
+    first_found_stays(tasks, pins, available, effort, fewer, more - 1)
+  }
 }
