@@ -135,7 +135,13 @@ inline fn placement(plan: Plan, tasks: [Task], split_pieces: [Piece], number: Si
 pub fn Layout.core_count(self) -> Size { @starts.size - 1 }
 pub fn Layout.piece_count(self) -> Size { @rows.size }
 
-pub fn Layout.is_used(self, core: Size) -> Bool { @starts[core] < @starts[core + 1] }
+pub fn Layout.is_used(self, core: Size) -> Bool {
+  // So leaving out the cores that aren't used never hides a piece.
+  claim result == not on_core(@pieces, core).is_empty()
+
+  proof counts_add_up(@pieces, core)
+  @starts[core] < @starts[core + 1]
+}
 
 pub fn Layout.used_core_count(self) -> Size {
   var count = 0

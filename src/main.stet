@@ -8,7 +8,7 @@ import ./assignment
 import ./chart
 import ./layout { Layout }
 import ./output
-import ./pieces { PieceLimit }
+import ./pieces { Piece, PieceLimit }
 import ./planner
 import ./run_list
 import ./simulation
@@ -94,6 +94,15 @@ fn run(options: Options) {
           and shown.pieces == made.pieces(tasks)
           and shown.splits == made.splits
       }
+  }
+
+  // In what's printed, each pinned task is whole, and on the core that was named.
+  claim before print(shown, _, _) {
+    every position, task in shown.given.tasks {
+      if shown.given.pins.core_of(position) is some(core) {
+        shown.pieces.has(Piece.whole(task, core))
+      }
+    }
   }
 
   given = read_workload(options.file)

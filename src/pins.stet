@@ -10,6 +10,10 @@ pub type Pins { cores: List<Pin?> }
 pub fn Pins.new() -> Pins { Pins { cores: [] } }
 
 pub fn Pins.set(edit self, task: Size, core: Pin) {
+  claim every other: Size {
+    @core_of(other) == if other == task { core } else { (old self).core_of(other) }
+  }
+
   @cores.grow_to(task + 1, none)
   @cores[task] = core
 }

@@ -108,6 +108,13 @@ pub fn plan(
     result.core_count <= available and result.stays_on_its_cores()
   }
 
+  // A pinned task is whole, and on its core.
+  claim if succeeds {
+    every task in 0..tasks.size {
+      if pins.core_of(task) is some(core) { result.whole.has(Whole { task, core }) }
+    }
+  }
+
   // No task has more pieces than it may.
   claim if succeeds {
     every split in result.splits { split.pieces.size <= most_pieces }
@@ -209,6 +216,26 @@ fn try_plan(
       and every core in 0..result.core_count { passes(loads_on(result.pieces(tasks), core)) }
   }
 
+  claim if succeeds {
+    every split in result.splits {
+      split.pieces.size <= limit and every core in 0..available {
+        not passes(loads_on(whole_pieces(result.whole, tasks), core) + [split.task.load])
+      }
+    }
+  }
+
+  claim if succeeds {
+    result.core_count <= available
+      and is_permutation(
+        tasks,
+        whole_tasks(result.whole, tasks) + result.splits.map(split => split.task),
+      )
+  }
+
+  claim if succeeds {
+    every task in 0..tasks.size { keeps_pin(result.whole, pins, task) }
+  }
+
   // An empty core can take any task, so only a pin can call for more cores than there are tasks.
   highest_pin = pins.highest() else -1
   core_count = min(available, max(tasks.size, highest_pin + 1))
@@ -216,6 +243,15 @@ fn try_plan(
   var cores = Bins.new(core_count, longest_period)
   (whole, leftovers) =
     pack_whole(edit cores, tasks, pinned_first(order.positions(tasks), pins), effort, pins)
+
+  // A task is only left over if none of the available cores was left out.
+  prove leftovers.is_empty() or core_count == available
+  prove every leftover in leftovers {
+    every core in 0..available {
+      not passes(loads_on(whole_pieces(whole, tasks), core) + [leftover.load])
+    }
+  }
+
   splits = pack_split(edit cores, leftovers, effort, limit)
 
   // The cores only ever took loads that pass, and they now hold just the plan's pieces.
@@ -237,6 +273,8 @@ fn Order.positions(self, tasks: [Task]) -> List<Int> {
 
 // Moves the pinned tasks to the front, in the file's order. The others keep their order.
 fn pinned_first(take order: List<Int>, pins: Pins) -> List<Int> {
+  claim is_permutation(result, old order)
+
   if pins.is_empty() { return order }
   end = order.size
   order.sort_by_int(position => if pins.core_of(position) is none { end } else { position })
@@ -323,6 +361,9 @@ fn pack_whole(
   }
 
   claim if succeeds { result.1.is_empty() or cores.cores.size <= result.0.size }
+  claim if succeeds {
+    every position in order { keeps_pin(result.0, pins, position) }
+  }
 
   var whole = List<Whole>(), leftovers = List<Task>()
   whole.reserve_exact(order.size)
@@ -335,6 +376,7 @@ fn pack_whole(
     invariant every leftover in leftovers { fits_nowhere(cores.cores, leftover.load) }
     invariant cores.cores.sum(core => core.loads.size) == whole.size
     invariant leftovers.is_empty() or cores.cores.size <= whole.size
+    invariant every earlier in order[..done] { keeps_pin(whole, pins, earlier) }
 
     if order.get(done + 4) is some(later) { tasks.prefetch(later) }
     task = tasks[position]
@@ -362,6 +404,15 @@ fn pack_whole(
 // Looks for a core to run the task whole. A pinned task can't go anywhere else or be left over, so
 // the try fails unless its own core is shown to take it.
 inline fn choose_core(edit cores: Bins, task: Task, pin: Pin?, effort: Size) -> Size? {
+  claim cores.cores == old cores.cores
+  claim if succeeds and result is some(found) { can_take(cores.cores, found, task.load) }
+  claim if succeeds and pin is some(named) { result == named }
+
+  // It only says that a pinned task has no room if its core would fail the demand test.
+  claim if fails NoPlan { is_undecided: false, .. } {
+    pin is some(named) and not can_take(cores.cores, named, task.load)
+  }
+
   core = pin else return cores.first_fit(task.load, effort)
   if Search { effort }.fits(edit cores, core, task.load) { return core }
   fail NoPlan {

@@ -9,6 +9,7 @@ spec fn tasks_at(tasks: [Task], positions: [Int]) -> [Task] {
 
 spec fn is_order(order: [Int], tasks: [Task]) -> Bool {
   (every position in order { 0 <= position < tasks.size })
+    and is_permutation(order, range_list(0, tasks.size))
     and is_permutation(tasks, tasks_at(tasks, order))
 }
 
@@ -21,6 +22,11 @@ proof fn positions_are_order(order: [Int], tasks: [Task]) {
     prove range_list(0, tasks.size).map(position => tasks.get(position) else first) == tasks
     prove order.map(position => tasks.get(position) else first) == tasks_at(tasks, order)
   }
+}
+
+spec fn keeps_pin(whole: [Whole], pins: Pins, task: Size) -> Bool {
+  core = pins.core_of(task) else return true
+  whole.has(Whole { task, core })
 }
 
 spec fn is_on_cores(split: Split, count: Int) -> Bool {
