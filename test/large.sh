@@ -64,6 +64,18 @@ awk 'BEGIN {
 [ "$(grep -c '(piece 15), job 0: work' out)" = 100 ]
 check_runs
 
+# Two tasks are pinned to every odd core that a pin can name, and most of the even ones get nothing.
+awk 'BEGIN {
+  for (i = 0; i < 2000; i++) print "task u" i " cost 300000000 period 500000000"
+  for (i = 0; i < 65536; i++) print "task t" i " cost 90000000 period 500000000 core " 65535 - 2 * (i % 32768)
+  print "cores 65536"
+}' > tasks
+"$PROGRAM" tasks --until $until --runs > out
+grep -q '^31,768 cores are not needed\.$' out
+check_runs
+awk 'NR == FNR { if ($7 == "core") pin[$2 ","] = $8; next }
+  /, job / && $4 in pin && $3 != pin[$4] { print "a task left its core: " $0; exit 1 }' tasks out
+
 # A million lines are all counted, from a file or a pipe, whichever ending they have.
 for ending in '\n' '\r\n' '\r'; do
   awk -v ORS="$ending" 'BEGIN {
