@@ -82,6 +82,32 @@ A leftover is split in two if it can be. Otherwise it gets the longest urgent pi
 
 The tasks are tried densest first, and then longest period first. Both orders are tried with a limit of 2 pieces, then with 3, and so on up to `--pieces`. The first plan that's found is printed.
 
+## Pinning a task
+`core N` on a task's line keeps it whole, on that core. examples/pinned.tasks has:
+
+    cores 4
+
+    task returns   cost 14 period 20
+    task ground    cost 8  period 40
+    task imu       cost 1  period 10 deadline 5 core 2
+
+So `tmp/main examples/pinned.tasks --until 0` prints:
+
+    3 tasks with a load of 100.0% on 4 cores, 0 split.
+
+    core  task      offset  cost  deadline  period   load
+       0  returns        0    14        20      20  70.0%
+       0  ground         0     8        40      40  20.0%
+       0  (in all)                                  90.0%
+       2  imu            0     1         5      10  10.0%
+       2  (in all)                                  10.0%
+
+    2 cores are not needed.
+
+Every try begins with the pinned tasks, which are their cores' first rows, in the file's order. The other tasks are then packed and split on all of the cores, and may share one with them. A core that gets nothing has no rows, and the others keep their numbers.
+
+Several tasks may name one core. If they aren't shown to pass the demand test together, there's no plan, even if other cores are free.
+
 ## Input
 It reads the named file, or standard input. A line ends at a line feed, a carriage return, or a carriage return and then a line feed, and a file may mix them. `#` starts a comment, which stops where its line ends. Times are whole numbers up to 10^18, in any one unit.
 
@@ -89,7 +115,7 @@ It reads the named file, or standard input. A line ends at a line feed, a carria
 |-|-|
 | `cores N` | How many identical cores there are. |
 | `migration N` | The extra time that each move of a split task's job takes. It's 0 if it's left out. |
-| `task NAME cost N period N` | A task. Add `deadline N` if it's due before its period ends, and `migration N` if it has its own overhead. |
+| `task NAME cost N period N` | A task. Add `deadline N` if it's due before its period ends, `migration N` if it has its own overhead, and `core N` to pin it. A pin is from 0 to 65535, and less than `cores`. The fields may come in any order. |
 
 | Option | Meaning |
 |-|-|
@@ -103,10 +129,11 @@ It exits with 0 for a plan, 1 if it found none, 2 for bad input, 3 if it found n
 The total load is the sum of cost over period, without migration. If it's more than the number of cores, by however little, the command says that the tasks need more time than the cores have, and exits with 1 without searching. The percentage in that message is rounded, so it may look like an exact fit.
 
 ## What's proved
-These hold for any tasks, any `--effort` and any `--pieces`, in either order, and are about the code that runs, shortcuts included. The claims are beside the code, and the longer arguments are in src/proofs.
+These hold for any tasks and pins, any `--effort` and any `--pieces`, in either order, and are about the code that runs, shortcuts included. The claims are beside the code, and the longer arguments are in src/proofs.
 
 **The plan** (src/planner.stet and src/pieces.stet)
 - **Every core passes the demand test:** in no span of time, however long, is more work due than fits.
+- **A pinned task is whole, and on the core that it names.**
 - **A task is split only when no core can take it whole,** even beside only the whole tasks.
 - **The search for a split only says that there's no room if there's none for two pieces:** no handoff on any pair of cores would pass, beside what's been placed already (src/no_room.stet). Longer splits are greedy, so one may exist that it doesn't find.
 - **Each task is there exactly once,** on cores that exist.
@@ -131,8 +158,9 @@ These hold for any tasks, any `--effort` and any `--pieces`, in either order, an
 ## What's only tested or checked at run time
 - **That there's an answer at all.** The proofs are about the plans and timelines that are returned. That a plan is found, and that the command ends without a crash, are tested.
 - **Which plan is chosen.** The two orders of the tasks, the length and core of each piece, and the task that a refusal names are compared with a plain planner's, at small and large efforts. That includes the shortcut to the longest first piece (src/offers.stet), which is only proved to offer one that fits. That it only gives up on a split that the tests leave open is compared, for two pieces, with trying every pair and every handoff. Longer splits are compared with following the rules tick by tick, which also checks that a small effort never makes it say "no room" for a leftover that those rules would split.
+- **The rest of the rules for pins.** Tests check that pinned tasks are placed first, in the file's order, and that one only has no room if its core's pinned tasks fail the demand test together. That a file with no pins gets the answer that it did before rests on the older tests.
 - **The list that `--runs` prints.** It usually comes from a second simulation, of sixteen cores at once (src/lockstep.stet). That one is tested against the proved one, and checks at run time that no run is too late for its job's deadline. Merging the cores' runs is tested too.
-- **Reading and writing text.** That's reading the file, with any mix of line endings, refusing a repeated name, and going through the layout to turn its pieces, steps, totals and runs into lines, including the choice between `#` and `+`.
+- **Reading and writing text.** That's reading the file, with any mix of line endings, refusing a repeated name or a pin to a core that isn't there, and going through the layout to turn its pieces, steps, totals and runs into lines, including the choice between `#` and `+`.
 
 The tests try both sides of the limits at which a fast path hands over to a slower one: 12 and 65,536 loads on a core, periods and horizons of 2^47, a first piece's eighth undecided test, cores of 3 and 7 pieces in `--runs`, and runs that end near 2^31. test/limits.sh tries the main ones with the built program. One limit is too large to try, which is that of 2^30 pieces in `--runs`. Only its highest piece number is tried, in one lane.
 
