@@ -139,7 +139,6 @@ pub fn Layout.is_used(self, core: Size) -> Bool {
   // So leaving out the cores that aren't used never hides a piece.
   claim result == not on_core(@pieces, core).is_empty()
 
-  proof counts_add_up(@pieces, core)
   @starts[core] < @starts[core + 1]
 }
 

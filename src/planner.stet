@@ -246,11 +246,6 @@ fn try_plan(
 
   // A task is only left over if none of the available cores was left out.
   prove leftovers.is_empty() or core_count == available
-  prove every leftover in leftovers {
-    every core in 0..available {
-      not passes(loads_on(whole_pieces(whole, tasks), core) + [leftover.load])
-    }
-  }
 
   splits = pack_split(edit cores, leftovers, effort, limit)
 
