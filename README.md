@@ -129,31 +129,32 @@ It exits with 0 for a plan, 1 if it found none, 2 for bad input, 3 if it found n
 The total load is the sum of cost over period, without migration. If it's more than the number of cores, by however little, the command says that the tasks need more time than the cores have, and exits with 1 without searching. The percentage in that message is rounded, so it may look like an exact fit.
 
 ## What's proved
-These hold for any tasks and pins, any `--effort` and any `--pieces`, in either order, and are about the code that runs, shortcuts included. The claims are beside the code, and the longer arguments are in src/proofs.
+These hold for any tasks and pins, any `--effort` and any `--pieces`, and are about the code that runs, shortcuts included. They start from the tasks as they were read, and stop short of the text: reading the file, printing the answer, and choosing a refusal's message and exit code are only tested. The claims are beside the code, and the longer arguments are in src/proofs.
 
 **The plan** (src/planner.stet and src/pieces.stet)
 - **Every core passes the demand test:** in no span of time, however long, is more work due than fits.
 - **A pinned task is whole, and on the core that it names.**
 - **A task is split only when no core can take it whole,** even beside only the whole tasks.
-- **The search for a split only says that there's no room if there's none for two pieces:** no handoff on any pair of cores would pass, beside what's been placed already (src/no_room.stet). Longer splits are greedy, so one may exist that it doesn't find.
+- **The search for a split only finds "no room" if no split in two would fit:** no urgent first piece and remainder would pass on any pair of cores, beside what's been placed already (src/no_room.stet). A longer split may still exist, and so may a plan that places the earlier tasks differently.
 - **Each task is there exactly once,** on cores that exist.
 - **A split task's pieces add up** exactly to its cost plus one migration overhead for each move. There are no more of them than `--pieces` allows, and each has some of the task's own work.
 - **The pieces are all on different cores, and their turns never overlap.** A turn lasts from a piece's release to its deadline. Each begins as the one before ends, the last ends at the task's deadline, and every piece but the last is urgent.
 - **Allowing more pieces never loses or changes a plan.** The planner returns the plan of the first try that finds one.
-- **The layout that's printed and simulated has just the plan's pieces,** each with its task, core, offset, migration and load (src/layout.stet and src/main.stet).
+- **The pieces that are passed on to be printed and simulated are just the plan's,** each with its task, core, offset, migration, cost, deadline and period (src/layout.stet and src/main.stet). The percentages in the `load` column are rounded, and only tested.
 
 **The total load** (src/planner.stet and src/total_load.stet)
-- **The planner refuses the tasks for their load exactly when it's more than the cores,** with no rounding. It then doesn't search, give up or name a task. Turning that refusal into its message and exit code is only tested.
+- **The planner refuses the tasks for their load exactly when it's more than the cores,** with no rounding. It then doesn't search, give up or name a task.
 - **No schedule could run such tasks:** in some span, more work is due than all of the cores can do.
 
 **The demand test** (src/demand.stet, src/bins.stet and src/sieve.stet)
 - **It's never wrong,** though it skips checkpoints, and may be undecided.
-- **The quick test of a core accepts just the loads that the plain one does** with the same effort. A core that the sieve rules out really has no room. So the search for a core finds the first that the plain test would accept.
+- **Its quick form accepts just what the plain one does,** at the same effort. So the search for a core finds the lowest-numbered one that the plain test would accept. A core that's ruled out without a test really has no room.
 
 **The timeline** (src/timeline.stet, src/simulation.stet and src/chart.stet)
 - **Every job gets all of its time,** migration included, within its turn, and no tick runs two pieces of a split task. That's proved of a timeline that's defined tick by tick from 0, so it covers the jobs that are never simulated.
-- **The simulation of a single core gives just that timeline's runs.** Where each step of the chart covers a whole turn of all of a core's pieces, it may jump ahead, to a time by which every earlier job has finished. The jump falls short of its aim by less than a hyperperiod, which is the least common multiple of the core's periods. That it aims near the end, and usually gets closer than that, is only tested.
-- **The chart's totals, and the steps in which it has each piece working or migrating, are that timeline's,** whether or not the simulation jumped.
+- **The simulation behind the chart follows that timeline in every tick.** The list that `--runs` prints usually comes from another simulation, which is only tested.
+- **The chart has that timeline's totals of work and migration, and its steps in which each piece works or migrates.** That holds even when the chart saves time by jumping ahead, as it may if its steps are long.
+- **A jump lands less than a hyperperiod before its aim.** A hyperperiod is the least common multiple of the core's periods. That it aims near the end, and usually lands closer than that, is only tested.
 
 ## What's only tested or checked at run time
 - **That there's an answer at all.** The proofs are about the plans and timelines that are returned. That a plan is found, and that the command ends without a crash, are tested.
