@@ -1,5 +1,48 @@
 # Reviews
 
+## 2027-01-08, a second review, at 81d7abf
+I looked where the review below didn't, and found no wrong answer, lost output or panic. There's one more bug about time. This one needs no options, and no full processor.
+
+### Bug: 2,000 tasks that leave half of the cores idle take over three minutes, in nanoseconds
+This writes 2,000 tasks that load 32 cores to 47%. Their costs are from 1 µs to 5 ms, their periods are whole milliseconds from 10 ms to a minute, and each is due at 90% of its period. `unit` is the number of ticks in a microsecond.
+
+    awk -v seed=2 -v n=2000 -v unit=1000 '
+      function r() { seed = seed * 16807 % 2147483647; return seed / 2147483647 }
+      BEGIN {
+        print "cores 32"
+        for (i = 0; i < n; i++) {
+          p = 1000 * unit * int(10 * 6000 ^ r()); c = unit * int(5000 ^ r())
+          printf "task t%d cost %d period %.0f deadline %.0f\n", i, c, p, p * 9 / 10
+        }
+      }' > roomy.tasks
+
+| Input | What it did | Time |
+|-|-|-|
+| as above, in nanoseconds | a plan with no splits, and 16 cores not needed | **201 s** |
+| `unit=1`, the same tasks in microseconds | put every task on the same core as above | 2.5 s |
+| nanoseconds, with `--effort 20000` | a plan with no splits, and 16 cores not needed | 5 s |
+| `seed=1 n=3000` | a plan with no splits, and 11 cores not needed | **305 s** |
+| `seed=1 n=3000 unit=1` | the same counts | 5 s |
+
+It prints nothing while it works. The program from before pins (72a847e) takes as long on the first file, and prints the same.
+
+**The right answer** is the same plan, in seconds. README.md allows times "in any one unit", and the microsecond file shows that this plan doesn't need minutes. README.md does warn that tests of "a nearly full core" are much slower beyond 2^47 ticks. But a user whose processor is half empty, and whose longest period is under 2^36 ticks, can't tell that this means them. Its only advice on `--effort` is to raise it.
+
+It isn't rare when there are thousands of tasks with fine ticks and early deadlines. Of 1,000 drawn sets with up to 3,000 tasks and the default options, 12 took over 15 s, four at a time. Seven of those 12 were at most 80% full.
+
+### For the owner to decide
+- **After a bad line, it still reads all of its input before it reports the mistake.** NOTES.md says that "reading stops" there, which is only true of the parsing. `yes | tmp/main` was still silent when I stopped it after 5 s, and someone who types the tasks sees nothing until Ctrl-D.
+- **One byte that isn't UTF-8 refuses the file with no line number,** even in a comment, such as `# café` saved as Latin-1. It also hides a mistake on an earlier line.
+
+### What I tried
+- **14,500 drawn files with many cores or crowded ones:** up to 700 cores, or about 70 tasks to a core, with pins, up to 5 pieces, efforts from 0 to a million, and periods around 2^15, 2^24, 2^32, 2^47 and 10^18. In the 9,884 plans, the pieces added up, the pins were kept, each piece's `load` was right, and every run matched a separate simulator's. I didn't check the choice of plan, or the refusals, against a model.
+- **Threads:** each of those files gave the same bytes with `STET_CORES=1` as with one of 2, 3, 7 and 32.
+- **The ticket's promise about files with no pins:** each such file gave the same output, message and exit code as 72a847e does. The three files of `bench/loads.sh` take the same time, to about 2%.
+- **Changing one thing in 19,766 small sets that had a plan:** one more core, no migration overhead, a unit a million times finer, and pinning one or all of the whole tasks where they already were. None lost its plan.
+- **Slow and interrupted streams:** input that comes a few bytes at a time with mixed line endings, pipes that don't block, a terminal, a stalled reader of `--runs` (memory stays at 10 MB), and stopping and continuing the process. A limit on the output's size exits with 4.
+- **A file that changes while it's read:** one that's renamed over is read as it was, and one that's rewritten is refused.
+- **Arguments and text:** repeated and misspelled options, two files, odd file names, numbers such as `+5`, `1_0` and `5ms`, and names with wide, joined or invisible characters.
+
 ## 2027-01-08, at f7e3c1d
 I found no wrong answer, lost output or panic. There's one bug, and it's about time.
 
