@@ -1,8 +1,7 @@
 # Notes
 
 ## Open questions about the spec
-- What if the tasks that are pinned to one core don't pass the demand test together? For now there's no plan, since rules 1 and 11 leave none. The message names the first pinned task in the file that isn't shown to fit beside the earlier ones. The exit code is 1, or 3 if that task's test was undecided.
-- May the message for an unknown field list `core`? For now it still says "expected cost, period, deadline or migration", since a file with no pins has to get the same answer as before.
+None.
 
 ## Rules that must always hold
 1. Every core in a plan that I'm given passes the demand test: it never has more work due than it has had time for.
@@ -16,11 +15,13 @@
 9. No task has more pieces than `--pieces` allows.
 10. Allowing more pieces never loses or changes a plan that I had.
 11. In every plan that I'm given, a pinned task is whole, and on the core that I named.
-12. A file with no pins gets the same answer as it did before there were pins, and is no slower.
+12. A file with no pins gets the same answer as it did before there were pins, and is no slower. Only how bad input is refused has changed.
+13. If the tasks that are pinned to one core aren't shown to pass the demand test together, there's no plan.
 
 ## Other rules that a user would notice
 - A try begins with the pinned tasks on their cores, in the file's order. It packs the other tasks whole, and then splits the leftovers, both in one order and on all of the cores. The first order is densest first, which is by cost over deadline, with ties in the file's order. The second is longest period first, with ties as in the first.
 - Both orders are tried with a limit of 2 pieces, then both with 3, and so on up to `--pieces`. The first plan that's found is printed. A try that gives up doesn't stop the later ones.
+- If a core's pinned tasks leave no plan, the message names the first in the file that isn't shown to fit beside the earlier ones. The exit code is 1, or 3 if that task's test was undecided.
 - Each whole task that isn't pinned goes on the lowest-numbered core that's shown to take it. Cores and jobs are numbered from 0.
 - A leftover is split in two if it can be. Its first piece is then the longest that a core is shown to take, provided that another core can take the remainder.
 - If it can't be, and the limit allows another piece, it gets the longest urgent piece that any core is shown to take, on the lowest-numbered core in a tie. What's left is split in the same way, among the cores that have no piece of this task. That piece is never taken back, even if its core was the only one that could have run the remainder.

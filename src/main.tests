@@ -479,6 +479,25 @@ test "there's no plan unless a core's pinned tasks are shown to fit together" wi
   })
 }
 
+test "pinned tasks can clash over their deadlines alone" with scenarios {
+  input = "cores 3\ntask a cost 3 period 10 deadline 4 core 1\n"
+    + "task b cost 3 period 10 deadline 5 core 1\n"
+  with_tool(() => {
+    expect run_command("--until 0", input: input) == refusal(
+      1,
+      "no plan found: there's no room for b, which is pinned to core 1 "
+        + "(2 tasks with a load of 60.0% on 3 cores)",
+    )
+  })
+}
+
+test "an unknown field is told all of the known ones" with scenarios {
+  with_tool(() => {
+    expect run_command("", input: "cores 2\ntask a cost 6 period 10 cpu 1\n")
+      == refusal(2, "line 2: expected cost, period, deadline, migration or core, not cpu")
+  })
+}
+
 test "a file may have no tasks" with scenarios {
   stdout = "0 tasks with a load of 0.0% on 2 cores, 0 split.\n\n2 cores are not needed.\n"
   with_tool(() => {

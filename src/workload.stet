@@ -131,7 +131,9 @@ fn parse_task(words: [Str]) -> DraftTask {
       "cost" | "period" | "deadline" => (1, max_ticks)
       "migration" => (0, max_ticks)
       "core" => (0, max_pin)
-      else => fail Mistake { message: "expected cost, period, deadline or migration, not {field}" }
+      else => fail Mistake {
+        message: "expected cost, period, deadline, migration or core, not {field}",
+      }
     }
 
     if fields.has(field) { fail Mistake { message: "{field} is given twice" } }

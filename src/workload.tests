@@ -93,7 +93,7 @@ test complaint {
   "cores 1 2"                         => "1: expected `cores N`, `migration N` or `task NAME cost N period N`"
   "task a\u{1b} cost 1 period 1"      => "1: a task's name can't have control characters"
   "task a cost 1 period 1\ntask a cost 1 period 1" => "2: there's already a task named a"
-  "task a price 1"                    => "1: expected cost, period, deadline or migration, not price"
+  "task a price 1"                    => "1: expected cost, period, deadline, migration or core, not price"
   "task a cost 1 cost 1"              => "1: cost is given twice"
   "task a cost 1 period"              => "1: period needs a number"
   "task a period 1"                   => "1: the task needs a cost"
