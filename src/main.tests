@@ -557,6 +557,49 @@ test "a carriage return counts as a line's end, and isn't a space" with scenario
   })
 }
 
+const hidden_break = "the comment has a line break other than a line feed or a carriage return"
+
+test "a comment with another kind of line break in it is refused" with scenarios {
+  (input, line) = each(
+    ("cores 1\ntask a cost 6 period 10\n# note\u{2028}task b cost 6 period 10\n", 3),
+    ("cores 2\r\ntask a cost 6 period 10 # lidar\u{85}task b cost 6 period 10\r\n", 2),
+    ("cores 1\rtask a cost 6 period 10\r\r# the end\u{2029}", 4),
+    ("cores 2\n# page one\u{c}task a cost 6 period 10\ntask b cost x period 10\n", 2),
+  )
+
+  with_tool(() => {
+    write_file("pasted", input)
+    expect run_command("pasted") == refusal(2, "line {line}: {hidden_break}")
+    expect run_command("--until 0", input: input) == refusal(2, "line {line}: {hidden_break}")
+  })
+}
+
+test "an earlier pin to a core that isn't there is reported before such a comment" with scenarios {
+  input = "cores 2\ntask a cost 6 period 10 core 2\n# note\u{b}task b cost 6 period 10\n"
+  with_tool(() => {
+    expect run_command("", input: input)
+      == refusal(2, "line 2: there's no core 2, since the cores are numbered from 0 to 1")
+  })
+}
+
+test "a comment may have any other character, and a form feed outside one is a space"
+    with scenarios {
+  input = "cores 1\n# times in µs…\tÅ \u{2027} ą\n\u{c}\ntask a cost 6 period 10 # café\n"
+    + "task b cost 3 period 10\n"
+  stdout = """
+    2 tasks with a load of 90.0% on 1 core, 0 split.
+
+    core  task      offset  cost  deadline  period   load
+       0  a              0     6        10      10  60.0%
+       0  b              0     3        10      10  30.0%
+       0  (in all)                                  90.0%
+
+    """
+  with_tool(() => {
+    expect run_command("--until 0", input: input) == CommandResult { stdout }
+  })
+}
+
 // Ends each line with one of the endings.
 fn with_endings(lines: [Text], endings: [Str], edit rng: random.Rng) -> Text {
   var text = ""
