@@ -80,6 +80,52 @@ test "nothing but a line feed or a carriage return ends a line" {
   expect complaint("# a{other}b\ncores 1\ncores 1") == "3: cores is given twice"
 }
 
+// An editor may start a new line at any of Unicode's mandatory breaks.
+fn as_an_editor_shows(text: Str) -> Text {
+  var shown = ""
+  for c in text.chars {
+    shown.push_char(if Int(c) is 0xa..=0xd | 0x85 | 0x2028 | 0x2029 { '\n' } else { c })
+  }
+
+  shown
+}
+
+test "no character in a comment hides a task, and only one that would is refused" {
+  (before, after) = each(("#", ""), ("task a cost 1 period 9 # é#", " # ‧"))
+  for code in 0..0x3100 {
+    c = Char.of(u32(code)) else panic("it's no surrogate")
+    text = "cores 1\n{before}{c}task b cost 1 period 9{after}\n"
+    seen = spelled(parse(as_an_editor_shows(text)))
+    given = parse(text) catch e {
+      expect seen.any(task => task.0 == "b") and c is not '\n' | '\r'
+      expect e.line_number == 2 and e.message.contains("line break")
+      continue
+    }
+
+    expect spelled(given) == seen
+  }
+}
+
+test "a file that's accepted has every task that an editor shows" (seed: u64) {
+  var rng = random.new(seed)
+  breaks = ["\n", "\r", "\r\n", "\u{b}", "\u{c}", "\u{85}", "\u{2028}", "\u{2029}"]
+  for _ in 0..20 {
+    var text = "cores 1\n", count = 0
+    for _ in 0..4 {
+      if rng.chance(0.6) {
+        text.add("task t{count} cost 1 period 9")
+        count += 1
+      }
+
+      text.add(["", "#", " # é", "# " + "note ".repeat(rng.below(30))][rng.below(4)])
+      text.add(breaks[rng.below([3, breaks.size][rng.below(2)])])
+    }
+
+    given = parse(text) catch _ { continue }
+    expect given.tasks.size == count
+  }
+}
+
 test "migration is free unless it's declared" {
   expect parse("cores 1\ntask a cost 1 period 1").tasks[0].migration == 0
 }
