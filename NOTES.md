@@ -17,6 +17,7 @@ None.
 11. In every plan that I'm given, a pinned task is whole, and on the core that I named.
 12. A file with no pins gets the same answer as it did before there were pins, and is no slower. Only how bad input is refused has changed.
 13. If the tasks that are pinned to one core aren't shown to pass the demand test together, there's no plan.
+14. A comment never hides a task behind U+000B, U+000C, U+0085, U+2028 or U+2029.
 
 ## Other rules that a user would notice
 - A try begins with the pinned tasks on their cores, in the file's order. It packs the other tasks whole, and then splits the leftovers, both in one order and on all of the cores. The first order is densest first, which is by cost over deadline, with ties in the file's order. The second is longest period first, with ties as in the first.
@@ -38,5 +39,6 @@ None.
 - No `--until` is refused for being slow.
 - A task's name is one word, and is used once. Names are compared byte by byte, so `é` spelled in two ways is two tasks.
 - A cost above the deadline is bad input, and so is a deadline that's later than the period. A file with no tasks gets an empty plan.
+- If a line's comment has a line break, that's its mistake, whatever comes before the comment. Nothing is read from the line, so it doesn't count as giving `cores`.
 - Reading stops at a line that has a mistake of its own. An earlier pin to a core that I don't have is reported instead, if `cores` has been read by then.
 - When there's no plan, nothing goes to standard output. Unless the load is more than the cores, the message names a task. If any try gave up, it's the task of the first that did, and the exit code is 3. Otherwise it's the one at which the first order stopped with the highest limit.

@@ -48,14 +48,32 @@ pub fn Draft.add(edit self, lines: Str) {
     @line_count += 1
     at = @read_usual_line(text.bytes, at) else {
       (line, _) = text[at..].cut_in(line_breaks)
-      (content, _comment) = line.cut('#')
-      @read_line(content.words().list()) catch mistake {
+      @read_line(words_of(line)) catch mistake {
         @first_error = ParseError { line_number: @line_count, message: mistake.message }
       }
 
       after_ending(text.bytes, at + line.size) else text.size
     }
   }
+}
+
+// The words before any comment.
+fn words_of(line: Str) -> List<Str> {
+  (content, comment) = line.cut('#')
+  if comment is some(text) and has_other_break(text.bytes) {
+    fail Mistake {
+      message: "the comment has a line break other than a line feed or a carriage return",
+    }
+  }
+
+  content.words().list()
+}
+
+// These don't end a line here, but an editor may show what follows one as a line of its own.
+fn has_other_break(text: [u8]) -> Bool {
+  text.find_in(ascii_set("\u{b}\u{c}")) is not none
+    or (not text.is_ascii()
+      and ["\u{85}", "\u{2028}", "\u{2029}"].any(other => text.contains(other)))
 }
 
 // A line ends at LF, at CR LF, or at CR alone. If one ends here, this returns where the next

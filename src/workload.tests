@@ -77,7 +77,19 @@ test "a usual line is read as any other is, even with a slip in it" (seed: u64) 
 
 test "nothing but a line feed or a carriage return ends a line" {
   other = each("\u{0}", "\u{b}", "\u{c}", "\u{1e}", "\u{85}", "\u{2028}", "\u{2029}")
-  expect complaint("# a{other}b\ncores 1\ncores 1") == "3: cores is given twice"
+  expect complaint("cores 1{other}cores 1").starts_with("1: expected `cores N`")
+  expect complaint("# a{other}b\ncores 1\ncores 1")
+    == if other is "\u{0}" | "\u{1e}" {
+      "3: cores is given twice"
+    } else {
+      "1: the comment has a line break other than a line feed or a carriage return"
+    }
+}
+
+test "nothing is read from a line whose comment is refused" {
+  expect complaint("task a cost 1 #\u{c}period 9").starts_with("1: the comment has a line break")
+  expect complaint("task a cost 1 period 9 core 2\ncores 2 #\u{c}")
+    .starts_with("2: the comment has a line break")
 }
 
 // An editor may start a new line at any of Unicode's mandatory breaks.
