@@ -517,6 +517,16 @@ test "bad input exits with 2" with scenarios {
   })
 }
 
+test "a byte that isn't UTF-8 is a mistake of its own line, even in a comment" with scenarios {
+  latin_1 = concat(["# times in ", [u8(0xb5)], "s\ntask a cost 6 period 10\n"])
+  with_tool(() => {
+    expect run_command("", input: concat(["cores 1\n", latin_1]))
+      == refusal(2, "line 2: the input isn't UTF-8")
+    expect run_command("", input: concat(["cores x\n", latin_1]))
+      == refusal(2, "line 1: cores has to be a whole number from 1 to {Int.max_value()}, not x")
+  })
+}
+
 test "a file is read in parts, whatever the length of its lines" with scenarios {
   padding = "# é\n".repeat(5000) + "#" + "é".repeat(50_000) + "\n"
   with_tool(() => {
