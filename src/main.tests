@@ -648,6 +648,81 @@ test "every task and every line is counted, whichever endings a file has" (seed:
   })
 }
 
+// A line that's wrong in any file, and what's said of it.
+fn bad_line(edit rng: random.Rng) -> (List<u8>, Text) {
+  not_utf8: List<List<u8>> = [
+    [0xb5],
+    [0xc3],
+    [0xe2, 0x80],
+    [0xc0, 0x8a],
+    [0xed, 0xa0, 0x80],
+    [0xf4, 0x90, 0x80, 0x80],
+  ]
+  (before, after) = [
+    ("", ""),
+    ("# é ", "s"),
+    ("task x", " cost 1 period 9"),
+    ("task x cost 1 period 9", ""),
+    ("cores 2 #", ""),
+    ("oops #\u{2028}", ""),
+  ][rng.below(6)]
+
+  match rng.below(4) {
+    0 => (concat(["task x"]), "the task needs a cost")
+    1 => (concat(["cores 2 # a\u{2028}b"]), hidden_break)
+    else => (concat([before, not_utf8[rng.below(not_utf8.size)], after]), "the input isn't UTF-8")
+  }
+}
+
+data BadFile { input: List<u8>, refusal: CommandResult }
+
+// Draws a file a line at a time, and works out its refusal from what each line was drawn to be.
+fn bad_file(edit rng: random.Rng) -> BadFile {
+  var input = concat([["", "\u{feff}"][rng.below(2)]]), first: Text? = none
+  var has_cores = false, bad_pin: Int? = none
+  count = rng.between(1, 9)
+  for number in 1..=count {
+    var mistake: Text? = none
+    match if number == count { 0 } else { rng.below(7) } {
+      0 => {
+        (line, message) = bad_line(edit rng)
+        input.extend(line)
+        mistake = "line {number}: {message}"
+      }
+      1 | 2 if not has_cores => {
+        input.extend("cores 2")
+        has_cores = true
+      }
+      3 => {
+        input.extend("task t{number} cost 1 period 9 core 2")
+        bad_pin = bad_pin else number
+      }
+      4 => input.extend("# " + "é".repeat(rng.below([5, 50_000][rng.below(2)])))
+      else => input.extend("task t{number} cost 1 period 9")
+    }
+
+    input.extend(["\n", "\r\n", "\r"][rng.below(3)])
+    if has_cores and bad_pin is some(line) {
+      mistake = "line {line}: there's no core 2, since the cores are numbered from 0 to 1"
+    }
+
+    first = first else mistake
+  }
+
+  input.extend("oops")
+  BadFile { input, refusal: refusal(2, first else panic("the last line is bad")) }
+}
+
+test "the first mistake is reported with its line, whatever its kind" (seed: u64) with scenarios {
+  var rng = random.new(seed)
+  drawn = bad_file(edit rng)
+  with_tool(() => {
+    write_file("drawn", drawn.input)
+    expect run_command("drawn") == drawn.refusal
+    expect run_command("", input: drawn.input) == drawn.refusal
+  })
+}
+
 test "an ending counts once, wherever a read stops" with scenarios {
   (endings, per_repeat) = each(("\r\n", 1), ("\r", 1), ("\r\r\n\n", 3))
   text = " ".repeat(each(0..4)) + endings.repeat(100_000) + "task a"
