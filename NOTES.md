@@ -39,6 +39,6 @@ None.
 - No `--until` is refused for being slow.
 - A task's name is one word, and is used once. Names are compared byte by byte, so `é` spelled in two ways is two tasks.
 - A cost above the deadline is bad input, and so is a deadline that's later than the period. A file with no tasks gets an empty plan.
-- If a line's comment has a line break, that's its mistake, whatever comes before the comment. Nothing is read from the line, so it doesn't count as giving `cores`.
+- If a line has several mistakes, a byte that isn't UTF-8 is reported first, and then a line break in its comment. Nothing is read from such a line, so it doesn't count as giving `cores`.
 - Reading stops at a line that has a mistake of its own. An earlier pin to a core that I don't have is reported instead, if `cores` has been read by then.
 - When there's no plan, nothing goes to standard output. Unless the load is more than the cores, the message names a task. If any try gave up, it's the task of the first that did, and the exit code is 3. Otherwise it's the one at which the first order stopped with the highest limit.

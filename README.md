@@ -109,7 +109,7 @@ Every try begins with the pinned tasks, which are their cores' first rows, in th
 Several tasks may name one core. If they aren't shown to pass the demand test together, there's no plan, even if other cores are free.
 
 ## Input
-It reads the named file, or standard input. A line ends at a line feed, a carriage return, or a carriage return and then a line feed, and a file may mix them. `#` starts a comment, which stops where its line ends. A comment that has U+000B, U+000C, U+0085, U+2028 or U+2029 in it is refused, even at its end, since some editors show those as line breaks and a task after one would be lost. Times are whole numbers up to 10^18, in any one unit.
+It reads the named file, or standard input. A byte that isn't UTF-8 is a mistake of its line, even in a comment. A line ends at a line feed, a carriage return, or a carriage return and then a line feed, and a file may mix them. `#` starts a comment, which stops where its line ends. A comment that has U+000B, U+000C, U+0085, U+2028 or U+2029 in it is refused, even at its end, since some editors show those as line breaks and a task after one would be lost. Times are whole numbers up to 10^18, in any one unit.
 
 | Line | Meaning |
 |-|-|

@@ -53,15 +53,9 @@ fn read_in_parts(file: cli.FileOrDash?, add: fn([u8])) {
 }
 
 fn read_workload(file: cli.FileOrDash?) -> workload.Workload {
-  var draft = workload.Draft.new(), is_utf8 = true
-  read_in_parts(file, lines => {
-    if lines.utf8() is some(text) { draft.add(text) } else { is_utf8 = false }
-  }) catch e {
+  var draft = workload.Draft.new()
+  read_in_parts(file, lines => draft.add(lines)) catch e {
     fail Failure { exit: :bad_input, message: "{e}" }
-  }
-
-  if not is_utf8 {
-    fail Failure { exit: :bad_input, message: "the input isn't UTF-8" }
   }
 
   draft.finish() catch e {

@@ -508,7 +508,7 @@ test "a file may have no tasks" with scenarios {
 test "bad input exits with 2" with scenarios {
   with_tool(() => {
     write_file("binary", [u8(0xff)])
-    expect run_command("binary") == refusal(2, "the input isn't UTF-8")
+    expect run_command("binary") == refusal(2, "line 1: the input isn't UTF-8")
     expect run_command("x") == refusal(2, "\"x\": no such file or folder")
     expect run_command("", input: "\ntask a") == refusal(2, "line 2: the task needs a cost")
     expect run_command("", input: "") == refusal(2, "a line such as `cores 2` is needed")
@@ -534,7 +534,9 @@ test "a file is read in parts, whatever the length of its lines" with scenarios 
     expect run_command("", input: padding + "task a")
       == refusal(2, "line 5002: the task needs a cost")
     write_file("binary", concat(["task a\n", padding, [u8(0xff)]]))
-    expect run_command("binary") == refusal(2, "the input isn't UTF-8")
+    expect run_command("binary") == refusal(2, "line 1: the task needs a cost")
+    write_file("binary", concat([padding, [u8(0xff)]]))
+    expect run_command("binary") == refusal(2, "line 5002: the input isn't UTF-8")
   })
 }
 

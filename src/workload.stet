@@ -40,27 +40,29 @@ pub fn Draft.new() -> Draft { Draft {} }
 
 // Reads the next part of the file, which has to stop after a line's whole ending, unless it's the
 // last.
-pub fn Draft.add(edit self, lines: Str) {
-  mark = if @line_count == 0 { "\u{feff}" } else { "" }
-  text = lines.trim_prefix(mark).trim_prefix(mark)
+pub fn Draft.add(edit self, lines: [u8]) {
+  text = if @line_count == 0 { without_mark(without_mark(lines)) } else { lines }
   var at: Size = 0
   while at < text.size and @first_error is none {
     @line_count += 1
-    at = @read_usual_line(text.bytes, at) else {
+    at = @read_usual_line(text, at) else {
       (line, _) = text[at..].cut_in(line_breaks)
       @read_line(words_of(line)) catch mistake {
         @first_error = ParseError { line_number: @line_count, message: mistake.message }
       }
 
-      after_ending(text.bytes, at + line.size) else text.size
+      after_ending(text, at + line.size) else text.size
     }
   }
 }
 
+fn without_mark(bytes: [u8]) -> [u8] { bytes.strip_prefix("\u{feff}") else bytes }
+
 // The words before any comment.
-fn words_of(line: Str) -> List<Str> {
-  (content, comment) = line.cut('#')
-  if comment is some(text) and has_other_break(text.bytes) {
+fn words_of(line: [u8]) -> List<Str> {
+  text = line.utf8() else fail Mistake { message: "the input isn't UTF-8" }
+  (content, comment) = text.cut('#')
+  if comment is some(note) and has_other_break(note.bytes) {
     fail Mistake {
       message: "the comment has a line break other than a line feed or a carriage return",
     }
