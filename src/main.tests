@@ -527,6 +527,15 @@ test "a byte that isn't UTF-8 is a mistake of its own line, even in a comment" w
   })
 }
 
+test "a bad line is reported as soon as it's typed" with scenarios {
+  with_tool(() => {
+    process = start_command("")
+    process.type_text("oops\n")
+    expect process.wait_for_exit(1m) == 2
+    expect process.stderr().starts_with("coresplit: line 1: expected `cores N`")
+  })
+}
+
 test "a file is read in parts, whatever the length of its lines" with scenarios {
   padding = "# é\n".repeat(5000) + "#" + "é".repeat(50_000) + "\n"
   with_tool(() => {

@@ -30,6 +30,10 @@ printf 'task d cost 1 period 10\n' >> tasks
 expect_exit 1 "$PROGRAM" < tasks
 expect_text err 'the tasks need more time than the cores have'
 
+# The input never ends.
+yes | expect_exit 2 timeout 20 "$PROGRAM"
+expect_text err 'line 1: expected `cores N`'
+
 expect_exit 2 "$PROGRAM" missing
 expect_text err 'no such file or folder'
 
