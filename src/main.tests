@@ -1,6 +1,6 @@
 // These tests run the real main on a simulated machine.
 import random
-import server/scenarios { CommandResult, run_command, start_command, write_file }
+import server/scenarios { CommandResult, HostProcess, run_command, start_command, write_file }
 
 const roomy = "cores 3\ntask imu cost 1 period 4 deadline 2\ntask lidar cost 7 period 10\ntask gps cost 2 period 5"
 
@@ -685,11 +685,12 @@ fn bad_line(edit rng: random.Rng) -> (List<u8>, Text) {
   }
 }
 
-data BadFile { input: List<u8>, refusal: CommandResult }
+// The first `settled` bytes of the input are enough to tell what the refusal is.
+data BadFile { input: List<u8>, refusal: CommandResult, settled: Size }
 
 // Draws a file a line at a time, and works out its refusal from what each line was drawn to be.
 fn bad_file(edit rng: random.Rng) -> BadFile {
-  var input = concat([["", "\u{feff}"][rng.below(2)]]), first: Text? = none
+  var input = concat([["", "\u{feff}"][rng.below(2)]]), first: (Text, Size)? = none
   var has_cores = false, bad_pin: Int? = none
   count = rng.between(1, 9)
   for number in 1..=count {
@@ -712,16 +713,21 @@ fn bad_file(edit rng: random.Rng) -> BadFile {
       else => input.extend("task t{number} cost 1 period 9")
     }
 
-    input.extend(["\n", "\r\n", "\r"][rng.below(3)])
+    ending = ["\n", "\r\n", "\r"][rng.below(3)]
+    input.extend(ending)
     if has_cores and bad_pin is some(line) {
       mistake = "line {line}: there's no core 2, since the cores are numbered from 0 to 1"
     }
 
-    first = first else mistake
+    // It takes one more byte to tell a lone CR from a CR LF.
+    if first is none and mistake is some(message) {
+      first = (message, input.size + Int(ending == "\r"))
+    }
   }
 
   input.extend("oops")
-  BadFile { input, refusal: refusal(2, first else panic("the last line is bad")) }
+  (message, settled) = first else panic("the last line is bad")
+  BadFile { input, refusal: refusal(2, message), settled }
 }
 
 test "the first mistake is reported with its line, whatever its kind" (seed: u64) with scenarios {
@@ -731,6 +737,41 @@ test "the first mistake is reported with its line, whatever its kind" (seed: u64
     write_file("drawn", drawn.input)
     expect run_command("drawn") == drawn.refusal
     expect run_command("", input: drawn.input) == drawn.refusal
+  })
+}
+
+// Types the bytes in pieces of any size, and lets the tool read each before the next.
+fn type_in_pieces(process: HostProcess, bytes: [u8], edit rng: random.Rng) {
+  var at = 0
+  while at < bytes.size {
+    expect process.wait_for_exit(1s) is none
+    end = at + rng.between(1, [1, 3, bytes.size - at][rng.below(3)])
+    process.type_bytes(bytes[at..min(end, bytes.size)])
+    at = end
+  }
+}
+
+test "a mistake is reported once it has arrived, however the input is cut up" (seed: u64)
+    with scenarios {
+  var rng = random.new(seed)
+  drawn = bad_file(edit rng)
+  with_tool(() => {
+    process = start_command("")
+    type_in_pieces(process, drawn.input[..drawn.settled], edit rng)
+    expect process.wait_for_exit(1s) == 2
+    expect process.stdout() == "" and process.stderr() == drawn.refusal.stderr
+  })
+}
+
+test "a good file gets the same plan, however it's cut up" (seed: u64) with scenarios {
+  var rng = random.new(seed)
+  input = "\u{feff}cores 2 # é\r\ntask é cost 7 period 10\r\rtask b cost 6 period 10 core 1\n# …"
+  with_tool(() => {
+    process = start_command("")
+    type_in_pieces(process, input, edit rng)
+    process.close_input()
+    expect process.wait_for_exit(1s) == 0
+    expect process.stdout() == run_command("", input: input).stdout
   })
 }
 
