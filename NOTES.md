@@ -18,6 +18,7 @@ None.
 12. A file with no pins gets the same answer as it did before there were pins, and is no slower. Only how bad input is refused has changed.
 13. If the tasks that are pinned to one core aren't shown to pass the demand test together, there's no plan.
 14. A comment never hides a task behind U+000B, U+000C, U+0085, U+2028 or U+2029.
+15. I'm told of the same mistake, at the same line, however my input is cut up on its way in.
 
 ## Other rules that a user would notice
 - A try begins with the pinned tasks on their cores, in the file's order. It packs the other tasks whole, and then splits the leftovers, both in one order and on all of the cores. The first order is densest first, which is by cost over deadline, with ties in the file's order. The second is longest period first, with ties as in the first.
@@ -40,5 +41,5 @@ None.
 - A task's name is one word, and is used once. Names are compared byte by byte, so `é` spelled in two ways is two tasks.
 - A cost above the deadline is bad input, and so is a deadline that's later than the period. A file with no tasks gets an empty plan.
 - If a line has several mistakes, a byte that isn't UTF-8 is reported first, and then a line break in its comment. Nothing is read from such a line, so it doesn't count as giving `cores`.
-- Reading stops at a line that has a mistake of its own. An earlier pin to a core that I don't have is reported instead, if `cores` has been read by then.
+- A pin to a core that I don't have is reported, with its own line, as soon as both it and `cores` have been read. A bad line that comes between them is reported instead.
 - When there's no plan, nothing goes to standard output. Unless the load is more than the cores, the message names a task. If any try gave up, it's the task of the first that did, and the exit code is 3. Otherwise it's the one at which the first order stopped with the highest limit.

@@ -111,6 +111,8 @@ Several tasks may name one core. If they aren't shown to pass the demand test to
 ## Input
 It reads the named file, or standard input. A byte that isn't UTF-8 is a mistake of its line, even in a comment. A line ends at a line feed, a carriage return, or a carriage return and then a line feed, and a file may mix them. `#` starts a comment, which stops where its line ends. A comment that has U+000B, U+000C, U+0085, U+2028 or U+2029 in it is refused, even at its end, since some editors show those as line breaks and a task after one would be lost. Times are whole numbers up to 10^18, in any one unit.
 
+The first bad line is reported as soon as it and its ending have arrived, and nothing more is read. After a lone carriage return, that takes one more byte.
+
 | Line | Meaning |
 |-|-|
 | `cores N` | How many identical cores there are. |

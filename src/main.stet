@@ -36,17 +36,19 @@ table Exit    | code: u8 {
 
 data Failure { exit: Exit, message: Text }
 
-// Passes the input on in parts that each end where a line does, so that it's never all in memory.
-fn read_in_parts(file: cli.FileOrDash?, add: fn([u8])) {
-  var reader = io.reader_or_stdin(file?.path()), wanted = 4096
-  while reader.fill(wanted) >= wanted {
-    size = workload.whole_lines_size(reader.buffered())
+// Passes on the input's lines as soon as they have arrived whole, so that it's never all in memory.
+fn read_in_parts<E>(file: cli.FileOrDash?, add: fn([u8]) fails E) {
+  var reader = io.reader_or_stdin(file?.path()), waiting = 0
+  while reader.fill(waiting + 1) > waiting {
+    // Of the bytes that were waiting, only the last can be part of a line's ending.
+    searched = max(waiting - 1, 0)
+    size = workload.whole_lines_size(reader.buffered()[searched..])
     if size > 0 {
-      add(reader.buffered()[..size])
-      reader.skip(size)
-    } else {
-      wanted *= 2
+      add(reader.buffered()[..searched + size])
+      reader.skip(searched + size)
     }
+
+    waiting = reader.buffered().size
   }
 
   add(reader.buffered())
@@ -54,13 +56,20 @@ fn read_in_parts(file: cli.FileOrDash?, add: fn([u8])) {
 
 fn read_workload(file: cli.FileOrDash?) -> workload.Workload {
   var draft = workload.Draft.new()
-  read_in_parts(file, lines => draft.add(lines)) catch e {
-    fail Failure { exit: :bad_input, message: "{e}" }
-  }
+  {
+    read_in_parts(file, lines => draft.add(lines))
+    draft.finish()
+  } catch e {
+    message: Text = match e {
+      io.Error(unread) => "{unread}"
+      workload.ParseError(bad) => if bad.line_number is some(number) {
+        "line {number}: {bad.message}"
+      } else {
+        bad.message
+      }
+    }
 
-  draft.finish() catch e {
-    place = if e.line_number is some(number) { "line {number}: " } else { "" }
-    fail Failure { exit: :bad_input, message: place + e.message }
+    fail Failure { exit: :bad_input, message }
   }
 }
 

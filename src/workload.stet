@@ -20,7 +20,7 @@ pub data ParseError { line_number: Int?, message: Text }
 data Mistake { message: Text }
 
 // What the lines have said so far. The file's overhead and its cores may come after its tasks, so
-// only at the end are they given their overhead, and their pins checked.
+// they're only given their overhead at the end, and a pin may have to wait to be checked.
 pub type Draft {
   line_count: Size = 0,
   cores: CoreCount? = none,
@@ -28,9 +28,8 @@ pub type Draft {
   tasks: List<Task> = [],
   own_migrations: List<(Size, Overhead)> = [],
   pins: Pins = Pins.new(),
-  pin_lines: List<PinLine> = [],
+  unchecked_pins: List<PinLine> = [],
   names: UniqueNames = UniqueNames.new(),
-  first_error: ParseError? = none,
 }
 
 data DraftTask { load: Load, migration: Overhead?, pin: Pin? }
@@ -39,18 +38,19 @@ data PinLine { line_number: Size, pin: Pin }
 pub fn Draft.new() -> Draft { Draft {} }
 
 // Reads the next part of the file, which has to stop after a line's whole ending, unless it's the
-// last.
+// last. It fails at the first line that shows a mistake.
 pub fn Draft.add(edit self, lines: [u8]) {
   text = if @line_count == 0 { without_mark(without_mark(lines)) } else { lines }
   var at: Size = 0
-  while at < text.size and @first_error is none {
+  while at < text.size {
     @line_count += 1
     at = @read_usual_line(text, at) else {
       (line, _) = text[at..].cut_in(line_breaks)
       @read_line(words_of(line)) catch mistake {
-        @first_error = ParseError { line_number: @line_count, message: mistake.message }
+        fail ParseError { line_number: @line_count, message: mistake.message }
       }
 
+      @check_pins()
       after_ending(text, at + line.size) else text.size
     }
   }
@@ -96,13 +96,17 @@ pub fn whole_lines_size(bytes: [u8]) -> Size {
   after_feed + (settled[after_feed..].find_last('\r') else -1) + 1
 }
 
-pub fn Draft.finish(take self) -> Workload {
-  if @cores is some(count) and @pin_lines.first_where(line => line.pin >= count) is some(bad) {
+fn Draft.check_pins(edit self) {
+  count = @cores else return
+  if @unchecked_pins.first_where(line => line.pin >= count) is some(bad) {
     message = "there's no core {bad.pin}, since the cores are numbered from 0 to {count - 1}"
     fail ParseError { line_number: bad.line_number, message }
   }
 
-  if @first_error is some(error) { fail error }
+  @unchecked_pins.clear()
+}
+
+pub fn Draft.finish(take self) -> Workload {
   cores = @cores
     else fail ParseError { line_number: none, message: "a line such as `cores 2` is needed" }
   for edit task in @tasks { task.migration = @migration else 0 }
@@ -131,7 +135,7 @@ fn Draft.read_line(edit self, words: [Str]) {
       if task.migration is some(own) { @own_migrations.push((@tasks.size, own)) }
       if task.pin is some(pin) {
         @pins.set(@tasks.size, pin)
-        @pin_lines.push(PinLine { line_number: @line_count, pin })
+        @unchecked_pins.push(PinLine { line_number: @line_count, pin })
       }
 
       @tasks.push(Task { name: stored, load: task.load, migration: 0 })

@@ -16,6 +16,8 @@ fn plain_parse(text: Str) -> Workload {
     draft.read_line(line.cut('#').0.words().list()) catch mistake {
       fail ParseError { line_number: index + 1, message: mistake.message }
     }
+
+    draft.check_pins()
   }
 
   draft.finish()
