@@ -2,8 +2,7 @@
 part of workload
 
 // Reads `task NAME cost N period N`, with a deadline or without, and returns where the next line
-// starts. If the line is anything else, or has a mistake, it returns none and adds nothing. It only
-// accepts ASCII, so the line needn't be checked for UTF-8.
+// starts. If the line is anything else, or has a mistake, it returns none and adds nothing.
 inline fn Draft.read_usual_line(edit self, bytes: [u8], start: Size) -> Size? {
   var at = start
   if not skip_word(bytes, edit at, "task ") { return none }

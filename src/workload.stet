@@ -40,42 +40,47 @@ pub fn Draft.new() -> Draft { Draft {} }
 // Reads the next part of the file, which has to stop after a line's whole ending, unless it's the
 // last. It fails at the first line that shows a mistake.
 pub fn Draft.add(edit self, lines: [u8]) {
-  text = if @line_count == 0 { without_mark(without_mark(lines)) } else { lines }
+  if lines.utf8() is some(text) { return @add_text(text) }
+
+  // The lines before the bad byte's may have an earlier mistake.
+  bad_byte = lines.find_invalid_utf8() else panic("it isn't UTF-8")
+  @add(lines[..whole_lines_size(lines[..bad_byte + 1])])
+  fail ParseError { line_number: @line_count + 1, message: "the input isn't UTF-8" }
+}
+
+fn Draft.add_text(edit self, lines: Str) {
+  mark = if @line_count == 0 { "\u{feff}" } else { "" }
+  text = lines.trim_prefix(mark).trim_prefix(mark)
+
+  // That's quicker than asking of each comment.
+  has_breaks = text.has('#') and has_other_break(text)
   var at: Size = 0
   while at < text.size {
     @line_count += 1
-    at = @read_usual_line(text, at) else {
+    at = @read_usual_line(text.bytes, at) else {
       (line, _) = text[at..].cut_in(line_breaks)
-      @read_line(words_of(line)) catch mistake {
-        fail ParseError { line_number: @line_count, message: mistake.message }
+      (content, comment) = line.cut('#')
+      if has_breaks and has_other_break(comment else "") {
+        message = "the comment has a line break other than a line feed or a carriage return"
+        fail ParseError { line_number: @line_count, message }
       }
 
-      @check_pins()
-      after_ending(text, at + line.size) else text.size
+      if not content.is_empty() {
+        @read_line(content.words().list()) catch mistake {
+          fail ParseError { line_number: @line_count, message: mistake.message }
+        }
+
+        @check_pins()
+      }
+
+      after_ending(text.bytes, at + line.size) else text.size
     }
   }
-}
-
-fn without_mark(bytes: [u8]) -> [u8] { bytes.strip_prefix("\u{feff}") else bytes }
-
-// The words before any comment.
-fn words_of(line: [u8]) -> List<Str> {
-  text = line.utf8() else fail Mistake { message: "the input isn't UTF-8" }
-  (content, comment) = text.cut('#')
-  if comment is some(note) and has_other_break(note.bytes) {
-    fail Mistake {
-      message: "the comment has a line break other than a line feed or a carriage return",
-    }
-  }
-
-  content.words().list()
 }
 
 // These don't end a line here, but an editor may show what follows one as a line of its own.
-fn has_other_break(text: [u8]) -> Bool {
-  text.find_in(ascii_set("\u{b}\u{c}")) is not none
-    or (not text.is_ascii()
-      and ["\u{85}", "\u{2028}", "\u{2029}"].any(other => text.contains(other)))
+fn has_other_break(text: Str) -> Bool {
+  ["\u{b}", "\u{c}", "\u{85}", "\u{2028}", "\u{2029}"].any(other => text.contains(other))
 }
 
 // A line ends at LF, at CR LF, or at CR alone. If one ends here, this returns where the next
