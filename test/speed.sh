@@ -1,0 +1,28 @@
+#!/bin/sh
+# Plans sets whose demand tests are long. With plain scans, each of these takes minutes. The sums
+# are of the plans that those scans give.
+set -eu
+
+expect_plan() {
+  expected=$1
+  shift
+  timeout 60 "$PROGRAM" tasks "$@" > out || { echo "no plan in a minute: $expected"; exit 1; }
+  [ "$(cksum < out)" = "$expected" ] || { echo "not the plan $expected: $(head -1 out)"; exit 1; }
+}
+
+# Writes COUNT tasks that leave many of 32 cores idle, with UNIT ticks to a microsecond.
+roomy_tasks() {
+  awk -v seed="$1" -v count="$2" -v unit="$3" '
+  function next_random() { seed = seed * 16807 % 2147483647; return seed / 2147483647 }
+  BEGIN {
+    print "cores 32"
+    for (i = 0; i < count; i++) {
+      period = 1000 * unit * int(10 * 6000 ^ next_random())
+      cost = unit * int(5000 ^ next_random())
+      printf "task t%d cost %.0f period %.0f deadline %.0f\n", i, cost, period, period * 9 / 10
+    }
+  }' > tasks
+}
+
+roomy_tasks 2 2000 1000
+expect_plan '631604135 262032'
