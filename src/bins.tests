@@ -124,6 +124,18 @@ test "they're the same for a horizon on either side of 2^32 and of 2^47" {
   }
 }
 
+test "a crowded core's long test needs no plain scan, in any unit of time" (seed: u64) {
+  var rng = random.new(seed)
+  longest = (1 << rng.between(24, 47)) + rng.below(1 << 20)
+  var bins = mostly_full(edit rng, rng.between(30, 60), longest)
+  extra = filler(bins.cores[0], whole_core >> rng.between(12, 15), longest / 7, longest / 7)
+  needed = checkpoints_needed(bins.cores[0], extra) else return
+  expect is_predicted(bins.cores[0], extra)
+  for effort in [needed / 4, needed - 1, needed, 2 * needed] {
+    expect bins.accepts(extra, effort) == (effort >= needed)
+  }
+}
+
 test "they're the same on either side of 65,536 loads" {
   set_time_limit(120s)
   count = max_blocks * block_size + each(-1, 0)

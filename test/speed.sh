@@ -26,3 +26,11 @@ roomy_tasks() {
 
 roomy_tasks 2 2000 1000
 expect_plan '631604135 262032'
+roomy_tasks 1 3000 1000
+expect_plan '1608441943 392535'
+
+# In picoseconds and femtoseconds, many of the tests would have to look beyond the longest horizon.
+roomy_tasks 2 2000 1000000
+expect_plan '2172183976 280286'
+roomy_tasks 2 2000 1000000000
+expect_plan '1735924259 298560'
