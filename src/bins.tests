@@ -3,7 +3,7 @@
 import random
 import ./demand { max_ticks, max_windows }
 import ./plain { checkpoints_needed, load, one_core }
-import ./sawtooth { block_size, max_blocks, max_time }
+import ./sawtooth { block_size, max_blocks, max_cost }
 
 const ample = 1_000_000
 
@@ -82,10 +82,11 @@ test "they're the same where a crowded core needs another block or group of teet
   expect is_predicted(bins.cores[0], extra)
 }
 
-test "they're the same for a period on either side of 2^47, on the core or not" {
-  period = max_time + each(-1, 0, 1)
-  var rng = random.new(each(1, 2)), bins = mostly_full(edit rng, 13, max_time / 1000)
-  long = load(max_time / 100_000, max_time / 1000, period)
+test "they're the same for a period as long as any, on the core or not" {
+  unit = 1 << 47
+  period = each(unit - 1, unit, unit + 1, max_ticks)
+  var rng = random.new(each(1, 2)), bins = mostly_full(edit rng, 13, unit / 1000)
+  long = load(unit / 100_000, unit / 1000, period)
   is_on_core = each(false, true)
   if is_on_core {
     expect bins.cores[0].verdict_on(long, ample) == :fits
@@ -98,14 +99,24 @@ test "they're the same for a period on either side of 2^47, on the core or not" 
     load(1000, 1 << 20, period)
   }
 
-  expect horizon_with(bins.cores[0], extra) < max_time
+  expect horizon_with(bins.cores[0], extra) < unit
   expect bins.expect_plain_verdicts(extra) is some(needed) and needed > 0
-  expect is_predicted(bins.cores[0], extra) == (period < 1 << 47)
-  expect bins.expect_plain_verdicts(load(max_time / 500, max_time / 500, period)) is none
+  expect is_predicted(bins.cores[0], extra)
+  expect bins.expect_plain_verdicts(load(unit / 500, unit / 500, period)) is none
 }
 
-test "they're the same for a horizon on either side of 2^32 and of 2^47" {
-  edge = each(1 << 32, max_time)
+test "they're the same for a total cost on either side of 2^47" {
+  var rng = random.new(each(1, 2)), bins = mostly_full(edit rng, 20, max_cost)
+  total = max_cost + each(-1, 0)
+  cost = total - bins.cores[0].loads.sum(one => Int(one.cost))
+  period = Int(whole_core * cost / (whole_core - bins.cores[0].share - whole_core / 20_000))
+  extra = load(cost, period, period)
+  expect bins.expect_plain_verdicts(extra) is some(needed) and needed > 0
+  expect is_predicted(bins.cores[0], extra) == (total < 1 << 47)
+}
+
+test "they're the same for a horizon on either side of 2^32, of 2^47 and of 2^48" {
+  edge = each(1 << 32, 1 << 47, 1 << 48)
   var rng = random.new(each(1, 2, 3)), bins = mostly_full(edit rng, 20, edge / 1000)
   period = edge / 100
   last = filler(bins.cores[0], bins.cores[0].backlog / edge * 101 / 100, period, period)
@@ -120,7 +131,7 @@ test "they're the same for a horizon on either side of 2^32 and of 2^47" {
     horizon = horizon_with(bins.cores[0], extra)
     expect (horizon < edge) == (early < crossing)
     expect bins.expect_plain_verdicts(extra) is some(needed) and needed > 200
-    expect is_predicted(bins.cores[0], extra) == (horizon < 1 << 47)
+    expect is_predicted(bins.cores[0], extra)
   }
 }
 

@@ -9,7 +9,7 @@ import ./demand {
   Core, Finding, Load, max_windows, overloads, passes, passes_between, passes_up_to, walk_length,
   whole_core,
 }
-import ./sawtooth { Line, Saw, block_size, have_short_periods, max_blocks, max_time, total_cost }
+import ./sawtooth { Line, Saw, block_size, max_blocks, max_cost, max_time, total_cost }
 import ./sweep { Stretch, Stride, Sweep, unit_gain }
 
 part far_spans, proofs/far_spans
@@ -56,14 +56,15 @@ pub fn Crowd.predict(
   effort: Size,
 ) -> Finding? {
   proved require @follows(core.loads), line.is_of(core.loads + [extra])
-  proved require line.spare > 0, horizon >= demand.backlog_horizon(core.loads + [extra])
+  proved require demand.have_horizon(core.loads + [extra])
+  proved require horizon >= demand.backlog_horizon(core.loads + [extra])
   claim @follows(core.loads)
   claim if result is some(:safe) { passes_up_to(core.loads + [extra], horizon) }
   claim if result is some(:safe) { demand.effort_needed(core.loads, extra) <= effort }
   claim if result is some(:out_of_effort) { demand.effort_needed(core.loads, extra) > effort }
   claim if result is some(:overload(span)) { overloads(core.loads + [extra], span) }
 
-  if horizon >= max_time or core.loads.size >= max_blocks * block_size { return none }
+  if core.loads.size >= max_blocks * block_size { return none }
   if not @catch_up(core, extra) { return none }
   trial = Trial { core, extra, saw: @saw, line, cost: @cost + extra.cost }
 
@@ -89,7 +90,7 @@ pub fn Crowd.predict(
   if cleared >= horizon { Finding.safe } else { trial.predict_far(cleared, budget, effort) }
 }
 
-// Returns false if a period is too long for a saw.
+// Returns false if the loads cost too much for a saw.
 fn Crowd.catch_up(edit self, core: Core, extra: Load) -> Bool {
   proved require @follows(core.loads)
   claim @follows(core.loads)
@@ -99,16 +100,15 @@ fn Crowd.catch_up(edit self, core: Core, extra: Load) -> Bool {
 
   loop {
     load = core.loads.get(@count) else extra
-    if load.period >= max_time { return false }
     if load.cost.bit_width() > @saw.cost_bits {
       largest = max(core.loads.max_by(other => other.cost)?.cost else 1, extra.cost)
-      if largest >= max_time { return false }
+      if largest >= max_cost { return false }
       self = Crowd { saw: Saw.new(largest.bit_width()), count: 0, cost: 0 }
       continue
     }
 
     @saw.set(@count, load)
-    if @count == core.loads.size { return true }
+    if @count == core.loads.size { return @cost + extra.cost < max_cost }
     @count += 1
     @cost += load.cost
   }

@@ -36,7 +36,7 @@ test "a prediction agrees with the scan, on either side of the effort that it ne
 
 test "the sweeps' counts hold the scan's between them, at any pace and scale" {
   set_time_limit(120s)
-  (seed, scale) = each((1, 1), (2, 1009), (3, 400_009))
+  (seed, scale) = each((1, 1), (2, 1009), (3, 400_009), (4, 100_000_007))
   var rng = random.new(u64(seed)), crowd = Crowd.new(), core = Core.new()
   (small, last) = all_but_full(edit rng, 100)
   loads = (small.loads + [last]).map(

@@ -20,7 +20,7 @@ data Pace { count: Size, gain: Int, checkpoints: Int }
 // The spans up to `cleared` are safe, and have left `budget` of the effort.
 fn Trial.predict_far(self, cleared: Int, budget: Int, effort: Size) -> Finding? {
   proved require @has_left(budget, cleared, effort)
-  proved require @line.spare > 0, demand.backlog_horizon(@loads()) < max_time
+  proved require demand.have_horizon(@loads())
   claim if result is some(:safe) and passes_up_to(@loads(), cleared) { passes(@loads()) }
   claim if result is some(:safe) { demand.effort_needed(@core.loads, @extra) <= effort }
   claim if result is some(:out_of_effort) { demand.effort_needed(@core.loads, @extra) > effort }
@@ -30,14 +30,12 @@ fn Trial.predict_far(self, cleared: Int, budget: Int, effort: Size) -> Finding? 
   length = try @core.horizon(@extra) - cleared
   if length <= 0 { return Finding.safe }
 
-  // Up to the horizon, the slack is never more than the teeth can add.
-  prove length / (@cost + sawtooth.line_error)
-      <= walk_length(@loads(), cleared + length, cleared) by {
-    steps_are_at_most_the_cost(@loads(), cleared + length, cleared)
-    prove @cost >= 0
+  height = @teeth_height(cleared + length)
+  prove length / (height + 1) <= walk_length(@loads(), cleared + length, cleared) by {
+    steps_are_short(@loads(), cleared + length, cleared, height)
   }
 
-  if length / (@cost + sawtooth.line_error) > effort { return Finding.out_of_effort }
+  if length / (height + 1) > effort { return Finding.out_of_effort }
 
   count = min(2 * length / @cost / stretch_checkpoints + 1, max_stretches)
   stretches = cut(cleared, length, count)
@@ -65,14 +63,23 @@ fn Trial.predict_far(self, cleared: Int, budget: Int, effort: Size) -> Finding? 
   none
 }
 
+// The most that the teeth add up to, in any span up to this one. That's a little more than their
+// cost, since the shares are rounded up.
+fn Trial.teeth_height(self, highest: Int) -> Int {
+  proved require 0 <= highest < max_time
+  claim result >= 0, is_above_teeth(result, @loads(), highest)
+
+  @cost + Int((i128(@core.loads.size + 1) * (highest + demand.max_ticks)) >> 64) + 1
+}
+
 // Cuts the `length` spans that follow `cleared` into stretches.
 fn cut(cleared: Int, length: Int, count: Int) -> List<Stretch> {
   proved require cleared >= 0, length > 0, cleared + length < max_time, count >= 1
   claim tile(result, cleared, cleared + length), every stretch in result { is_in_range(stretch) }
 
   List.filled_by(count, k => Stretch {
-    start: cleared + length * (k + 1) / count,
-    floor: cleared + length * k / count,
+    start: cleared + Int(i128(length) * (k + 1) / count),
+    floor: cleared + Int(i128(length) * k / count),
   })
 }
 
@@ -129,7 +136,7 @@ fn Trial.pace(self, stretch: Stretch, ranking: Ranking, allowed: i128) -> Pace {
   claim result.suits(ranking.loads)
 
   var best = Pace { count: @core.loads.size + 1, gain: unit_gain, checkpoints: 1 }
-  var least_work = Int.max_value()
+  var least_work = i128.max_value()
   for prefix in ranking.prefixes {
     invariant best.suits(ranking.loads)
 
@@ -146,7 +153,7 @@ fn Trial.pace(self, stretch: Stretch, ranking: Ranking, allowed: i128) -> Pace {
         demand.total_share(ranking.loads[prefix.count..]),
         gain,
       )
-      steps = plain_steps * unit_gain / gain
+      steps = i128(plain_steps) * unit_gain / gain
       if steps * checkpoints > allowed { break }
       work = steps * (prefix.count + sweep.group_size)
       if work < least_work {
@@ -254,8 +261,9 @@ fn Trial.least_checkpoints(self, stretch: Stretch, ranked: [Load], prefix: Prefi
   proved require is_permutation(ranked, @loads()), prefix.is_of(ranked), is_in_range(stretch)
   claim result < walk_length(@loads(), stretch.start, stretch.floor)
 
-  proof ranked_prefix_leaves_out(ranked, @loads(), prefix)
-  side = sweep.Side.upper(@cost - prefix.cost)
+  height = @teeth_height(stretch.start)
+  proof ranked_prefix_leaves_out(ranked, @loads(), prefix, height, stretch.start)
+  side = sweep.Side.upper(height - prefix.cost)
   var lanes = Sweep.new(ranked[..prefix.count], proof_only(@loads()), @cost, @line, stretch, side)
 
   // The scan may enter each lane's spans part way down, and so save a checkpoint.

@@ -9,9 +9,16 @@ part proofs/sawtooth
 
 pub const block_size = 32
 
-// Phases are accurate to within phase_error for periods and spans that are shorter than this.
-pub const max_time = 1 << 47
-pub const phase_error = 8
+// Phases are accurate to within phase_error for spans that are shorter than this, as all are up to
+// the longest horizon.
+pub const max_time = 1 << 62
+pub const phase_error = 9
+
+// A rate is the part of a period that one tick is, as a fraction of this.
+pub const whole_turn: i128 = 1 << 80
+
+// The loads' costs have to add up to less than this.
+pub const max_cost = 1 << 47
 
 // The teeth of this many blocks add up within 32 bits.
 pub const max_blocks = 2048
@@ -20,8 +27,8 @@ type Lane = Int where 0 <= it < block_size
 type CostBits = Int where 0 <= it <= 47
 type Row = [u16; block_size]
 
-// A rate is 2^64 over the period, in four parts with the highest first. A weight is a scaled cost.
-data Block { rates: [Row; 4], first_phases: Row, weights: Row }
+// A rate is in five parts, with the highest first. A weight is a scaled cost.
+data Block { rates: [Row; 5], first_phases: Row, weights: Row }
 
 // Every cost is below 2^cost_bits.
 pub type Saw {
@@ -29,7 +36,6 @@ pub type Saw {
   blocks: List<Block> where it.size <= max_blocks,
   pub readonly loads: ProofOnly<List<Load>> = proof_only([]),
 }
-  claim have_short_periods(@loads)
   claim @blocks.size == (@loads.size + block_size - 1) / block_size
   claim every number, block in @blocks { block.holds_from(number * block_size, @loads, @cost_bits) }
 
@@ -37,13 +43,13 @@ pub fn Saw.new(cost_bits: Int) -> Saw { Saw { cost_bits, blocks: [] } }
 
 // Replaces the last load, or adds the next.
 pub fn Saw.set(edit self, position: Size, load: Load) {
-  require load.period < max_time, load.cost.bit_width() <= @cost_bits
+  require load.cost.bit_width() <= @cost_bits
   proved require @loads.size - 1 <= position <= @loads.size
   claim @loads == (old @loads)[..position] + [load]
 
   if position == @blocks.size * block_size {
     zeros = [u16(0); block_size]
-    @blocks.push(Block { rates: [zeros; 4], first_phases: zeros, weights: zeros })
+    @blocks.push(Block { rates: [zeros; 5], first_phases: zeros, weights: zeros })
   }
 
   @blocks[position / block_size].set(position % block_size, load, @cost_bits)
@@ -51,7 +57,6 @@ pub fn Saw.set(edit self, position: Size, load: Load) {
 }
 
 inline fn Block.set(edit self, lane: Lane, load: Load, cost_bits: CostBits) {
-  proved require load.period < max_time
   claim @holds(lane, load, cost_bits)
   claim every other in 0..block_size {
     other == lane
@@ -60,13 +65,15 @@ inline fn Block.set(edit self, lane: Lane, load: Load, cost_bits: CostBits) {
         and @weights[other] == (old @weights)[other])
   }
 
-  rate = u64.max_value() / u64(load.period)
-  for part in 0..4 { @rates[part][lane] = u16.wrap(rate >> (48 - 16 * part)) }
+  rate = rate_for(load)
+  for part in 0..5 { @rates[part][lane] = u16.wrap(rate >> (64 - 16 * part)) }
 
   // Phases run a little ahead, so that one which wraps at the wrong moment is too low.
-  @first_phases[lane] = u16((rate * u64(load.period - load.deadline)) >> 48) +% phase_error
+  @first_phases[lane] = u16((rate * (load.period - load.deadline)) >> 64) +% phase_error
   @weights[lane] = u16((load.cost << 16) >> cost_bits)
 }
+
+pub inline fn rate_for(load: Load) -> i128 { (whole_turn - 1) / load.period }
 
 // A core's spare share and backlog, as in the demand test.
 pub data Line { spare: u64, backlog: Int }
@@ -105,16 +112,18 @@ inline fn Saw.height(self, span: Int) -> Int {
   proved require 0 <= span < max_time
   claim result * whole_core <= padded_teeth(@loads, span)
 
-  // Most spans have no high part, which saves two multiplications in seven.
+  // Most spans are short, and each part that they don't have saves two multiplications.
   if span >> 32 == 0 {
-    @height_at(u32(span), 0)
+    @height_at(u32(span), 0, 0)
+  } else if span >> 48 == 0 {
+    @height_at(u32.wrap(span), u16(span >> 32), 0)
   } else {
-    @height_at(u32.wrap(span), u16(span >> 32))
+    @height_at(u32.wrap(span), u16.wrap(span >> 32), u16(span >> 48))
   }
 }
 
-inline fn Saw.height_at(self, span: u32, high: u16) -> Int {
-  spec whole_span = span + high * (1 << 32)
+inline fn Saw.height_at(self, span: u32, high: u16, top: u16) -> Int {
+  spec whole_span = span + high * (1 << 32) + top * (1 << 48)
   proved require whole_span < max_time
   claim result * whole_core <= padded_teeth(@loads, whole_span)
 
@@ -123,7 +132,7 @@ inline fn Saw.height_at(self, span: u32, high: u16) -> Int {
   for done, block in @blocks {
     invariant sums.sum() == teeth_at(@blocks[..done], whole_span)
 
-    add_lanes(edit sums, block.teeth(low, middle, high))
+    add_lanes(edit sums, block.teeth(low, middle, high, top))
   }
 
   var total: u32 = 0
@@ -132,19 +141,19 @@ inline fn Saw.height_at(self, span: u32, high: u16) -> Int {
   Int((u64(total) << @cost_bits) >> 16)
 }
 
-// Takes the three parts of a span.
-inline fn Block.teeth(self, low: u16, middle: u16, high: u16) -> Row {
-  spec span = low + middle * 65_536 + high * (1 << 32)
+// Takes the four parts of a span.
+inline fn Block.teeth(self, low: u16, middle: u16, high: u16, top: u16) -> Row {
+  spec span = low + middle * 65_536 + high * (1 << 32) + top * (1 << 48)
   claim result.sum() == @teeth_at(block_size, span)
 
   var teeth = [u16(0); block_size]
-  for k in 0..block_size { teeth[k] = @tooth(k, low, middle, high) }
+  for k in 0..block_size { teeth[k] = @tooth(k, low, middle, high, top) }
 
   teeth
 }
 
-inline fn Block.tooth(self, lane: Lane, low: u16, middle: u16, high: u16) -> u16 {
-  spec span = low + middle * 65_536 + high * (1 << 32)
+inline fn Block.tooth(self, lane: Lane, low: u16, middle: u16, high: u16, top: u16) -> u16 {
+  spec span = low + middle * 65_536 + high * (1 << 32) + top * (1 << 48)
   claim result == @tooth_at(lane, span)
 
   phase = @first_phases[lane]
@@ -154,7 +163,10 @@ inline fn Block.tooth(self, lane: Lane, low: u16, middle: u16, high: u16) -> u16
     +% mul_high(middle, @rates[2][lane])
     +% high *% @rates[2][lane]
     +% mul_high(high, @rates[3][lane])
-  prove span % 65_536 == low, span / 65_536 % 65_536 == middle, span / (1 << 32) == high
+    +% top *% @rates[3][lane]
+    +% mul_high(top, @rates[4][lane])
+  prove span % 65_536 == low, span / 65_536 % 65_536 == middle
+  prove span / (1 << 32) % 65_536 == high, span / (1 << 48) == top
   mul_high(phase, @weights[lane])
 }
 

@@ -4,7 +4,7 @@ import ./plain
 
 test "the bound is never above the true slack, and is usually close" (seed: u64) {
   var rng = random.new(seed), core = Core.new()
-  shortest = [100, 1000, 1_000_000, max_time / 1001][rng.below(4)]
+  shortest = [100, 1000, 1_000_000, max_cost / 1001][rng.below(4)]
   for _ in 0..70 {
     core.add(plain.unrelated_load(edit rng, shortest, rng.between(1, 14_000)))
   }
@@ -17,7 +17,7 @@ test "the bound is never above the true slack, and is usually close" (seed: u64)
   for _ in 0..100 {
     // A phase is likeliest to go wrong next to a deadline.
     near = core.loads[rng.below(core.loads.size)]
-    jobs = rng.below(1 << rng.between(1, 46)) / near.period
+    jobs = rng.below(1 << rng.between(1, 62)) / near.period
     span = min(near.deadline + jobs * near.period + rng.between(-1, 1), max_time - 1)
     slack = span - core.loads.sum(load => load.due_within(span))
     bound = saw.height(span) + line.at(span) - phase_loss(all_cost)

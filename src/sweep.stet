@@ -3,8 +3,8 @@
 import masks
 import ./demand { Load, passes_between, walk_length, whole_core }
 import ./sawtooth {
-  Line, have_short_periods, max_time, mul_high, padded_teeth, padded_tooth, phase_error, phase_loss,
-  rate_of, total_cost, true_line, true_teeth, true_tooth,
+  Line, max_time, mul_high, padded_teeth, padded_tooth, phase_error, phase_loss, rate_of,
+  total_cost, true_line, true_teeth, true_tooth, whole_turn,
 }
 
 part proofs/sweep, proofs/sweep_counts, proofs/upper_sweep
@@ -64,18 +64,18 @@ pub spec fn slope(few: [Load], all: [Load]) -> Int {
 // What a lower bound relies on.
 pub spec fn can_sweep(few: [Load], all: [Load], stretch: Stretch, stride: Stride) -> Bool {
   is_part_of(few, all)
-    and have_short_periods(few)
     and 0 <= stretch.floor <= stretch.start < max_time
     and slope(few, all) <= whole_core
     and stride.gain * slope(few, all) <= unit_gain * whole_core
     and stride.gain <= most_gain(slope(few, all), stride.checkpoints)
 }
 
-// What an upper bound relies on: the other loads' teeth add little more than their cost.
-pub spec fn leaves_out(few: [Load], all: [Load], other_cost: Int) -> Bool {
-  have_short_periods(few) and total_cost(few) <= total_cost(all) and every span in 0..max_time {
-    true_teeth(all, span) - true_teeth(few, span) + few.size * (1 << 48)
-      <= (other_cost + 1) * whole_core
+// What an upper bound relies on: up to the span `highest`, the other loads' teeth and the rounding
+// of the shares add no more than `other_cost`.
+pub spec fn leaves_out(few: [Load], all: [Load], other_cost: Int, highest: Int) -> Bool {
+  total_cost(few) <= total_cost(all) and every span in 0..=highest {
+    true_teeth(all, span) - true_teeth(few, span) + few.size * drift(span)
+      <= other_cost * whole_core
   }
 }
 
@@ -94,7 +94,7 @@ pub fn Sweep.new(
     and line.is_of(all)
     and all_cost == total_cost(all)
   spec is_upper_bound = side is :upper(left_out)
-    and leaves_out(loads, all, left_out)
+    and leaves_out(loads, all, left_out, stretch.start)
     and 0 <= stretch.floor <= stretch.start < max_time
     and line.is_of(all)
     and all_cost == total_cost(all)
@@ -168,13 +168,11 @@ pub fn Sweep.new(
 }
 
 fn Group.all(loads: [Load], start: Int, unit_bits: UnitBits, nudge: u16) -> List<Group> {
-  claim if nudge == phase_error and start < max_time and have_short_periods(loads) {
+  claim if nudge == phase_error and 0 <= start < max_time {
     are_below(result, loads, start, 1 << unit_bits)
   }
 
-  claim if nudge == 0 and start < max_time and have_short_periods(loads) {
-    are_above(result, loads, start, 1 << unit_bits)
-  }
+  claim if nudge == 0 and 0 <= start < max_time { are_above(result, loads, start, 1 << unit_bits) }
 
   List.filled_by(loads.size.ceil_div(group_size), number => {
     few = loads[number * group_size..min((number + 1) * group_size, loads.size)]
@@ -184,13 +182,11 @@ fn Group.all(loads: [Load], start: Int, unit_bits: UnitBits, nudge: u16) -> List
 
 fn Group.new(loads: [Load], start: Int, unit_bits: UnitBits, nudge: u16) -> Group {
   require loads.size <= group_size
-  claim if nudge == phase_error and start < max_time and have_short_periods(loads) {
+  claim if nudge == phase_error and 0 <= start < max_time {
     result.is_below(loads, start, 1 << unit_bits)
   }
 
-  claim if nudge == 0 and start < max_time and have_short_periods(loads) {
-    result.is_above(loads, start, 1 << unit_bits)
-  }
+  claim if nudge == 0 and 0 <= start < max_time { result.is_above(loads, start, 1 << unit_bits) }
 
   cost_bits = max(loads[0].cost.bit_width(), unit_bits - 7)
   var teeth = [Tooth { phase: 0, rates: [0; 3], weight: 0 }; group_size]
@@ -199,7 +195,7 @@ fn Group.new(loads: [Load], start: Int, unit_bits: UnitBits, nudge: u16) -> Grou
   }
 
   group = Group { teeth, shift: 24 + unit_bits - cost_bits }
-  proof if start < max_time and have_short_periods(loads) {
+  proof if 0 <= start < max_time {
     if nudge == phase_error {
       group_is_safe(group, loads, start, 1 << unit_bits, 1 << cost_bits)
     }
@@ -219,13 +215,15 @@ inline fn Tooth.new(
   cost_bits: UnitBits,
   nudge: u16,
 ) -> Tooth {
-  claim result.follows(load, start, 1 << unit_bits, 1 << cost_bits, nudge)
+  claim if start >= 0 {
+    result.follows(load, start, 1 << unit_bits, 1 << cost_bits, nudge)
+  }
 
-  rate = u64.max_value() / u64(load.period)
-  backward = (0 -% rate) <<% unit_bits
+  rate = sawtooth.rate_for(load)
+  backward = (whole_turn - rate) <<% unit_bits
   tooth = Tooth {
-    phase: u16((rate *% u64(start + load.period - load.deadline)) >> 48) +% nudge,
-    rates: [u16(backward >> 48), u16.wrap(backward >> 32), u16.wrap(backward >> 16)],
+    phase: u16.wrap((rate *% i128(start + load.period - load.deadline)) >> 64) +% nudge,
+    rates: [u16.wrap(backward >> 64), u16.wrap(backward >> 48), u16.wrap(backward >> 32)],
     weight: u16((load.cost << 13) >> cost_bits),
   }
 

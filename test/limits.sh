@@ -33,6 +33,9 @@ expect_exact_fit() {
 for count in 12 13 65535 65536; do expect_exact_fit $count 1000 1000000000; done
 for period in $(((1 << 47) - 1)) $((1 << 47)); do expect_exact_fit 20 1000000000000 $period; done
 
+# With the last task's one tick, these cost a little less and a little more than 2^47 in all.
+for unit in $(((1 << 43) - 1)) $((1 << 43)); do expect_exact_fit 16 $unit $((1 << 48)); done
+
 # Runs are listed in 32-bit lanes until the timeline and two periods come to 2^31 - 1.
 period=306783378
 printf 'cores 1\ntask a cost %d period %d\n' $period $period > tasks

@@ -44,13 +44,12 @@ proof fn ranked_prefix_can_sweep(
   pace: Pace,
   stride: Stride,
 ) {
-  require is_permutation(ranked, all), have_short_periods(all), pace.suits(ranked)
+  require is_permutation(ranked, all), pace.suits(ranked)
   require is_in_range(stretch), stride.gain == pace.gain, stride.checkpoints == pace.checkpoints
   claim sweep.can_sweep(ranked[..pace.count], all, stretch, stride)
 
   spec few = ranked[..pace.count]
   spec others = ranked[pace.count..]
-  permutation_all(ranked, all, load => load.period < max_time)
   prove total_cost(all) == total_cost(few) + total_cost(others)
   prove demand.total_share(all) == demand.total_share(few) + demand.total_share(others)
   prove every span in 0..max_time {
@@ -136,32 +135,41 @@ proof fn cleared_spans_are_paid_for(trial: Trial, budget: Int, cleared: Int, eff
 
 // Running out of effort
 
-proof fn ranked_prefix_leaves_out(ranked: [Load], all: [Load], prefix: Prefix) {
-  require is_permutation(ranked, all),
-    have_short_periods(all),
-    all.size <= 1 << 16,
-    prefix.is_of(ranked)
-  claim sweep.leaves_out(ranked[..prefix.count], all, total_cost(all) - prefix.cost)
+// Up to the span `highest`, the teeth add up to no more than `height`.
+spec fn is_above_teeth(height: Int, loads: [Load], highest: Int) -> Bool {
+  0 <= highest < max_time
+    and (height - total_cost(loads)) * whole_core >= loads.size * sweep.drift(highest)
+}
+
+proof fn ranked_prefix_leaves_out(
+  ranked: [Load],
+  all: [Load],
+  prefix: Prefix,
+  height: Int,
+  highest: Int,
+) {
+  require is_permutation(ranked, all), prefix.is_of(ranked), is_above_teeth(height, all, highest)
+  claim sweep.leaves_out(ranked[..prefix.count], all, height - prefix.cost, highest)
 
   spec few = ranked[..prefix.count]
   spec others = ranked[prefix.count..]
-  prove every span in 0..max_time {
+  prove every span in 0..=highest {
     sawtooth.true_teeth(all, span) - sawtooth.true_teeth(few, span)
-      <= total_cost(others) * whole_core + others.size * (1 << 48)
+      <= total_cost(others) * whole_core + others.size * sweep.drift(span)
   } by {
     sweep.teeth_are_low(others, span)
   }
 }
 
-proof fn steps_are_at_most_the_cost(loads: [Load], start: Int, floor: Int) {
-  require have_short_periods(loads), demand.spare_of(loads) > 0, floor >= 0
-  require start <= demand.backlog_horizon(loads) < max_time, loads.size <= 1 << 16
-  claim start - floor
-    <= walk_length(loads, start, floor) * (total_cost(loads) + sawtooth.line_error)
+// Up to the horizon, the slack is never more than the teeth can add.
+proof fn steps_are_short(loads: [Load], start: Int, floor: Int, height: Int) {
+  require demand.spare_of(loads) > 0, floor >= 0, start <= demand.backlog_horizon(loads)
+  require start <= floor or is_above_teeth(height, loads, start), height >= 0
+  claim start - floor <= walk_length(loads, start, floor) * (height + 1)
   decreases start - floor
 
   if start > floor {
-    steps_are_at_most_the_cost(loads, demand.next_checkpoint(loads, start), floor)
+    steps_are_short(loads, demand.next_checkpoint(loads, start), floor, height)
     sawtooth.slack_is_line_plus_teeth(loads, start)
     sweep.teeth_are_low(loads, start)
   }

@@ -4,10 +4,6 @@ part of sawtooth
 
 pub spec fn total_cost(loads: [Load]) -> Int { loads.sum(load => load.cost) }
 
-pub spec fn have_short_periods(loads: [Load]) -> Bool {
-  every load in loads { load.period < max_time }
-}
-
 // The slack is a line plus the teeth
 
 pub spec fn true_line(loads: [Load], span: Int) -> Int {
@@ -54,83 +50,99 @@ pub proof fn padding_adds_up(loads: [Load], span: Int) {
     == true_teeth(loads, span) + phase_error * total_cost(loads) * (1 << 48)
 }
 
-pub spec fn rate_of(load: Load) -> Int { 0xffff_ffff_ffff_ffff / load.period }
+pub spec fn rate_of(load: Load) -> Int { (whole_turn - 1) / load.period }
 
 // Before it wraps, a phase is from 1 to phase_error ahead of where its rate would put it.
 pub spec fn is_ahead(unwrapped: Int, load: Load, span: Int) -> Bool {
   exact = rate_of(load) * (span + load.period - load.deadline)
-  exact + (1 << 48) <= unwrapped * (1 << 48) <= exact + phase_error * (1 << 48)
+  exact + (1 << 64) <= unwrapped * (1 << 64) <= exact + phase_error * (1 << 64)
 }
 
 // A phase that's ahead has wrapped at least as often as the true one.
 pub proof fn phase_is_safe(unwrapped: Int, load: Load, span: Int) {
-  require 0 <= span < max_time, load.period < max_time, is_ahead(unwrapped, load, span)
+  require 0 <= span < max_time, is_ahead(unwrapped, load, span)
   claim unwrapped >= 0
   claim unwrapped % 65_536 * load.cost * (1 << 48) <= padded_tooth(load, span)
 
   spec time = span + load.period - load.deadline
   spec jobs = time / load.period
   spec rate = rate_of(load)
-  prove rate * load.period <= whole_core <= (rate + 1) * load.period
-  mul_monotonic(whole_core, (rate + 1) * load.period, jobs)
+  prove rate * load.period <= whole_turn <= (rate + 1) * load.period
+  mul_monotonic(whole_turn, (rate + 1) * load.period, jobs)
   mul_monotonic(jobs * load.period, time, rate + 1)
 
   // The rate is rounded down, but below max_time that loses less than the phase is ahead by.
   prove jobs * 65_536 <= unwrapped
   mul_monotonic(
-    unwrapped % 65_536 * (1 << 48),
-    rate * time + phase_error * (1 << 48) - jobs * whole_core,
+    unwrapped % 65_536 * (1 << 64),
+    rate * time + phase_error * (1 << 64) - jobs * whole_turn,
     load.cost,
   )
-  mul_monotonic(rate * load.cost, demand.share_of(load) + 1, time)
+  mul_monotonic(rate * load.cost, (demand.share_of(load) + 1) * 65_536, time)
   prove demand.demand_of(load, span) == jobs * load.cost
 }
 
 // One lane of a saw
 
 spec fn Block.rate(self, lane: Lane) -> Int {
-  Int(@rates[0][lane]) * (1 << 48)
-    + Int(@rates[1][lane]) * (1 << 32)
-    + Int(@rates[2][lane]) * (1 << 16)
-    + @rates[3][lane]
+  Int(@rates[0][lane]) * (1 << 64)
+    + Int(@rates[1][lane]) * (1 << 48)
+    + Int(@rates[2][lane]) * (1 << 32)
+    + Int(@rates[3][lane]) * (1 << 16)
+    + @rates[4][lane]
 }
 
 spec fn Block.holds(self, lane: Lane, load: Load, cost_bits: CostBits) -> Bool {
-  load.period < max_time
-    and @rate(lane) == rate_of(load)
+  @rate(lane) == rate_of(load)
     and @first_phases[lane] == first_phase_of(load) % 65_536
     and @weights[lane] * (1 << cost_bits) <= load.cost * 65_536
 }
 
 spec fn first_phase_of(load: Load) -> Int {
-  rate_of(load) * (load.period - load.deadline) / (1 << 48) + phase_error
+  rate_of(load) * (load.period - load.deadline) / (1 << 64) + phase_error
 }
 
-// How far the lane's phase moves over a span that has these three parts.
-spec fn Block.advance(self, lane: Lane, low: Int, middle: Int, high: Int) -> Int {
+// How far the lane's phase moves over a span that has these four parts.
+spec fn Block.advance(self, lane: Lane, low: Int, middle: Int, high: Int, top: Int) -> Int {
   low * @rates[0][lane]
     + low * @rates[1][lane] / 65_536
     + middle * @rates[1][lane]
     + middle * @rates[2][lane] / 65_536
     + high * @rates[2][lane]
     + high * @rates[3][lane] / 65_536
+    + top * @rates[3][lane]
+    + top * @rates[4][lane] / 65_536
+}
+
+// The whole turns that `advance` leaves out.
+spec fn Block.turns(self, lane: Lane, middle: Int, high: Int, top: Int) -> Int {
+  middle * @rates[0][lane]
+    + high * @rates[1][lane]
+    + high * @rates[0][lane] * 65_536
+    + top * @rates[2][lane]
+    + top * @rates[1][lane] * 65_536
+    + top * @rates[0][lane] * (1 << 32)
 }
 
 spec fn Block.tooth_at(self, lane: Int, span: Int) -> Int {
   opaque
 
   if not 0 <= lane < block_size { return 0 }
-  moved = @advance(lane, span % 65_536, span / 65_536 % 65_536, span / (1 << 32))
+  moved = @advance(
+    lane,
+    span % 65_536,
+    span / 65_536 % 65_536,
+    span / (1 << 32) % 65_536,
+    span / (1 << 48),
+  )
   (@first_phases[lane] + moved) % 65_536 * @weights[lane] / 65_536
 }
 
-proof fn advance_is_close(block: Block, lane: Lane, low: u16, middle: u16, high: u16) {
-  spec exact = block.rate(lane) * (low + middle * 65_536 + high * (1 << 32))
-  spec turns = middle * block.rates[0][lane]
-    + high * block.rates[1][lane]
-    + high * block.rates[0][lane] * 65_536
-  claim exact - 6 * (1 << 48)
-    <= (block.advance(lane, low, middle, high) + turns * 65_536) * (1 << 48)
+proof fn advance_is_close(block: Block, lane: Lane, low: u16, middle: u16, high: u16, top: u16) {
+  spec exact = block.rate(lane) * (low + middle * 65_536 + high * (1 << 32) + top * (1 << 48))
+  spec turns = block.turns(lane, middle, high, top)
+  claim exact - 7 * (1 << 64)
+    <= (block.advance(lane, low, middle, high, top) + turns * 65_536) * (1 << 64)
     <= exact
 }
 
@@ -140,12 +152,11 @@ proof fn lane_is_safe(block: Block, lane: Lane, load: Load, cost_bits: CostBits,
 
   spec low = u16(span % 65_536)
   spec middle = u16(span / 65_536 % 65_536)
-  spec high = u16(span / (1 << 32))
-  advance_is_close(block, lane, low, middle, high)
-  spec turns = middle * block.rates[0][lane]
-    + high * block.rates[1][lane]
-    + high * block.rates[0][lane] * 65_536
-  spec moved = block.advance(lane, low, middle, high)
+  spec high = u16(span / (1 << 32) % 65_536)
+  spec top = u16(span / (1 << 48))
+  advance_is_close(block, lane, low, middle, high, top)
+  spec turns = block.turns(lane, middle, high, top)
+  spec moved = block.advance(lane, low, middle, high, top)
   spec unwrapped = first_phase_of(load) + moved + turns * 65_536
   phase_is_safe(unwrapped, load, span)
   spec phase = unwrapped % 65_536

@@ -59,14 +59,14 @@ spec fn Tooth.height(self, distance: Int) -> Int {
 }
 
 spec fn phase_at(load: Load, start: Int) -> Int {
-  rate_of(load) * (start + load.period - load.deadline) / (1 << 48)
+  rate_of(load) * (start + load.period - load.deadline) / (1 << 64)
 }
 
 spec fn Tooth.follows(self, load: Load, start: Int, unit: Int, cost_unit: Int, nudge: u16) -> Bool {
   opaque
 
   @phase == (phase_at(load, start) + nudge) % 65_536
-    and @rate() == (whole_core - rate_of(load)) * unit % whole_core / 65_536
+    and @rate() == (whole_turn - rate_of(load)) * unit % whole_turn / (1 << 32)
     and @weight * cost_unit <= load.cost * (1 << 13) < (@weight + 1) * cost_unit
 }
 
@@ -74,7 +74,7 @@ spec fn Tooth.follows(self, load: Load, start: Int, unit: Int, cost_unit: Int, n
 spec fn Tooth.unwrapped(self, load: Load, start: Int, unit: Int, distance: Int) -> Int {
   opaque
 
-  extra_turns = unit - (whole_core - rate_of(load)) * unit / whole_core
+  extra_turns = unit - (whole_turn - rate_of(load)) * unit / whole_turn
   turns = distance / 65_536 * @rates[0] - extra_turns * distance
   phase_at(load, start) + @advance(distance % 65_536, distance / 65_536) + turns * 65_536
 }
@@ -113,15 +113,15 @@ proof fn phase_keeps_up(
   multiply_both_sides(low + high * 65_536, distance, tooth.rate())
 
   // The stored rate is the true one backward, plus whole turns, less what was cut off.
-  spec backward = (whole_core - rate_of(load)) * unit
-  spec extra_turns = unit - backward / whole_core
-  spec cut = backward % whole_core % 65_536
+  spec backward = (whole_turn - rate_of(load)) * unit
+  spec extra_turns = unit - backward / whole_turn
+  spec cut = backward % whole_turn % (1 << 32)
   multiply_both_sides(
-    tooth.rate() * 65_536,
-    extra_turns * whole_core - rate_of(load) * unit - cut,
+    tooth.rate() * (1 << 32),
+    extra_turns * whole_turn - rate_of(load) * unit - cut,
     distance,
   )
-  prove 0 <= cut * distance <= 1 << 48
+  prove 0 <= cut * distance <= 1 << 64
 
   prove unwrapped == phase_at(load, start) + moved + (turns - extra_turns * distance) * 65_536
   prove distance * unit >= 0, rate_of(load) * (start + load.period - load.deadline) >= 0, moved >= 0
@@ -136,7 +136,7 @@ proof fn tooth_is_safe(
   distance: Int,
 ) {
   require tooth.follows(load, start, unit, cost_unit, phase_error), unit >= 1, cost_unit >= 1
-  require 0 <= distance < 1 << 31, distance * unit <= start < max_time, load.period < max_time
+  require 0 <= distance < 1 << 31, distance * unit <= start < max_time
   claim tooth.height(distance) * cost_unit * (1 << 51)
     <= padded_tooth(load, start - distance * unit)
 
@@ -191,7 +191,7 @@ proof fn total_is_safe(
   count: Int,
 ) {
   require group.follows(loads, start, unit, cost_unit, phase_error), unit >= 1, cost_unit >= 1
-  require 0 <= distance < 1 << 31, distance * unit <= start < max_time, have_short_periods(loads)
+  require 0 <= distance < 1 << 31, distance * unit <= start < max_time
   require 0 <= count <= group_size
   claim group.total(count, distance) >= 0
   claim group.total(count, distance) * cost_unit * (1 << 51)
@@ -217,7 +217,7 @@ spec fn Group.is_below(self, loads: [Load], start: Int, unit: Int) -> Bool {
 
 proof fn group_is_safe(group: Group, loads: [Load], start: Int, unit: Int, cost_unit: Int) {
   require group.follows(loads, start, unit, cost_unit, phase_error), unit >= 1, cost_unit >= 1
-  require start < max_time, have_short_periods(loads), loads.size <= group_size
+  require start < max_time, loads.size <= group_size
   require (1 << group.shift) * cost_unit == unit * (1 << 24)
   claim group.is_below(loads, start, unit)
 

@@ -1,9 +1,12 @@
 // Why a sweep by an upper bound counts no more checkpoints than a plain walk takes.
 part of sweep
 
+// The most that rounding up a load's share can add to its tooth.
+pub spec fn drift(span: Int) -> Int { span + demand.max_ticks }
+
 // The least that a tooth can seem to be, with its phase running behind and its share rounded up.
 spec fn trimmed_tooth(load: Load, span: Int) -> Int {
-  true_tooth(load, span) - (phase_error * load.cost + 1) * (1 << 48)
+  true_tooth(load, span) - phase_error * load.cost * (1 << 48) - drift(span)
 }
 
 spec fn trimmed_teeth(loads: [Load], span: Int) -> Int {
@@ -12,12 +15,14 @@ spec fn trimmed_teeth(loads: [Load], span: Int) -> Int {
 
 proof fn trimming_adds_up(loads: [Load], span: Int) {
   claim trimmed_teeth(loads, span)
-    == true_teeth(loads, span) - (phase_error * total_cost(loads) + loads.size) * (1 << 48)
+    == true_teeth(loads, span)
+      - phase_error * total_cost(loads) * (1 << 48)
+      - loads.size * drift(span)
 }
 
 proof fn tooth_is_low(load: Load, span: Int) {
-  require 0 <= span < max_time, load.period < max_time
-  claim true_tooth(load, span) <= load.cost * whole_core + (1 << 48)
+  require 0 <= span < max_time
+  claim true_tooth(load, span) <= load.cost * whole_core + drift(span)
 
   spec time = span + load.period - load.deadline
   spec jobs = time / load.period
@@ -28,8 +33,8 @@ proof fn tooth_is_low(load: Load, span: Int) {
 }
 
 pub proof fn teeth_are_low(loads: [Load], span: Int) {
-  require 0 <= span < max_time, have_short_periods(loads)
-  claim true_teeth(loads, span) <= total_cost(loads) * whole_core + loads.size * (1 << 48)
+  require 0 <= span < max_time
+  claim true_teeth(loads, span) <= total_cost(loads) * whole_core + loads.size * drift(span)
 
   if loads.last() is some(last) {
     teeth_are_low(loads[..loads.size - 1], span)
@@ -39,21 +44,19 @@ pub proof fn teeth_are_low(loads: [Load], span: Int) {
 
 // A phase that's behind has wrapped no more often than the true one.
 proof fn late_phase_is_high(unwrapped: Int, load: Load, span: Int) {
-  require 0 <= span < max_time,
-    load.period < max_time,
-    sawtooth.is_ahead(unwrapped + phase_error, load, span)
+  require 0 <= span < max_time, sawtooth.is_ahead(unwrapped + phase_error, load, span)
   claim trimmed_tooth(load, span) <= unwrapped.floor_mod(65_536) * load.cost * (1 << 48)
 
   spec time = span + load.period - load.deadline
   spec jobs = time / load.period
   spec rate = rate_of(load)
   spec phase = unwrapped.floor_mod(65_536)
-  prove rate >= 1, rate * load.period <= whole_core <= (rate + 1) * load.period
-  mul_monotonic(rate * load.period, whole_core, jobs + 1)
+  prove rate >= 1, rate * load.period <= whole_turn <= (rate + 1) * load.period
+  mul_monotonic(rate * load.period, whole_turn, jobs + 1)
   mul_monotonic(time + 1, (jobs + 1) * load.period, rate)
   prove phase >= unwrapped - jobs * 65_536
-  mul_monotonic((rate + 1) * time - jobs * whole_core, (phase + phase_error) * (1 << 48), load.cost)
-  mul_monotonic(demand.share_of(load), (rate + 1) * load.cost, time)
+  mul_monotonic((rate + 1) * time - jobs * whole_turn, (phase + phase_error) * (1 << 64), load.cost)
+  mul_monotonic(demand.share_of(load) * 65_536, (rate + 1) * load.cost, time)
   prove demand.demand_of(load, span) == jobs * load.cost
 }
 
@@ -73,7 +76,7 @@ proof fn tooth_is_high(
   distance: Int,
 ) {
   require tooth.follows(load, start, unit, cost_unit, 0), unit >= 1, cost_unit >= 1
-  require 0 <= distance < 1 << 31, distance * unit <= start < max_time, load.period < max_time
+  require 0 <= distance < 1 << 31, distance * unit <= start < max_time
   claim trimmed_tooth(load, start - distance * unit)
     <= (tooth.height(distance) + 2) * cost_unit * (1 << 51)
 
@@ -95,7 +98,7 @@ proof fn total_is_high(
   count: Int,
 ) {
   require group.follows(loads, start, unit, cost_unit, 0), unit >= 1, cost_unit >= 1
-  require 0 <= distance < 1 << 31, distance * unit <= start < max_time, have_short_periods(loads)
+  require 0 <= distance < 1 << 31, distance * unit <= start < max_time
   require 0 <= count <= group_size
   claim group.total(count, distance) >= 0
   claim trimmed_teeth(loads[..min(count, loads.size)], start - distance * unit)
@@ -125,7 +128,7 @@ spec fn Group.is_above(self, loads: [Load], start: Int, unit: Int) -> Bool {
 
 proof fn group_is_high(group: Group, loads: [Load], start: Int, unit: Int, cost_unit: Int) {
   require group.follows(loads, start, unit, cost_unit, 0), unit >= 1, cost_unit >= 1
-  require start < max_time, have_short_periods(loads), loads.size <= group_size
+  require start < max_time, loads.size <= group_size
   require (1 << group.shift) * cost_unit == unit * (1 << 24)
   claim group.is_above(loads, start, unit)
 
@@ -186,7 +189,7 @@ proof fn line_gives_ceiling(
   other_cost: Int,
   highest: Int,
 ) {
-  require leaves_out(few, all, other_cost), line.is_of(all), 0 <= highest < max_time
+  require leaves_out(few, all, other_cost, highest), line.is_of(all), 0 <= highest < max_time
   require (ticks - line.height(highest) - sawtooth.line_error - other_cost) * 65_536
     >= total_cost(all) * phase_error
   claim is_ceiling(ticks, few, all, highest)
