@@ -107,6 +107,8 @@ pub fn Bins.examine(edit self, index: Size, probe: Probe, effort: Size) -> Findi
   spare = whole_core - (core.share + probe.share + core.loads.size + 1)
   backlog = core.backlog + load.backlog(probe.share)
   if spare <= 0 or backlog > spare * max_horizon {
+    // With no horizon, no scan could show that it fits.
+    if backlog > 0 and core.horizon(load) is none { return :out_of_effort }
     return if core.verdict_on(load, effort) is :fits { :safe } else { :out_of_effort }
   }
 

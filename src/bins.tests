@@ -187,3 +187,10 @@ test "they're the same with nothing to spare, and with a horizon beyond the long
   expect (spare_with(core, extra) > 0 and horizon_with(core, extra) <= max_horizon) == (idle >= 2)
   expect bins.expect_plain_verdicts(extra) is not none
 }
+
+test "a load with no horizon is passed over at once, whatever the effort" {
+  var bins = one_core([load(500_000_003, 1_000_000_005, 1_000_000_006)])
+  extra = load(5_000_000_011, 10_000_000_022, 10_000_000_022)
+  expect bins.cores[0].verdict_on(extra, 1000) == :undecided
+  expect not bins.accepts(extra, 1 << 50)
+}
