@@ -79,3 +79,16 @@ test "a sweep finds an overload that only comes after hundreds of periods" {
   found = crowd.predict(core, extra, Line.new(spare, backlog), Int(backlog / spare), 1_000_000)
   expect found is some(:overload(span)) and span > 100_000_000
 }
+
+test "it finds that overload at once, even with the effort for a horizon that's far beyond it" {
+  var core = Core.new(), crowd = Crowd.new()
+  for _ in 0..19 { core.add(plain.load(25_000, 998_000, 1_000_000)) }
+  core.add(plain.load(24_999, 998_000, 1_000_000))
+  core.add(plain.load(999_999, 1_000_000_000_000, 1_000_000_000_000))
+  extra = plain.load(501_000, 1_001_000, 1_002_000)
+  spare = whole_core - (core.share + extra.share() + 22)
+  backlog = core.backlog + extra.backlog(extra.share())
+  expect backlog / spare > 1_000_000_000_000_000
+  found = crowd.predict(core, extra, Line.new(spare, backlog), Int(backlog / spare), 1 << 50)
+  expect found is some(:overload(span)) and 200_000_000 < span < 10_000_000_000
+}

@@ -8,6 +8,12 @@ part of crowded
 const stretch_checkpoints = 16_000
 const max_stretches = 16
 
+// A sweep is at least this many times as quick as a scan of the same spans.
+const sweep_speed = 32
+
+// A budget for walks whose checkpoints don't matter.
+const no_limit = 1 << 62
+
 // The total cost of the first `count` loads, and the share that the others have, in 256ths.
 data Prefix { count: Size, cost: Int, other_share: Int }
 
@@ -37,10 +43,14 @@ fn Trial.predict_far(self, cleared: Int, budget: Int, effort: Size) -> Finding? 
 
   if length / (height + 1) > effort { return Finding.out_of_effort }
 
-  count = min(2 * length / @cost / stretch_checkpoints + 1, max_stretches)
-  stretches = cut(cleared, length, count)
-  proof walks_join(stretches, @loads(), cleared, cleared + length)
+  // A scan would stop at an overload that's much nearer than the horizon.
   ranking = @ranking()
+  if @search(cleared, length / sweep_speed, ranking) is :overload(span) {
+    return Finding.overload(span)
+  }
+
+  stretches = cut(cleared, length, @stretch_count(length))
+  proof walks_join(stretches, @loads(), cleared, cleared + length)
   expected = stretches.sum(stretch => @expected_steps(stretch, @cost / 2))
   for thrifty in [true, false] {
     // The second try looks at every tooth.
@@ -61,6 +71,36 @@ fn Trial.predict_far(self, cleared: Int, budget: Int, effort: Size) -> Finding? 
   }
 
   none
+}
+
+// Looks for an overload in the spans after `cleared`, up to `end`, without counting checkpoints. It
+// goes in windows that grow, so that it never takes much longer than a scan to find one.
+fn Trial.search(self, cleared: Int, end: Int, ranking: Ranking) -> Finding {
+  proved require cleared >= 0, end < max_time, ranking.is_of(@loads())
+  claim if result is :safe { passes_between(@loads(), cleared + 1, end) }
+  claim if result is :overload(span) { overloads(@loads(), span) }
+
+  var floor = cleared
+  while floor < end {
+    invariant floor >= cleared, passes_between(@loads(), cleared + 1, floor)
+
+    start = if floor < end / sweep_speed { (floor + 1) * sweep_speed } else { end }
+    stretches = cut(floor, start - floor, @stretch_count(start - floor))
+    match @tally_stretches(stretches, ranking, expected: 1, aim: no_limit, budget: no_limit) {
+      :safe(_) => {}
+      :overload(span) => return :overload(span)
+      :too_long => return :out_of_effort
+    }
+
+    proof safe_stretches_join(stretches, @loads(), floor, start)
+    floor = start
+  }
+
+  :safe
+}
+
+fn Trial.stretch_count(self, length: Int) -> Int {
+  min(2 * length / @cost / stretch_checkpoints + 1, max_stretches)
 }
 
 // The most that the teeth add up to, in any span up to this one. That's a little more than their
