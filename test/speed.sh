@@ -34,3 +34,22 @@ roomy_tasks 2 2000 1000000
 expect_plan '2172183976 280286'
 roomy_tasks 2 2000 1000000000
 expect_plan '1735924259 298560'
+
+# Writes COUNT tasks that are due a little early, and take FILL of the time of CORES cores.
+full_tasks() {
+  awk -v seed="$1" -v count="$2" -v cores="$3" -v fill="$4" '
+  function next_random() { seed = seed * 16807 % 2147483647; return seed / 2147483647 }
+  BEGIN {
+    print "cores " cores
+    for (i = 0; i < count; i++) total += share[i] = 1 + next_random()
+    for (i = 0; i < count; i++) {
+      period = int(1e7 + 99e7 * next_random() ^ 3)
+      cost = int(period * share[i] * cores * fill / total)
+      deadline = period - (period - cost) * next_random() / 4
+      printf "task t%d cost %d period %d deadline %d\n", i, cost, period, deadline
+    }
+  }' > tasks
+}
+
+full_tasks 1 480 8 0.99998
+expect_plan '228419268 73283' --pieces 16
