@@ -301,6 +301,25 @@ test "it agrees with the plain planner on longer splits too" (seed: u64) {
     == outcome(() => plain_planner.plan(given.tasks, given.cores, allowed, limit))
 }
 
+test "it agrees with the plain planner on cores that are all but full, at every limit" (seed: u64) {
+  set_time_limit(120s)
+  var rng = random.new(seed)
+  count = rng.between(3, 4)
+  longest = [1_000_000, 1_000_000_000, 1 << 46][rng.below(3)]
+  shares = List.filled_by(count * [4, 15][rng.below(2)], _ => rng.between(1000, 2000))
+  millionths = count * (1_000_000 - [20, 200, 2000][rng.below(3)])
+  tasks = plain.tasks(shares.map(share => {
+    period = rng.between(longest / 30, longest)
+    cost = Int(i128(period) * share * millionths / shares.sum() / 1_000_000)
+    load(cost, period - rng.below((period - cost) / 4), period)
+  }))
+
+  allowed = [300, 1000, 2500][rng.below(3)]
+  limit = rng.between(3, 4)
+  expect outcome(() => plan(tasks, count, allowed, limit))
+    == outcome(() => plain_planner.plan(tasks, count, allowed, limit))
+}
+
 test "densities that round to the same number are still put in order" {
   n = demand.max_ticks
   tasks =

@@ -1,13 +1,15 @@
 #!/bin/sh
-# Plans sets whose demand tests are long. With plain scans, each of these takes minutes. The sums
-# are of the plans that those scans give.
+# Plans sets whose demand tests are long, and which take plain scans up to a few minutes each. The
+# sums are of the plans and the refusals that those scans give.
 set -eu
 
-expect_plan() {
+expect_answer() {
   expected=$1
   shift
-  timeout 60 "$PROGRAM" tasks "$@" > out || { echo "no plan in a minute: $expected"; exit 1; }
-  [ "$(cksum < out)" = "$expected" ] || { echo "not the plan $expected: $(head -1 out)"; exit 1; }
+  code=0
+  timeout 40 "$PROGRAM" tasks "$@" > out 2>&1 || code=$?
+  [ $code != 124 ] || { echo "it took too long to answer $expected"; exit 1; }
+  [ "$(cksum < out)" = "$expected" ] || { echo "expected $expected: $(head -1 out)"; exit 1; }
 }
 
 # Writes COUNT tasks that leave many of 32 cores idle, with UNIT ticks to a microsecond.
@@ -25,15 +27,15 @@ roomy_tasks() {
 }
 
 roomy_tasks 2 2000 1000
-expect_plan '631604135 262032'
+expect_answer '631604135 262032'
 roomy_tasks 1 3000 1000
-expect_plan '1608441943 392535'
+expect_answer '1608441943 392535'
 
 # In picoseconds and femtoseconds, many of the tests would have to look beyond the longest horizon.
 roomy_tasks 2 2000 1000000
-expect_plan '2172183976 280286'
+expect_answer '2172183976 280286'
 roomy_tasks 2 2000 1000000000
-expect_plan '1735924259 298560'
+expect_answer '1735924259 298560'
 
 # Writes COUNT tasks that are due a little early, and take FILL of the time of CORES cores.
 full_tasks() {
@@ -52,4 +54,14 @@ full_tasks() {
 }
 
 full_tasks 1 480 8 0.99998
-expect_plan '228419268 73283' --pieces 16
+expect_answer '228419268 73283' --pieces 16
+expect_answer '2185836925 93' --pieces 6
+full_tasks 1 2000 32 0.9999
+expect_answer '2621488589 306776' --pieces 16
+full_tasks 3 960 16 0.99998
+expect_answer '2794546039 114' --pieces 16
+
+for drawn in '3 43816361 72773' '9 3044983469 74024' '11 2026233928 72563' '13 2392778773 112'; do
+  full_tasks "${drawn%% *}" 480 8 0.99998
+  expect_answer "${drawn#* }" --pieces 16
+done
