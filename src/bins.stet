@@ -81,11 +81,45 @@ pub fn Bins.first_fit(edit self, load: Load, effort: Size, excluded: [Size] = []
 
 // Whether `verdict_on` finds every core overloaded. It may be undecided even where an overload is
 // known.
-pub fn Bins.all_overloaded_by(self, load: Load, effort: Size) -> Bool {
+pub fn Bins.all_overloaded_by(edit self, load: Load, effort: Size) -> Bool {
+  claim @cores == old @cores
   claim if result { fits_nowhere(@cores, load) }
 
-  @sieve.with_share_for(@sieve.probe(load))
-    .all(index => @cores[index].verdict_on(load, effort) is :overloaded)
+  roomy = @sieve.with_share_for(@sieve.probe(load))
+  for done, index in roomy {
+    invariant @cores == old @cores
+    invariant every earlier in roomy[..done] { not can_take(@cores, earlier, load) }
+
+    if not @is_overloaded(index, load, effort) { return false }
+  }
+
+  true
+}
+
+// Whether `verdict_on` finds the core overloaded.
+pub fn Bins.is_overloaded(edit self, index: Size, load: Load, effort: Size) -> Bool {
+  require index < @cores.size
+  claim @cores == old @cores
+  claim if result { not passes(@cores[index].loads + [load]) }
+  claim if @cores[index].verdict_on(load, effort) returns verdict {
+    result == (verdict is :overloaded)
+  }
+
+  core = @cores[index]
+  if core.loads.size > few_loads {
+    share = load.share()
+    spare = whole_core - (core.share + share + core.loads.size + 1)
+    backlog = core.backlog + load.backlog(share)
+    if 0 < spare <= ample_spare and backlog > 0 {
+      horizon = Int(min(backlog / spare, max_horizon))
+      @crowds.grow_to(index + 1, Crowd.new())
+      if @crowds[index].rules_out_overload(core, load, Line.new(spare, backlog), horizon, effort) {
+        return false
+      }
+    }
+  }
+
+  core.verdict_on(load, effort) is :overloaded
 }
 
 // Where `verdict_on` is undecided this may find an overload, and the other way around.

@@ -33,6 +33,8 @@ fn Bins.expect_plain_verdicts(edit self, extra: Load) -> Int? {
   for edge in [1, needed else 0, max_windows, (needed else 0) + max_windows, ample_effort, ample] {
     for effort in max(edge - 1, 0)..=edge + 1 {
       expect @accepts(extra, effort) == (needed is some(count) and effort >= count)
+      expect @is_overloaded(0, extra, effort)
+        == (needed is none and @cores[0].verdict_on(extra, effort) is :overloaded)
     }
   }
 

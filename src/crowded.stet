@@ -64,7 +64,6 @@ pub fn Crowd.predict(
   claim if result is some(:out_of_effort) { demand.effort_needed(core.loads, extra) > effort }
   claim if result is some(:overload(span)) { overloads(core.loads + [extra], span) }
 
-  if core.loads.size >= max_blocks * block_size { return none }
   if not @catch_up(core, extra) { return none }
   trial = Trial { core, extra, saw: @saw, line, cost: @cost + extra.cost }
 
@@ -90,14 +89,50 @@ pub fn Crowd.predict(
   if cleared >= horizon { Finding.safe } else { trial.predict_far(cleared, budget, effort) }
 }
 
-// Returns false if the loads cost too much for a saw.
+// Whether the bounds show that a scan would find no overload in this many checkpoints.
+pub fn Crowd.rules_out_overload(
+  edit self,
+  core: Core,
+  extra: Load,
+  line: Line,
+  horizon: Int,
+  effort: Size,
+) -> Bool {
+  spec all = core.loads + [extra]
+  proved require @follows(core.loads), line.is_of(all), line.spare > 0
+  proved require horizon == min(demand.backlog_horizon(all), demand.max_horizon), horizon >= 0
+  claim @follows(core.loads)
+  claim if result { not demand.has_overload_in_reach(core.loads, extra, effort) }
+
+  if not @catch_up(core, extra) { return false }
+  trial = Trial { core, extra, saw: @saw, line, cost: @cost + extra.cost }
+
+  // This is as far as the scan could look if every step were as long as one can be.
+  height = trial.teeth_height(horizon)
+  reach = Int(min(2 * (extra.deadline + i128(effort) * (height + 1)), horizon))
+  prove every span in reach + 1..=horizon {
+    not demand.is_in_reach(core.loads, extra, span, effort)
+  } by {
+    steps_are_short(all, span / 2, extra.deadline - 1, height)
+  }
+
+  // Most overloads come early.
+  near = max(min(reach, 64 * trial.cost), extra.deadline - 1)
+  trial.tally(near, extra.deadline - 1, no_limit) is :safe(_)
+    and (reach <= near or trial.search(near, reach, trial.ranking()) is :safe)
+}
+
+// Returns false if there are too many loads for a saw, or they cost too much.
 fn Crowd.catch_up(edit self, core: Core, extra: Load) -> Bool {
   proved require @follows(core.loads)
   claim @follows(core.loads)
   claim if result {
-    @saw.loads == core.loads + [extra] and @cost == total_cost(core.loads)
+    @saw.loads == core.loads + [extra]
+      and @cost == total_cost(core.loads)
+      and core.loads.size < max_blocks * block_size
   }
 
+  if core.loads.size >= max_blocks * block_size { return false }
   loop {
     load = core.loads.get(@count) else extra
     if load.cost.bit_width() > @saw.cost_bits {

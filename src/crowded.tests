@@ -92,3 +92,21 @@ test "it finds that overload at once, even with the effort for a horizon that's 
   found = crowd.predict(core, extra, Line.new(spare, backlog), Int(backlog / spare), 1 << 50)
   expect found is some(:overload(span)) and 200_000_000 < span < 10_000_000_000
 }
+
+test "an overload is only ruled out where the scan would run out of effort before it" {
+  var core = Core.new(), crowd = Crowd.new()
+  for _ in 0..20 { core.add(plain.load(25_000, 998_000, 1_000_000)) }
+  extra = plain.load(500_999, 1_001_000, 1_002_000)
+  spare = whole_core - (core.share + extra.share() + 21)
+  backlog = core.backlog + extra.backlog(extra.share())
+  (line, horizon) = (Line.new(spare, backlog), Int(backlog / spare))
+  var ruled_out = 0
+  for effort in 0..1500 by 10 {
+    if crowd.rules_out_overload(core, extra, line, horizon, effort) {
+      expect core.verdict_on(extra, effort) == :undecided
+      ruled_out += 1
+    }
+  }
+
+  expect ruled_out >= 10 and core.verdict_on(extra, 1490) == :overloaded
+}

@@ -88,11 +88,27 @@ pub spec fn effort_needed(loads: [Load], extra: Load) -> Int {
   scan_length(loads + [extra], extra.deadline - 1, horizon_of(loads, extra))
 }
 
+// A scan starts each window at most twice as far out as it has cleared, so it can't look at this
+// span unless it has the effort to get half way there.
+pub spec fn is_in_reach(loads: [Load], extra: Load, span: Int, effort: Int) -> Bool {
+  walk_length(loads + [extra], span / 2, extra.deadline - 1) <= effort
+}
+
+pub spec fn has_overload_in_reach(loads: [Load], extra: Load, effort: Int) -> Bool {
+  any span in extra.deadline..=min(backlog_horizon(loads + [extra]), max_horizon) {
+    overloads(loads + [extra], span) and is_in_reach(loads, extra, span, effort)
+  }
+}
+
 // Tests whether the core could take one more load, and looks at no more than `effort`
 // checkpoints.
 pub fn Core.verdict_on(self, extra: Load, effort: Size) -> Verdict {
   claim if result is :fits { passes(@loads + [extra]) }
   claim if result is :overloaded { not passes(@loads + [extra]) }
+  claim if result is :overloaded and spare_of(@loads + [extra]) > 0 {
+    has_overload_in_reach(@loads, extra, effort)
+  }
+
   claim if have_horizon(@loads + [extra]) and passes(@loads + [extra]) {
     (result is :fits) == (effort_needed(@loads, extra) <= effort)
   }
@@ -159,6 +175,9 @@ pub fn Core.horizon(self, extra: Load) -> Int? {
 pub fn scan(loads: [Load], extra: Load, horizon: Int, effort: Size, visit: fn(Int)) -> Finding {
   claim if result is :safe and passes(loads) { passes_up_to(loads + [extra], horizon) }
   claim if result is :overload(span) { overloads(loads + [extra], span) }
+  claim if result is :overload(span) {
+    extra.deadline <= span <= horizon and is_in_reach(loads, extra, span, effort)
+  }
 
   spec all = loads + [extra]
   spec needed = scan_length(all, extra.deadline - 1, horizon)
@@ -170,14 +189,19 @@ pub fn scan(loads: [Load], extra: Load, horizon: Int, effort: Size, visit: fn(In
   while cleared < horizon {
     // Every span up to `cleared` is safe, whether it was looked at or skipped.
     invariant if passes(loads) { passes_up_to(all, cleared) }
-    invariant cleared >= 0,
+    invariant walk_length(all, cleared, extra.deadline - 1) <= checkpoints
+    invariant cleared >= extra.deadline - 1,
       checkpoints <= effort,
       checkpoints + scan_length(all, cleared, horizon) == needed
 
     window_end = min(2 * cleared + 1, horizon)
+    proof walk_splits(all, window_end, cleared, extra.deadline - 1)
     var span = window_end
     while span > cleared {
-      invariant passes_between(all, span + 1, window_end)
+      invariant passes_between(all, span + 1, window_end), span <= window_end
+      invariant walk_length(all, cleared, extra.deadline - 1) <= checkpoints
+      invariant walk_length(all, window_end, extra.deadline - 1)
+        <= checkpoints + walk_length(all, span, cleared)
       invariant checkpoints
           + walk_length(all, span, cleared)
           + scan_length(all, window_end, horizon)
@@ -187,6 +211,7 @@ pub fn scan(loads: [Load], extra: Load, horizon: Int, effort: Size, visit: fn(In
       checkpoints += 1
       visit(span)
       due = due_within(loads, extra, span)
+      proof walks_grow(all, span / 2, cleared, extra.deadline - 1)
       if due > span { return :overload(span) }
 
       proof skip_is_safe(all, span)

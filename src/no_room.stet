@@ -2,7 +2,7 @@
 //
 // The search for a split takes an undecided test as a no. This takes it as a yes, and sees whether
 // that would be enough.
-import ./bins
+import ./bins { Bins }
 import ./demand { Core, passes }
 import ./pieces { PieceLimit, Rest, Split }
 
@@ -47,20 +47,22 @@ pub proof fn covers_every_split_in_two(cores: [Core], split: Split, limit: Piece
 }
 
 // Whether there's no room for two more pieces.
-pub fn is_certain(cores: [Core], rest: Rest, effort: Size) -> Bool {
-  claim if result { not can_share(cores, rest) }
+pub fn is_certain(edit cores: Bins, rest: Rest, effort: Size) -> Bool {
+  claim cores.cores == old cores.cores
+  claim if result { not can_share(cores.cores, rest) }
 
   if not rest.can_split() { return true }
 
-  bounds = Bounds.new(cores, rest, effort)
-  for index, core in cores {
+  bounds = Bounds.new(edit cores, rest, effort)
+  for index in 0..cores.cores.size {
+    invariant cores.cores == old cores.cores
     invariant every earlier in 0..index {
-      rest.is_on(earlier) or needs_more_than(cores[earlier], rest, bounds.besides(earlier))
+      rest.is_on(earlier) or needs_more_than(cores.cores[earlier], rest, bounds.besides(earlier))
     }
 
     handoff = bounds.besides(index)
     if handoff < rest.shortest_piece() or rest.is_on(index) { continue }
-    if not is_too_early(core, rest, handoff, effort) { return false }
+    if not is_too_early(edit cores, index, rest, handoff, effort) { return false }
   }
 
   true
@@ -72,26 +74,28 @@ pub fn is_certain(cores: [Core], rest: Rest, effort: Size) -> Bool {
 // But if a core's piece turned out shorter, the search might leave that core for the remainder. So
 // each core that gets a piece is also `spared` in turn, for as long as another could be chosen.
 pub fn is_certain_in_more_pieces(
-  cores: [Core],
+  edit cores: Bins,
   take rest: Rest,
   effort: Size,
   spared: Size? = none,
 ) -> Bool {
+  claim cores.cores == old cores.cores
+
   while rest.may_split_twice() {
-    bounds = Bounds.new(cores, rest, effort, spared)
+    bounds = Bounds.new(edit cores, rest, effort, spared)
     if bounds.longest < rest.shortest_piece() { break }
     if spared is some(core) {
       to_win = bounds.longest + Int(bounds.roomiest < core)
       if to_win < rest.load.cost
-          and cores[core].verdict_on(rest.urgent_load(to_win), effort) is :fits {
+          and cores.examine(core, cores.sieve.probe(rest.urgent_load(to_win)), effort) is :safe {
         break
       }
-    } else if not is_certain_in_more_pieces(cores, copy rest, effort, bounds.roomiest) {
+    } else if not is_certain_in_more_pieces(edit cores, copy rest, effort, bounds.roomiest) {
       return false
     }
 
     rest = rest.after(bounds.roomiest, bounds.longest)
-    if not is_certain(cores, rest, effort) { return false }
+    if not is_certain(edit cores, rest, effort) { return false }
   }
 
   true
@@ -100,17 +104,19 @@ pub fn is_certain_in_more_pieces(
 // No first piece is longer than `longest` on the roomiest core, or than `second` on any other.
 data Bounds { roomiest: Size, longest: Int, second: Int }
 
-fn Bounds.new(cores: [Core], rest: Rest, effort: Size, skipped: Size? = none) -> Bounds {
+fn Bounds.new(edit cores: Bins, rest: Rest, effort: Size, skipped: Size? = none) -> Bounds {
   proved require rest.can_split()
+  claim cores.cores == old cores.cores
   claim rest.migration() <= result.second <= result.longest < rest.load.cost
-  claim if skipped is none { result.hold_for(cores, rest) }
+  claim if skipped is none { result.hold_for(cores.cores, rest) }
 
   var bounds = Bounds { roomiest: 0, longest: rest.migration(), second: rest.migration() }
-  for index, core in cores {
+  for index in 0..cores.cores.size {
+    invariant cores.cores == old cores.cores
     invariant rest.migration() <= bounds.second <= bounds.longest < rest.load.cost
 
     if rest.is_on(index) or skipped == index { continue }
-    bound = first_piece_bound(core, rest, bounds.second, effort)
+    bound = first_piece_bound(edit cores, index, rest, bounds.second, effort)
     if bound > bounds.longest {
       bounds = Bounds { roomiest: index, longest: bound, second: bounds.longest }
     } else {
@@ -142,8 +148,16 @@ spec fn needs_more_than(core: Core, rest: Rest, bound: Int) -> Bool {
 }
 
 // It doesn't look for a bound below `at_least`.
-fn first_piece_bound(core: Core, rest: Rest, at_least: Int, effort: Size) -> Int {
-  proved require 0 <= at_least < rest.load.cost
+fn first_piece_bound(
+  edit cores: Bins,
+  index: Size,
+  rest: Rest,
+  at_least: Int,
+  effort: Size,
+) -> Int {
+  proved require index < cores.cores.size, 0 <= at_least < rest.load.cost
+  spec core = old cores.cores[index]
+  claim cores.cores == old cores.cores
   claim at_least <= result < rest.load.cost, takes_at_most(core, rest, result)
 
   var possible = at_least, too_long: Int = rest.load.cost
@@ -154,15 +168,21 @@ fn first_piece_bound(core: Core, rest: Rest, at_least: Int, effort: Size) -> Int
 
     // Most cores can't take even one more tick.
     middle = if possible == at_least { possible + 1 } else { possible + (too_long - possible) / 2 }
-    if is_too_late(core, rest, middle, effort) { too_long = middle } else { possible = middle }
+    if is_too_late(edit cores, index, rest, middle, effort) {
+      too_long = middle
+    } else {
+      possible = middle
+    }
   }
 
   possible
 }
 
 // Whether the handoff's first piece is shown to overload the core.
-fn is_too_late(core: Core, rest: Rest, handoff: Int, effort: Size) -> Bool {
-  proved require 1 <= handoff < rest.load.cost
+fn is_too_late(edit cores: Bins, index: Size, rest: Rest, handoff: Int, effort: Size) -> Bool {
+  proved require index < cores.cores.size, 1 <= handoff < rest.load.cost
+  spec core = old cores.cores[index]
+  claim cores.cores == old cores.cores
   claim if result { takes_at_most(core, rest, handoff - 1) }
 
   piece = rest.urgent_load(handoff)
@@ -172,12 +192,14 @@ fn is_too_late(core: Core, rest: Rest, handoff: Int, effort: Size) -> Bool {
     demand.trimmed_load_fits(core.loads, rest.urgent_load(later), piece)
   }
 
-  core.verdict_on(piece, effort) is :overloaded
+  cores.is_overloaded(index, piece, effort)
 }
 
 // Whether the handoff's remainder is shown to overload the core.
-fn is_too_early(core: Core, rest: Rest, handoff: Int, effort: Size) -> Bool {
-  proved require rest.can_split(), 1 <= handoff < rest.load.cost
+fn is_too_early(edit cores: Bins, index: Size, rest: Rest, handoff: Int, effort: Size) -> Bool {
+  proved require index < cores.cores.size, rest.can_split(), 1 <= handoff < rest.load.cost
+  spec core = old cores.cores[index]
+  claim cores.cores == old cores.cores
   claim if result { needs_more_than(core, rest, handoff) }
 
   piece = rest.remainder_load(handoff)
@@ -187,5 +209,5 @@ fn is_too_early(core: Core, rest: Rest, handoff: Int, effort: Size) -> Bool {
     demand.trimmed_load_fits(core.loads, rest.remainder_load(earlier), piece)
   }
 
-  core.verdict_on(piece, effort) is :overloaded
+  cores.is_overloaded(index, piece, effort)
 }

@@ -410,11 +410,7 @@ inline fn choose_core(edit cores: Bins, task: Task, pin: Pin?, effort: Size) -> 
 
   core = pin else return cores.first_fit(task.load, effort)
   if Search { effort }.fits(edit cores, core, task.load) { return core }
-  fail NoPlan {
-    task,
-    pin,
-    is_undecided: cores.cores[core].verdict_on(task.load, effort) is not :overloaded,
-  }
+  fail NoPlan { task, pin, is_undecided: not cores.is_overloaded(core, task.load, effort) }
 }
 
 fn pack_split(edit cores: Bins, leftovers: [Task], effort: Size, limit: PieceLimit) -> List<Split> {
@@ -481,8 +477,12 @@ fn find_split(edit cores: Bins, task: Task, effort: Size, limit: PieceLimit) -> 
   loop {
     var rest = Rest.new(task, limit), is_undecided = false
     loop {
+      invariant is_undecided
+        or rest == Rest.new(task, limit)
+        or not no_room.can_share(cores.cores, Rest.new(task, limit))
+
       if search.split(edit cores, rest) is some(split) { return split }
-      is_undecided = is_undecided or not no_room.is_certain(cores.cores, rest, search.effort)
+      is_undecided = is_undecided or not no_room.is_certain(edit cores, rest, search.effort)
 
       // A split in two gets all of the effort before it's passed over for a longer one.
       if not rest.may_split_twice() or (is_undecided and search.effort < effort) { break }
@@ -491,7 +491,7 @@ fn find_split(edit cores: Bins, task: Task, effort: Size, limit: PieceLimit) -> 
     }
 
     is_undecided = is_undecided
-      or not no_room.is_certain_in_more_pieces(cores.cores, Rest.new(task, limit), search.effort)
+      or not no_room.is_certain_in_more_pieces(edit cores, Rest.new(task, limit), search.effort)
     if not is_undecided or search.effort == effort { fail NoPlan { task, is_undecided } }
     search.effort = min(8 * search.effort, effort)
   }

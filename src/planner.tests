@@ -205,7 +205,7 @@ test "the search finds a split whenever one exists, with the longest first piece
       rest = Rest.new(task, 2)
       handoff = Search { effort }.split(edit cores, rest).map(split => split.pieces[1].offset)
       expect handoff == latest_handoff(cores.cores, task)
-      expect no_room.is_certain(cores.cores, rest, effort) == (handoff is none)
+      expect no_room.is_certain(edit cores, rest, effort) == (handoff is none)
       if handoff is not none { found += 1 }
     }
   }
@@ -386,12 +386,12 @@ test "what's left of a task keeps off its cores, and its next piece is longer th
     rest = Rest.new(plain.tasks([load(cost, 20, 20)], migration)[0], 3).after(0, 1 + migration % 2)
     split = Search { effort }.split(edit cores, rest) else panic("it fits")
     expect split.pieces.map(piece => piece.core) == expected
-    expect not no_room.is_certain(cores.cores, rest, effort)
+    expect not no_room.is_certain(edit cores, rest, effort)
   }
 
   rest = Rest.new(plain.tasks([load(3, 20, 20)], migration: 3)[0], 3).after(0, 1)
   expect Search { effort }.split(edit cores, rest) is none
-  expect no_room.is_certain(cores.cores, rest, effort)
+  expect no_room.is_certain(edit cores, rest, effort)
 }
 
 // The core and the cost of each piece.
