@@ -13,6 +13,16 @@ const ample_effort = 1000  // Such a scan seldom takes more.
 // A core with more loads than this is crowded.
 const few_loads = 12
 
+// A core's spare share and its backlog, if it took one more load.
+data Margin { spare: i128, backlog: i128 }
+
+inline fn Margin.new(core: Core, load: Load, share: i128) -> Margin {
+  Margin {
+    spare: whole_core - (core.share + share + core.loads.size + 1),
+    backlog: core.backlog + load.backlog(share),
+  }
+}
+
 pub type Bins { pub readonly cores: List<Core>, pub readonly sieve: Sieve, crowds: List<Crowd> }
   claim @sieve.loads.size == @cores.size
   claim every index, core in @cores { @sieve.loads[index] == core.loads }
@@ -107,9 +117,7 @@ pub fn Bins.is_overloaded(edit self, index: Size, load: Load, effort: Size) -> B
 
   core = @cores[index]
   if core.loads.size > few_loads {
-    share = load.share()
-    spare = whole_core - (core.share + share + core.loads.size + 1)
-    backlog = core.backlog + load.backlog(share)
+    Margin { spare, backlog } = Margin(core, load, load.share())
     if 0 < spare <= ample_spare and backlog > 0 {
       horizon = Int(min(backlog / spare, max_horizon))
       @crowds.grow_to(index + 1, Crowd.new())
@@ -120,6 +128,23 @@ pub fn Bins.is_overloaded(edit self, index: Size, load: Load, effort: Size) -> B
   }
 
   core.verdict_on(load, effort) is :overloaded
+}
+
+// Whether the core is crowded, and its bounds show that a scan can't finish with this effort.
+pub fn Bins.is_known_to_run_out(edit self, index: Size, load: Load, effort: Size) -> Bool {
+  require index < @cores.size
+  claim @cores == old @cores
+  claim if result and @cores[index].verdict_on(load, effort) returns verdict {
+    verdict is not :fits
+  }
+
+  core = @cores[index]
+  if core.loads.size <= few_loads { return false }
+  Margin { spare, backlog } = Margin(core, load, load.share())
+  if not 0 < spare <= ample_spare or backlog > spare * max_horizon { return false }
+  @crowds.grow_to(index + 1, Crowd.new())
+  @crowds[index].predict(core, load, Line.new(spare, backlog), Int(backlog / spare), effort)
+    is some(:out_of_effort)
 }
 
 // Where `verdict_on` is undecided this may find an overload, and the other way around.
@@ -138,8 +163,7 @@ pub fn Bins.examine(edit self, index: Size, probe: Probe, effort: Size) -> Findi
 
   core = @cores[index]
   load = probe.load
-  spare = whole_core - (core.share + probe.share + core.loads.size + 1)
-  backlog = core.backlog + load.backlog(probe.share)
+  Margin { spare, backlog } = Margin(core, load, probe.share)
   if spare <= 0 or backlog > spare * max_horizon {
     // With no horizon, no scan could show that it fits.
     if backlog > 0 and core.horizon(load) is none { return :out_of_effort }

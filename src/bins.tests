@@ -33,6 +33,7 @@ fn Bins.expect_plain_verdicts(edit self, extra: Load) -> Int? {
   for edge in [1, needed else 0, max_windows, (needed else 0) + max_windows, ample_effort, ample] {
     for effort in max(edge - 1, 0)..=edge + 1 {
       expect @accepts(extra, effort) == (needed is some(count) and effort >= count)
+      if @is_known_to_run_out(0, extra, effort) { expect not @accepts(extra, effort) }
       expect @is_overloaded(0, extra, effort)
         == (needed is none and @cores[0].verdict_on(extra, effort) is :overloaded)
     }
@@ -144,6 +145,7 @@ test "a crowded core's long test needs no plain scan, in any unit of time" (seed
   extra = filler(bins.cores[0], whole_core >> rng.between(12, 15), longest / 7, longest / 7)
   needed = checkpoints_needed(bins.cores[0], extra) else return
   expect is_predicted(bins.cores[0], extra)
+  if needed > 1000 { expect bins.is_known_to_run_out(0, extra, needed / 2) }
   for effort in [needed / 4, needed - 1, needed, 2 * needed] {
     expect bins.accepts(extra, effort) == (effort >= needed)
   }

@@ -117,8 +117,9 @@ fn examine(edit cores: Bins, rest: Rest, offer: Offer, effort: Size) -> Outcome 
     bins.can_take(cores.cores, offer.core, rest.urgent_load(offer.handoff))
   }
 
-  core = cores.cores[offer.core]
   piece = rest.urgent_load(offer.handoff)
+  if cores.is_known_to_run_out(offer.core, piece, effort) { return :undecided }
+  core = cores.cores[offer.core]
   horizon = core.horizon(piece) else return :undecided
   var shorter_effort = 2 * max_windows
   finding = demand.scan(core.loads, piece, horizon, effort, span => {
