@@ -3,6 +3,7 @@ import ./crowded { Crowd }
 import ./demand {
   Core, Finding, Load, Ticks, max_horizon, overloads, passes, passes_up_to, whole_core,
 }
+import ./notebook { Notebook }
 import ./sawtooth { Line }
 import ./sieve { Pinch, Probe, Sieve }
 
@@ -12,6 +13,9 @@ const ample_effort = 1000  // Such a scan seldom takes more.
 
 // A core with more loads than this is crowded.
 const few_loads = 12
+
+// A test that may take this many checkpoints is worth a note.
+const long_test = 512
 
 // A core's spare share and its backlog, if it took one more load.
 data Margin { spare: i128, backlog: i128 }
@@ -23,7 +27,12 @@ inline fn Margin.new(core: Core, load: Load, share: i128) -> Margin {
   }
 }
 
-pub type Bins { pub readonly cores: List<Core>, pub readonly sieve: Sieve, crowds: List<Crowd> }
+pub type Bins {
+  pub readonly cores: List<Core>,
+  pub readonly sieve: Sieve,
+  crowds: List<Crowd>,
+  notebook: Notebook,
+}
   claim @sieve.loads.size == @cores.size
   claim every index, core in @cores { @sieve.loads[index] == core.loads }
   claim @crowds.size <= @cores.size
@@ -34,6 +43,7 @@ pub fn Bins.new(count: Size, longest_period: Ticks) -> Bins {
     cores: List.filled_by(count, _ => Core.new()),
     sieve: Sieve.new(count, longest_period),
     crowds: [],
+    notebook: Notebook.new(),
   }
 }
 
@@ -116,18 +126,21 @@ pub fn Bins.is_overloaded(edit self, index: Size, load: Load, effort: Size) -> B
   }
 
   core = @cores[index]
-  if core.loads.size > few_loads {
-    Margin { spare, backlog } = Margin(core, load, load.share())
-    if 0 < spare <= ample_spare and backlog > 0 {
-      horizon = Int(min(backlog / spare, max_horizon))
-      @crowds.grow_to(index + 1, Crowd.new())
-      if @crowds[index].rules_out_overload(core, load, Line.new(spare, backlog), horizon, effort) {
-        return false
-      }
-    }
+  Margin { spare, backlog } = Margin(core, load, load.share())
+  if not 0 < spare <= ample_spare { return core.verdict_on(load, effort) is :overloaded }
+  if @notebook.has_no_overload(index, core, load, effort) { return false }
+
+  horizon = Int(min(backlog / spare, max_horizon))
+  var is_ruled_out = false
+  if core.loads.size > few_loads and backlog > 0 {
+    @crowds.grow_to(index + 1, Crowd.new())
+    is_ruled_out =
+      @crowds[index].rules_out_overload(core, load, Line.new(spare, backlog), horizon, effort)
   }
 
-  core.verdict_on(load, effort) is :overloaded
+  if not is_ruled_out and core.verdict_on(load, effort) is :overloaded { return true }
+  if is_long(core, load, horizon, effort) { @notebook.note_no_overload(index, core, load, effort) }
+  false
 }
 
 // Whether the core is crowded, and its bounds show that a scan can't finish with this effort.
@@ -182,15 +195,44 @@ pub fn Bins.examine(edit self, index: Size, probe: Probe, effort: Size) -> Findi
     return :overload(load.deadline)
   }
 
+  @test_in_full(index, load, Margin { spare, backlog }, effort)
+}
+
+// Takes the answer from the notebook, from a crowded core's bounds, or else from a scan.
+fn Bins.test_in_full(edit self, index: Size, load: Load, margin: Margin, effort: Size) -> Finding {
+  proved require index < @cores.size
+  spec all = old @cores[index].loads + [load]
+  proved require demand.have_horizon(all),
+    margin.spare == demand.spare_of(all),
+    margin.backlog == demand.total_backlog(all)
+  claim @cores == old @cores, notebook.is_right(result, @cores[index].loads, load, effort)
+
+  core = @cores[index]
+  Margin { spare, backlog } = margin
   horizon = Int(backlog / spare)
-  var predicted: Finding? = none
-  if core.loads.size > few_loads {
+  proof demand.backlog_sets_horizon(all, spare, horizon)
+  var known = if spare <= ample_spare { @notebook.finding(index, core, load, effort) } else { none }
+  if known is none and core.loads.size > few_loads {
     @crowds.grow_to(index + 1, Crowd.new())
-    predicted = @crowds[index].predict(core, load, Line.new(spare, backlog), horizon, effort)
+    known = @crowds[index].predict(core, load, Line.new(spare, backlog), horizon, effort)
   }
 
-  finding = predicted else scan(core, load, spare, horizon, effort)
-  if finding is :overload(span) { :overload(@learn(index, load, span)) } else { finding }
+  var finding = known else scan(core, load, spare, horizon, effort), reach = horizon
+  if finding is :overload(span) {
+    reach = @learn(index, load, span)
+    finding = :overload(reach)
+  }
+
+  if spare <= ample_spare and is_long(@cores[index], load, reach, effort) {
+    @notebook.note_finding(index, @cores[index], load, effort, finding)
+  }
+
+  finding
+}
+
+// No step of a scan is longer than the loads' total cost.
+fn is_long(core: Core, load: Load, reach: Int, effort: Size) -> Bool {
+  effort >= long_test and reach / long_test > core.loads.sum(other => Int(other.cost)) + load.cost
 }
 
 // Remembers why the load didn't fit. Returns a span that it overloads at least as badly.

@@ -1,0 +1,102 @@
+// Remembers how the long demand tests turned out, since the search asks for many of them again.
+import ./demand { Core, Finding, Load, effort_needed, overloads, passes }
+
+// A test of one more load, on a core that has the first `count` of a page's loads.
+data Question { count: Size, extra: Load, effort: Size }
+
+// The tests of one core, as it gained these loads.
+type Page { loads: List<Load>, findings: Map<Question, Finding>, not_overloaded: Set<Question> }
+  claim every asked, finding in @findings {
+    asked.count <= @loads.size
+      and is_right(finding, @loads[..asked.count], asked.extra, asked.effort)
+  }
+  claim every asked in @not_overloaded {
+    asked.count <= @loads.size
+      and finds_no_overload(@loads[..asked.count], asked.extra, asked.effort)
+  }
+
+pub type Notebook { pages: Map<Size, Page> }
+
+pub spec fn is_right(finding: Finding, loads: [Load], extra: Load, effort: Size) -> Bool {
+  match finding {
+    :safe => passes(loads + [extra]) and effort_needed(loads, extra) <= effort
+    :overload(span) => overloads(loads + [extra], span)
+    :out_of_effort => effort_needed(loads, extra) > effort
+  }
+}
+
+pub spec fn finds_no_overload(loads: [Load], extra: Load, effort: Size) -> Bool {
+  every core: Core {
+    if core.loads == loads and core.verdict_on(extra, effort) returns verdict {
+      verdict is not :overloaded
+    }
+  }
+}
+
+pub fn Notebook.new() -> Notebook { Notebook { pages: Map() } }
+
+pub fn Notebook.finding(self, index: Size, core: Core, extra: Load, effort: Size) -> Finding? {
+  claim if result is some(finding) { is_right(finding, core.loads, extra, effort) }
+
+  page = try @pages.get(index)
+  finding = try page.findings.get(Question { count: core.loads.size, extra, effort })
+  if page.loads.starts_with(core.loads) { finding } else { none }
+}
+
+pub fn Notebook.has_no_overload(self, index: Size, core: Core, extra: Load, effort: Size) -> Bool {
+  claim if result { finds_no_overload(core.loads, extra, effort) }
+
+  page = @pages.get(index) else return false
+  page.not_overloaded.has(Question { count: core.loads.size, extra, effort })
+    and page.loads.starts_with(core.loads)
+}
+
+pub fn Notebook.note_finding(
+  edit self,
+  index: Size,
+  core: Core,
+  extra: Load,
+  effort: Size,
+  finding: Finding,
+) {
+  proved require is_right(finding, core.loads, extra, effort)
+
+  @pages.get_or_insert_by(index, () => Page.new()).note_finding(core, extra, effort, finding)
+}
+
+pub fn Notebook.note_no_overload(edit self, index: Size, core: Core, extra: Load, effort: Size) {
+  proved require finds_no_overload(core.loads, extra, effort)
+
+  @pages.get_or_insert_by(index, () => Page.new()).note_no_overload(core, extra, effort)
+}
+
+fn Page.new() -> Page { Page { loads: [], findings: Map(), not_overloaded: Set() } }
+
+fn Page.note_finding(edit self, core: Core, extra: Load, effort: Size, finding: Finding) {
+  proved require is_right(finding, core.loads, extra, effort)
+
+  @follow(core.loads)
+  @findings[Question { count: core.loads.size, extra, effort }] = finding
+}
+
+fn Page.note_no_overload(edit self, core: Core, extra: Load, effort: Size) {
+  proved require finds_no_overload(core.loads, extra, effort)
+
+  @follow(core.loads)
+  @not_overloaded.add(Question { count: core.loads.size, extra, effort })
+}
+
+// Makes the page's loads begin with these, and forgets the tests of any that differ.
+fn Page.follow(edit self, loads: [Load]) {
+  claim loads.size <= @loads.size, @loads[..loads.size] == loads
+
+  same = @loads.common_prefix(loads).size
+  if same == loads.size { return }
+  if same < @loads.size {
+    @findings.retain((asked, _) => asked.count <= same)
+    @not_overloaded.retain(asked => asked.count <= same)
+    @loads.truncate(same)
+  }
+
+  @loads.extend(loads[same..])
+}
