@@ -31,19 +31,19 @@ pub type Bins {
   pub readonly cores: List<Core>,
   pub readonly sieve: Sieve,
   crowds: List<Crowd>,
-  notebook: Notebook,
+  pub readonly notebook: Notebook,
 }
   claim @sieve.loads.size == @cores.size
   claim every index, core in @cores { @sieve.loads[index] == core.loads }
   claim @crowds.size <= @cores.size
   claim every index, crowd in @crowds { crowd.follows(@cores[index].loads) }
 
-pub fn Bins.new(count: Size, longest_period: Ticks) -> Bins {
+pub fn Bins.new(count: Size, longest_period: Ticks, take notes: Notebook = Notebook.new()) -> Bins {
   Bins {
     cores: List.filled_by(count, _ => Core.new()),
     sieve: Sieve.new(count, longest_period),
     crowds: [],
-    notebook: Notebook.new(),
+    notebook: notes,
   }
 }
 

@@ -1,4 +1,5 @@
-// Remembers how the long demand tests turned out, since the search asks for many of them again.
+// Remembers how the long demand tests turned out, since a search asks for many of them again, and a
+// try for most of those that the one before it did.
 import ./demand { Core, Finding, Load, effort_needed, overloads, passes }
 
 // A test of one more load, on a core that has the first `count` of a page's loads.

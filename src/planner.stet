@@ -4,6 +4,7 @@ import sorted/numbers
 import ./bins { Bins, can_take, fits_nowhere }
 import ./demand { Core, Load, passes }
 import ./no_room
+import ./notebook { Notebook }
 import ./offers { Offer }
 import ./pieces { Piece, PieceLimit, Rest, Split, loads_on }
 import ./pins { Pin, Pins }
@@ -26,6 +27,9 @@ pub data NoPlan { task: Task, pin: Pin? = none, is_undecided: Bool }
 
 // The tasks need more time than the cores have, so nothing was searched.
 pub data TooMuchLoad {}
+
+// Why a try failed, and the tests that the next one in its order needn't repeat.
+data FailedTry { stuck: NoPlan, notebook: Notebook }
 
 // The orders in which a try may place the tasks. The one that's listed first is tried first.
 type Order = densest_first | longest_period_first
@@ -134,17 +138,31 @@ pub fn plan(
 
   if total_load.exceeds(tasks, available) { fail TooMuchLoad {} }
 
-  var refusal: NoPlan? = none
+  var refusal: NoPlan? = none, notebooks = Order.all.map(_ => Notebook.new())
   for limit in 2..most_pieces + 1 {
     invariant first_found(tasks, pins, available, effort, limit - 1) is none
+    invariant notebooks.size == Order.all.size,
+      every index, order in Order.all {
+        identical(notebooks[index], notebook_for(tasks, pins, available, effort, limit, order))
+      }
 
     for done, order in Order.all {
       invariant every earlier in Order.all[..done] {
         found_by(tasks, pins, available, effort, limit, earlier) is none
       }
 
+      invariant notebooks.size == Order.all.size,
+        every index, other in Order.all {
+          next = if index < done { limit + 1 } else { limit }
+          identical(notebooks[index], notebook_for(tasks, pins, available, effort, next, other))
+        }
+
       proof first_found_stays(tasks, pins, available, effort, limit, most_pieces)
-      return try_plan(tasks, pins, available, effort, limit, order) catch stuck {
+      notebook = replace(edit notebooks[done], Notebook.new())
+      return try_plan(tasks, pins, available, effort, limit, order, notebook) catch failed {
+        stuck = failed.stuck
+        notebooks[done] = take failed.notebook
+
         // The first try that gave up is the one to report, or else the last in the first order.
         has_given_up = refusal is some(earlier) and earlier.is_undecided
         if not has_given_up and (stuck.is_undecided or order is :densest_first) { refusal = stuck }
@@ -199,8 +217,30 @@ spec fn found_by(
   limit: PieceLimit,
   order: Order,
 ) -> Plan? {
-  if try_plan(tasks, pins, available, effort, limit, order) returns found { return found }
+  notebook = notebook_for(tasks, pins, available, effort, limit, order)
+  if try_plan(tasks, pins, available, effort, limit, order, notebook) returns found { return found }
   none
+}
+
+// What a try is handed by the one before it in its order.
+spec fn notebook_for(
+  tasks: [Task],
+  pins: Pins,
+  available: CoreCount,
+  effort: Size,
+  limit: Int,
+  order: Order,
+) -> Notebook {
+  require limit <= pieces.max_pieces + 1
+  decreases limit
+
+  if limit <= 2 { return Notebook.new() }
+  earlier = notebook_for(tasks, pins, available, effort, limit - 1, order)
+  if try_plan(tasks, pins, available, effort, limit - 1, order, earlier) fails failed {
+    return failed.notebook
+  }
+
+  earlier
 }
 
 fn try_plan(
@@ -210,6 +250,7 @@ fn try_plan(
   effort: Size,
   limit: PieceLimit,
   order: Order,
+  take notebook: Notebook,
 ) -> Plan {
   claim if succeeds {
     result.is_for(tasks)
@@ -240,14 +281,23 @@ fn try_plan(
   highest_pin = pins.highest() else -1
   core_count = min(available, max(tasks.size, highest_pin + 1))
   longest_period = tasks.max_by(task => task.load.period)?.load.period else 1
-  var cores = Bins.new(core_count, longest_period)
-  (whole, leftovers) =
-    pack_whole(edit cores, tasks, pinned_first(order.positions(tasks), pins), effort, pins)
+  var cores = Bins.new(core_count, longest_period, notebook)
+  (whole, leftovers) = pack_whole(
+    edit cores,
+    tasks,
+    pinned_first(order.positions(tasks), pins),
+    effort,
+    pins,
+  ) catch stuck {
+    fail FailedTry { stuck, notebook: cores.notebook }
+  }
 
   // A task is only left over if none of the available cores was left out.
   prove leftovers.is_empty() or core_count == available
 
-  splits = pack_split(edit cores, leftovers, effort, limit)
+  splits = pack_split(edit cores, leftovers, effort, limit) catch stuck {
+    fail FailedTry { stuck, notebook: cores.notebook }
+  }
 
   // The cores only ever took loads that pass, and they now hold just the plan's pieces.
   prove hold(cores.cores, whole_pieces(whole, tasks) + split_pieces(splits))
