@@ -6,7 +6,13 @@ import ./demand { Core, Finding, Load, effort_needed, overloads, passes }
 data Question { count: Size, extra: Load, effort: Size }
 
 // The tests of one core, as it gained these loads.
-type Page { loads: List<Load>, findings: Map<Question, Finding>, not_overloaded: Set<Question> }
+type Page {
+  loads: List<Load>,
+  findings: Map<Question, Finding>,
+  not_overloaded: Set<Question>,
+  last_overload: Int? = none,
+}
+  claim if @last_overload is some(span) { span >= 0 }
   claim every asked, finding in @findings {
     asked.count <= @loads.size
       and is_right(finding, @loads[..asked.count], asked.extra, asked.effort)
@@ -40,6 +46,12 @@ pub fn Notebook.finding(self, index: Size, core: Core, extra: Load, effort: Size
   claim if result is some(finding) { is_right(finding, core.loads, extra, effort) }
 
   page = try @pages.get(index)
+
+  // The sieve's numbers are too rough for an overload that's only a few ticks, and far out.
+  if page.last_overload is some(span) and demand.due_within(core.loads, extra, span) > span {
+    return Finding.overload(span)
+  }
+
   finding = try page.findings.get(Question { count: core.loads.size, extra, effort })
   if page.loads.starts_with(core.loads) { finding } else { none }
 }
@@ -78,6 +90,7 @@ fn Page.note_finding(edit self, core: Core, extra: Load, effort: Size, finding: 
 
   @follow(core.loads)
   @findings[Question { count: core.loads.size, extra, effort }] = finding
+  if finding is :overload(span) { @last_overload = span }
 }
 
 fn Page.note_no_overload(edit self, core: Core, extra: Load, effort: Size) {
