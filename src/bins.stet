@@ -27,6 +27,11 @@ inline fn Margin.new(core: Core, load: Load, share: i128) -> Margin {
   }
 }
 
+// A scan can only be long if there's so little to spare.
+inline fn Margin.is_slim(self) -> Bool { 0 < @spare <= whole_core / long_test }
+
+inline fn Margin.line(self) -> Line { Line.new(@spare, @backlog) }
+
 pub type Bins {
   pub readonly cores: List<Core>,
   pub readonly sieve: Sieve,
@@ -126,25 +131,38 @@ pub fn Bins.is_overloaded(edit self, index: Size, load: Load, effort: Size) -> B
   }
 
   core = @cores[index]
-  Margin { spare, backlog } = Margin(core, load, load.share())
-  if not 0 < spare <= ample_spare { return core.verdict_on(load, effort) is :overloaded }
-  if @notebook.has_no_overload(index, core, load, effort) { return false }
-
-  horizon = Int(min(backlog / spare, max_horizon))
-  var is_ruled_out = false
-  if core.loads.size > few_loads and backlog > 0 {
-    @crowds.grow_to(index + 1, Crowd.new())
-    is_ruled_out =
-      @crowds[index].rules_out_overload(core, load, Line.new(spare, backlog), horizon, effort)
+  margin = Margin(core, load, load.share())
+  if not (margin.is_slim() and margin.backlog > 0) {
+    return core.verdict_on(load, effort) is :overloaded
   }
 
-  if not is_ruled_out and core.verdict_on(load, effort) is :overloaded { return true }
-  if is_long(core, load, horizon, effort) { @notebook.note_no_overload(index, core, load, effort) }
+  horizon = core.horizon(load)
+  reach = horizon else max_horizon
+  if not is_long(core, load, reach, effort) {
+    return core.verdict_of_scan(load, horizon, effort) is :overloaded
+  }
+
+  if @notebook.has_no_overload(index, core, load, effort) { return false }
+  var is_ruled_out = false
+  if core.loads.size > few_loads {
+    @crowds.grow_to(index + 1, Crowd.new())
+    is_ruled_out = @crowds[index].rules_out_overload(core, load, margin.line(), reach, effort)
+  }
+
+  if not is_ruled_out and core.verdict_of_scan(load, horizon, effort) is :overloaded { return true }
+  @notebook.note_no_overload(index, core, load, effort)
   false
 }
 
 // Whether the core is crowded, and its bounds show that a scan can't finish with this effort.
-pub fn Bins.is_known_to_run_out(edit self, index: Size, load: Load, effort: Size) -> Bool {
+// `reach` is the scan's horizon.
+pub fn Bins.is_known_to_run_out(
+  edit self,
+  index: Size,
+  load: Load,
+  reach: Int,
+  effort: Size,
+) -> Bool {
   require index < @cores.size
   claim @cores == old @cores
   claim if result and @cores[index].verdict_on(load, effort) returns verdict {
@@ -152,12 +170,13 @@ pub fn Bins.is_known_to_run_out(edit self, index: Size, load: Load, effort: Size
   }
 
   core = @cores[index]
-  if core.loads.size <= few_loads { return false }
-  Margin { spare, backlog } = Margin(core, load, load.share())
-  if not 0 < spare <= ample_spare or backlog > spare * max_horizon { return false }
+  if core.loads.size <= few_loads or not is_long(core, load, reach, effort) { return false }
+  margin = Margin(core, load, load.share())
+  if not margin.is_slim() or margin.backlog > margin.spare * max_horizon { return false }
+  horizon = Int(margin.backlog / margin.spare)
+  prove horizon <= max_horizon, horizon == demand.backlog_horizon(core.loads + [load])
   @crowds.grow_to(index + 1, Crowd.new())
-  @crowds[index].predict(core, load, Line.new(spare, backlog), Int(backlog / spare), effort)
-    is some(:out_of_effort)
+  @crowds[index].predict(core, load, margin.line(), horizon, effort) is some(:out_of_effort)
 }
 
 // Where `verdict_on` is undecided this may find an overload, and the other way around.
@@ -211,10 +230,19 @@ fn Bins.test_in_full(edit self, index: Size, load: Load, margin: Margin, effort:
   Margin { spare, backlog } = margin
   horizon = Int(backlog / spare)
   proof demand.backlog_sets_horizon(all, spare, horizon)
-  var known = if spare <= ample_spare { @notebook.finding(index, core, load, effort) } else { none }
+
+  // The sieve's numbers are too rough for an overload that's far out, and of only a few ticks.
+  if core.loads.size <= few_loads
+      and margin.is_slim()
+      and @notebook.last_overload(index) is some(span)
+      and excess(core, load, span) > 0 {
+    return :overload(span)
+  }
+
+  var known = if margin.is_slim() { @notebook.finding(index, core, load, effort) } else { none }
   if known is none and core.loads.size > few_loads {
     @crowds.grow_to(index + 1, Crowd.new())
-    known = @crowds[index].predict(core, load, Line.new(spare, backlog), horizon, effort)
+    known = @crowds[index].predict(core, load, margin.line(), horizon, effort)
   }
 
   var finding = known else scan(core, load, spare, horizon, effort), reach = horizon
@@ -223,7 +251,7 @@ fn Bins.test_in_full(edit self, index: Size, load: Load, margin: Margin, effort:
     finding = :overload(reach)
   }
 
-  if spare <= ample_spare and is_long(@cores[index], load, reach, effort) {
+  if margin.is_slim() and is_long(@cores[index], load, reach, effort) {
     @notebook.note_finding(index, @cores[index], load, effort, finding)
   }
 

@@ -30,10 +30,18 @@ fn Bins.accepts(edit self, extra: Load, effort: Size) -> Bool {
 // Returns the checkpoints that were needed.
 fn Bins.expect_plain_verdicts(edit self, extra: Load) -> Int? {
   needed = checkpoints_needed(@cores[0], extra)
-  for edge in [1, needed else 0, max_windows, (needed else 0) + max_windows, ample_effort, ample] {
+  for edge in [
+    1,
+    needed else 0,
+    max_windows,
+    (needed else 0) + max_windows,
+    long_test,
+    ample_effort,
+    ample,
+  ] {
     for effort in max(edge - 1, 0)..=edge + 1 {
       expect @accepts(extra, effort) == (needed is some(count) and effort >= count)
-      if @is_known_to_run_out(0, extra, effort) { expect not @accepts(extra, effort) }
+      if @is_known_to_run_out(0, extra, max_horizon, effort) { expect not @accepts(extra, effort) }
       expect @is_overloaded(0, extra, effort)
         == (needed is none and @cores[0].verdict_on(extra, effort) is :overloaded)
     }
@@ -145,7 +153,10 @@ test "a crowded core's long test needs no plain scan, in any unit of time" (seed
   extra = filler(bins.cores[0], whole_core >> rng.between(12, 15), longest / 7, longest / 7)
   needed = checkpoints_needed(bins.cores[0], extra) else return
   expect is_predicted(bins.cores[0], extra)
-  if needed > 1000 { expect bins.is_known_to_run_out(0, extra, needed / 2) }
+  if needed > 2 * long_test {
+    expect bins.is_known_to_run_out(0, extra, max_horizon, needed / 2)
+  }
+
   for effort in [needed / 4, needed - 1, needed, 2 * needed] {
     expect bins.accepts(extra, effort) == (effort >= needed)
   }
@@ -197,4 +208,13 @@ test "a load with no horizon is passed over at once, whatever the effort" {
   extra = load(5_000_000_011, 10_000_000_022, 10_000_000_022)
   expect bins.cores[0].verdict_on(extra, 1000) == :undecided
   expect not bins.accepts(extra, 1 << 50)
+}
+
+test "the span of a core's last far overload stops another load without a scan" {
+  var bins = one_core([load(500_000, 996_000, 1_000_000)])
+  expect not bins.accepts(load(500_499, 1_001_000, 1_001_000), ample)
+  span = bins.notebook.last_overload(0) else panic("it's overloaded")
+  expect bins.examine(0, bins.sieve.probe(load(500_499, 1_000_999, 1_001_000)), 0)
+    == :overload(span)
+  expect bins.accepts(load(500_000, 1_001_000, 1_001_000), ample)
 }

@@ -100,7 +100,8 @@ pub fn Crowd.rules_out_overload(
 ) -> Bool {
   spec all = core.loads + [extra]
   proved require @follows(core.loads), line.is_of(all), line.spare > 0
-  proved require horizon == min(demand.backlog_horizon(all), demand.max_horizon), horizon >= 0
+  proved require horizon == min(demand.horizon_of(core.loads, extra), demand.max_horizon),
+    horizon >= 0
   claim @follows(core.loads)
   claim if result { not demand.has_overload_in_reach(core.loads, extra, effort) }
 
@@ -114,6 +115,10 @@ pub fn Crowd.rules_out_overload(
     not demand.is_in_reach(core.loads, extra, span, effort)
   } by {
     steps_are_short(all, span / 2, extra.deadline - 1, height)
+    prove span / 2 - (extra.deadline - 1) > effort * (height + 1)
+    if demand.is_in_reach(core.loads, extra, span, effort) {
+      mul_monotonic(walk_length(all, span / 2, extra.deadline - 1), effort, height + 1)
+    }
   }
 
   // Most overloads come early.

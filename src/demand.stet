@@ -95,7 +95,7 @@ pub spec fn is_in_reach(loads: [Load], extra: Load, span: Int, effort: Int) -> B
 }
 
 pub spec fn has_overload_in_reach(loads: [Load], extra: Load, effort: Int) -> Bool {
-  any span in extra.deadline..=min(backlog_horizon(loads + [extra]), max_horizon) {
+  any span in extra.deadline..=min(horizon_of(loads, extra), max_horizon) {
     overloads(loads + [extra], span) and is_in_reach(loads, extra, span, effort)
   }
 }
@@ -130,7 +130,10 @@ pub fn Core.verdict_on(self, extra: Load, effort: Size) -> Verdict {
     return :fits
   }
 
-  horizon = @horizon(extra)
+  @verdict_of_scan(extra, @horizon(extra), effort)
+}
+
+pub inline fn Core.verdict_of_scan(self, extra: Load, horizon: Int?, effort: Size) -> Verdict {
   verdict = scan(@loads, extra, horizon else max_horizon, effort, _ => {}).verdict()
   if verdict is :fits and horizon is none { :undecided } else { verdict }
 }
@@ -144,8 +147,8 @@ pub fn Core.horizon(self, extra: Load) -> Int? {
     result is some(span) and span == horizon_of(@loads, extra)
   }
 
-  claim if result is some(span) and spare_of(@loads + [extra]) > 0 {
-    span <= backlog_horizon(@loads + [extra])
+  claim if spare_of(@loads + [extra]) > 0 {
+    (result else max_horizon) == min(horizon_of(@loads, extra), max_horizon)
   }
 
   claim if result is some(span) and passes_up_to(@loads + [extra], span) {

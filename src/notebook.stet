@@ -46,14 +46,15 @@ pub fn Notebook.finding(self, index: Size, core: Core, extra: Load, effort: Size
   claim if result is some(finding) { is_right(finding, core.loads, extra, effort) }
 
   page = try @pages.get(index)
-
-  // The sieve's numbers are too rough for an overload that's only a few ticks, and far out.
-  if page.last_overload is some(span) and demand.due_within(core.loads, extra, span) > span {
-    return Finding.overload(span)
-  }
-
   finding = try page.findings.get(Question { count: core.loads.size, extra, effort })
   if page.loads.starts_with(core.loads) { finding } else { none }
+}
+
+// The span of the core's last overload that was noted.
+pub fn Notebook.last_overload(self, index: Size) -> Int? {
+  claim if result is some(span) { span >= 0 }
+
+  (try @pages.get(index)).last_overload
 }
 
 pub fn Notebook.has_no_overload(self, index: Size, core: Core, extra: Load, effort: Size) -> Bool {

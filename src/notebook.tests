@@ -40,13 +40,3 @@ test "when a core gets other loads, only the tests from before those are kept" {
     expect not notes.has_no_overload(0, core, extra, 100)
   }
 }
-
-test "the span of a core's last overload is tried for other loads too" {
-  core = core_with([load(500, 998, 1000)])
-  :overload(span) = demand.scan(core.loads, load(501, 1001, 1002), 1_000_000, 10_000, _ => {})
-    else panic("it's overloaded")
-  var notes = Notebook.new()
-  notes.note_finding(0, core, load(501, 1001, 1002), 10_000, :overload(span))
-  expect notes.finding(0, core, load(501, 1000, 1002), 20_000) == Finding.overload(span)
-  expect notes.finding(0, core, load(500, 1001, 1002), 10_000) is none
-}

@@ -118,9 +118,9 @@ fn examine(edit cores: Bins, rest: Rest, offer: Offer, effort: Size) -> Outcome 
   }
 
   piece = rest.urgent_load(offer.handoff)
-  if cores.is_known_to_run_out(offer.core, piece, effort) { return :undecided }
+  horizon = cores.cores[offer.core].horizon(piece) else return :undecided
+  if cores.is_known_to_run_out(offer.core, piece, horizon, effort) { return :undecided }
   core = cores.cores[offer.core]
-  horizon = core.horizon(piece) else return :undecided
   var shorter_effort = 2 * max_windows
   finding = demand.scan(core.loads, piece, horizon, effort, span => {
     shorter_effort += 1 + Int(span % piece.period < piece.cost)
