@@ -67,13 +67,25 @@ pub fn Crowd.predict(
   if not @catch_up(core, extra) { return none }
   trial = Trial { core, extra, saw: @saw, line, cost: @cost + extra.cost }
 
+  proof demand.backlog_sets_horizon(
+    trial.loads(),
+    demand.spare_of(trial.loads()),
+    demand.backlog_horizon(trial.loads()),
+  )
+
   // Most overloads come early. A step is about half of the total cost.
-  var cleared = extra.deadline - 1, budget = effort - max_windows
-  for costs in [8, 64] {
+  var cleared = extra.deadline - 1, budget = effort - max_windows, reach = horizon
+  for stage, costs in [8, 64] {
+    invariant stage < 2 or cleared >= reach or reach == demand.horizon_of(core.loads, extra)
+    invariant reach == horizon or reach == demand.horizon_of(core.loads, extra)
+    invariant reach >= demand.horizon_of(core.loads, extra)
+    invariant if passes_up_to(core.loads + [extra], reach) { passes(core.loads + [extra]) }
     invariant trial.has_left(budget, cleared, effort)
     invariant passes_up_to(core.loads + [extra], cleared)
 
-    end = min(horizon, costs * trial.cost)
+    // The hyperperiod may be nearer. It's only worth finding if there's a long way still to go.
+    if costs == 64 and horizon > costs * trial.cost { reach = try core.horizon(extra) }
+    end = min(reach, costs * trial.cost)
     if end <= cleared { continue }
     match trial.tally(end, cleared, budget) {
       :safe(checkpoints) => budget -= checkpoints
@@ -86,7 +98,7 @@ pub fn Crowd.predict(
   }
 
   proof cleared_spans_are_paid_for(trial, budget, cleared, effort)
-  if cleared >= horizon { Finding.safe } else { trial.predict_far(cleared, budget, effort) }
+  if cleared >= reach { Finding.safe } else { trial.predict_far(cleared, reach, budget, effort) }
 }
 
 // Whether the bounds show that a scan would find no overload in this many checkpoints.

@@ -24,21 +24,20 @@ data Ranking { loads: List<Load>, prefixes: List<Prefix> }
 data Pace { count: Size, gain: Int, checkpoints: Int }
 
 // The spans up to `cleared` are safe, and have left `budget` of the effort.
-fn Trial.predict_far(self, cleared: Int, budget: Int, effort: Size) -> Finding? {
+fn Trial.predict_far(self, cleared: Int, horizon: Int, budget: Int, effort: Size) -> Finding? {
   proved require @has_left(budget, cleared, effort)
-  proved require demand.have_horizon(@loads())
-  claim if result is some(:safe) and passes_up_to(@loads(), cleared) { passes(@loads()) }
+  proved require demand.have_horizon(@loads()), cleared < horizon
+  proved require horizon == demand.horizon_of(@core.loads, @extra)
+  claim if result is some(:safe) { passes_between(@loads(), cleared + 1, horizon) }
   claim if result is some(:safe) { demand.effort_needed(@core.loads, @extra) <= effort }
   claim if result is some(:out_of_effort) { demand.effort_needed(@core.loads, @extra) > effort }
   claim if result is some(:overload(span)) { overloads(@loads(), span) }
 
   proof cleared_spans_are_paid_for(self, budget, cleared, effort)
-  length = try @core.horizon(@extra) - cleared
-  if length <= 0 { return Finding.safe }
-
-  height = @teeth_height(cleared + length)
-  prove length / (height + 1) <= walk_length(@loads(), cleared + length, cleared) by {
-    steps_are_short(@loads(), cleared + length, cleared, height)
+  length = horizon - cleared
+  height = @teeth_height(horizon)
+  prove length / (height + 1) <= walk_length(@loads(), horizon, cleared) by {
+    steps_are_short(@loads(), horizon, cleared, height)
   }
 
   if length / (height + 1) > effort { return Finding.out_of_effort }
@@ -50,7 +49,7 @@ fn Trial.predict_far(self, cleared: Int, budget: Int, effort: Size) -> Finding? 
   }
 
   stretches = cut(cleared, length, @stretch_count(length))
-  proof walks_join(stretches, @loads(), cleared, cleared + length)
+  proof walks_join(stretches, @loads(), cleared, horizon)
   expected = stretches.sum(stretch => @expected_steps(stretch, @cost / 2))
   for thrifty in [true, false] {
     // The second try looks at every tooth.
@@ -62,7 +61,7 @@ fn Trial.predict_far(self, cleared: Int, budget: Int, effort: Size) -> Finding? 
     if expected > effort and thrifty { continue }
     match @tally_stretches(stretches, ranking, expected, aim, budget) {
       :safe(_) => {
-        proof safe_stretches_join(stretches, @loads(), cleared, cleared + length)
+        proof safe_stretches_join(stretches, @loads(), cleared, horizon)
         return Finding.safe
       }
       :overload(span) => return Finding.overload(span)
