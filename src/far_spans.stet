@@ -8,8 +8,8 @@ part of crowded
 const stretch_checkpoints = 16_000
 const max_stretches = 16
 
-// A sweep is at least this many times as quick as a scan of the same spans.
-const sweep_speed = 32
+// A sweep is about this many times as quick as a scan of the same spans.
+const sweep_speed = 128
 
 // A budget for walks whose checkpoints don't matter.
 const no_limit = 1 << 62
@@ -42,13 +42,14 @@ fn Trial.predict_far(self, cleared: Int, horizon: Int, budget: Int, effort: Size
 
   if length / (height + 1) > effort { return Finding.out_of_effort }
 
-  // A scan would stop at an overload that's much nearer than the horizon.
+  // A scan would stop at a near overload long before the longest sweeps had ended.
   ranking = @ranking()
-  if @search(cleared, length / sweep_speed, ranking) is :overload(span) {
+  count = @stretch_count(length)
+  if count == max_stretches and @search(cleared, length / sweep_speed, ranking) is :overload(span) {
     return Finding.overload(span)
   }
 
-  stretches = cut(cleared, length, @stretch_count(length))
+  stretches = cut(cleared, length, count)
   proof walks_join(stretches, @loads(), cleared, horizon)
   expected = stretches.sum(stretch => @expected_steps(stretch, @cost / 2))
   for thrifty in [true, false] {
