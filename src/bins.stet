@@ -14,6 +14,10 @@ const ample_effort = 1000  // Such a scan seldom takes more.
 // A core with more loads than this is crowded.
 const few_loads = 12
 
+// The bounds also pay on a core with more than this many loads, if its test is very long.
+const very_few_loads = 4
+const very_long_test = 16_384
+
 // A test that may take this many checkpoints is worth a note.
 const long_test = 512
 
@@ -144,7 +148,7 @@ pub fn Bins.is_overloaded(edit self, index: Size, load: Load, effort: Size) -> B
 
   if @notebook.has_no_overload(index, core, load, effort) { return false }
   var is_ruled_out = false
-  if core.loads.size > few_loads {
+  if suits_bounds(core, load, reach, effort) {
     @crowds.grow_to(index + 1, Crowd.new())
     is_ruled_out = @crowds[index].rules_out_overload(core, load, margin.line(), reach, effort)
   }
@@ -154,7 +158,7 @@ pub fn Bins.is_overloaded(edit self, index: Size, load: Load, effort: Size) -> B
   false
 }
 
-// Whether the core is crowded, and its bounds show that a scan can't finish with this effort.
+// Whether the core's bounds show that a scan can't finish with this effort.
 // `reach` is the scan's horizon.
 pub fn Bins.is_known_to_run_out(
   edit self,
@@ -170,7 +174,10 @@ pub fn Bins.is_known_to_run_out(
   }
 
   core = @cores[index]
-  if core.loads.size <= few_loads or not is_long(core, load, reach, effort) { return false }
+  if not (suits_bounds(core, load, reach, effort) and is_long(core, load, reach, effort)) {
+    return false
+  }
+
   margin = Margin(core, load, load.share())
   if not margin.is_slim() or margin.backlog > margin.spare * max_horizon { return false }
   horizon = Int(margin.backlog / margin.spare)
@@ -217,7 +224,7 @@ pub fn Bins.examine(edit self, index: Size, probe: Probe, effort: Size) -> Findi
   @test_in_full(index, load, Margin { spare, backlog }, effort)
 }
 
-// Takes the answer from the notebook, from a crowded core's bounds, or else from a scan.
+// Takes the answer from the notebook, from the core's bounds, or else from a scan.
 fn Bins.test_in_full(edit self, index: Size, load: Load, margin: Margin, effort: Size) -> Finding {
   proved require index < @cores.size
   spec all = old @cores[index].loads + [load]
@@ -240,7 +247,7 @@ fn Bins.test_in_full(edit self, index: Size, load: Load, margin: Margin, effort:
   }
 
   var known = if margin.is_slim() { @notebook.finding(index, core, load, effort) } else { none }
-  if known is none and core.loads.size > few_loads {
+  if known is none and suits_bounds(core, load, horizon, effort) {
     @crowds.grow_to(index + 1, Crowd.new())
     known = @crowds[index].predict(core, load, margin.line(), horizon, effort)
   }
@@ -258,9 +265,14 @@ fn Bins.test_in_full(edit self, index: Size, load: Load, margin: Margin, effort:
   finding
 }
 
+inline fn suits_bounds(core: Core, load: Load, reach: Int, effort: Size) -> Bool {
+  core.loads.size > few_loads
+    or (core.loads.size > very_few_loads and is_long(core, load, reach, effort, very_long_test))
+}
+
 // No step of a scan is longer than the loads' total cost.
-fn is_long(core: Core, load: Load, reach: Int, effort: Size) -> Bool {
-  effort >= long_test and reach / long_test > core.loads.sum(other => Int(other.cost)) + load.cost
+fn is_long(core: Core, load: Load, reach: Int, effort: Size, steps: Size = long_test) -> Bool {
+  effort >= steps and reach / steps > core.loads.sum(other => Int(other.cost)) + load.cost
 }
 
 // Remembers why the load didn't fit. Returns a span that it overloads at least as badly.

@@ -30,6 +30,7 @@ fn Bins.accepts(edit self, extra: Load, effort: Size) -> Bool {
 // Returns the checkpoints that were needed.
 fn Bins.expect_plain_verdicts(edit self, extra: Load) -> Int? {
   needed = checkpoints_needed(@cores[0], extra)
+  reach = @cores[0].horizon(extra) else max_horizon
   for edge in [
     1,
     needed else 0,
@@ -41,7 +42,7 @@ fn Bins.expect_plain_verdicts(edit self, extra: Load) -> Int? {
   ] {
     for effort in max(edge - 1, 0)..=edge + 1 {
       expect @accepts(extra, effort) == (needed is some(count) and effort >= count)
-      if @is_known_to_run_out(0, extra, max_horizon, effort) { expect not @accepts(extra, effort) }
+      if @is_known_to_run_out(0, extra, reach, effort) { expect not @accepts(extra, effort) }
       expect @is_overloaded(0, extra, effort)
         == (needed is none and @cores[0].verdict_on(extra, effort) is :overloaded)
     }
@@ -83,6 +84,25 @@ test "a core's verdicts are the same just before and after it becomes crowded" {
 
   expect scanned >= 3 and overloaded >= 1
   expect used_bounds == (count > 12)
+}
+
+test "they're the same where a very long test brings in the bounds for a core with few loads" {
+  set_time_limit(120s)
+  count = each(very_few_loads, very_few_loads + 1, few_loads)
+  var rng = random.new(u64(count)), used_bounds = false
+  for bits in 12..=20 {
+    var bins = mostly_full(edit rng, count, 1_000_000_000)
+    extra = filler(bins.cores[0], whole_core >> bits, 999_999_937, 999_999_937)
+    for effort in [very_long_test - 1, very_long_test, 10 * very_long_test] {
+      verdict = bins.cores[0].verdict_on(extra, effort)
+      expect bins.accepts(extra, effort) == (verdict is :fits)
+      expect bins.is_overloaded(0, extra, effort) == (verdict is :overloaded)
+    }
+
+    used_bounds = used_bounds or not bins.crowds.is_empty()
+  }
+
+  expect used_bounds == (count > 4)
 }
 
 test "they're the same where a crowded core needs another block or group of teeth" {
