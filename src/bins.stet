@@ -116,7 +116,6 @@ pub fn Bins.all_overloaded_by(edit self, load: Load, effort: Size) -> Bool {
 
   roomy = @sieve.with_share_for(@sieve.probe(load))
   for done, index in roomy {
-    invariant @cores == old @cores
     invariant every earlier in roomy[..done] { not can_take(@cores, earlier, load) }
 
     if not @is_overloaded(index, load, effort) { return false }

@@ -78,7 +78,6 @@ pub fn Crowd.predict(
   for stage, costs in [8, 64] {
     invariant stage < 2 or cleared >= reach or reach == demand.horizon_of(core.loads, extra)
     invariant reach == horizon or reach == demand.horizon_of(core.loads, extra)
-    invariant reach >= demand.horizon_of(core.loads, extra)
     invariant if passes_up_to(core.loads + [extra], reach) { passes(core.loads + [extra]) }
     invariant trial.has_left(budget, cleared, effort)
     invariant passes_up_to(core.loads + [extra], cleared)
@@ -126,11 +125,7 @@ pub fn Crowd.rules_out_overload(
   prove every span in reach + 1..=horizon {
     not demand.is_in_reach(core.loads, extra, span, effort)
   } by {
-    steps_are_short(all, span / 2, extra.deadline - 1, height)
-    prove span / 2 - (extra.deadline - 1) > effort * (height + 1)
-    if demand.is_in_reach(core.loads, extra, span, effort) {
-      mul_monotonic(walk_length(all, span / 2, extra.deadline - 1), effort, height + 1)
-    }
+    long_walk_outlasts(all, span / 2, extra.deadline - 1, height, effort)
   }
 
   // Most overloads come early.

@@ -202,9 +202,6 @@ pub fn scan(loads: [Load], extra: Load, horizon: Int, effort: Size, visit: fn(In
     var span = window_end
     while span > cleared {
       invariant passes_between(all, span + 1, window_end), span <= window_end
-      invariant walk_length(all, cleared, extra.deadline - 1) <= checkpoints
-      invariant walk_length(all, window_end, extra.deadline - 1)
-        <= checkpoints + walk_length(all, span, cleared)
       invariant checkpoints
           + walk_length(all, span, cleared)
           + scan_length(all, window_end, horizon)

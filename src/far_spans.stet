@@ -82,6 +82,7 @@ fn Trial.search(self, cleared: Int, end: Int, ranking: Ranking) -> Finding {
 
   var floor = cleared
   while floor < end {
+    // The windows so far leave no gap.
     invariant floor >= cleared, passes_between(@loads(), cleared + 1, floor)
 
     start = if floor < end / sweep_speed { (floor + 1) * sweep_speed } else { end }

@@ -55,7 +55,6 @@ pub fn is_certain(edit cores: Bins, rest: Rest, effort: Size) -> Bool {
 
   bounds = Bounds.new(edit cores, rest, effort)
   for index in 0..cores.cores.size {
-    invariant cores.cores == old cores.cores
     invariant every earlier in 0..index {
       rest.is_on(earlier) or needs_more_than(cores.cores[earlier], rest, bounds.besides(earlier))
     }
@@ -112,7 +111,6 @@ fn Bounds.new(edit cores: Bins, rest: Rest, effort: Size, skipped: Size? = none)
 
   var bounds = Bounds { roomiest: 0, longest: rest.migration(), second: rest.migration() }
   for index in 0..cores.cores.size {
-    invariant cores.cores == old cores.cores
     invariant rest.migration() <= bounds.second <= bounds.longest < rest.load.cost
 
     if rest.is_on(index) or skipped == index { continue }

@@ -141,16 +141,13 @@ pub fn plan(
   var refusal: NoPlan? = none, notebooks = Order.all.map(_ => Notebook.new())
   for limit in 2..most_pieces + 1 {
     invariant first_found(tasks, pins, available, effort, limit - 1) is none
-    invariant notebooks.size == Order.all.size,
-      every index, order in Order.all {
-        identical(notebooks[index], notebook_for(tasks, pins, available, effort, limit, order))
-      }
 
     for done, order in Order.all {
       invariant every earlier in Order.all[..done] {
         found_by(tasks, pins, available, effort, limit, earlier) is none
       }
 
+      // Each order's notebook is the one for its next try.
       invariant notebooks.size == Order.all.size,
         every index, other in Order.all {
           next = if index < done { limit + 1 } else { limit }
@@ -527,6 +524,7 @@ fn find_split(edit cores: Bins, task: Task, effort: Size, limit: PieceLimit) -> 
   loop {
     var rest = Rest.new(task, limit), is_undecided = false
     loop {
+      // The first pass asks about a split in two, which is all that the claim needs.
       invariant is_undecided
         or rest == Rest.new(task, limit)
         or not no_room.can_share(cores.cores, Rest.new(task, limit))

@@ -174,3 +174,11 @@ proof fn steps_are_short(loads: [Load], start: Int, floor: Int, height: Int) {
     sweep.teeth_are_low(loads, start)
   }
 }
+
+proof fn long_walk_outlasts(loads: [Load], start: Int, floor: Int, height: Int, effort: Int) {
+  require demand.spare_of(loads) > 0, floor >= 0, start <= demand.backlog_horizon(loads)
+  require is_above_teeth(height, loads, start), height >= 0, start - floor > effort * (height + 1)
+  claim walk_length(loads, start, floor) > effort
+
+  steps_are_short(loads, start, floor, height)
+}
