@@ -19,6 +19,7 @@ None.
 13. If the tasks that are pinned to one core aren't shown to pass the demand test together, there's no plan.
 14. A comment never hides a task behind U+000B, U+000C, U+0085, U+2028 or U+2029.
 15. I'm told of the same mistake, at the same line, however my input is cut up on its way in.
+16. Making the search quicker never changes the output or the exit code for a file that's accepted, with any options, and makes no such file slower.
 
 ## Other rules that a user would notice
 - A try begins with the pinned tasks on their cores, in the file's order. It packs the other tasks whole, and then splits the leftovers, both in one order and on all of the cores. The first order is densest first, which is by cost over deadline, with ties in the file's order. The second is longest period first, with ties as in the first.

@@ -148,9 +148,10 @@ These hold for any tasks and pins, any `--effort` and any `--pieces`, and are ab
 - **The planner refuses the tasks for their load exactly when it's more than the cores,** with no rounding. It then doesn't search, give up or name a task.
 - **No schedule could run such tasks:** in some span, more work is due than all of the cores can do.
 
-**The demand test** (src/demand.stet, src/bins.stet and src/sieve.stet)
+**The demand test** (src/demand.stet, src/bins.stet, src/sieve.stet and src/notebook.stet)
 - **It's never wrong,** though it skips checkpoints, and may be undecided.
-- **Its quick form accepts just what the plain one does,** at the same effort. So the search for a core finds the lowest-numbered one that the plain test would accept. A core that's ruled out without a test really has no room.
+- **Its quick form accepts just what the plain one does,** at the same effort. So the search for a core finds the lowest-numbered one that the plain test would accept. A core that's ruled out without a test really has no room. That includes the answers that are recalled from earlier tests.
+- **When it has to tell "no room" from "gave up", it finds a core overloaded just when the plain test would,** at the same effort. That assumes that the plain test ends without a crash.
 
 **The timeline** (src/timeline.stet, src/simulation.stet and src/chart.stet)
 - **Every job gets all of its time,** migration included, within its turn, and no tick runs two pieces of a split task. That's proved of a timeline that's defined tick by tick from 0, so it covers the jobs that are never simulated.
@@ -163,9 +164,10 @@ These hold for any tasks and pins, any `--effort` and any `--pieces`, and are ab
 - **Which plan is chosen.** The two orders of the tasks, the length and core of each piece, and the task that a refusal names are compared with a plain planner's, at small and large efforts. That includes the shortcut to the longest first piece (src/offers.stet), which is only proved to offer one that fits. That it only gives up on a split that the tests leave open is compared, for two pieces, with trying every pair and every handoff. Longer splits are compared with following the rules tick by tick, which also checks that a small effort never makes it say "no room" for a leftover that those rules would split.
 - **The rest of the rules for pins.** Tests check that pinned tasks are placed first, in the file's order, and that one only has no room if its core's pinned tasks fail the demand test together. That a file with no pins gets the answer that it did before rests on the older tests.
 - **The list that `--runs` prints.** It usually comes from a second simulation, of sixteen cores at once (src/lockstep.stet). That one is tested against the proved one, and checks at run time that no run is too late for its job's deadline. Merging the cores' runs is tested too.
-- **Reading and writing text.** That's reading the file, with any mix of line endings, refusing a repeated name or a pin to a core that isn't there, and going through the layout to turn its pieces, steps, totals and runs into lines, including the choice between `#` and `+`.
+- **Reading and writing text.** That's reading the file, with any mix of line endings and however it's cut up on its way in, reporting its first mistake at once, and refusing a comment with a line break, a repeated name or a pin to a core that isn't there. It's also going through the layout to turn its pieces, steps, totals and runs into lines, including the choice between `#` and `+`.
+- **How long it takes.** test/speed.sh gives sets with long demand tests a time limit, and compares their answers with those that plain scans gave.
 
-The tests try both sides of the limits at which a fast path hands over to a slower one: 12 and 65,536 loads on a core, periods and horizons of 2^47, a first piece's eighth undecided test, cores of 3 and 7 pieces in `--runs`, and runs that end near 2^31. test/limits.sh tries the main ones with the built program. One limit is too large to try, which is that of 2^30 pieces in `--runs`. Only its highest piece number is tried, in one lane.
+The tests try both sides of the limits at which a fast path hands over to a slower one: 4, 12 and 65,536 loads on a core, a total cost of 2^47 on one, a first piece's eighth undecided test, cores of 3 and 7 pieces in `--runs`, and runs that end near 2^31. test/limits.sh tries the main ones with the built program. One limit is too large to try, which is that of 2^30 pieces in `--runs`. Only its highest piece number is tried, in one lane.
 
 ## Speed
 `bench/loads.sh` writes these task files. Their periods are unrelated, from 1,000 to 1,000,000, and half of the tasks are due early. The times are for four processors with AVX-512, with the output thrown away.
@@ -179,7 +181,17 @@ The tests try both sides of the limits at which a fast path hands over to a slow
 
 The last prints 390 MB, and takes about 0.15 s into a pipe. Set `STET_CORES=1` to keep to one thread.
 
-Some input misses the shortcuts. Runs are listed several times more slowly if the timeline and two periods together pass 2^31 ticks. Tests of a nearly full core are much slower if they have to look beyond 2^47 ticks, or it has periods that long, or over 65,000 tasks. Giving up on a set that all but fits can take seconds. A refusal takes two tries for each limit on the pieces, so 30 with `--pieces 16`.
+Some input misses the shortcuts. Runs are listed several times more slowly if the timeline and two periods together pass 2^31 ticks. Tests of a nearly full core are much slower if its tasks' costs add up to 2^47 ticks or more, or it has over 65,000 tasks. A refusal takes two tries for each limit on the pieces, so 30 with `--pieces 16`.
+
+The packing fills each core before the next, so even a half-empty processor has cores that are all but full. If their tasks are due early, their tests are long. test/speed.sh writes these sets, which were timed on a slower machine than those above:
+
+| Tasks | Options | Time |
+|-|-|-|
+| 2,000 that load 32 cores to 47%, in microseconds or nanoseconds | | 1 s |
+| 480 that fill 8 cores to 99.998% | `--pieces 16` | 4 s |
+| 2,000 that fill 32 cores to 99.99% | `--pieces 16` | 3 s |
+
+Some sets are still slow. Of 400 drawn ones like those, with up to 3,840 tasks, 15 took from 10 to 31 s, and one took 90 s. That one was 99.99% full, with `--pieces 16` and costs beyond the 2^47 above. A smaller `--effort`, such as 20000, is quicker for such sets, but it may change the answer: a task may go on another core or be split differently, or the search may give up. An effort of only a few hundred can be far slower, since the shortcuts need more than that.
 
 Some time grows faster than the input:
 - With many identical tasks it's tasks times cores. 22,400 of them on 16,000 cores, with 6,400 splits, take 5 s.
