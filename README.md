@@ -151,7 +151,7 @@ These hold for any tasks and pins, any `--effort` and any `--pieces`, and are ab
 **The demand test** (src/demand.stet, src/bins.stet, src/sieve.stet and src/notebook.stet)
 - **It's never wrong,** though it skips checkpoints, and may be undecided.
 - **Its quick form accepts just what the plain one does,** at the same effort. So the search for a core finds the lowest-numbered one that the plain test would accept. A core that's ruled out without a test really has no room. That includes the answers that are recalled from earlier tests.
-- **When it has to tell "no room" from "gave up", it finds a core overloaded just when the plain test would,** at the same effort. That assumes that the plain test ends without a crash.
+- **Its quick check for an overload finds one just when the plain test does,** at the same effort. That assumes that the plain test ends without a crash. How the search uses those answers to choose between "no room" and "gave up" is only tested, apart from what's said of "no room" above.
 
 **The timeline** (src/timeline.stet, src/simulation.stet and src/chart.stet)
 - **Every job gets all of its time,** migration included, within its turn, and no tick runs two pieces of a split task. That's proved of a timeline that's defined tick by tick from 0, so it covers the jobs that are never simulated.
@@ -191,7 +191,7 @@ The packing fills each core before the next, so even a half-empty processor has 
 | 480 that fill 8 cores to 99.998% | `--pieces 16` | 4 s |
 | 2,000 that fill 32 cores to 99.99% | `--pieces 16` | 3 s |
 
-Some sets are still slow. Of 400 drawn ones like those, with up to 3,840 tasks, 15 took from 10 to 31 s, and one took 90 s. That one was 99.99% full, with `--pieces 16` and costs beyond the 2^47 above. A smaller `--effort`, such as 20000, is quicker for such sets, but it may change the answer: a task may go on another core or be split differently, or the search may give up. An effort of only a few hundred can be far slower, since the shortcuts need more than that.
+Some sets are still slow. Of 400 drawn ones like those, with up to 3,840 tasks, 15 took from 10 to 31 s, and one took 90 s. That one was 99.99% full, with `--pieces 16` and costs beyond the 2^47 above. A smaller `--effort`, such as 20000, is quicker for such sets, but it may change the answer: a task may go on another core or be split differently, or the search may give up. An effort as low as 100 can be far slower, since the shortcuts need more than that.
 
 Some time grows faster than the input:
 - With many identical tasks it's tasks times cores. 22,400 of them on 16,000 cores, with 6,400 splits, take 5 s.
