@@ -78,9 +78,9 @@ So it gets no plan by default, but `tmp/main examples/slivers.tasks --pieces 3 -
 
     deskew runs for 5 on core 0, then moves to core 1 for 1 of migration and 4 more of work, then moves to core 2 for 1 of migration and 3 more of work.
 
-A leftover is split in two if it can be. Otherwise it gets the longest urgent piece that any core is shown to take, and what's left is split in the same way among the other cores. Every piece after the first pays the migration overhead.
+Each task goes whole on the lowest-numbered core that's shown to take it. A leftover is split in two if it can be. Otherwise it gets the longest urgent piece that any core is shown to take, and what's left is split in the same way among the other cores. Every piece but the last is urgent, which means that its deadline equals its cost. Every piece after the first is released at the deadline of the one before, and pays the migration overhead before it resumes the work. The last has all the time that's left.
 
-The tasks are tried densest first, and then longest period first. Both orders are tried with a limit of 2 pieces, then with 3, and so on up to `--pieces`. The first plan that's found is printed.
+The tasks are tried densest first, which is by cost over deadline, and then longest period first. Both orders are tried with a limit of 2 pieces, then with 3, and so on up to `--pieces`. The first plan that's found is printed.
 
 ## Pinning a task
 `core N` on a task's line keeps it whole, on that core. examples/pinned.tasks has:
