@@ -512,6 +512,10 @@ test "bad input exits with 2" with scenarios {
     expect run_command("x") == refusal(2, "\"x\": no such file or folder")
     expect run_command("", input: "\ntask a") == refusal(2, "line 2: the task needs a cost")
     expect run_command("", input: "") == refusal(2, "a line such as `cores 2` is needed")
+    expect run_command("", input: "task a cost 1 period 10 core 3\n")
+      == refusal(2, "a line such as `cores 2` is needed")
+    expect run_command("", input: "cores 1\ntask a cost 1 period 10 deadline 11\n")
+      == refusal(2, "line 2: a deadline of 11 is later than the period of 10")
     expect run_command("roomy --effort -1").exit_code == 2
     expect run_command("roomy --until 1000000000000000001").exit_code == 2
   })
@@ -846,6 +850,119 @@ test "a load that's exactly the cores is searched, and its migration isn't count
     )
     expect run_command("", input: thirds)
       == no_room("c", "3 tasks with a load of 200.0% on 2 cores")
+  })
+}
+
+test "a file may begin with two byte order marks, but not with three" with scenarios {
+  stdout = "0 tasks with a load of 0.0% on 2 cores, 0 split.\n\n2 cores are not needed.\n"
+  with_tool(() => {
+    expect run_command("-", input: "\u{feff}\u{feff}cores 2\n") == CommandResult { stdout }
+    expect run_command("-", input: "\u{feff}\u{feff}\u{feff}cores 2\n")
+      == refusal(2, "line 1: expected `cores N`, `migration N` or `task NAME cost N period N`")
+  })
+}
+
+test "a crowded core takes a task that just fits, and not one that's due a tick sooner"
+    with scenarios {
+  var input = "cores 2\n"
+  for index in 0..14 {
+    input.add("task s{index} cost 5 period {100 + index % 2 * 10} deadline 70\n")
+  }
+
+  input.add("task late cost 1 period 200 deadline 70\ntask just cost 1 period 200 deadline 71\n")
+  stdout = """
+    16 tasks with a load of 67.8% on 2 cores, 0 split.
+
+    core  task      offset  cost  deadline  period   load
+       0  s0             0     5        70     100   5.0%
+       0  s1             0     5        70     110   4.5%
+       0  s2             0     5        70     100   5.0%
+       0  s3             0     5        70     110   4.5%
+       0  s4             0     5        70     100   5.0%
+       0  s5             0     5        70     110   4.5%
+       0  s6             0     5        70     100   5.0%
+       0  s7             0     5        70     110   4.5%
+       0  s8             0     5        70     100   5.0%
+       0  s9             0     5        70     110   4.5%
+       0  s10            0     5        70     100   5.0%
+       0  s11            0     5        70     110   4.5%
+       0  s12            0     5        70     100   5.0%
+       0  s13            0     5        70     110   4.5%
+       0  just           0     1        71     200   0.5%
+       0  (in all)                                  67.3%
+       1  late           0     1        70     200   0.5%
+       1  (in all)                                   0.5%
+
+    """
+  with_tool(() => {
+    expect run_command("--until 0", input: input) == CommandResult { stdout }
+  })
+}
+
+test "a chart with longer steps marks those that have only some work" with scenarios {
+  input = "cores 2\nmigration 7\ntask a cost 49 period 70\ntask b cost 42 period 70\n"
+    + "task c cost 42 period 70\n"
+  stdout = """
+    3 tasks with a load of 190.0% on 2 cores, 1 split.
+
+    core  task           offset  cost  deadline  period    load
+       0  a                   0    49        70      70   70.0%
+       0  c (remainder)      28    21        42      70   30.0%
+       0  (in all)                                       100.0%
+       1  b                   0    42        70      70   60.0%
+       1  c (first)           0    28        28      70   40.0%
+       1  (in all)                                       100.0%
+
+    c runs for 28 on core 1, then moves to core 0 for 7 of migration and 14 more of work.
+
+    Timeline from 0 to 70, in steps of 2 (# work, + some work, m some migration)
+
+    core  task           0    10   20   30   40   50   60
+       0  a              ########################+..........
+       0  c (remainder)  ........................mmmm#######
+       1  b              ..............#####################
+       1  c (first)      ##############.....................
+
+    core  work  migration  idle
+       0    63          7     0
+       1    70          0     0
+
+    """
+  with_tool(() => {
+    expect run_command("", input: input) == CommandResult { stdout }
+  })
+}
+
+test "a core whose test is undecided is passed over for the next" with scenarios {
+  input = "cores 2\ntask a cost 5 period 10 deadline 9\ntask b cost 6 period 12\n"
+  stdout = """
+    2 tasks with a load of 100.0% on 2 cores, 0 split.
+
+    core  task      offset  cost  deadline  period   load
+       0  a              0     5         9      10  50.0%
+       0  (in all)                                  50.0%
+       1  b              0     6        12      12  50.0%
+       1  (in all)                                  50.0%
+
+    """
+  with_tool(() => {
+    expect run_command("--effort 1 --until 0", input: input) == CommandResult { stdout }
+  })
+}
+
+test "names are padded to their width in a terminal" with scenarios {
+  input = "cores 1\ntask 雷達雷達雷 cost 6 period 10\ntask caméra cost 3 period 10\n"
+  stdout = """
+    2 tasks with a load of 90.0% on 1 core, 0 split.
+
+    core  task        offset  cost  deadline  period   load
+       0  雷達雷達雷       0     6        10      10  60.0%
+       0  caméra           0     3        10      10  30.0%
+       0  (in all)                                    90.0%
+
+    """
+  with_tool(() => {
+    expect run_command("--until 0", input: input) == CommandResult { stdout }
   })
 }
 
