@@ -1,7 +1,7 @@
 // The cores as they fill up. This accepts just the loads that `Core.verdict_on` would, but sooner.
 import ./crowded { Crowd }
 import ./demand {
-  Core, Finding, Load, Ticks, max_horizon, overloads, passes, passes_up_to, whole_core,
+  Core, Finding, Load, Margin, Ticks, max_horizon, overloads, passes, passes_up_to, whole_core,
 }
 import ./notebook { Notebook }
 import ./sawtooth { Line }
@@ -21,20 +21,8 @@ const very_long_test = 16_384
 // A test that may take this many checkpoints is worth a note.
 const long_test = 512
 
-// A core's spare share and its backlog, if it took one more load.
-data Margin { spare: i128, backlog: i128 }
-
-inline fn Margin.new(core: Core, load: Load, share: i128) -> Margin {
-  Margin {
-    spare: whole_core - (core.share + share + core.loads.size + 1),
-    backlog: core.backlog + load.backlog(share),
-  }
-}
-
 // A scan can only be long if there's so little to spare.
-inline fn Margin.is_slim(self) -> Bool { 0 < @spare <= whole_core / long_test }
-
-inline fn Margin.line(self) -> Line { Line.new(@spare, @backlog) }
+inline fn is_slim(margin: Margin) -> Bool { 0 < margin.spare <= whole_core / long_test }
 
 pub type Bins {
   pub readonly cores: List<Core>,
@@ -134,8 +122,8 @@ pub fn Bins.is_overloaded(edit self, index: Size, load: Load, effort: Size) -> B
   }
 
   core = @cores[index]
-  margin = Margin(core, load, load.share())
-  if not (margin.is_slim() and margin.backlog > 0) {
+  margin = core.margin_with(load, load.share())
+  if not (is_slim(margin) and margin.backlog > 0) {
     return core.verdict_on(load, effort) is :overloaded
   }
 
@@ -149,7 +137,7 @@ pub fn Bins.is_overloaded(edit self, index: Size, load: Load, effort: Size) -> B
   var is_ruled_out = false
   if suits_bounds(core, load, reach, effort) {
     @crowds.grow_to(index + 1, Crowd.new())
-    is_ruled_out = @crowds[index].rules_out_overload(core, load, margin.line(), reach, effort)
+    is_ruled_out = @crowds[index].rules_out_overload(core, load, Line.new(margin), reach, effort)
   }
 
   if not is_ruled_out and core.verdict_of_scan(load, horizon, effort) is :overloaded { return true }
@@ -177,12 +165,12 @@ pub fn Bins.is_known_to_run_out(
     return false
   }
 
-  margin = Margin(core, load, load.share())
-  if not margin.is_slim() or margin.backlog > margin.spare * max_horizon { return false }
-  horizon = Int(margin.backlog / margin.spare)
+  margin = core.margin_with(load, load.share())
+  if not is_slim(margin) or not margin.has_horizon() { return false }
+  horizon = margin.horizon()
   prove horizon <= max_horizon, horizon == demand.backlog_horizon(core.loads + [load])
   @crowds.grow_to(index + 1, Crowd.new())
-  @crowds[index].predict(core, load, margin.line(), horizon, effort) is some(:out_of_effort)
+  @crowds[index].predict(core, load, Line.new(margin), horizon, effort) is some(:out_of_effort)
 }
 
 // Where `verdict_on` is undecided this may find an overload, and the other way around.
@@ -201,8 +189,9 @@ pub fn Bins.examine(edit self, index: Size, probe: Probe, effort: Size) -> Findi
 
   core = @cores[index]
   load = probe.load
-  Margin { spare, backlog } = Margin(core, load, probe.share)
-  if spare <= 0 or backlog > spare * max_horizon {
+  margin = core.margin_with(load, probe.share)
+  Margin { spare, backlog } = margin
+  if not margin.has_horizon() {
     // With no horizon, no scan could show that it fits.
     if backlog > 0 and core.horizon(load) is none { return :out_of_effort }
     return if core.verdict_on(load, effort) is :fits { :safe } else { :out_of_effort }
@@ -220,7 +209,7 @@ pub fn Bins.examine(edit self, index: Size, probe: Probe, effort: Size) -> Findi
     return :overload(load.deadline)
   }
 
-  @test_in_full(index, load, Margin { spare, backlog }, effort)
+  @test_in_full(index, load, margin, effort)
 }
 
 // Takes the answer from the notebook, from the core's bounds, or else from a scan.
@@ -233,31 +222,30 @@ fn Bins.test_in_full(edit self, index: Size, load: Load, margin: Margin, effort:
   claim @cores == old @cores, notebook.is_right(result, @cores[index].loads, load, effort)
 
   core = @cores[index]
-  Margin { spare, backlog } = margin
-  horizon = Int(backlog / spare)
-  proof demand.backlog_sets_horizon(all, spare, horizon)
+  horizon = margin.horizon()
+  proof demand.backlog_sets_horizon(all, margin.spare, horizon)
 
   // The sieve's numbers are too rough for an overload that's far out, and of only a few ticks.
   if core.loads.size <= few_loads
-      and margin.is_slim()
+      and is_slim(margin)
       and @notebook.last_overload(index) is some(span)
       and excess(core, load, span) > 0 {
     return :overload(span)
   }
 
-  var known = if margin.is_slim() { @notebook.finding(index, core, load, effort) } else { none }
+  var known = if is_slim(margin) { @notebook.finding(index, core, load, effort) } else { none }
   if known is none and suits_bounds(core, load, horizon, effort) {
     @crowds.grow_to(index + 1, Crowd.new())
-    known = @crowds[index].predict(core, load, margin.line(), horizon, effort)
+    known = @crowds[index].predict(core, load, Line.new(margin), horizon, effort)
   }
 
-  var finding = known else scan(core, load, spare, horizon, effort), reach = horizon
+  var finding = known else scan(core, load, margin.spare, horizon, effort), reach = horizon
   if finding is :overload(span) {
     reach = @learn(index, load, span)
     finding = :overload(reach)
   }
 
-  if margin.is_slim() and is_long(@cores[index], load, reach, effort) {
+  if is_slim(margin) and is_long(@cores[index], load, reach, effort) {
     @notebook.note_finding(index, @cores[index], load, effort, finding)
   }
 

@@ -1,27 +1,14 @@
 // Tries both sides of each point where `examine` hands over from one way of testing to another.
 // Where a shortcut should answer, a test sees that it does, or it could pass on plain scans alone.
 import random
+import ./crowded { prediction }
 import ./demand { max_ticks, max_windows }
-import ./plain { checkpoints_needed, load, one_core }
+import ./plain { checkpoints_needed, horizon_with, load, margin_with, one_core }
 import ./sawtooth { block_size, max_blocks, max_cost }
 
 const ample = 1_000_000
 
-fn spare_with(core: Core, extra: Load) -> i128 {
-  whole_core - (core.share + extra.share() + core.loads.size + 1)
-}
-
-fn backlog_with(core: Core, extra: Load) -> i128 { core.backlog + extra.backlog(extra.share()) }
-
-fn horizon_with(core: Core, extra: Load) -> i128 {
-  backlog_with(core, extra) / spare_with(core, extra)
-}
-
-fn is_predicted(core: Core, extra: Load) -> Bool {
-  line = Line.new(spare_with(core, extra), backlog_with(core, extra))
-  var crowd = Crowd.new()
-  crowd.predict(core, extra, line, Int(horizon_with(core, extra)), ample) is not none
-}
+fn is_predicted(core: Core, extra: Load) -> Bool { prediction(core, extra, ample) is not none }
 
 fn Bins.accepts(edit self, extra: Load, effort: Size) -> Bool {
   @examine(0, @sieve.probe(extra), effort) is :safe
@@ -209,7 +196,7 @@ test "a short hyperperiod saves as many checkpoints with ample spare as with les
   var bins = one_core([load(640, 1279, 1280)])
   cost = each(629, 630, 631)
   extra = load(cost, 640, 1280)
-  expect (spare_with(bins.cores[0], extra) > ample_spare) == (cost < 630)
+  expect (margin_with(bins.cores[0], extra).spare > ample_spare) == (cost < 630)
   expect bins.expect_plain_verdicts(extra) is some(needed) and needed > 0
 }
 
@@ -218,8 +205,7 @@ test "they're the same with nothing to spare, and with a horizon beyond the long
   var bins = one_core([load(half, max_ticks - 9, max_ticks)])
   idle = each(0, 1, 2, 9, 10, 11)
   extra = load(half - idle, max_ticks, max_ticks)
-  core = bins.cores[0]
-  expect (spare_with(core, extra) > 0 and horizon_with(core, extra) <= max_horizon) == (idle >= 2)
+  expect margin_with(bins.cores[0], extra).has_horizon() == (idle >= 2)
   expect bins.expect_plain_verdicts(extra) is not none
 }
 

@@ -1,5 +1,17 @@
 import random
-import ./plain
+import ./plain { horizon_with, margin_with }
+
+fn line_with(core: Core, extra: Load) -> Line { Line.new(margin_with(core, extra)) }
+
+fn Crowd.predict_for(edit self, core: Core, extra: Load, effort: Size) -> Finding? {
+  @predict(core, extra, line_with(core, extra), horizon_with(core, extra), effort)
+}
+
+// What a new crowd predicts.
+pub fn prediction(core: Core, extra: Load, effort: Size) -> Finding? {
+  var crowd = Crowd.new()
+  crowd.predict_for(core, extra, effort)
+}
 
 // Makes a crowded core, and a load that would leave it with only so many millionths to spare.
 fn all_but_full(edit rng: random.Rng, millionths: Int) -> (Core, Load) {
@@ -18,14 +30,11 @@ test "a prediction agrees with the scan, on either side of the effort that it ne
   var rng = random.new(each(1, 2, 3)), safe = 0, not_safe = 0
   for millionths in [5000, 2000, 500, 200, 50, 10] {
     (core, extra) = all_but_full(edit rng, millionths)
-    spare = whole_core - (core.share + extra.share() + core.loads.size + 1)
-    backlog = core.backlog + extra.backlog(extra.share())
-    horizon = Int(backlog / spare)
-
+    horizon = horizon_with(core, extra)
     var needed = 0, crowd = Crowd.new()
     passes = demand.scan(core.loads, extra, horizon, 1_000_000, _ => { needed += 1 }) is :safe
     for effort in [needed / 4, needed * 9 / 10, needed - 1, needed, needed * 11 / 10, 9 * needed] {
-      finding = crowd.predict(core, extra, Line.new(spare, backlog), horizon, effort) else continue
+      finding = crowd.predict_for(core, extra, effort) else continue
       expect (finding is :safe) == (passes and effort >= needed)
       if finding is :safe { safe += 1 } else { not_safe += 1 }
     }
@@ -45,8 +54,7 @@ test "the sweeps' counts hold the scan's between them, at any pace and scale" {
   for load in loads[..loads.size - 1] { core.add(load) }
   extra = loads[loads.size - 1]
 
-  spare = whole_core - (core.share + extra.share() + loads.size)
-  line = Line.new(spare, core.backlog + extra.backlog(extra.share()))
+  line = line_with(core, extra)
   expect crowd.catch_up(core, extra)
   trial = Trial { core, extra, saw: crowd.saw, line, cost: crowd.cost + extra.cost }
   stretch = Stretch { start: 1600 * trial.cost, floor: 100 * trial.cost }
@@ -70,37 +78,33 @@ test "the sweeps' counts hold the scan's between them, at any pace and scale" {
   expect not trial.outlasts([stretch], ranking, 2 * needed, needed)
 }
 
-test "a sweep finds an overload that only comes after hundreds of periods" {
-  var core = Core.new(), crowd = Crowd.new()
+// Makes a crowded core, and a load that only overloads it after hundreds of periods.
+fn overloaded_late() -> (Core, Load) {
+  var core = Core.new()
   for _ in 0..20 { core.add(plain.load(25_000, 998_000, 1_000_000)) }
-  extra = plain.load(500_999, 1_001_000, 1_002_000)
-  spare = whole_core - (core.share + extra.share() + 21)
-  backlog = core.backlog + extra.backlog(extra.share())
-  found = crowd.predict(core, extra, Line.new(spare, backlog), Int(backlog / spare), 1_000_000)
-  expect found is some(:overload(span)) and span > 100_000_000
+  (core, plain.load(500_999, 1_001_000, 1_002_000))
+}
+
+test "a sweep finds an overload that only comes after hundreds of periods" {
+  (core, extra) = overloaded_late()
+  expect prediction(core, extra, 1_000_000) is some(:overload(span)) and span > 100_000_000
 }
 
 test "it finds that overload at once, even with the effort for a horizon that's far beyond it" {
-  var core = Core.new(), crowd = Crowd.new()
+  var core = Core.new()
   for _ in 0..19 { core.add(plain.load(25_000, 998_000, 1_000_000)) }
   core.add(plain.load(24_999, 998_000, 1_000_000))
   core.add(plain.load(999_999, 1_000_000_000_000, 1_000_000_000_000))
   extra = plain.load(501_000, 1_001_000, 1_002_000)
-  spare = whole_core - (core.share + extra.share() + 22)
-  backlog = core.backlog + extra.backlog(extra.share())
-  expect backlog / spare > 1_000_000_000_000_000
-  found = crowd.predict(core, extra, Line.new(spare, backlog), Int(backlog / spare), 1 << 50)
+  expect horizon_with(core, extra) > 1_000_000_000_000_000
+  found = prediction(core, extra, 1 << 50)
   expect found is some(:overload(span)) and 200_000_000 < span < 10_000_000_000
 }
 
 test "an overload is only ruled out where the scan would run out of effort before it" {
-  var core = Core.new(), crowd = Crowd.new()
-  for _ in 0..20 { core.add(plain.load(25_000, 998_000, 1_000_000)) }
-  extra = plain.load(500_999, 1_001_000, 1_002_000)
-  spare = whole_core - (core.share + extra.share() + 21)
-  backlog = core.backlog + extra.backlog(extra.share())
-  (line, horizon) = (Line.new(spare, backlog), Int(backlog / spare))
-  var ruled_out = 0
+  (core, extra) = overloaded_late()
+  (line, horizon) = (line_with(core, extra), horizon_with(core, extra))
+  var crowd = Crowd.new(), ruled_out = 0
   for effort in 0..1500 by 10 {
     if crowd.rules_out_overload(core, extra, line, horizon, effort) {
       expect core.verdict_on(extra, effort) == :undecided

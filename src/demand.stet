@@ -75,6 +75,24 @@ pub fn Core.add(edit self, load: Load) {
   @backlog += load.backlog(share)
 }
 
+// What a core's totals would come to with one more load. `spare` is the share that's sure to be
+// left, which allows for rounding having taken less than 1 from each load's.
+pub data Margin { spare: i128, backlog: i128 }
+
+// `share` is the extra load's, which callers often have already.
+pub inline fn Core.margin_with(self, extra: Load, share: i128) -> Margin {
+  Margin {
+    spare: whole_core - (@share + share + @loads.size + 1),
+    backlog: @backlog + extra.backlog(share),
+  }
+}
+
+// Whether the spare share absorbs the backlog by max_horizon.
+pub inline fn Margin.has_horizon(self) -> Bool { @spare > 0 and @backlog <= @spare * max_horizon }
+
+// When the spare share has absorbed the backlog.
+pub inline fn Margin.horizon(self) -> Int { Int(@backlog / @spare) }
+
 // There's enough to spare for the backlog to set a horizon. The shortcuts only handle such loads.
 pub spec fn have_horizon(loads: [Load]) -> Bool {
   spare_of(loads) > 0 and backlog_horizon(loads) <= max_horizon
@@ -115,17 +133,16 @@ pub fn Core.verdict_on(self, extra: Load, effort: Size) -> Verdict {
 
   spec all = @loads + [extra]
   share = extra.share()
-  least_share = @share + share
-  if least_share > whole_core {
+  if @share + share > whole_core {
     proof excess_share_fails(all)
     return :overloaded
   }
 
-  // Rounding took less than 1 from each share. Only if that could matter are they added exactly.
-  spare = whole_core - (least_share + @loads.size + 1)
-  if spare <= 0 and exceeds_one_core(@loads + [extra]) { return :overloaded }
+  // Only if rounding could matter are the shares added exactly.
+  margin = @margin_with(extra, share)
+  if margin.spare <= 0 and exceeds_one_core(@loads + [extra]) { return :overloaded }
 
-  if @backlog + extra.backlog(share) == 0 {
+  if margin.backlog == 0 {
     proof passes_without_backlog(all)
     return :fits
   }
@@ -156,9 +173,7 @@ pub fn Core.horizon(self, extra: Load) -> Int? {
   }
 
   spec all = @loads + [extra]
-  share = extra.share()
-  spare = whole_core - (@share + share + @loads.size + 1)
-  backlog = @backlog + extra.backlog(share)
+  Margin { spare, backlog } = @margin_with(extra, extra.share())
   cycle = hyperperiod(@loads, extra)
   if spare > 0 and backlog / spare <= (cycle else max_horizon) {
     proof backlog_sets_horizon(all, spare, backlog / spare)

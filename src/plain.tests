@@ -1,7 +1,7 @@
 // Slow and obvious versions, which the tests compare with the real code.
 import random
 import ./bins { Bins }
-import ./demand { Core, Load }
+import ./demand { Core, Load, Margin }
 import ./layout { Layout }
 import ./names { Name, Names }
 import ./pieces { Piece }
@@ -185,6 +185,9 @@ pub fn one_core(loads: [Load]) -> Bins {
   for each_load in loads { bins.add(0, each_load) }
   bins
 }
+
+pub fn margin_with(core: Core, extra: Load) -> Margin { core.margin_with(extra, extra.share()) }
+pub fn horizon_with(core: Core, extra: Load) -> Int { margin_with(core, extra).horizon() }
 
 // How many checkpoints the plain test needs to show that the load fits, or none if it doesn't.
 pub fn checkpoints_needed(core: Core, extra: Load) -> Int? {

@@ -3,7 +3,7 @@
 // The slack is the span less the work that's due in it. That's a straight line, which the core's
 // totals give, plus a sawtooth for each load. A tooth rises from 0 at one of the load's deadlines
 // to its cost just before the next. Its phase says how far it has got, as a fraction of 2^16.
-import ./demand { Load, passes_between, walk_length, whole_core }
+import ./demand { Load, Margin, passes_between, walk_length, whole_core }
 
 part proofs/sawtooth
 
@@ -85,8 +85,8 @@ pub spec fn Line.is_of(self, loads: [Load]) -> Bool {
 
 pub spec fn Line.height(self, span: Int) -> Int { @spare * span / whole_core - @backlog }
 
-pub fn Line.new(spare: i128, backlog: i128) -> Line {
-  Line { spare: u64(spare), backlog: Int(backlog / whole_core) + 1 }
+pub fn Line.new(margin: Margin) -> Line {
+  Line { spare: u64(margin.spare), backlog: Int(margin.backlog / whole_core) + 1 }
 }
 
 pub const line_error = 4

@@ -11,7 +11,8 @@ test "the bound is never above the true slack, and is usually close" (seed: u64)
 
   var saw = Saw.new((core.loads.map(load => load.cost).max() else 1).bit_width())
   for position, load in core.loads { saw.set(position, load) }
-  line = Line.new(whole_core - core.share - core.loads.size, core.backlog)
+  line =
+    Line.new(Margin { spare: whole_core - core.share - core.loads.size, backlog: core.backlog })
   all_cost = core.loads.sum(load => Int(load.cost))
   var close = 0
   for _ in 0..100 {
