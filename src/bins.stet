@@ -1,28 +1,17 @@
 // The cores as they fill up. This accepts just the loads that `Core.verdict_on` would, but sooner.
+// shortcuts.stet says which shortcuts each test takes.
 import ./crowded { Crowd }
 import ./demand {
   Core, Finding, Load, Margin, Ticks, max_horizon, overloads, passes, passes_up_to, whole_core,
 }
 import ./notebook { Notebook }
 import ./sawtooth { Line }
+import ./shortcuts { Length, is_crowded, uses_bounds, uses_last_overload, uses_notebook }
 import ./sieve { Pinch, Probe, Sieve }
 
 // With more than this to spare, a scan is too short for finding the hyperperiod to pay.
 const ample_spare = whole_core / 128
 const ample_effort = 1000  // Such a scan seldom takes more.
-
-// A core with more loads than this is crowded.
-const few_loads = 12
-
-// The bounds also pay on a core with more than this many loads, if its test is very long.
-const very_few_loads = 4
-const very_long_test = 16_384
-
-// A test that may take this many checkpoints is worth a note.
-const long_test = 512
-
-// A scan can only be long if there's so little to spare.
-inline fn is_slim(margin: Margin) -> Bool { 0 < margin.spare <= whole_core / long_test }
 
 pub type Bins {
   pub readonly cores: List<Core>,
@@ -62,7 +51,7 @@ pub fn Bins.add(edit self, index: Size, load: Load) {
   edit core = @cores[index]
   core.add(load)
   @sieve.note_load(index, core, load)
-  if core.loads.size <= few_loads { @sieve.note_pinch(index, Pinch.within(core, load.deadline)) }
+  if not is_crowded(core) { @sieve.note_pinch(index, Pinch.within(core, load.deadline)) }
 }
 
 pub fn Bins.first_fit(edit self, load: Load, effort: Size, excluded: [Size] = []) -> Size? {
@@ -123,25 +112,16 @@ pub fn Bins.is_overloaded(edit self, index: Size, load: Load, effort: Size) -> B
 
   core = @cores[index]
   margin = core.margin_with(load, load.share())
-  if not (is_slim(margin) and margin.backlog > 0) {
-    return core.verdict_on(load, effort) is :overloaded
-  }
+  if not shortcuts.may_be_long(margin) { return core.verdict_on(load, effort) is :overloaded }
 
   horizon = core.horizon(load)
   reach = horizon else max_horizon
-  if not is_long(core, load, reach, effort) {
-    return core.verdict_of_scan(load, horizon, effort) is :overloaded
-  }
-
-  if @notebook.has_no_overload(index, core, load, effort) { return false }
-  var is_ruled_out = false
-  if suits_bounds(core, load, reach, effort) {
-    @crowds.grow_to(index + 1, Crowd.new())
-    is_ruled_out = @crowds[index].rules_out_overload(core, load, Line.new(margin), reach, effort)
-  }
-
+  length = Length(core, load, margin, reach, effort)
+  if uses_notebook(length) and @notebook.has_no_overload(index, core, load, effort) { return false }
+  is_ruled_out = uses_bounds(:screening, core, length)
+    and crowd_at(edit @crowds, index).rules_out_overload(core, load, Line(margin), reach, effort)
   if not is_ruled_out and core.verdict_of_scan(load, horizon, effort) is :overloaded { return true }
-  @notebook.note_no_overload(index, core, load, effort)
+  if uses_notebook(length) { @notebook.note_no_overload(index, core, load, effort) }
   false
 }
 
@@ -161,16 +141,13 @@ pub fn Bins.is_known_to_run_out(
   }
 
   core = @cores[index]
-  if not (suits_bounds(core, load, reach, effort) and is_long(core, load, reach, effort)) {
-    return false
-  }
-
   margin = core.margin_with(load, load.share())
-  if not is_slim(margin) or not margin.has_horizon() { return false }
+  length = Length(core, load, margin, reach, effort)
+  if not (uses_bounds(:screening, core, length) and margin.has_horizon()) { return false }
   horizon = margin.horizon()
   prove horizon <= max_horizon, horizon == demand.backlog_horizon(core.loads + [load])
-  @crowds.grow_to(index + 1, Crowd.new())
-  @crowds[index].predict(core, load, Line.new(margin), horizon, effort) is some(:out_of_effort)
+  known = crowd_at(edit @crowds, index).predict(core, load, Line(margin), horizon, effort)
+  known is some(:out_of_effort)
 }
 
 // Where `verdict_on` is undecided this may find an overload, and the other way around.
@@ -205,7 +182,7 @@ pub fn Bins.examine(edit self, index: Size, probe: Probe, effort: Size) -> Findi
   }
 
   // This is the commonest overload. It says little about other loads, so it isn't remembered.
-  if core.loads.size <= few_loads and excess(core, load, load.deadline) > 0 {
+  if not is_crowded(core) and excess(core, load, load.deadline) > 0 {
     return :overload(load.deadline)
   }
 
@@ -225,18 +202,21 @@ fn Bins.test_in_full(edit self, index: Size, load: Load, margin: Margin, effort:
   horizon = margin.horizon()
   proof demand.backlog_sets_horizon(all, margin.spare, horizon)
 
-  // The sieve's numbers are too rough for an overload that's far out, and of only a few ticks.
-  if core.loads.size <= few_loads
-      and is_slim(margin)
+  if uses_last_overload(core, margin)
       and @notebook.last_overload(index) is some(span)
       and excess(core, load, span) > 0 {
     return :overload(span)
   }
 
-  var known = if is_slim(margin) { @notebook.finding(index, core, load, effort) } else { none }
-  if known is none and suits_bounds(core, load, horizon, effort) {
-    @crowds.grow_to(index + 1, Crowd.new())
-    known = @crowds[index].predict(core, load, Line.new(margin), horizon, effort)
+  length = Length(core, load, margin, horizon, effort)
+  var known = if uses_notebook(length) {
+    @notebook.finding(index, core, load, effort)
+  } else {
+    none
+  }
+
+  if known is none and uses_bounds(:deciding, core, length) {
+    known = crowd_at(edit @crowds, index).predict(core, load, Line(margin), horizon, effort)
   }
 
   var finding = known else scan(core, load, margin.spare, horizon, effort), reach = horizon
@@ -245,21 +225,18 @@ fn Bins.test_in_full(edit self, index: Size, load: Load, margin: Margin, effort:
     finding = :overload(reach)
   }
 
-  if is_slim(margin) and is_long(@cores[index], load, reach, effort) {
+  // A scan stops at an overload, so one that's near is as quick to find again.
+  if uses_notebook(Length(@cores[index], load, margin, reach, effort)) {
     @notebook.note_finding(index, @cores[index], load, effort, finding)
   }
 
   finding
 }
 
-inline fn suits_bounds(core: Core, load: Load, reach: Int, effort: Size) -> Bool {
-  core.loads.size > few_loads
-    or (core.loads.size > very_few_loads and is_long(core, load, reach, effort, very_long_test))
-}
-
-// No step of a scan is longer than the loads' total cost.
-fn is_long(core: Core, load: Load, reach: Int, effort: Size, steps: Size = long_test) -> Bool {
-  effort >= steps and reach / steps > core.loads.sum(other => Int(other.cost)) + load.cost
+// Few cores ever need a Crowd, so the list only goes as far as the last that has.
+inline fn crowd_at(edit crowds: List<Crowd>, index: Size) -> edit Crowd {
+  crowds.grow_to(index + 1, Crowd.new())
+  crowds[index]
 }
 
 // Remembers why the load didn't fit. Returns a span that it overloads at least as badly.
@@ -271,7 +248,7 @@ pub fn Bins.learn(edit self, index: Size, load: Load, found: Int) -> Int {
   }
 
   core = @cores[index]
-  span = if core.loads.size <= few_loads { worst_before(core, load, found) } else { found }
+  span = if is_crowded(core) { found } else { worst_before(core, load, found) }
   @sieve.note_pinch(index, Pinch.within(core, span))
   span
 }

@@ -5,6 +5,7 @@ import ./crowded { prediction }
 import ./demand { max_ticks, max_windows }
 import ./plain { checkpoints_needed, horizon_with, load, margin_with, one_core }
 import ./sawtooth { block_size, max_blocks, max_cost }
+import ./shortcuts { few_loads, long_scan, very_few_loads, very_long_scan }
 
 const ample = 1_000_000
 
@@ -23,7 +24,7 @@ fn Bins.expect_plain_verdicts(edit self, extra: Load) -> Int? {
     needed else 0,
     max_windows,
     (needed else 0) + max_windows,
-    long_test,
+    long_scan,
     ample_effort,
     ample,
   ] {
@@ -80,7 +81,7 @@ test "they're the same where a very long test brings in the bounds for a core wi
   for bits in 12..=20 {
     var bins = mostly_full(edit rng, count, 1_000_000_000)
     extra = filler(bins.cores[0], whole_core >> bits, 999_999_937, 999_999_937)
-    for effort in [very_long_test - 1, very_long_test, 10 * very_long_test] {
+    for effort in [very_long_scan - 1, very_long_scan, 10 * very_long_scan] {
       verdict = bins.cores[0].verdict_on(extra, effort)
       expect bins.accepts(extra, effort) == (verdict is :fits)
       expect bins.is_overloaded(0, extra, effort) == (verdict is :overloaded)
@@ -160,7 +161,7 @@ test "a crowded core's long test needs no plain scan, in any unit of time" (seed
   extra = filler(bins.cores[0], whole_core >> rng.between(12, 15), longest / 7, longest / 7)
   needed = checkpoints_needed(bins.cores[0], extra) else return
   expect is_predicted(bins.cores[0], extra)
-  if needed > 2 * long_test {
+  if needed > 2 * long_scan {
     expect bins.is_known_to_run_out(0, extra, max_horizon, needed / 2)
   }
 

@@ -57,13 +57,15 @@ fn Finding.verdict(self) -> Verdict {
 // The totals let most tests finish without reading the loads.
 pub type Core {
   pub readonly loads: List<Load>,
+  pub readonly cost: Int,
   pub readonly share: i128,
   pub readonly backlog: i128,
 }
   claim passes(@loads)
+  claim @cost == @loads.sum(load => load.cost)
   claim @share == total_share(@loads), @backlog == total_backlog(@loads)
 
-pub fn Core.new() -> Core { Core { loads: [], share: 0, backlog: 0 } }
+pub fn Core.new() -> Core { Core { loads: [], cost: 0, share: 0, backlog: 0 } }
 
 pub fn Core.add(edit self, load: Load) {
   proved require passes(@loads + [load])
@@ -71,6 +73,7 @@ pub fn Core.add(edit self, load: Load) {
 
   share = load.share()
   @loads.push(load)
+  @cost += load.cost
   @share += share
   @backlog += load.backlog(share)
 }
