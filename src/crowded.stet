@@ -14,6 +14,11 @@ import ./sweep { Stretch, Stride, Sweep, unit_gain }
 
 part far_spans, proofs/far_spans
 
+// Most overloads come early, so the first spans are walked with every tooth, and only those beyond
+// them are swept. These are in units of the loads' total cost, which is about two steps of a scan.
+const earliest_spans = 8
+const near_spans = 64
+
 // A core's first `count` loads, which are kept from one test to the next.
 pub type Crowd { saw: Saw, count: Size, cost: Int }
 
@@ -33,6 +38,9 @@ type Trial { core: read Core, extra: Load, saw: read Saw, line: Line, cost: Int 
   claim @line.is_of(@core.loads + [@extra]), @cost == total_cost(@core.loads + [@extra])
 
 spec fn Trial.loads(self) -> [Load] { @core.loads + [@extra] }
+
+// The spans up to `cleared` are safe, and have left `budget` of the effort.
+data Progress { cleared: Int, budget: Int }
 
 // If some spans are safe, this is the most checkpoints that a scan can need for them.
 type Tally = safe(Int) | overload(Int) | too_long
@@ -73,31 +81,45 @@ pub fn Crowd.predict(
     demand.backlog_horizon(trial.loads()),
   )
 
-  // Most overloads come early. A step is about half of the total cost.
-  var cleared = extra.deadline - 1, budget = effort - max_windows, reach = horizon
-  for stage, costs in [8, 64] {
-    invariant stage < 2 or cleared >= reach or reach == demand.horizon_of(core.loads, extra)
-    invariant reach == horizon or reach == demand.horizon_of(core.loads, extra)
-    invariant if passes_up_to(core.loads + [extra], reach) { passes(core.loads + [extra]) }
-    invariant trial.has_left(budget, cleared, effort)
-    invariant passes_up_to(core.loads + [extra], cleared)
+  var progress = Progress { cleared: extra.deadline - 1, budget: effort - max_windows }
+  earliest = try trial.clear(edit progress, min(horizon, earliest_spans * trial.cost))
+  if earliest is not :safe { return earliest }
 
-    // The hyperperiod may be nearer. It's only worth finding if there's a long way still to go.
-    if costs == 64 and horizon > costs * trial.cost { reach = try core.horizon(extra) }
-    end = min(reach, costs * trial.cost)
-    if end <= cleared { continue }
-    match trial.tally(end, cleared, budget) {
-      :safe(checkpoints) => budget -= checkpoints
-      :overload(span) => return Finding.overload(span)
-      :too_long => return none
-    }
+  // The hyperperiod may be nearer. It's only worth finding if there's a long way still to go.
+  near_end = near_spans * trial.cost
+  reach = if horizon > near_end { try core.horizon(extra) } else { horizon }
+  near = try trial.clear(edit progress, min(reach, near_end))
+  if near is not :safe { return near }
 
-    proof demand.walk_splits(trial.loads(), end, cleared, extra.deadline - 1)
-    cleared = end
-  }
-
+  Progress { cleared, budget } = progress
   proof cleared_spans_are_paid_for(trial, budget, cleared, effort)
   if cleared >= reach { Finding.safe } else { trial.predict_far(cleared, reach, budget, effort) }
+}
+
+// Tests the spans up to `end` that aren't cleared yet. Returns none if the budget runs out.
+inline fn Trial.clear(self, edit progress: Progress, end: Int) -> Finding? {
+  proved require progress.cleared >= @extra.deadline - 1, passes_up_to(@loads(), progress.cleared)
+  claim passes_up_to(@loads(), progress.cleared)
+  claim every effort: Size {
+    if @has_left(old progress.budget, old progress.cleared, effort) {
+      @has_left(progress.budget, progress.cleared, effort)
+    }
+  }
+
+  claim if result is some(:safe) { progress.cleared >= end }
+  claim if result is some(:overload(span)) { overloads(@loads(), span) }
+  claim result is not some(:out_of_effort)
+
+  if end <= progress.cleared { return Finding.safe }
+  match @tally(end, progress.cleared, progress.budget) {
+    :safe(checkpoints) => {
+      proof demand.walk_splits(@loads(), end, progress.cleared, @extra.deadline - 1)
+      progress = Progress { cleared: end, budget: progress.budget - checkpoints }
+      Finding.safe
+    }
+    :overload(span) => Finding.overload(span)
+    :too_long => none
+  }
 }
 
 // Whether the bounds show that a scan would find no overload in this many checkpoints.
@@ -128,8 +150,7 @@ pub fn Crowd.rules_out_overload(
     long_walk_outlasts(all, span / 2, extra.deadline - 1, height, effort)
   }
 
-  // Most overloads come early.
-  near = max(min(reach, 64 * trial.cost), extra.deadline - 1)
+  near = max(min(reach, near_spans * trial.cost), extra.deadline - 1)
   trial.tally(near, extra.deadline - 1, no_limit) is :safe(_)
     and (reach <= near or trial.search(near, reach, trial.ranking()) is :safe)
 }
