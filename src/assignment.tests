@@ -1,6 +1,6 @@
 import unicode
 import ./pieces { Piece }
-import ./plain
+import ./samples
 
 fn plain_table(all: Names, cores: [List<Piece>]) -> Text {
   var rows: List<List<Text>> = [["core", "task", "offset", "cost", "deadline", "period", "load"]]
@@ -33,25 +33,25 @@ fn percent(loads: [Load]) -> Text {
 }
 
 test "the table is the one that the library would lay out" (seed: u64) {
-  plan = plain.any_layout(seed) else return
+  plan = samples.any_layout(seed) else return
   widths = Widths.measure(plan)
   rows = plan.parts(3).flat_map(part => widths.rows(plan, part))
   expect "{widths.heading()}\n{rows.utf8_lossy()}"
-    == plain_table(plan.given.names, plain.pieces_by_core(plan))
+    == plain_table(plan.given.names, samples.pieces_by_core(plan))
 }
 
 test "a task in the most pieces has a label for each, and a clause for each move" {
-  given = plain.named(16, [plain.load(16, 100, 100)], migration: 2)
+  given = samples.named(16, [samples.load(16, 100, 100)], migration: 2)
   var rest = pieces.Rest.new(given.tasks[0], pieces.max_pieces)
   for core in 0..15 { rest = rest.after(core, rest.shortest_piece()) }
   plan = Layout.new(given, planner.Plan { core_count: 16, whole: [], splits: [rest.finish(15)] })
 
-  cores = plain.pieces_by_core(plan)
+  cores = samples.pieces_by_core(plan)
   middle = List.filled_by(14, k => "a (piece {k + 2})")
   expect cores.map(on_core => on_core[0].label(given.names)).join(", ")
     == "a (first), {middle.join(", ")}, a (remainder)"
-  expect cores[14][0].offset == 40 and cores[14][0].load == plain.load(3, 3, 100)
-  expect cores[15][0].offset == 43 and cores[15][0].load == plain.load(3, 57, 100)
+  expect cores[14][0].offset == 40 and cores[14][0].load == samples.load(3, 3, 100)
+  expect cores[15][0].offset == 43 and cores[15][0].load == samples.load(3, 57, 100)
 
   moves =
     List.filled_by(15, k => "then moves to core {k + 1} for 2 of migration and 1 more of work")
@@ -63,7 +63,7 @@ test "a task in the most pieces has a label for each, and a clause for each move
 }
 
 test "a core that runs nothing has no rows, and isn't counted as used" {
-  plan = plain.layout_with_gaps()
+  plan = samples.layout_with_gaps()
   widths = Widths.measure(plan)
   rows = plan.parts(each(1, 3)).flat_map(part => widths.rows(plan, part))
   expect plan.used_core_count() == 2

@@ -3,7 +3,8 @@
 import random
 import ./crowded { prediction }
 import ./demand { max_ticks, max_windows }
-import ./plain { checkpoints_needed, horizon_with, load, margin_with, one_core }
+import ./plain { checkpoints_needed }
+import ./samples { horizon_with, load, margin_with, one_core }
 import ./sawtooth { block_size, max_blocks, max_cost }
 import ./shortcuts { few_loads, long_scan, very_few_loads, very_long_scan }
 
@@ -43,7 +44,7 @@ fn Bins.expect_plain_verdicts(edit self, extra: Load) -> Int? {
 fn mostly_full(edit rng: random.Rng, count: Size, longest: Int) -> Bins {
   var bins = one_core([])
   while bins.cores[0].loads.size < count {
-    next = plain.unrelated_load(edit rng, longest / 1001, 900_000 / count)
+    next = samples.unrelated_load(edit rng, longest / 1001, 900_000 / count)
     if bins.cores[0].verdict_on(next, ample) is :fits { bins.add(0, next) }
   }
 

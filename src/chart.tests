@@ -1,6 +1,6 @@
 import unicode
 import ./names { Names }
-import ./plain { load }
+import ./samples { load }
 import ./simulation { Run }
 
 // Returns what `print` would print.
@@ -14,7 +14,7 @@ fn draw(plan: Layout, until: Time) -> Text {
 
 fn crowded(unit: Int) -> Layout {
   loads = [7, 6, 6].map(cost => load(cost * unit, 10 * unit, 10 * unit))
-  plain.laid_out(plain.named(2, loads, unit)) else panic("they fit")
+  samples.laid_out(samples.named(2, loads, unit)) else panic("they fit")
 }
 
 test "a coarse step shows work and migration that fill only part of it" {
@@ -49,9 +49,9 @@ test "the steps cover the time, and fit the width" (until: Time) {
 }
 
 test "by default it shows the longest period, up to 100 of the shortest" {
-  expect default_length(plain.tasks([load(1, 4, 4), load(1, 50, 50)])) == 50
-  expect default_length(plain.tasks([load(1, 4, 4), load(1, 500, 500)])) == 400
-  expect default_length(plain.tasks([load(1, 1, max_ticks)])) == max_ticks
+  expect default_length(samples.tasks([load(1, 4, 4), load(1, 50, 50)])) == 50
+  expect default_length(samples.tasks([load(1, 4, 4), load(1, 500, 500)])) == 400
+  expect default_length(samples.tasks([load(1, 1, max_ticks)])) == max_ticks
   expect default_length([]) == 0
 }
 
@@ -114,17 +114,17 @@ table symbol(has_migration: Bool, is_all_work: Bool, has_work: Bool) -> Str {
 }
 
 test "it draws what the plain version does" (seed: u64, length: u16) {
-  plan = plain.any_layout(seed) else return
+  plan = samples.any_layout(seed) else return
   period = plan.given.tasks.first()?.load.period else return
   eighths = if length % 2 == 0 { length % 100 } else { length % 6000 }
   until = Int(min(i128(period) * eighths / 8 + 1, max_ticks))
-  expect draw(plan, until) == plain_draw(plan.given.names, plain.pieces_by_core(plan), until)
+  expect draw(plan, until) == plain_draw(plan.given.names, samples.pieces_by_core(plan), until)
 }
 
 test "steps that are skipped show a core that's always busy with one task" {
-  plan = plain.laid_out(plain.named(2, [load(7, 7, 7), load(6, 7, 7)])) else panic("they fit")
+  plan = samples.laid_out(samples.named(2, [load(7, 7, 7), load(6, 7, 7)])) else panic("they fit")
   until = each(6000, 5901, 5913, 5914)
-  expect draw(plan, until) == plain_draw(plan.given.names, plain.pieces_by_core(plan), until)
+  expect draw(plan, until) == plain_draw(plan.given.names, samples.pieces_by_core(plan), until)
 }
 
 test "the longest timeline is drawn for cores that are never idle" {
@@ -134,7 +134,7 @@ test "the longest timeline is drawn for cores that are never idle" {
 }
 
 test "a core that runs nothing has no rows, and doesn't widen the column of idle time" {
-  expect draw(plain.layout_with_gaps(), 10_000) == """
+  expect draw(samples.layout_with_gaps(), 10_000) == """
     Timeline from 0 to 10000, in steps of 200 (# work, + some work, m some migration)
 
     core  task  0    1000 2000 3000 4000 5000 6000 7000 8000 9000

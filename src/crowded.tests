@@ -1,5 +1,5 @@
 import random
-import ./plain { horizon_with, margin_with }
+import ./samples { horizon_with, margin_with }
 
 fn line_with(core: Core, extra: Load) -> Line { Line.new(margin_with(core, extra)) }
 
@@ -17,12 +17,12 @@ pub fn prediction(core: Core, extra: Load, effort: Size) -> Finding? {
 fn all_but_full(edit rng: random.Rng, millionths: Int) -> (Core, Load) {
   var core = Core.new()
   while core.share < whole_core * 97 / 100 {
-    load = plain.unrelated_load(edit rng, 1000, rng.between(4000, 20_000))
+    load = samples.unrelated_load(edit rng, 1000, rng.between(4000, 20_000))
     if core.verdict_on(load, 10_000) is :fits { core.add(load) }
   }
 
   cost = Int(((whole_core - core.share) * 1_000_000) >> 64) - millionths
-  (core, plain.load(cost, rng.between(cost, 1_000_000), 1_000_000))
+  (core, samples.load(cost, rng.between(cost, 1_000_000), 1_000_000))
 }
 
 test "a prediction agrees with the scan, on either side of the effort that it needs" {
@@ -49,7 +49,7 @@ test "the sweeps' counts hold the scan's between them, at any pace and scale" {
   var rng = random.new(u64(seed)), crowd = Crowd.new(), core = Core.new()
   (small, last) = all_but_full(edit rng, 100)
   loads = (small.loads + [last]).map(
-    load => plain.load(load.cost * scale, load.deadline * scale, load.period * scale)
+    load => samples.load(load.cost * scale, load.deadline * scale, load.period * scale)
   )
   for load in loads[..loads.size - 1] { core.add(load) }
   extra = loads[loads.size - 1]
@@ -81,8 +81,8 @@ test "the sweeps' counts hold the scan's between them, at any pace and scale" {
 // Makes a crowded core, and a load that only overloads it after hundreds of periods.
 fn overloaded_late() -> (Core, Load) {
   var core = Core.new()
-  for _ in 0..20 { core.add(plain.load(25_000, 998_000, 1_000_000)) }
-  (core, plain.load(500_999, 1_001_000, 1_002_000))
+  for _ in 0..20 { core.add(samples.load(25_000, 998_000, 1_000_000)) }
+  (core, samples.load(500_999, 1_001_000, 1_002_000))
 }
 
 test "a sweep finds an overload that only comes after hundreds of periods" {
@@ -92,10 +92,10 @@ test "a sweep finds an overload that only comes after hundreds of periods" {
 
 test "it finds that overload at once, even with the effort for a horizon that's far beyond it" {
   var core = Core.new()
-  for _ in 0..19 { core.add(plain.load(25_000, 998_000, 1_000_000)) }
-  core.add(plain.load(24_999, 998_000, 1_000_000))
-  core.add(plain.load(999_999, 1_000_000_000_000, 1_000_000_000_000))
-  extra = plain.load(501_000, 1_001_000, 1_002_000)
+  for _ in 0..19 { core.add(samples.load(25_000, 998_000, 1_000_000)) }
+  core.add(samples.load(24_999, 998_000, 1_000_000))
+  core.add(samples.load(999_999, 1_000_000_000_000, 1_000_000_000_000))
+  extra = samples.load(501_000, 1_001_000, 1_002_000)
   expect horizon_with(core, extra) > 1_000_000_000_000_000
   found = prediction(core, extra, 1 << 50)
   expect found is some(:overload(span)) and 200_000_000 < span < 10_000_000_000

@@ -1,5 +1,6 @@
 import random
-import ./plain { load }
+import ./plain
+import ./samples { load }
 
 // Tests the last load on a core that has all the others.
 fn verdict(loads: [Load], effort: Size = 1000) -> Verdict {
@@ -17,7 +18,7 @@ test "it agrees with a test that skips nothing, at any scale" (seed: u64) {
   scale = each(1, 1_000_003, max_ticks / 40)
   for _ in 0..20 {
     // Small costs let a core fill up with many loads.
-    small = plain.small_load((u8(rng.below(256)), u8(rng.below(256)), u8(rng.below(5))))
+    small = samples.small_load((u8(rng.below(256)), u8(rng.below(256)), u8(rng.below(5))))
     scaled = load(small.cost * scale, small.deadline * scale, small.period * scale)
     fits = plain.passes(accepted + [small])
     expect core.verdict_on(scaled, 1000) == if fits { Verdict.fits } else { :overloaded }

@@ -1,10 +1,10 @@
 import sim
 import tasks
-import ./plain
+import ./samples
 import ./simulation { Simulation }
 
 test "each lane has the runs that its core has alone" (seed: u64, until: u8) {
-  cores = plain.pieces_by_core(plain.any_layout(seed, [1, 2]) else return)
+  cores = samples.pieces_by_core(samples.any_layout(seed, [1, 2]) else return)
     .filter(pieces => not pieces.is_empty())
   var all: Lockstep<6> = Lockstep.new(until), found = cores.map(_ => List<(Int, Int, Int, Int)>())
   for core, pieces in cores { all.fill(3 * core % lane_count, pieces, 0) }
@@ -28,7 +28,7 @@ test "each lane has the runs that its core has alone" (seed: u64, until: u8) {
 test "the last piece of the largest plan that slices cover isn't taken for an empty slot" {
   number = never_due / 2 - 2
   var all: Lockstep<3> = Lockstep.new(20), found = List<(Int, Int, Int)>()
-  all.fill(0, [Piece.whole(plain.tasks([plain.load(3, 10, 10)])[0], 0)], number)
+  all.fill(0, [Piece.whole(samples.tasks([samples.load(3, 10, 10)])[0], 0)], number)
   all.run(20, (starts, runs) => found.push((starts[0], runs.ends[0], runs.labels[0])))
   expect found == [(0, 3, 2 * number), (10, 13, 2 * number)]
 }
@@ -36,10 +36,10 @@ test "the last piece of the largest plan that slices cover isn't taken for an em
 test "a job that would end one tick late stops the simulation" {
   deadline = each(5, 6)
   sim.allow_panics(6 - deadline)
-  loads = [plain.load(3, 3, 10), plain.load(3, deadline, 10)]
+  loads = [samples.load(3, 3, 10), samples.load(3, deadline, 10)]
   is_finished = tasks.isolated(() => {
     var all: Lockstep<3> = Lockstep.new(10)
-    all.fill(15, plain.tasks(loads).map(task => Piece.whole(task, 0)), 0)
+    all.fill(15, samples.tasks(loads).map(task => Piece.whole(task, 0)), 0)
     all.run(10, (_, _) => {})
     true
   }) catch _ {

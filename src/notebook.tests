@@ -1,4 +1,4 @@
-import ./plain { load, one_core }
+import ./samples { load, one_core }
 
 fn core_with(loads: [Load]) -> Core { one_core(loads).cores[0] }
 

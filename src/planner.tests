@@ -1,32 +1,34 @@
 import random
 import ./demand { Core }
 import ./layout { Layout }
-import ./plain { load }
+import ./plain
 import ./plain_planner
+import ./samples { load }
 import ./workload { Workload }
 
 const effort = 10_000
 
 fn names_by_core(found: Plan) -> List<Text> {
-  all = Layout.new(plain.named(1, [load(1, 1, 1); 26]), found)
-  plain.pieces_by_core(all).map(pieces => pieces.map(piece => plain.letter(piece.name)).join(" "))
+  all = Layout.new(samples.named(1, [load(1, 1, 1); 26]), found)
+  samples.pieces_by_core(all)
+    .map(pieces => pieces.map(piece => samples.letter(piece.name)).join(" "))
 }
 
 test "the densest task goes first, on the first core that can take it" {
-  tasks = plain.tasks([load(3, 10, 10), load(5, 10, 10), load(7, 10, 10), load(5, 10, 10)])
+  tasks = samples.tasks([load(3, 10, 10), load(5, 10, 10), load(7, 10, 10), load(5, 10, 10)])
   expect names_by_core(plan(tasks, 2, effort)) == ["c a", "b d"]
 }
 
 test "cores that aren't needed stay idle, however many there are" {
-  tasks = plain.tasks([load(1, 2, 2), load(1, 2, 2)])
+  tasks = samples.tasks([load(1, 2, 2), load(1, 2, 2)])
   expect names_by_core(plan(tasks, Int.max_value(), effort)) == ["a b"]
   expect names_by_core(plan([], 1, effort)).is_empty()
 }
 
 test "a task that has no room is named" {
-  tasks = plain.tasks([load(6, 10, 20), load(7, 10, 20)])
+  tasks = samples.tasks([load(6, 10, 20), load(7, 10, 20)])
   _ = plan(tasks, 1, effort) catch NoPlan(e) {
-    expect plain.letter(e.task.name) == "a" and not e.is_undecided
+    expect samples.letter(e.task.name) == "a" and not e.is_undecided
     return
   }
 
@@ -35,21 +37,21 @@ test "a task that has no room is named" {
 
 test "a load that's too much is refused without naming a task" {
   expect plan(
-    plain.tasks([load(6, 10, 10), load(7, 10, 10)]),
+    samples.tasks([load(6, 10, 10), load(7, 10, 10)]),
     1,
     each(0, effort),
   ) fails TooMuchLoad {}
 }
 
 test "a core whose test is undecided is passed over" {
-  tasks = plain.tasks([load(5, 9, 10), load(6, 12, 12)])
+  tasks = samples.tasks([load(5, 9, 10), load(6, 12, 12)])
   expect names_by_core(plan(tasks, 2, effort)) == ["a b"]
   expect names_by_core(plan(tasks, 2, 1)) == ["a", "b"]
   expect plan(tasks, 1, 1) fails NoPlan { is_undecided: true, .. }
 }
 
 test "a leftover gets the longest first piece that fits, and its remainder pays for the migration" {
-  tasks = plain.tasks([load(7, 10, 10), load(6, 10, 10), load(6, 10, 10)], migration: 1)
+  tasks = samples.tasks([load(7, 10, 10), load(6, 10, 10), load(6, 10, 10)], migration: 1)
   found = plan(tasks, 2, effort)
   expect names_by_core(found) == ["a c", "b c"]
   expect found.splits[0].pieces[0] == Piece {
@@ -73,14 +75,14 @@ test "a leftover gets the longest first piece that fits, and its remainder pays 
 
 test "a migration can cost more than the cores or the deadline can spare" {
   loads = [load(7, 10, 10), load(6, 10, 10), load(6, 10, 10)]
-  expect plan(plain.tasks(loads, each(2, 5, demand.max_ticks)), 2, effort) fails NoPlan {
+  expect plan(samples.tasks(loads, each(2, 5, demand.max_ticks)), 2, effort) fails NoPlan {
     is_undecided: false,
     ..,
   }
 }
 
 test "a task isn't split while a core might still take it whole" {
-  tasks = plain.tasks([load(7, 12, 12), load(5, 9, 10), load(6, 12, 12)])
+  tasks = samples.tasks([load(7, 12, 12), load(5, 9, 10), load(6, 12, 12)])
   expect names_by_core(plan(tasks, 2, effort)) == ["a", "b c"]
   expect plan(tasks, 2, 2) fails NoPlan {
     task: Task { load: Load { cost: 6, .. }, .. },
@@ -92,7 +94,7 @@ test "a task isn't split while a core might still take it whole" {
 test "the largest times can be split" {
   tenth = demand.max_ticks / 10
   big = load(6 * tenth, 10 * tenth, 10 * tenth)
-  split = plan(plain.tasks([big, big, big], migration: 2 * tenth), 2, effort).splits[0]
+  split = plan(samples.tasks([big, big, big], migration: 2 * tenth), 2, effort).splits[0]
   expect split.pieces.map(piece => piece.load.cost) == [4 * tenth, 4 * tenth]
 }
 
@@ -136,13 +138,13 @@ fn expect_rules_kept(given: Workload, cores: [List<Piece>], limit: Int) {
 test "a plan keeps the rules" {
   var splits = 0
   for seed in 0..600 {
-    given = plain.crowded_workload(u64(seed))
+    given = samples.crowded_workload(u64(seed))
     found = plan(given.tasks, given.cores, effort) catch NoPlan(e) {
       expect not e.is_undecided
       continue
     }
 
-    cores = plain.pieces_by_core(Layout.new(given, found))
+    cores = samples.pieces_by_core(Layout.new(given, found))
     expect cores.size <= given.cores
     expect_rules_kept(given, cores, 2)
     splits += found.splits.size
@@ -154,7 +156,7 @@ test "a plan keeps the rules" {
 test "a higher limit keeps the rules, and never loses or changes a plan" {
   var longer = 0
   for seed in 0..300 {
-    given = plain.slivered_workload(u64(seed))
+    given = samples.slivered_workload(u64(seed))
     allowed = if seed % 3 == 0 { seed % 7 } else { effort }
     var had: Plan? = none
     for limit in [2, 3, 4, 5, 16] {
@@ -164,7 +166,7 @@ test "a higher limit keeps the rules, and never loses or changes a plan" {
       }
 
       if had is none {
-        expect_rules_kept(given, plain.pieces_by_core(Layout.new(given, found)), limit)
+        expect_rules_kept(given, samples.pieces_by_core(Layout.new(given, found)), limit)
         longer += Int(limit > 2)
         had = found
       }
@@ -197,8 +199,8 @@ fn latest_handoff(cores: [Core], task: Task) -> Int? {
 test "the search finds a split whenever one exists, with the longest first piece" {
   var found = 0
   for seed in 0..600 {
-    given = plain.crowded_workload(u64(seed))
-    var cores = Bins.new(given.cores, plain.hyperperiod)
+    given = samples.crowded_workload(u64(seed))
+    var cores = Bins.new(given.cores, samples.hyperperiod)
     (_, leftovers) =
       pack_whole(edit cores, given.tasks, List.filled_by(given.tasks.size, i => i), effort)
     for task in leftovers {
@@ -233,8 +235,8 @@ fn has_open_split(cores: [Core], task: Task, allowed: Size) -> Bool {
 test "it only gives up on a split that may exist, and only refuses one that doesn't" {
   var gave_up = 0, refused = 0
   for seed in 0..600 {
-    given = plain.crowded_workload(u64(seed))
-    var cores = Bins.new(given.cores, plain.hyperperiod)
+    given = samples.crowded_workload(u64(seed))
+    var cores = Bins.new(given.cores, samples.hyperperiod)
     (_, leftovers) = pack_whole(edit cores, given.tasks, densest_first(given.tasks), effort)
     task = leftovers.first() else continue
     for allowed in 0..8 {
@@ -258,7 +260,7 @@ test "the effort is raised for a split that needs a core's last tick" {
   cores.add(0, load(5000, 10_000, 10_000))
   cores.add(1, load(9999, 10_002, 10_002))
   cores.add(1, load(1, 1, 10_002))  // This leaves no room for another urgent piece.
-  task = plain.tasks([load(5002, 10_002, 10_002)])[0]
+  task = samples.tasks([load(5002, 10_002, 10_002)])[0]
   expect find_split(edit cores, task, first_split_effort, 2) fails NoPlan { is_undecided: true, .. }
   expect find_split(edit cores, task, 1_000_000, 2).pieces[0].load.cost == 5000
 }
@@ -279,7 +281,7 @@ test "it agrees with the plain planner, even where tests are undecided" (seed: u
   shortest = [5, 1000, 1_000_000, demand.max_ticks / 1000][rng.below(4)]
   allowed = [0, 3, 20, 200, 2000, 20_000][rng.below(6)]
   (count, per_core) = if rng.chance(0.8) { (rng.between(1, 40), 3) } else { (2, 40) }
-  tasks = plain.unrelated_workload(edit rng, count, per_core, rng.between(92, 99), shortest).tasks
+  tasks = samples.unrelated_workload(edit rng, count, per_core, rng.between(92, 99), shortest).tasks
   expect outcome(() => plan(tasks, count, allowed))
     == outcome(() => plain_planner.plan(tasks, count, allowed))
 }
@@ -289,7 +291,7 @@ test "it agrees with the plain planner on longer splits too" (seed: u64) {
   unit = [1, 100, 100_000, demand.max_ticks / 100][rng.below(4)]
   allowed = [0, 3, 20, 200, 2000, 5000][rng.below(6)]
   limit = [3, 4, 6, 16][rng.below(4)]
-  var given = plain.slivered_workload(seed)
+  var given = samples.slivered_workload(seed)
   for edit task in given.tasks {
     Load { cost, deadline, period } = task.load
     drift = rng.below(unit)  // This makes the periods unrelated, so that tests can be undecided.
@@ -308,7 +310,7 @@ test "it agrees with the plain planner on cores that are all but full, at every 
   longest = [1_000_000, 1_000_000_000, 1 << 46][rng.below(3)]
   shares = List.filled_by(count * [4, 15][rng.below(2)], _ => rng.between(1000, 2000))
   millionths = count * (1_000_000 - [20, 200, 2000][rng.below(3)])
-  tasks = plain.tasks(shares.map(share => {
+  tasks = samples.tasks(shares.map(share => {
     period = rng.between(longest / 30, longest)
     cost = Int(i128(period) * share * millionths / shares.sum() / 1_000_000)
     load(cost, period - rng.below((period - cost) / 4), period)
@@ -323,12 +325,12 @@ test "it agrees with the plain planner on cores that are all but full, at every 
 test "densities that round to the same number are still put in order" {
   n = demand.max_ticks
   tasks =
-    plain.tasks([load(n - 2, n - 1, n), load(n - 1, n, n), load(n - 2, n - 1, n), load(1, 1, 1)])
+    samples.tasks([load(n - 2, n - 1, n), load(n - 1, n, n), load(n - 2, n - 1, n), load(1, 1, 1)])
   expect densest_first(tasks) == [3, 1, 0, 2]
 }
 
 test "the second order is by period, then by density, and then as in the file" {
-  tasks = plain.tasks([
+  tasks = samples.tasks([
     load(9, 10, 10),
     load(2, 20, 20),
     load(1, 5, 20),
@@ -344,7 +346,7 @@ fn is_found_by_shortcut(own: Load, period: Int, allowed: Size) -> Bool {
   var cores = Bins.new(2, demand.max_ticks)
   cores.add(0, own)
   cores.add(1, load(1, 1, period))  // This leaves room for a remainder, but not for a first piece.
-  task = plain.tasks([load(period - 1, period, period)])[0]
+  task = samples.tasks([load(period - 1, period, period)])[0]
   rest = Rest.new(task, 2)
   var alone = copy cores
   is_found = offers.longest(edit alone, rest, allowed) is not none
@@ -359,7 +361,7 @@ test "the split is the same whether the shortcut gets past its undecided tests o
   undecided = each(7, 8, 9, 10)
   handoff = 50_000 - undecided
   allowed = plain.checkpoints_needed(
-    plain.one_core([own]).cores[0],
+    samples.one_core([own]).cores[0],
     load(handoff, handoff, 100_001),
   ) else panic("it fits")
   expect is_found_by_shortcut(own, 100_001, allowed) == (undecided <= 8)
@@ -383,13 +385,14 @@ test "what's left of a task keeps off its cores, and its next piece is longer th
   var cores = Bins.new(4, 20)
   for core, cost in [10, 18, 17, 17] { cores.add(core, load(cost, 20, 20)) }
   for (migration, cost, expected) in [(1, 5, [0, 2, 1]), (2, 3, [0, 2, 3])] {
-    rest = Rest.new(plain.tasks([load(cost, 20, 20)], migration)[0], 3).after(0, 1 + migration % 2)
+    rest =
+      Rest.new(samples.tasks([load(cost, 20, 20)], migration)[0], 3).after(0, 1 + migration % 2)
     split = Search { effort }.split(edit cores, rest) else panic("it fits")
     expect split.pieces.map(piece => piece.core) == expected
     expect not no_room.is_certain(edit cores, rest, effort)
   }
 
-  rest = Rest.new(plain.tasks([load(3, 20, 20)], migration: 3)[0], 3).after(0, 1)
+  rest = Rest.new(samples.tasks([load(3, 20, 20)], migration: 3)[0], 3).after(0, 1)
   expect Search { effort }.split(edit cores, rest) is none
   expect no_room.is_certain(edit cores, rest, effort)
 }
@@ -433,8 +436,8 @@ fn split_by_the_rules(cores: [Core], task: Task, limit: Int) -> Turns? {
 
 // Packs the whole tasks of a workload that leaves slivers, and returns its first leftover.
 fn first_leftover(seed: Int) -> (Bins, Task)? {
-  given = plain.slivered_workload(u64(seed))
-  var cores = Bins.new(given.cores, plain.hyperperiod)
+  given = samples.slivered_workload(u64(seed))
+  var cores = Bins.new(given.cores, samples.hyperperiod)
   (_, leftovers) = pack_whole(edit cores, given.tasks, densest_first(given.tasks), effort)
   (cores, try leftovers.first())
 }
@@ -479,14 +482,14 @@ test "at any effort, it only refuses a leftover that the rules can't split" {
 test "a core that only may have the longest piece may be the one for the remainder" {
   var cores = cores_with([load(37, 40, 40), load(8, 9, 10), load(10, 20, 20)])
   cores.add(2, load(27, 60, 60))
-  task = plain.tasks([load(17, 60, 60)])[0]
+  task = samples.tasks([load(17, 60, 60)])[0]
   expect turns(find_split(edit cores, task, effort, 3)) == [(0, 3), (2, 3), (1, 11)]
   expect find_split(edit cores, task, 1, 3) fails NoPlan { is_undecided: true, .. }
 }
 
 test "an urgent piece isn't taken back, even if its core was the one for the remainder" {
   var cores = cores_with([load(7, 10, 10), load(38, 40, 40), load(38, 40, 40)])
-  task = plain.tasks([load(15, 40, 40)])[0]
+  task = samples.tasks([load(15, 40, 40)])[0]
   expect plain.passes(cores.cores[0].loads + [load(11, 36, 40)])
   expect plain.passes(cores.cores[1].loads + [load(2, 2, 40)])
   expect find_split(edit cores, task, effort, 16) fails NoPlan { is_undecided: false, .. }
@@ -501,7 +504,7 @@ fn cores_with(loads: [Load]) -> Bins {
 test "the effort is raised for a longer split that needs each core's last tick" {
   var cores =
     cores_with([load(5000, 10_000, 10_000), load(7501, 10_002, 10_002), load(7501, 10_002, 10_002)])
-  task = plain.tasks([load(10_002, 10_002, 10_002)])[0]
+  task = samples.tasks([load(10_002, 10_002, 10_002)])[0]
   expect find_split(edit cores, task, first_split_effort, 2) fails NoPlan {
     is_undecided: false,
     ..,
@@ -514,7 +517,7 @@ test "the effort is raised for a longer split that needs each core's last tick" 
 test "it doesn't give up over an urgent piece if the longest that may fit would leave too much" {
   var cores =
     cores_with([load(5000, 10_000, 10_000), load(7501, 10_002, 10_002), load(7502, 10_002, 10_002)])
-  task = plain.tasks([load(10_002, 10_002, 10_002)])[0]
+  task = samples.tasks([load(10_002, 10_002, 10_002)])[0]
   expect find_split(edit cores, task, first_split_effort, each(3, 16)) fails NoPlan {
     is_undecided: false,
     ..,
@@ -524,7 +527,7 @@ test "it doesn't give up over an urgent piece if the longest that may fit would 
 test "a split in two gets all of the effort, and is only passed over if it's still undecided" {
   var cores =
     cores_with([load(5000, 10_000, 10_000), load(7501, 10_002, 10_002), load(9002, 10_002, 10_002)])
-  task = plain.tasks([load(7501, 10_002, 10_002)])[0]
+  task = samples.tasks([load(7501, 10_002, 10_002)])[0]
   expect turns(find_split(edit cores, task, 1_000_000, 3)) == [(0, 5000), (1, 2501)]
   expect find_split(edit cores, task, first_split_effort, 2) fails NoPlan { is_undecided: true, .. }
   expect find_split(edit cores, task, first_split_effort, 3).pieces.size == 3
@@ -545,25 +548,25 @@ fn pinned_to(given: Workload, core: Int) -> List<Task> {
 }
 
 test "pinned tasks come first on their core, as in the file, and others may join them" {
-  tasks = plain.tasks([load(7, 10, 10), load(6, 10, 10), load(1, 10, 10), load(3, 10, 10)])
+  tasks = samples.tasks([load(7, 10, 10), load(6, 10, 10), load(1, 10, 10), load(3, 10, 10)])
   expect names_by_core(plan(tasks, 2, effort, pins: pinned([(2, 0), (3, 0)]))) == ["c d b", "a"]
 }
 
 test "a pin may be to a higher core than there are tasks" {
-  tasks = plain.tasks([load(1, 2, 2), load(1, 2, 2)])
+  tasks = samples.tasks([load(1, 2, 2), load(1, 2, 2)])
   found = plan(tasks, each(4, Int.max_value()), effort, pins: pinned([(0, 3)]))
   expect names_by_core(found) == ["b", "", "", "a"]
 }
 
 test "a pinned task that its core can't take is neither moved nor split" {
   own = each(load(6, 10, 10), load(3, 5, 100))
-  (tasks, pins) = (plain.tasks([own, own, own]), pinned([(0, 1), (1, 1), (2, 1)]))
+  (tasks, pins) = (samples.tasks([own, own, own]), pinned([(0, 1), (1, 1), (2, 1)]))
   expect outcome(() => plan(tasks, 4, effort, each(2, 16), pins))
     == :refused(NoPlan { task: tasks[1], pin: 1, is_undecided: false })
 }
 
 test "it gives up on a pinned task whose test is undecided, though another core is free" {
-  (tasks, pins) = (plain.tasks([load(5, 9, 10), load(6, 12, 12)]), pinned([(0, 0), (1, 0)]))
+  (tasks, pins) = (samples.tasks([load(5, 9, 10), load(6, 12, 12)]), pinned([(0, 0), (1, 0)]))
   expect names_by_core(plan(tasks, 2, effort, pins: pins)) == ["a b"]
   expect outcome(() => plan(tasks, 2, 1, pins: pins))
     == :refused(NoPlan { task: tasks[1], pin: 0, is_undecided: true })
@@ -574,12 +577,12 @@ test "a plan with pins keeps the rules, and a pinned task is only refused if its
   for seed in 0..600 {
     var rng = random.new(u64(seed) + 1000)
     drawn = if seed % 2 == 0 {
-      plain.crowded_workload(u64(seed))
+      samples.crowded_workload(u64(seed))
     } else {
-      plain.slivered_workload(u64(seed))
+      samples.slivered_workload(u64(seed))
     }
 
-    given = plain.with_pins(drawn, edit rng)
+    given = samples.with_pins(drawn, edit rng)
     if given.pins.is_empty() { continue }
     found = plan(given.tasks, given.cores, effort, 4, given.pins) catch e {
       if e is NoPlan(stuck) and stuck.pin is some(core) {
@@ -591,7 +594,7 @@ test "a plan with pins keeps the rules, and a pinned task is only refused if its
       continue
     }
 
-    expect_rules_kept(given, plain.pieces_by_core(Layout.new(given, found)), 4)
+    expect_rules_kept(given, samples.pieces_by_core(Layout.new(given, found)), 4)
     splits += found.splits.size
   }
 
@@ -604,13 +607,13 @@ test "it agrees with the plain planner when some tasks are pinned" (seed: u64) {
   allowed = [0, 3, 20, 200, 2000][rng.below(5)]
   limit = rng.between(2, 4)
   drawn = match rng.below(4) {
-    0 => plain.crowded_workload(seed)
-    1 => plain.slivered_workload(seed)
-    2 => plain.unrelated_workload(edit rng, 12, 3, 95, shortest)
-    else => plain.unrelated_workload(edit rng, 2, 30, 95, shortest)
+    0 => samples.crowded_workload(seed)
+    1 => samples.slivered_workload(seed)
+    2 => samples.unrelated_workload(edit rng, 12, 3, 95, shortest)
+    else => samples.unrelated_workload(edit rng, 2, 30, 95, shortest)
   }
 
-  given = plain.with_pins(drawn, edit rng)
+  given = samples.with_pins(drawn, edit rng)
   expect outcome(() => plan(given.tasks, given.cores, allowed, limit, given.pins))
     == outcome(() => plain_planner.plan(given.tasks, given.cores, allowed, limit, given.pins))
 }

@@ -2,8 +2,8 @@ import random
 import ./lockstep { Runs }
 import ./names { Names }
 import ./pieces { Piece }
-import ./plain
 import ./run_slices { Cursor, TimeSlice }
+import ./samples
 
 data Upcoming { core: Size, run: Run }
 
@@ -32,7 +32,7 @@ fn right(number: Int, width: Int) -> Text { "{number}".pad_start(width) }
 
 fn expect_plain_lines(plan: Layout, until: Time, jobs: Size) {
   var expected = List<u8>(), merged = List<u8>(), sliced = List<u8>()
-  plain_write(plan.given.names, plain.pieces_by_core(plan), until, text => expected.extend(text))
+  plain_write(plan.given.names, samples.pieces_by_core(plan), until, text => expected.extend(text))
   width = columns.width("start", until)
   merge(plan, until, width, text => merged.extend(text))
   expect merged.utf8_lossy() == expected.utf8_lossy()
@@ -45,27 +45,27 @@ fn expect_plain_lines(plan: Layout, until: Time, jobs: Size) {
 }
 
 test "both ways list what the plain version does" (seed: u64, length: u8, jobs: u8) {
-  plan = plain.any_layout(seed, [1, 1001, 200_003, 2_000_003, 8_000_009, 1 << 50]) else return
+  plan = samples.any_layout(seed, [1, 1001, 200_003, 2_000_003, 8_000_009, 1 << 50]) else return
   period = plan.given.tasks.first()?.load.period else return
   expect_plain_lines(plan, period * (length % 64) / 8 + 1, jobs)
 }
 
 test "the smallest slices don't go tick by tick" {
-  plan =
-    plain.laid_out(plain.named(1, [plain.load(5, 100_000_000, 100_000_000)])) else panic("it fits")
+  plan = samples.laid_out(samples.named(1, [samples.load(5, 100_000_000, 100_000_000)]))
+    else panic("it fits")
   expect_plain_lines(plan, 300_000_000, 0)
 }
 
 test "crowded cores are merged with many others" {
   var rng = random.new(1)
-  heavy = List.filled_by(20, _ => plain.unrelated_load(edit rng, 100, 999_999))
-  light = List.filled_by(50, _ => plain.unrelated_load(edit rng, 100, 30_000))
-  plan = plain.laid_out(plain.named(30, heavy + light)) else panic("they fit")
+  heavy = List.filled_by(20, _ => samples.unrelated_load(edit rng, 100, 999_999))
+  light = List.filled_by(50, _ => samples.unrelated_load(edit rng, 100, 30_000))
+  plan = samples.laid_out(samples.named(30, heavy + light)) else panic("they fit")
   expect_plain_lines(plan, 5000, 200)
 }
 
 test "numbers of every length are spelled" {
-  plan = plain.laid_out(plain.named(1, [plain.load(1, 1, 1)])) else panic("it fits")
+  plan = samples.laid_out(samples.named(1, [samples.load(1, 1, 1)])) else panic("it fits")
   number = u32(10.pow(each(0..=9)) - each(0, 1))
   cursors: List<Cursor> = [Cursor { at: 0, stride: 1 }]
   runs: List<Runs> = [Runs { ends: [2 * number; 16], jobs: [number; 16], labels: [0; 16] }]
@@ -77,8 +77,8 @@ test "numbers of every length are spelled" {
 
 test "both ways agree on either side of the longest timeline that slices can cover" {
   unit = each(10_000_019, 100_000_007)
-  loads = [7, 6, 6].map(cost => plain.load(cost * unit, 10 * unit, 10 * unit))
-  plan = plain.laid_out(plain.named(2, loads, unit)) else panic("they fit")
+  loads = [7, 6, 6].map(cost => samples.load(cost * unit, 10 * unit, 10 * unit))
+  plan = samples.laid_out(samples.named(2, loads, unit)) else panic("they fit")
   longest = (1 << 31) - 2 - 20 * unit
   for until in [longest - 1, longest, longest + 1, (1 << 31) - 1, 1 << 31, (1 << 32) + 1] {
     expect run_slices.can_cover(plan, until) == (until <= longest)
@@ -88,9 +88,9 @@ test "both ways agree on either side of the longest timeline that slices can cov
 
 test "a job may end with the longest sliced timeline, and the next be due just before 2^31" {
   period = ((1 << 31) - 2) / each(3, 7, 151)
-  plan = plain.laid_out(plain.named(2, [
-    plain.load(period, period, period),
-    plain.load(1, period, period),
+  plan = samples.laid_out(samples.named(2, [
+    samples.load(period, period, period),
+    samples.load(1, period, period),
   ])) else panic("they fit")
   for beyond in -1..=2 {
     until = (1 << 31) - 2 - 2 * period + beyond
@@ -103,12 +103,12 @@ test "a core's runs are the same in a small team, a large one or alone, however 
   (per_core, count) = (each(3, 4, 7, 8), each(16, 17))
   period = 200_000_000
   loads =
-    List.filled_by(per_core * count, k => plain.load(period / per_core - 200, period - k, period))
-  plan = plain.laid_out(plain.named(count, loads)) else panic("they fit")
-  expect plain.pieces_by_core(plan).all(on_core => on_core.size == per_core)
+    List.filled_by(per_core * count, k => samples.load(period / per_core - 200, period - k, period))
+  plan = samples.laid_out(samples.named(count, loads)) else panic("they fit")
+  expect samples.pieces_by_core(plan).all(on_core => on_core.size == per_core)
   expect_plain_lines(plan, (1 << 31) - 2 - 2 * period, 100)
 }
 
 test "cores keep their numbers when an earlier one runs nothing" {
-  expect_plain_lines(plain.layout_with_gaps(), 10_000, each(1, jobs_per_slice))
+  expect_plain_lines(samples.layout_with_gaps(), 10_000, each(1, jobs_per_slice))
 }

@@ -1,12 +1,12 @@
 import random
 import ./demand { Core }
-import ./plain
+import ./samples
 
 test "the bound is never above the true slack, and is usually close" (seed: u64) {
   var rng = random.new(seed), core = Core.new()
   shortest = [100, 1000, 1_000_000, max_cost / 1001][rng.below(4)]
   for _ in 0..70 {
-    core.add(plain.unrelated_load(edit rng, shortest, rng.between(1, 14_000)))
+    core.add(samples.unrelated_load(edit rng, shortest, rng.between(1, 14_000)))
   }
 
   var saw = Saw.new((core.loads.map(load => load.cost).max() else 1).bit_width())

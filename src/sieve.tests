@@ -1,12 +1,12 @@
 import random
-import ./plain { load }
+import ./samples { load }
 
 test "it never rules out a core that could take the load" (seed: u64) {
   var rng = random.new(seed)
   shortest = [2, 1000, 999_999_937, demand.max_ticks / 1000][rng.below(4)]
   var core = Core.new(), sieve = Sieve.new(1, 1000 * shortest)
   for _ in 0..60 {
-    var extra = plain.unrelated_load(edit rng, shortest, rng.between(1000, 400_000))
+    var extra = samples.unrelated_load(edit rng, shortest, rng.between(1000, 400_000))
     if rng.chance(0.2) { extra = load(extra.cost, extra.cost, extra.period) }
     if core.verdict_on(extra, 10_000) is :fits {
       expect sieve.next(sieve.probe(extra), 0) == 0

@@ -1,6 +1,6 @@
 import ./layout { Layout }
-import ./plain { load }
 import ./planner
+import ./samples { load }
 import ./workload
 
 // What a core does in one tick: the piece, its job and the activity, or none if it's idle.
@@ -53,7 +53,7 @@ fn plain_ticks(on_core: [Piece], until: Time) -> List<Tick> {
 // Checks what a task's author expects of its jobs, whatever pieces it was cut into.
 fn expect_served(task: workload.Task, cores: [List<Piece>], timelines: [List<Tick>]) {
   moves = cores.sum(on_core => on_core.count(piece => piece.name == task.name)) - 1
-  for release in 0..plain.hyperperiod by task.load.period {
+  for release in 0..samples.hyperperiod by task.load.period {
     var work = 0, migration = 0
     for now in release..release + task.load.deadline {
       var running = 0
@@ -77,14 +77,14 @@ test "it matches a tick-by-tick simulation, and every job is served on one core 
   var splits = 0
   for seed in 0..300 {
     given = if is_slivered {
-      plain.slivered_workload(u64(seed))
+      samples.slivered_workload(u64(seed))
     } else {
-      plain.crowded_workload(u64(seed))
+      samples.crowded_workload(u64(seed))
     }
 
     plan = planner.plan(given.tasks, given.cores, 10_000, 16) catch _ { continue }
-    cores = plain.pieces_by_core(Layout.new(given, plan))
-    until = plain.hyperperiod + seed % 7
+    cores = samples.pieces_by_core(Layout.new(given, plan))
+    until = samples.hyperperiod + seed % 7
     timelines = cores.map(on_core => ticks(on_core, until))
     expect timelines == cores.map(on_core => plain_ticks(on_core, until))
     for task in given.tasks { expect_served(task, cores, timelines) }
@@ -95,7 +95,7 @@ test "it matches a tick-by-tick simulation, and every job is served on one core 
 }
 
 fn whole_pieces(loads: [demand.Load]) -> List<Piece> {
-  plain.tasks(loads).map(task => Piece.whole(task, 0))
+  samples.tasks(loads).map(task => Piece.whole(task, 0))
 }
 
 test "a release that doesn't preempt the running job doesn't break its run" {
@@ -114,8 +114,8 @@ test "the largest times take no longer, and nothing runs on an empty core or in 
 test "starting at a quiet time changes none of the later runs, nor the totals" {
   var skipped = 0
   for seed in 0..100 {
-    plan = plain.any_layout(u64(seed), [1]) else continue
-    for on_core in plain.pieces_by_core(plan) {
+    plan = samples.any_layout(u64(seed), [1]) else continue
+    for on_core in samples.pieces_by_core(plan) {
       until = 500 + seed
       start = quiet_time(on_core, until - seed % 3)
       var whole = Simulation.new(on_core, until), rest = Simulation.new(on_core, until, start)

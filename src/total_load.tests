@@ -1,9 +1,9 @@
 import random
 import ./demand { max_ticks }
-import ./plain { load }
 import ./plain_planner
+import ./samples { load }
 
-fn exceeds_cores(loads: [Load], cores: Int) -> Bool { exceeds(plain.tasks(loads), cores) }
+fn exceeds_cores(loads: [Load], cores: Int) -> Bool { exceeds(samples.tasks(loads), cores) }
 
 test "it agrees with a plain sum, within a tick of a whole number of cores" (seed: u64) {
   var rng = random.new(seed), loads = List<Load>()
@@ -22,7 +22,7 @@ test "it agrees with a plain sum, within a tick of a whole number of cores" (see
   loads.push(load(rng.between(1, 2), other, other))
   rng.shuffle(edit loads)
   for count in max(cores - 1, 1)..=cores + 1 {
-    expect exceeds_cores(loads, count) == plain_planner.is_too_much(plain.tasks(loads), count)
+    expect exceeds_cores(loads, count) == plain_planner.is_too_much(samples.tasks(loads), count)
   }
 }
 

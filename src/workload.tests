@@ -1,5 +1,5 @@
 import random
-import ./plain { load }
+import ./samples { load }
 
 fn parse(text: Str) -> Workload {
   var draft = Draft.new()
