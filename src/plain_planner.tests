@@ -1,4 +1,5 @@
-// The planner as it was before it was tuned. It asks the proved demand test about every core.
+// A slow planner that follows the same rules as the real one, with pins, both orders and longer
+// splits, but takes no shortcuts. It asks the proved demand test about every core.
 import big { Integer }
 import ./demand { Core, Load }
 import ./pieces { Rest, Split }

@@ -1,5 +1,4 @@
 import random
-import ./demand { Core }
 import ./layout { Layout }
 import ./plain
 import ./plain_planner
@@ -178,24 +177,6 @@ test "a higher limit keeps the rules, and never loses or changes a plan" {
   expect longer >= 30
 }
 
-// Tries every handoff on every pair of cores, and returns the latest that works.
-fn latest_handoff(cores: [Core], task: Task) -> Int? {
-  Load { cost, deadline, period } = task.load
-  if cost + task.migration > deadline { return none }
-  for handoff in reverse 1..cost {
-    first = load(handoff, handoff, period)
-    remainder = load(cost - handoff + task.migration, deadline - handoff, period)
-    for from, sender in cores {
-      if not plain.passes(sender.loads + [first]) { continue }
-      for to, receiver in cores {
-        if to != from and plain.passes(receiver.loads + [remainder]) { return handoff }
-      }
-    }
-  }
-
-  none
-}
-
 test "the search finds a split whenever one exists, with the longest first piece" {
   var found = 0
   for seed in 0..600 {
@@ -206,30 +187,13 @@ test "the search finds a split whenever one exists, with the longest first piece
     for task in leftovers {
       rest = Rest.new(task, 2)
       handoff = Search { effort }.split(edit cores, rest).map(split => split.pieces[1].offset)
-      expect handoff == latest_handoff(cores.cores, task)
+      expect handoff == plain.latest_handoff(cores.cores, task)
       expect no_room.is_certain(edit cores, rest, effort) == (handoff is none)
       if handoff is not none { found += 1 }
     }
   }
 
   expect found >= 30
-}
-
-// Whether there's a handoff and a pair of cores that the tests at this effort don't rule out.
-fn has_open_split(cores: [Core], task: Task, allowed: Size) -> Bool {
-  rest = Rest.new(task, 2)
-  if not rest.can_split() { return false }
-  for handoff in 1..task.load.cost {
-    remainder = rest.remainder_load(handoff)
-    for from, sender in cores {
-      if sender.verdict_on(rest.urgent_load(handoff), allowed) is :overloaded { continue }
-      for to, receiver in cores {
-        if to != from and receiver.verdict_on(remainder, allowed) is not :overloaded { return true }
-      }
-    }
-  }
-
-  false
 }
 
 test "it only gives up on a split that may exist, and only refuses one that doesn't" {
@@ -242,10 +206,10 @@ test "it only gives up on a split that may exist, and only refuses one that does
     for allowed in 0..8 {
       _ = find_split(edit cores, task, allowed, 2) catch e {
         if e.is_undecided {
-          expect has_open_split(cores.cores, task, allowed)
+          expect plain.has_open_split(cores.cores, task, allowed)
           gave_up += 1
         } else {
-          expect latest_handoff(cores.cores, task) is none
+          expect plain.latest_handoff(cores.cores, task) is none
           refused += 1
         }
       }
@@ -276,14 +240,18 @@ fn outcome(planning: fn() -> Plan fails NoPlan | TooMuchLoad) -> Outcome {
   }
 }
 
+fn expect_plain_outcome(given: Workload, allowed: Size, limit: PieceLimit) {
+  expect outcome(() => plan(given.tasks, given.cores, allowed, limit, given.pins))
+    == outcome(() => plain_planner.plan(given.tasks, given.cores, allowed, limit, given.pins))
+}
+
 test "it agrees with the plain planner, even where tests are undecided" (seed: u64) {
   var rng = random.new(seed)
   shortest = [5, 1000, 1_000_000, demand.max_ticks / 1000][rng.below(4)]
   allowed = [0, 3, 20, 200, 2000, 20_000][rng.below(6)]
   (count, per_core) = if rng.chance(0.8) { (rng.between(1, 40), 3) } else { (2, 40) }
-  tasks = samples.unrelated_workload(edit rng, count, per_core, rng.between(92, 99), shortest).tasks
-  expect outcome(() => plan(tasks, count, allowed))
-    == outcome(() => plain_planner.plan(tasks, count, allowed))
+  given = samples.unrelated_workload(edit rng, count, per_core, rng.between(92, 99), shortest)
+  expect_plain_outcome(given, allowed, 2)
 }
 
 test "it agrees with the plain planner on longer splits too" (seed: u64) {
@@ -299,8 +267,7 @@ test "it agrees with the plain planner on longer splits too" (seed: u64) {
     task.migration *= unit
   }
 
-  expect outcome(() => plan(given.tasks, given.cores, allowed, limit))
-    == outcome(() => plain_planner.plan(given.tasks, given.cores, allowed, limit))
+  expect_plain_outcome(given, allowed, limit)
 }
 
 test "it agrees with the plain planner on cores that are all but full, at every limit" (seed: u64) {
@@ -310,7 +277,7 @@ test "it agrees with the plain planner on cores that are all but full, at every 
   longest = [1_000_000, 1_000_000_000, 1 << 46][rng.below(3)]
   shares = List.filled_by(count * [4, 15][rng.below(2)], _ => rng.between(1000, 2000))
   millionths = count * (1_000_000 - [20, 200, 2000][rng.below(3)])
-  tasks = samples.tasks(shares.map(share => {
+  given = samples.named(count, shares.map(share => {
     period = rng.between(longest / 30, longest)
     cost = Int(i128(period) * share * millionths / shares.sum() / 1_000_000)
     load(cost, period - rng.below((period - cost) / 4), period)
@@ -318,8 +285,7 @@ test "it agrees with the plain planner on cores that are all but full, at every 
 
   allowed = [300, 1000, 2500][rng.below(3)]
   limit = rng.between(3, 4)
-  expect outcome(() => plan(tasks, count, allowed, limit))
-    == outcome(() => plain_planner.plan(tasks, count, allowed, limit))
+  expect_plain_outcome(given, allowed, limit)
 }
 
 test "densities that round to the same number are still put in order" {
@@ -397,41 +363,8 @@ test "what's left of a task keeps off its cores, and its next piece is longer th
   expect no_room.is_certain(edit cores, rest, effort)
 }
 
-// The core and the cost of each piece.
-type Turns = List<(Int, Int)>
-
-fn turns(split: Split) -> Turns {
+fn turns(split: Split) -> plain.Turns {
   split.pieces.map(piece => (Int(piece.core), Int(piece.load.cost)))
-}
-
-// Splits a leftover by the rules alone, trying every length on every core.
-fn split_by_the_rules(cores: [Core], task: Task, limit: Int) -> Turns? {
-  var done: Turns = [], work: Int = task.load.cost, time: Int = task.load.deadline
-  for _ in 2..=limit {
-    paid = if done.is_empty() { 0 } else { task.migration }
-    free = List.filled_by(cores.size, k => k).filter(core => done.all(turn => turn.0 != core))
-    var longest: (Int, Int)? = none
-    for own in reverse 1..work {
-      (cost, left) = (paid + own, task.migration + work - own)
-      if cost + left > time { return none }
-      for from in free {
-        if not plain.passes(cores[from].loads + [load(cost, cost, task.load.period)]) { continue }
-        if longest is none { longest = (from, cost) }
-        remainder = load(left, time - cost, task.load.period)
-        for to in free {
-          if to != from and plain.passes(cores[to].loads + [remainder]) {
-            return done + [(from, cost), (to, left)]
-          }
-        }
-      }
-    }
-
-    urgent = try longest
-    done.push(urgent)
-    (work, time) = (work - (urgent.1 - paid), time - urgent.1)
-  }
-
-  none
 }
 
 // Packs the whole tasks of a workload that leaves slivers, and returns its first leftover.
@@ -447,7 +380,7 @@ test "a leftover gets the pieces that the rules give it, at every limit" {
   for seed in 0..200 {
     var (cores, task) = first_leftover(seed) else continue
     for limit in [2, 3, 4, 16] {
-      expected = split_by_the_rules(cores.cores, task, limit)
+      expected = plain.split_by_the_rules(cores.cores, task, limit)
       split = find_split(edit cores, task, effort, limit) catch e {
         expect expected is none and not e.is_undecided
         refused += 1
@@ -467,7 +400,7 @@ test "at any effort, it only refuses a leftover that the rules can't split" {
   for seed in 0..200 {
     var (cores, task) = first_leftover(seed) else continue
     limit = [3, 4, 16][seed % 3]
-    has_split = split_by_the_rules(cores.cores, task, limit) is not none
+    has_split = plain.split_by_the_rules(cores.cores, task, limit) is not none
     for allowed in 0..8 {
       _ = find_split(edit cores, task, allowed, limit) catch e {
         expect e.is_undecided or not has_split
@@ -614,6 +547,5 @@ test "it agrees with the plain planner when some tasks are pinned" (seed: u64) {
   }
 
   given = samples.with_pins(drawn, edit rng)
-  expect outcome(() => plan(given.tasks, given.cores, allowed, limit, given.pins))
-    == outcome(() => plain_planner.plan(given.tasks, given.cores, allowed, limit, given.pins))
+  expect_plain_outcome(given, allowed, limit)
 }
