@@ -5,7 +5,7 @@ import ./layout { Cores, Layout }
 import ./names { Names }
 import ./output
 import ./pieces { Split }
-import ./planner { NoPlan }
+import ./plans { NoPlan }
 import ./workload { Workload }
 
 const rows_per_part = 500

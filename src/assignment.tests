@@ -44,7 +44,7 @@ test "a task in the most pieces has a label for each, and a clause for each move
   given = samples.named(16, [samples.load(16, 100, 100)], migration: 2)
   var rest = pieces.Rest.new(given.tasks[0], pieces.max_pieces)
   for core in 0..15 { rest = rest.after(core, rest.shortest_piece()) }
-  plan = Layout.new(given, planner.Plan { core_count: 16, whole: [], splits: [rest.finish(15)] })
+  plan = Layout.new(given, plans.Plan { core_count: 16, whole: [], splits: [rest.finish(15)] })
 
   cores = samples.pieces_by_core(plan)
   middle = List.filled_by(14, k => "a (piece {k + 2})")

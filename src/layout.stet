@@ -4,7 +4,7 @@ import unicode
 import ./columns
 import ./demand { passes }
 import ./pieces { Piece, Split, loads_on, on_core }
-import ./planner { Plan }
+import ./plans { Plan }
 import ./simulation { Simulation, Time }
 import ./timeline
 import ./workload { Task, Workload }
@@ -64,7 +64,7 @@ pub fn Layout.new(take given: Workload, take plan: Plan) -> Layout {
 
 // Returns where each core's rows start, in the entry after its own.
 fn first_rows(plan: Plan, tasks: [Task], split_pieces: [Piece]) -> List<Size> {
-  proved require plan.is_for(tasks), split_pieces == planner.split_pieces(plan.splits)
+  proved require plan.is_for(tasks), split_pieces == plans.split_pieces(plan.splits)
   spec all = plan.pieces(tasks)
   claim result.size == plan.core_count + 2
   claim every entry, start in result { start == count_before(all, entry - 1) }
@@ -90,7 +90,7 @@ fn first_rows(plan: Plan, tasks: [Task], split_pieces: [Piece]) -> List<Size> {
 // Filling a core's rows moves the entry after its own on to where the next core starts.
 fn fill_rows(edit starts: [Size], plan: Plan, tasks: [Task], split_pieces: [Piece]) -> List<Size> {
   proved require plan.is_for(tasks), starts.size == plan.core_count + 2
-  proved require split_pieces == planner.split_pieces(plan.splits)
+  proved require split_pieces == plans.split_pieces(plan.splits)
   spec all = plan.pieces(tasks)
   proved require every entry, start in starts { start == count_before(all, entry - 1) }
   claim every core, start in starts { start == count_before(all, core) }
@@ -119,7 +119,7 @@ data Placement { core: Size, row: Size }
 
 // The pieces are numbered through the whole tasks, and then through the splits.
 inline fn placement(plan: Plan, tasks: [Task], split_pieces: [Piece], number: Size) -> Placement {
-  proved require split_pieces == planner.split_pieces(plan.splits)
+  proved require split_pieces == plans.split_pieces(plan.splits)
   proved require plan.is_for(tasks), number < plan.pieces(tasks).size
   spec piece = plan.pieces(tasks)[number]
   claim result.core == piece.core, is_row_of(result.row, piece, tasks, split_pieces)

@@ -10,6 +10,7 @@ import ./layout { Layout }
 import ./output
 import ./pieces { Piece, PieceLimit }
 import ./planner
+import ./plans
 import ./run_list
 import ./simulation
 import ./workload
@@ -114,7 +115,7 @@ fn run(options: Options) {
   ) catch e {
     fail match e {
       planner.TooMuchLoad(_) => Failure { exit: :no_plan, message: assignment.explain_load(given) }
-      planner.NoPlan(stuck) => Failure {
+      plans.NoPlan(stuck) => Failure {
         exit: if stuck.is_undecided { :undecided } else { :no_plan },
         message: assignment.explain(given, stuck),
       }

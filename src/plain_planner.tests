@@ -4,7 +4,8 @@ import big { Integer }
 import ./demand { Core, Load }
 import ./pieces { Rest, Split }
 import ./pins { Pins }
-import ./planner { NoPlan, Plan, TooMuchLoad, Whole }
+import ./planner { TooMuchLoad }
+import ./plans { NoPlan, Plan, Whole }
 import ./workload { Task }
 
 const first_split_effort = 2000

@@ -1,13 +1,14 @@
 // Decides which core runs each task. It packs whole tasks first, beginning with those that are
 // pinned, and then splits the leftovers.
-import sorted/numbers
 import ./bins { Bins, can_take, fits_nowhere }
 import ./demand { Core, Load, passes }
 import ./no_room
 import ./notebook { Notebook }
 import ./offers { Offer }
+import ./orders { Order, is_order, pinned_first, tasks_at }
 import ./pieces { Piece, PieceLimit, Rest, Split, loads_on }
 import ./pins { Pin, Pins }
+import ./plans { NoPlan, Plan, Whole, are_among, split_pieces, whole_pieces, whole_tasks }
 import ./total_load { is_too_much }
 import ./workload { CoreCount, Task }
 
@@ -15,67 +16,14 @@ part proofs/planner
 
 const first_split_effort = 2000
 
-// `task` is a position in the list of tasks.
-pub data Whole { task: Size, core: Size }
-
-// Every core from `core_count` on is idle.
-pub data Plan { core_count: Size, whole: List<Whole>, splits: List<Split> }
-
-// There's no room for the task, or else a demand test that might have found some was undecided. If
-// it's pinned, only that core was tried.
-pub data NoPlan { task: Task, pin: Pin? = none, is_undecided: Bool }
-
 // The tasks need more time than the cores have, so nothing was searched.
 pub data TooMuchLoad {}
 
 // Why a try failed, and the tests that the next one in its order needn't repeat.
 data FailedTry { stuck: NoPlan, notebook: Notebook }
 
-// The orders in which a try may place the tasks. The one that's listed first is tried first.
-type Order = densest_first | longest_period_first
-
 // A search for a split of one task. It passes over a core whose test is undecided.
 type Search { effort: Size }
-
-pub spec fn are_among(whole: [Whole], tasks: [Task]) -> Bool {
-  every placed in whole { placed.task < tasks.size }
-}
-
-pub spec fn whole_tasks(whole: [Whole], tasks: [Task]) -> [Task] {
-  require are_among(whole, tasks)
-
-  whole.map(placed => tasks[placed.task])
-}
-
-pub spec fn whole_pieces(whole: [Whole], tasks: [Task]) -> [Piece] {
-  require are_among(whole, tasks)
-
-  whole.map(placed => Piece {
-    name: tasks[placed.task].name,
-    role: :whole,
-    core: placed.core,
-    offset: 0,
-    migration: 0,
-    load: tasks[placed.task].load,
-  })
-}
-
-pub spec fn split_pieces(splits: [Split]) -> [Piece] { splits.flat_map(split => split.pieces) }
-
-pub spec fn Plan.pieces(self, tasks: [Task]) -> [Piece] {
-  require are_among(@whole, tasks)
-
-  whole_pieces(@whole, tasks) + split_pieces(@splits)
-}
-
-pub spec fn Plan.stays_on_its_cores(self) -> Bool {
-  @whole.all(placed => placed.core < @core_count)
-    and @splits.all(split => split.pieces.all(piece => piece.core < @core_count))
-}
-
-pub spec fn Plan.is_for(self, tasks: [Task]) -> Bool {
-  are_among(@whole, tasks) and @stays_on_its_cores()
-}
 
 // No demand test looks at more than `effort` checkpoints. It tries both orders with each limit on a
 // task's pieces, up to `most_pieces`, and returns the first plan that it finds. Every pin has to be
@@ -300,84 +248,6 @@ fn try_plan(
   prove hold(cores.cores, whole_pieces(whole, tasks) + split_pieces(splits))
   Plan { core_count: cores.cores.size, whole, splits }
 }
-
-fn Order.positions(self, tasks: [Task]) -> List<Int> {
-  claim is_order(result, tasks)
-
-  var positions = densest_first(tasks)
-  match self {
-    :densest_first => {}
-    :longest_period_first => positions.sort_by_int(position => -tasks[position].load.period)
-  }
-
-  positions
-}
-
-// Moves the pinned tasks to the front, in the file's order. The others keep their order.
-fn pinned_first(take order: List<Int>, pins: Pins) -> List<Int> {
-  claim is_permutation(result, old order)
-
-  if pins.is_empty() { return order }
-  end = order.size
-  order.sort_by_int(position => if pins.core_of(position) is none { end } else { position })
-  order
-}
-
-// The tasks that need the most of the time before their deadlines are the hardest to place. This
-// returns their positions. It sorts plain numbers, which have a rounded density above the position,
-// and then puts right any tasks that the rounding couldn't tell apart.
-fn densest_first(tasks: [Task]) -> List<Int> {
-  claim is_order(result, tasks)
-
-  position_bits = tasks.size.bit_width()
-  position_mask = (1 << position_bits) - 1
-  var keys = List.filled_by(tasks.size, position => {
-    load = tasks[position].load
-    density = Int((i128(load.cost) << 62) / load.deadline)
-    (-density & ~position_mask) | position
-  })
-
-  prove every position, key in keys { key & position_mask == position }
-  spec unsorted = keys
-  prove unsorted.map(key => key & position_mask) == range_list(0, tasks.size)
-  numbers.sort_ints(edit keys)
-  spec sorted_keys = keys
-  spec positions = keys.map(key => key & position_mask)
-  proof permutation_map(keys, unsorted, key => key & position_mask)
-  var start = 0
-  while start < keys.size {
-    invariant 0 <= start <= keys.size, keys.size == positions.size
-    invariant keys[start..] == sorted_keys[start..]
-    invariant is_permutation(keys[..start], positions[..start])
-
-    var end = start + 1
-    while end < keys.size and keys[end] >> position_bits == keys[start] >> position_bits {
-      end += 1
-    }
-
-    spec before = keys
-    prove keys[start..end].map(key => key & position_mask) == positions[start..end]
-    break_ties(edit keys[start..end], position_mask, tasks)
-    prove keys[..end] == before[..start] + keys[start..end]
-    prove positions[..end] == positions[..start] + positions[start..end]
-    start = end
-  }
-
-  proof positions_are_order(keys, tasks)
-  keys
-}
-
-// Turns keys that have one rounded density into positions, in order of the exact densities.
-inline fn break_ties(edit keys: [Int], position_mask: Int, tasks: [Task]) {
-  claim is_permutation(keys, (old keys).map(key => key & position_mask))
-
-  for edit key in keys { key &= position_mask }
-  if keys.size > 1 {
-    keys.sort_with((a, b) => is_denser(tasks[a].load, tasks[b].load))
-  }
-}
-
-fn is_denser(a: Load, b: Load) -> Bool { i128(a.cost) * b.deadline > i128(b.cost) * a.deadline }
 
 // Returns the tasks that were placed, and those that no core can take.
 fn pack_whole(

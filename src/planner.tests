@@ -201,7 +201,7 @@ test "it only gives up on a split that may exist, and only refuses one that does
   for seed in 0..600 {
     given = samples.crowded_workload(u64(seed))
     var cores = Bins.new(given.cores, samples.hyperperiod)
-    (_, leftovers) = pack_whole(edit cores, given.tasks, densest_first(given.tasks), effort)
+    (_, leftovers) = pack_whole(edit cores, given.tasks, orders.densest_first(given.tasks), effort)
     task = leftovers.first() else continue
     for allowed in 0..8 {
       _ = find_split(edit cores, task, allowed, 2) catch e {
@@ -288,24 +288,6 @@ test "it agrees with the plain planner on cores that are all but full, at every 
   expect_plain_outcome(given, allowed, limit)
 }
 
-test "densities that round to the same number are still put in order" {
-  n = demand.max_ticks
-  tasks =
-    samples.tasks([load(n - 2, n - 1, n), load(n - 1, n, n), load(n - 2, n - 1, n), load(1, 1, 1)])
-  expect densest_first(tasks) == [3, 1, 0, 2]
-}
-
-test "the second order is by period, then by density, and then as in the file" {
-  tasks = samples.tasks([
-    load(9, 10, 10),
-    load(2, 20, 20),
-    load(1, 5, 20),
-    load(1, 10, 20),
-    load(1, 30, 30),
-  ])
-  expect Order.longest_period_first.positions(tasks) == [4, 2, 1, 3, 0]
-}
-
 // Checks that the quick search and the plain one find the same first piece beside `own`. Returns
 // whether the shortcut found it.
 fn is_found_by_shortcut(own: Load, period: Int, allowed: Size) -> Bool {
@@ -371,7 +353,7 @@ fn turns(split: Split) -> plain.Turns {
 fn first_leftover(seed: Int) -> (Bins, Task)? {
   given = samples.slivered_workload(u64(seed))
   var cores = Bins.new(given.cores, samples.hyperperiod)
-  (_, leftovers) = pack_whole(edit cores, given.tasks, densest_first(given.tasks), effort)
+  (_, leftovers) = pack_whole(edit cores, given.tasks, orders.densest_first(given.tasks), effort)
   (cores, try leftovers.first())
 }
 

@@ -7,7 +7,7 @@ import ./names { Name, Names }
 import ./pieces { Piece }
 import ./pins { Pins }
 import ./plain_planner
-import ./planner { Plan, Whole }
+import ./plans { Plan, Whole }
 import ./workload { Task, Workload }
 
 // Every period that's generated divides this.
