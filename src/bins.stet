@@ -85,6 +85,15 @@ pub fn Bins.first_fit(edit self, load: Load, effort: Size, excluded: [Size] = []
   none
 }
 
+// Asks of one core what `first_fit` does of each. An undecided test counts as a no.
+pub fn Bins.is_shown_to_take(edit self, index: Size, load: Load, effort: Size) -> Bool {
+  claim @cores == old @cores
+  claim if result { can_take(@cores, index, load) }
+
+  probe = @sieve.probe(load)
+  not @sieve.is_pinched(index, probe) and @examine(index, probe, effort) is :safe
+}
+
 // Whether `verdict_on` finds every core overloaded. It may be undecided even where an overload is
 // known.
 pub fn Bins.all_overloaded_by(edit self, load: Load, effort: Size) -> Bool {

@@ -326,7 +326,7 @@ inline fn choose_core(edit cores: Bins, task: Task, pin: Pin?, effort: Size) -> 
   }
 
   core = pin else return cores.first_fit(task.load, effort)
-  if Search { effort }.fits(edit cores, core, task.load) { return core }
+  if cores.is_shown_to_take(core, task.load, effort) { return core }
   fail NoPlan { task, pin, is_undecided: not cores.is_overloaded(core, task.load, effort) }
 }
 
@@ -485,10 +485,10 @@ fn Search.longest_first_piece(
   claim if result is some(handoff) { Offer { core, handoff }.is_sound(cores.cores, rest) }
 
   var fitting = at_least, too_long: Int = rest.load.cost
-  if not @fits(edit cores, core, rest.urgent_load(fitting)) { return none }
+  if not cores.is_shown_to_take(core, rest.urgent_load(fitting), @effort) { return none }
   while too_long - fitting > 1 {
     middle = fitting + (too_long - fitting) / 2
-    if @fits(edit cores, core, rest.urgent_load(middle)) {
+    if cores.is_shown_to_take(core, rest.urgent_load(middle), @effort) {
       fitting = middle
     } else {
       too_long = middle
@@ -496,12 +496,4 @@ fn Search.longest_first_piece(
   }
 
   fitting
-}
-
-fn Search.fits(self, edit cores: Bins, core: Size, load: Load) -> Bool {
-  claim cores.cores == old cores.cores
-  claim if result { can_take(cores.cores, core, load) }
-
-  probe = cores.sieve.probe(load)
-  not cores.sieve.is_pinched(core, probe) and cores.examine(core, probe, @effort) is :safe
 }
