@@ -2,28 +2,22 @@
 // pinned, and then splits the leftovers.
 import ./bins { Bins, can_take, fits_nowhere }
 import ./demand { Core, Load, passes }
-import ./no_room
 import ./notebook { Notebook }
-import ./offers { Offer }
 import ./orders { Order, is_order, pinned_first, tasks_at }
-import ./pieces { Piece, PieceLimit, Rest, Split, loads_on }
+import ./pieces { Piece, PieceLimit, Split, loads_on }
 import ./pins { Pin, Pins }
 import ./plans { NoPlan, Plan, Whole, are_among, split_pieces, whole_pieces, whole_tasks }
+import ./splitting { all_fit, find_split }
 import ./total_load { is_too_much }
 import ./workload { CoreCount, Task }
 
 part proofs/planner
-
-const first_split_effort = 2000
 
 // The tasks need more time than the cores have, so nothing was searched.
 pub data TooMuchLoad {}
 
 // Why a try failed, and the tests that the next one in its order needn't repeat.
 data FailedTry { stuck: NoPlan, notebook: Notebook }
-
-// A search for a split of one task. It passes over a core whose test is undecided.
-type Search { effort: Size }
 
 // No demand test looks at more than `effort` checkpoints. It tries both orders with each limit on a
 // task's pieces, up to `most_pieces`, and returns the first plan that it finds. Every pin has to be
@@ -250,7 +244,7 @@ fn try_plan(
 }
 
 // Returns the tasks that were placed, and those that no core can take.
-fn pack_whole(
+pub fn pack_whole(
   edit cores: Bins,
   tasks: [Task],
   order: [Int],
@@ -374,126 +368,4 @@ fn add_pieces(edit cores: Bins, split: Split) {
 
     cores.add(piece.core, piece.load)
   }
-}
-
-// The last few ticks of a first piece bring its core so close to full that they take nearly all of
-// the time to test, and they seldom matter. So the effort is only raised while no split has been
-// found, and one is still possible.
-fn find_split(edit cores: Bins, task: Task, effort: Size, limit: PieceLimit) -> Split {
-  claim cores.cores == old cores.cores
-  claim if succeeds {
-    result.task == task and result.pieces.size <= limit and all_fit(cores.cores, result.pieces)
-  }
-
-  // It only says that there's no room if no handoff and no pair of cores would do.
-  claim if fails NoPlan { is_undecided: false, .. } {
-    not no_room.can_share(cores.cores, Rest.new(task, limit))
-  }
-
-  var search = Search { effort: min(first_split_effort, effort) }
-  loop {
-    var rest = Rest.new(task, limit), is_undecided = false
-    loop {
-      // The first pass asks about a split in two, which is all that the claim needs.
-      invariant is_undecided
-        or rest == Rest.new(task, limit)
-        or not no_room.can_share(cores.cores, Rest.new(task, limit))
-
-      if search.split(edit cores, rest) is some(split) { return split }
-      is_undecided = is_undecided or not no_room.is_certain(edit cores, rest, search.effort)
-
-      // A split in two gets all of the effort before it's passed over for a longer one.
-      if not rest.may_split_twice() or (is_undecided and search.effort < effort) { break }
-      offer = search.longest_offer(edit cores, rest) else break
-      rest = rest.after(offer.core, offer.handoff)
-    }
-
-    is_undecided = is_undecided
-      or not no_room.is_certain_in_more_pieces(edit cores, Rest.new(task, limit), search.effort)
-    if not is_undecided or search.effort == effort { fail NoPlan { task, is_undecided } }
-    search.effort = min(8 * search.effort, effort)
-  }
-}
-
-// Splits the rest in two. A core that can take a remainder can also take what a longer first piece
-// leaves. So if any pair of cores will do, the longest offer does, unless its own core is the one
-// that's needed for the remainder. In that case the second longest does.
-fn Search.split(self, edit cores: Bins, rest: Rest) -> Split? {
-  claim cores.cores == old cores.cores
-  claim if result is some(found) { completes(found, rest, cores.cores) }
-
-  if not rest.can_split() { return none }
-  if offers.longest(edit cores, rest, @effort) is some(offer)
-      and @complete(edit cores, rest, offer) is some(split) {
-    return split
-  }
-
-  for offer in @two_longest_offers(edit cores, rest) {
-    if offer.handoff > 0 and @complete(edit cores, rest, offer) is some(split) { return split }
-  }
-
-  none
-}
-
-// Looks for a core to take what the offer leaves.
-fn Search.complete(self, edit cores: Bins, rest: Rest, offer: Offer) -> Split? {
-  proved require offer.is_sound(cores.cores, rest)
-  claim cores.cores == old cores.cores
-  claim if result is some(found) { completes(found, rest, cores.cores) }
-
-  remainder = rest.after(offer.core, offer.handoff)
-  remainder.finish(try cores.first_fit(remainder.load, @effort, remainder.cores()))
-}
-
-fn Search.longest_offer(self, edit cores: Bins, rest: Rest) -> Offer? {
-  claim cores.cores == old cores.cores
-  claim if result is some(offer) { offer.handoff > 0 and offer.is_sound(cores.cores, rest) }
-
-  offer = offers.longest(edit cores, rest, @effort) else @two_longest_offers(edit cores, rest)[0]
-  if offer.handoff > 0 { offer } else { none }
-}
-
-fn Search.two_longest_offers(self, edit cores: Bins, rest: Rest) -> [Offer; 2] {
-  claim cores.cores == old cores.cores
-  claim every offer in result { offer.is_sound(cores.cores, rest) }
-
-  var best = Offer { core: 0, handoff: 0 }, second = best, start = 0
-  while start < cores.cores.size {
-    at_least = max(second.handoff + 1, rest.shortest_piece())
-    if at_least >= rest.load.cost { break }
-    core = cores.sieve.next(cores.sieve.probe(rest.urgent_load(at_least)), start) else break
-    start = core + 1
-    if rest.is_on(core) { continue }
-    handoff = @longest_first_piece(edit cores, core, rest, at_least) else continue
-    offer = Offer { core, handoff }
-    if handoff > best.handoff { (best, second) = (offer, best) } else { second = offer }
-  }
-
-  [best, second]
-}
-
-// A core that can take a first piece can take any shorter one, so this is a binary search.
-fn Search.longest_first_piece(
-  self,
-  edit cores: Bins,
-  core: Size,
-  rest: Rest,
-  at_least: Int,
-) -> Int? {
-  proved require at_least >= rest.shortest_piece(), not rest.is_on(core)
-  claim cores.cores == old cores.cores
-  claim if result is some(handoff) { Offer { core, handoff }.is_sound(cores.cores, rest) }
-
-  var fitting = at_least, too_long: Int = rest.load.cost
-  if not cores.is_shown_to_take(core, rest.urgent_load(fitting), @effort) { return none }
-  while too_long - fitting > 1 {
-    middle = fitting + (too_long - fitting) / 2
-    if cores.is_shown_to_take(core, rest.urgent_load(middle), @effort) {
-      fitting = middle
-    } else {
-      too_long = middle
-    }
-  }
-
-  fitting
 }

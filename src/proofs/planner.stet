@@ -14,17 +14,6 @@ spec fn hold(cores: [Core], all: [Piece]) -> Bool {
   every index, core in cores { core.loads == loads_on(all, index) }
 }
 
-spec fn all_fit(cores: [Core], all: [Piece]) -> Bool {
-  every piece in all { can_take(cores, piece.core, piece.load) }
-}
-
-// The split is of the rest's task, and it fits if the pieces that were placed already do.
-spec fn completes(split: Split, rest: Rest, cores: [Core]) -> Bool {
-  split.task == rest.task
-    and split.pieces.size <= rest.limit
-    and (not all_fit(cores, rest.placed) or all_fit(cores, split.pieces))
-}
-
 // So a task is only left over if every available core is in use.
 proof fn no_core_is_empty(cores: [Core], load: Load) {
   require fits_nowhere(cores, load)
