@@ -1,5 +1,7 @@
 import random
+import ./demand { Load }
 import ./layout { Layout }
+import ./pieces { Piece }
 import ./plain
 import ./plain_planner
 import ./samples { load }

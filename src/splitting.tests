@@ -1,8 +1,8 @@
 import ./demand { Load }
 import ./orders
+import ./packing { pack_whole }
 import ./plain
 import ./plain_planner
-import ./planner { pack_whole }
 import ./samples { load }
 
 const effort = 10_000
