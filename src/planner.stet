@@ -97,14 +97,9 @@ pub fn plan(
         }
 
       proof first_found_stays(tasks, pins, available, effort, limit, most_pieces)
-      notebook = replace(edit notebooks[done], Notebook.new())
-      return try_plan(tasks, pins, available, effort, limit, order, notebook) catch failed {
-        stuck = failed.stuck
-        notebooks[done] = take failed.notebook
-
-        // The first try that gave up is the one to report, or else the last in the first order.
-        has_given_up = refusal is some(earlier) and earlier.is_undecided
-        if not has_given_up and (stuck.is_undecided or order is :densest_first) { refusal = stuck }
+      edit notebook = notebooks[done]
+      return try_in_turn(tasks, pins, available, effort, limit, order, edit notebook) catch stuck {
+        refusal = refusal_to_report(refusal, stuck, order)
         continue
       }
     }
@@ -113,6 +108,32 @@ pub fn plan(
   fail refusal else panic("there was a try")
 }
 
+// The first try that gave up is the one to report, or else the last in the first order. `so_far` is
+// the choice among the tries before this one.
+fn refusal_to_report(so_far: NoPlan?, latest: NoPlan, order: Order) -> NoPlan {
+  earlier = so_far else return latest
+  if earlier.is_undecided { return earlier }
+  if latest.is_undecided or order is :densest_first { latest } else { earlier }
+}
+
+// Hands a try its order's notebook, and if it fails, keeps what it noted for the next.
+inline fn try_in_turn(
+  tasks: [Task],
+  pins: Pins,
+  available: CoreCount,
+  effort: Size,
+  limit: PieceLimit,
+  order: Order,
+  edit notebook: Notebook,
+) -> Plan {
+  handed = replace(edit notebook, Notebook.new())
+  try_plan(tasks, pins, available, effort, limit, order, handed) catch failed {
+    notebook = take failed.notebook
+    fail failed.stuck
+  }
+}
+
+// Packs the tasks in one order, with one limit on their pieces.
 fn try_plan(
   tasks: [Task],
   pins: Pins,
