@@ -7,21 +7,16 @@ import ./pieces { Piece, PieceLimit, Rest, Split }
 import ./plans { NoPlan }
 import ./workload { Task }
 
+part proofs/splitting
+
 const first_split_effort = 2000
 
 // A search for a split of one task. It passes over a core whose test is undecided.
 type Search { effort: Size }
 
-pub spec fn all_fit(cores: [Core], all: [Piece]) -> Bool {
-  every piece in all { can_take(cores, piece.core, piece.load) }
-}
-
-// The split is of the rest's task, and it fits if the pieces that were placed already do.
-spec fn completes(split: Split, rest: Rest, cores: [Core]) -> Bool {
-  split.task == rest.task
-    and split.pieces.size <= rest.limit
-    and (not all_fit(cores, rest.placed) or all_fit(cores, split.pieces))
-}
+// How a chain of urgent pieces ended: with a split, with a rest whose split in two may or may not
+// fit, or with one that has no room for two pieces and can't be given another.
+type Chain = complete(Split) | undecided(Rest) | stuck
 
 // The last few ticks of a first piece bring its core so close to full that they take nearly all of
 // the time to test, and they seldom matter. So the effort is only raised while no split has been
@@ -37,28 +32,58 @@ pub fn find_split(edit cores: Bins, task: Task, effort: Size, limit: PieceLimit)
     not no_room.can_share(cores.cores, Rest.new(task, limit))
   }
 
+  whole = Rest.new(task, limit)
   var search = Search { effort: min(first_split_effort, effort) }
   loop {
-    var rest = Rest.new(task, limit), is_undecided = false
-    loop {
-      // The first pass asks about a split in two, which is all that the claim needs.
-      invariant is_undecided
-        or rest == Rest.new(task, limit)
-        or not no_room.can_share(cores.cores, Rest.new(task, limit))
-
-      if search.split(edit cores, rest) is some(split) { return split }
-      is_undecided = is_undecided or not no_room.is_certain(edit cores, rest, search.effort)
+    is_last = search.effort == effort
+    match search.chain(edit cores, whole) {
+      :complete(split) => return split
 
       // A split in two gets all of the effort before it's passed over for a longer one.
-      if not rest.may_split_twice() or (is_undecided and search.effort < effort) { break }
-      offer = search.longest_offer(edit cores, rest) else break
-      rest = rest.after(offer.core, offer.handoff)
+      :undecided(rest) => if is_last and search.chain_past(edit cores, rest) is some(split) {
+        return split
+      }
+      :stuck => if no_room.is_certain_in_more_pieces(edit cores, copy whole, search.effort) {
+        fail NoPlan { task, is_undecided: false }
+      }
     }
 
-    is_undecided = is_undecided
-      or not no_room.is_certain_in_more_pieces(edit cores, Rest.new(task, limit), search.effort)
-    if not is_undecided or search.effort == effort { fail NoPlan { task, is_undecided } }
+    if is_last { fail NoPlan { task, is_undecided: true } }
     search.effort = min(8 * search.effort, effort)
+  }
+}
+
+// Splits the rest in two. While there's sure to be no room for that, it takes off another urgent
+// piece and looks again.
+fn Search.chain(self, edit cores: Bins, start: Rest) -> Chain {
+  claim cores.cores == old cores.cores
+  claim if result is :complete(split) { completes(split, start, cores.cores) }
+  claim if result is :undecided(rest) { continues(rest, start, cores.cores) }
+  claim if result is :stuck { not no_room.can_share(cores.cores, start) }
+
+  var rest = start
+  loop {
+    // The first pass asks about a split in two, which is all that the claim of no room needs.
+    invariant rest == start or not no_room.can_share(cores.cores, start)
+    invariant continues(rest, start, cores.cores)
+
+    if @split(edit cores, rest) is some(split) { return :complete(split) }
+    if not no_room.is_certain(edit cores, rest, @effort) { return :undecided(rest) }
+    rest = @after_longest_piece(edit cores, rest) else return :stuck
+  }
+}
+
+// Goes on with a chain that stopped at an undecided split in two, and passes over any more of them.
+fn Search.chain_past(self, edit cores: Bins, start: Rest) -> Split? {
+  claim cores.cores == old cores.cores
+  claim if result is some(split) { completes(split, start, cores.cores) }
+
+  var rest = start
+  loop {
+    invariant continues(rest, start, cores.cores)
+
+    rest = try @after_longest_piece(edit cores, rest)
+    if @split(edit cores, rest) is some(split) { return split }
   }
 }
 
@@ -92,12 +117,15 @@ fn Search.complete(self, edit cores: Bins, rest: Rest, offer: Offer) -> Split? {
   remainder.finish(try cores.first_fit(remainder.load, @effort, remainder.cores()))
 }
 
-fn Search.longest_offer(self, edit cores: Bins, rest: Rest) -> Offer? {
+// Gives the rest the longest urgent piece that any core is shown to take, if the limit would allow
+// what's left to be split again.
+fn Search.after_longest_piece(self, edit cores: Bins, take rest: Rest) -> Rest? {
   claim cores.cores == old cores.cores
-  claim if result is some(offer) { offer.handoff > 0 and offer.is_sound(cores.cores, rest) }
+  claim if result is some(next) { continues(next, old rest, cores.cores) }
 
+  if not rest.may_split_twice() { return none }
   offer = offers.longest(edit cores, rest, @effort) else @two_longest_offers(edit cores, rest)[0]
-  if offer.handoff > 0 { offer } else { none }
+  if offer.handoff > 0 { rest.after(offer.core, offer.handoff) } else { none }
 }
 
 fn Search.two_longest_offers(self, edit cores: Bins, rest: Rest) -> [Offer; 2] {
