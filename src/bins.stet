@@ -2,7 +2,8 @@
 // shortcuts.stet says which shortcuts each test takes.
 import ./crowded { Crowd }
 import ./demand {
-  Core, Finding, Load, Margin, Ticks, max_horizon, overloads, passes, passes_up_to, whole_core,
+  Core, Load, Margin, Ticks, Verdict, max_horizon, names_overload, overloads, passes, passes_up_to,
+  whole_core,
 }
 import ./notebook { Notebook }
 import ./sawtooth { Line }
@@ -78,7 +79,7 @@ pub fn Bins.first_fit(edit self, load: Load, effort: Size, excluded: [Size] = []
       }
     }
 
-    if not excluded.has(index) and @examine(index, probe, effort) is :safe { return index }
+    if not excluded.has(index) and @examine(index, probe, effort) is :fits { return index }
     start = index + 1
   }
 
@@ -91,7 +92,7 @@ pub fn Bins.is_shown_to_take(edit self, index: Size, load: Load, effort: Size) -
   claim if result { can_take(@cores, index, load) }
 
   probe = @sieve.probe(load)
-  not @sieve.is_pinched(index, probe) and @examine(index, probe, effort) is :safe
+  not @sieve.is_pinched(index, probe) and @examine(index, probe, effort) is :fits
 }
 
 // Whether `verdict_on` finds every core overloaded. It may be undecided even where an overload is
@@ -116,12 +117,12 @@ pub fn Bins.is_overloaded(edit self, index: Size, load: Load, effort: Size) -> B
   claim @cores == old @cores
   claim if result { not passes(@cores[index].loads + [load]) }
   claim if @cores[index].verdict_on(load, effort) returns verdict {
-    result == (verdict is :overloaded)
+    result == (verdict is :overloaded(_))
   }
 
   core = @cores[index]
   margin = core.margin_with(load, load.share())
-  if not shortcuts.may_be_long(margin) { return core.verdict_on(load, effort) is :overloaded }
+  if not shortcuts.may_be_long(margin) { return core.verdict_on(load, effort) is :overloaded(_) }
 
   horizon = core.horizon(load)
   reach = horizon else max_horizon
@@ -129,7 +130,10 @@ pub fn Bins.is_overloaded(edit self, index: Size, load: Load, effort: Size) -> B
   if uses_notebook(length) and @notebook.has_no_overload(index, core, load, effort) { return false }
   is_ruled_out = uses_bounds(:screening, core, length)
     and crowd_at(edit @crowds, index).rules_out_overload(core, load, Line(margin), reach, effort)
-  if not is_ruled_out and core.verdict_of_scan(load, horizon, effort) is :overloaded { return true }
+  if not is_ruled_out and core.verdict_of_scan(load, horizon, effort) is :overloaded(_) {
+    return true
+  }
+
   if uses_notebook(length) { @notebook.note_no_overload(index, core, load, effort) }
   false
 }
@@ -156,21 +160,27 @@ pub fn Bins.is_known_to_run_out(
   horizon = margin.horizon()
   prove horizon <= max_horizon, horizon == demand.backlog_horizon(core.loads + [load])
   known = crowd_at(edit @crowds, index).predict(core, load, Line(margin), horizon, effort)
-  known is some(:out_of_effort)
+  known is some(:undecided)
 }
 
 // Where `verdict_on` is undecided this may find an overload, and the other way around.
-pub fn Bins.examine(edit self, index: Size, probe: Probe, effort: Size) -> Finding {
+pub fn Bins.examine(edit self, index: Size, probe: Probe, effort: Size) -> Verdict {
   require index < @cores.size
   claim @cores == old @cores
 
   // A load is only accepted if the core still passes with it, and an overload is always real.
-  claim if result is :safe { passes(@cores[index].loads + [probe.load]) }
-  claim if result is :overload(span) { overloads(@cores[index].loads + [probe.load], span) }
+  claim if result is :fits { passes(@cores[index].loads + [probe.load]) }
+  claim if result is :overloaded(_) { not passes(@cores[index].loads + [probe.load]) }
+  claim if result is :overloaded(some(span)) { overloads(@cores[index].loads + [probe.load], span) }
+
+  // A core that would plainly be more than full is overloaded, at any effort.
+  claim if demand.total_share(@cores[index].loads + [probe.load]) > whole_core {
+    result is :overloaded(_)
+  }
 
   // At every effort, it accepts just the loads that the plain test does.
   claim if @cores[index].verdict_on(probe.load, effort) returns verdict {
-    (result is :safe) == (verdict is :fits)
+    (result is :fits) == (verdict is :fits)
   }
 
   core = @cores[index]
@@ -179,27 +189,30 @@ pub fn Bins.examine(edit self, index: Size, probe: Probe, effort: Size) -> Findi
   Margin { spare, backlog } = margin
   if not margin.has_horizon() {
     // With no horizon, no scan could show that it fits.
-    if backlog > 0 and core.horizon(load) is none { return :out_of_effort }
-    return if core.verdict_on(load, effort) is :fits { :safe } else { :out_of_effort }
+    if not core.is_overfilled_by(probe.share) and backlog > 0 and core.horizon(load) is none {
+      return :undecided
+    }
+
+    return core.verdict_on(load, effort)
   }
 
   proof demand.backlog_sets_horizon(core.loads + [load], spare, backlog / spare)
   if backlog < spare * load.deadline {
     prove backlog / spare < load.deadline
     proof demand.passes_before_first_deadline(core.loads, load)
-    return :safe
+    return :fits
   }
 
   // This is the commonest overload. It says little about other loads, so it isn't remembered.
   if not is_crowded(core) and excess(core, load, load.deadline) > 0 {
-    return :overload(load.deadline)
+    return :overloaded(load.deadline)
   }
 
   @test_in_full(index, load, margin, effort)
 }
 
 // Takes the answer from the notebook, from the core's bounds, or else from a scan.
-fn Bins.test_in_full(edit self, index: Size, load: Load, margin: Margin, effort: Size) -> Finding {
+fn Bins.test_in_full(edit self, index: Size, load: Load, margin: Margin, effort: Size) -> Verdict {
   proved require index < @cores.size
   spec all = old @cores[index].loads + [load]
   proved require demand.have_horizon(all),
@@ -214,12 +227,12 @@ fn Bins.test_in_full(edit self, index: Size, load: Load, margin: Margin, effort:
   if uses_last_overload(core, margin)
       and @notebook.last_overload(index) is some(span)
       and excess(core, load, span) > 0 {
-    return :overload(span)
+    return :overloaded(span)
   }
 
   length = Length(core, load, margin, horizon, effort)
   var known = if uses_notebook(length) {
-    @notebook.finding(index, core, load, effort)
+    @notebook.verdict(index, core, load, effort)
   } else {
     none
   }
@@ -228,18 +241,18 @@ fn Bins.test_in_full(edit self, index: Size, load: Load, margin: Margin, effort:
     known = crowd_at(edit @crowds, index).predict(core, load, Line(margin), horizon, effort)
   }
 
-  var finding = known else scan(core, load, margin.spare, horizon, effort), reach = horizon
-  if finding is :overload(span) {
+  var verdict = known else scan(core, load, margin.spare, horizon, effort), reach = horizon
+  if verdict is :overloaded(some(span)) {
     reach = @learn(index, load, span)
-    finding = :overload(reach)
+    verdict = :overloaded(reach)
   }
 
   // A scan stops at an overload, so one that's near is as quick to find again.
   if uses_notebook(Length(@cores[index], load, margin, reach, effort)) {
-    @notebook.note_finding(index, @cores[index], load, effort, finding)
+    @notebook.note_verdict(index, @cores[index], load, effort, verdict)
   }
 
-  finding
+  verdict
 }
 
 // Few cores ever need a Crowd, so the list only goes as far as the last that has.
@@ -286,13 +299,13 @@ inline fn excess(core: Core, load: Load, span: Int) -> Int {
 }
 
 // Looking beyond the hyperperiod finds nothing new, and never saves a checkpoint.
-fn scan(core: Core, load: Load, spare: i128, horizon: Int, effort: Size) -> Finding {
+fn scan(core: Core, load: Load, spare: i128, horizon: Int, effort: Size) -> Verdict {
   proved require demand.have_horizon(core.loads + [load]),
     horizon == demand.backlog_horizon(core.loads + [load])
-  claim if result is :safe { demand.effort_needed(core.loads, load) <= effort }
-  claim if result is :out_of_effort { demand.effort_needed(core.loads, load) > effort }
-  claim if result is :safe { passes_up_to(core.loads + [load], horizon) }
-  claim if result is :overload(span) { overloads(core.loads + [load], span) }
+  claim if result is :fits { demand.effort_needed(core.loads, load) <= effort }
+  claim if result is :undecided { demand.effort_needed(core.loads, load) > effort }
+  claim if result is :fits { passes_up_to(core.loads + [load], horizon) }
+  claim if result is :overloaded(span) { names_overload(core.loads + [load], span) }
 
   proof demand.scans_grow(
     core.loads + [load],
@@ -301,8 +314,8 @@ fn scan(core: Core, load: Load, spare: i128, horizon: Int, effort: Size) -> Find
     horizon,
   )
   if spare > ample_spare and effort >= ample_effort {
-    finding = demand.scan(core.loads, load, horizon, effort, _ => {})
-    if finding is not :out_of_effort { return finding }
+    verdict = demand.scan(core.loads, load, horizon, effort, _ => {})
+    if verdict is not :undecided { return verdict }
   }
 
   demand.scan(core.loads, load, core.horizon(load) else horizon, effort, _ => {})

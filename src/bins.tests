@@ -13,7 +13,7 @@ const ample = 1_000_000
 fn is_predicted(core: Core, extra: Load) -> Bool { prediction(core, extra, ample) is not none }
 
 fn Bins.accepts(edit self, extra: Load, effort: Size) -> Bool {
-  @examine(0, @sieve.probe(extra), effort) is :safe
+  @examine(0, @sieve.probe(extra), effort) is :fits
 }
 
 // Returns the checkpoints that were needed.
@@ -33,7 +33,7 @@ fn Bins.expect_plain_verdicts(edit self, extra: Load) -> Int? {
       expect @accepts(extra, effort) == (needed is some(count) and effort >= count)
       if @is_known_to_run_out(0, extra, reach, effort) { expect not @accepts(extra, effort) }
       expect @is_overloaded(0, extra, effort)
-        == (needed is none and @cores[0].verdict_on(extra, effort) is :overloaded)
+        == (needed is none and @cores[0].verdict_on(extra, effort) is :overloaded(_))
     }
   }
 
@@ -85,7 +85,7 @@ test "they're the same where a very long test brings in the bounds for a core wi
     for effort in [very_long_scan - 1, very_long_scan, 10 * very_long_scan] {
       verdict = bins.cores[0].verdict_on(extra, effort)
       expect bins.accepts(extra, effort) == (verdict is :fits)
-      expect bins.is_overloaded(0, extra, effort) == (verdict is :overloaded)
+      expect bins.is_overloaded(0, extra, effort) == (verdict is :overloaded(_))
     }
 
     used_bounds = used_bounds or not bins.crowds.is_empty()
@@ -218,11 +218,19 @@ test "a load with no horizon is passed over at once, whatever the effort" {
   expect not bins.accepts(extra, 1 << 50)
 }
 
+test "a core that would plainly be more than full is overloaded, with a horizon or without" {
+  period = each(1_000_000, max_ticks - 1)
+  var bins = one_core([load(max_ticks / 10 * 6, max_ticks - 9, max_ticks)])
+  extra = load(period / 2, period, period)
+  expect (bins.cores[0].horizon(extra) is none) == (period > 1_000_000)
+  expect bins.examine(0, bins.sieve.probe(extra), each(0, ample)) == :overloaded(none)
+}
+
 test "the span of a core's last far overload stops another load without a scan" {
   var bins = one_core([load(500_000, 996_000, 1_000_000)])
   expect not bins.accepts(load(500_499, 1_001_000, 1_001_000), ample)
   span = bins.notebook.last_overload(0) else panic("it's overloaded")
   expect bins.examine(0, bins.sieve.probe(load(500_499, 1_000_999, 1_001_000)), 0)
-    == :overload(span)
+    == :overloaded(span)
   expect bins.accepts(load(500_000, 1_001_000, 1_001_000), ample)
 }

@@ -6,8 +6,8 @@ import masks
 import parallel
 import sorted/numbers
 import ./demand {
-  Core, Finding, Load, max_windows, overloads, passes, passes_between, passes_up_to, walk_length,
-  whole_core,
+  Core, Load, Verdict, max_windows, names_overload, overloads, passes, passes_between, passes_up_to,
+  walk_length, whole_core,
 }
 import ./sawtooth { Line, Saw, block_size, max_blocks, max_cost, max_time, total_cost }
 import ./sweep { Stretch, Stride, Sweep, unit_gain }
@@ -43,13 +43,13 @@ spec fn Trial.loads(self) -> [Load] { @core.loads + [@extra] }
 data Progress { cleared: Int, budget: Int }
 
 // If some spans are safe, this is the most checkpoints that a scan can need for them.
-type Tally = safe(Int) | overload(Int) | too_long
+type Tally = safe(Int) | overloaded(Int) | too_long
 
 spec fn Tally.is_true(self, loads: [Load], start: Int, floor: Int) -> Bool {
   match self {
     :safe(checkpoints) =>
       passes_between(loads, floor + 1, start) and walk_length(loads, start, floor) <= checkpoints
-    :overload(span) => overloads(loads, span)
+    :overloaded(span) => overloads(loads, span)
     :too_long => true
   }
 }
@@ -62,15 +62,15 @@ pub fn Crowd.predict(
   line: Line,
   horizon: Int,
   effort: Size,
-) -> Finding? {
+) -> Verdict? {
   proved require @follows(core.loads), line.is_of(core.loads + [extra])
   proved require demand.have_horizon(core.loads + [extra])
   proved require horizon >= demand.backlog_horizon(core.loads + [extra])
   claim @follows(core.loads)
-  claim if result is some(:safe) { passes_up_to(core.loads + [extra], horizon) }
-  claim if result is some(:safe) { demand.effort_needed(core.loads, extra) <= effort }
-  claim if result is some(:out_of_effort) { demand.effort_needed(core.loads, extra) > effort }
-  claim if result is some(:overload(span)) { overloads(core.loads + [extra], span) }
+  claim if result is some(:fits) { passes_up_to(core.loads + [extra], horizon) }
+  claim if result is some(:fits) { demand.effort_needed(core.loads, extra) <= effort }
+  claim if result is some(:undecided) { demand.effort_needed(core.loads, extra) > effort }
+  claim if result is some(:overloaded(span)) { names_overload(core.loads + [extra], span) }
 
   if not @catch_up(core, extra) { return none }
   trial = Trial { core, extra, saw: @saw, line, cost: @cost + extra.cost }
@@ -83,21 +83,21 @@ pub fn Crowd.predict(
 
   var progress = Progress { cleared: extra.deadline - 1, budget: effort - max_windows }
   earliest = try trial.clear(edit progress, min(horizon, earliest_spans * trial.cost))
-  if earliest is not :safe { return earliest }
+  if earliest is not :fits { return earliest }
 
   // The hyperperiod may be nearer. It's only worth finding if there's a long way still to go.
   near_end = near_spans * trial.cost
   reach = if horizon > near_end { try core.horizon(extra) } else { horizon }
   near = try trial.clear(edit progress, min(reach, near_end))
-  if near is not :safe { return near }
+  if near is not :fits { return near }
 
   Progress { cleared, budget } = progress
   proof cleared_spans_are_paid_for(trial, budget, cleared, effort)
-  if cleared >= reach { Finding.safe } else { trial.predict_far(cleared, reach, budget, effort) }
+  if cleared >= reach { Verdict.fits } else { trial.predict_far(cleared, reach, budget, effort) }
 }
 
 // Tests the spans up to `end` that aren't cleared yet. Returns none if the budget runs out.
-inline fn Trial.clear(self, edit progress: Progress, end: Int) -> Finding? {
+inline fn Trial.clear(self, edit progress: Progress, end: Int) -> Verdict? {
   proved require progress.cleared >= @extra.deadline - 1, passes_up_to(@loads(), progress.cleared)
   claim passes_up_to(@loads(), progress.cleared)
   claim every effort: Size {
@@ -106,18 +106,18 @@ inline fn Trial.clear(self, edit progress: Progress, end: Int) -> Finding? {
     }
   }
 
-  claim if result is some(:safe) { progress.cleared >= end }
-  claim if result is some(:overload(span)) { overloads(@loads(), span) }
-  claim result is not some(:out_of_effort)
+  claim if result is some(:fits) { progress.cleared >= end }
+  claim if result is some(:overloaded(span)) { names_overload(@loads(), span) }
+  claim result is not some(:undecided)
 
-  if end <= progress.cleared { return Finding.safe }
+  if end <= progress.cleared { return Verdict.fits }
   match @tally(end, progress.cleared, progress.budget) {
     :safe(checkpoints) => {
       proof demand.walk_splits(@loads(), end, progress.cleared, @extra.deadline - 1)
       progress = Progress { cleared: end, budget: progress.budget - checkpoints }
-      Finding.safe
+      Verdict.fits
     }
-    :overload(span) => Finding.overload(span)
+    :overloaded(span) => Verdict.overloaded(span)
     :too_long => none
   }
 }
@@ -152,7 +152,7 @@ pub fn Crowd.rules_out_overload(
 
   near = max(min(reach, near_spans * trial.cost), extra.deadline - 1)
   trial.tally(near, extra.deadline - 1, no_limit) is :safe(_)
-    and (reach <= near or trial.search(near, reach, trial.ranking()) is :safe)
+    and (reach <= near or trial.search(near, reach, trial.ranking()) is :fits)
 }
 
 // Returns false if there are too many loads for a saw, or they cost too much.
@@ -199,7 +199,7 @@ fn Trial.tally(self, start: Int, floor: Int, budget: Int) -> Tally {
     if walk.span <= floor { return :safe(checkpoints) }
 
     due = demand.due_within(@core.loads, @extra, walk.span)
-    if due > walk.span { return :overload(walk.span) }
+    if due > walk.span { return :overloaded(walk.span) }
     proof demand.skip_is_safe(@loads(), walk.span)
     span = due - 1
     checkpoints += 1

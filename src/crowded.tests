@@ -3,12 +3,12 @@ import ./samples { horizon_with, margin_with }
 
 fn line_with(core: Core, extra: Load) -> Line { Line.new(margin_with(core, extra)) }
 
-fn Crowd.predict_for(edit self, core: Core, extra: Load, effort: Size) -> Finding? {
+fn Crowd.predict_for(edit self, core: Core, extra: Load, effort: Size) -> Verdict? {
   @predict(core, extra, line_with(core, extra), horizon_with(core, extra), effort)
 }
 
 // What a new crowd predicts.
-pub fn prediction(core: Core, extra: Load, effort: Size) -> Finding? {
+pub fn prediction(core: Core, extra: Load, effort: Size) -> Verdict? {
   var crowd = Crowd.new()
   crowd.predict_for(core, extra, effort)
 }
@@ -32,11 +32,11 @@ test "a prediction agrees with the scan, on either side of the effort that it ne
     (core, extra) = all_but_full(edit rng, millionths)
     horizon = horizon_with(core, extra)
     var needed = 0, crowd = Crowd.new()
-    passes = demand.scan(core.loads, extra, horizon, 1_000_000, _ => { needed += 1 }) is :safe
+    passes = demand.scan(core.loads, extra, horizon, 1_000_000, _ => { needed += 1 }) is :fits
     for effort in [needed / 4, needed * 9 / 10, needed - 1, needed, needed * 11 / 10, 9 * needed] {
-      finding = crowd.predict_for(core, extra, effort) else continue
-      expect (finding is :safe) == (passes and effort >= needed)
-      if finding is :safe { safe += 1 } else { not_safe += 1 }
+      verdict = crowd.predict_for(core, extra, effort) else continue
+      expect (verdict is :fits) == (passes and effort >= needed)
+      if verdict is :fits { safe += 1 } else { not_safe += 1 }
     }
   }
 
@@ -70,7 +70,7 @@ test "the sweeps' counts hold the scan's between them, at any pace and scale" {
   for allowed in [needed, needed * 3 / 2, 2 * needed, 20 * needed] {
     pace = trial.pace(stretch, ranking, allowed)
     tally = trial.tally_stretch(stretch, ranking.loads, pace, 100 * needed)
-    expect if is_safe { tally is :safe(count) and count >= needed } else { tally is :overload(_) }
+    expect if is_safe { tally is :safe(count) and count >= needed } else { tally is :overloaded(_) }
   }
 
   if not is_safe { return }
@@ -87,7 +87,7 @@ fn overloaded_late() -> (Core, Load) {
 
 test "a sweep finds an overload that only comes after hundreds of periods" {
   (core, extra) = overloaded_late()
-  expect prediction(core, extra, 1_000_000) is some(:overload(span)) and span > 100_000_000
+  expect prediction(core, extra, 1_000_000) is some(:overloaded(some(span))) and span > 100_000_000
 }
 
 test "it finds that overload at once, even with the effort for a horizon that's far beyond it" {
@@ -98,7 +98,7 @@ test "it finds that overload at once, even with the effort for a horizon that's 
   extra = samples.load(501_000, 1_001_000, 1_002_000)
   expect horizon_with(core, extra) > 1_000_000_000_000_000
   found = prediction(core, extra, 1 << 50)
-  expect found is some(:overload(span)) and 200_000_000 < span < 10_000_000_000
+  expect found is some(:overloaded(some(span))) and 200_000_000 < span < 10_000_000_000
 }
 
 test "an overload is only ruled out where the scan would run out of effort before it" {
@@ -112,5 +112,5 @@ test "an overload is only ruled out where the scan would run out of effort befor
     }
   }
 
-  expect ruled_out >= 10 and core.verdict_on(extra, 1490) == :overloaded
+  expect ruled_out >= 10 and core.verdict_on(extra, 1490) is :overloaded(_)
 }

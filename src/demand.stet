@@ -40,18 +40,14 @@ pub spec fn passes(loads: [Load]) -> Bool {
 // More work is due in this span than fits.
 pub spec fn overloads(loads: [Load], span: Int) -> Bool { span >= 0 and demand(loads, span) > span }
 
-// A test is undecided if it runs out of checkpoints, or would have to look beyond max_horizon.
-pub type Verdict = fits | overloaded | undecided
+// What any demand test answers. An overload comes with a span in which more work is due than fits,
+// unless the shares alone show it. A test is undecided if it runs out of checkpoints, or would have
+// to look beyond max_horizon.
+pub type Verdict = fits | overloaded(Int?) | undecided
 
-// What a scan found. An overload comes with a span in which more work is due than fits.
-pub type Finding = safe | overload(Int) | out_of_effort
-
-fn Finding.verdict(self) -> Verdict {
-  match self {
-    :safe => :fits
-    :overload(_) => :overloaded
-    :out_of_effort => :undecided
-  }
+// An overload's span is given, and more work is due in it than fits.
+pub spec fn names_overload(loads: [Load], span: Int?) -> Bool {
+  span is some(ticks) and overloads(loads, ticks)
 }
 
 // The totals let most tests finish without reading the loads.
@@ -90,6 +86,9 @@ pub inline fn Core.margin_with(self, extra: Load, share: i128) -> Margin {
   }
 }
 
+// Whether one more load's share would make the core more than full, though shares are rounded down.
+pub inline fn Core.is_overfilled_by(self, share: i128) -> Bool { @share + share > whole_core }
+
 // Whether the spare share absorbs the backlog by max_horizon.
 pub inline fn Margin.has_horizon(self) -> Bool { @spare > 0 and @backlog <= @spare * max_horizon }
 
@@ -125,8 +124,9 @@ pub spec fn has_overload_in_reach(loads: [Load], extra: Load, effort: Int) -> Bo
 // checkpoints.
 pub fn Core.verdict_on(self, extra: Load, effort: Size) -> Verdict {
   claim if result is :fits { passes(@loads + [extra]) }
-  claim if result is :overloaded { not passes(@loads + [extra]) }
-  claim if result is :overloaded and spare_of(@loads + [extra]) > 0 {
+  claim if result is :overloaded(_) { not passes(@loads + [extra]) }
+  claim if result is :overloaded(some(span)) { overloads(@loads + [extra], span) }
+  claim if result is :overloaded(_) and spare_of(@loads + [extra]) > 0 {
     has_overload_in_reach(@loads, extra, effort)
   }
 
@@ -136,14 +136,14 @@ pub fn Core.verdict_on(self, extra: Load, effort: Size) -> Verdict {
 
   spec all = @loads + [extra]
   share = extra.share()
-  if @share + share > whole_core {
+  if @is_overfilled_by(share) {
     proof excess_share_fails(all)
-    return :overloaded
+    return :overloaded(none)
   }
 
   // Only if rounding could matter are the shares added exactly.
   margin = @margin_with(extra, share)
-  if margin.spare <= 0 and exceeds_one_core(@loads + [extra]) { return :overloaded }
+  if margin.spare <= 0 and exceeds_one_core(@loads + [extra]) { return :overloaded(none) }
 
   if margin.backlog == 0 {
     proof passes_without_backlog(all)
@@ -154,7 +154,7 @@ pub fn Core.verdict_on(self, extra: Load, effort: Size) -> Verdict {
 }
 
 pub inline fn Core.verdict_of_scan(self, extra: Load, horizon: Int?, effort: Size) -> Verdict {
-  verdict = scan(@loads, extra, horizon else max_horizon, effort, _ => {}).verdict()
+  verdict = scan(@loads, extra, horizon else max_horizon, effort, _ => {})
   if verdict is :fits and horizon is none { :undecided } else { verdict }
 }
 
@@ -193,17 +193,17 @@ pub fn Core.horizon(self, extra: Load) -> Int? {
 // the search jumps over them all. That's Zhang and Burns's QPA. Here it runs in windows that double
 // in size, since most overloads come early and the horizon can be far away. It passes each
 // checkpoint to `visit`.
-pub fn scan(loads: [Load], extra: Load, horizon: Int, effort: Size, visit: fn(Int)) -> Finding {
-  claim if result is :safe and passes(loads) { passes_up_to(loads + [extra], horizon) }
-  claim if result is :overload(span) { overloads(loads + [extra], span) }
-  claim if result is :overload(span) {
+pub fn scan(loads: [Load], extra: Load, horizon: Int, effort: Size, visit: fn(Int)) -> Verdict {
+  claim if result is :fits and passes(loads) { passes_up_to(loads + [extra], horizon) }
+  claim if result is :overloaded(span) { names_overload(loads + [extra], span) }
+  claim if result is :overloaded(some(span)) {
     extra.deadline <= span <= horizon and is_in_reach(loads, extra, span, effort)
   }
 
   spec all = loads + [extra]
   spec needed = scan_length(all, extra.deadline - 1, horizon)
-  claim if result is :safe { needed <= effort }
-  claim if result is :out_of_effort { needed > effort }
+  claim if result is :fits { needed <= effort }
+  claim if result is :undecided { needed > effort }
 
   // Before the extra load's first deadline, the core is as it was.
   var cleared = extra.deadline - 1, checkpoints = 0
@@ -225,12 +225,12 @@ pub fn scan(loads: [Load], extra: Load, horizon: Int, effort: Size, visit: fn(In
           + scan_length(all, window_end, horizon)
         == needed
 
-      if checkpoints == effort { return :out_of_effort }
+      if checkpoints == effort { return :undecided }
       checkpoints += 1
       visit(span)
       due = due_within(loads, extra, span)
       proof walks_grow(all, span / 2, cleared, extra.deadline - 1)
-      if due > span { return :overload(span) }
+      if due > span { return :overloaded(span) }
 
       proof skip_is_safe(all, span)
       span = due - 1
@@ -239,7 +239,7 @@ pub fn scan(loads: [Load], extra: Load, horizon: Int, effort: Size, visit: fn(In
     cleared = window_end
   }
 
-  :safe
+  :fits
 }
 
 pub inline fn due_within(loads: [Load], extra: Load, span: Int) -> Int {

@@ -21,7 +21,8 @@ test "it agrees with a test that skips nothing, at any scale" (seed: u64) {
     small = samples.small_load((u8(rng.below(256)), u8(rng.below(256)), u8(rng.below(5))))
     scaled = load(small.cost * scale, small.deadline * scale, small.period * scale)
     fits = plain.passes(accepted + [small])
-    expect core.verdict_on(scaled, 1000) == if fits { Verdict.fits } else { :overloaded }
+    found = core.verdict_on(scaled, 1000)
+    expect if fits { found is :fits } else { found is :overloaded(_) }
     if fits {
       core.add(scaled)
       accepted.push(small)
@@ -31,18 +32,18 @@ test "it agrees with a test that skips nothing, at any scale" (seed: u64) {
 
 test "early deadlines can overload a core that's mostly idle" {
   expect verdict([load(2, 2, 100), load(2, 4, 100)]) == :fits
-  expect verdict([load(2, 2, 100), load(2, 3, 100)]) == :overloaded
+  expect verdict([load(2, 2, 100), load(2, 3, 100)]) is :overloaded(_)
 }
 
 test "an overload is found even if it comes after many periods" {
   expect verdict([load(5, 9, 10), load(6, 12, 12)]) == :fits
-  expect verdict([load(500, 998, 1000), load(501, 1001, 1002)], 10_000) == :overloaded
+  expect verdict([load(500, 998, 1000), load(501, 1001, 1002)], 10_000) is :overloaded(_)
 }
 
 test "a core can be exactly full, even if its hyperperiod is beyond 64 bits" {
   thirds = [1_000_000_007, 1_000_000_009, 998_244_353].map(n => load(n, 3 * n, 3 * n))
   expect verdict(thirds, 0) == :fits
-  expect verdict(thirds + [load(1, max_ticks, max_ticks)], 0) == :overloaded
+  expect verdict(thirds + [load(1, max_ticks, max_ticks)], 0) is :overloaded(_)
 }
 
 test "a great many loads with one period can fill a core exactly" {
@@ -51,12 +52,12 @@ test "a great many loads with one period can fill a core exactly" {
   var core = Core.new()
   for _ in 1..count { core.add(part) }
   expect core.verdict_on(part, 0) == :fits
-  expect core.verdict_on(load(part.cost + 1, max_ticks, max_ticks), 0) == :overloaded
+  expect core.verdict_on(load(part.cost + 1, max_ticks, max_ticks), 0) is :overloaded(_)
 }
 
 test "an excess that's too small for the fixed-point shares is still an overload" {
   n = max_ticks
-  expect verdict([load(n - 1, n, n), load(1, n - 1, n - 1)], 0) == :overloaded
+  expect verdict([load(n - 1, n, n), load(1, n - 1, n - 1)], 0) is :overloaded(_)
   expect verdict([load(n - 2, n - 1, n - 1), load(1, n, n)], 0) == :fits
 }
 

@@ -24,14 +24,14 @@ data Ranking { loads: List<Load>, prefixes: List<Prefix> }
 data Pace { count: Size, gain: Int, checkpoints: Int }
 
 // The spans up to `cleared` are safe, and have left `budget` of the effort.
-fn Trial.predict_far(self, cleared: Int, horizon: Int, budget: Int, effort: Size) -> Finding? {
+fn Trial.predict_far(self, cleared: Int, horizon: Int, budget: Int, effort: Size) -> Verdict? {
   proved require @has_left(budget, cleared, effort)
   proved require demand.have_horizon(@loads()), cleared < horizon
   proved require horizon == demand.horizon_of(@core.loads, @extra)
-  claim if result is some(:safe) { passes_between(@loads(), cleared + 1, horizon) }
-  claim if result is some(:safe) { demand.effort_needed(@core.loads, @extra) <= effort }
-  claim if result is some(:out_of_effort) { demand.effort_needed(@core.loads, @extra) > effort }
-  claim if result is some(:overload(span)) { overloads(@loads(), span) }
+  claim if result is some(:fits) { passes_between(@loads(), cleared + 1, horizon) }
+  claim if result is some(:fits) { demand.effort_needed(@core.loads, @extra) <= effort }
+  claim if result is some(:undecided) { demand.effort_needed(@core.loads, @extra) > effort }
+  claim if result is some(:overloaded(span)) { names_overload(@loads(), span) }
 
   proof cleared_spans_are_paid_for(self, budget, cleared, effort)
   length = horizon - cleared
@@ -40,13 +40,14 @@ fn Trial.predict_far(self, cleared: Int, horizon: Int, budget: Int, effort: Size
     steps_are_short(@loads(), horizon, cleared, height)
   }
 
-  if length / (height + 1) > effort { return Finding.out_of_effort }
+  if length / (height + 1) > effort { return Verdict.undecided }
 
   // A scan would stop at a near overload long before the longest sweeps had ended.
   ranking = @ranking()
   count = @stretch_count(length)
-  if count == max_stretches and @search(cleared, length / sweep_speed, ranking) is :overload(span) {
-    return Finding.overload(span)
+  if count == max_stretches
+      and @search(cleared, length / sweep_speed, ranking) is :overloaded(span) {
+    return Verdict.overloaded(span)
   }
 
   stretches = cut(cleared, length, count)
@@ -56,16 +57,16 @@ fn Trial.predict_far(self, cleared: Int, horizon: Int, budget: Int, effort: Size
     // The second try looks at every tooth.
     aim = if thrifty { expected + (budget - expected) / 4 * 3 } else { expected }
     if (expected > effort or not thrifty) and @outlasts(stretches, ranking, aim, effort) {
-      return Finding.out_of_effort
+      return Verdict.undecided
     }
 
     if expected > effort and thrifty { continue }
     match @tally_stretches(stretches, ranking, expected, aim, budget) {
       :safe(_) => {
         proof safe_stretches_join(stretches, @loads(), cleared, horizon)
-        return Finding.safe
+        return Verdict.fits
       }
-      :overload(span) => return Finding.overload(span)
+      :overloaded(span) => return Verdict.overloaded(span)
       :too_long => {}
     }
   }
@@ -75,10 +76,10 @@ fn Trial.predict_far(self, cleared: Int, horizon: Int, budget: Int, effort: Size
 
 // Looks for an overload in the spans after `cleared`, up to `end`, without counting checkpoints. It
 // goes in windows that grow, so that it never takes much longer than a scan to find one.
-fn Trial.search(self, cleared: Int, end: Int, ranking: Ranking) -> Finding {
+fn Trial.search(self, cleared: Int, end: Int, ranking: Ranking) -> Verdict {
   proved require cleared >= 0, end < max_time, ranking.is_of(@loads())
-  claim if result is :safe { passes_between(@loads(), cleared + 1, end) }
-  claim if result is :overload(span) { overloads(@loads(), span) }
+  claim if result is :fits { passes_between(@loads(), cleared + 1, end) }
+  claim if result is :overloaded(span) { names_overload(@loads(), span) }
 
   var floor = cleared
   while floor < end {
@@ -89,15 +90,15 @@ fn Trial.search(self, cleared: Int, end: Int, ranking: Ranking) -> Finding {
     stretches = cut(floor, start - floor, @stretch_count(start - floor))
     match @tally_stretches(stretches, ranking, expected: 1, aim: no_limit, budget: no_limit) {
       :safe(_) => {}
-      :overload(span) => return :overload(span)
-      :too_long => return :out_of_effort
+      :overloaded(span) => return :overloaded(span)
+      :too_long => return :undecided
     }
 
     proof safe_stretches_join(stretches, @loads(), floor, start)
     floor = start
   }
 
-  :safe
+  :fits
 }
 
 fn Trial.stretch_count(self, length: Int) -> Int {
@@ -228,7 +229,7 @@ fn Trial.tally_stretches(
     are_safe(stretches, @loads()) and walks_over(stretches, @loads()) <= budget
   }
 
-  claim if result is :overload(span) { overloads(@loads(), span) }
+  claim if result is :overloaded(span) { overloads(@loads(), span) }
 
   tallies = parallel.map(stretches, stretch => {
     allowed = i128(@expected_steps(stretch, @cost / 2)) * aim / expected

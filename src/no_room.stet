@@ -86,7 +86,7 @@ pub fn is_certain_in_more_pieces(
     if spared is some(core) {
       to_win = bounds.longest + Int(bounds.roomiest < core)
       if to_win < rest.load.cost
-          and cores.examine(core, cores.sieve.probe(rest.urgent_load(to_win)), effort) is :safe {
+          and cores.examine(core, cores.sieve.probe(rest.urgent_load(to_win)), effort) is :fits {
         break
       }
     } else if not is_certain_in_more_pieces(edit cores, copy rest, effort, bounds.roomiest) {

@@ -1,6 +1,6 @@
 // Remembers how the long demand tests turned out, since a search asks for many of them again, and a
 // try for most of those that the one before it did.
-import ./demand { Core, Finding, Load, effort_needed, overloads, passes }
+import ./demand { Core, Load, Verdict, effort_needed, names_overload, passes }
 
 // A test of one more load, on a core that has the first `count` of a page's loads.
 data Question { count: Size, extra: Load, effort: Size }
@@ -8,14 +8,14 @@ data Question { count: Size, extra: Load, effort: Size }
 // The tests of one core, as it gained these loads.
 type Page {
   loads: List<Load>,
-  findings: Map<Question, Finding>,
+  verdicts: Map<Question, Verdict>,
   not_overloaded: Set<Question>,
   last_overload: Int? = none,
 }
   claim if @last_overload is some(span) { span >= 0 }
-  claim every asked, finding in @findings {
+  claim every asked, verdict in @verdicts {
     asked.count <= @loads.size
-      and is_right(finding, @loads[..asked.count], asked.extra, asked.effort)
+      and is_right(verdict, @loads[..asked.count], asked.extra, asked.effort)
   }
   claim every asked in @not_overloaded {
     asked.count <= @loads.size
@@ -24,30 +24,30 @@ type Page {
 
 pub type Notebook { pages: Map<Size, Page> }
 
-pub spec fn is_right(finding: Finding, loads: [Load], extra: Load, effort: Size) -> Bool {
-  match finding {
-    :safe => passes(loads + [extra]) and effort_needed(loads, extra) <= effort
-    :overload(span) => overloads(loads + [extra], span)
-    :out_of_effort => effort_needed(loads, extra) > effort
+pub spec fn is_right(verdict: Verdict, loads: [Load], extra: Load, effort: Size) -> Bool {
+  match verdict {
+    :fits => passes(loads + [extra]) and effort_needed(loads, extra) <= effort
+    :overloaded(span) => names_overload(loads + [extra], span)
+    :undecided => effort_needed(loads, extra) > effort
   }
 }
 
 pub spec fn finds_no_overload(loads: [Load], extra: Load, effort: Size) -> Bool {
   every core: Core {
     if core.loads == loads and core.verdict_on(extra, effort) returns verdict {
-      verdict is not :overloaded
+      verdict is not :overloaded(_)
     }
   }
 }
 
 pub fn Notebook.new() -> Notebook { Notebook { pages: Map() } }
 
-pub fn Notebook.finding(self, index: Size, core: Core, extra: Load, effort: Size) -> Finding? {
-  claim if result is some(finding) { is_right(finding, core.loads, extra, effort) }
+pub fn Notebook.verdict(self, index: Size, core: Core, extra: Load, effort: Size) -> Verdict? {
+  claim if result is some(verdict) { is_right(verdict, core.loads, extra, effort) }
 
   page = try @pages.get(index)
-  finding = try page.findings.get(Question { count: core.loads.size, extra, effort })
-  if page.loads.starts_with(core.loads) { finding } else { none }
+  verdict = try page.verdicts.get(Question { count: core.loads.size, extra, effort })
+  if page.loads.starts_with(core.loads) { verdict } else { none }
 }
 
 // The span of the core's last overload that was noted.
@@ -65,17 +65,17 @@ pub fn Notebook.has_no_overload(self, index: Size, core: Core, extra: Load, effo
     and page.loads.starts_with(core.loads)
 }
 
-pub fn Notebook.note_finding(
+pub fn Notebook.note_verdict(
   edit self,
   index: Size,
   core: Core,
   extra: Load,
   effort: Size,
-  finding: Finding,
+  verdict: Verdict,
 ) {
-  proved require is_right(finding, core.loads, extra, effort)
+  proved require is_right(verdict, core.loads, extra, effort)
 
-  @pages.get_or_insert_by(index, () => Page.new()).note_finding(core, extra, effort, finding)
+  @pages.get_or_insert_by(index, () => Page.new()).note_verdict(core, extra, effort, verdict)
 }
 
 pub fn Notebook.note_no_overload(edit self, index: Size, core: Core, extra: Load, effort: Size) {
@@ -84,14 +84,14 @@ pub fn Notebook.note_no_overload(edit self, index: Size, core: Core, extra: Load
   @pages.get_or_insert_by(index, () => Page.new()).note_no_overload(core, extra, effort)
 }
 
-fn Page.new() -> Page { Page { loads: [], findings: Map(), not_overloaded: Set() } }
+fn Page.new() -> Page { Page { loads: [], verdicts: Map(), not_overloaded: Set() } }
 
-fn Page.note_finding(edit self, core: Core, extra: Load, effort: Size, finding: Finding) {
-  proved require is_right(finding, core.loads, extra, effort)
+fn Page.note_verdict(edit self, core: Core, extra: Load, effort: Size, verdict: Verdict) {
+  proved require is_right(verdict, core.loads, extra, effort)
 
   @follow(core.loads)
-  @findings[Question { count: core.loads.size, extra, effort }] = finding
-  if finding is :overload(span) { @last_overload = span }
+  @verdicts[Question { count: core.loads.size, extra, effort }] = verdict
+  if verdict is :overloaded(some(span)) { @last_overload = span }
 }
 
 fn Page.note_no_overload(edit self, core: Core, extra: Load, effort: Size) {
@@ -108,7 +108,7 @@ fn Page.follow(edit self, loads: [Load]) {
   same = @loads.common_prefix(loads).size
   if same == loads.size { return }
   if same < @loads.size {
-    @findings.retain((asked, _) => asked.count <= same)
+    @verdicts.retain((asked, _) => asked.count <= same)
     @not_overloaded.retain(asked => asked.count <= same)
     @loads.truncate(same)
   }

@@ -6,7 +6,7 @@ test "an answer is only recalled for the same loads, extra load and effort" {
   (a, b, other, extra) = (load(1, 9, 10), load(1, 5, 20), load(2, 5, 20), load(1, 4, 8))
   var notes = Notebook.new()
   for core in [core_with([a]), core_with([a, b])] {
-    notes.note_finding(3, core, extra, 100, :safe)
+    notes.note_verdict(3, core, extra, 100, :fits)
     notes.note_no_overload(3, core, extra, 100)
   }
 
@@ -20,7 +20,7 @@ test "an answer is only recalled for the same loads, extra load and effort" {
     (2, [a, b].list(), extra, 100, false),
   )
 
-  expect (notes.finding(index, core_with(loads), asked, effort) is some(:safe)) == is_known
+  expect (notes.verdict(index, core_with(loads), asked, effort) is some(:fits)) == is_known
   expect notes.has_no_overload(index, core_with(loads), asked, effort) == is_known
 }
 
@@ -28,15 +28,15 @@ test "when a core gets other loads, only the tests from before those are kept" {
   (a, b, other, extra) = (load(1, 9, 10), load(1, 5, 20), load(2, 5, 20), load(1, 4, 8))
   var notes = Notebook.new()
   for core in [core_with([a]), core_with([a, b])] {
-    notes.note_finding(0, core, extra, 100, :safe)
+    notes.note_verdict(0, core, extra, 100, :fits)
     notes.note_no_overload(0, core, extra, 100)
   }
 
-  notes.note_finding(0, core_with([a, other]), b, 100, :safe)
-  expect notes.finding(0, core_with([a]), extra, 100) == Finding.safe
+  notes.note_verdict(0, core_with([a, other]), b, 100, :fits)
+  expect notes.verdict(0, core_with([a]), extra, 100) == Verdict.fits
   expect notes.has_no_overload(0, core_with([a]), extra, 100)
   for core in [core_with([a, b]), core_with([a, other])] {
-    expect notes.finding(0, core, extra, 100) is none
+    expect notes.verdict(0, core, extra, 100) is none
     expect not notes.has_no_overload(0, core, extra, 100)
   }
 }

@@ -2,7 +2,7 @@
 // it. It ranks the cores by upper bounds, which are cheap, and only those that could win get a
 // demand test.
 import ./bins { Bins }
-import ./demand { Core, Load, max_windows, whole_core }
+import ./demand { Core, Load, Verdict, max_windows, whole_core }
 import ./pieces { Rest }
 import ./sieve { Pinch, Probe }
 
@@ -22,9 +22,8 @@ pub spec fn Offer.is_sound(self, cores: [Core], rest: Rest) -> Bool {
     }))
 }
 
-// What the demand test says about a first piece. One that `fits_easily` has every shorter one fit
-// too.
-type Outcome = fits_easily | fits | at_most(Int) | undecided
+// The verdict on a first piece, and whether its scan shows that every shorter one's would accept.
+data Scanned { verdict: Verdict, covers_shorter: Bool = false }
 
 // Returns the offer that a binary search of every core would rank first. It's none if there's no
 // offer, or if a few tests leave that in doubt.
@@ -43,10 +42,16 @@ pub fn longest(edit cores: Bins, rest: Rest, effort: Size) -> Offer? {
       if rest.is_on(hope.core) { continue }
       if tests_left == 0 { return none }
       tests_left -= 1
-      match examine(edit cores, rest, hope, effort) {
-        :fits_easily => return hope
-        :fits => return if all_shorter_fit(edit cores, rest, hope, effort) { hope } else { none }
-        :at_most(handoff) => hopes.push(Offer { ..hope, handoff }, is_better)
+      Scanned { verdict, covers_shorter } = scan_offer(edit cores, rest, hope, effort)
+      match verdict {
+        :fits => {
+          is_longest = covers_shorter or all_shorter_fit(edit cores, rest, hope, effort)
+          return if is_longest { hope } else { none }
+        }
+        :overloaded(span) => {
+          overload = span else panic("a scan says where an overload is")
+          hopes.push(lowered(edit cores, rest, hope, overload), is_better)
+        }
         :undecided => {
           long_tests += 1
           if long_tests > max_long_tests { return none }
@@ -102,8 +107,9 @@ fn all_shorter_fit(edit cores: Bins, rest: Rest, offer: Offer, effort: Size) -> 
   claim cores.cores == old cores.cores
 
   for handoff in reverse max(offer.handoff - max_long_tests, rest.shortest_piece())..offer.handoff {
-    outcome = examine(edit cores, rest, Offer { ..offer, handoff }, effort)
-    if outcome is not :fits { return outcome is :fits_easily }
+    scanned = scan_offer(edit cores, rest, Offer { ..offer, handoff }, effort)
+    if scanned.verdict is not :fits { return false }
+    if scanned.covers_shorter { return true }
   }
 
   false
@@ -111,31 +117,40 @@ fn all_shorter_fit(edit cores: Bins, rest: Rest, offer: Offer, effort: Size) -> 
 
 // A shorter piece can only have more work due at a checkpoint that falls within one of this piece's
 // turns, and it then catches up at its next. So counting those twice bounds all of their tests.
-fn examine(edit cores: Bins, rest: Rest, offer: Offer, effort: Size) -> Outcome {
+fn scan_offer(edit cores: Bins, rest: Rest, offer: Offer, effort: Size) -> Scanned {
   claim cores.cores == old cores.cores
-  claim if result is :fits_easily | :fits {
+  claim if result.verdict is :overloaded(some(span)) { span >= 0 }
+  claim if result.verdict is :fits {
     bins.can_take(cores.cores, offer.core, rest.urgent_load(offer.handoff))
   }
 
   piece = rest.urgent_load(offer.handoff)
-  horizon = cores.cores[offer.core].horizon(piece) else return :undecided
-  if cores.is_known_to_run_out(offer.core, piece, horizon, effort) { return :undecided }
+  horizon = cores.cores[offer.core].horizon(piece) else return Scanned { verdict: :undecided }
+  if cores.is_known_to_run_out(offer.core, piece, horizon, effort) {
+    return Scanned { verdict: :undecided }
+  }
+
   core = cores.cores[offer.core]
   var shorter_effort = 2 * max_windows
-  finding = demand.scan(core.loads, piece, horizon, effort, span => {
+  verdict = demand.scan(core.loads, piece, horizon, effort, span => {
     shorter_effort += 1 + Int(span % piece.period < piece.cost)
   })
 
-  match finding {
-    // On an all but empty core, rounding could give a shorter piece a more distant horizon.
-    :safe if shorter_effort <= effort and core.share >= piece.period => :fits_easily
-    :safe => :fits
-    :out_of_effort => :undecided
-    :overload(span) => {
-      worst = cores.learn(offer.core, piece, span)
-      :at_most(shortened(piece, cores.cores[offer.core], worst))
-    }
+  // On an all but empty core, rounding could give a shorter piece a more distant horizon.
+  Scanned {
+    verdict,
+    covers_shorter: verdict is :fits and shorter_effort <= effort and core.share >= piece.period,
   }
+}
+
+// Returns the core's next hope, given a span that this one's first piece overloads.
+fn lowered(edit cores: Bins, rest: Rest, hope: Offer, span: Int) -> Offer {
+  proved require span >= 0
+  claim cores.cores == old cores.cores
+
+  piece = rest.urgent_load(hope.handoff)
+  worst = cores.learn(hope.core, piece, span)
+  Offer { ..hope, handoff: shortened(piece, cores.cores[hope.core], worst) }
 }
 
 // Bounds a first piece, given a longer one that overloads a span. It has to fit as many jobs by the

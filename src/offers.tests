@@ -81,8 +81,10 @@ test "an overload never rules out a shorter piece that fits" {
         var cores = samples.one_core([load(cost, own_period - (own_period - cost) / 3, own_period)])
         best = efforts_needed(cores.cores[0], period).size
         for handoff in best + 1..period {
-          :at_most(bound) = examine(edit cores, long_task(period), Offer { core: 0, handoff }, 1000)
-            else panic("it's too long")
+          (rest, hope) = (long_task(period), Offer { core: 0, handoff })
+          :overloaded(some(span)) =
+            scan_offer(edit cores, rest, hope, 1000).verdict else panic("it's too long")
+          bound = lowered(edit cores, rest, hope, span).handoff
           expect best <= bound < handoff
           exact += Int(bound == best)
         }

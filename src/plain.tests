@@ -23,8 +23,8 @@ pub fn passes(loads: [Load]) -> Bool {
 // How many checkpoints the plain test needs to show that the load fits, or none if it doesn't.
 pub fn checkpoints_needed(core: Core, extra: Load) -> Int? {
   var needed = 0
-  finding = demand.scan(core.loads, extra, try core.horizon(extra), 1_000_000, _ => { needed += 1 })
-  if finding is :safe { needed } else { none }
+  verdict = demand.scan(core.loads, extra, try core.horizon(extra), 1_000_000, _ => { needed += 1 })
+  if verdict is :fits { needed } else { none }
 }
 
 // Tries every handoff on every pair of cores, and returns the latest that works.
@@ -52,9 +52,11 @@ pub fn has_open_split(cores: [Core], task: Task, allowed: Size) -> Bool {
   for handoff in 1..task.load.cost {
     remainder = rest.remainder_load(handoff)
     for from, sender in cores {
-      if sender.verdict_on(rest.urgent_load(handoff), allowed) is :overloaded { continue }
+      if sender.verdict_on(rest.urgent_load(handoff), allowed) is :overloaded(_) { continue }
       for to, receiver in cores {
-        if to != from and receiver.verdict_on(remainder, allowed) is not :overloaded { return true }
+        if to != from and receiver.verdict_on(remainder, allowed) is not :overloaded(_) {
+          return true
+        }
       }
     }
   }
