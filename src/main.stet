@@ -6,6 +6,7 @@ import io
 import system
 import ./assignment
 import ./chart
+import ./endings
 import ./layout { Layout }
 import ./output
 import ./pieces { Piece, PieceLimit }
@@ -41,12 +42,10 @@ data Failure { exit: Exit, message: Text }
 fn read_in_parts<E>(file: cli.FileOrDash?, add: fn([u8]) fails E) {
   var reader = io.reader_or_stdin(file?.path()), waiting = 0
   while reader.fill(waiting + 1) > waiting {
-    // Of the bytes that were waiting, only the last can be part of a line's ending.
-    searched = max(waiting - 1, 0)
-    size = workload.whole_lines_size(reader.buffered()[searched..])
+    size = endings.whole_lines_size(reader.buffered(), waiting)
     if size > 0 {
-      add(reader.buffered()[..searched + size])
-      reader.skip(searched + size)
+      add(reader.buffered()[..size])
+      reader.skip(size)
     }
 
     waiting = reader.buffered().size

@@ -1,4 +1,4 @@
-// A quick way to read the line that most files consist of. Any other is left to `read_line`.
+// A quick way to read the line that most files consist of. Any other is left to `read_any_line`.
 part of workload
 
 // Reads `task NAME cost N period N`, with a deadline or without, and returns where the next line

@@ -1,11 +1,12 @@
 // Reads the file that says how many cores there are and what the tasks need.
 import ./demand { Load, Ticks, max_ticks }
+import ./endings { after_ending, line_at, whole_lines_size }
 import ./names { Name, Names, UniqueNames }
 import ./pins { Pin, Pins, max_pin }
 
 part usual_line
 
-const line_breaks = ascii_set("\r\n")
+const byte_order_mark = "\u{feff}"
 
 pub type Overhead = Int where 0 <= it <= max_ticks
 pub type CoreCount = Int where it >= 1
@@ -49,56 +50,46 @@ pub fn Draft.add(edit self, lines: [u8]) {
 }
 
 fn Draft.add_text(edit self, lines: Str) {
-  mark = if @line_count == 0 { "\u{feff}" } else { "" }
-  text = lines.trim_prefix(mark).trim_prefix(mark)
+  text = if @line_count == 0 { without_marks(lines) } else { lines }
 
-  // That's quicker than asking of each comment.
-  has_breaks = text.has('#') and has_other_break(text)
+  // Asking this of all the lines at once is quicker than asking it of each comment.
+  may_hide_lines = text.has('#') and has_other_break(text)
   var at: Size = 0
   while at < text.size {
     @line_count += 1
     at = @read_usual_line(text.bytes, at) else {
-      (line, _) = text[at..].cut_in(line_breaks)
-      (content, comment) = line.cut('#')
-      if has_breaks and has_other_break(comment else "") {
-        message = "the comment has a line break other than a line feed or a carriage return"
-        fail ParseError { line_number: @line_count, message }
-      }
-
-      if not content.is_empty() {
-        @read_line(content.words().list()) catch mistake {
-          fail ParseError { line_number: @line_count, message: mistake.message }
-        }
-
-        @check_pins()
-      }
-
-      after_ending(text.bytes, at + line.size) else text.size
+      (line, next) = line_at(text, at)
+      @read_any_line(line, may_hide_lines)
+      next
     }
   }
 }
 
-// These don't end a line here, but an editor may show what follows one as a line of its own.
+// A file may begin with a byte order mark. It may also have two, as when a tool adds one to a file
+// that had one already. Such files have always been accepted, and still have to be.
+fn without_marks(start: Str) -> Str {
+  start.trim_prefix(byte_order_mark).trim_prefix(byte_order_mark)
+}
+
+// Nothing is read from a line whose comment is refused.
+inline fn Draft.read_any_line(edit self, line: Str, may_hide_lines: Bool) {
+  (content, comment) = line.cut('#')
+  if may_hide_lines and has_other_break(comment else "") {
+    message = "the comment has a line break other than a line feed or a carriage return"
+    fail ParseError { line_number: @line_count, message }
+  }
+
+  if content.is_empty() { return }
+  @read_words(content.words().list()) catch mistake {
+    fail ParseError { line_number: @line_count, message: mistake.message }
+  }
+
+  @check_pins()
+}
+
+// These line breaks aren't endings, but an editor may show what follows one as a line of its own.
 fn has_other_break(text: Str) -> Bool {
   ["\u{b}", "\u{c}", "\u{85}", "\u{2028}", "\u{2029}"].any(other => text.contains(other))
-}
-
-// A line ends at LF, at CR LF, or at CR alone. If one ends here, this returns where the next
-// starts.
-inline fn after_ending(bytes: [u8], at: Size) -> Size? {
-  match try bytes.get(at) {
-    '\n' => at + 1
-    '\r' => if bytes.get(at + 1) == '\n' { at + 2 } else { at + 1 }
-    else => none
-  }
-}
-
-// How much of the input so far is whole lines. A CR at its very end may be half of a CR LF, so that
-// line has to wait for more.
-pub fn whole_lines_size(bytes: [u8]) -> Size {
-  settled = bytes.strip_suffix("\r") else bytes
-  after_feed = (settled.find_last('\n') else -1) + 1
-  after_feed + (settled[after_feed..].find_last('\r') else -1) + 1
 }
 
 fn Draft.check_pins(edit self) {
@@ -119,7 +110,7 @@ pub fn Draft.finish(take self) -> Workload {
   Workload { cores, tasks: take @tasks, pins: take @pins, names: (take @names).finish() }
 }
 
-fn Draft.read_line(edit self, words: [Str]) {
+fn Draft.read_words(edit self, words: [Str]) {
   match words {
     [] => {}
     ["cores", count] => {

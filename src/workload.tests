@@ -13,7 +13,7 @@ fn plain_parse(text: Str) -> Workload {
   with_line_feeds = text.replace("\r\n", "\n").replace("\r", "\n")
   for index, line in with_line_feeds.trim_prefix("\u{feff}").lines() {
     draft.line_count = index + 1
-    draft.read_line(line.cut('#').0.words().list()) catch mistake {
+    draft.read_words(line.cut('#').0.words().list()) catch mistake {
       fail ParseError { line_number: index + 1, message: mistake.message }
     }
 
