@@ -1,11 +1,14 @@
-// These tests run the real main on a simulated machine.
-import random
-import server/scenarios { CommandResult, HostProcess, run_command, start_command, write_file }
+// These tests run the real main on a simulated machine. Those of reading the input are in
+// input.tests.
+import server/scenarios { CommandResult, run_command, start_command }
 
 const roomy = "cores 3\ntask imu cost 1 period 4 deadline 2\ntask lidar cost 7 period 10\ntask gps cost 2 period 5"
 
 const crowded =
   "cores 2\nmigration 1\ntask a cost 7 period 10\ntask b cost 6 period 10\ntask c cost 6 period 10"
+
+const three_quarters = "cores 3\nmigration 1\ntask a cost 15 period 20\ntask b cost 15 period 20\n"
+  + "task c cost 15 period 20\ntask d cost 12 period 20\n"
 
 fn with_tool(scene: fn()) {
   scenarios.run(main, autostart: false, files: [("roomy", roomy), ("crowded", crowded)], scene)
@@ -22,6 +25,12 @@ fn no_room(name: Str, summary: Str) -> CommandResult {
 fn too_much(summary: Str) -> CommandResult {
   refusal(1, "no plan found: the tasks need more time than the cores have ({summary})")
 }
+
+fn gave_up(name: Str) -> CommandResult {
+  refusal(3, "gave up: a demand test for {name} was undecided, and a larger --effort may settle it")
+}
+
+// Printing a plan
 
 test "it prints the assignment, for a file or for standard input" with scenarios {
   stdout = """
@@ -74,6 +83,40 @@ test "it says where a split task is handed over, and draws the timeline" with sc
   with_tool(() => { expect run_command("crowded") == CommandResult { stdout } })
 }
 
+test "a chart with longer steps marks those that have only some work" with scenarios {
+  input = "cores 2\nmigration 7\ntask a cost 49 period 70\ntask b cost 42 period 70\n"
+    + "task c cost 42 period 70\n"
+  stdout = """
+    3 tasks with a load of 190.0% on 2 cores, 1 split.
+
+    core  task           offset  cost  deadline  period    load
+       0  a                   0    49        70      70   70.0%
+       0  c (remainder)      28    21        42      70   30.0%
+       0  (in all)                                       100.0%
+       1  b                   0    42        70      70   60.0%
+       1  c (first)           0    28        28      70   40.0%
+       1  (in all)                                       100.0%
+
+    c runs for 28 on core 1, then moves to core 0 for 7 of migration and 14 more of work.
+
+    Timeline from 0 to 70, in steps of 2 (# work, + some work, m some migration)
+
+    core  task           0    10   20   30   40   50   60
+       0  a              ########################+..........
+       0  c (remainder)  ........................mmmm#######
+       1  b              ..............#####################
+       1  c (first)      ##############.....................
+
+    core  work  migration  idle
+       0    63          7     0
+       1    70          0     0
+
+    """
+  with_tool(() => {
+    expect run_command("", input: input) == CommandResult { stdout }
+  })
+}
+
 test "--runs adds every run, in order of time" with scenarios {
   runs = """
 
@@ -93,8 +136,131 @@ test "--runs adds every run, in order of time" with scenarios {
   })
 }
 
-const three_quarters = "cores 3\nmigration 1\ntask a cost 15 period 20\ntask b cost 15 period 20\n"
-  + "task c cost 15 period 20\ntask d cost 12 period 20\n"
+test "names are padded to their width in a terminal" with scenarios {
+  input = "cores 1\ntask 雷達雷達雷 cost 6 period 10\ntask caméra cost 3 period 10\n"
+  stdout = """
+    2 tasks with a load of 90.0% on 1 core, 0 split.
+
+    core  task        offset  cost  deadline  period   load
+       0  雷達雷達雷       0     6        10      10  60.0%
+       0  caméra           0     3        10      10  30.0%
+       0  (in all)                                    90.0%
+
+    """
+  with_tool(() => {
+    expect run_command("--until 0", input: input) == CommandResult { stdout }
+  })
+}
+
+test "a file may have no tasks" with scenarios {
+  stdout = "0 tasks with a load of 0.0% on 2 cores, 0 split.\n\n2 cores are not needed.\n"
+  with_tool(() => {
+    expect run_command("", input: "cores 2") == CommandResult { stdout }
+  })
+}
+
+test "a reader that goes away ends the tool with 141" with scenarios {
+  with_tool(() => {
+    process = start_command("roomy")
+    process.close_output()
+    expect process.wait_for_exit(1m) == 141
+  })
+}
+
+// Choosing a plan
+
+test "a crowded core takes a task that just fits, and not one that's due a tick sooner"
+    with scenarios {
+  var input = "cores 2\n"
+  for index in 0..14 {
+    input.add("task s{index} cost 5 period {100 + index % 2 * 10} deadline 70\n")
+  }
+
+  input.add("task late cost 1 period 200 deadline 70\ntask just cost 1 period 200 deadline 71\n")
+  stdout = """
+    16 tasks with a load of 67.8% on 2 cores, 0 split.
+
+    core  task      offset  cost  deadline  period   load
+       0  s0             0     5        70     100   5.0%
+       0  s1             0     5        70     110   4.5%
+       0  s2             0     5        70     100   5.0%
+       0  s3             0     5        70     110   4.5%
+       0  s4             0     5        70     100   5.0%
+       0  s5             0     5        70     110   4.5%
+       0  s6             0     5        70     100   5.0%
+       0  s7             0     5        70     110   4.5%
+       0  s8             0     5        70     100   5.0%
+       0  s9             0     5        70     110   4.5%
+       0  s10            0     5        70     100   5.0%
+       0  s11            0     5        70     110   4.5%
+       0  s12            0     5        70     100   5.0%
+       0  s13            0     5        70     110   4.5%
+       0  just           0     1        71     200   0.5%
+       0  (in all)                                  67.3%
+       1  late           0     1        70     200   0.5%
+       1  (in all)                                   0.5%
+
+    """
+  with_tool(() => {
+    expect run_command("--until 0", input: input) == CommandResult { stdout }
+  })
+}
+
+test "a core whose test is undecided is passed over for the next" with scenarios {
+  input = "cores 2\ntask a cost 5 period 10 deadline 9\ntask b cost 6 period 12\n"
+  stdout = """
+    2 tasks with a load of 100.0% on 2 cores, 0 split.
+
+    core  task      offset  cost  deadline  period   load
+       0  a              0     5         9      10  50.0%
+       0  (in all)                                  50.0%
+       1  b              0     6        12      12  50.0%
+       1  (in all)                                  50.0%
+
+    """
+  with_tool(() => {
+    expect run_command("--effort 1 --until 0", input: input) == CommandResult { stdout }
+  })
+}
+
+test "the second order is tried without the option" with scenarios {
+  input = "cores 3\nmigration 1\ntask a cost 6 period 10\ntask b cost 11 period 20\n"
+    + "task c cost 22 period 40\ntask d cost 6 period 10\n"
+  stdout = """
+    4 tasks with a load of 230.0% on 3 cores, 1 split.
+
+    core  task           offset  cost  deadline  period   load
+       0  c                   0    22        40      40  55.0%
+       0  d (first)           0     4         4      10  40.0%
+       0  (in all)                                       95.0%
+       1  b                   0    11        20      20  55.0%
+       1  d (remainder)       4     3         6      10  30.0%
+       1  (in all)                                       85.0%
+       2  a                   0     6        10      10  60.0%
+       2  (in all)                                       60.0%
+
+    d runs for 4 on core 0, then moves to core 1 for 1 of migration and 2 more of work.
+
+    """
+  with_tool(() => {
+    expect run_command("--until 0", input: input) == CommandResult { stdout }
+    expect run_command("--pieces 16 --until 0", input: input) == CommandResult { stdout }
+  })
+}
+
+test "the second order's plan with two pieces comes before the first's with three" with scenarios {
+  input = "cores 3\ntask a cost 27 period 30 migration 1\ntask b cost 31 period 60\n"
+    + "task c cost 15 period 40 migration 1\ntask d cost 7 period 10\ntask e cost 8 period 20\n"
+  with_tool(() => {
+    answer = run_command("--pieces 3", input: input)
+    expect answer.stdout.contains(
+      "\nd runs for 6 on core 2, then moves to core 0 for 0 of migration and 1 more of work.\n"
+    )
+    expect answer == run_command("", input: input)
+  })
+}
+
+// More pieces
 
 test "--pieces lets a task cross three cores, and each piece has its rows and runs" with scenarios {
   stdout = """
@@ -207,69 +373,6 @@ test "the deadline has to leave time for every move" with scenarios {
   })
 }
 
-test "the second order is tried without the option" with scenarios {
-  input = "cores 3\nmigration 1\ntask a cost 6 period 10\ntask b cost 11 period 20\n"
-    + "task c cost 22 period 40\ntask d cost 6 period 10\n"
-  stdout = """
-    4 tasks with a load of 230.0% on 3 cores, 1 split.
-
-    core  task           offset  cost  deadline  period   load
-       0  c                   0    22        40      40  55.0%
-       0  d (first)           0     4         4      10  40.0%
-       0  (in all)                                       95.0%
-       1  b                   0    11        20      20  55.0%
-       1  d (remainder)       4     3         6      10  30.0%
-       1  (in all)                                       85.0%
-       2  a                   0     6        10      10  60.0%
-       2  (in all)                                       60.0%
-
-    d runs for 4 on core 0, then moves to core 1 for 1 of migration and 2 more of work.
-
-    """
-  with_tool(() => {
-    expect run_command("--until 0", input: input) == CommandResult { stdout }
-    expect run_command("--pieces 16 --until 0", input: input) == CommandResult { stdout }
-  })
-}
-
-test "the second order's plan with two pieces comes before the first's with three" with scenarios {
-  input = "cores 3\ntask a cost 27 period 30 migration 1\ntask b cost 31 period 60\n"
-    + "task c cost 15 period 40 migration 1\ntask d cost 7 period 10\ntask e cost 8 period 20\n"
-  with_tool(() => {
-    answer = run_command("--pieces 3", input: input)
-    expect answer.stdout.contains(
-      "\nd runs for 6 on core 2, then moves to core 0 for 0 of migration and 1 more of work.\n"
-    )
-    expect answer == run_command("", input: input)
-  })
-}
-
-test "no room names the task at which the first order stopped with the highest limit"
-    with scenarios {
-  input = "cores 3\ntask a cost 7 period 20\ntask b cost 16 period 20\n"
-    + "task c cost 66 period 120 deadline 77 migration 2\ntask d cost 4 period 10\ntask e cost 54 period 60\n"
-  summary = "5 tasks with a load of 300.0% on 3 cores"
-  with_tool(() => {
-    expect run_command("", input: input) == no_room("d", summary)
-    expect run_command("--pieces 4", input: input) == no_room("a", summary)
-  })
-}
-
-test "a try that gives up doesn't stop the later ones, and is reported if none finds a plan"
-    with scenarios {
-  first_gives_up =
-    "cores 2\ntask a cost 16 period 20\ntask b cost 7 period 10\ntask c cost 16 period 40\n"
-  second_gives_up = "cores 1\ntask a cost 9 period 12\ntask b cost 5 period 20 deadline 7\n"
-  with_tool(() => {
-    expect run_command("--effort 4", input: first_gives_up).stdout
-      .contains("\nb runs for 6 on core 0")
-    expect run_command("--effort 1 --pieces {each(2, 16)}", input: second_gives_up) == refusal(
-      3,
-      "gave up: a demand test for a was undecided, and a larger --effort may settle it",
-    )
-  })
-}
-
 test "--pieces is from 2 to 16" with scenarios {
   limit = each("1", "17", "0", "-2", "2.5", "many", "")
   with_tool(() => {
@@ -277,6 +380,8 @@ test "--pieces is from 2 to 16" with scenarios {
     expect answer.exit_code == 2 and answer.stdout == "" and answer.stderr.contains("--pieces")
   })
 }
+
+// Pins
 
 test "a pinned task stays whole, and another is split in its place" with scenarios {
   input = "cores 3\nmigration 1\ntask returns cost 14 period 20\ntask ground cost 26 period 40\n"
@@ -452,14 +557,6 @@ test "pinned tasks aren't moved to make room for another" with scenarios {
   })
 }
 
-test "a pin to a core that isn't there exits with 2" with scenarios {
-  input = "task a cost 1 period 10 core 1\ntask b cost 1 period 10 core 2\ncores 2\n"
-  with_tool(() => {
-    expect run_command("", input: input)
-      == refusal(2, "line 2: there's no core 2, since the cores are numbered from 0 to 1")
-  })
-}
-
 test "there's no plan unless a core's pinned tasks are shown to fit together" with scenarios {
   clash = "task a cost 6 period 10 core 0\ntask b cost 7 period 10 core 0\n"
   tight = "cores 2\ntask a cost 5 period 10 deadline 9 core 1\ntask b cost 6 period 12 core 1\n"
@@ -472,10 +569,7 @@ test "there's no plan unless a core's pinned tasks are shown to fit together" wi
     expect run_command("", input: clash + "cores 1")
       == too_much("2 tasks with a load of 130.0% on 1 core")
     expect run_command("", input: tight).exit_code == 0
-    expect run_command("--effort 1", input: tight) == refusal(
-      3,
-      "gave up: a demand test for b was undecided, and a larger --effort may settle it",
-    )
+    expect run_command("--effort 1", input: tight) == gave_up("b")
   })
 }
 
@@ -491,304 +585,7 @@ test "pinned tasks can clash over their deadlines alone" with scenarios {
   })
 }
 
-test "an unknown field is told all of the known ones" with scenarios {
-  with_tool(() => {
-    expect run_command("", input: "cores 2\ntask a cost 6 period 10 cpu 1\n")
-      == refusal(2, "line 2: expected cost, period, deadline, migration or core, not cpu")
-  })
-}
-
-test "a file may have no tasks" with scenarios {
-  stdout = "0 tasks with a load of 0.0% on 2 cores, 0 split.\n\n2 cores are not needed.\n"
-  with_tool(() => {
-    expect run_command("", input: "cores 2") == CommandResult { stdout }
-  })
-}
-
-test "bad input exits with 2" with scenarios {
-  with_tool(() => {
-    write_file("binary", [u8(0xff)])
-    expect run_command("binary") == refusal(2, "line 1: the input isn't UTF-8")
-    expect run_command("x") == refusal(2, "\"x\": no such file or folder")
-    expect run_command("", input: "\ntask a") == refusal(2, "line 2: the task needs a cost")
-    expect run_command("", input: "") == refusal(2, "a line such as `cores 2` is needed")
-    expect run_command("", input: "task a cost 1 period 10 core 3\n")
-      == refusal(2, "a line such as `cores 2` is needed")
-    expect run_command("", input: "cores 1\ntask a cost 1 period 10 deadline 11\n")
-      == refusal(2, "line 2: a deadline of 11 is later than the period of 10")
-    expect run_command("roomy --effort -1").exit_code == 2
-    expect run_command("roomy --until 1000000000000000001").exit_code == 2
-  })
-}
-
-test "a byte that isn't UTF-8 is a mistake of its own line, even in a comment" with scenarios {
-  latin_1 = concat(["# times in ", [u8(0xb5)], "s\ntask a cost 6 period 10\n"])
-  with_tool(() => {
-    expect run_command("", input: concat(["cores 1\n", latin_1]))
-      == refusal(2, "line 2: the input isn't UTF-8")
-    expect run_command("", input: concat(["cores x\n", latin_1]))
-      == refusal(2, "line 1: cores has to be a whole number from 1 to {Int.max_value()}, not x")
-  })
-}
-
-test "a bad line is reported as soon as it's typed" with scenarios {
-  with_tool(() => {
-    process = start_command("")
-    process.type_text("oops\n")
-    expect process.wait_for_exit(1m) == 2
-    expect process.stderr().starts_with("coresplit: line 1: expected `cores N`")
-  })
-}
-
-test "a file is read in parts, whatever the length of its lines" with scenarios {
-  padding = "# é\n".repeat(5000) + "#" + "é".repeat(50_000) + "\n"
-  with_tool(() => {
-    expect run_command("", input: padding + roomy) == run_command("roomy")
-    expect run_command("", input: padding + "task a")
-      == refusal(2, "line 5002: the task needs a cost")
-    write_file("binary", concat(["task a\n", padding, [u8(0xff)]]))
-    expect run_command("binary") == refusal(2, "line 1: the task needs a cost")
-    write_file("binary", concat([padding, [u8(0xff)]]))
-    expect run_command("binary") == refusal(2, "line 5002: the input isn't UTF-8")
-  })
-}
-
-test "a carriage return ends a comment, so the task after it is planned" with scenarios {
-  stdout = """
-    2 tasks with a load of 90.0% on 1 core, 0 split.
-
-    core  task      offset  cost  deadline  period   load
-       0  a              0     6        10      10  60.0%
-       0  b              0     3        10      10  30.0%
-       0  (in all)                                  90.0%
-
-    """
-  only = "cores 1 # one\rtask a cost 6 period 10\rtask b cost 3 period 10\r"
-  stray =
-    "cores 1\ntask a cost 6 period 20 deadline 6 # lidar\rtask b cost 6 period 20 deadline 6\n"
-  with_tool(() => {
-    expect run_command("--until 0", input: only) == CommandResult { stdout }
-    expect run_command("--until 0", input: stray)
-      == no_room("b", "2 tasks with a load of 60.0% on 1 core")
-  })
-}
-
-test "a carriage return counts as a line's end, and isn't a space" with scenarios {
-  with_tool(() => {
-    write_file("mixed", "cores 2\r\n# note\r\rtask a cost 6 period 10\n\rtask a cost 1 period 10\r")
-    expect run_command("mixed") == refusal(2, "line 6: there's already a task named a")
-    expect run_command("--until 0", input: "cores 1\ntask a cost 6\rperiod 10\n")
-      == refusal(2, "line 2: the task needs a period")
-  })
-}
-
-const hidden_break = "the comment has a line break other than a line feed or a carriage return"
-
-test "a comment with another kind of line break in it is refused" with scenarios {
-  (input, line) = each(
-    ("cores 1\ntask a cost 6 period 10\n# note\u{2028}task b cost 6 period 10\n", 3),
-    ("cores 2\r\ntask a cost 6 period 10 # lidar\u{85}task b cost 6 period 10\r\n", 2),
-    ("cores 1\rtask a cost 6 period 10\r\r# the end\u{2029}", 4),
-    ("cores 2\n# page one\u{c}task a cost 6 period 10\ntask b cost x period 10\n", 2),
-  )
-
-  with_tool(() => {
-    write_file("pasted", input)
-    expect run_command("pasted") == refusal(2, "line {line}: {hidden_break}")
-    expect run_command("--until 0", input: input) == refusal(2, "line {line}: {hidden_break}")
-  })
-}
-
-test "an earlier pin to a core that isn't there is reported before such a comment" with scenarios {
-  input = "cores 2\ntask a cost 6 period 10 core 2\n# note\u{b}task b cost 6 period 10\n"
-  with_tool(() => {
-    expect run_command("", input: input)
-      == refusal(2, "line 2: there's no core 2, since the cores are numbered from 0 to 1")
-  })
-}
-
-test "a comment may have any other character, and a form feed outside one is a space"
-    with scenarios {
-  input = "cores 1\n# times in µs…\tÅ \u{2027} ą\n\u{c}\ntask a cost 6 period 10 # café\n"
-    + "task b cost 3 period 10\n"
-  stdout = """
-    2 tasks with a load of 90.0% on 1 core, 0 split.
-
-    core  task      offset  cost  deadline  period   load
-       0  a              0     6        10      10  60.0%
-       0  b              0     3        10      10  30.0%
-       0  (in all)                                  90.0%
-
-    """
-  with_tool(() => {
-    expect run_command("--until 0", input: input) == CommandResult { stdout }
-  })
-}
-
-// Ends each line with one of the endings.
-fn with_endings(lines: [Text], endings: [Str], edit rng: random.Rng) -> Text {
-  var text = ""
-  for line in lines {
-    ending = endings[rng.below(endings.size)]
-    text.add(line)
-
-    // A line feed here would be part of the ending before it.
-    text.add(if ending == "\n" and text.ends_with("\r") { "\r" } else { ending })
-  }
-
-  text
-}
-
-test "every task and every line is counted, whichever endings a file has" (seed: u64)
-    with scenarios {
-  var rng = random.new(seed), lines: List<Text> = ["cores 1"], count = 0
-  for _ in 0..rng.below([10, 600][rng.below(2)]) {
-    var line = ""
-    if rng.chance(0.6) {
-      line = "task t{count} " + ["cost 1 period 1000", "period 1000\tcost 1"][rng.below(2)]
-      count += 1
-    }
-
-    lines.push(line + ["", "", " ", "#", " # task é cost 1 period 1"][rng.below(5)])
-  }
-
-  endings = ["\r", "\n", "\r\n"][..rng.between(1, 3)]
-  text = with_endings(lines, endings, edit rng)
-  with_tool(() => {
-    answer = run_command("--until 0", input: text)
-    expect answer.stdout.starts_with("{count.with_noun("task", "tasks")} with")
-    expect answer == run_command("--until 0", input: lines.join("\n"))
-    expect run_command("", input: text + "cores 1")
-      == refusal(2, "line {lines.size + 1}: cores is given twice")
-  })
-}
-
-// A line that's wrong in any file, and what's said of it.
-fn bad_line(edit rng: random.Rng) -> (List<u8>, Text) {
-  not_utf8: List<List<u8>> = [
-    [0xb5],
-    [0xc3],
-    [0xe2, 0x80],
-    [0xc0, 0x8a],
-    [0xed, 0xa0, 0x80],
-    [0xf4, 0x90, 0x80, 0x80],
-  ]
-  (before, after) = [
-    ("", ""),
-    ("# é ", "s"),
-    ("task x", " cost 1 period 9"),
-    ("task x cost 1 period 9", ""),
-    ("cores 2 #", ""),
-    ("oops #\u{2028}", ""),
-  ][rng.below(6)]
-
-  match rng.below(4) {
-    0 => (concat(["task x"]), "the task needs a cost")
-    1 => (concat(["cores 2 # a\u{2028}b"]), hidden_break)
-    else => (concat([before, not_utf8[rng.below(not_utf8.size)], after]), "the input isn't UTF-8")
-  }
-}
-
-// The first `settled` bytes of the input are enough to tell what the refusal is.
-data BadFile { input: List<u8>, refusal: CommandResult, settled: Size }
-
-// Draws a file a line at a time, and works out its refusal from what each line was drawn to be.
-fn bad_file(edit rng: random.Rng) -> BadFile {
-  var input = concat([["", "\u{feff}"][rng.below(2)]]), first: (Text, Size)? = none
-  var has_cores = false, bad_pin: Int? = none
-  count = rng.between(1, 9)
-  for number in 1..=count {
-    var mistake: Text? = none
-    match if number == count { 0 } else { rng.below(7) } {
-      0 => {
-        (line, message) = bad_line(edit rng)
-        input.extend(line)
-        mistake = "line {number}: {message}"
-      }
-      1 | 2 if not has_cores => {
-        input.extend("cores 2")
-        has_cores = true
-      }
-      3 => {
-        input.extend("task t{number} cost 1 period 9 core 2")
-        bad_pin = bad_pin else number
-      }
-      4 => input.extend("# " + "é".repeat(rng.below([5, 50_000][rng.below(2)])))
-      else => input.extend("task t{number} cost 1 period 9")
-    }
-
-    ending = ["\n", "\r\n", "\r"][rng.below(3)]
-    input.extend(ending)
-    if has_cores and bad_pin is some(line) {
-      mistake = "line {line}: there's no core 2, since the cores are numbered from 0 to 1"
-    }
-
-    // It takes one more byte to tell a lone CR from a CR LF.
-    if first is none and mistake is some(message) {
-      first = (message, input.size + Int(ending == "\r"))
-    }
-  }
-
-  input.extend("oops")
-  (message, settled) = first else panic("the last line is bad")
-  BadFile { input, refusal: refusal(2, message), settled }
-}
-
-test "the first mistake is reported with its line, whatever its kind" (seed: u64) with scenarios {
-  var rng = random.new(seed)
-  drawn = bad_file(edit rng)
-  with_tool(() => {
-    write_file("drawn", drawn.input)
-    expect run_command("drawn") == drawn.refusal
-    expect run_command("", input: drawn.input) == drawn.refusal
-  })
-}
-
-// Types the bytes in pieces of any size, and lets the tool read each before the next.
-fn type_in_pieces(process: HostProcess, bytes: [u8], edit rng: random.Rng) {
-  var at = 0
-  while at < bytes.size {
-    expect process.wait_for_exit(1s) is none
-    end = at + rng.between(1, [1, 3, bytes.size - at][rng.below(3)])
-    process.type_bytes(bytes[at..min(end, bytes.size)])
-    at = end
-  }
-}
-
-test "a mistake is reported once it has arrived, however the input is cut up" (seed: u64)
-    with scenarios {
-  var rng = random.new(seed)
-  drawn = bad_file(edit rng)
-  with_tool(() => {
-    process = start_command("")
-    type_in_pieces(process, drawn.input[..drawn.settled], edit rng)
-    expect process.wait_for_exit(1s) == 2
-    expect process.stdout() == "" and process.stderr() == drawn.refusal.stderr
-  })
-}
-
-test "a good file gets the same plan, however it's cut up" (seed: u64) with scenarios {
-  var rng = random.new(seed)
-  input = "\u{feff}cores 2 # é\r\ntask é cost 7 period 10\r\rtask b cost 6 period 10 core 1\n# …"
-  with_tool(() => {
-    process = start_command("")
-    type_in_pieces(process, input, edit rng)
-    process.close_input()
-    expect process.wait_for_exit(1s) == 0
-    expect process.stdout() == run_command("", input: input).stdout
-  })
-}
-
-test "an ending counts once, wherever a read stops" with scenarios {
-  (endings, per_repeat) = each(("\r\n", 1), ("\r", 1), ("\r\r\n\n", 3))
-  text = " ".repeat(each(0..4)) + endings.repeat(100_000) + "task a"
-  expected = refusal(2, "line {per_repeat * 100_000 + 1}: the task needs a cost")
-  with_tool(() => {
-    write_file("blank", text)
-    expect run_command("blank") == expected
-    expect run_command("", input: text) == expected
-  })
-}
+// Finding no plan
 
 test "no plan exits with 1, and an undecided test with 3" with scenarios {
   with_tool(() => {
@@ -799,10 +596,30 @@ test "no plan exits with 1, and an undecided test with 3" with scenarios {
 
     tight = "cores 1\ntask a cost 5 period 10 deadline 9\ntask b cost 6 period 12"
     expect run_command("", input: tight).exit_code == 0
-    expect run_command("--effort 1", input: tight) == refusal(
-      3,
-      "gave up: a demand test for b was undecided, and a larger --effort may settle it",
-    )
+    expect run_command("--effort 1", input: tight) == gave_up("b")
+  })
+}
+
+test "no room names the task at which the first order stopped with the highest limit"
+    with scenarios {
+  input = "cores 3\ntask a cost 7 period 20\ntask b cost 16 period 20\n"
+    + "task c cost 66 period 120 deadline 77 migration 2\ntask d cost 4 period 10\ntask e cost 54 period 60\n"
+  summary = "5 tasks with a load of 300.0% on 3 cores"
+  with_tool(() => {
+    expect run_command("", input: input) == no_room("d", summary)
+    expect run_command("--pieces 4", input: input) == no_room("a", summary)
+  })
+}
+
+test "a try that gives up doesn't stop the later ones, and is reported if none finds a plan"
+    with scenarios {
+  first_gives_up =
+    "cores 2\ntask a cost 16 period 20\ntask b cost 7 period 10\ntask c cost 16 period 40\n"
+  second_gives_up = "cores 1\ntask a cost 9 period 12\ntask b cost 5 period 20 deadline 7\n"
+  with_tool(() => {
+    expect run_command("--effort 4", input: first_gives_up).stdout
+      .contains("\nb runs for 6 on core 0")
+    expect run_command("--effort 1 --pieces {each(2, 16)}", input: second_gives_up) == gave_up("a")
   })
 }
 
@@ -844,132 +661,8 @@ test "a load that's exactly the cores is searched, and its migration isn't count
   thirds =
     "cores 2\nmigration 1\ntask a cost 2 period 3\ntask b cost 2 period 3\ntask c cost 2 period 3\n"
   with_tool(() => {
-    expect run_command("", input: nearly_full) == refusal(
-      3,
-      "gave up: a demand test for b was undecided, and a larger --effort may settle it",
-    )
+    expect run_command("", input: nearly_full) == gave_up("b")
     expect run_command("", input: thirds)
       == no_room("c", "3 tasks with a load of 200.0% on 2 cores")
-  })
-}
-
-test "a file may begin with two byte order marks, but not with three" with scenarios {
-  stdout = "0 tasks with a load of 0.0% on 2 cores, 0 split.\n\n2 cores are not needed.\n"
-  with_tool(() => {
-    expect run_command("-", input: "\u{feff}\u{feff}cores 2\n") == CommandResult { stdout }
-    expect run_command("-", input: "\u{feff}\u{feff}\u{feff}cores 2\n")
-      == refusal(2, "line 1: expected `cores N`, `migration N` or `task NAME cost N period N`")
-  })
-}
-
-test "a crowded core takes a task that just fits, and not one that's due a tick sooner"
-    with scenarios {
-  var input = "cores 2\n"
-  for index in 0..14 {
-    input.add("task s{index} cost 5 period {100 + index % 2 * 10} deadline 70\n")
-  }
-
-  input.add("task late cost 1 period 200 deadline 70\ntask just cost 1 period 200 deadline 71\n")
-  stdout = """
-    16 tasks with a load of 67.8% on 2 cores, 0 split.
-
-    core  task      offset  cost  deadline  period   load
-       0  s0             0     5        70     100   5.0%
-       0  s1             0     5        70     110   4.5%
-       0  s2             0     5        70     100   5.0%
-       0  s3             0     5        70     110   4.5%
-       0  s4             0     5        70     100   5.0%
-       0  s5             0     5        70     110   4.5%
-       0  s6             0     5        70     100   5.0%
-       0  s7             0     5        70     110   4.5%
-       0  s8             0     5        70     100   5.0%
-       0  s9             0     5        70     110   4.5%
-       0  s10            0     5        70     100   5.0%
-       0  s11            0     5        70     110   4.5%
-       0  s12            0     5        70     100   5.0%
-       0  s13            0     5        70     110   4.5%
-       0  just           0     1        71     200   0.5%
-       0  (in all)                                  67.3%
-       1  late           0     1        70     200   0.5%
-       1  (in all)                                   0.5%
-
-    """
-  with_tool(() => {
-    expect run_command("--until 0", input: input) == CommandResult { stdout }
-  })
-}
-
-test "a chart with longer steps marks those that have only some work" with scenarios {
-  input = "cores 2\nmigration 7\ntask a cost 49 period 70\ntask b cost 42 period 70\n"
-    + "task c cost 42 period 70\n"
-  stdout = """
-    3 tasks with a load of 190.0% on 2 cores, 1 split.
-
-    core  task           offset  cost  deadline  period    load
-       0  a                   0    49        70      70   70.0%
-       0  c (remainder)      28    21        42      70   30.0%
-       0  (in all)                                       100.0%
-       1  b                   0    42        70      70   60.0%
-       1  c (first)           0    28        28      70   40.0%
-       1  (in all)                                       100.0%
-
-    c runs for 28 on core 1, then moves to core 0 for 7 of migration and 14 more of work.
-
-    Timeline from 0 to 70, in steps of 2 (# work, + some work, m some migration)
-
-    core  task           0    10   20   30   40   50   60
-       0  a              ########################+..........
-       0  c (remainder)  ........................mmmm#######
-       1  b              ..............#####################
-       1  c (first)      ##############.....................
-
-    core  work  migration  idle
-       0    63          7     0
-       1    70          0     0
-
-    """
-  with_tool(() => {
-    expect run_command("", input: input) == CommandResult { stdout }
-  })
-}
-
-test "a core whose test is undecided is passed over for the next" with scenarios {
-  input = "cores 2\ntask a cost 5 period 10 deadline 9\ntask b cost 6 period 12\n"
-  stdout = """
-    2 tasks with a load of 100.0% on 2 cores, 0 split.
-
-    core  task      offset  cost  deadline  period   load
-       0  a              0     5         9      10  50.0%
-       0  (in all)                                  50.0%
-       1  b              0     6        12      12  50.0%
-       1  (in all)                                  50.0%
-
-    """
-  with_tool(() => {
-    expect run_command("--effort 1 --until 0", input: input) == CommandResult { stdout }
-  })
-}
-
-test "names are padded to their width in a terminal" with scenarios {
-  input = "cores 1\ntask 雷達雷達雷 cost 6 period 10\ntask caméra cost 3 period 10\n"
-  stdout = """
-    2 tasks with a load of 90.0% on 1 core, 0 split.
-
-    core  task        offset  cost  deadline  period   load
-       0  雷達雷達雷       0     6        10      10  60.0%
-       0  caméra           0     3        10      10  30.0%
-       0  (in all)                                    90.0%
-
-    """
-  with_tool(() => {
-    expect run_command("--until 0", input: input) == CommandResult { stdout }
-  })
-}
-
-test "a reader that goes away ends the tool with 141" with scenarios {
-  with_tool(() => {
-    process = start_command("roomy")
-    process.close_output()
-    expect process.wait_for_exit(1m) == 141
   })
 }
