@@ -1,18 +1,12 @@
 #!/bin/sh
 # Runs the built program, with its real vector code, on both sides of the limits of its fast paths.
 set -eu
-
-expect_exit() {
-  expected=$1
-  shift
-  code=0
-  "$PROGRAM" tasks --until 0 > out 2> err || code=$?
-  [ $code = "$expected" ] || { echo "$*: expected exit code $expected, but got $code: $(cat err)"; exit 1; }
-}
+. "$(dirname "$0")/helpers.sh"
 
 # Writes COUNT tasks that each cost UNIT, and a last one that's placed after them. They're all due
 # just as they could finish, except that the last is due EARLY ticks sooner.
 tight_tasks() {
+  set_name="tight_tasks $*"
   awk -v count="$1" -v unit="$2" -v period="$3" -v early="$4" 'BEGIN {
     print "cores 1"
     for (i = 0; i < count; i++) {
@@ -24,10 +18,10 @@ tight_tasks() {
 
 expect_exact_fit() {
   tight_tasks "$@" 0
-  expect_exit 0 "$@"
+  expect_exit 0 "$PROGRAM" tasks --until 0
   tight_tasks "$@" 1
-  expect_exit 1 "$@"
-  grep -q "there's no room for last" err
+  expect_exit 1 "$PROGRAM" tasks --until 0
+  expect_text err "there's no room for last"
 }
 
 for count in 12 13 65535 65536; do expect_exact_fit $count 1000 1000000000; done

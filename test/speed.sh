@@ -1,19 +1,24 @@
 #!/bin/sh
 # Plans sets whose demand tests are long, and which take plain scans up to a few minutes each. The
-# sums are of the plans and the refusals that those scans give.
+# sums are of the plans and the refusals that those scans give. The time limit needs the optimized
+# build, which `stet test --thorough --scripts` makes.
 set -eu
+. "$(dirname "$0")/helpers.sh"
 
 expect_answer() {
   expected=$1
   shift
   code=0
   timeout 40 "$PROGRAM" tasks "$@" > out 2>&1 || code=$?
-  [ $code != 124 ] || { echo "it took too long to answer $expected"; exit 1; }
-  [ "$(cksum < out)" = "$expected" ] || { echo "expected $expected: $(head -1 out)"; exit 1; }
+  [ $code != 124 ] || fail "it took too long, with ${*:-no options}"
+  sum=$(cksum < out)
+  [ "$sum" = "$expected" ] ||
+    fail "expected the sum $expected with ${*:-no options}, but got $sum: $(head -1 out)"
 }
 
 # Writes COUNT tasks that leave many of 32 cores idle, with UNIT ticks to a microsecond.
 roomy_tasks() {
+  set_name="roomy_tasks $*"
   awk -v seed="$1" -v count="$2" -v unit="$3" '
   function next_random() { seed = seed * 16807 % 2147483647; return seed / 2147483647 }
   BEGIN {
@@ -39,6 +44,7 @@ expect_answer '1735924259 298560'
 
 # Writes COUNT tasks that are due a little early, and take FILL of the time of CORES cores.
 full_tasks() {
+  set_name="full_tasks $*"
   awk -v seed="$1" -v count="$2" -v cores="$3" -v fill="$4" '
   function next_random() { seed = seed * 16807 % 2147483647; return seed / 2147483647 }
   BEGIN {
