@@ -163,7 +163,8 @@ pub fn Bins.is_known_to_run_out(
   known is some(:undecided)
 }
 
-// Where `verdict_on` is undecided this may find an overload, and the other way around.
+// Tests whether the core could take the probe's load, by the quickest way that applies. Where
+// `verdict_on` is undecided this may find an overload, and the other way around.
 pub fn Bins.examine(edit self, index: Size, probe: Probe, effort: Size) -> Verdict {
   require index < @cores.size
   claim @cores == old @cores

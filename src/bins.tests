@@ -1,4 +1,4 @@
-// Tries both sides of each point where `examine` hands over from one way of testing to another.
+// Tries both sides of each point where Bins hands over from one way of testing to another.
 // Where a shortcut should answer, a test sees that it does, or it could pass on plain scans alone.
 import random
 import ./crowded { prediction }

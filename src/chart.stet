@@ -133,7 +133,8 @@ fn Scale.axis(self) -> Text {
 }
 
 // A step that covers a whole turn of every piece has some work from each, and a migration from each
-// remainder. If the steps are that long, the simulation can jump ahead to near the end.
+// that pays an overhead, as a middle piece or a remainder may. If the steps are that long, the
+// simulation can jump ahead to near the end.
 fn Scale.evident_until(self, pieces: [Piece]) -> Time {
   claim result <= @until, every piece in pieces { @are_long_until(piece, result) }
 

@@ -1,4 +1,5 @@
-// Predicts what `demand.scan` would find on a core with many loads, from bounds on its slack.
+// Predicts what `demand.scan` would find, from bounds on the core's slack. That pays on a core with
+// many loads, or for a very long scan.
 //
 // A scan's next checkpoint never rises when this one falls. So a walk whose steps are too short
 // takes at least as many as the scan, and one whose steps are too long takes at most as many.

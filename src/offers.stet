@@ -115,6 +115,8 @@ fn all_shorter_fit(edit cores: Bins, rest: Rest, offer: Offer, effort: Size) -> 
   false
 }
 
+// Scans the offer's core with its first piece.
+//
 // A shorter piece can only have more work due at a checkpoint that falls within one of this piece's
 // turns, and it then catches up at its next. So counting those twice bounds all of their tests.
 fn scan_offer(edit cores: Bins, rest: Rest, offer: Offer, effort: Size) -> Scanned {

@@ -1,7 +1,7 @@
 // Runs one core's pieces, earliest deadline first, with every task first released at time 0.
 //
-// The cores needn't hear from each other. A remainder is released at a fixed offset, which is its
-// first piece's deadline, and no deadline is ever missed.
+// The cores needn't hear from each other. Each piece after a task's first is released at a fixed
+// offset, which is the deadline of the piece before it, and no deadline is ever missed.
 import ./demand { Load, max_ticks }
 import ./pieces { Piece, loads_of }
 import ./timeline { can_run, next_release, received, release_of, running }
