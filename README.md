@@ -1,11 +1,14 @@
 # coresplit
 
-Packs periodic tasks onto cores, and splits the few that won't fit. A split task runs an urgent first piece on one core, and moves at a fixed point to another for the remainder. With `--pieces`, it may cross more cores on the way. Each core runs the job with the earliest deadline first. It prints the assignment, and a simulated timeline that includes the cost of migrating.
+coresplit is a command that decides which core of a processor should run each of your periodic tasks, so that none misses a deadline. It's for tasks that would fit the processor in total, when no single core has room for the last few. It places whole tasks where it can, and splits the others into pieces that run on different cores, one after another. It then prints the assignment and a simulated timeline, which includes the cost of moving between cores.
+
+## Running it
+Build the command, and give it a file of tasks:
 
     stet build
     tmp/main examples/lidar.tasks
 
-That file has:
+That file describes three cores and five tasks. A task releases a job once in every `period`, and each job needs `cost` ticks of a core's time. Moving a job to another core takes `migration` more ticks.
 
     cores 3
     migration 1
@@ -48,9 +51,49 @@ No two of the first four tasks fit on one core, so one of them is split:
        1    26          0    14
        2    40          0     0
 
-A piece is released `offset` after its task is, and its deadline counts from then.
+The first table has a row for each whole task and each piece. A piece is released `offset` ticks after its task is, and its deadline counts from then. The timeline shows each core running the job with the earliest deadline first.
 
-## More pieces
+## The task file
+The command reads the named file, or standard input if there's none. Times are whole numbers of ticks up to 10^18, and a tick can be any unit that you like.
+
+| Line | Meaning |
+|-|-|
+| `cores N` | There are this many identical cores, numbered from 0. Every file needs this line. |
+| `migration N` | Each move of a split task's job takes this much extra time. It's 0 if it's left out. |
+| `task NAME cost N period N` | This is a task. Add `deadline N` if it's due before its period ends, `migration N` if it has its own overhead, and `core N` to pin it to a core. A pin is from 0 to 65535, and less than `cores`. The fields may come in any order. |
+
+A line ends at a line feed, a carriage return, or a carriage return and then a line feed, and a file may mix them. `#` starts a comment, which stops where its line ends. A comment that has U+000B, U+000C, U+0085, U+2028 or U+2029 anywhere in it is refused, since some editors show those as line breaks and a task after one would be lost. A byte that isn't UTF-8 is a mistake of its line, even in a comment.
+
+The first bad line is reported as soon as it and its ending have arrived, and nothing more is read. After a lone carriage return, that takes one more byte.
+
+## Options
+| Option | Meaning |
+|-|-|
+| `--until N` | The timeline ends at this time, and 0 leaves it out. The default is the longest period, or 100 of the shortest if that's less. |
+| `--runs` | Every run of a job is listed too, with its exact start and end. |
+| `--pieces N` | A task may have up to this many pieces, from 2 to 16. The default is 2. |
+| `--effort N` | This limits the work that goes into deciding whether a core can take a task, as the next section explains. The default is a million. |
+
+## How it finds a plan
+To decide whether a core can take one more task, the command runs a *demand test*. A core passes if there's no span of time in which more work is due than fits. The test only has to look at some lengths of span, which are its *checkpoints*. If it would need more checkpoints than `--effort` allows, it's *undecided*, and the task doesn't go on that core.
+
+Unless it's pinned, each task goes whole on the lowest-numbered core that's shown to take it. A task that no core can take whole is a *leftover*, and the leftovers are split once the others are placed. A leftover is split in two if it can be. Its first piece is *urgent*, which means that its deadline equals its cost, so it runs at once and always ends at the same point. Its *remainder* is released then on another core, and has all the time that's left. That core pays for the migration, once for each job, before it resumes the work.
+
+One such pass over the tasks is a *try*. The first try takes the densest tasks first, which is by cost over deadline. If that fails, a second takes those with the longest periods first. Both orders are tried with a limit of 2 pieces, then with 3, and so on up to `--pieces`. The first plan that's found is printed.
+
+## Exit codes
+| Code | Meaning |
+|-|-|
+| 0 | It printed a plan. |
+| 1 | It found no plan, because a task had no room or the total load is more than the cores. |
+| 2 | The input or an option was bad. |
+| 3 | It found no plan, and a try gave up on an undecided demand test. A larger `--effort` may help. |
+| 4 | Some of the output was lost. |
+| 141 | The output's pipe was closed, as after `\| head`, and it ended quietly. |
+
+The total load is the sum of cost over period, without migration. If it's more than the number of cores, by however little, the command says that the tasks need more time than the cores have, and doesn't search. The percentage in that message is rounded, so it may look like an exact fit.
+
+## Splitting a task into more pieces
 In examples/slivers.tasks, no two cores have enough to spare for the last task:
 
     cores 3
@@ -78,12 +121,10 @@ So it gets no plan by default, but `tmp/main examples/slivers.tasks --pieces 3 -
 
     deskew runs for 5 on core 0, then moves to core 1 for 1 of migration and 4 more of work, then moves to core 2 for 1 of migration and 3 more of work.
 
-Each task goes whole on the lowest-numbered core that's shown to take it. A leftover is split in two if it can be. Otherwise it gets the longest urgent piece that any core is shown to take, and what's left is split in the same way among the other cores. Every piece but the last is urgent, which means that its deadline equals its cost. Every piece after the first is released at the deadline of the one before, and pays the migration overhead before it resumes the work. The last has all the time that's left.
-
-The tasks are tried densest first, which is by cost over deadline, and then longest period first. Both orders are tried with a limit of 2 pieces, then with 3, and so on up to `--pieces`. The first plan that's found is printed.
+If a leftover can't be split in two, and the limit allows another piece, it gets the longest urgent piece that any core is shown to take. What's left is split in the same way among the other cores. So every piece but the last is urgent, and every piece after the first is released at the deadline of the one before, and pays the migration overhead.
 
 ## Pinning a task
-`core N` on a task's line keeps it whole, on that core. examples/pinned.tasks has:
+`core N` on a task's line keeps it whole, on that core. The file examples/pinned.tasks has:
 
     cores 4
 
@@ -108,94 +149,47 @@ Every try begins with the pinned tasks, which are their cores' first rows, in th
 
 Several tasks may name one core. If they aren't shown to pass the demand test together, there's no plan, even if other cores are free.
 
-## Input
-It reads the named file, or standard input. A byte that isn't UTF-8 is a mistake of its line, even in a comment. A line ends at a line feed, a carriage return, or a carriage return and then a line feed, and a file may mix them. `#` starts a comment, which stops where its line ends. A comment that has U+000B, U+000C, U+0085, U+2028 or U+2029 in it is refused, even at its end, since some editors show those as line breaks and a task after one would be lost. Times are whole numbers up to 10^18, in any one unit.
+## Limits
+**The packing is greedy.** It never moves a task that it has placed, so "there's no room" doesn't mean that no plan exists.
 
-The first bad line is reported as soon as it and its ending have arrived, and nothing more is read. After a lone carriage return, that takes one more byte.
+**Some sets are slow.** Tens of thousands of tasks often take less than a second. But the packing fills each core before the next, so even a half-empty processor has cores that are all but full, and if their tasks are due early, their demand tests are long. These are the slow cases:
+- Hundreds or thousands of tasks with early deadlines and unrelated periods can take seconds, and a few such sets take a minute or more.
+- A nearly full core is much slower to test if its tasks' costs add up to 2^47 ticks or more, or it has over 65,000 tasks.
+- A refusal takes two tries for each limit on the pieces, so 30 with `--pieces 16`. With thousands of cores, that or many long splits can take half a minute.
+- Tens of thousands of identical tasks on thousands of cores can take seconds. So can as many that fill one core exactly, or a million whose total load all but exactly equals the cores.
+- A very large `--until` can take hours, if a core's periods are very unequal or it's all but full. `--runs` is several times slower if the timeline and two periods together pass 2^31 ticks.
 
-| Line | Meaning |
-|-|-|
-| `cores N` | How many identical cores there are. |
-| `migration N` | The extra time that each move of a split task's job takes. It's 0 if it's left out. |
-| `task NAME cost N period N` | A task. Add `deadline N` if it's due before its period ends, `migration N` if it has its own overhead, and `core N` to pin it. A pin is from 0 to 65535, and less than `cores`. The fields may come in any order. |
+**`--effort` trades time against finding a plan.** A smaller one, such as 20000, is quicker for sets with long demand tests, but it may change the answer: a task may go on another core or be split differently, or the search may give up. A plan that's printed is safe at any effort. An effort as low as 100 can be far slower than the default. No effort settles a test that would have to look beyond 4 × 10^18 ticks, though the message still advises a larger one.
 
-| Option | Meaning |
-|-|-|
-| `--until N` | When the timeline ends. 0 leaves it out. The default is the longest period, or 100 of the shortest if that's less. |
-| `--runs` | Also list every run, with its exact start and end. |
-| `--effort N` | The most checkpoints that one demand test may look at. The default is a million. |
-| `--pieces N` | The most pieces that one task may have, from 2 to 16. The default is 2. |
-
-It exits with 0 for a plan, 1 if it found none, 2 for bad input, 3 if it found none and any try gave up on an undecided demand test, and 4 if output was lost. With 3, a larger `--effort` may help, but no effort settles a test that would have to look beyond 4 × 10^18 ticks, though the message is the same. A closed pipe, as after `| head`, ends it quietly with 141. The packing is greedy, so "there's no room" doesn't mean that no plan exists.
-
-The total load is the sum of cost over period, without migration. If it's more than the number of cores, by however little, the command says that the tasks need more time than the cores have, and exits with 1 without searching. The percentage in that message is rounded, so it may look like an exact fit.
+The command uses several threads. Set `STET_CORES=1` to keep it to one.
 
 ## What's proved
-These hold for any tasks and pins, any `--effort` and any `--pieces`, and are about the code that runs, shortcuts included. They start from the tasks as they were read, and stop short of the text: reading the file, printing the answer, and choosing a refusal's message and exit code are only tested. The claims are beside the code, and the longer arguments are in src/proofs.
+The compiler proves these of the code that runs, for any tasks and pins, any `--effort` and any `--pieces`. They start from the tasks as they were read, and end before the answer is turned into text.
 
-**The plan** (src/planner.stet and src/pieces.stet)
-- **Every core passes the demand test:** in no span of time, however long, is more work due than fits.
-- **A pinned task is whole, and on the core that it names.**
-- **A task is split only when no core can take it whole,** even beside only the whole tasks.
-- **The search for a split only finds "no room" if no split in two would fit:** no urgent first piece and remainder would pass on any pair of cores, beside what's been placed already (src/no_room.stet). A longer split may still exist, and so may a plan that places the earlier tasks differently.
-- **Each task is there exactly once,** on cores that exist.
-- **A split task's pieces add up** exactly to its cost plus one migration overhead for each move. There are no more of them than `--pieces` allows, and each has some of the task's own work.
-- **The pieces are all on different cores, and their turns never overlap.** A turn lasts from a piece's release to its deadline. Each begins as the one before ends, the last ends at the task's deadline, and every piece but the last is urgent.
-- **Allowing more pieces never loses or changes a plan.** The planner returns the plan of the first try that finds one.
-- **The pieces that are passed on to be printed and simulated are just the plan's,** each with its task, core, offset, migration, cost, deadline and period (src/layout.stet and src/main.stet). The percentages in the `load` column are rounded, and only tested.
+These hold for every plan:
+- Every core passes the demand test, however long the span.
+- Each task is there exactly once, on cores that exist. A pinned task is whole, and on the core that it names.
+- A task is split only when no core can take it whole, even beside only the whole tasks.
+- A split task's pieces add up exactly to its cost plus one migration overhead for each move. There are no more of them than `--pieces` allows, and each has some of the task's own work.
+- The pieces are all on different cores, and never run at the same time. Each is released at the deadline of the one before, the last is due when the task is, and all but the last are urgent.
+- The pieces that are passed on to be printed and simulated are just the plan's.
 
-**The total load** (src/planner.stet and src/total_load.stet)
-- **The planner refuses the tasks for their load exactly when it's more than the cores,** with no rounding. It then doesn't search, give up or name a task.
-- **No schedule could run such tasks:** in some span, more work is due than all of the cores can do.
+These hold for the search:
+- The demand test is never wrong, though it may be undecided.
+- Its shortcuts accept just the tasks that the test without them does, at the same effort, and a core that's ruled out without a test really has no room. The quick check for an overload also agrees with that test, assuming that the test ends without a crash.
+- The search for a split only finds "no room" if no urgent first piece and remainder would fit on any pair of cores, beside what's been placed already. A longer split may still exist.
+- The plan is that of the first try that finds one, so allowing more pieces never loses or changes a plan.
+- The tasks are refused for their total load exactly when it's more than the cores, with no rounding. No schedule could run such tasks.
 
-**The demand test** (src/demand.stet, src/bins.stet, src/sieve.stet and src/notebook.stet)
-- **It's never wrong,** though it skips checkpoints, and may be undecided.
-- **Its quick form accepts just what the plain one does,** at the same effort. So the search for a core finds the lowest-numbered one that the plain test would accept. A core that's ruled out without a test really has no room. That includes the answers that are recalled from earlier tests.
-- **Its quick check for an overload finds one just when the plain test does,** at the same effort. That assumes that the plain test ends without a crash. How the search uses those answers to choose between "no room" and "gave up" is only tested, apart from what's said of "no room" above.
+These hold for the timeline:
+- Every job gets all of its time, migration included, between its release and its deadline. That includes the jobs after the timeline's end.
+- The simulation behind the chart follows that schedule in every tick. It gives the chart the right totals of work and migration, and the right steps in which each piece works or migrates, even when it jumps ahead to save time.
 
-**The timeline** (src/timeline.stet, src/simulation.stet and src/chart.stet)
-- **Every job gets all of its time,** migration included, within its turn, and no tick runs two pieces of a split task. That's proved of a timeline that's defined tick by tick from 0, so it covers the jobs that are never simulated.
-- **The simulation behind the chart follows that timeline in every tick.** The list that `--runs` prints usually comes from another simulation, which is only tested.
-- **The chart has that timeline's totals of work and migration, and its steps in which each piece works or migrates.** That holds even when the chart saves time by jumping ahead, as it may if its steps are long.
-- **A jump lands less than a hyperperiod before its aim.** A hyperperiod is the least common multiple of the core's periods. That it aims near the end, and usually lands closer than that, is only tested.
+## What's only tested
+- It's only tested that a plan is found when the rules above give one, and that the command ends without a crash.
+- Which plan is chosen is compared with a slow, plain planner. That covers the two orders, placing pinned tasks first, the length and core of each piece, the task that a refusal names, and the choice between "no room" and "gave up".
+- The list that `--runs` prints usually comes from a second, quicker simulation. That one is tested against the proved one, and checks as it runs that no job is late.
+- Reading the file and reporting its mistakes are only tested. So is all of the printing, including the rounded percentages, the chart's symbols, the messages and the exit codes.
+- Speed is only tested, by giving some hard sets a time limit.
 
-## What's only tested or checked at run time
-- **That there's an answer at all.** The proofs are about the plans and timelines that are returned. That a plan is found, and that the command ends without a crash, are tested.
-- **Which plan is chosen.** The two orders of the tasks, the length and core of each piece, and the task that a refusal names are compared with a plain planner's, at small and large efforts. That includes the shortcut to the longest first piece (src/offers.stet), which is only proved to offer one that fits. That it only gives up on a split that the tests leave open is compared, for two pieces, with trying every pair and every handoff. Longer splits are compared with following the rules tick by tick, which also checks that a small effort never makes it say "no room" for a leftover that those rules would split.
-- **The rest of the rules for pins.** Tests check that pinned tasks are placed first, in the file's order, and that one only has no room if its core's pinned tasks fail the demand test together. That a file with no pins gets the answer that it did before rests on the older tests.
-- **The list that `--runs` prints.** It usually comes from a second simulation, of sixteen cores at once (src/lockstep.stet). That one is tested against the proved one, and checks at run time that no run is too late for its job's deadline. Merging the cores' runs is tested too.
-- **Reading and writing text.** That's reading the file, with any mix of line endings and however it's cut up on its way in, reporting its first mistake at once, and refusing a comment with a line break, a repeated name or a pin to a core that isn't there. It's also going through the layout to turn its pieces, steps, totals and runs into lines, including the choice between `#` and `+`.
-- **How long it takes.** test/speed.sh gives sets with long demand tests a time limit, and compares their answers with those that plain scans gave.
-
-The tests try both sides of the limits at which a fast path hands over to a slower one: 4, 12 and 65,536 loads on a core, a total cost of 2^47 on one, a first piece's eighth undecided test, cores of 3 and 7 pieces in `--runs`, and runs that end near 2^31. test/limits.sh tries the main ones with the built program. One limit is too large to try, which is that of 2^30 pieces in `--runs`. Only its highest piece number is tried, in one lane.
-
-## Speed
-`bench/loads.sh` writes these task files. Their periods are unrelated, from 1,000 to 1,000,000, and half of the tasks are due early. The times are for four processors with AVX-512, with the output thrown away.
-
-| Tasks | Options | Time | Memory |
-|-|-|-|-|
-| 30,000 light ones that fill 128 cores to 97% | | 27 ms | 8 MB |
-| 20,000 heavy ones that fill 8,192 cores to 98%, with 416 splits | | 24 ms | 7 MB |
-| 640 heavy ones that fill 256 cores to 97% | `--until 600000000` | 2 ms | 3 MB |
-| The same | `--until 60000000 --runs` | 50 ms | 9 MB |
-
-The last prints 390 MB, and takes about 0.15 s into a pipe. Set `STET_CORES=1` to keep to one thread.
-
-Some input misses the shortcuts. Runs are listed several times more slowly if the timeline and two periods together pass 2^31 ticks. Tests of a nearly full core are much slower if its tasks' costs add up to 2^47 ticks or more, or it has over 65,000 tasks. A refusal takes two tries for each limit on the pieces, so 30 with `--pieces 16`.
-
-The packing fills each core before the next, so even a half-empty processor has cores that are all but full. If their tasks are due early, their tests are long. test/speed.sh writes these sets, which were timed on a slower machine than those above:
-
-| Tasks | Options | Time |
-|-|-|-|
-| 2,000 that load 32 cores to 47%, in microseconds or nanoseconds | | 1 s |
-| 480 that fill 8 cores to 99.998% | `--pieces 16` | 4 s |
-| 2,000 that fill 32 cores to 99.99% | `--pieces 16` | 3 s |
-
-Some sets are still slow. Of 400 drawn ones like those, with up to 3,840 tasks, 15 took from 10 to 31 s, and one took 90 s. That one was 99.99% full, with `--pieces 16` and costs beyond the 2^47 above. A smaller `--effort`, such as 20000, is quicker for such sets, but it may change the answer: a task may go on another core or be split differently, or the search may give up. An effort as low as 100 can be far slower, since the shortcuts need more than that.
-
-Some time grows faster than the input:
-- With many identical tasks it's tasks times cores. 22,400 of them on 16,000 cores, with 6,400 splits, take 5 s.
-- With more than two pieces it's pieces times cores, in each try. With `--pieces 16`, refusing 20,000 heavy tasks that fill 8,192 cores to 99% takes 16 s, and giving 1,000 tasks 16 pieces each on 16,000 cores takes 27 s.
-- For a core that's exactly full, with unrelated periods, it's the square of its tasks. 20,000 take 2 s.
-- If the total load is within about 10^-19 of a core per task of filling the cores exactly, it's added up in long numbers. With unrelated periods, that takes up to 0.3 s for 100,000 tasks, and 3 s for a million.
-- The chart simulates every one of a core's jobs if a step is shorter than any of its periods plus that piece's deadline. It may also do so for a core that's all but full, if its hyperperiod is longer than the timeline. A very large `--until` can then take hours.
+To check all of this, run `stet prove --thorough` and then `stet test --thorough --scripts`. The claims are beside the code in src, and the longer arguments are in src/proofs. NOTES.md has the finer rules, such as how ties are broken.

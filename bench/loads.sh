@@ -1,5 +1,5 @@
 #!/bin/sh
-# Writes the task files that README.md's times were measured on, into the working folder.
+# Writes three task files to time the program on, into the working folder.
 set -eu
 
 # Periods are spread evenly on a log scale from 1,000 to 1,000,000, and half of the tasks are due
