@@ -285,6 +285,12 @@ fn worst_before(core: Core, load: Load, found: Int) -> Int {
   if core.loads.size == 1 { return found }
   var worst = found, most = excess(core, load, found)
   for other in core.loads {
+    // A span only replaces an overloaded one if it's overloaded too.
+    invariant if found >= 0 { worst >= 0 }
+    invariant if overloads(core.loads + [load], found) {
+      most > 0 and overloads(core.loads + [load], worst)
+    }
+
     if other.deadline > found { continue }
     span = found - (found - other.deadline) % other.period
     over = excess(core, load, span)
