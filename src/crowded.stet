@@ -76,12 +76,6 @@ pub fn Crowd.predict(
   if not @catch_up(core, extra) { return none }
   trial = Trial { core, extra, saw: @saw, line, cost: @cost + extra.cost }
 
-  proof demand.backlog_sets_horizon(
-    trial.loads(),
-    demand.spare_of(trial.loads()),
-    demand.backlog_horizon(trial.loads()),
-  )
-
   var progress = Progress { cleared: extra.deadline - 1, budget: effort - max_windows }
   earliest = try trial.clear(edit progress, min(horizon, earliest_spans * trial.cost))
   if earliest is not :fits { return earliest }

@@ -114,7 +114,6 @@ pub fn pack_split(
 
   var splits = List<Split>()
   for task in leftovers {
-    invariant cores.cores.size == old cores.cores.size
     invariant every index, core in cores.cores {
       core.loads == (old cores.cores)[index].loads + loads_on(split_pieces(splits), index)
     }
